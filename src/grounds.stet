@@ -8,8 +8,23 @@ pub type Name = Text
 pub type Score = Int where 0 <= it <= 10, "Choose a score from 0 to 10."
 
 pub type ZoneId = Int
+pub type GateId = Int
 
 // The work of finding a route grows with the cube of this.
 pub const max_zones = 60
 
 pub data Zone { name: Name, score: Score, is_off_limits: Bool = false }
+
+// A one-way gate only leads from `from` to `to`.
+pub data Gate { name: Name, from: ZoneId, to: ZoneId, is_one_way: Bool, is_closed: Bool = false }
+  where from != to
+
+pub data Grounds { zones: Map<ZoneId, Zone> = Map(), gates: Map<GateId, Gate> = Map() }
+
+pub fn Grounds.zone(self, id: ZoneId) -> read Zone {
+  @zones.get(id) else panic("a zone isn't deleted while anything refers to it")
+}
+
+pub fn Grounds.gate(self, id: GateId) -> read Gate {
+  @gates.get(id) else panic("a route that used a deleted gate has been planned again")
+}
