@@ -1,0 +1,150 @@
+import random
+import ./grounds { Gate, Zone }
+import ./route { grounds_of, one_way, two_way }
+
+fn zones_for(grounds: Grounds, job: Job, familiar: Familiar = Familiar {}) -> List<ZoneId>? {
+  :routed(route) = plan(grounds, job, familiar) else return none
+  route.wristband().sorted()
+}
+
+test "a long way through dull zones beats a short one through a sensitive zone" {
+  gates = [two_way(0, 1), two_way(1, 4), two_way(0, 2), two_way(2, 3), two_way(3, 4)]
+  expect zones_for(grounds_of([0, 5, 2, 2, 1], gates), Job { start: 0, work: 4 })
+    == some([0, 2, 3, 4])
+}
+
+// The cheapest way in is by 1, and the cheapest way out is by 2. Going by 3 both ways costs 4,
+// not 6.
+test "a zone that serves both ways is only paid for once" {
+  gates = [one_way(0, 1), one_way(1, 4), one_way(4, 2), one_way(2, 0), two_way(0, 3), two_way(3, 4)]
+  expect zones_for(grounds_of([0, 3, 3, 4, 0], gates), Job { start: 0, work: 4 }) == some([0, 3, 4])
+}
+
+// Both ways can go 2, 3, 4 for 9, where the direct ways by 5 and 6 cost 10.
+test "the way in and the way out can share a one-way stretch" {
+  shared = [
+    one_way(0, 2), one_way(1, 2), one_way(2, 3), one_way(3, 4), one_way(4, 0), one_way(4, 1),
+  ]
+  direct = [one_way(0, 5), one_way(5, 1), one_way(1, 6), one_way(6, 0)]
+  grounds = grounds_of([0, 0, 3, 3, 3, 5, 5], shared[..] + direct)
+  expect zones_for(grounds, Job { start: 0, work: 1 }) == some([0, 1, 2, 3, 4])
+}
+
+test "a crew that works where it starts needs one zone and no gate" {
+  expect plan(grounds_of([3, 0], [two_way(0, 1)]), Job { start: 0, work: 0 })
+    == :routed(Route { start: 0, way_in: [], way_out: [] })
+}
+
+test "a crew that's cut off is told why" {
+  grounds = grounds_of([0, 0, 0], [one_way(0, 1), two_way(1, 2)])
+  expect plan(grounds, Job { start: 0, work: 2 }) == :cut_off(:no_way_out)
+  expect plan(grounds, Job { start: 2, work: 0 }) == :cut_off(:no_way_in)
+  expect plan(grounds, Job { start: 1, work: 2, barred: [1] }) == :cut_off(:start_off_limits)
+  expect plan(grounds, Job { start: 1, work: 2, barred: [2] }) == :cut_off(:work_off_limits)
+}
+
+test "a tie goes to the wristband that the crew has, and then to its last route" {
+  gates = [two_way(0, 1), two_way(1, 3), two_way(0, 2), two_way(2, 3)]
+  (tied, job) = (grounds_of([0, 2, 2, 0], gates), Job { start: 0, work: 3 })
+  (usual, other) = each((1, 2), (2, 1))
+  expect zones_for(tied, job, Familiar { on_last_route: [usual] }) == some([0, usual, 3])
+
+  familiar = Familiar { on_wristband: [usual], on_last_route: [other] }
+  expect zones_for(tied, job, familiar) == some([0, usual, 3])
+
+  // Habit never outweighs a single point.
+  expect zones_for(grounds_of([0, 2, 1, 0], gates), job, familiar) == some([0, 2, 3])
+}
+
+// ## Against a slow model, which tries every set of zones and shares no code with the planner
+
+fn model_reaches(grounds: Grounds, zones: [ZoneId], from: ZoneId, to: ZoneId) -> Bool {
+  var reached = Set.of([from])
+  for _ in zones {
+    for _, gate in grounds.gates {
+      if gate.is_closed or not zones.has(gate.from) or not zones.has(gate.to) { continue }
+      if reached.has(gate.from) { reached.add(gate.to) }
+      if reached.has(gate.to) and not gate.is_one_way { reached.add(gate.from) }
+    }
+  }
+
+  zones.has(from) and reached.has(to)
+}
+
+// The lowest score, and the fewest zones that give it.
+fn model_best(grounds: Grounds, job: Job) -> (Int, Int)? {
+  usable = grounds.zones.keys()
+    .filter(id => not grounds.zones[id].is_off_limits and not job.barred.has(id))
+  var found = List<(Int, Int)>()
+  for bits in 0..(1 << usable.size) {
+    zones = usable.filter(id => ((bits >> (usable.find(id) else 0)) & 1) == 1)
+    if model_reaches(grounds, zones, job.start, job.work)
+        and model_reaches(grounds, zones, job.work, job.start) {
+      found.push((zones.sum(id => Int(grounds.zones[id].score)), zones.size))
+    }
+  }
+
+  found.min()
+}
+
+// Most gates are one-way, since that's where the search could go wrong.
+fn random_festival(seed: u64) -> (Grounds, Job) {
+  var rng = random.new(seed), grounds = Grounds {}
+  size = 2 + rng.below(8)
+  for id in 0..size {
+    grounds.zones[id] = Zone {
+      name: "Zone",
+      score: rng.below(11),
+      is_off_limits: rng.below(20) == 0,
+    }
+  }
+
+  for id in 0..size * 2 + rng.below(size) {
+    from = rng.below(size)
+    to = (from + 1 + rng.below(size - 1)) % size
+    (is_one_way, is_closed) = (rng.below(8) > 0, rng.below(12) == 0)
+    grounds.gates[id] = Gate { name: "Gate", from, to, is_one_way, is_closed }
+  }
+
+  (grounds, Job { start: rng.below(size), work: rng.below(size), barred: [rng.below(size * 4)] })
+}
+
+// A few one-way paths in and out, which cross and share stretches far more than random gates do.
+fn tangled_festival(seed: u64) -> (Grounds, Job) {
+  var rng = random.new(seed), gates = List<Gate>()
+  for (start, end) in [(0, 1), (1, 0), (0, 1), (1, 0)] {
+    first = 2 + rng.below(7)
+    last = min(first + rng.below(4), 8)
+    gates.extend([one_way(start, first), one_way(last, end)])
+    for zone in first..last { gates.push(one_way(zone, zone + 1)) }
+  }
+
+  (grounds_of(List.filled_by(9, _ => Score(rng.below(11))), gates), Job { start: 0, work: 1 })
+}
+
+fn expect_best(grounds: Grounds, job: Job) {
+  :routed(route) = plan(grounds, job) else {
+    expect model_best(grounds, job) is none
+    return
+  }
+
+  expect route.is_allowed(grounds, job)
+  expect model_best(grounds, job) == some((route.score(grounds), Int(route.wristband().size)))
+}
+
+test "the planner finds the lowest score that any set of zones gives" (seed: u64) {
+  for (grounds, job) in [random_festival(seed), tangled_festival(seed)] {
+    expect_best(grounds, job)
+  }
+}
+
+test "closing a gate that a crew doesn't use leaves its route alone" (seed: u64) {
+  (grounds, job) = random_festival(seed)
+  :routed(route) = plan(grounds, job) else return
+  for id, gate in grounds.gates {
+    if route.uses_gate(id) { continue }
+    var after = copy grounds
+    after.gates[id] = Gate { ..gate, is_closed: true }
+    expect plan(after, job, Familiar { on_last_route: route.wristband() }) == :routed(route)
+  }
+}
