@@ -30,3 +30,13 @@
 .sign-in-again > .row { order: -1 }
 .sign-in-again::backdrop { background: var(--background) }
 fieldset[name=code] { display: contents }
+
+/* Zones are colored by their sensitivity, wherever they appear. Red is kept for what's closed. */
+
+.heat-public { --heat: light-dark(#dcf5e3, #173a26); --heat-ink: light-dark(#166534, #8fe3ab) }
+.heat-low { --heat: light-dark(#dbeefe, #15324b); --heat-ink: light-dark(#075985, #93d2fb) }
+.heat-medium { --heat: light-dark(#fdefc4, #43330e); --heat-ink: light-dark(#854d0e, #f8d272) }
+.heat-high { --heat: light-dark(#f8dcf8, #491a4c); --heat-ink: light-dark(#86198f, #f2b0f7) }
+.badge.heat { color: var(--heat-ink); background: var(--heat) }
+
+.form-dialog { width: min(30rem, 100% - 2rem) }

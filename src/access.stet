@@ -1,7 +1,7 @@
 // Who may see what. Queries and mutations get their rows from these functions, and don't test the
 // user themselves. Only an organizer's call is given a `Staff`.
 import server/backend { Staff }
-import ./grounds { Zone, ZoneId }
+import ./grounds { Grounds }
 import ./state { State }
 
-pub fn zones(db: State, _: Staff) -> Map<ZoneId, Zone> { db.zones.all().to_map() }
+pub fn grounds(db: State, _: Staff) -> Grounds { db.grounds() }

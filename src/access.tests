@@ -2,6 +2,7 @@ import server/access_test { Customer }
 import server/scenarios { anonymous }
 import server/two_worlds
 import ./account { joined, signed_in }
+import ./gates { GateDetails }
 import ./main { play }
 import ./people { invited }
 
@@ -15,12 +16,16 @@ test "each route keeps users apart" with scenarios {
   ])
 }
 
+// The next tests can't make up a gate by themselves, so an outsider tries this one.
+const any_gate = GateDetails { name: "Hatch", from: 1, to: 2, is_one_way: false }
+
 // The test above lets a `:shared` route send anything. This one plays a scene twice, changing only
 // a secret, and fails if any route then sends an outsider something different.
 test "only organizers can tell what a member's email address is" with scenarios {
   set_time_limit(5m)
   two_worlds.run(play, worlds => {
     (admin, (bo, _)) = (signed_in("admin"), invited("bo"))
+    _ = bo.post_call(Server.gates.add(any_gate))
     _ = worlds.secretly_either(
       owner: admin,
       outsiders: [bo, anonymous()],
@@ -46,7 +51,7 @@ fn set_up_users(name: Str) -> Customer {
   Customer {
     people: [user],
     staff: [copy admin, copy clerk],  // They may see every user's data.
-    staff_only: ["/_calls/people/*", "/_calls/zones/*"],
+    staff_only: ["/_calls/people/*", "/_calls/zones/*", "/_calls/gates/*", "/_calls/festival/*"],
     refused: [(signed_out, "/_calls/account/my_name"), (clerk, only_for_admins)],
     leavers: [(leaver, admin.new_call(Server.people.set_disabled(leaver_id, true)))],
   }

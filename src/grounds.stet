@@ -10,8 +10,9 @@ pub type Score = Int where 0 <= it <= 10, "Choose a score from 0 to 10."
 pub type ZoneId = Int
 pub type GateId = Int
 
-// The work of finding a route grows with the cube of this.
+// Every crew is planned again at each change, and these limits keep that quick.
 pub const max_zones = 60
+pub const max_gates = 200
 
 pub data Zone { name: Name, score: Score, is_off_limits: Bool = false }
 

@@ -4,8 +4,9 @@
 // So this follows Feldman and Ruhl ("The directed Steiner network problem is tractable for a
 // constant number of terminals", 1999). Two walkers leave the start together. One goes forward
 // along the way in, the other goes backward along the way out, and they meet at the goal. A walker
-// pays for a node on leaving it, unless the other is standing there. Where both ways share a stretch
-// in the same direction, the walkers come to its opposite ends, and swap places for one payment.
+// pays for a node on leaving it, unless the other is standing there. Where both ways share a
+// stretch in the same direction, the walkers come to its opposite ends, and swap places for one
+// payment.
 import graph
 
 pub type Weight = u32
@@ -23,12 +24,15 @@ type Walkers {
   paths_from: List<graph.ShortestPaths>,  // A path's cost leaves out its last node.
 }
 
-// Returns the nodes of the lightest trip from `start` to `goal` and back, or none if there's no trip.
+// Returns the nodes of the lightest trip from `start` to `goal` and back, or none if there's no
+// trip.
 pub fn lightest(network: Network, start: Int, goal: Int) -> Set<Int>? {
   walkers = Walkers.new(network)
   target = walkers.number(Places { forward: goal, backward: goal })
   var search = graph.Search.new(network.weights.size * network.weights.size)
-  search.start([graph.Step { to: walkers.number(Places { forward: start, backward: start }), cost: 0 }])
+  search.start([
+    graph.Step { to: walkers.number(Places { forward: start, backward: start }), cost: 0 },
+  ])
 
   while search.next() is some((number, _)) {
     if number == target { break }

@@ -4,6 +4,8 @@ import server/http
 import ./account
 import ./account_mail
 
+import ./festival
+import ./gates
 import ./people
 import ./reset
 import ./state { database }
@@ -20,6 +22,8 @@ pub fn config() -> http.Config {
 pub fn add(edit router: backend.Router) {
   account.add_routes(edit router)
   zones.add_routes(edit router)
+  festival.add_routes(edit router)
+  gates.add_routes(edit router)
   people.add_routes(edit router)
   reset.add_routes(edit router)
   backend.add_sign_out(edit router, database)

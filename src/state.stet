@@ -3,7 +3,7 @@
 import server/members
 import server/saved_state
 import server/store
-import ./grounds { Zone, ZoneId }
+import ./grounds { Gate, GateId, Grounds, Zone, ZoneId }
 import ./roles { Role }
 
 // A form shows the message that follows each `where`.
@@ -14,6 +14,7 @@ pub type State {
   // By user id. Show these to others, and not email addresses.
   pub names: store.Table<Text, UserName> = store.Table(),
   pub zones: store.Table<ZoneId, Zone> = store.Table(),
+  pub gates: store.Table<GateId, Gate> = store.Table(),
   last_id: Int = 0,
 }
 
@@ -23,6 +24,10 @@ pub State is store.Tables
 pub fn State.new_id(edit self) -> Int {
   @last_id += 1
   @last_id
+}
+
+pub fn State.grounds(self) -> Grounds {
+  Grounds { zones: @zones.all().to_map(), gates: @gates.all().to_map() }
 }
 
 pub const database = saved_state.Database<State>.new()
@@ -44,7 +49,7 @@ pub State is saved_state.Stored {
   // This runs after every change, whichever mutation, job or sign-up made it. If a rule is broken,
   // nothing is saved.
   fn rules(before: State, after: State, edit tx: saved_state.Tx) {
-    State { names, zones, last_id: _ } = after
+    State { names, zones, gates, last_id: _ } = after
     is_organizer = tx.role >= Role.organizer.rank()
 
     only_own_name = names.all_changes(before.names, (member_id, _, _) => member_id == tx.user_id)
@@ -53,5 +58,20 @@ pub State is saved_state.Stored {
     same_zones = zones.all_changes(before.zones, (_, _, _) => false)
     kept_zones = tx.keeps_rule("only organizers change zones", same_zones or is_organizer)
     proved require kept_zones
+
+    same_gates = gates.all_changes(before.gates, (_, _, _) => false)
+    kept_gates = tx.keeps_rule("only organizers change gates", same_gates or is_organizer)
+    proved require kept_gates
+  }
+
+  // These run after every change too, and a new release tests them on the rows that it starts with.
+  fn invariants(before: State, after: State, edit checks: saved_state.Checks) {
+    State { zones, gates, .. } = after
+    same_grounds = zones.all_changes(before.zones, (_, _, _) => false)
+      and gates.all_changes(before.gates, (_, _, _) => false)
+    if same_grounds { return }
+
+    have_zones = gates.all().values().all(gate => zones.has(gate.from) and zones.has(gate.to))
+    checks.guard_rule("a gate joins zones that exist", have_zones)
   }
 }

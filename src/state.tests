@@ -1,10 +1,15 @@
 // These tests break each rule in `State.rules` on purpose. The mutations never do, so nothing else
 // would notice if a rule were weakened or removed.
 
+const stage_door = Gate { name: "Stage Door", from: 1, to: 2, is_one_way: false }
+
 // Returns whether the rules let Ann make this edit to a small festival.
 fn is_allowed(role: Role, make_edit: fn(edit State)) -> Bool {
   var before = State {}
   before.zones.insert(1, Zone { name: "Camp", score: 0 })
+  before.zones.insert(2, Zone { name: "Stage", score: 8 })
+  before.zones.insert(3, Zone { name: "Field", score: 1 })
+  before.gates.insert(4, stage_door)
   var after = copy before, tx = saved_state.fake_tx("ann", Moment.epoch(), role.rank())
   make_edit(edit after)
   saved_state.run_rules(before, after, edit tx)
@@ -23,5 +28,16 @@ test "only organizers set someone else's name" {
 test "only organizers change zones" {
   id = each(1, 9)
   expect is_only_for_organizers(db => db.zones.put(id, Zone { name: "Camp", score: 3 }))
-  expect is_only_for_organizers(db => db.zones.remove(1))
+  expect is_only_for_organizers(db => db.zones.remove(3))
+}
+
+test "only organizers change gates" {
+  id = each(4, 9)
+  expect is_only_for_organizers(db => db.gates.put(id, Gate { ..stage_door, name: "Ramp" }))
+  expect is_only_for_organizers(db => db.gates.remove(4))
+}
+
+test "a gate joins zones that exist" {
+  expect not is_allowed(:admin, db => db.gates.put(9, Gate { ..stage_door, to: 8 }))
+  expect not is_allowed(:admin, db => db.zones.remove(2))
 }

@@ -3,19 +3,13 @@ import calls
 import server/backend { Staff }
 import ./grounds { max_zones, Name, Score, Zone, ZoneId }
 import ./access
-import ./naming { unique_name }
+import ./entries { unique_name }
 import ./state { State }
 
 pub data ZoneDetails { name: Name, score: Score }
 
-pub data ListedZone { key id: ZoneId, name: Name, score: Score }
-
-export query list(staff: Staff, db: State) -> List<ListedZone> {
-  access.zones(db, staff).map((id, zone) => ListedZone { id, name: zone.name, score: zone.score })
-}
-
 export mutation add(staff: Staff, edit db: State, details: ZoneDetails) -> ZoneId {
-  zones = access.zones(db, staff)
+  zones = access.grounds(db, staff).zones
   if zones.size >= max_zones {
     fail calls.invalid("A festival can have up to {max_zones} zones.")
   }

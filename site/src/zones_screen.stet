@@ -1,32 +1,55 @@
 // The organizers' table of zones.
 import fields
-import extra/data_table { DataTable }
-import ../../src/zones
-import ./layout { Field }
+import icons { Icon }
+import extra/data_table { column, DataTable }
+import ../../src/festival { Overview, ShownZone }
+import ./parts { heat_of, HeatBadge }
 import ./shell { Shell }
+import ./zone_forms { NewZoneDialog }
 
-data ZoneRow { id: Int, name: Text, score: Int }
+data ZoneRow { id: Int, name: Text, score: Int, heat: Text, gates: Int }
 
 ZoneRow is fields.Fields
 
+fn row_for(zone: ShownZone, overview: Overview) -> ZoneRow {
+  ZoneRow {
+    id: zone.id,
+    name: zone.name,
+    score: zone.score,
+    heat: heat_of(zone.score).label,
+    gates: overview.gates.count(gate => gate.from == zone.id or gate.to == zone.id),
+  }
+}
+
 view ZonesScreen() at "/zones" in Shell {
-  live all_zones = await Server.zones.list()
-  live rows = @all_zones.map(zone => ZoneRow { id: zone.id, name: zone.name, score: zone.score })
-  live columns = [data_table.column("name", "Zone"), data_table.column("score", "Score")]
+  live overview = await Server.festival.overview()
+  live rows = @overview.zones.map(zone => row_for(zone, @overview))
+  live columns = [
+    column("name", "Zone"),
+    column("score", "Score"),
+    column("heat", "Sensitivity", sortable: false, filter: true),
+    column("gates", "Gates"),
+  ]
   live table = data_table.table(@rows, row => "{row.id}", @columns, default_sort: "name")
+  var is_adding = false
 
   <title>"Zones"</title>
-  <h1>"Zones"</h1>
-  <form
-    class="row"
-    on.submit={
-      _ = await Server.zones.add(form)
-      form.reset()
+  <header>
+    <hgroup>
+      <h1>"Zones"</h1>
+      <p>"The higher a zone's score, the harder routes try to avoid it."</p>
+    </hgroup>
+    <button class="primary" on.click={@is_adding = true}>
+      <Icon name={icons.plus}/>"Add zone"
+    </button>
+  </header>
+  <DataTable table={@table} label="Zones" empty="There are no zones yet.">
+    view cell(row, field) {
+      match field {
+        "heat" => <HeatBadge score={row.score}>{row.heat}</HeatBadge>
+        else => "{@table.cell_text(row, field)}"
+      }
     }
-  >
-    <Field label="Name" name="name" required/>
-    <Field label="Sensitivity score" name="score" type="number" required/>
-    <button class="primary">"Add zone"</button>
-  </form>
-  <DataTable table={@table} label="Zones" empty="There are no zones yet."/>
+  </DataTable>
+  if @is_adding { <NewZoneDialog on.close={@is_adding = false}/> }
 }

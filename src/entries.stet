@@ -1,9 +1,10 @@
-// People find their way by names, so no two things of a kind may have names that look alike.
+// Checks of what organizers enter, which the forms for zones, gates and crews share.
 import calls
 import unicode
-import ./grounds { Name }
+import ./grounds { Grounds, Name, ZoneId }
 
-// Returns the name as it should be saved. `kind` is a word such as "zone".
+// Returns the name as it should be saved. People find their way by names, so no two of a `kind`,
+// such as "zone", may look alike.
 pub fn unique_name(typed: Str, taken: [Text], kind: Str) -> Name {
   name = Name.of(unicode.trim(typed)) else fail calls.invalid("Enter a name.", field: "name")
   key = unicode.name_key(name)
@@ -20,3 +21,10 @@ expect unique_name("main STAGE", ["Main Stage"], "zone") fails e
   and e.message == "There's already a zone called Main Stage."
 
 expect unique_name("\u{a0}", [], "zone") fails e and e.message == "Enter a name."
+
+// A form offers only zones that exist, but it may have been open for a while.
+pub fn check_zone_exists(grounds: Grounds, id: ZoneId, field: Str = "zone") {
+  if not grounds.zones.has(id) {
+    fail calls.invalid("That zone has been deleted.", field: field)
+  }
+}

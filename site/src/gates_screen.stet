@@ -1,0 +1,69 @@
+// The organizers' table of gates.
+import fields
+import icons { Icon }
+import extra/data_table { column, DataTable }
+import ../../src/festival { Overview, ShownGate }
+import ./gate_forms { NewGateDialog }
+import ./parts { zone_name }
+import ./shell { Shell }
+
+data GateRow { id: Int, name: Text, joins: Text, direction: Text, status: Text, is_closed: Bool }
+
+GateRow is fields.Fields
+
+pub fn joins(gate: ShownGate, overview: Overview) -> Text {
+  arrow = if gate.is_one_way { "→" } else { "↔" }
+  "{zone_name(overview.zones, gate.from)} {arrow} {zone_name(overview.zones, gate.to)}"
+}
+
+fn row_for(gate: ShownGate, overview: Overview) -> GateRow {
+  GateRow {
+    id: gate.id,
+    name: gate.name,
+    joins: joins(gate, overview),
+    direction: if gate.is_one_way { "One-way" } else { "Two-way" },
+    status: if gate.is_closed { "Closed" } else { "Open" },
+    is_closed: gate.is_closed,
+  }
+}
+
+view GatesScreen() at "/gates" in Shell {
+  live overview = await Server.festival.overview()
+  live rows = @overview.gates.map(gate => row_for(gate, @overview))
+  live columns = [
+    column("name", "Gate"),
+    column("joins", "Joins"),
+    column("direction", "Direction", filter: true, cell_class: "wide-only"),
+    column("status", "Status", filter: true, cell_class: "card-top"),
+  ]
+  live table = data_table.table(@rows, row => "{row.id}", @columns, default_sort: "name")
+  var is_adding = false
+
+  <title>"Gates"</title>
+  <header>
+    <hgroup>
+      <h1>"Gates"</h1>
+      <p>"Choose a gate to close it, open it or change it."</p>
+    </hgroup>
+    <button class="primary" disabled={@overview.zones.size < 2} on.click={@is_adding = true}>
+      <Icon name={icons.plus}/>"Add gate"
+    </button>
+  </header>
+  <DataTable table={@table} label="Gates" empty="There are no gates yet. Each joins two zones.">
+    view cell(row, field) {
+      match field {
+        "status" => <span
+          class="status"
+          class.danger={row.is_closed}
+          class.success={not row.is_closed}
+        >
+          {row.status}
+        </span>
+        else => "{@table.cell_text(row, field)}"
+      }
+    }
+  </DataTable>
+  if @is_adding {
+    <NewGateDialog zones={@overview.zones} on.close={@is_adding = false}/>
+  }
+}

@@ -1,0 +1,53 @@
+// Small pieces that several screens use.
+import widgets/dialog
+import ../../src/festival { ShownZone }
+
+pub table Heat | label: Str {
+  public       | "Public"
+  low          | "Low"
+  medium       | "Medium"
+  high         | "High"
+}
+
+pub table heat_of(score: Int) -> Heat {
+  0     => :public
+  1..=3 => :low
+  4..=6 => :medium
+  else  => :high
+}
+
+pub fn zone_name(zones: [ShownZone], id: Int) -> Text {
+  zones.first_where(zone => zone.id == id)?.name else "a deleted zone"
+}
+
+pub view HeatBadge(score: Int, children: view()) {
+  <span class="badge heat heat-{heat_of(score).name}">children()</span>
+}
+
+pub view FormDialog(title: Str, on.close, children: view()) {
+  <dialog.Dialog class="form-dialog" aria-label={title} on.close={on.close()}>
+    <h2>{title}</h2>
+    children()
+  </dialog.Dialog>
+}
+
+pub view FormButtons(verb: Str, on.cancel) {
+  <footer>
+    <button type="button" on.click={on.cancel()}>"Cancel"</button>
+    <button class="primary">{verb}</button>
+  </footer>
+}
+
+pub view ZoneSelect(label: Str, zones: [ShownZone], ...select) {
+  <div>
+    <label>
+      {label}
+      <select required ...>
+        <option value="">"Choose a zone"</option>
+        for zone in zones.sorted_by(it => it.name.lower_ascii()) {
+          <option value={zone.id}>{zone.name}</option>
+        }
+      </select>
+    </label>
+  </div>
+}

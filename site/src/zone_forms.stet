@@ -1,0 +1,38 @@
+// The dialogs that add and edit a zone.
+import editing { Draft }
+import ../../src/zones { ZoneDetails }
+import ./layout { Field }
+import ./parts { FormButtons, FormDialog }
+
+pub view NewZoneDialog(on.close) {
+  var draft = Draft<ZoneDetails>.blank()
+
+  <FormDialog title="New zone" on.close={on.close()}>
+    <form
+      edits={edit @draft}
+      key="new zone"
+      on.submit={
+        _ = await Server.zones.add(form)
+        on.close()
+      }
+    >
+      <ZoneFields draft={edit @draft}/>
+      <FormButtons verb="Add" on.cancel={on.close()}/>
+    </form>
+  </FormDialog>
+}
+
+view ZoneFields(edit draft: Draft<ZoneDetails>) {
+  <Field label="Name" value={edit @draft.name} required autofocus/>
+  <Field
+    label="Sensitivity score"
+    type="number"
+    min="0"
+    max="10"
+    value={edit @draft.score}
+    required
+  />
+  <small class="muted">
+    "From 0 for a public field to 10 for the cash office. Routes keep their total as low as they can."
+  </small>
+}
