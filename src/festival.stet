@@ -1,7 +1,10 @@
 // The whole festival, as the organizers' screens show it.
 import server/backend { Staff }
 import ./access
+import ./crew { Crew, CrewId }
+import ./crews { CrewDetails, details_of }
 import ./grounds { GateId, Grounds, Name, Score, ZoneId }
+import ./planner { Plan }
 import ./state { State }
 
 pub data ShownZone { key id: ZoneId, name: Name, score: Score, is_off_limits: Bool }
@@ -15,11 +18,33 @@ pub data ShownGate {
   is_closed: Bool,
 }
 
-pub data Overview { zones: List<ShownZone>, gates: List<ShownGate> }
+// A crew that's cut off has no score, and nothing on its wristband.
+pub data ShownCrew {
+  key id: CrewId,
+  details: CrewDetails,
+  plan: Plan,
+  wristband: List<ZoneId>,
+  score: Int?,
+  planned_at: Moment,
+}
+
+pub data Overview { zones: List<ShownZone>, gates: List<ShownGate>, crews: List<ShownCrew> }
 
 export query overview(staff: Staff, db: State) -> Overview {
   grounds = access.grounds(db, staff)
-  Overview { zones: shown_zones(grounds), gates: shown_gates(grounds) }
+  crews = access.crews(db, staff).map((id, crew) => shown_crew(id, crew, grounds))
+  Overview { zones: shown_zones(grounds), gates: shown_gates(grounds), crews }
+}
+
+pub fn shown_crew(id: CrewId, crew: Crew, grounds: Grounds) -> ShownCrew {
+  ShownCrew {
+    id,
+    details: details_of(crew),
+    plan: crew.plan,
+    wristband: crew.wristband(),
+    score: if crew.plan is :routed(route) { route.score(grounds) } else { none },
+    planned_at: crew.planned_at,
+  }
 }
 
 pub fn shown_zones(grounds: Grounds) -> List<ShownZone> {

@@ -1,14 +1,15 @@
 // Adding, editing and deleting gates.
 import calls
-import server/backend { Staff }
+import server/backend { Staff, Tx }
 import ./access
 import ./grounds { Gate, GateId, Grounds, max_gates, Name, ZoneId }
 import ./entries { check_zone_exists, unique_name }
+import ./rerouting
 import ./state { State }
 
 pub data GateDetails { name: Name, from: ZoneId, to: ZoneId, is_one_way: Bool }
 
-export mutation add(staff: Staff, edit db: State, details: GateDetails) -> GateId {
+export mutation add(staff: Staff, edit db: State, edit tx: Tx, details: GateDetails) -> GateId {
   before = access.grounds(db, staff)
   if before.gates.size >= max_gates {
     fail calls.invalid("A festival can have up to {max_gates} gates.")
@@ -16,6 +17,7 @@ export mutation add(staff: Staff, edit db: State, details: GateDetails) -> GateI
 
   id = db.new_id()
   db.gates.insert(id, checked_gate(before, id, details))
+  _ = rerouting.replan_all(edit db, tx, staff)
   id
 }
 

@@ -17,13 +17,9 @@ pub fn plan(grounds: Grounds, job: Job, familiar: Familiar = Familiar {}) -> Pla
     every route: Route { not route.is_allowed(grounds, job) }
   }
 
-  if not may_enter(grounds, job, job.start) { return :cut_off(:start_off_limits) }
-  if not may_enter(grounds, job, job.work) { return :cut_off(:work_off_limits) }
+  if obstacle(grounds, job) is some(found) { return :cut_off(found) }
 
   steps = open_steps(grounds, job)
-  if shortest_walk(steps, job.start, job.work) is none { return :cut_off(:no_way_in) }
-  if shortest_walk(steps, job.work, job.start) is none { return :cut_off(:no_way_out) }
-
   zones = lightest_zones(grounds, job, steps, familiar)
   inside = steps.filter(step => zones.has(step.to))
   :routed(Route {
@@ -31,6 +27,17 @@ pub fn plan(grounds: Grounds, job: Job, familiar: Familiar = Familiar {}) -> Pla
     way_in: shortest_walk(inside, job.start, job.work) else panic("those zones hold a way in"),
     way_out: shortest_walk(inside, job.work, job.start) else panic("those zones hold a way out"),
   })
+}
+
+// Why the crew can't get to its job and back, or none if it can.
+pub fn obstacle(grounds: Grounds, job: Job) -> Obstacle? {
+  if not may_enter(grounds, job, job.start) { return :start_off_limits }
+  if not may_enter(grounds, job, job.work) { return :work_off_limits }
+
+  steps = open_steps(grounds, job)
+  if shortest_walk(steps, job.start, job.work) is none { return :no_way_in }
+  if shortest_walk(steps, job.work, job.start) is none { return :no_way_out }
+  none
 }
 
 fn lightest_zones(grounds: Grounds, job: Job, steps: [Step], familiar: Familiar) -> List<ZoneId> {

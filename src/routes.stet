@@ -4,6 +4,7 @@ import server/http
 import ./account
 import ./account_mail
 
+import ./crews
 import ./festival
 import ./gates
 import ./people
@@ -22,6 +23,7 @@ pub fn config() -> http.Config {
 pub fn add(edit router: backend.Router) {
   account.add_routes(edit router)
   zones.add_routes(edit router)
+  crews.add_routes(edit router)
   festival.add_routes(edit router)
   gates.add_routes(edit router)
   people.add_routes(edit router)

@@ -1,8 +1,10 @@
 // What the server saves, and the rules that it follows. Rows are held in memory, and each change is
 // synced to a log on disk before the reply is sent.
 import server/members
+import server/private_rows { Private }
 import server/saved_state
 import server/store
+import ./crew { Crew, CrewId }
 import ./grounds { Gate, GateId, Grounds, Zone, ZoneId }
 import ./roles { Role }
 
@@ -15,6 +17,9 @@ pub type State {
   pub names: store.Table<Text, UserName> = store.Table(),
   pub zones: store.Table<ZoneId, Zone> = store.Table(),
   pub gates: store.Table<GateId, Gate> = store.Table(),
+
+  // Each row's owner is the crew itself, and only access.stet can look inside.
+  pub crews: store.Table<CrewId, Private<Crew>> = store.Table(),
   last_id: Int = 0,
 }
 
@@ -29,6 +34,8 @@ pub fn State.new_id(edit self) -> Int {
 pub fn State.grounds(self) -> Grounds {
   Grounds { zones: @zones.all().to_map(), gates: @gates.all().to_map() }
 }
+
+pub fn State.put_crew(edit self, id: Str, crew: Crew) { @crews.put(id, Private(id, crew)) }
 
 pub const database = saved_state.Database<State>.new()
 
@@ -49,7 +56,7 @@ pub State is saved_state.Stored {
   // This runs after every change, whichever mutation, job or sign-up made it. If a rule is broken,
   // nothing is saved.
   fn rules(before: State, after: State, edit tx: saved_state.Tx) {
-    State { names, zones, gates, last_id: _ } = after
+    State { names, zones, gates, crews, last_id: _ } = after
     is_organizer = tx.role >= Role.organizer.rank()
 
     only_own_name = names.all_changes(before.names, (member_id, _, _) => member_id == tx.user_id)
@@ -62,16 +69,28 @@ pub State is saved_state.Stored {
     same_gates = gates.all_changes(before.gates, (_, _, _) => false)
     kept_gates = tx.keeps_rule("only organizers change gates", same_gates or is_organizer)
     proved require kept_gates
+
+    same_crews = crews.all_changes(before.crews, (_, _, _) => false)
+    kept_crews = tx.keeps_rule("only organizers change crews", same_crews or is_organizer)
+    proved require kept_crews
   }
 
   // These run after every change too, and a new release tests them on the rows that it starts with.
   fn invariants(before: State, after: State, edit checks: saved_state.Checks) {
-    State { zones, gates, .. } = after
+    State { zones, gates, crews, .. } = after
     same_grounds = zones.all_changes(before.zones, (_, _, _) => false)
       and gates.all_changes(before.gates, (_, _, _) => false)
-    if same_grounds { return }
+    if same_grounds and crews.all_changes(before.crews, (_, _, _) => false) { return }
 
     have_zones = gates.all().values().all(gate => zones.has(gate.from) and zones.has(gate.to))
     checks.guard_rule("a gate joins zones that exist", have_zones)
+
+    // This refuses any change to the grounds that leaves a crew with a route that's out of date.
+    grounds = after.grounds()
+    plans_fit = crews.all().to_list().all(((id, stored)) => {
+      stored.read(private_rows.read_as(id)) is some(crew) and crew.fits(grounds)
+    })
+
+    checks.guard_rule("each crew has a route that it may take, or is really cut off", plans_fit)
   }
 }

@@ -1,7 +1,15 @@
+import ./planner
+import ./route { Job }
+
 // These tests break each rule in `State.rules` on purpose. The mutations never do, so nothing else
 // would notice if a rule were weakened or removed.
 
 const stage_door = Gate { name: "Stage Door", from: 1, to: 2, is_one_way: false }
+
+fn band_on(db: State) -> Crew {
+  job = Job { start: 1, work: 2 }
+  Crew { name: "Band", job, plan: planner.plan(db.grounds(), job), planned_at: Moment.epoch() }
+}
 
 // Returns whether the rules let Ann make this edit to a small festival.
 fn is_allowed(role: Role, make_edit: fn(edit State)) -> Bool {
@@ -9,7 +17,10 @@ fn is_allowed(role: Role, make_edit: fn(edit State)) -> Bool {
   before.zones.insert(1, Zone { name: "Camp", score: 0 })
   before.zones.insert(2, Zone { name: "Stage", score: 8 })
   before.zones.insert(3, Zone { name: "Field", score: 1 })
+  before.zones.insert(6, Zone { name: "Island", score: 1 })
   before.gates.insert(4, stage_door)
+  before.gates.insert(5, Gate { ..stage_door, to: 3 })
+  before.put_crew("band", band_on(before))
   var after = copy before, tx = saved_state.fake_tx("ann", Moment.epoch(), role.rank())
   make_edit(edit after)
   saved_state.run_rules(before, after, edit tx)
@@ -28,16 +39,44 @@ test "only organizers set someone else's name" {
 test "only organizers change zones" {
   id = each(1, 9)
   expect is_only_for_organizers(db => db.zones.put(id, Zone { name: "Camp", score: 3 }))
-  expect is_only_for_organizers(db => db.zones.remove(3))
+  expect is_only_for_organizers(db => db.zones.remove(6))
 }
 
 test "only organizers change gates" {
   id = each(4, 9)
   expect is_only_for_organizers(db => db.gates.put(id, Gate { ..stage_door, name: "Ramp" }))
-  expect is_only_for_organizers(db => db.gates.remove(4))
+  expect is_only_for_organizers(db => db.gates.remove(5))
 }
 
 test "a gate joins zones that exist" {
   expect not is_allowed(:admin, db => db.gates.put(9, Gate { ..stage_door, to: 8 }))
-  expect not is_allowed(:admin, db => db.zones.remove(2))
+  expect not is_allowed(:admin, db => db.zones.remove(3))
+}
+
+test "only organizers change crews" {
+  expect is_only_for_organizers(db => db.put_crew("other", band_on(db)))
+  expect is_only_for_organizers(db => db.crews.remove("band"))
+}
+
+test "a change can't leave a crew with a route that it may not take" {
+  closed = Gate { ..stage_door, is_closed: true }
+  expect not is_allowed(:admin, db => db.gates.put(4, closed))
+  expect not is_allowed(:admin, db => db.gates.put(4, Gate { ..stage_door, is_one_way: true }))
+  expect not is_allowed(:admin, db => db.zones.put(2, Zone {
+    name: "Stage",
+    score: 8,
+    is_off_limits: true,
+  }))
+
+  expect is_allowed(:admin, db => {
+    db.gates.put(4, closed)
+    db.put_crew("band", band_on(db))
+  })
+}
+
+test "a crew that has a way isn't saved as cut off" {
+  expect not is_allowed(:admin, db => db.put_crew("band", Crew {
+    ..band_on(db),
+    plan: :cut_off(:no_way_in),
+  }))
 }

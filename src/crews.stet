@@ -1,0 +1,69 @@
+// Adding, editing and deleting crews.
+import calls { Edit, Seen }
+import server/backend { Staff, Tx }
+import ./access
+import ./crew { Crew, CrewId, max_crews }
+import ./entries { check_zone_exists, unique_name }
+import ./grounds { Grounds, Name, ZoneId }
+import ./planner
+import ./route { Job }
+import ./state { State }
+
+pub data CrewDetails { name: Name, start: ZoneId, work: ZoneId, barred: List<ZoneId> = [] }
+
+pub fn details_of(crew: Crew) -> CrewDetails {
+  CrewDetails {
+    name: crew.name,
+    start: crew.job.start,
+    work: crew.job.work,
+    barred: crew.job.barred,
+  }
+}
+
+export mutation add(staff: Staff, edit db: State, edit tx: Tx, details: CrewDetails) -> CrewId {
+  if db.crews.size() >= max_crews {
+    fail calls.invalid("A festival can have up to {max_crews} crews.")
+  }
+
+  (id, grounds) = (tx.new_id(), access.grounds(db, staff))
+  name = unique_name(details.name, other_names(db, staff, id), "crew")
+  job = checked_job(grounds, details)
+  db.put_crew(id, Crew { name, job, plan: planner.plan(grounds, job), planned_at: tx.now })
+  id
+}
+
+export mutation update(
+  staff: Staff,
+  edit db: State,
+  edit tx: Tx,
+  id: CrewId,
+  change: Edit<CrewDetails>,
+) -> CrewDetails {
+  (saved, grounds) = (access.crew(db, staff, id), access.grounds(db, staff))
+  details = change.over(details_of(saved))
+  name = unique_name(details.name, other_names(db, staff, id), "crew")
+  edited = Crew { ..saved, name, job: checked_job(grounds, details) }
+  db.put_crew(id, edited.replanned(grounds, tx.now))
+  details_of(edited)
+}
+
+export mutation delete(staff: Staff, edit db: State, id: CrewId, seen: Seen<CrewDetails>) {
+  seen.check_unchanged(details_of(access.crew(db, staff, id)))
+  db.crews.remove(id)
+}
+
+fn other_names(db: State, staff: Staff, id: CrewId) -> List<Text> {
+  var crews = access.crews(db, staff)
+  _ = crews.swap_remove(id)
+  crews.map((_, crew) => Text(crew.name))
+}
+
+fn checked_job(grounds: Grounds, details: CrewDetails) -> Job {
+  CrewDetails { start, work, barred, .. } = details
+  check_zone_exists(grounds, start, field: "start")
+  check_zone_exists(grounds, work, field: "work")
+  for id in barred { check_zone_exists(grounds, id, field: "barred") }
+
+  // Taking them from the grounds leaves out any repeats.
+  Job { start, work, barred: grounds.zones.keys().filter(id => barred.has(id)) }
+}
