@@ -3,11 +3,11 @@ import server/backend { Staff }
 import ./access
 import ./crew { Crew, CrewId }
 import ./crews { CrewDetails, details_of }
-import ./grounds { GateId, Grounds, Name, Score, ZoneId }
+import ./grounds { GateId, Grounds, Name, Score, Spot, ZoneId }
 import ./planner { Plan }
 import ./state { State }
 
-pub data ShownZone { key id: ZoneId, name: Name, score: Score, is_off_limits: Bool }
+pub data ShownZone { key id: ZoneId, name: Name, score: Score, spot: Spot, is_off_limits: Bool }
 
 pub data ShownGate {
   key id: GateId,
@@ -49,7 +49,13 @@ pub fn shown_crew(id: CrewId, crew: Crew, grounds: Grounds) -> ShownCrew {
 
 pub fn shown_zones(grounds: Grounds) -> List<ShownZone> {
   grounds.zones.map((id, zone) => {
-    ShownZone { id, name: zone.name, score: zone.score, is_off_limits: zone.is_off_limits }
+    ShownZone {
+      id,
+      name: zone.name,
+      score: zone.score,
+      spot: zone.spot,
+      is_off_limits: zone.is_off_limits,
+    }
   })
 }
 

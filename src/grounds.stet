@@ -1,4 +1,5 @@
 // The festival's grounds: its zones, and the gates between them.
+import ../share/map_size { map_height, map_width }
 
 // A form shows the message that follows each `where`.
 pub type Name = Text
@@ -14,7 +15,15 @@ pub type GateId = Int
 pub const max_zones = 60
 pub const max_gates = 200
 
-pub data Zone { name: Name, score: Score, is_off_limits: Bool = false }
+// Where the middle of a zone is drawn. It makes no difference to any route.
+pub data Spot { x: Int, y: Int } where 0 <= x <= map_width and 0 <= y <= map_height
+
+pub data Zone {
+  name: Name,
+  score: Score,
+  spot: Spot = Spot { x: 0, y: 0 },
+  is_off_limits: Bool = false,
+}
 
 // A one-way gate only leads from `from` to `to`.
 pub data Gate { name: Name, from: ZoneId, to: ZoneId, is_one_way: Bool, is_closed: Bool = false }

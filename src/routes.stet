@@ -3,12 +3,12 @@ import server/backend
 import server/http
 import ./account
 import ./account_mail
-
 import ./crews
 import ./festival
 import ./gates
 import ./people
 import ./reset
+import ./sample
 import ./state { database }
 import ./zones
 
@@ -22,12 +22,13 @@ pub fn config() -> http.Config {
 // A file's add_routes serves its queries and mutations.
 pub fn add(edit router: backend.Router) {
   account.add_routes(edit router)
-  zones.add_routes(edit router)
   crews.add_routes(edit router)
   festival.add_routes(edit router)
   gates.add_routes(edit router)
   people.add_routes(edit router)
   reset.add_routes(edit router)
+  sample.add_routes(edit router)
+  zones.add_routes(edit router)
   backend.add_sign_out(edit router, database)
   router.background(() => account_mail.send_codes(database))
   router.background(() => account_mail.send_links(database))

@@ -1,5 +1,6 @@
 import test_tabs { css }
 import server/scenarios
+import ../share/map_size { zone_height, zone_width }
 import ./account { signed_in }
 import ./main { play }
 
@@ -18,4 +19,16 @@ test "an organizer adds zones, and is told what's wrong with a bad one" with sce
     tab.click("Cancel")
     expect tab.texts(css("tbody td")) == ["Camp", "0", "Public", "0", "Stage", "8", "High", "0"]
   })
+}
+
+test "new zones are never put on top of each other" {
+  var zones = List<Zone>()
+  for _ in 0..max_zones {
+    spot = roomiest_spot(zones)
+    expect zones.all(
+      zone => (zone.spot.x - spot.x).abs() > zone_width
+        or (zone.spot.y - spot.y).abs() > zone_height
+    )
+    zones.push(Zone { name: "Zone", score: 0, spot })
+  }
 }

@@ -1,0 +1,39 @@
+// Most scenes start from the sample festival, and find its parts by name with these helpers.
+import server/scenarios { TestClient }
+import ./account { signed_in }
+import ./festival { ShownCrew, ShownGate, ShownZone }
+import ./main { play }
+
+// Loads the sample, and returns the admin.
+pub fn sample_festival() -> TestClient {
+  admin = signed_in("admin")
+  admin.send(Server.sample.load())
+  admin
+}
+
+pub fn zone_named(organizer: TestClient, name: Str) -> ShownZone {
+  zones = copy organizer.send(Server.festival.overview()).zones
+  zones.first_where(zone => zone.name == name) else panic("no such zone")
+}
+
+pub fn gate_named(organizer: TestClient, name: Str) -> ShownGate {
+  gates = copy organizer.send(Server.festival.overview()).gates
+  gates.first_where(gate => gate.name == name) else panic("no such gate")
+}
+
+pub fn crew_named(organizer: TestClient, name: Str) -> ShownCrew {
+  crews = copy organizer.send(Server.festival.overview()).crews
+  crews.first_where(crew => crew.details.name == name) else panic("no such crew")
+}
+
+test "the sample's scores are those worked out by hand, and it's only loaded once" with scenarios {
+  play(() => {
+    admin = sample_festival()
+    crews = copy admin.send(Server.festival.overview()).crews
+    expect crews.map(crew => "{crew.details.name} {crew.score else -1}") == [
+      "Noodle Bar 11", "Coffee Cart 11", "Stagehands 21", "Artist Liaison 12",
+      "Photographers 16", "Cash Runners 21", "Medics 11", "Fireworks -1",
+    ]
+    expect admin.send(Server.sample.load()) fails e and e.message.contains("no zones yet")
+  })
+}
