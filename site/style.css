@@ -40,3 +40,11 @@ fieldset[name=code] { display: contents }
 .badge.heat { color: var(--heat-ink); background: var(--heat) }
 
 .form-dialog { width: min(30rem, 100% - 2rem) }
+.stack.tight { --gap: 0.375rem }
+
+.zone-badges { display: flex; flex-wrap: wrap; gap: 0.3rem; margin: 0; padding: 0; list-style: none }
+.zone-badges li { margin: 0 }
+
+/* The way in and the way out differ by their dashes too, and not just by color. */
+.way-in { --way: light-dark(#6d28d9, #b79cff) }
+.way-out { --way: light-dark(#0e7490, #4fd1e5) }

@@ -1,9 +1,11 @@
+import test_tabs { BrowserTab, css }
 import server/scenarios
 import ./account { signed_in }
 import ./gates { GateDetails }
 import ./main { play }
+import ./sample { crew_named, sample_festival, zone_named }
 import ./zones { ZoneDetails }
-import ./festival
+import ./festival { ShownCrew }
 
 test "a crew is cut off until gates lead to its job and back" with scenarios {
   play(() => {
@@ -32,4 +34,73 @@ test "a crew is cut off until gates lead to its job and back" with scenarios {
     band = copy admin.send(Server.festival.overview()).crews[0]
     expect band.wristband == [camp, stage] and band.score == 9
   })
+}
+
+test "an edit or a delete from a screen that's out of date is refused" with scenarios {
+  play(() => {
+    admin = sample_festival()
+    ShownCrew { id, details, .. } = crew_named(admin, "Medics")
+    _ = admin.send(Server.crews.update(id, Edit.of(details, CrewDetails {
+      ..details,
+      name: "First Aid",
+    })))
+
+    late = Edit.of(details, CrewDetails { ..details, work: zone_named(admin, "Backstage").id })
+    expect admin.send(Server.crews.update(id, late)) fails e and e.message.contains("changed")
+    expect admin.send(Server.crews.delete(id, Seen.of(details))) fails e
+      and e.message.contains("changed")
+    expect crew_named(admin, "First Aid").details.work == details.work
+  })
+}
+
+// ## Through the page
+
+test "the table has each crew's wristband and score" with scenarios, test_tabs {
+  play(() => {
+    tab = sample_festival().open_tab("/crews")
+    expect tab.texts(css("tbody td:nth-child(1)")) == [
+      "Artist Liaison", "Cash Runners", "Coffee Cart", "Fireworks", "Medics", "Noodle Bar",
+      "Photographers", "Stagehands",
+    ]
+    expect tab.texts(css("tbody td:nth-child(4)")) == ["12", "21", "11", "", "11", "11", "16", "21"]
+    expect tab.texts(css("tbody tr:nth-child(8) .badge"))
+      == ["Loading Dock", "Crew Camp", "Production Yard", "Backstage", "Main Stage"]
+    expect tab.texts(css("tbody tr:nth-child(4) .status")) == ["Cut off"]
+  })
+}
+
+test "an organizer adds a crew, keeps it out of zones, and deletes it" with scenarios, test_tabs {
+  play(() => {
+    tab = sample_festival().open_tab("/crews")
+    tab.click("Add crew")
+    tab.type("Name", "Taco Truck")
+    tab.type("Starts from", "Crew Camp")
+    tab.type("Works in", "Food Court")
+    tab.click("Add")
+    expect tab.texts(css(".way-in b"))
+      == ["Crew Camp", "Loading Dock", "Service Road", "Food Court"]
+    expect tab.texts(css(".way-out small"))
+      == ["Through Food Arch", "Through Turnstile (one-way)", "Through Camp Gate"]
+    expect tab.has_text(css("hgroup"), "Total score 11")
+
+    keep_out_of(tab, "Service Road")
+    expect tab.texts(css(".wristband .badge"))
+      == ["Crew Camp", "Production Yard", "Backstage", "Arena", "Food Court"]
+    expect tab.has_text(css("hgroup"), "Kept out of Service Road · Total score 13")
+
+    keep_out_of(tab, "Backstage")
+    expect tab.is_visible("There's no way in from Crew Camp to Food Court.")
+    expect tab.count(css(".wristband")) == 0
+
+    tab.click("Delete crew")
+    tab.click("Delete")
+    expect tab.address() == "/crews" and not tab.is_visible("Taco Truck")
+  })
+}
+
+fn keep_out_of(tab: BrowserTab, zone: Str) {
+  tab.click("Edit crew")
+  tab.type("Off limits to this crew", zone)
+  tab.click(css("[role=option]", text: zone))
+  tab.click("Save")
 }

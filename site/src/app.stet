@@ -7,6 +7,8 @@ import ./account_screen
 import ./people_screen
 import ./reset_screens
 import ./sign_in { SignInForm }
+import ./crew_screen
+import ./crews_screen
 import ./gates_screen
 import ./home_screen
 import ./zones_screen

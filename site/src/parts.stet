@@ -24,6 +24,14 @@ pub view HeatBadge(score: Int, children: view()) {
   <span class="badge heat heat-{heat_of(score).name}">children()</span>
 }
 
+pub view ZoneBadges(ids: [Int], zones: [ShownZone]) {
+  <ul class="zone-badges">
+    for zone in ids.filter_map(id => zones.first_where(it => it.id == id)) {
+      <li><HeatBadge score={zone.score}>{zone.name}</HeatBadge></li>
+    }
+  </ul>
+}
+
 pub view FormDialog(title: Str, on.close, children: view()) {
   <dialog.Dialog class="form-dialog" aria-label={title} on.close={on.close()}>
     <h2>{title}</h2>

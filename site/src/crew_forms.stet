@@ -1,0 +1,70 @@
+// The dialogs that add and edit a crew.
+import editing { Draft }
+import router
+import text_search
+import widgets/combobox { MultiSelect, Option }
+import ../../src/crews { CrewDetails }
+import ../../src/festival { ShownCrew, ShownZone }
+import ./layout { Field }
+import ./parts { FormButtons, FormDialog, zone_name, ZoneSelect }
+
+pub view NewCrewDialog(zones: [ShownZone], on.close) {
+  var draft = Draft<CrewDetails>.blank()
+
+  <FormDialog title="New crew" on.close={on.close()}>
+    <form
+      edits={edit @draft}
+      key="new crew"
+      on.submit={
+        id = await Server.crews.add(form)
+        router.push("/crews/{id}")
+      }
+    >
+      <CrewFields draft={edit @draft} zones={zones}/>
+      <FormButtons verb="Add" on.cancel={on.close()}/>
+    </form>
+  </FormDialog>
+}
+
+pub view EditCrewDialog(crew: ShownCrew, zones: [ShownZone], on.close) {
+  var draft = Draft.of(crew.details)
+
+  <FormDialog title="Edit crew" on.close={on.close()}>
+    <form
+      edits={edit @draft}
+      key={crew.id}
+      on.submit={
+        await Server.crews.update(crew.id, form)
+        on.close()
+      }
+    >
+      <CrewFields draft={edit @draft} zones={zones}/>
+      <FormButtons verb="Save" on.cancel={on.close()}/>
+    </form>
+  </FormDialog>
+}
+
+view CrewFields(edit draft: Draft<CrewDetails>, zones: [ShownZone]) {
+  var search = ""
+  live matches = zones.filter(zone => text_search.contains(zone.name, @search))
+  live barred = @draft.barred.value() else []
+
+  <Field label="Name" value={edit @draft.name} required autofocus/>
+  <ZoneSelect label="Starts from" zones={zones} value={edit @draft.start}/>
+  <ZoneSelect label="Works in" zones={zones} value={edit @draft.work}/>
+  <div class="stack tight">
+    <label for="barred">"Off limits to this crew"</label>
+    <MultiSelect
+      id="barred"
+      placeholder="Add a zone"
+      chosen={@barred.map(id => option_for(id, zones))}
+      options={@matches.map(zone => option_for(zone.id, zones))}
+      on.search={@search = value}
+      on.change={@draft.barred.set(value.filter_map(option => option.value.to_int()))}
+    />
+  </div>
+}
+
+fn option_for(id: Int, zones: [ShownZone]) -> Option {
+  Option { value: "{id}", label: zone_name(zones, id) }
+}

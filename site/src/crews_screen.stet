@@ -1,0 +1,74 @@
+// The organizers' table of crews and their wristbands.
+import fields
+import icons { Icon }
+import extra/data_table { column, DataTable }
+import ../../src/festival { Overview, ShownCrew }
+import ./crew_forms { NewCrewDialog }
+import ./parts { zone_name, ZoneBadges }
+import ./shell { Shell }
+
+data CrewRow {
+  id: Text,
+  name: Text,
+  work: Text,
+  zone_ids: List<Int>,
+  zone_names: Text,  // so that a search finds the crews that may enter a zone
+  score: Int?,
+  status: Text,
+}
+
+CrewRow is fields.Fields
+
+fn row_for(crew: ShownCrew, overview: Overview) -> CrewRow {
+  CrewRow {
+    id: crew.id,
+    name: crew.details.name,
+    work: zone_name(overview.zones, crew.details.work),
+    zone_ids: crew.wristband,
+    zone_names: crew.wristband.map(id => zone_name(overview.zones, id)).join(", "),
+    score: crew.score,
+    status: if crew.plan is :cut_off(_) { "Cut off" } else { "Routed" },
+  }
+}
+
+view CrewsScreen() at "/crews" in Shell {
+  live overview = await Server.festival.overview()
+  live rows = @overview.crews.map(crew => row_for(crew, @overview))
+  live columns = [
+    column("name", "Crew"),
+    column("work", "Works in"),
+    column("zone_names", "Wristband", sortable: false, cell_class: "wrap"),
+    column("score", "Score"),
+    column("status", "Status", filter: true, cell_class: "card-top"),
+  ]
+  live table = data_table.table(@rows, row => row.id, @columns, default_sort: "name")
+  var is_adding = false
+
+  <title>"Crews"</title>
+  <header>
+    <hgroup>
+      <h1>"Crews"</h1>
+      <p>"Each wristband has just the zones on the crew's way in and out."</p>
+    </hgroup>
+    <button class="primary" disabled={@overview.zones.is_empty()} on.click={@is_adding = true}>
+      <Icon name={icons.plus}/>"Add crew"
+    </button>
+  </header>
+  <DataTable
+    table={@table}
+    label="Crews"
+    empty="There are no crews yet. Each needs a zone to work in."
+  >
+    view cell(row, field) {
+      match field {
+        "name" => <a class="row-link" href="/crews/{row.id}">{row.name}</a>
+        "zone_names" => <ZoneBadges ids={row.zone_ids} zones={@overview.zones}/>
+        "status" => <span class="status" class.danger={row.score is none}>{row.status}</span>
+        else => "{@table.cell_text(row, field)}"
+      }
+    }
+  </DataTable>
+  if @is_adding {
+    <NewCrewDialog zones={@overview.zones} on.close={@is_adding = false}/>
+  }
+}
