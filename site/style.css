@@ -4,7 +4,13 @@
 
 :root {
   --radius: 0.625rem;
-  --dusk: linear-gradient(160deg, #2e1065, #6d28d9 45%, #c0266d 80%, #e8590c);
+  --dusk: #2e1065, #6d28d9 45%, #c0266d 80%, #e8590c;
+}
+
+/* The map needs more room than the look gives a page. */
+@media (width >= 60rem) {
+  .shell > header { padding-inline: max(2.5rem, 50% - 45rem) }
+  .shell > main { max-width: 95rem; padding-inline: 2.5rem }
 }
 
 .short-form { max-width: 26rem }
@@ -12,7 +18,7 @@
 /* Signing in */
 
 .entrance { display: grid; grid-template-columns: 1fr 1fr; min-height: 100dvh }
-.entrance > header { display: grid; gap: 1rem; align-content: center; padding: 8vw; color: white; background: var(--dusk) }
+.entrance > header { display: grid; gap: 1rem; align-content: center; padding: 8vw; color: white; background: linear-gradient(160deg, var(--dusk)) }
 .entrance > header svg { width: 3.5rem; height: 3.5rem }
 .entrance > header strong { font-size: clamp(1.75rem, 4.5vw, 3.75rem); font-weight: 800; line-height: 1.05; letter-spacing: -0.03em }
 .entrance > header p { max-width: 26rem; font-size: 1.125rem }
@@ -48,3 +54,14 @@ fieldset[name=code] { display: contents }
 /* The way in and the way out differ by their dashes too, and not just by color. */
 .way-in { --way: light-dark(#6d28d9, #b79cff) }
 .way-out { --way: light-dark(#0e7490, #4fd1e5) }
+
+/* The map and its panel */
+
+.control-room { display: grid; grid-template-columns: minmax(0, 1fr) 22rem; gap: 1.25rem; align-items: start }
+.grounds { display: block; width: 100%; background: var(--muted); border-radius: var(--radius) }
+.panel-header { display: flex; gap: 0.5rem; align-items: start; justify-content: space-between }
+.panel-header h2 { font-size: 1.25rem; overflow-wrap: anywhere }
+
+@media (width < 60rem) {
+  .control-room { grid-template-columns: minmax(0, 1fr) }
+}

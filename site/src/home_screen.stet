@@ -9,7 +9,7 @@ view HomeScreen() at "/" in Shell {
   task send_organizers_on {
     run while @is_organizer
 
-    router.replace("/zones")
+    router.replace("/map")
   }
 
   if not @is_organizer { <h1>"You aren't in a crew yet"</h1> }

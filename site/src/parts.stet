@@ -1,12 +1,13 @@
 // Small pieces that several screens use.
+import icons { Icon }
 import widgets/dialog
 import ../../src/festival { ShownZone }
 
-pub table Heat | label: Str {
-  public       | "Public"
-  low          | "Low"
-  medium       | "Medium"
-  high         | "High"
+pub table Heat | label: Str | scores: Str {
+  public       | "Public"   | "0"
+  low          | "Low"      | "1–3"
+  medium       | "Medium"   | "4–6"
+  high         | "High"     | "7–10"
 }
 
 pub table heat_of(score: Int) -> Heat {
@@ -30,6 +31,15 @@ pub view ZoneBadges(ids: [Int], zones: [ShownZone]) {
       <li><HeatBadge score={zone.score}>{zone.name}</HeatBadge></li>
     }
   </ul>
+}
+
+pub view PanelHeader(title: Str, children: view(), on.close) {
+  <header class="panel-header">
+    <hgroup><h2>{title}</h2><p>children()</p></hgroup>
+    <button class="ghost icon" aria-label="Back to all crews" on.click={on.close()}>
+      <Icon name={icons.x}/>
+    </button>
+  </header>
 }
 
 pub view FormDialog(title: Str, on.close, children: view()) {

@@ -18,6 +18,7 @@ pub view Shell(children: view()) in Layout {
       <a class="brand" href="/"><Icon name={icons.tent}/>"Wristbands and Gates"</a>
       if @is_organizer {
         <nav>
+          <NavLink section="map"><Icon name={icons.map}/>"Map"</NavLink>
           <NavLink section="crews"><Icon name={icons.hard_hat}/>"Crews"</NavLink>
           <NavLink section="gates"><Icon name={icons.door_open}/>"Gates"</NavLink>
           <NavLink section="zones"><Icon name={icons.land_plot}/>"Zones"</NavLink>

@@ -2,7 +2,7 @@
   display: flex;
   min-height: 6rem;
   color: white;
-  background: var(--dusk);
+  background: linear-gradient(100deg, var(--dusk));
   border-radius: 1.25rem 3rem 3rem 1.25rem;
   break-inside: avoid;
   print-color-adjust: exact;

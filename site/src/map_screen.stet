@@ -1,0 +1,77 @@
+// The organizers' main screen: the map, with a panel about whatever they've chosen on it.
+import icons { Icon }
+import ../../src/festival { Overview }
+import ../../src/sample
+import ./crew_panels { CrewPanel, SummaryPanel }
+import ./gate_forms { NewGateDialog }
+import ./shell { Shell }
+import ./site_map { Choice, SiteMap }
+import ./zone_forms { NewZoneDialog }
+
+// The choice is in the address, so that the tables can link to it.
+view MapScreen(
+  edit gate: Int? = none,
+  edit zone: Int? = none,
+  edit crew: Text? = none,
+) at "/map" in Shell {
+  live overview = await Server.festival.overview()
+  live choice = choice_of(@gate, @zone, @crew)
+  var is_adding_zone = false
+  var is_adding_gate = false
+
+  fn choose(next: Choice) {
+    @gate = if next is :gate(id) { id } else { none }
+    @zone = if next is :zone(id) { id } else { none }
+    @crew = if next is :crew(id) { id } else { none }
+  }
+
+  <title>"Site map"</title>
+  <header>
+    <h1>"Site map"</h1>
+    <button on.click={@is_adding_zone = true}><Icon name={icons.plus}/>"Add zone"</button>
+    <button disabled={@overview.zones.size < 2} on.click={@is_adding_gate = true}>
+      <Icon name={icons.plus}/>"Add gate"
+    </button>
+  </header>
+  if @overview.zones.is_empty() {
+    <FirstSteps/>
+  } else {
+    <div class="control-room">
+      <div><SiteMap overview={@overview} choice={@choice} on.choose={choose(value)}/></div>
+      <aside class="card stack" aria-label="Details" tabindex="-1">
+        <Panel overview={@overview} choice={@choice} on.choose={choose(value)}/>
+      </aside>
+    </div>
+  }
+  if @is_adding_zone { <NewZoneDialog on.close={@is_adding_zone = false}/> }
+  if @is_adding_gate {
+    <NewGateDialog zones={@overview.zones} on.close={@is_adding_gate = false}/>
+  }
+}
+
+fn choice_of(gate: Int?, zone: Int?, crew: Text?) -> Choice {
+  if gate is some(id) { return :gate(id) }
+  if zone is some(id) { return :zone(id) }
+  if crew is some(id) { return :crew(id) }
+  :nothing
+}
+
+// If what was chosen has been deleted, this goes back to the summary.
+view Panel(overview: Overview, choice: Choice, on.choose: Choice) {
+  if overview.crews.first_where(it => choice == :crew(it.id)) is some(crew) {
+    <CrewPanel crew={crew} overview={overview} on.close={on.choose(:nothing)}/>
+  } else {
+    <SummaryPanel overview={overview}/>
+  }
+}
+
+view FirstSteps() {
+  <div class="empty">
+    <Icon name={icons.map}/>
+    <h2>"The field is empty"</h2>
+    <p>
+      "Add your zones, join them with gates, and say where each crew works. Their routes and wristbands follow by themselves."
+    </p>
+    <button class="primary" on.click={await Server.sample.load()}>"Load a sample festival"</button>
+  </div>
+}

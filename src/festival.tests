@@ -1,0 +1,39 @@
+// What the organizers' map shows.
+import test_tabs { css }
+import server/scenarios
+import ./account { signed_in }
+import ./main { play }
+import ./sample { sample_festival }
+
+test "an organizer lands on an empty map, and loads the sample" with scenarios, test_tabs {
+  play(() => {
+    tab = signed_in("admin").open_tab("/")
+    expect tab.address() == "/map" and tab.is_disabled("Add gate")
+    tab.click("Load a sample festival")
+    expect tab.count(css(".zone")) == 13 and tab.count(css(".gate")) == 17
+    expect tab.texts(css(".stats dd")) == ["7", "1", "1"]
+    expect tab.texts(css(".gate.closed")) == ["Yard Gate"]
+    expect tab.texts(css(".gate:has(.one-way)")) == ["Pit Steps", "Turnstile", "Goods In"]
+    expect tab.texts(css(".zone:has(.tag) text")) == ["Pyro Store", "10", "1 crew cut off"]
+
+    // Goods In leads right and a little up, from (120, 660) to (430, 640).
+    expect tab.attribute(css("[aria-label='Gate Goods In'] path"), "transform") == "rotate(-4)"
+  })
+}
+
+test "choosing a crew draws its route, each way in its own lane" with scenarios, test_tabs {
+  play(() => {
+    tab = sample_festival().open_tab("/map")
+    tab.click("Route of Artist Liaison")
+    expect tab.is_visible("2 zones on its wristband, scoring 12")
+    expect tab.texts(css(".zone:not(.faded) :is(.name, .tag)"))
+      == ["Artist Parking", "Start", "Artist Village", "Job"]
+
+    // The zones are at (130, 90) and (440, 70).
+    expect tab.attribute(css(".lane.way-in"), "d") == "M 130 95 Q 285 85 440 75"
+    expect tab.attribute(css(".lane.way-out"), "d") == "M 440 65 Q 285 75 130 85"
+
+    tab.click("Back to all crews")
+    expect tab.count(css(".lane")) == 0 and tab.count(css(".faded")) == 0
+  })
+}
