@@ -22,9 +22,12 @@ pub fn Crew.wristband(self) -> List<ZoneId> {
   }
 }
 
-// The same crew, with the best plan for these grounds.
+pub fn Crew.best_plan(self, grounds: Grounds) -> Plan {
+  planner.plan(grounds, @job, Familiar { on_last_route: @wristband() })
+}
+
 pub fn Crew.replanned(self, grounds: Grounds, now: Moment) -> Crew {
-  plan = planner.plan(grounds, @job, Familiar { on_last_route: @wristband() })
+  plan = @best_plan(grounds)
   Crew { ..self, plan, planned_at: if plan == @plan { @planned_at } else { now } }
 }
 

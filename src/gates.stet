@@ -30,6 +30,5 @@ fn checked_gate(grounds: Grounds, id: GateId, details: GateDetails) -> Gate {
   }
 
   others = grounds.gates.keys().filter(other => other != id).map(other => grounds.gate(other).name)
-  is_closed = grounds.gates.get(id)?.is_closed else false
-  Gate { name: unique_name(name, others, "gate"), from, to, is_one_way, is_closed }
+  Gate { name: unique_name(name, others, "gate"), from, to, is_one_way }
 }

@@ -23,11 +23,18 @@ pub data Zone {
   score: Score,
   spot: Spot = Spot { x: 0, y: 0 },
   is_off_limits: Bool = false,
+  switch_count: Int = 0,  // how often `is_off_limits` has changed
 }
 
 // A one-way gate only leads from `from` to `to`.
-pub data Gate { name: Name, from: ZoneId, to: ZoneId, is_one_way: Bool, is_closed: Bool = false }
-  where from != to
+pub data Gate {
+  name: Name,
+  from: ZoneId,
+  to: ZoneId,
+  is_one_way: Bool,
+  is_closed: Bool = false,
+  switch_count: Int = 0,  // how often `is_closed` has changed
+} where from != to
 
 pub data Grounds { zones: Map<ZoneId, Zone> = Map(), gates: Map<GateId, Gate> = Map() }
 

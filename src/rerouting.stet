@@ -17,6 +17,17 @@ pub data Effect {
   loses: List<Text> = [],
 }
 
+// What `replan_all` would return if the grounds were these.
+pub fn forecast(crews: Map<CrewId, Crew>, grounds: Grounds) -> List<Effect> {
+  var effects = List<Effect>()
+  for id, before in crews {
+    after = Crew { ..before, plan: before.best_plan(grounds) }
+    if effect_on(id, before, after, grounds) is some(effect) { effects.push(effect) }
+  }
+
+  effects
+}
+
 // Plans every crew again. Each mutation that could change a route ends with this.
 pub fn replan_all(edit db: State, tx: Tx, staff: Staff) -> List<Effect> {
   grounds = access.grounds(db, staff)

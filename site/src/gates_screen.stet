@@ -4,23 +4,18 @@ import icons { Icon }
 import extra/data_table { column, DataTable }
 import ../../src/festival { Overview, ShownGate }
 import ./gate_forms { NewGateDialog }
-import ./parts { zone_name }
+import ./parts { joins }
 import ./shell { Shell }
 
 data GateRow { id: Int, name: Text, joins: Text, direction: Text, status: Text, is_closed: Bool }
 
 GateRow is fields.Fields
 
-pub fn joins(gate: ShownGate, overview: Overview) -> Text {
-  arrow = if gate.is_one_way { "→" } else { "↔" }
-  "{zone_name(overview.zones, gate.from)} {arrow} {zone_name(overview.zones, gate.to)}"
-}
-
 fn row_for(gate: ShownGate, overview: Overview) -> GateRow {
   GateRow {
     id: gate.id,
     name: gate.name,
-    joins: joins(gate, overview),
+    joins: joins(gate, overview.zones),
     direction: if gate.is_one_way { "One-way" } else { "Two-way" },
     status: if gate.is_closed { "Closed" } else { "Open" },
     is_closed: gate.is_closed,
@@ -52,6 +47,7 @@ view GatesScreen() at "/gates" in Shell {
   <DataTable table={@table} label="Gates" empty="There are no gates yet. Each joins two zones.">
     view cell(row, field) {
       match field {
+        "name" => <a class="row-link" href="/map?gate={row.id}">{row.name}</a>
         "status" => <span
           class="status"
           class.danger={row.is_closed}

@@ -4,9 +4,11 @@ import ../../src/festival { Overview }
 import ../../src/sample
 import ./crew_panels { CrewPanel, SummaryPanel }
 import ./gate_forms { NewGateDialog }
+import ./gate_panel { GatePanel }
 import ./shell { Shell }
 import ./site_map { Choice, SiteMap }
 import ./zone_forms { NewZoneDialog }
+import ./zone_panel { ZonePanel }
 
 // The choice is in the address, so that the tables can link to it.
 view MapScreen(
@@ -58,7 +60,11 @@ fn choice_of(gate: Int?, zone: Int?, crew: Text?) -> Choice {
 
 // If what was chosen has been deleted, this goes back to the summary.
 view Panel(overview: Overview, choice: Choice, on.choose: Choice) {
-  if overview.crews.first_where(it => choice == :crew(it.id)) is some(crew) {
+  if overview.gates.first_where(it => choice == :gate(it.id)) is some(gate) {
+    <GatePanel key={gate.id} gate={gate} overview={overview} on.close={on.choose(:nothing)}/>
+  } else if overview.zones.first_where(it => choice == :zone(it.id)) is some(zone) {
+    <ZonePanel key={zone.id} zone={zone} overview={overview} on.close={on.choose(:nothing)}/>
+  } else if overview.crews.first_where(it => choice == :crew(it.id)) is some(crew) {
     <CrewPanel crew={crew} overview={overview} on.close={on.choose(:nothing)}/>
   } else {
     <SummaryPanel overview={overview}/>

@@ -1,7 +1,7 @@
 // Small pieces that several screens use.
 import icons { Icon }
 import widgets/dialog
-import ../../src/festival { ShownZone }
+import ../../src/festival { ShownGate, ShownZone }
 
 pub table Heat | label: Str | scores: Str {
   public       | "Public"   | "0"
@@ -19,6 +19,11 @@ pub table heat_of(score: Int) -> Heat {
 
 pub fn zone_name(zones: [ShownZone], id: Int) -> Text {
   zones.first_where(zone => zone.id == id)?.name else "a deleted zone"
+}
+
+pub fn joins(gate: ShownGate, zones: [ShownZone]) -> Text {
+  arrow = if gate.is_one_way { "→" } else { "↔" }
+  "{zone_name(zones, gate.from)} {arrow} {zone_name(zones, gate.to)}"
 }
 
 pub view HeatBadge(score: Int, children: view()) {

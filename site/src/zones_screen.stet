@@ -7,7 +7,7 @@ import ./parts { heat_of, HeatBadge }
 import ./shell { Shell }
 import ./zone_forms { NewZoneDialog }
 
-data ZoneRow { id: Int, name: Text, score: Int, heat: Text, gates: Int }
+data ZoneRow { id: Int, name: Text, score: Int, heat: Text, gates: Int, is_off_limits: Bool }
 
 ZoneRow is fields.Fields
 
@@ -16,6 +16,7 @@ fn row_for(zone: ShownZone, overview: Overview) -> ZoneRow {
     id: zone.id,
     name: zone.name,
     score: zone.score,
+    is_off_limits: zone.is_off_limits,
     heat: heat_of(zone.score).label,
     gates: overview.gates.count(gate => gate.from == zone.id or gate.to == zone.id),
   }
@@ -46,6 +47,10 @@ view ZonesScreen() at "/zones" in Shell {
   <DataTable table={@table} label="Zones" empty="There are no zones yet.">
     view cell(row, field) {
       match field {
+        "name" => {
+          <a class="row-link" href="/map?zone={row.id}">{row.name}</a>
+          if row.is_off_limits { " " <span class="badge danger">"Off limits"</span> }
+        }
         "heat" => <HeatBadge score={row.score}>{row.heat}</HeatBadge>
         else => "{@table.cell_text(row, field)}"
       }

@@ -1,0 +1,53 @@
+// The button that shuts or opens a gate or a zone, with a forecast of what that would do.
+import calls
+import ../../src/closures { Barrier, Forecast }
+import ./effects { announce, EffectList }
+
+table Move   | button: Str      | question: Str              | outcome: Str {
+  close_gate | "Close gate"     | "If you close it"          | "is closed"
+  open_gate  | "Open gate"      | "If you open it"           | "is open"
+  shut_zone  | "Put off limits" | "If you put it off limits" | "is off limits"
+  open_zone  | "Allow crews in" | "If you allow crews in"    | "is open to crews"
+}
+
+table move_for(barrier: Barrier, is_shut: Bool) -> Move {
+  :gate(_) | false => :close_gate
+  :gate(_) | true  => :open_gate
+  :zone(_) | false => :shut_zone
+  :zone(_) | true  => :open_zone
+}
+
+pub view BarrierSwitch(barrier: Barrier, name: Str) {
+  live answer = Server.closures.forecast(barrier)
+
+  if @answer is some(some(forecast)) {
+    <Offer forecast={forecast} name={name}/>
+  } else {
+    <p class="muted" aria-busy="true">"Working out who this affects…"</p>
+  }
+}
+
+view Offer(forecast: Forecast, name: Str) {
+  live decision = calls.deciding_on(forecast.decision)
+  live move = move_for(forecast.decision.barrier, forecast.decision.is_shut)
+  live stranded = forecast.decision.cuts_off.size
+
+  <h3>{@move.question}</h3>
+  if @stranded > 0 {
+    <p class="alert danger">"{@stranded.with_noun("crew", "crews")} will be cut off."</p>
+  } else if forecast.effects.is_empty() {
+    <p class="alert success">"No route will change."</p>
+  } else {
+    <p class="alert success">"Nobody will be cut off."</p>
+  }
+  <EffectList effects={forecast.effects}/>
+  <button
+    class="switch {if @stranded > 0 { "danger" } else { "primary" }}"
+    on.click={
+      news = "{name} {@move.outcome}."
+      announce(news, await Server.closures.switch(@decision.seen))
+    }
+  >
+    {@move.button}
+  </button>
+}

@@ -1,0 +1,82 @@
+// Closing and opening gates, and putting zones off limits. An organizer first sees a forecast of
+// what that will do, and the change is refused if it would by then cut off other crews.
+import calls { Seen }
+import server/backend { Staff, Tx }
+import ./access
+import ./crew { Crew }
+import ./grounds { Gate, GateId, Grounds, Zone, ZoneId }
+import ./planner
+import ./rerouting { Effect }
+import ./state { State }
+
+// Something that can be shut: a gate by closing it, or a zone by putting it off limits.
+pub type Barrier = gate(GateId) | zone(ZoneId)
+
+// What an organizer has to have seen to switch a barrier. With `switch_count`, a press that arrives
+// late can't undo someone else's newer decision.
+pub data Decision { barrier: Barrier, is_shut: Bool, switch_count: Int, cuts_off: List<Text> }
+
+pub data Forecast { decision: Decision, effects: List<Effect> }
+
+// What would happen if the barrier were switched, from open to shut or back.
+export query forecast(staff: Staff, db: State, barrier: Barrier) -> Forecast? {
+  before = access.grounds(db, staff)
+  after = try switched(before, barrier)
+  effects = rerouting.forecast(access.crews(db, staff), after)
+  Forecast { decision: decision_on(before, barrier, effects), effects }
+}
+
+export mutation switch(
+  staff: Staff,
+  edit db: State,
+  edit tx: Tx,
+  seen: Seen<Decision>,
+) -> List<Effect> {
+  (before, barrier) = (access.grounds(db, staff), seen.value.barrier)
+  after = switched(before, barrier) else fail calls.not_found("That has been deleted.")
+  match barrier {
+    :gate(id) => db.gates.put(id, after.gate(id))
+    :zone(id) => db.zones.put(id, after.zone(id))
+  }
+
+  // A refusal here takes back the edits too.
+  effects = rerouting.replan_all(edit db, tx, staff)
+  decision = decision_on(before, barrier, effects)
+  why = if decision.switch_count == seen.value.switch_count {
+    "Something has changed since you looked, and other crews would be cut off. Check, and try again."
+  } else {
+    "Another organizer has just switched this. Check how it stands now."
+  }
+
+  seen.check_unchanged(decision, message: why)
+  effects
+}
+
+// This is none if the barrier has been deleted.
+fn switched(grounds: Grounds, barrier: Barrier) -> Grounds? {
+  var after = copy grounds
+  match barrier {
+    :gate(id) => {
+      edit gate = try after.gates.get(id)
+      gate.is_closed = not gate.is_closed
+      gate.switch_count += 1
+    }
+    :zone(id) => {
+      edit zone = try after.zones.get(id)
+      zone.is_off_limits = not zone.is_off_limits
+      zone.switch_count += 1
+    }
+  }
+
+  after
+}
+
+fn decision_on(grounds: Grounds, barrier: Barrier, effects: [Effect]) -> Decision {
+  (is_shut, switch_count) = match barrier {
+    :gate(id) => (grounds.gate(id).is_closed, grounds.gate(id).switch_count)
+    :zone(id) => (grounds.zone(id).is_off_limits, grounds.zone(id).switch_count)
+  }
+
+  cuts_off = effects.filter(effect => effect.kind is :cut_off).map(effect => effect.crew)
+  Decision { barrier, is_shut, switch_count, cuts_off }
+}
