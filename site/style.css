@@ -65,3 +65,4 @@ fieldset[name=code] { display: contents }
 @media (width < 60rem) {
   .control-room { grid-template-columns: minmax(0, 1fr) }
 }
+.control-room .edit-buttons { justify-content: space-between; padding-top: 0.75rem; border-top: 1px solid var(--border) }

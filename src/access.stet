@@ -4,12 +4,20 @@ import calls
 import server/backend { Staff }
 import server/private_rows { Private }
 import ./crew { Crew, CrewId }
-import ./grounds { Grounds }
+import ./grounds { Gate, GateId, Grounds, Zone, ZoneId }
 import ./state { State }
 
 // ## Organizers see everything
 
 pub fn grounds(db: State, _: Staff) -> Grounds { db.grounds() }
+
+pub fn zone(db: State, _: Staff, id: ZoneId) -> Zone {
+  db.zones.get(id) else fail calls.not_found("That zone has been deleted.")
+}
+
+pub fn gate(db: State, _: Staff, id: GateId) -> Gate {
+  db.gates.get(id) else fail calls.not_found("That gate has been deleted.")
+}
 
 pub fn crew(db: State, staff: Staff, id: Str) -> Crew {
   stored = db.crews.get(id) else fail calls.not_found("That crew has been deleted.")

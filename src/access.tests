@@ -1,10 +1,11 @@
 import server/access_test { Customer }
-import server/scenarios { anonymous }
+import server/scenarios { anonymous, TestClient }
 import server/two_worlds
 import ./account { joined, signed_in }
 import ./gates { GateDetails }
 import ./main { play }
 import ./people { invited }
+import ./zones { ZoneDetails }
 
 // This fails if a user can see or change what's another's, or use what's only for organizers. It
 // finds each export by itself.
@@ -16,8 +17,13 @@ test "each route keeps users apart" with scenarios {
   ])
 }
 
-// The next tests can't make up a gate by themselves, so an outsider tries this one.
-const any_gate = GateDetails { name: "Hatch", from: 1, to: 2, is_one_way: false }
+// `two_worlds` can't make up these calls by itself, so an outsider tries them in the scene.
+fn try_edits(outsider: TestClient) {
+  gate = GateDetails { name: "Hatch", from: 1, to: 2, is_one_way: false }
+  zone = ZoneDetails { name: "Crew Camp", score: 0 }
+  _ = outsider.post_call(Server.gates.add(gate))
+  _ = outsider.post_call(Server.zones.update(1, calls.Edit.of(zone, zone)))
+}
 
 // The test above lets a `:shared` route send anything. This one plays a scene twice, changing only
 // a secret, and fails if any route then sends an outsider something different.
@@ -25,7 +31,7 @@ test "only organizers can tell what a member's email address is" with scenarios 
   set_time_limit(5m)
   two_worlds.run(play, worlds => {
     (admin, (bo, _)) = (signed_in("admin"), invited("bo"))
-    _ = bo.post_call(Server.gates.add(any_gate))
+    try_edits(bo)
     _ = worlds.secretly_either(
       owner: admin,
       outsiders: [bo, anonymous()],

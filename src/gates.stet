@@ -1,24 +1,70 @@
-// Adding, editing and deleting gates.
-import calls
+// Adding, editing and deleting gates. closures.stet closes and opens them.
+import calls { Edit, Seen }
 import server/backend { Staff, Tx }
 import ./access
-import ./grounds { Gate, GateId, Grounds, max_gates, Name, ZoneId }
 import ./entries { check_zone_exists, unique_name }
-import ./rerouting
+import ./grounds { Gate, GateId, Grounds, max_gates, Name, ZoneId }
+import ./rerouting { Effect }
 import ./state { State }
 
 pub data GateDetails { name: Name, from: ZoneId, to: ZoneId, is_one_way: Bool }
 
 export mutation add(staff: Staff, edit db: State, edit tx: Tx, details: GateDetails) -> GateId {
-  before = access.grounds(db, staff)
-  if before.gates.size >= max_gates {
+  grounds = access.grounds(db, staff)
+  if grounds.gates.size >= max_gates {
     fail calls.invalid("A festival can have up to {max_gates} gates.")
   }
 
   id = db.new_id()
-  db.gates.insert(id, checked_gate(before, id, details))
+  db.gates.insert(id, checked_gate(grounds, id, details))
   _ = rerouting.replan_all(edit db, tx, staff)
   id
+}
+
+// What saving these details would do. This is none if they can't be saved.
+export query forecast(staff: Staff, db: State, id: GateId, details: GateDetails?) -> List<Effect>? {
+  var grounds = access.grounds(db, staff)
+  gate = checked_gate(grounds, id, try details) catch _ { return none }
+  grounds.gates[id] = gate
+  rerouting.forecast(access.crews(db, staff), grounds)
+}
+
+export mutation update(
+  staff: Staff,
+  edit db: State,
+  edit tx: Tx,
+  id: GateId,
+  change: Edit<GateDetails>,
+) -> GateDetails {
+  saved = access.gate(db, staff, id)
+  gate = checked_gate(access.grounds(db, staff), id, change.over(details_of(saved)))
+  db.gates.put(id, gate)
+  _ = rerouting.replan_all(edit db, tx, staff)
+  details_of(gate)
+}
+
+// A gate that's in use has to be closed first, so that nobody is cut off without a forecast.
+export mutation delete(
+  staff: Staff,
+  edit db: State,
+  edit tx: Tx,
+  id: GateId,
+  seen: Seen<GateDetails>,
+) {
+  gate = access.gate(db, staff, id)
+  seen.check_unchanged(details_of(gate))
+  if access.crews(db, staff).any((_, crew) => crew.plan is :routed(route) and route.uses_gate(id)) {
+    fail calls.invalid("Crews are routed through {gate.name}. Close it before you delete it.")
+  }
+
+  db.gates.remove(id)
+
+  // A crew that was already cut off may now have another reason.
+  _ = rerouting.replan_all(edit db, tx, staff)
+}
+
+fn details_of(gate: Gate) -> GateDetails {
+  GateDetails { name: gate.name, from: gate.from, to: gate.to, is_one_way: gate.is_one_way }
 }
 
 fn checked_gate(grounds: Grounds, id: GateId, details: GateDetails) -> Gate {
@@ -30,5 +76,12 @@ fn checked_gate(grounds: Grounds, id: GateId, details: GateDetails) -> Gate {
   }
 
   others = grounds.gates.keys().filter(other => other != id).map(other => grounds.gate(other).name)
-  Gate { name: unique_name(name, others, "gate"), from, to, is_one_way }
+  var gate = Gate { name: unique_name(name, others, "gate"), from, to, is_one_way }
+
+  // Editing a gate doesn't open it.
+  if grounds.gates.get(id) is some(saved) {
+    (gate.is_closed, gate.switch_count) = (saved.is_closed, saved.switch_count)
+  }
+
+  gate
 }

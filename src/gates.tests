@@ -1,7 +1,9 @@
-import test_tabs { css }
+import test_tabs { css, wait }
 import server/scenarios
 import ./account { signed_in }
+import ./closures { switch_gate }
 import ./main { play }
+import ./sample { crew_named, gate_named, sample_festival }
 import ./zones { ZoneDetails }
 
 test "an organizer adds a gate, which has to join two zones" with scenarios, test_tabs {
@@ -27,5 +29,53 @@ test "an organizer adds a gate, which has to join two zones" with scenarios, tes
     to_nowhere = GateDetails { name: "Hatch", from: 1, to: 99, is_one_way: false }
     expect admin.send(Server.gates.add(to_nowhere)) fails e
       and e.message == "That zone has been deleted."
+  })
+}
+
+test "making a gate one-way warns of who it strands, and then reroutes" with scenarios, test_tabs {
+  play(() => {
+    admin = sample_festival()
+    tab = admin.open_tab("/gates")
+    tab.click("Vault Door")
+    tab.click("Edit gate")
+    tab.click(css("[role=switch]"))
+    expect tab.is_visible("If you save this: Cut off: Cash Runners.")
+    tab.click("Save")
+    expect tab.is_visible("Food Court → Cash Office")
+    expect crew_named(admin, "Cash Runners").plan == :cut_off(:no_way_out)
+  })
+}
+
+test "editing a closed gate leaves it closed" with scenarios {
+  play(() => {
+    admin = sample_festival()
+    gate = gate_named(admin, "Yard Gate")
+    was = GateDetails { name: gate.name, from: gate.from, to: gate.to, is_one_way: false }
+    _ = admin.send(Server.gates.update(gate.id, Edit.of(was, GateDetails {
+      ..was,
+      name: "Mud Gate",
+    })))
+
+    expect gate_named(admin, "Mud Gate").is_closed
+  })
+}
+
+test "a gate that crews use is only deleted once it's closed" with scenarios, test_tabs {
+  play(() => {
+    admin = sample_festival()
+    tab = admin.open_tab("/map")
+    tab.click("Gate Pit Gate")
+    tab.click("Delete gate")
+    tab.click("Delete")
+    expect tab.has_text(
+      css("body"),
+      "Crews are routed through Pit Gate. Close it before you delete it.",
+    )
+
+    switch_gate(admin, "Pit Gate")
+    wait(2s)
+    tab.click("Delete gate")
+    tab.click("Delete")
+    expect tab.count(css(".gate")) == 16 and tab.is_visible("Crews routed")
   })
 }

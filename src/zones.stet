@@ -1,10 +1,12 @@
-// What organizers do to zones.
-import calls
-import server/backend { Staff }
+// Adding, editing and deleting zones. closures.stet puts them off limits.
+import calls { Edit, Seen }
+import server/backend { Staff, Tx }
 import ./grounds { max_zones, Name, Score, Spot, Zone, ZoneId }
 import ../share/map_size { map_height, map_width }
 import ./access
+import ./crew { Crew }
 import ./entries { unique_name }
+import ./rerouting
 import ./state { State }
 
 pub data ZoneDetails { name: Name, score: Score }
@@ -20,6 +22,51 @@ export mutation add(staff: Staff, edit db: State, details: ZoneDetails) -> ZoneI
   db.zones.insert(id, Zone { name, score: details.score, spot: roomiest_spot(zones.values()) })
   id
 }
+
+export mutation update(
+  staff: Staff,
+  edit db: State,
+  edit tx: Tx,
+  id: ZoneId,
+  change: Edit<ZoneDetails>,
+) -> ZoneDetails {
+  (saved, grounds) = (access.zone(db, staff, id), access.grounds(db, staff))
+  details = change.over(details_of(saved))
+  others = grounds.zones.keys().filter(other => other != id).map(other => grounds.zone(other).name)
+  zone = Zone { ..saved, name: unique_name(details.name, others, "zone"), score: details.score }
+  db.zones.put(id, zone)
+  _ = rerouting.replan_all(edit db, tx, staff)
+  details_of(zone)
+}
+
+// Only a zone with no gates and no jobs can go, so this never changes a route.
+export mutation delete(staff: Staff, edit db: State, id: ZoneId, seen: Seen<ZoneDetails>) {
+  zone = access.zone(db, staff, id)
+  seen.check_unchanged(details_of(zone))
+  gates = access.grounds(db, staff).gates.values().filter(gate => gate.from == id or gate.to == id)
+  if not gates.is_empty() {
+    fail calls.invalid(
+      "Delete this zone's gates first: {gates.map(gate => Text(gate.name)).join(", ")}."
+    )
+  }
+
+  for crew_id, crew in access.crews(db, staff) {
+    if crew.job.start == id or crew.job.work == id {
+      fail calls.invalid("{crew.name} starts or works here. Move that crew first.")
+    }
+
+    if crew.job.barred.has(id) { db.put_crew(crew_id, without_bar(crew, id)) }
+  }
+
+  db.zones.remove(id)
+}
+
+fn without_bar(take crew: Crew, zone_id: ZoneId) -> Crew {
+  crew.job.barred.retain(id => id != zone_id)
+  crew
+}
+
+fn details_of(zone: Zone) -> ZoneDetails { ZoneDetails { name: zone.name, score: zone.score } }
 
 // The place on a grid that's farthest from any zone. The grid has room for `max_zones`.
 fn roomiest_spot(zones: [Zone]) -> Spot {

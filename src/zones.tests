@@ -2,7 +2,9 @@ import test_tabs { css }
 import server/scenarios
 import ../share/map_size { zone_height, zone_width }
 import ./account { signed_in }
+import ./crews { CrewDetails }
 import ./main { play }
+import ./sample { crew_named, sample_festival, zone_named }
 
 test "an organizer adds zones, and is told what's wrong with a bad one" with scenarios, test_tabs {
   play(() => {
@@ -31,4 +33,49 @@ test "new zones are never put on top of each other" {
     )
     zones.push(Zone { name: "Zone", score: 0, spot })
   }
+}
+
+test "raising a zone's score sends crews round it" with scenarios, test_tabs {
+  play(() => {
+    admin = sample_festival()
+    tab = admin.open_tab("/map")
+    tab.click("Zone Service Road")
+    tab.click("Edit zone")
+    tab.type("Sensitivity score", "11")
+    tab.click("Save")
+    expect zone_named(admin, "Service Road").score == 3
+
+    tab.type("Sensitivity score", "6")
+    tab.click("Save")
+
+    // The Coffee Cart is kept out of Backstage, so it pays the three points more.
+    expect crew_named(admin, "Noodle Bar").score == 13
+      and crew_named(admin, "Coffee Cart").score == 14
+    expect tab.is_visible("On 1 wristband")
+  })
+}
+
+test "a zone is only deleted once it has no gates and no jobs" with scenarios {
+  play(() => {
+    admin = sample_festival()
+    (pit, lake) =
+      (ZoneDetails { name: "Press Pit", score: 5 }, ZoneDetails { name: "Lake", score: 2 })
+    expect admin.send(Server.zones.delete(zone_named(admin, pit.name).id, Seen.of(pit))) fails e
+      and e.message == "Delete this zone's gates first: Pit Steps, Pit Gate."
+
+    id = admin.send(Server.zones.add(lake))
+    divers = CrewDetails { name: "Divers", start: 1, work: id }
+    divers_id = admin.send(Server.crews.add(divers))
+    expect admin.send(Server.zones.delete(id, Seen.of(lake))) fails e
+      and e.message == "Divers starts or works here. Move that crew first."
+
+    _ = admin.send(Server.crews.update(divers_id, Edit.of(divers, CrewDetails {
+      ..divers,
+      work: 1,
+      barred: [id],
+    })))
+
+    admin.send(Server.zones.delete(id, Seen.of(lake)))
+    expect crew_named(admin, "Divers").details.barred.is_empty()
+  })
 }

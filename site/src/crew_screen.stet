@@ -1,12 +1,10 @@
 // One crew, as organizers see it.
 import calls
-import icons { Icon }
 import router
-import widgets/dialog
 import ../../src/crews
 import ../../src/festival { Overview, ShownCrew }
 import ./crew_forms { EditCrewDialog }
-import ./parts { zone_name }
+import ./parts { EditButtons, zone_name }
 import ./shell { Shell }
 import ./wristband { CrewPlan }
 
@@ -29,21 +27,6 @@ view CrewHeader(crew: ShownCrew, overview: Overview) {
   live barred = @details.barred.map(id => zone_name(overview.zones, id))
   var is_editing = false
 
-  action delete() {
-    skip if running
-
-    detail = "Its people keep their accounts, but will have no wristband."
-    if await dialog.confirm(
-      "Delete {@details.name}?",
-      detail: detail,
-      accept: "Delete",
-      is_destructive: true,
-    ) {
-      await Server.crews.delete(crew.id, @decision.seen)
-      router.push("/crews")
-    }
-  }
-
   <header>
     <hgroup>
       <h1>{@details.name}</h1>
@@ -54,8 +37,15 @@ view CrewHeader(crew: ShownCrew, overview: Overview) {
         if crew.score is some(score) { " · Total score {score}" }
       </p>
     </hgroup>
-    <button on.click={@is_editing = true}><Icon name={icons.pencil}/>"Edit crew"</button>
-    <button class="ghost" on.click={delete()}><Icon name={icons.trash}/>"Delete crew"</button>
+    <EditButtons
+      kind="crew"
+      name={@details.name}
+      on.edit={@is_editing = true}
+      on.delete={
+        await Server.crews.delete(crew.id, @decision.seen)
+        router.push("/crews")
+      }
+    />
   </header>
   if @is_editing {
     <EditCrewDialog crew={crew} zones={overview.zones} on.close={@is_editing = false}/>

@@ -2,6 +2,7 @@
 import editing { Draft }
 import ../../src/festival { ShownZone }
 import ../../src/gates { GateDetails }
+import ./effects { summary }
 import ./layout { Field }
 import ./parts { FormButtons, FormDialog, ZoneSelect }
 
@@ -19,6 +20,31 @@ pub view NewGateDialog(zones: [ShownZone], on.close) {
     >
       <GateFields draft={edit @draft} zones={zones}/>
       <FormButtons verb="Add" on.cancel={on.close()}/>
+    </form>
+  </FormDialog>
+}
+
+pub view EditGateDialog(id: Int, details: GateDetails, zones: [ShownZone], on.close) {
+  var draft = Draft.of(details)
+
+  // The saved name stands in for the typed one, so that typing doesn't ask for a forecast.
+  live rejoined = @draft.value().map(typed => GateDetails { ..typed, name: details.name })
+  live forecast = Server.gates.forecast(id, @rejoined)
+
+  <FormDialog title="Edit gate" on.close={on.close()}>
+    <form
+      edits={edit @draft}
+      key={id}
+      on.submit={
+        await Server.gates.update(id, form)
+        on.close()
+      }
+    >
+      <GateFields draft={edit @draft} zones={zones}/>
+      if @forecast is some(some(effects)) and not effects.is_empty() {
+        <p class="alert warning" role="status">"If you save this: {summary(effects)}"</p>
+      }
+      <FormButtons verb="Save" on.cancel={on.close()}/>
     </form>
   </FormDialog>
 }

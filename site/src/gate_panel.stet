@@ -1,9 +1,22 @@
 // The map's panel about one gate.
+import calls
 import ../../src/festival { Overview, ShownGate }
+import ../../src/gates { GateDetails }
 import ./barrier_switch { BarrierSwitch }
-import ./parts { joins, PanelHeader }
+import ./gate_forms { EditGateDialog }
+import ./parts { EditButtons, joins, PanelHeader }
 
 pub view GatePanel(gate: ShownGate, overview: Overview, on.close) {
+  live details = GateDetails {
+    name: gate.name,
+    from: gate.from,
+    to: gate.to,
+    is_one_way: gate.is_one_way,
+  }
+
+  live decision = calls.deciding_on(@details)
+  var is_editing = false
+
   <PanelHeader title={gate.name} on.close={on.close()}>{joins(gate, overview.zones)}</PanelHeader>
   <div class="row">
     if gate.is_closed {
@@ -16,4 +29,18 @@ pub view GatePanel(gate: ShownGate, overview: Overview, on.close) {
     </span>
   </div>
   <BarrierSwitch barrier={:gate(gate.id)} name={gate.name}/>
+  <EditButtons
+    kind="gate"
+    name={gate.name}
+    on.edit={@is_editing = true}
+    on.delete={await Server.gates.delete(gate.id, @decision.seen)}
+  />
+  if @is_editing {
+    <EditGateDialog
+      id={gate.id}
+      details={@details}
+      zones={overview.zones}
+      on.close={@is_editing = false}
+    />
+  }
 }

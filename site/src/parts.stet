@@ -47,6 +47,24 @@ pub view PanelHeader(title: Str, children: view(), on.close) {
   </header>
 }
 
+// `kind` is a word such as "gate". `on.delete` is called once the organizer has said that they're
+// sure.
+pub view EditButtons(kind: Str, name: Str, on.edit, on.delete) {
+  <div class="row edit-buttons">
+    <button class="ghost" on.click={on.edit()}><Icon name={icons.pencil}/>"Edit {kind}"</button>
+    <button
+      class="ghost"
+      on.click={
+        if await dialog.confirm("Delete {name}?", accept: "Delete", is_destructive: true) {
+          await on.delete()
+        }
+      }
+    >
+      <Icon name={icons.trash}/>"Delete {kind}"
+    </button>
+  </div>
+}
+
 pub view FormDialog(title: Str, on.close, children: view()) {
   <dialog.Dialog class="form-dialog" aria-label={title} on.close={on.close()}>
     <h2>{title}</h2>

@@ -22,6 +22,24 @@ pub view NewZoneDialog(on.close) {
   </FormDialog>
 }
 
+pub view EditZoneDialog(id: Int, details: ZoneDetails, on.close) {
+  var draft = Draft.of(details)
+
+  <FormDialog title="Edit zone" on.close={on.close()}>
+    <form
+      edits={edit @draft}
+      key={id}
+      on.submit={
+        await Server.zones.update(id, form)
+        on.close()
+      }
+    >
+      <ZoneFields draft={edit @draft}/>
+      <FormButtons verb="Save" on.cancel={on.close()}/>
+    </form>
+  </FormDialog>
+}
+
 view ZoneFields(edit draft: Draft<ZoneDetails>) {
   <Field label="Name" value={edit @draft.name} required autofocus/>
   <Field

@@ -1,9 +1,15 @@
 // The map's panel about one zone.
+import calls
 import ../../src/festival { Overview, ShownZone }
+import ../../src/zones { ZoneDetails }
 import ./barrier_switch { BarrierSwitch }
-import ./parts { heat_of, HeatBadge, PanelHeader }
+import ./zone_forms { EditZoneDialog }
+import ./parts { EditButtons, heat_of, HeatBadge, PanelHeader }
 
 pub view ZonePanel(zone: ShownZone, overview: Overview, on.close) {
+  live details = ZoneDetails { name: zone.name, score: zone.score }
+  live decision = calls.deciding_on(@details)
+  var is_editing = false
   live holders = overview.crews.count(crew => crew.wristband.has(zone.id))
 
   <PanelHeader title={zone.name} on.close={on.close()}>
@@ -14,4 +20,13 @@ pub view ZonePanel(zone: ShownZone, overview: Overview, on.close) {
     <HeatBadge score={zone.score}>"{heat_of(zone.score).label} · {zone.score}"</HeatBadge>
   </div>
   <BarrierSwitch barrier={:zone(zone.id)} name={zone.name}/>
+  <EditButtons
+    kind="zone"
+    name={zone.name}
+    on.edit={@is_editing = true}
+    on.delete={await Server.zones.delete(zone.id, @decision.seen)}
+  />
+  if @is_editing {
+    <EditZoneDialog id={zone.id} details={@details} on.close={@is_editing = false}/>
+  }
 }
