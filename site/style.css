@@ -59,10 +59,21 @@ fieldset[name=code] { display: contents }
 
 .control-room { display: grid; grid-template-columns: minmax(0, 1fr) 22rem; gap: 1.25rem; align-items: start }
 .grounds { display: block; width: 100%; background: var(--muted); border-radius: var(--radius) }
+
+/* This leaves room for the zoom buttons, which would cover a zone. */
+.grounds.with-buttons { box-sizing: border-box; padding-bottom: 2.5rem }
+
+.control-room aside { --gap: 0.75rem }
+.control-room aside > :is(header, h3) { margin: 0 }
 .panel-header { display: flex; gap: 0.5rem; align-items: start; justify-content: space-between }
 .panel-header h2 { font-size: 1.25rem; overflow-wrap: anywhere }
 
+/* A crew's directions and its map */
+
+.pass { display: grid; grid-template-columns: repeat(2, minmax(0, 1fr)); gap: 1.25rem; align-items: start }
+.route-map { max-height: 34rem }
+
 @media (width < 60rem) {
-  .control-room { grid-template-columns: minmax(0, 1fr) }
+  .control-room, .pass { grid-template-columns: minmax(0, 1fr) }
 }
 .control-room .edit-buttons { justify-content: space-between; padding-top: 0.75rem; border-top: 1px solid var(--border) }

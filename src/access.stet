@@ -1,7 +1,7 @@
 // Who may see what. Queries and mutations get their rows from these functions, and don't test the
 // user themselves. Only an organizer's call is given a `Staff`.
 import calls
-import server/backend { Staff }
+import server/backend { Staff, User }
 import server/private_rows { Private }
 import ./crew { Crew, CrewId }
 import ./grounds { Gate, GateId, Grounds, Zone, ZoneId }
@@ -30,4 +30,31 @@ pub fn crews(db: State, staff: Staff) -> Map<CrewId, Crew> {
 
 pub fn read_as_organizer(stored: Private<Crew>, _: Staff) -> Crew {
   stored.read(private_rows.read_as(stored.owner)) else panic("that's its owner")
+}
+
+// ## A crew member sees only their own crew
+
+pub fn own_crew(db: State, user: User) -> (CrewId, Crew)? {
+  claim if result is some((id, _)) { db.memberships.row(user.id) == id }
+
+  id = try db.memberships.get(user.id)
+  stored = try db.crews.get(id)
+  (id, try stored.read(private_rows.read_as(id)))
+}
+
+// The rest of the site would show a crew the ways into places that it has no business in.
+pub fn grounds_known_to(db: State, crew: Crew) -> Grounds {
+  claim every id, _ in result.zones {
+    id == crew.job.start
+      or id == crew.job.work
+      or (crew.plan is :routed(route) and route.visits(id))
+  }
+
+  claim every id, _ in result.gates { crew.plan is :routed(route) and route.uses_gate(id) }
+
+  var known = db.grounds()
+  wristband = crew.wristband()
+  known.zones.retain((id, _) => id == crew.job.start or id == crew.job.work or wristband.has(id))
+  known.gates.retain((id, _) => crew.plan is :routed(route) and route.uses_gate(id))
+  known
 }

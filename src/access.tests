@@ -1,10 +1,16 @@
+import calls { Edit }
 import server/access_test { Customer }
 import server/scenarios { anonymous, TestClient }
 import server/two_worlds
 import ./account { joined, signed_in }
+import ./crews { CrewDetails }
+import ./festival { ShownCrew }
 import ./gates { GateDetails }
+import ./grounds { Name }
 import ./main { play }
-import ./people { invited }
+import ./people { id_of, invited }
+import ./sample { crew_named, sample_festival, zone_named }
+import ./wristbands { crew_member }
 import ./zones { ZoneDetails }
 
 // This fails if a user can see or change what's another's, or use what's only for organizers. It
@@ -22,7 +28,7 @@ fn try_edits(outsider: TestClient) {
   gate = GateDetails { name: "Hatch", from: 1, to: 2, is_one_way: false }
   zone = ZoneDetails { name: "Crew Camp", score: 0 }
   _ = outsider.post_call(Server.gates.add(gate))
-  _ = outsider.post_call(Server.zones.update(1, calls.Edit.of(zone, zone)))
+  _ = outsider.post_call(Server.zones.update(1, Edit.of(zone, zone)))
 }
 
 // The test above lets a `:shared` route send anything. This one plays a scene twice, changing only
@@ -41,10 +47,33 @@ test "only organizers can tell what a member's email address is" with scenarios 
   })
 }
 
+test "a crew can't tell where another crew works, or what its wristband is" with scenarios {
+  set_time_limit(5m)
+  two_worlds.run(play, worlds => {
+    admin = sample_festival()
+    (medic, stranger) = (crew_member(admin, "mo", "Medics"), invited("sam").0)
+    ShownCrew { id, details, .. } = crew_named(admin, "Cash Runners")
+    (here, there) = (zone_named(admin, "Arena").id, zone_named(admin, "Main Stage").id)
+    for outsider in [copy medic, copy stranger, anonymous()] { try_edits(outsider) }
+    _ = worlds.secretly_either(
+      owner: admin,
+      outsiders: [medic, stranger, anonymous()],
+      () => admin.post_call(Server.crews.update(id, Edit.of(details, CrewDetails {
+        ..details,
+        work: here,
+      }))),
+      () => admin.post_call(Server.crews.update(id, Edit.of(details, CrewDetails {
+        ..details,
+        work: there,
+      }))),
+    )
+  })
+}
+
 // List what a lower role may use after `except`, so that a route that's added later is refused too.
 const only_for_admins = """
   /_calls/people/* except /_calls/people/list /_calls/people/invite /_calls/people/withdraw
-  /_calls/people/set_disabled
+  /_calls/people/set_disabled /_calls/people/join_crew /_calls/people/leave_crew
   """
 
 // This is called for each of two users, on one server. If the test can't make an export work, it
@@ -54,6 +83,14 @@ fn set_up_users(name: Str) -> Customer {
   expect signed_out.post("/_calls/sign_out", "").status() == 204
   ((clerk, _), (leaver, leaver_id)) =
     (invited("clerk-{name}", :organizer), invited("left-{name}", :organizer))
+  zone = admin.send(Server.zones.add(ZoneDetails { name: Name("Zone of {name}"), score: 1 }))
+  crew = admin.send(Server.crews.add(CrewDetails {
+    name: Name("Crew of {name}"),
+    start: zone,
+    work: zone,
+  }))
+
+  admin.send(Server.people.join_crew(id_of(admin, name), crew))
   Customer {
     people: [user],
     staff: [copy admin, copy clerk],  // They may see every user's data.

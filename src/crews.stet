@@ -50,6 +50,9 @@ export mutation update(
 export mutation delete(staff: Staff, edit db: State, id: CrewId, seen: Seen<CrewDetails>) {
   seen.check_unchanged(details_of(access.crew(db, staff, id)))
   db.crews.remove(id)
+  for (person_id, crew_id) in db.memberships.all().to_list() {
+    if crew_id == id { db.memberships.remove(person_id) }
+  }
 }
 
 fn other_names(db: State, staff: Staff, id: CrewId) -> List<Text> {

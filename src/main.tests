@@ -2,6 +2,7 @@
 import server/scenarios
 import ./account { joined }          // so that stet eval has it
 import ./sample { sample_festival }  // so that stet eval has it
+import ./wristbands { crew_member }  // so that stet eval has it
 
 // Starts the server and runs a scene. Put any settings that the server needs here, as in "LIMIT=5".
 pub fn play(scene: fn()) {

@@ -1,15 +1,18 @@
-// What staff and admins do to other people's accounts. Each can change those of a lower rank, and
-// admins can also demote or disable each other. Nobody can change their own, so an admin is always
-// left.
+// What organizers and admins do to other people's accounts. Each can change those of a lower rank,
+// and admins can also demote or disable each other. Nobody can change their own, so an admin is
+// always left.
 //
 // Nothing here sets a password or an address, since whoever can do that can sign in as anyone, and
 // read what's private to them. People choose their own passwords, by a link that's mailed to them.
+import calls
 import server/backend { After, Staff, Tx }
 import server/members
 import server/password_reset
+import ./access
 import ./account
 import ./account { UserName }
 import ./account_mail
+import ./crew { CrewId }
 import ./roles
 import ./roles { Role }
 import ./state { database, State }
@@ -26,27 +29,52 @@ pub fn add_first_admin() {
   )
 }
 
+pub data CrewLabel { id: CrewId, name: Text }
+
 pub data Person {
   key id: Text,
   name: Text,
   email: Text,
   role: Role,
+  crew: CrewLabel?,
   is_invited: Bool,
   is_disabled: Bool,
   may_change: Bool,
 }
 
 export query list(staff: Staff) -> List<Person> {
+  db = database.state()
   database.members().list().items.map(member => Person {
     id: member.id,
-    name: account.name_of(database.state(), member.id),
+    name: account.name_of(db, member.id),
     email: member.name,
     role: roles.with_rank(member.role),
+    crew: crew_of(db, staff, member.id),
     is_invited: member.invited,
     is_disabled: member.disabled,
     may_change: member.role < staff.role
       or (member.role == staff.role and staff.role >= Role.admin.rank() and member.id != staff.id),
   })
+}
+
+fn crew_of(db: State, staff: Staff, person_id: Str) -> CrewLabel? {
+  id = try db.memberships.get(person_id)
+  CrewLabel { name: access.crew(db, staff, id).name, id }
+}
+
+// A person is in one crew at most, so this takes them out of any other.
+export mutation join_crew(staff: Staff, edit db: State, id: Text, crew_id: CrewId) {
+  _ = access.crew(db, staff, crew_id)
+  if not db.names.has(id) {
+    fail calls.not_found("That person's invitation has been withdrawn.")
+  }
+
+  db.memberships.put(id, crew_id)
+}
+
+// If someone has moved them to another crew meanwhile, they stay there.
+export mutation leave_crew(_: Staff, edit db: State, id: Text, crew_id: CrewId) {
+  if db.memberships.get(id) == crew_id { db.memberships.remove(id) }
 }
 
 // Adds a member, and mails them a link. Until they've used it, inviting them again sends a new one.
@@ -72,6 +100,7 @@ Invitation is backend.Change {
 export mutation withdraw(staff: Staff, edit db: State, edit tx: Tx, id: Text) {
   members.withdraw_invitation(edit tx, id, members.as_staff(staff), database)
   db.names.remove(id)
+  db.memberships.remove(id)
 }
 
 export mutation set_role(staff: Staff, edit _db: State, edit tx: Tx, id: Text, role: Role) {

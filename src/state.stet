@@ -20,6 +20,7 @@ pub type State {
 
   // Each row's owner is the crew itself, and only access.stet can look inside.
   pub crews: store.Table<CrewId, Private<Crew>> = store.Table(),
+  pub memberships: store.Table<Text, CrewId> = store.Table(),  // each person's crew, by user id
   last_id: Int = 0,
 }
 
@@ -56,7 +57,7 @@ pub State is saved_state.Stored {
   // This runs after every change, whichever mutation, job or sign-up made it. If a rule is broken,
   // nothing is saved.
   fn rules(before: State, after: State, edit tx: saved_state.Tx) {
-    State { names, zones, gates, crews, last_id: _ } = after
+    State { names, zones, gates, crews, memberships, last_id: _ } = after
     is_organizer = tx.role >= Role.organizer.rank()
 
     only_own_name = names.all_changes(before.names, (member_id, _, _) => member_id == tx.user_id)
@@ -73,11 +74,23 @@ pub State is saved_state.Stored {
     same_crews = crews.all_changes(before.crews, (_, _, _) => false)
     kept_crews = tx.keeps_rule("only organizers change crews", same_crews or is_organizer)
     proved require kept_crews
+
+    same_people = memberships.all_changes(before.memberships, (_, _, _) => false)
+    kept_people = tx.keeps_rule("only organizers say who is in a crew", same_people or is_organizer)
+    proved require kept_people
   }
 
   // These run after every change too, and a new release tests them on the rows that it starts with.
   fn invariants(before: State, after: State, edit checks: saved_state.Checks) {
-    State { zones, gates, crews, .. } = after
+    State { zones, gates, crews, memberships, .. } = after
+
+    joined_crews = memberships.all_new_values(before.memberships, id => id, id => crews.has(id))
+    left_crews = crews.all_changes(before.crews, (id, _, crew) => {
+      crew is not none or not memberships.all().values().has(id)
+    })
+
+    checks.guard_rule("a person's crew exists", joined_crews and left_crews)
+
     same_grounds = zones.all_changes(before.zones, (_, _, _) => false)
       and gates.all_changes(before.gates, (_, _, _) => false)
     if same_grounds and crews.all_changes(before.crews, (_, _, _) => false) { return }

@@ -80,3 +80,12 @@ test "a crew that has a way isn't saved as cut off" {
     plan: :cut_off(:no_way_in),
   }))
 }
+
+test "only organizers say who is in a crew, and that crew has to exist" {
+  expect is_only_for_organizers(db => db.memberships.put("ann", "band"))
+  expect not is_allowed(:admin, db => db.memberships.put("ann", "nobody"))
+  expect not is_allowed(:admin, db => {
+    db.memberships.put("ann", "band")
+    db.crews.remove("band")
+  })
+}

@@ -25,7 +25,9 @@ view ErrorPage(error: CallError) at else in Layout {
     if error.kind is :signed_out and not Server.session_ended {
       <SignInForm/>
     } else {
-      <h1>{error.message}</h1>
+      <h1>
+        if error.kind is :forbidden { "Only organizers can see that." } else { {error.message} }
+      </h1>
       <a href="/">"Go to the first screen"</a>
     }
   </Entrance>

@@ -40,9 +40,9 @@ view Offer(forecast: Forecast, name: Str) {
   } else {
     <p class="alert success">"Nobody will be cut off."</p>
   }
-  <EffectList effects={forecast.effects}/>
   <button
-    class="switch {if @stranded > 0 { "danger" } else { "primary" }}"
+    class={if @stranded > 0 { "danger" } else { "primary" }}
+    style.width="100%"
     on.click={
       news = "{name} {@move.outcome}."
       announce(news, await Server.closures.switch(@decision.seen))
@@ -50,4 +50,5 @@ view Offer(forecast: Forecast, name: Str) {
   >
     {@move.button}
   </button>
+  <EffectList effects={forecast.effects}/>
 }

@@ -3,18 +3,28 @@ import calls
 import router
 import ../../src/crews
 import ../../src/festival { Overview, ShownCrew }
+import ../../src/people
 import ./crew_forms { EditCrewDialog }
+import ./crew_people { CrewPeople }
 import ./parts { EditButtons, zone_name }
+import ./route_map { RouteMap }
 import ./shell { Shell }
 import ./wristband { CrewPlan }
 
 view CrewScreen(id: Text) at "/crews/{id}" in Shell {
   live overview = await Server.festival.overview()
+  live everyone = await Server.people.list()
 
   if @overview.crews.first_where(it => it.id == id) is some(crew) {
     <title>{crew.details.name}</title>
     <CrewHeader crew={crew} overview={@overview}/>
-    <CrewPlan crew={crew} zones={@overview.zones} gates={@overview.gates}/>
+    <div class="pass">
+      <div class="stack">
+        <CrewPlan crew={crew} zones={@overview.zones} gates={@overview.gates}/>
+        <CrewPeople crew_id={crew.id} everyone={@everyone}/>
+      </div>
+      <RouteMap crew={crew} zones={@overview.zones} gates={@overview.gates}/>
+    </div>
   } else {
     <h1>"That crew has been deleted."</h1>
     <a href="/crews">"See the other crews"</a>

@@ -1,10 +1,17 @@
-// The first screen, which depends on who is signed in.
+// The first screen. A crew member's has their wristband, and an organizer goes on to the map.
+import icons { Icon }
 import router
+import widgets/relative_time { RelativeTime }
 import ../../src/account
+import ../../src/wristbands { Pass }
+import ./parts { zone_name }
+import ./route_map { RouteMap }
 import ./shell { Shell }
+import ./wristband { CrewPlan }
 
 view HomeScreen() at "/" in Shell {
   live is_organizer = await Server.account.is_staff()
+  live pass = await Server.wristbands.mine()
 
   task send_organizers_on {
     run while @is_organizer
@@ -12,5 +19,41 @@ view HomeScreen() at "/" in Shell {
     router.replace("/map")
   }
 
-  if not @is_organizer { <h1>"You aren't in a crew yet"</h1> }
+  <title>"Your wristband"</title>
+  if @is_organizer { return }
+  if @pass is some(own) {
+    <OwnPass pass={own}/>
+  } else {
+    <div class="empty">
+      <Icon name={icons.hard_hat}/>
+      <h1>"You aren't in a crew yet"</h1>
+      <p>
+        "Ask an organizer to add you. Your wristband and route will show here as soon as they do."
+      </p>
+    </div>
+  }
+}
+
+view OwnPass(pass: Pass) {
+  live crew = pass.crew
+
+  <hgroup>
+    <h1>"Your wristband"</h1>
+    <p>
+      "{@crew.details.name} works in {zone_name(pass.zones, @crew.details.work)}. Route updated "
+      <RelativeTime at={@crew.planned_at} is_past={true}/>
+      "."
+    </p>
+  </hgroup>
+  <div class="pass">
+    <div class="stack">
+      <CrewPlan crew={@crew} zones={pass.zones} gates={pass.gates}/>
+      if @crew.plan is :cut_off(_) {
+        <p class="muted">
+          "The organizers can see this too. Your route will show here as soon as there is one."
+        </p>
+      }
+    </div>
+    <RouteMap crew={@crew} zones={pass.zones} gates={pass.gates}/>
+  </div>
 }

@@ -13,12 +13,13 @@ text { font-family: var(--font-sans); text-anchor: middle; user-select: none }
 
 @keyframes walk { to { stroke-dashoffset: -32 } }
 
-.gate circle { fill: var(--card); stroke: var(--input); stroke-width: 2 }
+.disc { fill: var(--card); stroke: var(--input); stroke-width: 2 }
 .gate path { fill: none; stroke: var(--muted-foreground); stroke-width: 2; stroke-linecap: round; stroke-linejoin: round }
 .gate path.one-way { stroke: var(--card); stroke-width: 2.75 }
-.gate:has(.one-way) circle { fill: var(--foreground); stroke: var(--foreground) }
-.gate.closed circle { fill: var(--destructive-fill); stroke: var(--destructive-fill) }
+.gate:has(.one-way) .disc { fill: var(--foreground); stroke: var(--foreground) }
+.gate.closed .disc { fill: var(--destructive-fill); stroke: var(--destructive-fill) }
 .gate.closed path { stroke: var(--destructive-foreground); stroke-width: 3 }
+.touch-area { fill: transparent }
 .gate text { font-size: 15px; fill: var(--muted-foreground); stroke: var(--muted); stroke-width: 6; stroke-linejoin: round; paint-order: stroke }
 .gate.closed text { font-weight: 600; fill: var(--destructive) }
 

@@ -29,7 +29,8 @@ view Lane(kind: HtmlName, shift: F64, steps: [Step], zones: [ShownZone], gates: 
 
 pub view GateMark(gate: ShownGate, curve: Curve, ...g) {
   <g class="gate" class.closed={gate.is_closed} transform="translate({curve.middle.pair()})" ...>
-    <circle r="15"/>
+    <circle class="disc" r="15"/>
+    <circle class="touch-area" r="32"/>
     if gate.is_closed {
       <path d="M -5 -5 L 5 5 M 5 -5 L -5 5"/>
     } else if gate.is_one_way {

@@ -8,14 +8,11 @@ import ./parts { Heat }
 
 pub type Choice = nothing | gate(Int) | zone(Int) | crew(Text)
 
-// The zoom buttons are in the bottom corner, and mustn't cover a zone.
-const room_for_buttons = 30
-
 pub view SiteMap(overview: Overview, choice: Choice, on.choose: Choice) {
   live traced = overview.crews.first_where(crew => choice == :crew(crew.id))
 
   <Zoomable label="Map of the site" most={4.0}>
-    <svg class="grounds" viewBox="0 0 {map_width} {map_height + room_for_buttons}">
+    <svg class="grounds with-buttons" viewBox="0 0 {map_width} {map_height}">
       <Paths
         zones={overview.zones}
         gates={overview.gates}

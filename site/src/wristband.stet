@@ -6,7 +6,7 @@ import ../../src/route { Step }
 import ./parts { zone_name, ZoneBadges }
 
 pub view Wristband(crew: ShownCrew, zones: [ShownZone]) {
-  <div class="wristband" role="group" aria-label="Wristband of {crew.details.name}">
+  <div class="wristband light" role="group" aria-label="Wristband of {crew.details.name}">
     <div class="clasp"><Icon name={icons.tent}/></div>
     <div class="fabric">
       <strong>{crew.details.name}</strong>

@@ -1,0 +1,32 @@
+// A map of one crew's route, and of nothing else.
+import extra/zoomable { Zoomable }
+import ../../src/festival { ShownCrew, ShownGate, ShownZone }
+import ./map { end_tag, GateMark, Paths, route_of, uses_gate, ZoneBox }
+import ./map_geometry { curve_of, frame_around }
+
+pub view RouteMap(crew: ShownCrew, zones: [ShownZone], gates: [ShownGate]) {
+  live own_zones = zones.filter(zone => crew.wristband.has(zone.id))
+  live own_gates = gates.filter(gate => uses_gate(crew, gate.id))
+
+  if not @own_gates.is_empty() {
+    <Zoomable label="Map of the route" most={4.0}>
+      <svg
+        class="grounds with-buttons route-map"
+        viewBox={frame_around(@own_zones)}
+        aria-hidden="true"
+      >
+        <Paths zones={@own_zones} gates={@own_gates} route={route_of(crew)}/>
+        for gate in @own_gates {
+          curve = curve_of(gate, @own_zones, @own_gates) else continue
+          <GateMark gate={gate} curve={curve}/>
+        }
+        for zone in @own_zones {
+          <ZoneBox
+            zone={zone}
+            tag={end_tag(zone.id == crew.details.start, zone.id == crew.details.work)}
+          />
+        }
+      </svg>
+    </Zoomable>
+  }
+}

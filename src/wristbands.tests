@@ -1,0 +1,91 @@
+// What crew members see.
+import calls { Seen }
+import test_tabs { becomes_true, css }
+import server/scenarios { anonymous, TestClient }
+import ./account { joined }
+import ./closures { switch_gate }
+import ./main { play }
+import ./people { id_of }
+import ./sample { crew_named, sample_festival }
+import ./crews
+
+pub fn crew_member(organizer: TestClient, name: Str, crew: Str) -> TestClient {
+  person = joined(name)
+  organizer.send(Server.people.join_crew(id_of(organizer, name), crew_named(organizer, crew).id))
+  person
+}
+
+test "a crew is sent only the zones and gates of its own route" with scenarios {
+  play(() => {
+    admin = sample_festival()
+    pass = crew_member(admin, "lee", "Artist Liaison").send(Server.wristbands.mine())
+      else panic("in a crew")
+    expect pass.zones.map(zone => Text(zone.name)) == ["Artist Parking", "Artist Village"]
+    expect pass.gates.map(gate => Text(gate.name)) == ["Artists' Door"]
+
+    expect joined("sam").send(Server.wristbands.mine()) is none
+    expect anonymous().send(Server.wristbands.mine()) fails e and e.kind is :signed_out
+  })
+}
+
+test "a late Remove leaves someone in their new crew, and deleting that crew lets them go"
+    with scenarios {
+  play(() => {
+    admin = sample_festival()
+    (mo, id) = (crew_member(admin, "mo", "Medics"), id_of(admin, "mo"))
+    stagehands = crew_named(admin, "Stagehands")
+    admin.send(Server.people.join_crew(id, stagehands.id))
+    admin.send(Server.people.leave_crew(id, crew_named(admin, "Medics").id))
+    expect mo.send(Server.wristbands.mine())?.crew.id == stagehands.id
+
+    admin.send(Server.crews.delete(stagehands.id, Seen.of(stagehands.details)))
+    expect mo.send(Server.wristbands.mine()) is none
+    expect admin.send(Server.people.join_crew(id, stagehands.id)) fails e
+      and e.message == "That crew has been deleted."
+  })
+}
+
+// ## Through the page
+
+test "a caterer's open screen follows her crew, and the gates on its route"
+    with scenarios, test_tabs {
+  play(() => {
+    admin = sample_festival()
+    phone = joined("nia").open_tab("/")
+    expect phone.is_visible("You aren't in a crew yet") and phone.count(css("nav a")) == 0
+
+    office = admin.open_tab("/crews")
+    office.click("Noodle Bar")
+    office.type("Add someone", "nia")
+    office.click(css("[role=option]"))
+    expect becomes_true(2s, () => phone.count(css(".wristband")) == 1)
+    expect phone.texts(css(".wristband .badge"))
+      == ["Crew Camp", "Loading Dock", "Service Road", "Food Court", "Arena", "Production Yard"]
+    expect phone.count(css(".route-map .zone")) == 6
+    expect phone.count(css(".lane.way-in")) == 3 and phone.count(css(".lane.way-out")) == 3
+    expect not phone.received_text().contains("Backstage")
+
+    switch_gate(admin, "Kitchen Gate")
+    expect becomes_true(2s, () => phone.count(css(".wristband .badge")) == 5)
+    expect phone.texts(css(".way-in b"))
+      == ["Crew Camp", "Production Yard", "Backstage", "Arena", "Food Court"]
+    expect phone.texts(css(".way-out b")) == ["Food Court", "Arena", "Production Yard", "Crew Camp"]
+
+    switch_gate(admin, "Food Arch")
+    expect becomes_true(2s, () => phone.is_visible("This job is unreachable"))
+    expect phone.count(css(".wristband")) == 0 and phone.count(css(".route-map")) == 0
+
+    office.click("Remove nia")
+    expect becomes_true(2s, () => phone.is_visible("You aren't in a crew yet"))
+  })
+}
+
+test "a crew member who opens an organizer's address is refused" with scenarios, test_tabs {
+  play(() => {
+    admin = sample_festival()
+    (mo, other) = (crew_member(admin, "mo", "Medics"), crew_named(admin, "Stagehands").id)
+    tab = mo.open_tab(each("/map", "/gates", "/crews/{other}"))
+    expect tab.texts(css("h1")) == ["Only organizers can see that."]
+    expect not tab.received_text().contains("Stagehands")
+  })
+}
