@@ -77,3 +77,13 @@ fieldset[name=code] { display: contents }
   .control-room, .pass { grid-template-columns: minmax(0, 1fr) }
 }
 .control-room .edit-buttons { justify-content: space-between; padding-top: 0.75rem; border-top: 1px solid var(--border) }
+
+/* The wristband desk */
+
+.hand-out { display: flex; flex-wrap: wrap; gap: 0.5rem 1rem; align-items: center }
+.hand-out p { flex: 1 1 14rem }
+.sheet-of-bands { display: grid; gap: 0.75rem; max-width: 60rem }
+
+@media print {
+  .screen-only, .shell > header { display: none }
+}

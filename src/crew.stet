@@ -7,8 +7,21 @@ pub type CrewId = Text
 
 pub const max_crews = 200
 
-// `planned_at` is when the plan last changed.
-pub data Crew { name: Name, job: Job, plan: Plan, planned_at: Moment }
+// A zone as it's printed on a wristband, which may outlast the zone.
+pub data Printed { id: ZoneId, name: Text }
+
+pub data Crew {
+  name: Name,
+  job: Job,
+  plan: Plan,
+  planned_at: Moment,                 // when the plan last changed
+  handed_out: List<Printed>? = none,  // the wristband that its people are wearing
+}
+
+// The names of the zones that a new wristband adds and drops.
+pub data BandChange { gains: List<Text> = [], loses: List<Text> = [] }
+
+pub type BandStatus = not_handed_out | current | out_of_date(BandChange)
 
 // The zones that its route needs. A crew that's cut off needs none.
 pub fn Crew.wristband(self) -> List<ZoneId> {
@@ -22,8 +35,27 @@ pub fn Crew.wristband(self) -> List<ZoneId> {
   }
 }
 
+pub fn Crew.printed_wristband(self, grounds: Grounds) -> List<Printed> {
+  @wristband().map(id => Printed { id, name: grounds.zone(id).name })
+}
+
+pub fn Crew.band_status(self, grounds: Grounds) -> BandStatus {
+  worn = @handed_out else return :not_handed_out
+  change = band_change(worn, @printed_wristband(grounds))
+  if change.gains.is_empty() and change.loses.is_empty() { :current } else { :out_of_date(change) }
+}
+
+pub fn band_change(before: [Printed], after: [Printed]) -> BandChange {
+  BandChange { gains: only_on_first(after, before), loses: only_on_first(before, after) }
+}
+
+fn only_on_first(first: [Printed], second: [Printed]) -> List<Text> {
+  first.filter(zone => not second.any(other => other.id == zone.id)).map(zone => zone.name)
+}
+
 pub fn Crew.best_plan(self, grounds: Grounds) -> Plan {
-  planner.plan(grounds, @job, Familiar { on_last_route: @wristband() })
+  on_wristband = @handed_out?.map(zone => zone.id) else []
+  planner.plan(grounds, @job, Familiar { on_wristband, on_last_route: @wristband() })
 }
 
 pub fn Crew.replanned(self, grounds: Grounds, now: Moment) -> Crew {

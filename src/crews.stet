@@ -1,4 +1,4 @@
-// Adding, editing and deleting crews.
+// Adding, editing and deleting crews, and handing out their wristbands.
 import calls { Edit, Seen }
 import server/backend { Staff, Tx }
 import ./access
@@ -53,6 +53,20 @@ export mutation delete(staff: Staff, edit db: State, id: CrewId, seen: Seen<Crew
   for (person_id, crew_id) in db.memberships.all().to_list() {
     if crew_id == id { db.memberships.remove(person_id) }
   }
+}
+
+// Records that the crew was given the wristband that the organizer saw.
+export mutation hand_out(staff: Staff, edit db: State, id: CrewId, seen: Seen<List<ZoneId>>) {
+  crew = access.crew(db, staff, id)
+  if crew.plan is :cut_off(_) {
+    fail calls.invalid("{crew.name} is cut off, so it has no wristband.")
+  }
+
+  seen.check_unchanged(
+    crew.wristband(),
+    message: "This crew's wristband has just changed. Check the new one.",
+  )
+  db.put_crew(id, Crew { ..crew, handed_out: crew.printed_wristband(access.grounds(db, staff)) })
 }
 
 fn other_names(db: State, staff: Staff, id: CrewId) -> List<Text> {

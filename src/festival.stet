@@ -1,7 +1,7 @@
 // The whole festival, as the organizers' screens show it.
 import server/backend { Staff }
 import ./access
-import ./crew { Crew, CrewId }
+import ./crew { BandStatus, Crew, CrewId }
 import ./crews { CrewDetails, details_of }
 import ./grounds { GateId, Grounds, Name, Score, Spot, ZoneId }
 import ./planner { Plan }
@@ -24,6 +24,7 @@ pub data ShownCrew {
   details: CrewDetails,
   plan: Plan,
   wristband: List<ZoneId>,
+  band: BandStatus,
   score: Int?,
   planned_at: Moment,
 }
@@ -42,6 +43,7 @@ pub fn shown_crew(id: CrewId, crew: Crew, grounds: Grounds) -> ShownCrew {
     details: details_of(crew),
     plan: crew.plan,
     wristband: crew.wristband(),
+    band: crew.band_status(grounds),
     score: if crew.plan is :routed(route) { route.score(grounds) } else { none },
     planned_at: crew.planned_at,
   }

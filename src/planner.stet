@@ -62,7 +62,12 @@ claim grounds.max_zones < base
 // The digits go by importance: the score, then the two kinds of familiar zone, and last a 1, which
 // leaves out any zone that isn't needed, even if it scores 0.
 fn weight(id: ZoneId, score: Score, familiar: Familiar) -> Weight {
-  new_to_wristband = if familiar.on_wristband.has(id) { 0 } else { 1 }
+  new_to_wristband = if familiar.on_wristband.is_empty() or familiar.on_wristband.has(id) {
+    0
+  } else {
+    1
+  }
+
   new_to_route = if familiar.on_last_route.has(id) { 0 } else { 1 }
   Weight(((score * base + new_to_wristband) * base + new_to_route) * base + 1)
 }

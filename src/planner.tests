@@ -56,6 +56,13 @@ test "a tie goes to the wristband that the crew has, and then to its last route"
   expect zones_for(grounds_of([0, 2, 1, 0], gates), job, familiar) == some([0, 2, 3])
 }
 
+test "a crew with no wristband yet keeps its route, even if one as cheap has fewer zones" {
+  gates = [two_way(0, 1), two_way(1, 2), two_way(2, 4), two_way(0, 3), two_way(3, 4)]
+  (tied, job) = (grounds_of([0, 1, 1, 2, 0], gates), Job { start: 0, work: 4 })
+  expect zones_for(tied, job) == some([0, 3, 4])
+  expect zones_for(tied, job, Familiar { on_last_route: [0, 1, 2, 4] }) == some([0, 1, 2, 4])
+}
+
 // ## Against a slow model, which tries every set of zones and shares no code with the planner
 
 fn model_reaches(grounds: Grounds, zones: [ZoneId], from: ZoneId, to: ZoneId) -> Bool {

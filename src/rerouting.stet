@@ -1,20 +1,18 @@
 // What a change to the grounds does to the crews.
 import server/backend { Staff, Tx }
 import ./access
-import ./crew { Crew, CrewId }
+import ./crew { band_change, BandChange, Crew, CrewId }
 import ./grounds { Grounds }
 import ./state { State }
 
 pub type EffectKind = cut_off | rerouted | reconnected
 
-// `gains` and `loses` name the zones that join and leave the crew's wristband. A crew can be
-// rerouted with neither, if only its gates change.
+// A crew can be rerouted with no `change` to its wristband, if only its gates differ.
 pub data Effect {
   key crew_id: CrewId,
   crew: Text,
   kind: EffectKind,
-  gains: List<Text> = [],
-  loses: List<Text> = [],
+  change: BandChange = BandChange {},
 }
 
 // What `replan_all` would return if the grounds were these.
@@ -49,17 +47,9 @@ fn effect_on(crew_id: CrewId, before: Crew, after: Crew, grounds: Grounds) -> Ef
     (:routed(_), :cut_off(_)) => Effect { crew_id, crew: after.name, kind: :cut_off }
     (:cut_off(_), :routed(_)) => Effect { crew_id, crew: after.name, kind: :reconnected }
     (:routed(old_route), :routed(new_route)) if old_route == new_route => none
-    (:routed(_), :routed(_)) => Effect {
-      crew_id,
-      crew: after.name,
-      kind: :rerouted,
-      gains: only_on_first(after, before, grounds),
-      loses: only_on_first(before, after, grounds),
+    (:routed(_), :routed(_)) => {
+      change = band_change(before.printed_wristband(grounds), after.printed_wristband(grounds))
+      Effect { crew_id, crew: after.name, kind: :rerouted, change }
     }
   }
-}
-
-fn only_on_first(first: Crew, second: Crew, grounds: Grounds) -> List<Text> {
-  others = second.wristband()
-  first.wristband().filter(id => not others.has(id)).map(id => Text(grounds.zone(id).name))
 }

@@ -1,12 +1,13 @@
 // What crew members see.
-import calls { Seen }
+import calls { Edit, Seen }
 import test_tabs { becomes_true, css }
 import server/scenarios { anonymous, TestClient }
 import ./account { joined }
 import ./closures { switch_gate }
 import ./main { play }
 import ./people { id_of }
-import ./sample { crew_named, sample_festival }
+import ./sample { crew_named, sample_festival, zone_named }
+import ./zones { ZoneDetails }
 import ./crews
 
 pub fn crew_member(organizer: TestClient, name: Str, crew: Str) -> TestClient {
@@ -45,7 +46,71 @@ test "a late Remove leaves someone in their new crew, and deleting that crew let
   })
 }
 
+test "a wristband isn't marked as handed out if it changed on the way to the desk" with scenarios {
+  play(() => {
+    admin = sample_festival()
+    (medics, coffee) = (crew_named(admin, "Medics"), crew_named(admin, "Coffee Cart"))
+    switch_gate(admin, "Goods In")
+    expect admin.send(Server.crews.hand_out(medics.id, Seen.of(medics.wristband))) fails e
+      and e.message.contains("has just changed")
+    expect admin.send(Server.crews.hand_out(coffee.id, Seen.of(coffee.wristband))) fails e
+      and e.message == "Coffee Cart is cut off, so it has no wristband."
+    expect crew_named(admin, "Medics").band is :not_handed_out
+  })
+}
+
+test "when a gate reopens, a tie goes back to the wristband that the crew wears" with scenarios {
+  play(() => {
+    admin = sample_festival()
+
+    // With this score, the Medics' ways by the road and by Backstage both cost 12.
+    road = ZoneDetails { name: "Service Road", score: 3 }
+    _ = admin.send(Server.zones.update(zone_named(admin, road.name).id, Edit.of(road, ZoneDetails {
+      ..road,
+      score: 4,
+    })))
+
+    medics = crew_named(admin, "Medics")
+    admin.send(Server.crews.hand_out(medics.id, Seen.of(medics.wristband)))
+
+    switch_gate(admin, "Goods In")
+    expect crew_named(admin, "Medics").band is :out_of_date(_)
+      and crew_named(admin, "Medics").score == medics.score
+    switch_gate(admin, "Goods In")
+    expect crew_named(admin, "Medics").band is :current
+  })
+}
+
 // ## Through the page
+
+test "the desk hands out a wristband, and swaps it after a closure" with scenarios, test_tabs {
+  play(() => {
+    admin = sample_festival()
+    phone = crew_member(admin, "nia", "Noodle Bar").open_tab("/")
+    expect phone.is_visible("Collect this wristband from the organizers.")
+
+    desk = admin.open_tab("/crews/{crew_named(admin, "Noodle Bar").id}")
+    desk.click("Mark as handed out")
+    expect becomes_true(2s, () => phone.count(css(".alert")) == 0)
+    desk.visit("/wristbands")
+    expect desk.texts(css(".wristband strong"))
+      == ["Artist Liaison", "Cash Runners", "Coffee Cart", "Medics", "Photographers", "Stagehands"]
+    desk.click("Include those handed out")
+    expect desk.count(css(".wristband")) == 7
+
+    switch_gate(admin, "Goods In")
+    expect becomes_true(2s, () => phone.count(css(".alert")) == 1)
+    expect phone.has_text(
+      css(".alert"),
+      "swap your wristband for this one. Gains Backstage. Loses Loading Dock, Service Road.",
+    )
+    desk.visit("/crews")
+    expect desk.texts(css("tbody tr:nth-child(6) .status")) == ["To swap"]
+    desk.click("Noodle Bar")
+    desk.click("Mark as handed out")
+    expect desk.is_visible("The crew has this wristband.")
+  })
+}
 
 test "a caterer's open screen follows her crew, and the gates on its route"
     with scenarios, test_tabs {

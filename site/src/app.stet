@@ -12,6 +12,7 @@ import ./crews_screen
 import ./gates_screen
 import ./home_screen
 import ./map_screen
+import ./print_screen
 import ./zones_screen
 
 // The page's settings, which an ordinary app leaves as they are.

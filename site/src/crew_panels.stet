@@ -33,7 +33,10 @@ pub view CrewLinks(crews: [ShownCrew], overview: Overview) {
             <small>{zone_name(overview.zones, crew.details.work)}</small>
           </span>
           if crew.score is some(score) {
-            <span class="badge">"Score {score}"</span>
+            <span class="row">
+              if crew.band is :out_of_date(_) { <span class="badge warning">"To swap"</span> }
+              <span class="badge">"Score {score}"</span>
+            </span>
           } else {
             <span class="badge danger">"Cut off"</span>
           }

@@ -4,6 +4,7 @@ import router
 import ../../src/crews
 import ../../src/festival { Overview, ShownCrew }
 import ../../src/people
+import ./band_notices { HandOut }
 import ./crew_forms { EditCrewDialog }
 import ./crew_people { CrewPeople }
 import ./parts { EditButtons, zone_name }
@@ -20,7 +21,9 @@ view CrewScreen(id: Text) at "/crews/{id}" in Shell {
     <CrewHeader crew={crew} overview={@overview}/>
     <div class="pass">
       <div class="stack">
-        <CrewPlan crew={crew} zones={@overview.zones} gates={@overview.gates}/>
+        <CrewPlan crew={crew} zones={@overview.zones} gates={@overview.gates}>
+          <HandOut crew={crew}/>
+        </CrewPlan>
         <CrewPeople crew_id={crew.id} everyone={@everyone}/>
       </div>
       <RouteMap crew={crew} zones={@overview.zones} gates={@overview.gates}/>

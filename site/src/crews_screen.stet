@@ -1,8 +1,9 @@
 // The organizers' table of crews and their wristbands.
 import fields
 import icons { Icon }
-import extra/data_table { column, DataTable }
+import extra/data_table { column, DataTable, FilterOption }
 import ../../src/festival { Overview, ShownCrew }
+import ./band_notices { Standing, standing_of }
 import ./crew_forms { NewCrewDialog }
 import ./parts { zone_name, ZoneBadges }
 import ./shell { Shell }
@@ -14,7 +15,7 @@ data CrewRow {
   zone_ids: List<Int>,
   zone_names: Text,  // so that a search finds the crews that may enter a zone
   score: Int?,
-  status: Text,
+  standing: Standing,
 }
 
 CrewRow is fields.Fields
@@ -27,19 +28,20 @@ fn row_for(crew: ShownCrew, overview: Overview) -> CrewRow {
     zone_ids: crew.wristband,
     zone_names: crew.wristband.map(id => zone_name(overview.zones, id)).join(", "),
     score: crew.score,
-    status: if crew.plan is :cut_off(_) { "Cut off" } else { "Routed" },
+    standing: standing_of(crew),
   }
 }
 
 view CrewsScreen() at "/crews" in Shell {
   live overview = await Server.festival.overview()
   live rows = @overview.crews.map(crew => row_for(crew, @overview))
+  live standings = Standing.all.map(it => FilterOption { value: it.name, label: it.label })
   live columns = [
     column("name", "Crew"),
     column("work", "Works in"),
     column("zone_names", "Wristband", sortable: false, cell_class: "wrap"),
     column("score", "Score"),
-    column("status", "Status", filter: true, cell_class: "card-top"),
+    column("standing", "Status", options: @standings, cell_class: "card-top"),
   ]
   live table = data_table.table(@rows, row => row.id, @columns, default_sort: "name")
   var is_adding = false
@@ -50,6 +52,7 @@ view CrewsScreen() at "/crews" in Shell {
       <h1>"Crews"</h1>
       <p>"Each wristband has just the zones on the crew's way in and out."</p>
     </hgroup>
+    <a class="button" href="/wristbands"><Icon name={icons.printer}/>"Print wristbands"</a>
     <button class="primary" disabled={@overview.zones.is_empty()} on.click={@is_adding = true}>
       <Icon name={icons.plus}/>"Add crew"
     </button>
@@ -63,7 +66,7 @@ view CrewsScreen() at "/crews" in Shell {
       match field {
         "name" => <a class="row-link" href="/crews/{row.id}">{row.name}</a>
         "zone_names" => <ZoneBadges ids={row.zone_ids} zones={@overview.zones}/>
-        "status" => <span class="status" class.danger={row.score is none}>{row.status}</span>
+        "standing" => <span class="status {row.standing.tone}">{row.standing.label}</span>
         else => "{@table.cell_text(row, field)}"
       }
     }

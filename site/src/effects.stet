@@ -1,5 +1,6 @@
 // What a change does to the crews, before it's made and after.
 import widgets/toasts
+import ../../src/crew { BandChange }
 import ../../src/rerouting { Effect, EffectKind }
 
 table Wording | label: Str        | tone: HtmlName {
@@ -22,14 +23,15 @@ pub view EffectList(effects: [Effect]) {
         <b>{effect.crew}</b>
         <span class="badge {wording(effect.kind).tone}">{wording(effect.kind).label}</span>
         if effect.kind is :rerouted {
-          <small>{wristband_change(effect.gains, effect.loses)}</small>
+          <small>{wristband_change(effect.change)}</small>
         }
       </li>
     }
   </ul>
 }
 
-pub fn wristband_change(gains: [Text], loses: [Text]) -> Text {
+pub fn wristband_change(change: BandChange) -> Text {
+  BandChange { gains, loses } = change
   var parts = List<Text>()
   if not gains.is_empty() { parts.push("Gains {gains.join(", ")}.") }
   if not loses.is_empty() { parts.push("Loses {loses.join(", ")}.") }

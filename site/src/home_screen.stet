@@ -4,6 +4,7 @@ import router
 import widgets/relative_time { RelativeTime }
 import ../../src/account
 import ../../src/wristbands { Pass }
+import ./band_notices { BandAdvice }
 import ./parts { zone_name }
 import ./route_map { RouteMap }
 import ./shell { Shell }
@@ -47,7 +48,9 @@ view OwnPass(pass: Pass) {
   </hgroup>
   <div class="pass">
     <div class="stack">
-      <CrewPlan crew={@crew} zones={pass.zones} gates={pass.gates}/>
+      <CrewPlan crew={@crew} zones={pass.zones} gates={pass.gates}>
+        <BandAdvice band={@crew.band}/>
+      </CrewPlan>
       if @crew.plan is :cut_off(_) {
         <p class="muted">
           "The organizers can see this too. Your route will show here as soon as there is one."

@@ -25,8 +25,8 @@ pub fn why_cut_off(obstacle: Obstacle, crew: ShownCrew, zones: [ShownZone]) -> T
   }
 }
 
-// The wristband and both ways, or else why there are none.
-pub view CrewPlan(crew: ShownCrew, zones: [ShownZone], gates: [ShownGate]) {
+// The wristband and both ways, or else why there are none. `children` go under the wristband.
+pub view CrewPlan(crew: ShownCrew, zones: [ShownZone], gates: [ShownGate], children: view()) {
   match crew.plan {
     :cut_off(obstacle) => {
       <div class="unreachable" role="alert">
@@ -39,6 +39,7 @@ pub view CrewPlan(crew: ShownCrew, zones: [ShownZone], gates: [ShownGate]) {
     }
     :routed(route) => {
       <Wristband crew={crew} zones={zones}/>
+      children()
       if route.way_in.is_empty() {
         <p class="muted">
           "The job is where the crew starts, so there are no gates to go through."

@@ -1,0 +1,58 @@
+// Whether the wristbands on a crew's wrists are the ones that its route needs.
+import calls
+import icons { Icon }
+import ../../src/crew { BandStatus }
+import ../../src/crews
+import ../../src/festival { ShownCrew }
+import ./effects { wristband_change }
+
+pub table Standing | label: Str   | tone: HtmlName {
+  cut_off          | "Cut off"    | "danger"
+  to_swap          | "To swap"    | "warning"
+  to_collect       | "To collect" | "primary"
+  ready            | "Handed out" | "success"
+}
+
+pub fn standing_of(crew: ShownCrew) -> Standing {
+  if crew.plan is :cut_off(_) { return :cut_off }
+  match crew.band {
+    :not_handed_out => :to_collect
+    :out_of_date(_) => :to_swap
+    :current => :ready
+  }
+}
+
+// For the crew.
+pub view BandAdvice(band: BandStatus) {
+  match band {
+    :not_handed_out => <p class="alert">"Collect this wristband from the organizers."</p>
+    :out_of_date(change) => {
+      <p class="alert warning" role="status">
+        "Your route has changed, so swap your wristband for this one. {wristband_change(change)}"
+      </p>
+    }
+    :current => {}
+  }
+}
+
+// For whoever is at the wristband desk.
+pub view HandOut(crew: ShownCrew) {
+  live decision = calls.deciding_on(crew.wristband)
+
+  if crew.band is :current {
+    <p class="alert success">"The crew has this wristband."</p>
+  } else {
+    <div class="alert hand-out" class.warning={crew.band is :out_of_date(_)}>
+      <p>
+        if crew.band is :out_of_date(change) {
+          "The crew's wristband is out of date. {wristband_change(change)}"
+        } else {
+          "The crew hasn't collected this wristband yet."
+        }
+      </p>
+      <button class="primary" on.click={await Server.crews.hand_out(crew.id, @decision.seen)}>
+        <Icon name={icons.check}/>"Mark as handed out"
+      </button>
+    </div>
+  }
+}
