@@ -28,7 +28,7 @@ pub fn crews(db: State, staff: Staff) -> Map<CrewId, Crew> {
   Map.of(db.crews.all().to_list(), ((id, stored)) => (id, read_as_organizer(stored, staff)))
 }
 
-pub fn read_as_organizer(stored: Private<Crew>, _: Staff) -> Crew {
+pub fn read_as_organizer<T: Copy + Owned>(stored: Private<T>, _: Staff) -> T {
   stored.read(private_rows.read_as(stored.owner)) else panic("that's its owner")
 }
 

@@ -1,4 +1,4 @@
-import calls { Edit }
+import calls { Edit, Seen }
 import server/access_test { Customer }
 import server/scenarios { anonymous, TestClient }
 import server/two_worlds
@@ -29,6 +29,7 @@ fn try_edits(outsider: TestClient) {
   zone = ZoneDetails { name: "Crew Camp", score: 0 }
   _ = outsider.post_call(Server.gates.add(gate))
   _ = outsider.post_call(Server.zones.update(1, Edit.of(zone, zone)))
+  _ = outsider.post_call(Server.festival.clear(Seen.of("")))
 }
 
 // The test above lets a `:shared` route send anything. This one plays a scene twice, changing only
@@ -72,7 +73,7 @@ test "a crew can't tell where another crew works, or what its wristband is" with
 
 // List what a lower role may use after `except`, so that a route that's added later is refused too.
 const only_for_admins = """
-  /_calls/people/* except /_calls/people/list /_calls/people/invite /_calls/people/withdraw
+  /_calls/festival/clear /_calls/people/* except /_calls/people/list /_calls/people/invite /_calls/people/withdraw
   /_calls/people/set_disabled /_calls/people/join_crew /_calls/people/leave_crew
   """
 
@@ -96,7 +97,7 @@ fn set_up_users(name: Str) -> Customer {
     staff: [copy admin, copy clerk],  // They may see every user's data.
     staff_only: [
       "/_calls/people/*", "/_calls/zones/*", "/_calls/gates/*", "/_calls/crews/*",
-      "/_calls/closures/*", "/_calls/sample/*", "/_calls/festival/*",
+      "/_calls/closures/*", "/_calls/activity/*", "/_calls/sample/*", "/_calls/festival/*",
     ],
     refused: [(signed_out, "/_calls/account/my_name"), (clerk, only_for_admins)],
     leavers: [(leaver, admin.new_call(Server.people.set_disabled(leaver_id, true)))],

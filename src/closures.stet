@@ -3,6 +3,7 @@
 import calls { Seen }
 import server/backend { Staff, Tx }
 import ./access
+import ./activity
 import ./crew { Crew }
 import ./grounds { Gate, GateId, Grounds, Zone, ZoneId }
 import ./planner
@@ -49,7 +50,17 @@ export mutation switch(
   }
 
   seen.check_unchanged(decision, message: why)
+  activity.record(edit db, edit tx, in_words(after, barrier), effects)
   effects
+}
+
+fn in_words(after: Grounds, barrier: Barrier) -> Text {
+  match barrier {
+    :gate(id) if after.gate(id).is_closed => "closed {after.gate(id).name}"
+    :gate(id) => "opened {after.gate(id).name}"
+    :zone(id) if after.zone(id).is_off_limits => "put {after.zone(id).name} off limits"
+    :zone(id) => "allowed crews into {after.zone(id).name}"
+  }
 }
 
 // This is none if the barrier has been deleted.

@@ -2,10 +2,12 @@
 import calls { Edit, Seen }
 import server/backend { Staff, Tx }
 import ./access
+import ./activity
 import ./crew { Crew, CrewId, max_crews }
 import ./entries { check_zone_exists, unique_name }
 import ./grounds { Grounds, Name, ZoneId }
 import ./planner
+import ./rerouting
 import ./route { Job }
 import ./state { State }
 
@@ -29,6 +31,7 @@ export mutation add(staff: Staff, edit db: State, edit tx: Tx, details: CrewDeta
   name = unique_name(details.name, other_names(db, staff, id), "crew")
   job = checked_job(grounds, details)
   db.put_crew(id, Crew { name, job, plan: planner.plan(grounds, job), planned_at: tx.now })
+  activity.record(edit db, edit tx, "added the crew {name}")
   id
 }
 
@@ -42,21 +45,37 @@ export mutation update(
   (saved, grounds) = (access.crew(db, staff, id), access.grounds(db, staff))
   details = change.over(details_of(saved))
   name = unique_name(details.name, other_names(db, staff, id), "crew")
-  edited = Crew { ..saved, name, job: checked_job(grounds, details) }
-  db.put_crew(id, edited.replanned(grounds, tx.now))
+  edited = Crew { ..saved, name, job: checked_job(grounds, details) }.replanned(grounds, tx.now)
+  db.put_crew(id, edited)
+  effects = [rerouting.effect_on(id, saved, edited, grounds)].filter_map(effect => effect)
+  activity.record(edit db, edit tx, "edited the crew {name}", effects)
   details_of(edited)
 }
 
-export mutation delete(staff: Staff, edit db: State, id: CrewId, seen: Seen<CrewDetails>) {
-  seen.check_unchanged(details_of(access.crew(db, staff, id)))
+export mutation delete(
+  staff: Staff,
+  edit db: State,
+  edit tx: Tx,
+  id: CrewId,
+  seen: Seen<CrewDetails>,
+) {
+  crew = access.crew(db, staff, id)
+  seen.check_unchanged(details_of(crew))
   db.crews.remove(id)
+  activity.record(edit db, edit tx, "deleted the crew {crew.name}")
   for (person_id, crew_id) in db.memberships.all().to_list() {
     if crew_id == id { db.memberships.remove(person_id) }
   }
 }
 
 // Records that the crew was given the wristband that the organizer saw.
-export mutation hand_out(staff: Staff, edit db: State, id: CrewId, seen: Seen<List<ZoneId>>) {
+export mutation hand_out(
+  staff: Staff,
+  edit db: State,
+  edit tx: Tx,
+  id: CrewId,
+  seen: Seen<List<ZoneId>>,
+) {
   crew = access.crew(db, staff, id)
   if crew.plan is :cut_off(_) {
     fail calls.invalid("{crew.name} is cut off, so it has no wristband.")
@@ -67,6 +86,7 @@ export mutation hand_out(staff: Staff, edit db: State, id: CrewId, seen: Seen<Li
     message: "This crew's wristband has just changed. Check the new one.",
   )
   db.put_crew(id, Crew { ..crew, handed_out: crew.printed_wristband(access.grounds(db, staff)) })
+  activity.record(edit db, edit tx, "handed out the wristband of {crew.name}")
 }
 
 fn other_names(db: State, staff: Staff, id: CrewId) -> List<Text> {

@@ -1,10 +1,12 @@
 // The whole festival, as the organizers' screens show it.
+import calls { Seen }
 import server/backend { Staff }
 import ./access
 import ./crew { BandStatus, Crew, CrewId }
 import ./crews { CrewDetails, details_of }
 import ./grounds { GateId, Grounds, Name, Score, Spot, ZoneId }
 import ./planner { Plan }
+import ./roles
 import ./state { State }
 
 pub data ShownZone { key id: ZoneId, name: Name, score: Score, spot: Spot, is_off_limits: Bool }
@@ -35,6 +37,18 @@ export query overview(staff: Staff, db: State) -> Overview {
   grounds = access.grounds(db, staff)
   crews = access.crews(db, staff).map((id, crew) => shown_crew(id, crew, grounds))
   Overview { zones: shown_zones(grounds), gates: shown_gates(grounds), crews }
+}
+
+// Deletes everything but the accounts, as after trying the sample. `seen` is the id of the newest
+// entry of activity, so that this can't wipe out work that the admin doesn't know of.
+export mutation clear(staff: Staff, edit db: State, seen: Seen<Text>) {
+  roles.check_at_least(staff.role, :admin)
+  seen.check_unchanged(db.activity.all().reversed().limit(1).keys().first() else "")
+  _ = db.memberships.remove_range(:all)
+  _ = db.crews.remove_range(:all)
+  _ = db.gates.remove_range(:all)
+  _ = db.zones.remove_range(:all)
+  _ = db.activity.remove_range(:all)
 }
 
 pub fn shown_crew(id: CrewId, crew: Crew, grounds: Grounds) -> ShownCrew {

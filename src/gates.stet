@@ -2,6 +2,7 @@
 import calls { Edit, Seen }
 import server/backend { Staff, Tx }
 import ./access
+import ./activity
 import ./entries { check_zone_exists, unique_name }
 import ./grounds { Gate, GateId, Grounds, max_gates, Name, ZoneId }
 import ./rerouting { Effect }
@@ -16,8 +17,10 @@ export mutation add(staff: Staff, edit db: State, edit tx: Tx, details: GateDeta
   }
 
   id = db.new_id()
-  db.gates.insert(id, checked_gate(grounds, id, details))
-  _ = rerouting.replan_all(edit db, tx, staff)
+  gate = checked_gate(grounds, id, details)
+  db.gates.insert(id, gate)
+  effects = rerouting.replan_all(edit db, tx, staff)
+  activity.record(edit db, edit tx, "added the gate {gate.name}", effects)
   id
 }
 
@@ -39,7 +42,8 @@ export mutation update(
   saved = access.gate(db, staff, id)
   gate = checked_gate(access.grounds(db, staff), id, change.over(details_of(saved)))
   db.gates.put(id, gate)
-  _ = rerouting.replan_all(edit db, tx, staff)
+  effects = rerouting.replan_all(edit db, tx, staff)
+  activity.record(edit db, edit tx, "edited the gate {gate.name}", effects)
   details_of(gate)
 }
 
@@ -60,7 +64,8 @@ export mutation delete(
   db.gates.remove(id)
 
   // A crew that was already cut off may now have another reason.
-  _ = rerouting.replan_all(edit db, tx, staff)
+  effects = rerouting.replan_all(edit db, tx, staff)
+  activity.record(edit db, edit tx, "deleted the gate {gate.name}", effects)
 }
 
 fn details_of(gate: Gate) -> GateDetails {

@@ -17,7 +17,8 @@ import ./people
 import ./routes
 import ./state { database }
 
-// Only these can look inside a saved crew. This doesn't cover a copy of what's in one.
+// Only these can look inside a saved crew, or the record of activity. This doesn't cover a copy of
+// what's in one.
 claim never uses private_rows.read_as except [
   access.own_crew,
   access.read_as_organizer,

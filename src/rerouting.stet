@@ -39,7 +39,7 @@ pub fn replan_all(edit db: State, tx: Tx, staff: Staff) -> List<Effect> {
   effects
 }
 
-fn effect_on(crew_id: CrewId, before: Crew, after: Crew, grounds: Grounds) -> Effect? {
+pub fn effect_on(crew_id: CrewId, before: Crew, after: Crew, grounds: Grounds) -> Effect? {
   claim (result?.kind == :cut_off) == (before.plan is :routed(_) and after.plan is :cut_off(_))
 
   match (before.plan, after.plan) {

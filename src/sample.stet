@@ -2,6 +2,7 @@
 // that's off limits, so that there's something to see.
 import calls
 import server/backend { Staff, Tx }
+import ./activity
 import ./crew { Crew }
 import ./grounds { Gate, Name, Score, Spot, Zone, ZoneId }
 import ./planner
@@ -63,6 +64,7 @@ export mutation load(_: Staff, edit db: State, edit tx: Tx) {
   ids = add_zones(edit db)
   add_gates(edit db, ids)
   add_crews(edit db, edit tx, ids)
+  activity.record(edit db, edit tx, "loaded the sample festival")
 }
 
 // Returns their ids, in the table's order.

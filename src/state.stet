@@ -6,11 +6,14 @@ import server/saved_state
 import server/store
 import ./crew { Crew, CrewId }
 import ./grounds { Gate, GateId, Grounds, Zone, ZoneId }
+import ./rerouting { Effect }
 import ./roles { Role }
 
 // A form shows the message that follows each `where`.
 pub type UserName = Text
   where not it.is_blank() and it.char_count() <= 100, "Enter a name of up to 100 characters."
+
+pub data Entry { at: Moment, user_id: Text, what: Text, effects: List<Effect> }
 
 pub type State {
   // By user id. Show these to others, and not email addresses.
@@ -21,6 +24,7 @@ pub type State {
   // Each row's owner is the crew itself, and only access.stet can look inside.
   pub crews: store.Table<CrewId, Private<Crew>> = store.Table(),
   pub memberships: store.Table<Text, CrewId> = store.Table(),  // each person's crew, by user id
+  pub activity: store.Table<Text, Private<Entry>> = store.Table(),  // oldest first
   last_id: Int = 0,
 }
 
@@ -57,7 +61,7 @@ pub State is saved_state.Stored {
   // This runs after every change, whichever mutation, job or sign-up made it. If a rule is broken,
   // nothing is saved.
   fn rules(before: State, after: State, edit tx: saved_state.Tx) {
-    State { names, zones, gates, crews, memberships, last_id: _ } = after
+    State { names, zones, gates, crews, memberships, activity, last_id: _ } = after
     is_organizer = tx.role >= Role.organizer.rank()
 
     only_own_name = names.all_changes(before.names, (member_id, _, _) => member_id == tx.user_id)
@@ -78,6 +82,9 @@ pub State is saved_state.Stored {
     same_people = memberships.all_changes(before.memberships, (_, _, _) => false)
     kept_people = tx.keeps_rule("only organizers say who is in a crew", same_people or is_organizer)
     proved require kept_people
+
+    only_added = activity.all_old_rows(before.activity, _ => false)
+    tx.guard_rule("only an admin clears the record", only_added or tx.role >= Role.admin.rank())
   }
 
   // These run after every change too, and a new release tests them on the rows that it starts with.

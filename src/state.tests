@@ -21,6 +21,8 @@ fn is_allowed(role: Role, make_edit: fn(edit State)) -> Bool {
   before.gates.insert(4, stage_door)
   before.gates.insert(5, Gate { ..stage_door, to: 3 })
   before.put_crew("band", band_on(before))
+  entry = Entry { at: Moment.epoch(), user_id: "bo", what: "closed a gate", effects: [] }
+  before.activity.insert("1", Private("organizers", entry))
   var after = copy before, tx = saved_state.fake_tx("ann", Moment.epoch(), role.rank())
   make_edit(edit after)
   saved_state.run_rules(before, after, edit tx)
@@ -88,4 +90,9 @@ test "only organizers say who is in a crew, and that crew has to exist" {
     db.memberships.put("ann", "band")
     db.crews.remove("band")
   })
+}
+
+test "only an admin clears the record" {
+  expect is_allowed(:admin, db => db.activity.remove("1"))
+  expect not is_allowed(:organizer, db => db.activity.remove("1"))
 }

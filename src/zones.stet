@@ -4,6 +4,7 @@ import server/backend { Staff, Tx }
 import ./grounds { max_zones, Name, Score, Spot, Zone, ZoneId }
 import ../share/map_size { map_height, map_width }
 import ./access
+import ./activity
 import ./crew { Crew }
 import ./entries { unique_name }
 import ./rerouting
@@ -11,7 +12,7 @@ import ./state { State }
 
 pub data ZoneDetails { name: Name, score: Score }
 
-export mutation add(staff: Staff, edit db: State, details: ZoneDetails) -> ZoneId {
+export mutation add(staff: Staff, edit db: State, edit tx: Tx, details: ZoneDetails) -> ZoneId {
   zones = access.grounds(db, staff).zones
   if zones.size >= max_zones {
     fail calls.invalid("A festival can have up to {max_zones} zones.")
@@ -20,6 +21,7 @@ export mutation add(staff: Staff, edit db: State, details: ZoneDetails) -> ZoneI
   name = unique_name(details.name, zones.map((_, zone) => zone.name), "zone")
   id = db.new_id()
   db.zones.insert(id, Zone { name, score: details.score, spot: roomiest_spot(zones.values()) })
+  activity.record(edit db, edit tx, "added the zone {name}, which scores {details.score}")
   id
 }
 
@@ -35,12 +37,24 @@ export mutation update(
   others = grounds.zones.keys().filter(other => other != id).map(other => grounds.zone(other).name)
   zone = Zone { ..saved, name: unique_name(details.name, others, "zone"), score: details.score }
   db.zones.put(id, zone)
-  _ = rerouting.replan_all(edit db, tx, staff)
+  effects = rerouting.replan_all(edit db, tx, staff)
+  activity.record(
+    edit db,
+    edit tx,
+    "edited the zone {zone.name}, which scores {zone.score}",
+    effects,
+  )
   details_of(zone)
 }
 
 // Only a zone with no gates and no jobs can go, so this never changes a route.
-export mutation delete(staff: Staff, edit db: State, id: ZoneId, seen: Seen<ZoneDetails>) {
+export mutation delete(
+  staff: Staff,
+  edit db: State,
+  edit tx: Tx,
+  id: ZoneId,
+  seen: Seen<ZoneDetails>,
+) {
   zone = access.zone(db, staff, id)
   seen.check_unchanged(details_of(zone))
   gates = access.grounds(db, staff).gates.values().filter(gate => gate.from == id or gate.to == id)
@@ -59,6 +73,7 @@ export mutation delete(staff: Staff, edit db: State, id: ZoneId, seen: Seen<Zone
   }
 
   db.zones.remove(id)
+  activity.record(edit db, edit tx, "deleted the zone {zone.name}")
 }
 
 fn without_bar(take crew: Crew, zone_id: ZoneId) -> Crew {

@@ -7,6 +7,7 @@ import ./account_screen
 import ./people_screen
 import ./reset_screens
 import ./sign_in { SignInForm }
+import ./activity_screen
 import ./crew_screen
 import ./crews_screen
 import ./gates_screen

@@ -23,6 +23,7 @@ pub view Shell(children: view()) in Layout {
           <NavLink section="gates"><Icon name={icons.door_open}/>"Gates"</NavLink>
           <NavLink section="zones"><Icon name={icons.land_plot}/>"Zones"</NavLink>
           <NavLink section="people"><Icon name={icons.users}/>"People"</NavLink>
+          <NavLink section="activity"><Icon name={icons.history}/>"Activity"</NavLink>
         </nav>
       }
       <div class="row end">
