@@ -59,6 +59,7 @@ fieldset[name=code] { display: contents }
 
 .control-room { display: grid; grid-template-columns: minmax(0, 1fr) 22rem; gap: 1.25rem; align-items: start }
 .grounds { display: block; width: 100%; background: var(--muted); border-radius: var(--radius) }
+.grounds.arranging { margin-bottom: 0.6rem; outline: 2px dashed var(--ring); touch-action: none }
 
 /* This leaves room for the zoom buttons, which would cover a zone. */
 .grounds.with-buttons { box-sizing: border-box; padding-bottom: 2.5rem }

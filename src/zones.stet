@@ -1,4 +1,4 @@
-// Adding, editing and deleting zones. closures.stet puts them off limits.
+// Adding, editing, moving and deleting zones. closures.stet puts them off limits.
 import calls { Edit, Seen }
 import server/backend { Staff, Tx }
 import ./grounds { max_zones, Name, Score, Spot, Zone, ZoneId }
@@ -45,6 +45,11 @@ export mutation update(
     effects,
   )
   details_of(zone)
+}
+
+export mutation move(staff: Staff, edit db: State, id: ZoneId, spot: Spot) {
+  zone = access.zone(db, staff, id)
+  db.zones.put(id, Zone { ..zone, spot })
 }
 
 // Only a zone with no gates and no jobs can go, so this never changes a route.

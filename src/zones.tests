@@ -79,3 +79,23 @@ test "a zone is only deleted once it has no gates and no jobs" with scenarios {
     expect crew_named(admin, "Divers").details.barred.is_empty()
   })
 }
+
+test "a zone is moved by dragging or by the keys, but not off the map" with scenarios, test_tabs {
+  play(() => {
+    admin = sample_festival()
+    tab = admin.open_tab("/map")
+    tab.click("Arrange")
+    for _ in 0..2 { tab.press_in("Move Crew Camp", "ArrowLeft") }
+    tab.press_in("Move Crew Camp", "ArrowDown")
+    expect zone_named(admin, "Crew Camp").spot == Spot { x: 85, y: 390 }
+
+    tab.point_at(css(".arranging"), 770.0, 400.0)
+    tab.pointer_down()
+    tab.point_at(css(".arranging"), 580.0, 240.0)
+    tab.pointer_up()
+
+    // The pointer moves by whole pixels, which aren't quite the map's units.
+    Spot { x, y } = zone_named(admin, "Arena").spot
+    expect (x - 580).abs() <= 2 and (y - 240).abs() <= 2
+  })
+}

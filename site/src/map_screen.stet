@@ -2,6 +2,7 @@
 import icons { Icon }
 import ../../src/festival { Overview }
 import ../../src/sample
+import ./arrange_map { ArrangeMap }
 import ./crew_panels { CrewPanel, SummaryPanel }
 import ./gate_forms { NewGateDialog }
 import ./gate_panel { GatePanel }
@@ -18,6 +19,7 @@ view MapScreen(
 ) at "/map" in Shell {
   live overview = await Server.festival.overview()
   live choice = choice_of(@gate, @zone, @crew)
+  var is_arranging = false
   var is_adding_zone = false
   var is_adding_gate = false
 
@@ -30,6 +32,15 @@ view MapScreen(
   <title>"Site map"</title>
   <header>
     <h1>"Site map"</h1>
+    if not @overview.zones.is_empty() {
+      <button
+        class="ghost"
+        aria-pressed={@is_arranging}
+        on.click={@is_arranging = not @is_arranging}
+      >
+        <Icon name={icons.move}/>"Arrange"
+      </button>
+    }
     <button on.click={@is_adding_zone = true}><Icon name={icons.plus}/>"Add zone"</button>
     <button disabled={@overview.zones.size < 2} on.click={@is_adding_gate = true}>
       <Icon name={icons.plus}/>"Add gate"
@@ -39,7 +50,13 @@ view MapScreen(
     <FirstSteps/>
   } else {
     <div class="control-room">
-      <div><SiteMap overview={@overview} choice={@choice} on.choose={choose(value)}/></div>
+      <div>
+        if @is_arranging {
+          <ArrangeMap overview={@overview}/>
+        } else {
+          <SiteMap overview={@overview} choice={@choice} on.choose={choose(value)}/>
+        }
+      </div>
       <aside class="card stack" aria-label="Details" tabindex="-1">
         <Panel overview={@overview} choice={@choice} on.choose={choose(value)}/>
       </aside>
