@@ -24,7 +24,7 @@ test "an organizer adds a gate, which has to join two zones" with scenarios, tes
 
     tab.type("To", "Camp")
     tab.click("Add")
-    expect tab.texts(css("tbody td")) == ["Ramp", "Stage → Camp", "One-way", "Open"]
+    expect tab.texts(css("tbody td")) == ["Ramp", "Stage → Camp", "One-way", "Open", "0", ""]
 
     to_nowhere = GateDetails { name: "Hatch", from: 1, to: 99, is_one_way: false }
     expect admin.send(Server.gates.add(to_nowhere)) fails e

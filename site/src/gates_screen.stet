@@ -2,16 +2,27 @@
 import fields
 import icons { Icon }
 import extra/data_table { column, DataTable }
+import ../../src/closures { Lifeline }
 import ../../src/festival { Overview, ShownGate }
 import ./gate_forms { NewGateDialog }
+import ./map { uses_gate }
 import ./parts { joins }
 import ./shell { Shell }
 
-data GateRow { id: Int, name: Text, joins: Text, direction: Text, status: Text, is_closed: Bool }
+data GateRow {
+  id: Int,
+  name: Text,
+  joins: Text,
+  direction: Text,
+  status: Text,
+  is_closed: Bool,
+  crews: Int,
+  cuts_off: Text?,
+}
 
 GateRow is fields.Fields
 
-fn row_for(gate: ShownGate, overview: Overview) -> GateRow {
+fn row_for(gate: ShownGate, overview: Overview, lifelines: [Lifeline]) -> GateRow {
   GateRow {
     id: gate.id,
     name: gate.name,
@@ -19,17 +30,22 @@ fn row_for(gate: ShownGate, overview: Overview) -> GateRow {
     direction: if gate.is_one_way { "One-way" } else { "Two-way" },
     status: if gate.is_closed { "Closed" } else { "Open" },
     is_closed: gate.is_closed,
+    crews: overview.crews.count(crew => uses_gate(crew, gate.id)),
+    cuts_off: lifelines.first_where(it => it.gate == gate.id)?.crews.sorted().join(", "),
   }
 }
 
 view GatesScreen() at "/gates" in Shell {
   live overview = await Server.festival.overview()
-  live rows = @overview.gates.map(gate => row_for(gate, @overview))
+  live lifelines = await Server.closures.lifelines()
+  live rows = @overview.gates.map(gate => row_for(gate, @overview, @lifelines))
   live columns = [
     column("name", "Gate"),
     column("joins", "Joins"),
     column("direction", "Direction", filter: true, cell_class: "wide-only"),
     column("status", "Status", filter: true, cell_class: "card-top"),
+    column("crews", "Crews using it"),
+    column("cuts_off", "Closing it cuts off", cell_class: "wrap"),
   ]
   live table = data_table.table(@rows, row => "{row.id}", @columns, default_sort: "name")
   var is_adding = false
