@@ -1,10 +1,12 @@
-import test_tabs { open_tab }
+import test_tabs { css }
 import server/scenarios { TestClient, anonymous, checkpoint }
 import ./account { mailed_code, signed_in }
 import ./main { play }
 import ./people
 import ./reset
 import ./roles { Role }
+import ./sample { sample_festival }
+import ./wristbands
 
 // Returns someone whom the admin has invited, and their account's id.
 pub fn invited(name: Str, role: Role = :crew) -> (TestClient, Text) {
@@ -23,17 +25,20 @@ test "an admin invites an organizer, demotes them, and disables them" with scena
   play(() => {
     (office, since) = (signed_in("admin").open_tab("/account"), checkpoint())
     office.click("People")
+    office.click("Invite someone")
     office.type("Their name", "ann")
     office.type("Their email", "ann@example.com")
-    office.type("Their role", "organizer")
+    office.type("Their role", "Organizer")
     office.click("Invite")
     anonymous().send(Server.reset.set_password(mailed_code("ann", since), "a-password"))
 
     ann = signed_in("ann")
     expect ann.send(Server.people.list()).size == 2
-    office.click("Make ann@example.com crew")
+    office.click("Change ann@example.com")
+    office.click("Make crew member")
     expect ann.send(Server.people.list()) fails e and e.kind is :forbidden
-    office.click("Disable ann@example.com")
+    office.click("Change ann@example.com")
+    office.click("Disable")
     expect ann.send(Server.people.list()) fails e and e.kind is :signed_out
   })
 }
@@ -55,5 +60,25 @@ test "an admin can disable another, even the first, but not themselves" with sce
     ann.send(Server.people.set_disabled(id_of(ann, "admin"), true))
     expect first.send(Server.people.list()) fails e and e.kind is :signed_out
     expect ann.send(Server.people.set_disabled(ann_id, true)) fails e and e.kind is :forbidden
+  })
+}
+
+test "someone who is invited into a crew has its wristband at once" with scenarios, test_tabs {
+  play(() => {
+    (office, since) = (sample_festival().open_tab("/people"), checkpoint())
+    for name in ["mo", "max"] {
+      office.click("Invite someone")
+      office.type("Their name", name)
+      office.type("Their email", "{name}@example.com")
+      office.type("Their crew", "Medics")
+      office.click("Invite")
+    }
+
+    office.click("Change max@example.com")
+    office.click("Withdraw invitation")
+    expect office.texts(css("tbody td:nth-child(3)")) == ["No crew", "Medics"]
+
+    anonymous().send(Server.reset.set_password(mailed_code("mo", since), "a-password"))
+    expect signed_in("mo").send(Server.wristbands.mine())?.crew.details.name == "Medics"
   })
 }

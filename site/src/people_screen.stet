@@ -1,77 +1,98 @@
-// The staff's list of accounts. For anyone else the query is refused, and they get the error page.
+// The organizers' table of accounts.
+import fields
+import icons { Icon }
+import extra/data_table { column, DataTable }
+import widgets/menus { Menu, MenuItem }
 import ../../src/account
+import ../../src/festival
 import ../../src/people { Person }
 import ../../src/roles { Role }
-import ./layout { Field }
+import ./invite_form { InviteDialog, role_label }
 import ./shell { Shell }
+
+data PersonRow { id: Text, name: Text, email: Text, crew: Text, role: Text, status: Text }
+
+PersonRow is fields.Fields
+
+fn row_for(person: Person) -> PersonRow {
+  PersonRow {
+    id: person.id,
+    name: person.name,
+    email: person.email,
+    crew: person.crew?.name else "No crew",
+    role: role_label(person.role),
+    status: status_of(person.is_disabled, person.is_invited),
+  }
+}
+
+table status_of(is_disabled: Bool, is_invited: Bool) -> Str {
+  true  | _     => "Disabled"
+  false | true  => "Invited"
+  false | false => "Active"
+}
 
 view PeopleScreen() at "/people" in Shell {
   live everyone = await Server.people.list()
+  live overview = await Server.festival.overview()
   live is_admin = await Server.account.is_admin()
+  live columns = [
+    column("name", "Name"),
+    column("email", "Email"),
+    column("crew", "Crew", filter: true),
+    column("role", "Role", filter: true),
+    column("status", "Status", cell_class: "card-top"),
+    data_table.actions_column("Actions"),
+  ]
+  live table =
+    data_table.table(@everyone.map(row_for), row => row.id, @columns, default_sort: "name")
+  var is_inviting = false
 
   <title>"People"</title>
-  <h1>"People"</h1>
-  <ul class="list">
-    for person in @everyone { <PersonRow person={person} is_admin={@is_admin}/> }
-  </ul>
-  <h2>"Invite someone"</h2>
-  <form
-    class="card"
-    on.submit={
-      await Server.people.invite(form)
-      form.reset()
-    }
-  >
-    <Field label="Their name" name="name" required autocomplete="off"/>
-    <Field label="Their email" name="email" type="email" required autocomplete="off"/>
-    <label>
-      "Their role"
-      <select name="role">
-        for role in Role.all.filter(it => @is_admin or it is :crew) key role {
-          <option value={role}>{role.name}</option>
+  <header>
+    <hgroup>
+      <h1>"People"</h1>
+      <p>
+        "Invite someone straight into a crew, or add them on the crew's own screen once they've joined."
+      </p>
+    </hgroup>
+    <button class="primary" on.click={@is_inviting = true}>
+      <Icon name={icons.mail}/>"Invite someone"
+    </button>
+  </header>
+  <DataTable table={@table} label="People">
+    view cell(row, field) {
+      person = @everyone.first_where(it => it.id == row.id) else return
+      match field {
+        "crew" => {
+          if person.crew is some(crew) {
+            <a href="/crews/{crew.id}">{crew.name}</a>
+          } else {
+            <span class="muted">{row.crew}</span>
+          }
         }
-      </select>
-    </label>
-    if @is_admin {
-      <p class="muted">"An admin can demote or disable any other admin, including you."</p>
+        "actions" => if person.may_change { <PersonMenu person={person} is_admin={@is_admin}/> }
+        else => "{@table.cell_text(row, field)}"
+      }
     }
-    <button class="primary">"Invite"</button>
-  </form>
+  </DataTable>
+  if @is_inviting {
+    <InviteDialog crews={@overview.crews} is_admin={@is_admin} on.close={@is_inviting = false}/>
+  }
 }
 
-view PersonRow(person: Person, is_admin: Bool) {
-  <li tabindex="-1">
-    <div>
-      "{person.name} ({person.email})"
-      <small>
-        {person.role.name}
-        if person.is_invited { ", invited" }
-      </small>
-    </div>
-    if person.may_change {
-      for role in Role.all.filter(it => is_admin and it != person.role) key role {
-        <button
-          aria-label="Make {person.email} {role.name}"
-          on.click={await Server.people.set_role(person.id, role)}
-        >
-          "Make {role.name}"
-        </button>
-      }
-      verb = if person.is_disabled { "Enable" } else { "Disable" }
-      <button
-        aria-label="{verb} {person.email}"
-        on.click={await Server.people.set_disabled(person.id, not person.is_disabled)}
-      >
-        {verb}
-      </button>
-      if person.is_invited {
-        <button
-          aria-label="Delete {person.email}"
-          on.click={await Server.people.withdraw(person.id)}
-        >
-          "Delete"
-        </button>
-      }
+view PersonMenu(person: Person, is_admin: Bool) {
+  <Menu class="ghost icon" aria-label="Change {person.email}">
+    view label() { <Icon name={icons.ellipsis}/> }
+    for role in Role.all.filter(it => is_admin and it != person.role) key role {
+      <MenuItem on.click={Server.people.set_role(person.id, role)}>
+        "Make {role_label(role).lower_ascii()}"
+      </MenuItem>
     }
-  </li>
+    <MenuItem on.click={Server.people.set_disabled(person.id, not person.is_disabled)}>
+      if person.is_disabled { "Enable" } else { "Disable" }
+    </MenuItem>
+    if person.is_invited {
+      <MenuItem on.click={Server.people.withdraw(person.id)}>"Withdraw invitation"</MenuItem>
+    }
+  </Menu>
 }
