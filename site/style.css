@@ -72,7 +72,7 @@ fieldset[name=code] { display: contents }
 /* A crew's directions and its map */
 
 .pass { display: grid; grid-template-columns: repeat(2, minmax(0, 1fr)); gap: 1.25rem; align-items: start }
-.route-map { max-height: 34rem }
+.route-map { max-height: 28rem }
 
 @media (width < 60rem) {
   .control-room, .pass { grid-template-columns: minmax(0, 1fr) }
@@ -83,8 +83,11 @@ fieldset[name=code] { display: contents }
 
 .hand-out { display: flex; flex-wrap: wrap; gap: 0.5rem 1rem; align-items: center }
 .hand-out p { flex: 1 1 14rem }
-.sheet-of-bands { display: grid; gap: 0.75rem; max-width: 60rem }
+.sheet-of-bands { display: grid; grid-template-columns: repeat(auto-fill, minmax(min(100%, 34rem), 1fr)); gap: 0.75rem }
 
 @media print {
   .screen-only, .shell > header { display: none }
 }
+
+/* On a phone each row is a card, in which the wristband gets a line to itself. */
+td.wristband-cell { flex-basis: 100%; grid-column: 1 / -1; order: 1 }

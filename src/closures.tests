@@ -98,6 +98,7 @@ test "an organizer sees who a closure cuts off, closes the gate and opens it aga
     expect tab.has_text(css("[aria-label='Zone Food Court']"), "1 crew cut off")
     expect crew_named(admin, "Noodle Bar").score == 13
 
+    expect tab.is_visible("1 crew will be back on a route.")
     tab.click("Open gate")
     expect tab.is_visible("Goods In is open. 4 crews rerouted. 1 crew back on a route.")
     expect crew_named(admin, "Noodle Bar").score == 11

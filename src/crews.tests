@@ -66,6 +66,7 @@ test "the table has each crew's wristband and score" with scenarios, test_tabs {
     expect tab.texts(css("tbody tr:nth-child(8) .badge"))
       == ["Loading Dock", "Crew Camp", "Production Yard", "Backstage", "Main Stage"]
     expect tab.texts(css("tbody tr:nth-child(4) .status")) == ["Cut off"]
+    expect tab.is_visible("Pyro Store, where the crew works, is off limits.")
   })
 }
 

@@ -5,7 +5,7 @@ import ./crew { band_change, BandChange, Crew, CrewId }
 import ./grounds { Grounds }
 import ./state { State }
 
-pub type EffectKind = cut_off | rerouted | reconnected
+pub type EffectKind = cut_off | reconnected | rerouted
 
 // A crew can be rerouted with no `change` to its wristband, if only its gates differ.
 pub data Effect {

@@ -31,10 +31,13 @@ view Offer(forecast: Forecast, name: Str) {
   live decision = calls.deciding_on(forecast.decision)
   live move = move_for(forecast.decision.barrier, forecast.decision.is_shut)
   live stranded = forecast.decision.cuts_off.size
+  live rescued = forecast.effects.count(effect => effect.kind is :reconnected)
 
   <h3>{@move.question}</h3>
   if @stranded > 0 {
     <p class="alert danger">"{@stranded.with_noun("crew", "crews")} will be cut off."</p>
+  } else if @rescued > 0 {
+    <p class="alert success">"{@rescued.with_noun("crew", "crews")} will be back on a route."</p>
   } else if forecast.effects.is_empty() {
     <p class="alert success">"No route will change."</p>
   } else {

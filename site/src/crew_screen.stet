@@ -24,9 +24,11 @@ view CrewScreen(id: Text) at "/crews/{id}" in Shell {
         <CrewPlan crew={crew} zones={@overview.zones} gates={@overview.gates}>
           <HandOut crew={crew}/>
         </CrewPlan>
+      </div>
+      <div class="stack">
+        <RouteMap crew={crew} zones={@overview.zones} gates={@overview.gates}/>
         <CrewPeople crew_id={crew.id} everyone={@everyone}/>
       </div>
-      <RouteMap crew={crew} zones={@overview.zones} gates={@overview.gates}/>
     </div>
   } else {
     <h1>"That crew has been deleted."</h1>

@@ -7,6 +7,7 @@ import ./band_notices { Standing, standing_of }
 import ./crew_forms { NewCrewDialog }
 import ./parts { zone_name, ZoneBadges }
 import ./shell { Shell }
+import ./wristband { why_cut_off }
 
 data CrewRow {
   id: Text,
@@ -14,6 +15,7 @@ data CrewRow {
   work: Text,
   zone_ids: List<Int>,
   zone_names: Text,  // so that a search finds the crews that may enter a zone
+  problem: Text?,
   score: Int?,
   standing: Standing,
 }
@@ -27,6 +29,11 @@ fn row_for(crew: ShownCrew, overview: Overview) -> CrewRow {
     work: zone_name(overview.zones, crew.details.work),
     zone_ids: crew.wristband,
     zone_names: crew.wristband.map(id => zone_name(overview.zones, id)).join(", "),
+    problem: if crew.plan is :cut_off(obstacle) {
+      why_cut_off(obstacle, crew, overview.zones)
+    } else {
+      none
+    },
     score: crew.score,
     standing: standing_of(crew),
   }
@@ -39,7 +46,7 @@ view CrewsScreen() at "/crews" in Shell {
   live columns = [
     column("name", "Crew"),
     column("work", "Works in"),
-    column("zone_names", "Wristband", sortable: false, cell_class: "wrap"),
+    column("zone_names", "Wristband", sortable: false, cell_class: "wrap wristband-cell"),
     column("score", "Score"),
     column("standing", "Status", options: @standings, cell_class: "card-top"),
   ]
@@ -65,6 +72,7 @@ view CrewsScreen() at "/crews" in Shell {
     view cell(row, field) {
       match field {
         "name" => <a class="row-link" href="/crews/{row.id}">{row.name}</a>
+        "zone_names" if row.problem is some(problem) => <span class="danger">{problem}</span>
         "zone_names" => <ZoneBadges ids={row.zone_ids} zones={@overview.zones}/>
         "standing" => <span class="status {row.standing.tone}">{row.standing.label}</span>
         else => "{@table.cell_text(row, field)}"

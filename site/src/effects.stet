@@ -15,7 +15,7 @@ table wording(kind: EffectKind) -> Wording {
   :reconnected => :reconnected
 }
 
-// The worst news comes first.
+// Crews that lose or regain their job come first.
 pub view EffectList(effects: [Effect]) {
   <ul class="effects">
     for effect in effects.sorted_by(it => (Int(it.kind), it.crew.lower_ascii())) {

@@ -32,19 +32,21 @@ view MapScreen(
   <title>"Site map"</title>
   <header>
     <h1>"Site map"</h1>
-    if not @overview.zones.is_empty() {
-      <button
-        class="ghost"
-        aria-pressed={@is_arranging}
-        on.click={@is_arranging = not @is_arranging}
-      >
-        <Icon name={icons.move}/>"Arrange"
+    <div class="row">
+      if not @overview.zones.is_empty() {
+        <button
+          class="ghost"
+          aria-pressed={@is_arranging}
+          on.click={@is_arranging = not @is_arranging}
+        >
+          <Icon name={icons.move}/>"Arrange"
+        </button>
+      }
+      <button on.click={@is_adding_zone = true}><Icon name={icons.plus}/>"Add zone"</button>
+      <button disabled={@overview.zones.size < 2} on.click={@is_adding_gate = true}>
+        <Icon name={icons.plus}/>"Add gate"
       </button>
-    }
-    <button on.click={@is_adding_zone = true}><Icon name={icons.plus}/>"Add zone"</button>
-    <button disabled={@overview.zones.size < 2} on.click={@is_adding_gate = true}>
-      <Icon name={icons.plus}/>"Add gate"
-    </button>
+    </div>
   </header>
   if @overview.zones.is_empty() {
     <FirstSteps/>
