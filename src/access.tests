@@ -97,7 +97,8 @@ fn set_up_users(name: Str) -> Customer {
     staff: [copy admin, copy clerk],  // They may see every user's data.
     staff_only: [
       "/_calls/people/*", "/_calls/zones/*", "/_calls/gates/*", "/_calls/crews/*",
-      "/_calls/closures/*", "/_calls/activity/*", "/_calls/sample/*", "/_calls/festival/*",
+      "/_calls/closures/*", "/_calls/activity/*", "/_calls/advice/*", "/_calls/sample/*",
+      "/_calls/festival/*",
     ],
     refused: [(signed_out, "/_calls/account/my_name"), (clerk, only_for_admins)],
     leavers: [(leaver, admin.new_call(Server.people.set_disabled(leaver_id, true)))],

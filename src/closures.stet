@@ -8,7 +8,6 @@ import ./crew { Crew }
 import ./grounds { Gate, GateId, Grounds, Zone, ZoneId }
 import ./rerouting { Effect }
 import ./state { State }
-import ./walks { open_steps, shortest_walk }
 
 // Something that can be shut: a gate by closing it, or a zone by putting it off limits.
 pub type Barrier = gate(GateId) | zone(ZoneId)
@@ -54,38 +53,6 @@ export mutation switch(
   effects
 }
 
-// A gate that these crews can't do without.
-pub data Lifeline { gate: GateId, crews: List<Text> }
-
-// For every gate at once, who would be cut off if it closed. That's far quicker than a forecast of
-// each, since it plans no new routes.
-export query lifelines(staff: Staff, db: State) -> List<Lifeline> {
-  grounds = access.grounds(db, staff)
-  var needed_by = Map<GateId, List<Text>>()
-  for _, crew in access.crews(db, staff) {
-    for id in vital_gates(grounds, crew) { needed_by.get_or_insert(id, []).push(crew.name) }
-  }
-
-  needed_by.map((gate, crews) => Lifeline { gate, crews })
-}
-
-fn vital_gates(grounds: Grounds, crew: Crew) -> Set<GateId> {
-  :routed(route) = crew.plan else return Set()
-  (steps, job) = (open_steps(grounds, crew.job), crew.job)
-  var vital = Set<GateId>()
-  for (way, from, to) in [
-    (route.way_in, job.start, job.work),
-    (route.way_out, job.work, job.start),
-  ] {
-    for used in way {
-      others = steps.filter(step => step.gate != used.gate)
-      if shortest_walk(others, from, to) is none { vital.add(used.gate) }
-    }
-  }
-
-  vital
-}
-
 fn in_words(after: Grounds, barrier: Barrier) -> Text {
   match barrier {
     :gate(id) if after.gate(id).is_closed => "closed {after.gate(id).name}"
@@ -96,7 +63,7 @@ fn in_words(after: Grounds, barrier: Barrier) -> Text {
 }
 
 // This is none if the barrier has been deleted.
-fn switched(grounds: Grounds, barrier: Barrier) -> Grounds? {
+pub fn switched(grounds: Grounds, barrier: Barrier) -> Grounds? {
   var after = copy grounds
   match barrier {
     :gate(id) => {

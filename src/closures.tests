@@ -3,7 +3,6 @@ import server/scenarios { TestClient }
 import ./main { play }
 import ./people { invited }
 import ./sample { crew_named, gate_named, sample_festival }
-import ./festival
 
 pub fn look_at(organizer: TestClient, gate: Str) -> Seen<Decision> {
   barrier: Barrier = :gate(gate_named(organizer, gate).id)
@@ -48,34 +47,7 @@ test "a press that arrives late doesn't undo a newer decision" with scenarios {
   })
 }
 
-test "each gate's lifeline has just the crews that its forecast cuts off" with scenarios {
-  play(() => {
-    admin = sample_festival()
-    switch_gate(admin, each("Yard Gate", "Goods In", "Checkpoint"))
-    lifelines = admin.send(Server.closures.lifelines())
-    for gate in admin.send(Server.festival.overview()).gates {
-      listed = lifelines.first_where(it => it.gate == gate.id)?.crews else []
-      expect listed == look_at(admin, gate.name).value.cuts_off
-    }
-  })
-}
-
 // ## Through the page
-
-test "the table of gates says who uses each, and who depends on it" with scenarios, test_tabs {
-  play(() => {
-    tab = sample_festival().open_tab("/gates")
-    tab.type(css("input[type=search]"), "Dock Gate")
-    expect tab.texts(css("tbody td")) == [
-      "Dock Gate",
-      "Crew Camp ↔ Loading Dock",
-      "Two-way",
-      "Open",
-      "6",
-      "Coffee Cart, Stagehands",
-    ]
-  })
-}
 
 test "an organizer sees who a closure cuts off, closes the gate and opens it again"
     with scenarios, test_tabs {

@@ -4,6 +4,7 @@ import server/http
 import ./account
 import ./account_mail
 import ./activity
+import ./advice
 import ./closures
 import ./crews
 import ./festival
@@ -26,6 +27,7 @@ pub fn config() -> http.Config {
 pub fn add(edit router: backend.Router) {
   account.add_routes(edit router)
   activity.add_routes(edit router)
+  advice.add_routes(edit router)
   closures.add_routes(edit router)
   crews.add_routes(edit router)
   festival.add_routes(edit router)

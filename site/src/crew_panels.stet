@@ -1,5 +1,6 @@
 // The map's panels about crews: all of them, or the one whose route is drawn.
 import icons { Icon }
+import ../../src/advice
 import ../../src/festival { Overview, ShownCrew }
 import ./parts { PanelHeader, zone_name, ZoneBadges }
 import ./wristband { why_cut_off }
@@ -23,7 +24,7 @@ pub view SummaryPanel(overview: Overview) {
   }
 }
 
-pub view CrewLinks(crews: [ShownCrew], overview: Overview) {
+view CrewLinks(crews: [ShownCrew], overview: Overview) {
   <ul class="crew-links">
     for crew in crews {
       <li>
@@ -55,6 +56,7 @@ pub view CrewPanel(crew: ShownCrew, overview: Overview, on.close) {
   </PanelHeader>
   if crew.plan is :cut_off(obstacle) {
     <p class="alert danger">"Cut off. {why_cut_off(obstacle, crew, overview.zones)}"</p>
+    <Remedies crew_id={crew.id}/>
   } else if crew.score is some(score) {
     <h3>"{crew.wristband.size.with_noun("zone", "zones")} on its wristband, scoring {score}"</h3>
     <ZoneBadges ids={crew.wristband} zones={overview.zones}/>
@@ -62,4 +64,28 @@ pub view CrewPanel(crew: ShownCrew, overview: Overview, on.close) {
   <a class="button" href="/crews/{crew.id}">
     "Directions and people"<Icon name={icons.arrow_right}/>
   </a>
+}
+
+pub view Remedies(crew_id: Text) {
+  live answer = Server.advice.remedies(crew_id)
+
+  remedies = @answer else return
+
+  if remedies.is_empty() {
+    <p class="muted">"Opening just one gate or zone wouldn't be enough."</p>
+  } else {
+    <p>"Opening any one of these would give it a route:"</p>
+    <div class="row remedies">
+      for remedy in remedies key remedy.barrier {
+        match remedy.barrier {
+          :gate(id) => <a class="button" href="/map?gate={id}">
+            <Icon name={icons.door_open}/>{remedy.name}
+          </a>
+          :zone(id) => <a class="button" href="/map?zone={id}">
+            <Icon name={icons.land_plot}/>{remedy.name}
+          </a>
+        }
+      }
+    </div>
+  }
 }

@@ -6,6 +6,7 @@ import ../../src/festival { Overview, ShownCrew }
 import ../../src/people
 import ./band_notices { HandOut }
 import ./crew_forms { EditCrewDialog }
+import ./crew_panels { Remedies }
 import ./crew_people { CrewPeople }
 import ./parts { EditButtons, zone_name }
 import ./route_map { RouteMap }
@@ -24,6 +25,7 @@ view CrewScreen(id: Text) at "/crews/{id}" in Shell {
         <CrewPlan crew={crew} zones={@overview.zones} gates={@overview.gates}>
           <HandOut crew={crew}/>
         </CrewPlan>
+        if crew.plan is :cut_off(_) { <Remedies crew_id={crew.id}/> }
       </div>
       <div class="stack">
         <RouteMap crew={crew} zones={@overview.zones} gates={@overview.gates}/>

@@ -2,7 +2,7 @@
 import fields
 import icons { Icon }
 import extra/data_table { column, DataTable }
-import ../../src/closures { Lifeline }
+import ../../src/advice { Lifeline }
 import ../../src/festival { Overview, ShownGate }
 import ./gate_forms { NewGateDialog }
 import ./map { uses_gate }
@@ -37,7 +37,7 @@ fn row_for(gate: ShownGate, overview: Overview, lifelines: [Lifeline]) -> GateRo
 
 view GatesScreen() at "/gates" in Shell {
   live overview = await Server.festival.overview()
-  live lifelines = await Server.closures.lifelines()
+  live lifelines = await Server.advice.lifelines()
   live rows = @overview.gates.map(gate => row_for(gate, @overview, @lifelines))
   live columns = [
     column("name", "Gate"),

@@ -1,0 +1,50 @@
+import test_tabs { css }
+import server/scenarios
+import ./closures { look_at, switch_gate }
+import ./festival
+import ./main { play }
+import ./sample { sample_festival }
+
+test "each gate's lifeline has just the crews that its forecast cuts off" with scenarios {
+  play(() => {
+    admin = sample_festival()
+    switch_gate(admin, each("Yard Gate", "Goods In", "Checkpoint"))
+    lifelines = admin.send(Server.advice.lifelines())
+    for gate in admin.send(Server.festival.overview()).gates {
+      listed = lifelines.first_where(it => it.gate == gate.id)?.crews else []
+      expect listed == look_at(admin, gate.name).value.cuts_off
+    }
+  })
+}
+
+test "the table of gates says who uses each, and who depends on it" with scenarios, test_tabs {
+  play(() => {
+    tab = sample_festival().open_tab("/gates")
+    tab.type(css("input[type=search]"), "Dock Gate")
+    expect tab.texts(css("tbody td")) == [
+      "Dock Gate",
+      "Crew Camp ↔ Loading Dock",
+      "Two-way",
+      "Open",
+      "6",
+      "Coffee Cart, Stagehands",
+    ]
+  })
+}
+
+test "a crew that's cut off is shown with just the gates that would help it"
+    with scenarios, test_tabs {
+  play(() => {
+    admin = sample_festival()
+    for gate in ["Goods In", "Pit Steps"] { switch_gate(admin, gate) }
+    tab = admin.open_tab("/map")
+    tab.click("Route of Fireworks")
+    expect tab.texts(css(".remedies a")) == ["Pyro Store"]
+
+    tab.click("Back to all crews")
+    tab.click("Route of Coffee Cart")
+    expect tab.texts(css(".remedies a")) == ["Goods In", "Yard Gate"]
+    tab.click("Yard Gate")
+    expect tab.is_visible("1 crew will be back on a route.")
+  })
+}
