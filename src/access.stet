@@ -35,7 +35,9 @@ pub fn read_as_organizer<T: Copy + Owned>(stored: Private<T>, _: Staff) -> T {
 // ## A crew member sees only their own crew
 
 pub fn own_crew(db: State, user: User) -> (CrewId, Crew)? {
-  claim if result is some((id, _)) { db.memberships.row(user.id) == id }
+  claim if result is some((id, crew)) {
+    db.memberships.row(user.id) == id and db.crews.row(id) == Private(id, crew)
+  }
 
   id = try db.memberships.get(user.id)
   stored = try db.crews.get(id)

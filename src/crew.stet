@@ -40,9 +40,18 @@ pub fn Crew.printed_wristband(self, grounds: Grounds) -> List<Printed> {
 }
 
 pub fn Crew.band_status(self, grounds: Grounds) -> BandStatus {
+  // Nobody is told that their wristband will do if it lacks a zone, or opens one too many.
+  claim (result is :current) == (@handed_out is some(worn) and has_just(worn, @wristband()))
+
   worn = @handed_out else return :not_handed_out
   change = band_change(worn, @printed_wristband(grounds))
   if change.gains.is_empty() and change.loses.is_empty() { :current } else { :out_of_date(change) }
+}
+
+spec fn has_just(worn: [Printed], needed: [ZoneId]) -> Bool {
+  (every zone in worn { needed.has(zone.id) }) and every id in needed {
+    any zone in worn { zone.id == id }
+  }
 }
 
 pub fn band_change(before: [Printed], after: [Printed]) -> BandChange {
