@@ -1,8 +1,11 @@
 // Finds a crew's route, or why it has none.
-import ./grounds { Grounds, Score, ZoneId }
-import ./round_trip { Network, Weight }
-import ./route { Job, may_enter, Route, Step }
-import ./walks { open_steps, shortest_walk }
+part planner_proof
+
+import ./floor { Evidence, Network, Weight }
+import ./grounds { Grounds, max_zones, Score, ZoneId }
+import ./round_trip
+import ./route { Job, leads, may_enter, may_take, Route, Step }
+import ./walks { is_walk, open_steps, shortest_walk }
 
 pub type Obstacle = start_off_limits | work_off_limits | no_way_in | no_way_out
 pub type Plan = routed(Route) | cut_off(Obstacle)
@@ -13,6 +16,12 @@ pub data Familiar { on_wristband: List<ZoneId> = [], on_last_route: List<ZoneId>
 
 pub fn plan(grounds: Grounds, job: Job, familiar: Familiar = Familiar {}) -> Plan {
   claim if result is :routed(route) { route.is_allowed(grounds, job) }
+  claim if result is :routed(route) {
+    every other: Route {
+      if other.is_allowed(grounds, job) { route.total_score(grounds) <= other.total_score(grounds) }
+    }
+  }
+
   claim if result is :cut_off(_) {
     every route: Route { not route.is_allowed(grounds, job) }
   }
@@ -20,13 +29,16 @@ pub fn plan(grounds: Grounds, job: Job, familiar: Familiar = Familiar {}) -> Pla
   if obstacle(grounds, job) is some(found) { return :cut_off(found) }
 
   steps = open_steps(grounds, job)
-  zones = lightest_zones(grounds, job, steps, familiar)
+  Choice { zones, least_score } = choose_zones(grounds, job, steps, familiar)
   inside = steps.filter(step => zones.has(step.to))
-  :routed(Route {
+  route = Route {
     start: job.start,
     way_in: shortest_walk(inside, job.start, job.work) else panic("those zones hold a way in"),
     way_out: shortest_walk(inside, job.work, job.start) else panic("those zones hold a way out"),
-  })
+  }
+
+  if route.score(grounds) > least_score { panic("the search missed a route with a lower score") }
+  :routed(route)
 }
 
 // Why the crew can't get to its job and back, or none if it can.
@@ -40,28 +52,61 @@ pub fn obstacle(grounds: Grounds, job: Job) -> Obstacle? {
   none
 }
 
-fn lightest_zones(grounds: Grounds, job: Job, steps: [Step], familiar: Familiar) -> List<ZoneId> {
-  ids = grounds.zones.keys()
-  network = Network {
-    weights: ids.map(id => weight(id, grounds.zone(id).score, familiar)),
-    edges: steps.map(step => (node_of(ids, step.from), node_of(ids, step.to))),
+// The zones that the search chose, and a score that no route can beat.
+data Choice { zones: List<ZoneId>, least_score: Int }
+
+fn choose_zones(grounds: Grounds, job: Job, steps: [Step], familiar: Familiar) -> Choice {
+  require grounds.zones.size <= max_zones
+  proved require every step: Step { steps.has(step) == may_take(grounds, job, step) }
+  claim every other: Route {
+    if other.is_allowed(grounds, job) { result.least_score <= other.total_score(grounds) }
   }
 
-  nodes = round_trip.lightest(network, node_of(ids, job.start), node_of(ids, job.work))
-    else panic("there's a way in and a way out")
-  ids.filter(id => nodes.has(node_of(ids, id)))
+  ids = grounds.zones.keys()
+  (start, work) = (node_of(ids, job.start), node_of(ids, job.work))
+  network = network_of(grounds, job, steps, familiar)
+  found = round_trip.lightest(network, start, work) else panic("there's a way in and a way out")
+  if not found.evidence.is_sound(network, start) { panic("the search's evidence doesn't hold") }
+  least_score = found.evidence.floor(network, work) / one_point
+
+  prove every other: Route {
+    if other.is_allowed(grounds, job) { least_score <= other.total_score(grounds) }
+  } by {
+    no_route_scores_less(grounds, job, network, found.evidence, other)
+  }
+
+  Choice { zones: ids.filter(id => found.nodes.has(node_of(ids, id))), least_score }
+}
+
+fn network_of(grounds: Grounds, job: Job, steps: [Step], familiar: Familiar) -> Network {
+  proved require every step: Step { steps.has(step) == may_take(grounds, job, step) }
+  claim mirrors(result, grounds, job)
+
+  ids = grounds.zones.keys()
+  var network = Network { weights: [], edges: [] }
+  for id in ids {
+    network.weights.push(weight(id, grounds.zone(id).score, familiar))
+  }
+
+  for step in steps {
+    network.edges.push((node_of(ids, step.from), node_of(ids, step.to)))
+  }
+
+  network
 }
 
 fn node_of(ids: [ZoneId], id: ZoneId) -> Int { ids.find(id) else panic("the zone exists") }
 
 // There are fewer zones than this, so no sum of one digit of their weights carries into the next.
 const base = 64
-
-claim grounds.max_zones < base
+const one_point = base * base * base
+const most_for_ties = base * base + base + 1
 
 // The digits go by importance: the score, then the two kinds of familiar zone, and last a 1, which
 // leaves out any zone that isn't needed, even if it scores 0.
 fn weight(id: ZoneId, score: Score, familiar: Familiar) -> Weight {
+  claim result <= score * one_point + most_for_ties
+
   new_to_wristband = if familiar.on_wristband.is_empty() or familiar.on_wristband.has(id) {
     0
   } else {

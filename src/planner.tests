@@ -95,9 +95,9 @@ fn model_best(grounds: Grounds, job: Job) -> (Int, Int)? {
 }
 
 // Most gates are one-way, since that's where the search could go wrong.
-fn random_festival(seed: u64) -> (Grounds, Job) {
+fn random_festival(seed: u64, most_zones: Int = 9) -> (Grounds, Job) {
   var rng = random.new(seed), grounds = Grounds {}
-  size = 2 + rng.below(8)
+  size = 2 + rng.below(most_zones - 1)
   for id in 0..size {
     grounds.zones[id] = Zone {
       name: "Zone",
@@ -154,4 +154,11 @@ test "closing a gate that a crew doesn't use leaves its route alone" (seed: u64)
     after.gates[id] = Gate { ..gate, is_closed: true }
     expect plan(after, job, Familiar { on_last_route: route.wristband() }) == :routed(route)
   }
+}
+
+// These are too large for the model, but `plan` panics if its own check finds a better score.
+test "the search reaches the proved floor on festivals of any size" (seed: u64) {
+  (grounds, job) = random_festival(seed, most_zones: max_zones)
+  familiar = Familiar { on_wristband: [0, 2, 4, 6], on_last_route: [1, 2, 3] }
+  expect (plan(grounds, job, familiar) is :routed(_)) == (obstacle(grounds, job) is none)
 }

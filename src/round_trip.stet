@@ -8,11 +8,10 @@
 // stretch in the same direction, the walkers come to its opposite ends, and swap places for one
 // payment.
 import graph
+import ./floor { Evidence, Network, Weight }
 
-pub type Weight = u32
-
-// Nodes are numbered by their place in `weights`, and an edge leads from its first to its second.
-pub data Network { weights: List<Weight>, edges: List<(Int, Int)> }
+// The nodes of a trip, with evidence that no other trip is lighter.
+pub data Lightest { nodes: Set<Int>, evidence: Evidence }
 
 // Where the two walkers are.
 data Places { forward: Int, backward: Int }
@@ -24,9 +23,8 @@ type Walkers {
   paths_from: List<graph.ShortestPaths>,  // A path's cost leaves out its last node.
 }
 
-// Returns the nodes of the lightest trip from `start` to `goal` and back, or none if there's no
-// trip.
-pub fn lightest(network: Network, start: Int, goal: Int) -> Set<Int>? {
+// Returns none if there's no trip from `start` to `goal` and back.
+pub fn lightest(network: Network, start: Int, goal: Int) -> Lightest? {
   walkers = Walkers.new(network)
   target = walkers.number(Places { forward: goal, backward: goal })
   var search = graph.Search.new(network.weights.size * network.weights.size)
@@ -40,7 +38,10 @@ pub fn lightest(network: Network, start: Int, goal: Int) -> Set<Int>? {
   }
 
   moves = try search.paths.path(target)
-  walkers.nodes_passed(moves.nodes.map(number => walkers.places(number)))
+  Lightest {
+    nodes: walkers.nodes_passed(moves.nodes.map(number => walkers.places(number))),
+    evidence: walkers.evidence(search.paths, moves.cost),
+  }
 }
 
 fn Walkers.new(network: Network) -> Walkers {
@@ -73,9 +74,9 @@ fn Walkers.try_moves(self, edit search: graph.Search, places: Places) {
   }
 
   // After a swap both ends are still occupied, so only the nodes between them are paid for.
-  if not are_together and @paths_from[forward].cost(backward) is some(stretch) {
+  if not are_together and @between(forward, backward) is some(stretch) {
     swapped = @number(Places { forward: backward, backward: forward })
-    _ = search.relax(graph.Step { to: swapped, cost: u32(stretch - @weights[forward]) })
+    _ = search.relax(graph.Step { to: swapped, cost: u32(stretch) })
   }
 }
 
@@ -92,4 +93,24 @@ fn Walkers.nodes_passed(self, moves: [Places]) -> Set<Int> {
   }
 
   nodes
+}
+
+// The search stopped at the goal, so all that's known of any place farther off is that it costs at
+// least as much.
+fn Walkers.evidence(self, paths: graph.ShortestPaths, at_goal: Int) -> Evidence {
+  Evidence {
+    walkers: @table_of(at_goal, (a, b) => paths.cost(@number(Places { forward: a, backward: b }))),
+    stretches: @table_of(at_goal, (a, b) => @between(a, b)),
+  }
+}
+
+fn Walkers.table_of(self, most: Int, cost: fn(Int, Int) -> Int?) -> List<List<Weight>> {
+  List.filled_by(@weights.size, a => {
+    List.filled_by(@weights.size, b => Weight(min(cost(a, b) else most, most)))
+  })
+}
+
+// The least that the nodes on the way from one node to another weigh, without those two.
+fn Walkers.between(self, from: Int, to: Int) -> Int? {
+  if from == to { 0 } else { (try @paths_from[from].cost(to)) - @weights[from] }
 }

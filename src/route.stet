@@ -75,6 +75,13 @@ pub fn Route.wristband(self) -> List<ZoneId> {
 }
 
 // A zone counts once, however often it's crossed, since a wristband opens it for good.
+pub spec fn Route.total_score(self, grounds: Grounds) -> Int {
+  grounds.zones.keys().sum(id => if @visits(id) { grounds.zones.get(id)?.score else 0 } else { 0 })
+}
+
 pub fn Route.score(self, grounds: Grounds) -> Int {
-  @wristband().sum(id => Int(grounds.zone(id).score))
+  claim result == @total_score(grounds)
+
+  wristband = @wristband()
+  grounds.zones.keys().sum(id => if wristband.has(id) { Int(grounds.zone(id).score) } else { 0 })
 }
