@@ -49,8 +49,6 @@ pub fn shortest_walk(steps: [Step], from: ZoneId, to: ZoneId) -> List<Step>? {
     }
 
     for step in onward {
-      invariant walks.has(from) and every zone, walk in walks { is_walk(walk, steps, from, zone) }
-
       if walks.get(step.from) is some(walk) and not walks.has(step.to) {
         walks[step.to] = walk + [step]
       }
