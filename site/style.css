@@ -13,6 +13,7 @@
   .shell > main { max-width: 95rem; padding-inline: 2.5rem }
 }
 
+.own-name { max-width: min(12rem, 18vw); overflow: hidden; text-overflow: ellipsis; white-space: nowrap }
 .short-form { max-width: 26rem }
 
 /* Signing in */

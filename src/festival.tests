@@ -2,8 +2,9 @@
 import test_tabs { css }
 import server/scenarios
 import ./account { signed_in }
+import ./gates { GateDetails }
 import ./main { play }
-import ./sample { sample_festival }
+import ./sample { sample_festival, zone_named }
 
 test "an organizer lands on an empty map, and loads the sample" with scenarios, test_tabs {
   play(() => {
@@ -35,5 +36,28 @@ test "choosing a crew draws its route, each way in its own lane" with scenarios,
 
     tab.click("Back to all crews")
     expect tab.count(css(".lane")) == 0 and tab.count(css(".faded")) == 0
+  })
+}
+
+test "the map marks where a crew is kept out" with scenarios, test_tabs {
+  play(() => {
+    tab = sample_festival().open_tab("/map")
+    tab.click("Route of Coffee Cart")
+    expect tab.texts(css("[aria-label='Zone Backstage'] .tag")) == ["Kept out"]
+  })
+}
+
+test "two gates between the same zones are drawn apart" with scenarios, test_tabs {
+  play(() => {
+    admin = sample_festival()
+    (from, to) = (zone_named(admin, "Artist Village").id, zone_named(admin, "Artist Parking").id)
+    _ = admin.send(Server.gates.add(GateDetails { name: "Exit", from, to, is_one_way: true }))
+
+    // Halfway between the zones is (285, 80).
+    tab = admin.open_tab("/map")
+    expect tab.attribute("Gate Artists' Door", "transform") == "translate(283 48)"
+    expect tab.attribute("Gate Exit", "transform") == "translate(287 112)"
+    tab.press_in("Gate Exit", "space")
+    expect tab.is_visible("Artist Village → Artist Parking")
   })
 }

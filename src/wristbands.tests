@@ -1,6 +1,6 @@
 // What crew members see.
 import calls { Edit, Seen }
-import test_tabs { becomes_true, css }
+import test_tabs { becomes_true, css, wait }
 import server/scenarios { anonymous, TestClient }
 import ./account { joined }
 import ./closures { switch_gate }
@@ -104,6 +104,8 @@ test "the desk hands out a wristband, and swaps it after a closure" with scenari
       css(".alert"),
       "swap your wristband for this one. Gains Backstage. Loses Loading Dock, Service Road.",
     )
+    desk.visit("/map")
+    expect desk.texts(css(".crew-links a:has(.warning) b")) == ["Noodle Bar"]
     desk.visit("/crews")
     expect desk.texts(css("tbody tr:nth-child(6) .status")) == ["To swap"]
     desk.click("Noodle Bar")
@@ -152,5 +154,17 @@ test "a crew member who opens an organizer's address is refused" with scenarios,
     tab = mo.open_tab(each("/map", "/gates", "/crews/{other}"))
     expect tab.texts(css("h1")) == ["Only organizers can see that."]
     expect not tab.received_text().contains("Stagehands")
+  })
+}
+
+test "a crew is told when its own route last changed, and not another's" with scenarios, test_tabs {
+  play(() => {
+    admin = sample_festival()
+    (lee, mo) = (crew_member(admin, "lee", "Artist Liaison"), crew_member(admin, "mo", "Medics"))
+    wait(5m)
+    switch_gate(admin, "Goods In")
+    wait(2m)
+    expect lee.open_tab("/").texts(css("time")) == ["7 minutes ago"]
+    expect mo.open_tab("/").texts(css("time")) == ["2 minutes ago"]
   })
 }

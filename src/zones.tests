@@ -99,3 +99,11 @@ test "a zone is moved by dragging or by the keys, but not off the map" with scen
     expect (x - 580).abs() <= 2 and (y - 240).abs() <= 2
   })
 }
+
+test "the table counts a zone's gates whichever way they face" with scenarios, test_tabs {
+  play(() => {
+    tab = sample_festival().open_tab("/zones")
+    tab.type(css("input[type=search]"), "Arena")
+    expect tab.texts(css("tbody td")) == ["Arena", "1", "Low", "5"]
+  })
+}

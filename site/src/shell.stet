@@ -27,7 +27,7 @@ pub view Shell(children: view()) in Layout {
         </nav>
       }
       <div class="row end">
-        <a href="/account" aria-label="Your account">{@name}</a>
+        <a class="own-name" href="/account" aria-label="Your account">{@name}</a>
         <button class="ghost small" on.click={Server.sign_out("/")}>"Sign out"</button>
       </div>
     </header>

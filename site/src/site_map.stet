@@ -32,6 +32,7 @@ pub view SiteMap(overview: Overview, choice: Choice, on.choose: Choice) {
           aria-pressed={choice == :gate(gate.id)}
           on.click={on.choose(:gate(gate.id))}
           on.keydown.enter={on.choose(:gate(gate.id))}
+          on.keydown.space.prevent={on.choose(:gate(gate.id))}
         />
       }
       for zone in overview.zones {
@@ -46,6 +47,7 @@ pub view SiteMap(overview: Overview, choice: Choice, on.choose: Choice) {
           aria-pressed={choice == :zone(zone.id)}
           on.click={on.choose(:zone(zone.id))}
           on.keydown.enter={on.choose(:zone(zone.id))}
+          on.keydown.space.prevent={on.choose(:zone(zone.id))}
         />
       }
     </svg>
