@@ -34,12 +34,21 @@ pub fn leads(steps: [Step], from: ZoneId, to: ZoneId) -> Bool {
 
 // Whether this route takes the crew to its job and back, by steps that it may take.
 pub fn Route.is_allowed(self, grounds: Grounds, job: Job) -> Bool {
-  // An allowed route never goes through a closed gate, or into a zone that's off limits.
+  // An allowed route never goes through a closed gate, or the wrong way through a one-way gate.
   claim if result {
     every step in @way_in + @way_out {
-      grounds.gates.get(step.gate)?.is_closed == false
-        and grounds.zones.get(step.to)?.is_off_limits == false
-        and not job.barred.has(step.to)
+      grounds.gates.get(step.gate) is some(gate)
+        and not gate.is_closed
+        and (not gate.is_one_way or (step.from == gate.from and step.to == gate.to))
+    }
+  }
+
+  // Nor does it put a zone on a wristband that's off limits to that crew.
+  claim if result {
+    every id: ZoneId {
+      if @visits(id) {
+        grounds.zones.get(id)?.is_off_limits == false and not job.barred.has(id)
+      }
     }
   }
 
