@@ -83,7 +83,7 @@ test "putting a zone off limits reroutes those who cross it" with scenarios, tes
     tab = admin.open_tab("/zones")
     tab.click("Backstage")
     expect tab.is_visible("On 1 wristband") and tab.texts(css(".effects b")) == ["Stagehands"]
-    tab.click("Put off limits")
+    tab.click("Make off limits")
     expect crew_named(admin, "Stagehands").plan == :cut_off(:no_way_in)
 
     tab.click("Zone Pyro Store")

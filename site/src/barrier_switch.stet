@@ -3,11 +3,11 @@ import calls
 import ../../src/closures { Barrier, Forecast }
 import ./effects { announce, EffectList }
 
-table Move   | button: Str      | question: Str              | outcome: Str {
-  close_gate | "Close gate"     | "If you close it"          | "is closed"
-  open_gate  | "Open gate"      | "If you open it"           | "is open"
-  shut_zone  | "Put off limits" | "If you put it off limits" | "is off limits"
-  open_zone  | "Allow crews in" | "If you allow crews in"    | "is open to crews"
+table Move   | button: Str       | question: Str               | outcome: Str {
+  close_gate | "Close gate"      | "If you close it"           | "is closed"
+  open_gate  | "Open gate"       | "If you open it"            | "is open"
+  shut_zone  | "Make off limits" | "If you make it off limits" | "is off limits"
+  open_zone  | "Allow crews in"  | "If you allow crews in"     | "is open to crews"
 }
 
 table move_for(barrier: Barrier, is_shut: Bool) -> Move {

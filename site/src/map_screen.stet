@@ -35,11 +35,10 @@ view MapScreen(
     <div class="row">
       if not @overview.zones.is_empty() {
         <button
-          class="ghost"
-          aria-pressed={@is_arranging}
+          class={if @is_arranging { "primary" } else { "ghost" }}
           on.click={@is_arranging = not @is_arranging}
         >
-          <Icon name={icons.move}/>"Arrange"
+          if @is_arranging { "Done arranging" } else { <Icon name={icons.move}/>"Arrange" }
         </button>
       }
       <button on.click={@is_adding_zone = true}><Icon name={icons.plus}/>"Add zone"</button>
