@@ -14,8 +14,23 @@
 - A crew member sees only their own crew's wristband and route. Someone who isn't in a crew sees none.
 - An organizer sees who will be cut off before a gate closes.
 
-## Who may do what
+Who may do what:
 - **A visitor** can sign in or create an account, and nothing else.
 - **A crew member** sees their crew's wristband and route, and changes nothing but their password.
 - **An organizer** sees and changes the whole festival, and invites and disables crew members.
-- **An admin** is an organizer who also gives out roles.
+- **An admin** is an organizer who also gives out roles, can demote or disable another admin, and can delete the whole festival to start over.
+
+## Other rules
+- A score is a whole number from 0 to 10.
+- Of routes with the same score, a crew gets the one that adds the fewest zones to the wristband that it wears, then to its last route, and then the one with the fewest zones. Within those zones, each way takes the fewest gates.
+- When a cheaper route opens, a crew is moved to it at once, even if that means swapping its wristband.
+- Closing or opening a gate or a zone is refused if someone else has switched it meanwhile, or if it would cut off different crews than the organizer was shown. They can press again.
+- Editing a gate warns of who it would cut off, but isn't refused if that has changed.
+- A gate that's on a route has to be closed before it's deleted. A zone can't be deleted while it has gates, or a crew starts or works there.
+- A crew has one job, and a person is in one crew at most. Adding them to another moves them.
+- A crew sees only the zones and gates of its own route, and not the rest of the site.
+- Wristbands are handed out by crew, and not by person. Renaming a zone or a crew doesn't call for a swap.
+- No two zones, gates or crews may have names that look alike, such as "Arena" and "arena".
+- Anyone can create an account, with a code that's mailed to them.
+- The sample can only be loaded while there are no zones.
+- The record of activity leaves out moves on the map, and changes to people.

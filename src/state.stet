@@ -13,6 +13,7 @@ import ./roles { Role }
 pub type UserName = Text
   where not it.is_blank() and it.char_count() <= 100, "Enter a name of up to 100 characters."
 
+// One line of the record that activity.stet keeps.
 pub data Entry { at: Moment, user_id: Text, what: Text, effects: List<Effect> }
 
 pub type State {
@@ -20,11 +21,12 @@ pub type State {
   pub names: store.Table<Text, UserName> = store.Table(),
   pub zones: store.Table<ZoneId, Zone> = store.Table(),
   pub gates: store.Table<GateId, Gate> = store.Table(),
-
-  // Each row's owner is the crew itself, and only access.stet can look inside.
-  pub crews: store.Table<CrewId, Private<Crew>> = store.Table(),
   pub memberships: store.Table<Text, CrewId> = store.Table(),  // each person's crew, by user id
+
+  // These are private, and main.stet lists who may look inside. A crew is the owner of its own row.
+  pub crews: store.Table<CrewId, Private<Crew>> = store.Table(),
   pub activity: store.Table<Text, Private<Entry>> = store.Table(),  // oldest first
+
   last_id: Int = 0,
 }
 
