@@ -3,12 +3,12 @@ text { font-family: var(--font-sans); text-anchor: middle; user-select: none }
 .path { fill: none; stroke: var(--input); stroke-width: 2.5; opacity: 0.55 }
 .path.closed { stroke: var(--destructive); stroke-dasharray: 3 8; stroke-linecap: round; opacity: 0.9 }
 
-/* The dashes move the way that the crew walks. */
+/* The dashes move the way that the crew walks, and then stop, to spare a phone's battery. */
 .lane { fill: none; stroke: var(--way); stroke-width: 6; stroke-dasharray: 28 4 }
 .lane.way-out { stroke-dasharray: 9 7 }
 
 @media (prefers-reduced-motion: no-preference) {
-  .lane { animation: walk 1.4s linear infinite }
+  .lane { animation: walk 1.4s linear 8 }
 }
 
 @keyframes walk { to { stroke-dashoffset: -32 } }
