@@ -1,5 +1,6 @@
 import random
 import ./grounds { Gate, Zone }
+import ./slow_model { expect_best, History }
 import ./route { grounds_of, one_way, two_way }
 
 fn zones_for(grounds: Grounds, job: Job, familiar: Familiar = Familiar {}) -> List<ZoneId>? {
@@ -63,36 +64,7 @@ test "a crew with no wristband yet keeps its route, even if one as cheap has few
   expect zones_for(tied, job, Familiar { on_last_route: [0, 1, 2, 4] }) == some([0, 1, 2, 4])
 }
 
-// ## Against a slow model, which tries every set of zones and shares no code with the planner
-
-fn model_reaches(grounds: Grounds, zones: [ZoneId], from: ZoneId, to: ZoneId) -> Bool {
-  var reached = Set.of([from])
-  for _ in zones {
-    for _, gate in grounds.gates {
-      if gate.is_closed or not zones.has(gate.from) or not zones.has(gate.to) { continue }
-      if reached.has(gate.from) { reached.add(gate.to) }
-      if reached.has(gate.to) and not gate.is_one_way { reached.add(gate.from) }
-    }
-  }
-
-  zones.has(from) and reached.has(to)
-}
-
-// The lowest score, and the fewest zones that give it.
-fn model_best(grounds: Grounds, job: Job) -> (Int, Int)? {
-  usable = grounds.zones.keys()
-    .filter(id => not grounds.zones[id].is_off_limits and not job.barred.has(id))
-  var found = List<(Int, Int)>()
-  for bits in 0..(1 << usable.size) {
-    zones = usable.filter(id => ((bits >> (usable.find(id) else 0)) & 1) == 1)
-    if model_reaches(grounds, zones, job.start, job.work)
-        and model_reaches(grounds, zones, job.work, job.start) {
-      found.push((zones.sum(id => Int(grounds.zones[id].score)), zones.size))
-    }
-  }
-
-  found.min()
-}
+// ## Against the slow model
 
 // Most gates are one-way, since that's where the search could go wrong.
 fn random_festival(seed: u64, most_zones: Int = 9) -> (Grounds, Job) {
@@ -129,20 +101,71 @@ fn tangled_festival(seed: u64) -> (Grounds, Job) {
   (grounds_of(List.filled_by(9, _ => Score(rng.below(11))), gates), Job { start: 0, work: 1 })
 }
 
-fn expect_best(grounds: Grounds, job: Job) {
-  :routed(route) = plan(grounds, job) else {
-    expect model_best(grounds, job) is none
-    return
-  }
-
-  expect route.is_allowed(grounds, job)
-  expect model_best(grounds, job) == some((route.score(grounds), Int(route.wristband().size)))
-}
-
 test "the planner finds the lowest score that any set of zones gives" (seed: u64) {
   for (grounds, job) in [random_festival(seed), tangled_festival(seed)] {
-    expect_best(grounds, job)
+    expect_best(plan(grounds, job), grounds, job, History {})
   }
+}
+
+// Three rows of two zones lie between 0 and 1, and most score 0, so that many routes tie. A short
+// cut gives some of those fewer zones than others.
+fn tied_festival(edit rng: random.Rng) -> Grounds {
+  rows: List<List<ZoneId>> = [[0], [2, 3], [4, 5], [6, 7], [1]]
+  var gates: List<Gate> = [one_way(2 + rng.below(2), 6 + rng.below(2))]
+  for i in 1..rows.size {
+    for near in rows[i - 1] {
+      for far in rows[i] {
+        gates.push(match rng.below(6) {
+          0 => one_way(near, far)
+          1 => one_way(far, near)
+          else => two_way(near, far)
+        })
+      }
+    }
+  }
+
+  grounds_of(List.filled_by(8, _ => Score(rng.below(6) / 5)), gates)
+}
+
+// Zone 8 has been deleted since, and the list is sometimes empty.
+fn some_zones(edit rng: random.Rng) -> List<ZoneId> {
+  var zones = List<ZoneId>()
+  if rng.below(8) == 0 { return zones }
+  for id in 0..=8 {
+    if rng.below(2) == 0 { zones.push(id) }
+  }
+
+  zones
+}
+
+test "ties are broken as the model does, whatever the crew wears or last walked" (seed: u64) {
+  var rng = random.new(seed)
+  (grounds, job) = (tied_festival(edit rng), Job { start: 0, work: 1 })
+  (on_wristband, on_last_route) = (some_zones(edit rng), some_zones(edit rng))
+  history = History {
+    worn: if on_wristband.is_empty() { none } else { on_wristband },
+    on_last_route,
+  }
+
+  expect_best(plan(grounds, job, Familiar { on_wristband, on_last_route }), grounds, job, history)
+}
+
+// The weights pack the steps of the rule into digits, and these are the largest sums of each.
+test "at the most zones, no step of the rule for ties outweighs the one before it" {
+  var gates: List<Gate> = [two_way(0, 2), two_way(2, 1), two_way(0, 3), two_way(max_zones - 1, 1)]
+  for id in 4..max_zones { gates.push(two_way(id - 1, id)) }
+  job = Job { start: 0, work: 1 }
+  short: List<ZoneId> = [0, 1, 2]
+  long = List.filled_by(max_zones, id => id).filter(id => id != 2)
+  tied = grounds_of(List.filled(max_zones, Score(0)), gates)
+  dearer = grounds_of(List.filled_by(max_zones, id => Score(if id == 2 { 1 } else { 0 })), gates)
+
+  used_to_short = Familiar { on_wristband: short, on_last_route: short }
+  wearing_long = Familiar { on_wristband: long, on_last_route: short }
+  expect zones_for(dearer, job, used_to_short) == some(long)
+  expect zones_for(tied, job, wearing_long) == some(long)
+  expect zones_for(tied, job, Familiar { on_last_route: long }) == some(long)
+  expect zones_for(tied, job) == some(short)
 }
 
 test "closing a gate that a crew doesn't use leaves its route alone" (seed: u64) {
