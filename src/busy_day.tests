@@ -1,0 +1,179 @@
+// A long day of every kind of change, on a festival that's small enough for the slow model. After
+// each one, all that the organizers and the crews are sent is checked against that.
+import random
+import server/scenarios { kill, start, TestClient }
+import ./account { signed_in }
+import ./crew { CrewId }
+import ./festival { Overview, ShownCrew }
+import ./grounds { Score, ZoneId }
+import ./main { play }
+import ./people { invited }
+import ./plain_festival { Festival, PlainCrew }
+import ./rerouting { Effect, EffectKind }
+import ./route { Job }
+import ./slow_model { expect_best, History }
+import ./wristbands
+
+type Change =
+  | add_zone
+  | edit_zone
+  | move_zone
+  | switch_zone
+  | delete_zone
+  | add_gate
+  | edit_gate
+  | switch_gate
+  | delete_gate
+  | add_crew
+  | edit_crew
+  | hand_out
+  | delete_crew
+  | join
+  | leave
+  | crash
+
+// Each crew has two ways that tie, and the last zone has no gates, so it can be deleted.
+fn small_festival() -> Festival {
+  var festival = Festival { admin: signed_in("admin") }, zones = List<ZoneId>()
+  for score in [0, 1, 1, 0, 2, 1] { zones.push(festival.add_zone(Score(score))) }
+  for (from, to) in [(0, 1), (0, 2), (1, 3), (2, 3)] {
+    festival.add_gate(zones[from], zones[to], false)
+  }
+
+  for (from, to) in [(3, 4), (4, 0)] { festival.add_gate(zones[from], zones[to], true) }
+  _ = festival.add_crew(zones[0], zones[3], [zones[5]])
+  _ = festival.add_crew(zones[0], zones[4], [])
+  festival
+}
+
+// Returns the forecast, if the change has one.
+fn make(
+  edit festival: Festival,
+  change: Change,
+  person_id: Text,
+  edit rng: random.Rng,
+) -> List<Effect>? {
+  zones = festival.grounds.zones.keys()
+  [zone, other] = List.filled_by(2, _ => zones[rng.below(zones.size)]) else panic("there are two")
+  (gates, crews) = (festival.grounds.gates.keys(), festival.crews.keys())
+  (gate, crew) = (rng.choice(gates), rng.choice(crews))
+  (score, is_one_way) = (Score(rng.below(3)), rng.below(2) == 0)
+  barred: List<ZoneId> = if rng.below(2) == 0 { [zones[rng.below(zones.size)]] } else { [] }
+
+  match change {
+    :add_zone => if zones.size < 7 { _ = festival.add_zone(score) }
+    :edit_zone => festival.edit_zone(zone, score)
+    :move_zone => festival.move_zone(zone)
+    :switch_zone => return festival.switch(:zone(zone))
+    :delete_zone => if zones.size > 1 { festival.delete_zone(max(zone, other)) }
+    :add_gate => festival.add_gate(zone, other, is_one_way)
+    :edit_gate => return festival.edit_gate(try gate, zone, is_one_way)
+    :switch_gate => return festival.switch(:gate(try gate))
+    :delete_gate => festival.delete_gate(try gate)
+    :add_crew => _ = festival.add_crew(zone, other, barred)
+    :edit_crew => festival.edit_crew(try crew, zone, barred)
+    :hand_out => festival.hand_out(try crew)
+    :delete_crew => festival.delete_crew(try crew)
+    :join => festival.join(person_id, try crew)
+    :leave => festival.leave(person_id, try crew)
+    :crash => {
+      kill()
+      start([])
+    }
+  }
+
+  none
+}
+
+fn expect_same_site(festival: Festival, overview: Overview) {
+  expect overview.zones.map(zone => (zone.id, zone.name, zone.score, zone.is_off_limits))
+    == festival.grounds.zones.map((id, zone) => (id, zone.name, zone.score, zone.is_off_limits))
+  expect overview.gates.map(it => (it.id, it.name, it.from, it.to, it.is_one_way, it.is_closed))
+    == festival.grounds.gates.map(
+      (id, it) => (id, it.name, it.from, it.to, it.is_one_way, it.is_closed)
+    )
+  expect overview.crews.map(crew => (crew.id, crew.details))
+    == festival.crews.map((id, crew) => (id, crew.details))
+}
+
+fn expect_right_route(festival: Festival, shown: ShownCrew) {
+  PlainCrew { details, worn, zones, .. } = festival.crews[shown.id]
+  job = Job { start: details.start, work: details.work, barred: details.barred }
+  expect_best(shown.plan, festival.grounds, job, History { worn, on_last_route: zones })
+
+  if shown.plan is :routed(route) {
+    passed = (route.way_in + route.way_out).flat_map(step => [step.from, step.to]) + [details.start]
+    expect shown.wristband.sorted() == festival.grounds.zones.keys().filter(id => passed.has(id))
+    expect shown.score == shown.wristband.sum(id => Int(festival.grounds.zones[id].score))
+  } else {
+    expect shown.wristband.is_empty() and shown.score is none
+  }
+
+  expect (shown.band is :not_handed_out) == (worn is none)
+  expect (shown.band is :current) == (worn?.sorted() == shown.wristband.sorted())
+}
+
+fn what_happened(festival: Festival, shown: ShownCrew) -> (CrewId, EffectKind)? {
+  match (try festival.crews[shown.id].plan, shown.plan) {
+    (:routed(_), :cut_off(_)) => (shown.id, :cut_off)
+    (:cut_off(_), :routed(_)) => (shown.id, :reconnected)
+    (:routed(was), :routed(now)) if was != now => (shown.id, :rerouted)
+    else => none
+  }
+}
+
+// A crew member is sent what the organizers see of their crew, and no more of the site than it
+// uses.
+fn expect_own_pass(member: TestClient, own: ShownCrew?, overview: Overview) {
+  sent = member.send(Server.wristbands.mine())
+  expect sent?.crew == own
+  (some(pass), some(crew)) = (sent, own) else return
+  needed = crew.wristband + [crew.details.start, crew.details.work]
+  steps = if crew.plan is :routed(route) { route.way_in + route.way_out } else { [] }
+  expect pass.zones == overview.zones.filter(zone => needed.has(zone.id))
+  expect pass.gates == overview.gates.filter(gate => steps.any(step => step.gate == gate.id))
+}
+
+fn check_all(edit festival: Festival, members: [(TestClient, Text)], forecast: List<Effect>?) {
+  overview = festival.admin.send(Server.festival.overview())
+  expect_same_site(festival, overview)
+  if forecast is some(effects) {
+    expect effects.map(effect => (effect.crew_id, effect.kind))
+      == overview.crews.filter_map(shown => what_happened(festival, shown))
+  }
+
+  for shown in overview.crews {
+    expect_right_route(festival, shown)
+    edit crew = festival.crews[shown.id]
+    (crew.plan, crew.zones) = (shown.plan, shown.wristband)
+  }
+
+  for (member, id) in members {
+    own = overview.crews.first_where(crew => festival.memberships.get(id) == crew.id)
+    expect_own_pass(member, own, overview)
+  }
+}
+
+test "through a day of every kind of change, all that's sent agrees with the slow model" (seed: u64)
+    with scenarios {
+  set_time_limit(2m)
+  play(() => {
+    var rng = random.new(seed), festival = small_festival()
+    members = [invited("mo"), invited("nia")]
+    for i, crew_id in festival.crews.keys() { festival.join(members[i].1, crew_id) }
+    check_all(edit festival, members, none)
+
+    // Every kind of change comes twice. Closures and hand-outs come more often, as on a real day.
+    var changes = List<Change>()
+    for _ in 0..2 {
+      changes.extend(Change.all)
+      changes.extend([:switch_gate, :switch_gate, :hand_out, :add_gate])
+    }
+
+    rng.shuffle(edit changes)
+    for change in changes {
+      forecast = make(edit festival, change, members[rng.below(2)].1, edit rng)
+      check_all(edit festival, members, forecast)
+    }
+  })
+}

@@ -1,0 +1,195 @@
+// A festival in plain maps, kept beside the real server's. Each change is made to both, and the
+// server has to accept just those that the rules in NOTES.md allow.
+import calls { Edit, Seen }
+import server/scenarios { TestClient }
+import ./closures { Barrier }
+import ./crew { CrewId }
+import ./crews { CrewDetails }
+import ./gates { GateDetails }
+import ./grounds { Gate, GateId, Grounds, Name, Score, Spot, Zone, ZoneId }
+import ./planner { Plan }
+import ./rerouting { Effect }
+import ./zones { ZoneDetails }
+import ./people
+
+// `plan` and `zones` are what the server last showed, once they'd been checked.
+pub data PlainCrew {
+  details: CrewDetails,
+  worn: List<ZoneId>? = none,
+  plan: Plan? = none,
+  zones: List<ZoneId> = [],
+}
+
+pub data Festival {
+  admin: TestClient,
+  grounds: Grounds = Grounds {},
+  crews: Map<CrewId, PlainCrew> = Map(),
+  memberships: Map<Text, CrewId> = Map(),
+  names_used: Int = 0,
+}
+
+fn Festival.new_name(edit self) -> Name {
+  @names_used += 1
+  Name("No. {@names_used}")
+}
+
+// ## Zones
+
+pub fn Festival.add_zone(edit self, score: Score) -> ZoneId {
+  name = @new_name()
+  id = @admin.send(Server.zones.add(ZoneDetails { name, score }))
+  @grounds.zones[id] = Zone { name, score }
+  id
+}
+
+fn Festival.zone_details(self, id: ZoneId) -> ZoneDetails {
+  ZoneDetails { name: @grounds.zones[id].name, score: @grounds.zones[id].score }
+}
+
+pub fn Festival.edit_zone(edit self, id: ZoneId, score: Score) {
+  name = @new_name()
+  _ = @admin.send(Server.zones.update(id, Edit.of(@zone_details(id), ZoneDetails { name, score })))
+  @grounds.zones[id] = Zone { ..@grounds.zones[id], name, score }
+}
+
+pub fn Festival.move_zone(self, id: ZoneId) {
+  @admin.send(Server.zones.move(id, Spot { x: 100, y: 100 }))
+}
+
+pub fn Festival.delete_zone(edit self, id: ZoneId) {
+  is_needed = @grounds.gates.any((_, gate) => gate.from == id or gate.to == id)
+    or @crews.any((_, crew) => crew.details.start == id or crew.details.work == id)
+  deleting = Server.zones.delete(id, Seen.of(@zone_details(id)))
+  if is_needed {
+    expect @admin.send(deleting) fails e and e.kind is :invalid
+    return
+  }
+
+  @admin.send(deleting)
+  @grounds.zones.retain((other, _) => other != id)
+  for crew_id in @crews.keys() {
+    edit crew = @crews[crew_id]
+    crew.details.barred.retain(other => other != id)
+  }
+}
+
+// ## Gates
+
+pub fn Festival.add_gate(edit self, from: ZoneId, to: ZoneId, is_one_way: Bool) {
+  name = @new_name()
+  adding = Server.gates.add(GateDetails { name, from, to, is_one_way })
+  if from == to {
+    expect @admin.send(adding) fails e and e.kind is :invalid
+    return
+  }
+
+  id = @admin.send(adding)
+  @grounds.gates[id] = Gate { name, from, to, is_one_way }
+}
+
+fn Festival.gate_details(self, id: GateId) -> GateDetails {
+  Gate { name, from, to, is_one_way, .. } = @grounds.gates[id]
+  GateDetails { name, from, to, is_one_way }
+}
+
+// The gate then leads from what was its far side to `to`. Returns the forecast.
+pub fn Festival.edit_gate(edit self, id: GateId, to: ZoneId, is_one_way: Bool) -> List<Effect>? {
+  was = @gate_details(id)
+  details = GateDetails { name: @new_name(), from: was.to, to, is_one_way }
+  forecast = @admin.send(Server.gates.forecast(id, details))
+  saving = Server.gates.update(id, Edit.of(was, details))
+  expect (forecast is none) == (was.to == to)
+  if was.to == to {
+    expect @admin.send(saving) fails e and e.kind is :invalid
+    return none
+  }
+
+  _ = @admin.send(saving)
+  @grounds.gates[id] = Gate {
+    ..@grounds.gates[id],
+    name: details.name,
+    from: was.to,
+    to,
+    is_one_way,
+  }
+
+  forecast
+}
+
+pub fn Festival.delete_gate(edit self, id: GateId) {
+  is_in_use = @crews.any((_, crew) => {
+    crew.plan is some(:routed(route)) and (route.way_in + route.way_out).any(it => it.gate == id)
+  })
+
+  deleting = Server.gates.delete(id, Seen.of(@gate_details(id)))
+  if is_in_use {
+    expect @admin.send(deleting) fails e and e.kind is :invalid
+    return
+  }
+
+  @admin.send(deleting)
+  @grounds.gates.retain((other, _) => other != id)
+}
+
+// Returns the forecast.
+pub fn Festival.switch(edit self, barrier: Barrier) -> List<Effect> {
+  forecast = @admin.send(Server.closures.forecast(barrier)) else panic("it exists")
+  expect @admin.send(Server.closures.switch(Seen.of(forecast.decision))) == forecast.effects
+  match barrier {
+    :gate(id) => {
+      edit gate = @grounds.gates[id]
+      gate.is_closed = not gate.is_closed
+    }
+    :zone(id) => {
+      edit zone = @grounds.zones[id]
+      zone.is_off_limits = not zone.is_off_limits
+    }
+  }
+
+  forecast.effects
+}
+
+// ## Crews
+
+pub fn Festival.add_crew(edit self, start: ZoneId, work: ZoneId, barred: List<ZoneId>) -> CrewId {
+  details = CrewDetails { name: @new_name(), start, work, barred }
+  id = @admin.send(Server.crews.add(details))
+  @crews[id] = PlainCrew { details }
+  id
+}
+
+pub fn Festival.edit_crew(edit self, id: CrewId, work: ZoneId, barred: List<ZoneId>) {
+  name = @new_name()
+  edit crew = @crews[id]
+  details = CrewDetails { ..crew.details, name, work, barred }
+  _ = @admin.send(Server.crews.update(id, Edit.of(crew.details, details)))
+  crew.details = details
+}
+
+pub fn Festival.hand_out(edit self, id: CrewId) {
+  edit crew = @crews[id]
+  handing_out = Server.crews.hand_out(id, Seen.of(crew.zones))
+  if crew.plan is some(:cut_off(_)) {
+    expect @admin.send(handing_out) fails e and e.kind is :invalid
+    return
+  }
+
+  @admin.send(handing_out)
+  crew.worn = crew.zones
+}
+
+pub fn Festival.delete_crew(edit self, id: CrewId) {
+  @admin.send(Server.crews.delete(id, Seen.of(@crews[id].details)))
+  @crews.retain((other, _) => other != id)
+  @memberships.retain((_, crew_id) => crew_id != id)
+}
+
+pub fn Festival.join(edit self, person_id: Text, crew_id: CrewId) {
+  @admin.send(Server.people.join_crew(person_id, crew_id))
+  @memberships[person_id] = crew_id
+}
+
+pub fn Festival.leave(edit self, person_id: Text, crew_id: CrewId) {
+  @admin.send(Server.people.leave_crew(person_id, crew_id))
+  if @memberships.get(person_id) == crew_id { _ = @memberships.swap_remove(person_id) }
+}
