@@ -54,6 +54,12 @@ pub fn grounds_known_to(db: State, crew: Crew) -> Grounds {
 
   claim every id, _ in result.gates { crew.plan is :routed(route) and route.uses_gate(id) }
 
+  claim if crew.plan is :routed(route) {
+    every id: ZoneId {
+      if route.visits(id) { result.zones.get(id) == db.zones.row(id) }
+    }
+  }
+
   var known = db.grounds()
   wristband = crew.wristband()
   known.zones.retain((id, _) => id == crew.job.start or id == crew.job.work or wristband.has(id))

@@ -48,7 +48,7 @@ pub fn Crew.band_status(self, grounds: Grounds) -> BandStatus {
   if change.gains.is_empty() and change.loses.is_empty() { :current } else { :out_of_date(change) }
 }
 
-spec fn has_just(worn: [Printed], needed: [ZoneId]) -> Bool {
+pub spec fn has_just(worn: [Printed], needed: [ZoneId]) -> Bool {
   (every zone in worn { needed.has(zone.id) }) and every id in needed {
     any zone in worn { zone.id == id }
   }

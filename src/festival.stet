@@ -2,11 +2,12 @@
 import calls { Seen }
 import server/backend { Staff }
 import ./access
-import ./crew { BandStatus, Crew, CrewId }
+import ./crew { BandStatus, Crew, CrewId, has_just }
 import ./crews { CrewDetails, details_of }
 import ./grounds { GateId, Grounds, Name, Score, Spot, ZoneId }
 import ./planner { Plan }
 import ./roles
+import ./route { Job }
 import ./state { State }
 
 pub data ShownZone { key id: ZoneId, name: Name, score: Score, spot: Spot, is_off_limits: Bool }
@@ -31,9 +32,37 @@ pub data ShownCrew {
   planned_at: Moment,
 }
 
+// Whether this is the crew's own route, with just the wristband and the score that follow from it.
+pub spec fn ShownCrew.is_true_of(self, crew: Crew, grounds: Grounds) -> Bool {
+  CrewDetails { name, start, work, barred } = @details
+  is_same_crew =
+    name == crew.name and Job { start, work, barred } == crew.job and @plan == crew.plan
+  follows_route = match @plan {
+    :routed(route) => (every zone: ZoneId { @wristband.has(zone) == route.visits(zone) })
+      and @wristband.all_distinct(zone => zone)
+      and @score is some(score)
+      and score == route.total_score(grounds)
+    :cut_off(_) => @wristband.is_empty() and @score is none
+  }
+
+  is_same_crew
+    and follows_route
+    and (@band is :not_handed_out) == (crew.handed_out is none)
+    and (@band is :current) == (crew.handed_out is some(worn) and has_just(worn, @wristband))
+}
+
 pub data Overview { zones: List<ShownZone>, gates: List<ShownGate>, crews: List<ShownCrew> }
 
 export query overview(staff: Staff, db: State) -> Overview {
+  // Organizers are sent every crew, as it's saved.
+  claim succeeds and every shown in result.crews {
+    db.crew(shown.id) is some(crew) and shown.is_true_of(crew, db.grounds())
+  }
+
+  claim succeeds and every id: CrewId {
+    db.crew(id) is none or any shown in result.crews { shown.id == id }
+  }
+
   grounds = access.grounds(db, staff)
   crews = access.crews(db, staff).map((id, crew) => shown_crew(id, crew, grounds))
   Overview { zones: shown_zones(grounds), gates: shown_gates(grounds), crews }
@@ -52,6 +81,8 @@ export mutation clear(staff: Staff, edit db: State, seen: Seen<Text>) {
 }
 
 pub fn shown_crew(id: CrewId, crew: Crew, grounds: Grounds) -> ShownCrew {
+  claim result.id == id and result.is_true_of(crew, grounds)
+
   ShownCrew {
     id,
     details: details_of(crew),

@@ -1,5 +1,7 @@
 // What a route is, which routes a crew may take, and what wristband each one needs. This says
 // nothing about how to find one, so that it can judge what the planner finds.
+part route_proof
+
 import ./grounds { GateId, Grounds, ZoneId }
 
 // A crew goes from `start` to `work` and back. The zones in `barred` are off limits to it alone.
@@ -66,6 +68,21 @@ pub fn Route.uses_gate(self, id: GateId) -> Bool {
 
 pub spec fn Route.visits(self, zone: ZoneId) -> Bool {
   zone == @start or (any step in @way_in + @way_out { step.to == zone })
+}
+
+// Nobody is stopped on the way: a wristband has the job's own zones, and both sides of each gate.
+pub proof fn nobody_is_stopped(route: Route, grounds: Grounds, job: Job) {
+  require route.is_allowed(grounds, job)
+  claim route.visits(job.start) and route.visits(job.work)
+  claim every step in route.way_in + route.way_out {
+    grounds.gates.get(step.gate) is some(gate) and route.visits(gate.from) and route.visits(gate.to)
+  }
+
+  prove every step in route.way_in { route.visits(step.to) }
+  prove every step in route.way_out { route.visits(step.to) }
+
+  visits_both_sides(route, route.way_in, job.start, job.work)
+  visits_both_sides(route, route.way_out, job.work, job.start)
 }
 
 // The zones that the route needs, in the order that the crew first comes to them.

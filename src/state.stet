@@ -39,7 +39,16 @@ pub fn State.new_id(edit self) -> Int {
 }
 
 pub fn State.grounds(self) -> Grounds {
+  claim every id: ZoneId { result.zones.get(id) == @zones.row(id) }
+  claim every id: GateId { result.gates.get(id) == @gates.row(id) }
+
   Grounds { zones: @zones.all().to_map(), gates: @gates.all().to_map() }
+}
+
+// This is for claims. Code gets a crew from access.stet.
+pub spec fn State.crew(self, id: Str) -> Crew? {
+  stored = try @crews.row(id)
+  stored.read(private_rows.read_as(stored.owner))
 }
 
 pub fn State.put_crew(edit self, id: Str, crew: Crew) { @crews.put(id, Private(id, crew)) }

@@ -2,6 +2,7 @@
 import server/backend { User }
 import ./access
 import ./festival { shown_crew, shown_gates, shown_zones, ShownCrew, ShownGate, ShownZone }
+import ./route
 import ./state { State }
 
 // A crew, with just the zones and gates that it needs to know of.
@@ -9,8 +10,44 @@ pub data Pass { crew: ShownCrew, zones: List<ShownZone>, gates: List<ShownGate> 
 
 // This is none for someone who isn't in a crew.
 export query mine(user: User, db: State) -> Pass? {
+  // It's the caller's own crew, and its score is right for the whole site, though only part is
+  // sent.
+  claim if succeeds and result is some(pass) {
+    db.memberships.row(user.id) == pass.crew.id
+      and db.crew(pass.crew.id) is some(crew)
+      and pass.crew.is_true_of(crew, db.grounds())
+  }
+
+  // Nobody who is in a crew goes without.
+  claim if db.memberships.row(user.id) is some(id) and db.crews.row(id)?.owner == id {
+    succeeds and result is not none
+  }
+
+  // It names each zone on the wristband, and tells of no other zone or gate than the crew needs.
+  claim if succeeds and result is some(pass) {
+    (every id in pass.crew.wristband {
+      if db.zones.row(id) is some(saved) {
+        any zone in pass.zones { zone.id == id and zone.name == saved.name }
+      }
+    })
+      and (every zone in pass.zones {
+        pass.crew.wristband.has(zone.id)
+          or zone.id == pass.crew.details.start
+          or zone.id == pass.crew.details.work
+      })
+      and every gate in pass.gates {
+        pass.crew.plan is :routed(route) and route.uses_gate(gate.id)
+      }
+  }
+
   (id, crew) = try access.own_crew(db, user)
   grounds = access.grounds_known_to(db, crew)
+  prove if crew.plan is :routed(walked) {
+    walked.total_score(grounds) == walked.total_score(db.grounds())
+  } by {
+    if crew.plan is :routed(walked) { route.scores_the_same(walked, grounds, db.grounds()) }
+  }
+
   Pass {
     crew: shown_crew(id, crew, grounds),
     zones: shown_zones(grounds),

@@ -1,0 +1,42 @@
+// Lemmas about routes.
+part of route
+
+// A route's score depends only on the zones that it visits, whatever else the grounds have, and in
+// whatever order.
+pub proof fn scores_the_same(route: Route, one: Grounds, other: Grounds) {
+  require every id: ZoneId {
+    if route.visits(id) { one.zones.get(id)?.score == other.zones.get(id)?.score }
+  }
+
+  claim route.total_score(one) == route.total_score(other)
+
+  sums_agree(one.zones.keys(), other.zones.keys(), id => paid_at(route, one, id))
+  sum_same(other.zones.keys(), id => paid_at(route, one, id), id => paid_at(route, other, id))
+}
+
+spec fn paid_at(route: Route, grounds: Grounds, id: ZoneId) -> Int {
+  if route.visits(id) { grounds.zones.get(id)?.score else 0 } else { 0 }
+}
+
+proof fn sums_agree(xs: [ZoneId], ys: [ZoneId], amount: fn(ZoneId) -> Int) {
+  require xs.all_distinct(id => id) and ys.all_distinct(id => id)
+  require every id in xs { amount(id) == 0 or ys.has(id) }
+  require every id in ys { amount(id) == 0 or xs.has(id) }
+  claim xs.sum(amount) == ys.sum(amount)
+
+  if xs.last() is some(last) {
+    sums_agree(
+      xs[..xs.size - 1],
+      if ys.find(last) is some(at) { ys.without(at) } else { ys },
+      amount,
+    )
+  }
+}
+
+proof fn visits_both_sides(route: Route, way: [Step], from: ZoneId, to: ZoneId) {
+  require leads(way, from, to) and route.visits(from)
+  require every step in way { route.visits(step.to) }
+  claim route.visits(to) and every step in way { route.visits(step.from) }
+
+  prove every i in 0..way.size { route.visits(way[i].from) }
+}
