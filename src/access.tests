@@ -1,6 +1,6 @@
 import calls { Edit, Seen }
 import server/access_test { Customer }
-import server/scenarios { anonymous, TestClient }
+import server/scenarios { anonymous, Reply, TestClient }
 import server/two_worlds
 import ./account { joined, signed_in }
 import ./crews { CrewDetails }
@@ -9,6 +9,7 @@ import ./gates { GateDetails }
 import ./grounds { Name }
 import ./main { play }
 import ./people { id_of, invited }
+import ./plain_festival { small_festival }
 import ./sample { crew_named, sample_festival, zone_named }
 import ./wristbands { crew_member }
 import ./zones { ZoneDetails }
@@ -28,6 +29,9 @@ fn try_edits(outsider: TestClient) {
   gate = GateDetails { name: "Hatch", from: 1, to: 2, is_one_way: false }
   zone = ZoneDetails { name: "Crew Camp", score: 0 }
   _ = outsider.post_call(Server.gates.add(gate))
+  _ = outsider.post_call(Server.gates.update(7, Edit.of(gate, gate)))
+  _ = outsider.post_call(Server.gates.delete(7, Seen.of(gate)))
+  _ = outsider.post_call(Server.sample.load())
   _ = outsider.post_call(Server.zones.update(1, Edit.of(zone, zone)))
   _ = outsider.post_call(Server.festival.clear(Seen.of("")))
 }
@@ -68,6 +72,67 @@ test "a crew can't tell where another crew works, or what its wristband is" with
         work: there,
       }))),
     )
+  })
+}
+
+type Secret = barred | cut_off | handed_out | joined | added | deleted
+
+fn make_secret(admin: TestClient, secret: Secret, crew: ShownCrew, person_id: Text) -> Reply {
+  ShownCrew { id, details, wristband, .. } = crew
+
+  // There's a way round the second zone of its route, and none round its job.
+  bar = if secret is :barred { wristband[1] } else { details.work }
+  with_bar = Edit.of(details, CrewDetails { ..details, barred: [bar] })
+  match secret {
+    :barred | :cut_off => admin.post_call(Server.crews.update(id, with_bar))
+    :handed_out => admin.post_call(Server.crews.hand_out(id, Seen.of(wristband)))
+    :joined => admin.post_call(Server.people.join_crew(person_id, id))
+    :added => admin.post_call(Server.crews.add(CrewDetails { ..details, name: "Auditors" }))
+    :deleted => admin.post_call(Server.crews.delete(id, Seen.of(details)))
+  }
+}
+
+test "a crew can't tell another's bars, hand-out or people, or whether it exists" with scenarios {
+  set_time_limit(5m)
+  secret = each(Secret.all)
+  two_worlds.run(play, worlds => {
+    var festival = small_festival()
+    admin = copy festival.admin
+    [own, other] = copy admin.send(Server.festival.overview()).crews else panic("there are two")
+    ((member, member_id), (stranger, _), (_, kit_id)) =
+      (invited("mo"), invited("sam"), invited("kit"))
+    festival.join(member_id, own.id)
+    outsiders = [member, stranger, anonymous()]
+    for outsider in outsiders {
+      try_edits(outsider)
+      _ = outsider.post_call(Server.crews.hand_out(other.id, Seen.of(other.wristband)))
+    }
+
+    _ = worlds.secretly(
+      owner: admin,
+      outsiders: outsiders,
+      () => make_secret(admin, secret, other, kit_id),
+    )
+
+    // Every crew is then planned again, which could carry the secret into another's row.
+    festival.edit_zone(own.details.start, 1)
+  })
+}
+
+test "a crew's id doesn't count the crews that were added before it" with scenarios {
+  set_time_limit(5m)
+  two_worlds.run(play, worlds => {
+    (admin, (mo, mo_id)) = (signed_in("admin"), invited("mo"))
+    camp = admin.send(Server.zones.add(ZoneDetails { name: "Camp", score: 1 }))
+    details = CrewDetails { name: "Medics", start: camp, work: camp }
+    try_edits(mo)
+    _ = worlds.secretly(
+      owner: admin,
+      outsiders: [mo],
+      () => admin.post_call(Server.crews.add(CrewDetails { ..details, name: "Auditors" })),
+    )
+
+    admin.send(Server.people.join_crew(mo_id, admin.send(Server.crews.add(details))))
   })
 }
 

@@ -2,13 +2,12 @@
 // each one, all that the organizers and the crews are sent is checked against that.
 import random
 import server/scenarios { kill, start, TestClient }
-import ./account { signed_in }
 import ./crew { CrewId }
 import ./festival { Overview, ShownCrew }
 import ./grounds { Score, ZoneId }
 import ./main { play }
 import ./people { invited }
-import ./plain_festival { Festival, PlainCrew }
+import ./plain_festival { Festival, PlainCrew, small_festival }
 import ./rerouting { Effect, EffectKind }
 import ./route { Job }
 import ./slow_model { expect_best, History }
@@ -31,20 +30,6 @@ type Change =
   | join
   | leave
   | crash
-
-// Each crew has two ways that tie, and the last zone has no gates, so it can be deleted.
-fn small_festival() -> Festival {
-  var festival = Festival { admin: signed_in("admin") }, zones = List<ZoneId>()
-  for score in [0, 1, 1, 0, 2, 1] { zones.push(festival.add_zone(Score(score))) }
-  for (from, to) in [(0, 1), (0, 2), (1, 3), (2, 3)] {
-    festival.add_gate(zones[from], zones[to], false)
-  }
-
-  for (from, to) in [(3, 4), (4, 0)] { festival.add_gate(zones[from], zones[to], true) }
-  _ = festival.add_crew(zones[0], zones[3], [zones[5]])
-  _ = festival.add_crew(zones[0], zones[4], [])
-  festival
-}
 
 // Returns the forecast, if the change has one.
 fn make(

@@ -2,6 +2,7 @@
 // server has to accept just those that the rules in NOTES.md allow.
 import calls { Edit, Seen }
 import server/scenarios { TestClient }
+import ./account { signed_in }
 import ./closures { Barrier }
 import ./crew { CrewId }
 import ./crews { CrewDetails }
@@ -26,6 +27,20 @@ pub data Festival {
   crews: Map<CrewId, PlainCrew> = Map(),
   memberships: Map<Text, CrewId> = Map(),
   names_used: Int = 0,
+}
+
+// Each crew has two ways that tie, and the last zone has no gates, so it can be deleted.
+pub fn small_festival() -> Festival {
+  var festival = Festival { admin: signed_in("admin") }, zones = List<ZoneId>()
+  for score in [0, 1, 1, 0, 2, 1] { zones.push(festival.add_zone(Score(score))) }
+  for (from, to) in [(0, 1), (0, 2), (1, 3), (2, 3)] {
+    festival.add_gate(zones[from], zones[to], false)
+  }
+
+  for (from, to) in [(3, 4), (4, 0)] { festival.add_gate(zones[from], zones[to], true) }
+  _ = festival.add_crew(zones[0], zones[3], [zones[5]])
+  _ = festival.add_crew(zones[0], zones[4], [])
+  festival
 }
 
 fn Festival.new_name(edit self) -> Name {
