@@ -25,6 +25,8 @@ pub fn crew(db: State, staff: Staff, id: Str) -> Crew {
 }
 
 pub fn crews(db: State, staff: Staff) -> Map<CrewId, Crew> {
+  claim every id: CrewId { result.get(id) == db.crew(id) }
+
   Map.of(db.crews.all().to_list(), ((id, stored)) => (id, read_as_organizer(stored, staff)))
 }
 

@@ -68,6 +68,9 @@ pub fn Crew.best_plan(self, grounds: Grounds) -> Plan {
 }
 
 pub fn Crew.replanned(self, grounds: Grounds, now: Moment) -> Crew {
+  claim result.name == @name and result.job == @job and result.handed_out == @handed_out
+  claim result.plan.is_best(grounds, @job)
+
   plan = @best_plan(grounds)
   Crew { ..self, plan, planned_at: if plan == @plan { @planned_at } else { now } }
 }

@@ -96,6 +96,10 @@ fn other_names(db: State, staff: Staff, id: CrewId) -> List<Text> {
 }
 
 fn checked_job(grounds: Grounds, details: CrewDetails) -> Job {
+  claim if succeeds {
+    grounds.zones.has(result.start) and grounds.zones.has(result.work)
+  }
+
   CrewDetails { start, work, barred, .. } = details
   check_zone_exists(grounds, start, field: "start")
   check_zone_exists(grounds, work, field: "work")

@@ -14,17 +14,21 @@ pub type Plan = routed(Route) | cut_off(Obstacle)
 // a whole crew to the desk.
 pub data Familiar { on_wristband: List<ZoneId> = [], on_last_route: List<ZoneId> = [] }
 
-pub fn plan(grounds: Grounds, job: Job, familiar: Familiar = Familiar {}) -> Plan {
-  claim if result is :routed(route) { route.is_allowed(grounds, job) }
-  claim if result is :routed(route) {
-    every other: Route {
+// Whether it's a route that the crew may take, and none scores less, or else there's no route at
+// all.
+pub spec fn Plan.is_best(self, grounds: Grounds, job: Job) -> Bool {
+  opaque
+
+  match self {
+    :routed(route) => route.is_allowed(grounds, job) and every other: Route {
       if other.is_allowed(grounds, job) { route.total_score(grounds) <= other.total_score(grounds) }
     }
+    :cut_off(_) => every route: Route { not route.is_allowed(grounds, job) }
   }
+}
 
-  claim if result is :cut_off(_) {
-    every route: Route { not route.is_allowed(grounds, job) }
-  }
+pub fn plan(grounds: Grounds, job: Job, familiar: Familiar = Familiar {}) -> Plan {
+  claim result.is_best(grounds, job)
 
   if obstacle(grounds, job) is some(found) { return :cut_off(found) }
 

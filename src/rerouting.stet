@@ -28,10 +28,29 @@ pub fn forecast(crews: Map<CrewId, Crew>, grounds: Grounds) -> List<Effect> {
 
 // Plans every crew again. Each mutation that could change a route ends with this.
 pub fn replan_all(edit db: State, tx: Tx, staff: Staff) -> List<Effect> {
-  grounds = access.grounds(db, staff)
+  claim every id: CrewId { db.crew(id)?.job == (old db).crew(id)?.job }
+  claim every id: CrewId { db.has_best_plan(id) }
+  claim if (old db).jobs_have_zones() { db.jobs_have_zones() }
+
+  (grounds, crews) = (access.grounds(db, staff), access.crews(db, staff))
   var effects = List<Effect>()
-  for id, before in access.crews(db, staff) {
+  for id, before in crews {
+    invariant every other: CrewId { db.crew(other)?.job == (old db).crew(other)?.job }
+    invariant every other: CrewId {
+      if _rest.has(other) {
+        db.crew(other) == (old db).crew(other)
+      } else {
+        db.has_best_plan(other)
+      }
+    }
+
+    invariant every other: CrewId {
+      db.crews.row(other)?.owner == other
+        or db.crews.row(other)?.owner == (old db).crews.row(other)?.owner
+    }
+
     after = before.replanned(grounds, tx.now)
+    prove db.is_best(after.plan, after.job)
     if effect_on(id, before, after, grounds) is some(effect) { effects.push(effect) }
     if after != before { db.put_crew(id, after) }
   }

@@ -40,3 +40,32 @@ proof fn visits_both_sides(route: Route, way: [Step], from: ZoneId, to: ZoneId) 
 
   prove every i in 0..way.size { route.visits(way[i].from) }
 }
+
+// Whether a crew would have just the same choices on both grounds, at the same scores.
+pub spec fn same_choices(one: Grounds, job: Job, other: Grounds, other_job: Job) -> Bool {
+  job.start == other_job.start
+    and job.work == other_job.work
+    and may_enter(one, job, job.start) == may_enter(other, other_job, job.start)
+    and (every step: Step { may_take(one, job, step) == may_take(other, other_job, step) })
+    and every id: ZoneId {
+      if one.zones.get(id) is some(was) and other.zones.get(id) is some(now) {
+        was.score == now.score
+      }
+    }
+}
+
+pub proof fn is_the_same_on_both(
+  route: Route,
+  one: Grounds,
+  job: Job,
+  other: Grounds,
+  other_job: Job,
+) {
+  require same_choices(one, job, other, other_job)
+  claim route.is_allowed(one, job) == route.is_allowed(other, other_job)
+  claim if route.is_allowed(one, job) { route.total_score(one) == route.total_score(other) }
+
+  prove route.is_allowed(one, job) == route.is_allowed(other, other_job)
+
+  if route.is_allowed(one, job) { scores_the_same(route, one, other) }
+}

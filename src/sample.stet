@@ -69,6 +69,8 @@ export mutation load(_: Staff, edit db: State, edit tx: Tx) {
 
 // Returns their ids, in the table's order.
 fn add_zones(edit db: State) -> List<ZoneId> {
+  claim every id in result { db.zones.row(id) is not none }
+
   var ids = List<ZoneId>()
   for zone in SampleZone.all {
     (id, spot) = (db.new_id(), Spot { x: zone.x, y: zone.y })
@@ -86,6 +88,9 @@ fn add_zones(edit db: State) -> List<ZoneId> {
 }
 
 fn add_gates(edit db: State, ids: [ZoneId]) {
+  proved require every id in ids { db.zones.row(id) is not none }
+  claim if (old db).gates_have_zones() { db.gates_have_zones() }
+
   for gate in SampleGate.all {
     id = db.new_id()
     db.gates.insert(id, Gate {
@@ -99,8 +104,13 @@ fn add_gates(edit db: State, ids: [ZoneId]) {
 }
 
 fn add_crews(edit db: State, edit tx: Tx, ids: [ZoneId]) {
+  proved require every id in ids { db.zones.row(id) is not none }
+  claim if (old db).is_valid() { db.is_valid() }
+
   grounds = db.grounds()
   for crew in SampleCrew.all {
+    invariant if (old db).is_valid() { db.is_valid() }
+
     barred: List<ZoneId> = if crew is :coffee { [ids[Int(SampleZone.backstage)]] } else { [] }
     job = Job { start: ids[Int(crew.start)], work: ids[Int(crew.work)], barred }
     plan = planner.plan(grounds, job)

@@ -1,13 +1,17 @@
 // What the server saves, and the rules that it follows. Rows are held in memory, and each change is
 // synced to a log on disk before the reply is sent.
+part valid_state
+
 import server/members
 import server/private_rows { Private }
 import server/saved_state
 import server/store
 import ./crew { Crew, CrewId }
 import ./grounds { Gate, GateId, Grounds, Zone, ZoneId }
+import ./planner { Plan }
 import ./rerouting { Effect }
 import ./roles { Role }
+import ./route { is_the_same_on_both, Job, Route, same_choices }
 
 // A form shows the message that follows each `where`.
 pub type UserName = Text
@@ -41,12 +45,22 @@ pub fn State.new_id(edit self) -> Int {
 pub fn State.grounds(self) -> Grounds {
   claim every id: ZoneId { result.zones.get(id) == @zones.row(id) }
   claim every id: GateId { result.gates.get(id) == @gates.row(id) }
+  claim @has_grounds(result)
+  claim every plan: Plan {
+    every job: Job {
+      if plan.is_best(result, job) { @is_best(plan, job) }
+    }
+  }
 
-  Grounds { zones: @zones.all().to_map(), gates: @gates.all().to_map() }
+  grounds = Grounds { zones: @zones.all().to_map(), gates: @gates.all().to_map() }
+  proof any_order_will_do(self, grounds)
+  grounds
 }
 
 // This is for claims. Code gets a crew from access.stet.
-pub spec fn State.crew(self, id: Str) -> Crew? {
+pub spec fn State.crew(self, id: CrewId) -> Crew? {
+  require id.size <= Size.max_items()
+
   stored = try @crews.row(id)
   stored.read(private_rows.read_as(stored.owner))
 }
@@ -96,6 +110,12 @@ pub State is saved_state.Stored {
 
     only_added = activity.all_old_rows(before.activity, _ => false)
     tx.guard_rule("only an admin clears the record", only_added or tx.role >= Role.admin.rank())
+
+    // After every change, each crew has the cheapest route that it may take, or there's none. This
+    // comes before the guards in `invariants`, so its proof doesn't lean on them.
+    if not tx.skips_proof {
+      proved require if before.is_valid() { after.is_valid() }
+    }
   }
 
   // These run after every change too, and a new release tests them on the rows that it starts with.

@@ -5,15 +5,18 @@ import ./grounds { max_zones, Name, Score, Spot, Zone, ZoneId }
 import ../share/map_size { map_height, map_width }
 import ./access
 import ./activity
-import ./crew { Crew }
+import ./crew { Crew, CrewId }
 import ./entries { unique_name }
 import ./rerouting
-import ./state { State }
+import ./state { needs_no_new_plans, State }
 
 pub data ZoneDetails { name: Name, score: Score }
 
 export mutation add(staff: Staff, edit db: State, edit tx: Tx, details: ZoneDetails) -> ZoneId {
-  zones = access.grounds(db, staff).zones
+  claim if succeeds and (old db).is_valid() { db.is_valid() }
+
+  grounds = access.grounds(db, staff)
+  zones = grounds.zones
   if zones.size >= max_zones {
     fail calls.invalid("A festival can have up to {max_zones} zones.")
   }
@@ -21,6 +24,7 @@ export mutation add(staff: Staff, edit db: State, edit tx: Tx, details: ZoneDeta
   name = unique_name(details.name, zones.map((_, zone) => zone.name), "zone")
   id = db.new_id()
   db.zones.insert(id, Zone { name, score: details.score, spot: roomiest_spot(zones.values()) })
+  prove if (old db).is_valid() { db.is_valid() } by { needs_no_new_plans(old db, grounds, db) }
   activity.record(edit db, edit tx, "added the zone {name}, which scores {details.score}")
   id
 }
@@ -60,28 +64,71 @@ export mutation delete(
   id: ZoneId,
   seen: Seen<ZoneDetails>,
 ) {
+  claim if succeeds and (old db).is_valid() { db.is_valid() }
+
   zone = access.zone(db, staff, id)
   seen.check_unchanged(details_of(zone))
-  gates = access.grounds(db, staff).gates.values().filter(gate => gate.from == id or gate.to == id)
+  grounds = access.grounds(db, staff)
+  gates = grounds.gates.values().filter(gate => gate.from == id or gate.to == id)
   if not gates.is_empty() {
     fail calls.invalid(
       "Delete this zone's gates first: {gates.map(gate => Text(gate.name)).join(", ")}."
     )
   }
 
-  for crew_id, crew in access.crews(db, staff) {
+  free_of_crews(edit db, staff, id)
+  db.zones.remove(id)
+  prove if (old db).is_valid() { db.is_valid() } by { needs_no_new_plans(old db, grounds, db) }
+  activity.record(edit db, edit tx, "deleted the zone {zone.name}")
+}
+
+// Lifts the crews' bars on a zone, and fails if one of them starts or works there.
+fn free_of_crews(edit db: State, staff: Staff, id: ZoneId) {
+  claim if succeeds and (old db).jobs_have_zones() {
+    every crew_id: CrewId { is_freed(old db, db, crew_id, id) }
+  }
+
+  crews = access.crews(db, staff)
+  for crew_id, crew in crews {
+    invariant every other: CrewId {
+      if _rest.has(other) { identical(db.crews.row(other), (old db).crews.row(other)) }
+    }
+
+    invariant if (old db).jobs_have_zones() {
+      every other: CrewId { _rest.has(other) or is_freed(old db, db, other, id) }
+    }
+
     if crew.job.start == id or crew.job.work == id {
       fail calls.invalid("{crew.name} starts or works here. Move that crew first.")
     }
 
     if crew.job.barred.has(id) { db.put_crew(crew_id, without_bar(crew, id)) }
   }
+}
 
-  db.zones.remove(id)
-  activity.record(edit db, edit tx, "deleted the zone {zone.name}")
+spec fn is_freed(before: State, after: State, id: CrewId, zone_id: ZoneId) -> Bool {
+  require id.size <= Size.max_items()
+
+  was = before.crew(id) else return after.crew(id) is none
+  after.crew(id) is some(now)
+    and after.crews.row(id)?.owner == id
+    and is_same_but_for(now, was, zone_id)
+    and was.job.start != zone_id
+    and was.job.work != zone_id
+}
+
+spec fn is_same_but_for(now: Crew, was: Crew, zone_id: ZoneId) -> Bool {
+  now.plan == was.plan
+    and now.job.start == was.job.start
+    and now.job.work == was.job.work
+    and every id: ZoneId {
+      id == zone_id or now.job.barred.has(id) == was.job.barred.has(id)
+    }
 }
 
 fn without_bar(take crew: Crew, zone_id: ZoneId) -> Crew {
+  claim is_same_but_for(result, old crew, zone_id)
+
   crew.job.barred.retain(id => id != zone_id)
   crew
 }
