@@ -86,3 +86,15 @@ pub fn Crew.fits(self, grounds: Grounds) -> Bool {
     :cut_off(obstacle) => planner.obstacle(grounds, @job) == obstacle
   }
 }
+
+// This plans the crew afresh, so it takes far longer than `fits`.
+pub fn Crew.has_lowest_score(self, grounds: Grounds) -> Bool {
+  claim if result { @plan.is_best(grounds, @job) }
+
+  match (@plan, planner.plan(grounds, @job)) {
+    (:routed(saved), :routed(best)) =>
+      saved.is_allowed(grounds, @job) and saved.score(grounds) == best.score(grounds)
+    (:cut_off(_), :cut_off(_)) => true
+    else => false
+  }
+}

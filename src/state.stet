@@ -122,6 +122,12 @@ pub State is saved_state.Stored {
   fn invariants(before: State, after: State, edit checks: saved_state.Checks) {
     State { zones, gates, crews, memberships, .. } = after
 
+    // Changes are proved to keep this, so it's only tested while there are no crews `before`, as at
+    // a start. Testing it at each save would plan every crew twice.
+    passes = before.crews.size() > 0 or after.passes_audit()
+    checks.guard_rule("each crew has its cheapest route, and no row refers to what's gone", passes)
+    proved require if before.is_valid() and passes and checks.have_passed() { after.is_valid() }
+
     joined_crews = memberships.all_new_values(before.memberships, id => id, id => crews.has(id))
     left_crews = crews.all_changes(before.crews, (id, _, crew) => {
       crew is not none or not memberships.all().values().has(id)

@@ -83,6 +83,32 @@ test "a crew that has a way isn't saved as cut off" {
   }))
 }
 
+// A release that starts on saved rows tests them all, as if they had just been added.
+fn can_start_on(saved: State) -> Bool {
+  var tx = saved_state.fake_tx("ann", Moment.epoch(), Role.admin.rank())
+  saved_state.run_rules(State {}, saved, edit tx)
+  tx.broken_rule is none
+}
+
+test "a release doesn't start on a route that another build left too dear" {
+  var saved = State {}
+  for id in 1..=4 { saved.zones.insert(id, Zone { name: "Zone", score: 1 }) }
+  for id, (from, to) in [(1, 3), (3, 2), (1, 4), (4, 2)] {
+    saved.gates.insert(5 + id, Gate { ..stage_door, from, to })
+  }
+
+  saved.zones.put(4, Zone { name: "Detour", score: 2 })
+  saved.put_crew("band", band_on(saved))
+  expect can_start_on(saved)
+
+  // A route that only ties with the best is as good.
+  saved.zones.put(4, Zone { name: "Detour", score: 1 })
+  expect can_start_on(saved)
+
+  saved.zones.put(4, Zone { name: "Detour", score: 0 })
+  expect not can_start_on(saved)
+}
+
 test "only organizers say who is in a crew, and that crew has to exist" {
   expect is_only_for_organizers(db => db.memberships.put("ann", "band"))
   expect not is_allowed(:admin, db => db.memberships.put("ann", "nobody"))

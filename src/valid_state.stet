@@ -2,7 +2,10 @@
 part of state
 
 pub spec fn State.is_valid(self) -> Bool {
-  @gates_have_zones() and @jobs_have_zones() and every id: CrewId { @has_best_plan(id) }
+  @gates_have_zones()
+    and @jobs_have_zones()
+    and @people_have_crews()
+    and every id: CrewId { @has_best_plan(id) }
 }
 
 pub proof fn new_state_is_valid() { claim State {}.is_valid() }
@@ -25,6 +28,12 @@ pub spec fn State.jobs_have_zones(self) -> Bool {
   }
 }
 
+pub spec fn State.people_have_crews(self) -> Bool {
+  every person: Text {
+    if @memberships.row(person) is some(id) { @crews.row(id) is not none }
+  }
+}
+
 pub spec fn State.has_best_plan(self, id: CrewId) -> Bool {
   require id.size <= Size.max_items()
 
@@ -44,6 +53,21 @@ pub spec fn State.has_grounds(self, grounds: Grounds) -> Bool {
     grounds.zones.get(id)?.score == @zones.row(id)?.score
       and grounds.zones.get(id)?.is_off_limits == @zones.row(id)?.is_off_limits
   }
+}
+
+// For rows that another build may have saved. This plans every crew afresh.
+fn State.passes_audit(self) -> Bool {
+  claim if result { @is_valid() }
+
+  grounds = @grounds()
+  @gates.all().to_list().all(((_, gate)) => @zones.has(gate.from) and @zones.has(gate.to))
+    and @memberships.all().to_list().all(((_, id)) => @crews.has(id))
+    and @crews.all().to_list().all(((id, stored)) => {
+      stored.read(private_rows.read_as(id)) is some(crew)
+        and @zones.has(crew.job.start)
+        and @zones.has(crew.job.work)
+        and crew.has_lowest_score(grounds)
+    })
 }
 
 // ## Why a plan stays the best
@@ -74,6 +98,7 @@ proof fn any_order_will_do(db: State, grounds: Grounds) {
 spec fn State.has_routes_of(self, before: State) -> Bool {
   @gates_have_zones()
     and @jobs_have_zones()
+    and @people_have_crews()
     and identical(@gates, before.gates)
     and (every id: ZoneId {
       if before.zones.row(id) is some(was) and @zones.row(id) is some(now) {

@@ -18,9 +18,12 @@ export query mine(user: User, db: State) -> Pass? {
       and pass.crew.is_true_of(crew, db.grounds())
   }
 
-  // Nobody who is in a crew goes without.
-  claim if db.memberships.row(user.id) is some(id) and db.crews.row(id)?.owner == id {
-    succeeds and result is not none
+  // Nobody who is in a crew goes without, and nobody is sent a route that's barred or too dear.
+  claim if db.is_valid() and db.memberships.row(user.id) is some(id) {
+    succeeds
+      and result is some(pass)
+      and db.crew(id) is some(crew)
+      and pass.crew.plan.is_best(db.grounds(), crew.job)
   }
 
   // It names each zone on the wristband, and tells of no other zone or gate than the crew needs.
