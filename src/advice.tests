@@ -3,7 +3,7 @@ import server/scenarios
 import ./closures { look_at, switch_gate }
 import ./festival
 import ./main { play }
-import ./sample { sample_festival }
+import ./sample { crew_named, sample_festival }
 
 test "each gate's lifeline has just the crews that its forecast cuts off" with scenarios {
   play(() => {
@@ -12,7 +12,8 @@ test "each gate's lifeline has just the crews that its forecast cuts off" with s
     lifelines = admin.send(Server.advice.lifelines())
     for gate in admin.send(Server.festival.overview()).gates {
       listed = lifelines.first_where(it => it.gate == gate.id)?.crews else []
-      expect listed == look_at(admin, gate.name).value.cuts_off
+      expect listed.map(name => crew_named(admin, name).id)
+        == look_at(admin, gate.name).value.cuts_off
     }
   })
 }

@@ -4,7 +4,7 @@ import calls { Seen }
 import server/backend { Staff, Tx }
 import ./access
 import ./activity
-import ./crew { Crew }
+import ./crew { CrewId }
 import ./grounds { Gate, GateId, Grounds, Zone, ZoneId }
 import ./rerouting { Effect }
 import ./state { State }
@@ -14,7 +14,7 @@ pub type Barrier = gate(GateId) | zone(ZoneId)
 
 // What an organizer has to have seen to switch a barrier. With `switch_count`, a press that arrives
 // late can't undo someone else's newer decision.
-pub data Decision { barrier: Barrier, is_shut: Bool, switch_count: Int, cuts_off: List<Text> }
+pub data Decision { barrier: Barrier, is_shut: Bool, switch_count: Int, cuts_off: List<CrewId> }
 
 pub data Forecast { decision: Decision, effects: List<Effect> }
 
@@ -87,6 +87,6 @@ fn decision_on(grounds: Grounds, barrier: Barrier, effects: [Effect]) -> Decisio
     :zone(id) => (grounds.zone(id).is_off_limits, grounds.zone(id).switch_count)
   }
 
-  cuts_off = effects.filter(effect => effect.kind is :cut_off).map(effect => effect.crew)
+  cuts_off = effects.filter(effect => effect.kind is :cut_off).map(effect => effect.crew_id)
   Decision { barrier, is_shut, switch_count, cuts_off }
 }

@@ -1,5 +1,9 @@
+import calls { Edit }
 import test_tabs { css }
 import server/scenarios { TestClient }
+import ./crews { CrewDetails }
+import ./festival { ShownCrew }
+import ./grounds { Name }
 import ./main { play }
 import ./people { invited }
 import ./sample { crew_named, gate_named, sample_festival }
@@ -13,12 +17,21 @@ pub fn switch_gate(organizer: TestClient, gate: Str) {
   _ = organizer.send(Server.closures.switch(look_at(organizer, gate)))
 }
 
+fn edit_crew(organizer: TestClient, crew: Str, name: Name, work: ZoneId) {
+  ShownCrew { id, details, .. } = crew_named(organizer, crew)
+  _ = organizer.send(Server.crews.update(id, Edit.of(details, CrewDetails {
+    ..details,
+    name,
+    work,
+  })))
+}
+
 test "a gate isn't closed if that would cut off crews that the organizer wasn't shown"
     with scenarios {
   play(() => {
     (admin, (olu, _)) = (sample_festival(), invited("olu", :organizer))
     seen = look_at(admin, "Stage Door")
-    expect seen.value.cuts_off == ["Stagehands"]
+    expect seen.value.cuts_off == [crew_named(admin, "Stagehands").id]
     seen_ramp = look_at(admin, "Truck Ramp")
     expect seen_ramp.value.cuts_off.is_empty()
 
@@ -31,6 +44,28 @@ test "a gate isn't closed if that would cut off crews that the organizer wasn't 
     // The other closures don't change who depends on this one.
     _ = admin.send(Server.closures.switch(seen))
     expect crew_named(admin, "Stagehands").plan == :cut_off(:no_way_in)
+  })
+}
+
+test "a gate isn't closed on a crew that has only the name of the one that was shown"
+    with scenarios {
+  play(() => {
+    admin = sample_festival()
+    seen = look_at(admin, "Stage Door")
+    stagehands = crew_named(admin, "Stagehands")
+    edit_crew(admin, "Stagehands", "Riggers", stagehands.details.start)
+    edit_crew(admin, "Medics", "Stagehands", stagehands.details.work)
+    expect admin.send(Server.closures.switch(seen)) fails e
+      and e.message.contains("other crews would be cut off")
+  })
+}
+
+test "renaming a crew doesn't hold up a closure that's known to cut it off" with scenarios {
+  play(() => {
+    admin = sample_festival()
+    seen = look_at(admin, "Stage Door")
+    edit_crew(admin, "Stagehands", "Riggers", crew_named(admin, "Stagehands").details.work)
+    expect admin.send(Server.closures.switch(seen)).map(effect => effect.crew) == ["Riggers"]
   })
 }
 

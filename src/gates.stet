@@ -27,6 +27,7 @@ export mutation add(staff: Staff, edit db: State, edit tx: Tx, details: GateDeta
 // What saving these details would do. This is none if they can't be saved.
 export query forecast(staff: Staff, db: State, id: GateId, details: GateDetails?) -> List<Effect>? {
   var grounds = access.grounds(db, staff)
+  if not grounds.gates.has(id) { return none }
   gate = checked_gate(grounds, id, try details) catch _ { return none }
   grounds.gates[id] = gate
   rerouting.forecast(access.crews(db, staff), grounds)

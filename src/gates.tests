@@ -60,6 +60,16 @@ test "editing a closed gate leaves it closed" with scenarios {
   })
 }
 
+test "there's no forecast for editing a gate that has been deleted" with scenarios {
+  play(() => {
+    admin = sample_festival()
+    gate = gate_named(admin, "Yard Gate")
+    was = GateDetails { name: gate.name, from: gate.from, to: gate.to, is_one_way: false }
+    admin.send(Server.gates.delete(gate.id, Seen.of(was)))
+    expect admin.send(Server.gates.forecast(gate.id, was)) is none
+  })
+}
+
 test "a gate that crews use is only deleted once it's closed" with scenarios, test_tabs {
   play(() => {
     admin = sample_festival()
