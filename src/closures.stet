@@ -6,7 +6,7 @@ import ./access
 import ./activity
 import ./crew { CrewId }
 import ./grounds { Gate, GateId, Grounds, Zone, ZoneId }
-import ./rerouting { Effect }
+import ./rerouting { Effect, tells_of_cut_off, was_cut_off, would_strand }
 import ./state { State }
 
 // Something that can be shut: a gate by closing it, or a zone by putting it off limits.
@@ -18,8 +18,30 @@ pub data Decision { barrier: Barrier, is_shut: Bool, switch_count: Int, cuts_off
 
 pub data Forecast { decision: Decision, effects: List<Effect> }
 
+// This is none if the barrier has been deleted.
+spec fn shut_in(db: State, barrier: Barrier) -> Bool? {
+  match barrier {
+    :gate(id) => db.gates.row(id)?.is_closed
+    :zone(id) => db.zones.row(id)?.is_off_limits
+  }
+}
+
 // What would happen if the barrier were switched, from open to shut or back.
 export query forecast(staff: Staff, db: State, barrier: Barrier) -> Forecast? {
+  // The list that's shown, and the one that `switch` checks, both have just the crews that would
+  // be left with no route.
+  claim if succeeds and result is some(sent) {
+    switched(db.grounds(), barrier) is some(grounds) and every id: CrewId {
+      tells_of_cut_off(sent.effects, id) == would_strand(db.crew(id), grounds)
+        and sent.decision.cuts_off.has(id) == would_strand(db.crew(id), grounds)
+    }
+  }
+
+  claim succeeds and (result is none) == (shut_in(db, barrier) is none)
+  claim if succeeds and result is some(sent) {
+    sent.decision.barrier == barrier and shut_in(db, barrier) == sent.decision.is_shut
+  }
+
   before = access.grounds(db, staff)
   after = try switched(before, barrier)
   effects = rerouting.forecast(access.crews(db, staff), after)
@@ -32,6 +54,21 @@ export mutation switch(
   edit tx: Tx,
   seen: Seen<Decision>,
 ) -> List<Effect> {
+  // Whatever others have done since the forecast, the crews that it named are those now cut off.
+  claim if succeeds {
+    every id: CrewId {
+      seen.value.cuts_off.has(id) == was_cut_off((old db).crew(id), db.crew(id))
+        and tells_of_cut_off(result, id) == seen.value.cuts_off.has(id)
+    }
+  }
+
+  // It goes the way that the organizer meant, and nothing else opens or shuts.
+  claim if succeeds {
+    shut_in(db, seen.value.barrier) == (not seen.value.is_shut) and every other: Barrier {
+      other == seen.value.barrier or shut_in(db, other) == shut_in(old db, other)
+    }
+  }
+
   (before, barrier) = (access.grounds(db, staff), seen.value.barrier)
   after = switched(before, barrier) else fail calls.not_found("That has been deleted.")
   match barrier {
@@ -82,6 +119,8 @@ pub fn switched(grounds: Grounds, barrier: Barrier) -> Grounds? {
 }
 
 fn decision_on(grounds: Grounds, barrier: Barrier, effects: [Effect]) -> Decision {
+  claim every id: CrewId { result.cuts_off.has(id) == tells_of_cut_off(effects, id) }
+
   (is_shut, switch_count) = match barrier {
     :gate(id) => (grounds.gate(id).is_closed, grounds.gate(id).switch_count)
     :zone(id) => (grounds.zone(id).is_off_limits, grounds.zone(id).switch_count)

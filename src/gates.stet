@@ -3,9 +3,11 @@ import calls { Edit, Seen }
 import server/backend { Staff, Tx }
 import ./access
 import ./activity
+import ./crew { CrewId }
 import ./entries { check_zone_exists, unique_name }
 import ./grounds { Gate, GateId, Grounds, max_gates, Name, ZoneId }
-import ./rerouting { Effect }
+import ./rerouting { Effect, tells_of_cut_off, was_cut_off, would_strand }
+import ./route { outlasts_other_gate }
 import ./state { State }
 
 pub data GateDetails { name: Name, from: ZoneId, to: ZoneId, is_one_way: Bool }
@@ -40,12 +42,40 @@ export mutation update(
   id: GateId,
   change: Edit<GateDetails>,
 ) -> GateDetails {
+  // Only closures.stet, which checks its forecast, opens or closes a gate.
+  claim if succeeds {
+    every other: GateId {
+      db.gates.row(other)?.is_closed == (old db).gates.row(other)?.is_closed
+    }
+  }
+
   saved = access.gate(db, staff, id)
   gate = checked_gate(access.grounds(db, staff), id, change.over(details_of(saved)))
   db.gates.put(id, gate)
   effects = rerouting.replan_all(edit db, tx, staff)
   activity.record(edit db, edit tx, "edited the gate {gate.name}", effects)
   details_of(gate)
+}
+
+// If nothing else has changed, saving an edit cuts off just the crews that it warned of. Nothing
+// calls this.
+pub fn warning_comes_true(
+  staff: Staff,
+  edit db: State,
+  edit tx: Tx,
+  id: GateId,
+  change: Edit<GateDetails>,
+) -> ProofOnly<Bool> {
+  claim if succeeds { result }
+
+  details = change.over(details_of(access.gate(db, staff, id)))
+  warning = forecast(staff, db, id, details)
+  _ = update(staff, edit db, edit tx, id, change)
+  proof_only(
+    warning is some(effects) and every crew_id: CrewId {
+      tells_of_cut_off(effects, crew_id) == was_cut_off((old db).crew(crew_id), db.crew(crew_id))
+    }
+  )
 }
 
 // A gate that's in use has to be closed first, so that nobody is cut off without a forecast.
@@ -56,6 +86,10 @@ export mutation delete(
   id: GateId,
   seen: Seen<GateDetails>,
 ) {
+  claim if succeeds and (old db).is_valid() and (old db).grounds() returns _ {
+    every crew_id: CrewId { not was_cut_off((old db).crew(crew_id), db.crew(crew_id)) }
+  }
+
   gate = access.gate(db, staff, id)
   seen.check_unchanged(details_of(gate))
   if access.crews(db, staff).any((_, crew) => crew.plan is :routed(route) and route.uses_gate(id)) {
@@ -63,6 +97,17 @@ export mutation delete(
   }
 
   db.gates.remove(id)
+  prove if (old db).is_valid() and (old db).grounds() returns _ and db.grounds() returns now {
+    every crew_id: CrewId { not would_strand(db.crew(crew_id), now) }
+  } by {
+    if (old db).grounds() returns was and db.grounds() returns left {
+      prove every crew_id: CrewId { not would_strand(db.crew(crew_id), left) } by {
+        if db.crew(crew_id) is some(crew) and crew.plan is :routed(route) {
+          outlasts_other_gate(route, crew.job, id, was, left)
+        }
+      }
+    }
+  }
 
   // A crew that was already cut off may now have another reason.
   effects = rerouting.replan_all(edit db, tx, staff)

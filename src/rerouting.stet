@@ -3,6 +3,7 @@ import server/backend { Staff, Tx }
 import ./access
 import ./crew { band_change, BandChange, Crew, CrewId }
 import ./grounds { Grounds }
+import ./route { Route }
 import ./state { State }
 
 pub type EffectKind = cut_off | reconnected | rerouted
@@ -15,10 +16,34 @@ pub data Effect {
   change: BandChange = BandChange {},
 }
 
+pub spec fn tells_of_cut_off(effects: [Effect], id: CrewId) -> Bool {
+  any effect in effects { effect.crew_id == id and effect.kind is :cut_off }
+}
+
+// Whether the crew has a route now, and there would be none on these grounds.
+pub spec fn would_strand(saved: Crew?, grounds: Grounds) -> Bool {
+  saved is some(crew)
+    and crew.plan is :routed(_)
+    and every route: Route { not route.is_allowed(grounds, crew.job) }
+}
+
+pub spec fn was_cut_off(before: Crew?, after: Crew?) -> Bool {
+  before?.plan is some(:routed(_)) and after?.plan is some(:cut_off(_))
+}
+
 // What `replan_all` would return if the grounds were these.
 pub fn forecast(crews: Map<CrewId, Crew>, grounds: Grounds) -> List<Effect> {
+  claim every id: CrewId {
+    tells_of_cut_off(result, id) == would_strand(crews.get(id), grounds)
+  }
+
   var effects = List<Effect>()
   for id, before in crews {
+    invariant every other: CrewId {
+      tells_of_cut_off(effects, other)
+        == (not _rest.has(other) and would_strand(crews.get(other), grounds))
+    }
+
     after = Crew { ..before, plan: before.best_plan(grounds) }
     if effect_on(id, before, after, grounds) is some(effect) { effects.push(effect) }
   }
@@ -30,7 +55,16 @@ pub fn forecast(crews: Map<CrewId, Crew>, grounds: Grounds) -> List<Effect> {
 pub fn replan_all(edit db: State, tx: Tx, staff: Staff) -> List<Effect> {
   claim every id: CrewId { db.crew(id)?.job == (old db).crew(id)?.job }
   claim every id: CrewId { db.has_best_plan(id) }
+  claim (old db).grounds() returns _ and every id: CrewId {
+    if was_cut_off((old db).crew(id), db.crew(id)) {
+      would_strand((old db).crew(id), (old db).grounds())
+    }
+  }
+
   claim if (old db).jobs_have_zones() { db.jobs_have_zones() }
+  claim every id: CrewId {
+    tells_of_cut_off(result, id) == was_cut_off((old db).crew(id), db.crew(id))
+  }
 
   (grounds, crews) = (access.grounds(db, staff), access.crews(db, staff))
   var effects = List<Effect>()
@@ -49,6 +83,16 @@ pub fn replan_all(edit db: State, tx: Tx, staff: Staff) -> List<Effect> {
         or db.crews.row(other)?.owner == (old db).crews.row(other)?.owner
     }
 
+    invariant every other: CrewId {
+      tells_of_cut_off(effects, other) == was_cut_off((old db).crew(other), db.crew(other))
+    }
+
+    invariant every other: CrewId {
+      if was_cut_off((old db).crew(other), db.crew(other)) {
+        would_strand((old db).crew(other), grounds)
+      }
+    }
+
     after = before.replanned(grounds, tx.now)
     prove db.is_best(after.plan, after.job)
     if effect_on(id, before, after, grounds) is some(effect) { effects.push(effect) }
@@ -60,6 +104,7 @@ pub fn replan_all(edit db: State, tx: Tx, staff: Staff) -> List<Effect> {
 
 pub fn effect_on(crew_id: CrewId, before: Crew, after: Crew, grounds: Grounds) -> Effect? {
   claim (result?.kind == :cut_off) == (before.plan is :routed(_) and after.plan is :cut_off(_))
+  claim if result is some(effect) { effect.crew_id == crew_id and effect.crew == after.name }
 
   match (before.plan, after.plan) {
     (:cut_off(_), :cut_off(_)) => none

@@ -69,3 +69,20 @@ pub proof fn is_the_same_on_both(
 
   if route.is_allowed(one, job) { scores_the_same(route, one, other) }
 }
+
+// A route is still allowed after any change to a gate that it doesn't use.
+pub proof fn outlasts_other_gate(
+  route: Route,
+  job: Job,
+  gate: GateId,
+  before: Grounds,
+  after: Grounds,
+) {
+  require route.is_allowed(before, job) and not route.uses_gate(gate)
+  require every id: GateId { id == gate or before.gates.get(id) == after.gates.get(id) }
+  require every id: ZoneId { before.zones.get(id) == after.zones.get(id) }
+  claim route.is_allowed(after, job)
+
+  prove every step in route.way_in { may_take(after, job, step) }
+  prove every step in route.way_out { may_take(after, job, step) }
+}
