@@ -1,0 +1,112 @@
+// One organizer closes the direct gate to the stage, having seen that its crew can go by the yard.
+// Meanwhile a rival makes some other change.
+import calls { Edit, Seen }
+import tasks
+import server/scenarios { Reply, TestClient }
+import ./account { signed_in }
+import ./closures { Barrier, Decision }
+import ./crews { CrewDetails }
+import ./festival { Overview, ShownCrew, ShownGate }
+import ./gates { GateDetails }
+import ./main { play }
+import ./people { invited }
+import ./plain_festival { Festival }
+
+// Whether the closure and the rival's change were accepted, and how many crews are then cut off.
+type Ending = (Bool, Bool, Int)
+
+// These endings were worked out by hand from NOTES.md.
+table Rival       | closure_first: Ending | rival_first: Ending {
+  close_same_gate | (true, false, 0)      | (false, true, 0)
+  close_detour    | (true, false, 0)      | (false, true, 0)
+  shut_yard       | (true, false, 0)      | (false, true, 0)
+  delete_detour   | (true, false, 0)      | (false, true, 0)
+  narrow_detour   | (true, true, 1)       | (false, true, 0)
+  bar_from_yard   | (true, true, 1)       | (false, true, 0)
+  add_barred_crew | (true, true, 1)       | (false, true, 0)
+  hand_out        | (true, false, 0)      | (true, true, 0)
+}
+
+// What both organizers had on their screens before either pressed.
+data Screen { site: Overview, direct: Seen<Decision>, detour: Seen<Decision>, yard: Seen<Decision> }
+
+fn set_up(admin: TestClient) -> Screen {
+  var festival = Festival { admin }
+  (camp, stage, yard) = (festival.add_zone(0), festival.add_zone(8), festival.add_zone(4))
+  for (from, to) in [(camp, stage), (camp, yard), (yard, stage)] {
+    festival.add_gate(from, to, false)
+  }
+
+  _ = festival.add_crew(camp, stage, [])
+  site = admin.send(Server.festival.overview())
+  Screen {
+    direct: look_at(admin, :gate(site.gates[0].id)),
+    detour: look_at(admin, :gate(site.gates[1].id)),
+    yard: look_at(admin, :zone(yard)),
+    site,
+  }
+}
+
+fn look_at(organizer: TestClient, barrier: Barrier) -> Seen<Decision> {
+  forecast = organizer.send(Server.closures.forecast(barrier)) else panic("it exists")
+  expect forecast.decision.cuts_off.is_empty()
+  Seen.of(forecast.decision)
+}
+
+fn interfere(organizer: TestClient, rival: Rival, screen: Screen) -> Reply {
+  ShownGate { id: gate_id, name, from, to, is_one_way, .. } = screen.site.gates[1]
+  ShownCrew { id: crew_id, details, wristband, .. } = screen.site.crews[0]
+  detour = GateDetails { name, from, to, is_one_way }
+  narrowed = GateDetails { ..detour, is_one_way: true }
+  barred = CrewDetails { ..details, name: "Barred", barred: [screen.site.zones[2].id] }
+  match rival {
+    :close_same_gate => organizer.post_call(Server.closures.switch(screen.direct))
+    :close_detour => organizer.post_call(Server.closures.switch(screen.detour))
+    :shut_yard => organizer.post_call(Server.closures.switch(screen.yard))
+    :delete_detour => organizer.post_call(Server.gates.delete(gate_id, Seen.of(detour)))
+    :narrow_detour => organizer.post_call(Server.gates.update(gate_id, Edit.of(detour, narrowed)))
+    :bar_from_yard => organizer.post_call(Server.crews.update(crew_id, Edit.of(details, barred)))
+    :add_barred_crew => organizer.post_call(Server.crews.add(barred))
+    :hand_out => organizer.post_call(Server.crews.hand_out(crew_id, Seen.of(wristband)))
+  }
+}
+
+fn ending(admin: TestClient, closing: Reply, rival: Reply) -> Ending {
+  expect closing.status() is 200 | 400 and rival.status() is 200 | 400
+  crews = copy admin.send(Server.festival.overview()).crews
+  (closing.status() == 200, rival.status() == 200, crews.count(crew => crew.plan is :cut_off(_)))
+}
+
+test "a closure and another organizer's change end as the rules say, in either order"
+    with scenarios {
+  (rival, is_closure_first) = (each(Rival.all), each(true, false))
+  play(() => {
+    (admin, (olu, _)) = (signed_in("admin"), invited("olu", :organizer))
+    screen = set_up(admin)
+    if is_closure_first {
+      closing = admin.post_call(Server.closures.switch(screen.direct))
+      expect ending(admin, closing, interfere(olu, rival, screen)) == rival.closure_first
+    } else {
+      first = interfere(olu, rival, screen)
+      closing = admin.post_call(Server.closures.switch(screen.direct))
+      expect ending(admin, closing, first) == rival.rival_first
+    }
+  })
+}
+
+test "sent at once, they end as if one had come first" with scenarios {
+  rival = each(Rival.all)
+  play(() => {
+    (admin, (olu, _)) = (signed_in("admin"), invited("olu", :organizer))
+    screen = set_up(admin)
+    (closing, other) = simulate(
+      only: [],
+      () => tasks.all(
+        () => admin.post_call(Server.closures.switch(screen.direct)),
+        () => interfere(olu, rival, screen),
+      ),
+    )
+
+    expect [rival.closure_first, rival.rival_first].has(ending(admin, closing, other))
+  })
+}
