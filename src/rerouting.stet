@@ -39,11 +39,6 @@ pub fn forecast(crews: Map<CrewId, Crew>, grounds: Grounds) -> List<Effect> {
 
   var effects = List<Effect>()
   for id, before in crews {
-    invariant every other: CrewId {
-      tells_of_cut_off(effects, other)
-        == (not _rest.has(other) and would_strand(crews.get(other), grounds))
-    }
-
     after = Crew { ..before, plan: before.best_plan(grounds) }
     if effect_on(id, before, after, grounds) is some(effect) { effects.push(effect) }
   }

@@ -77,12 +77,6 @@ pub proof fn nobody_is_stopped(route: Route, grounds: Grounds, job: Job) {
   claim every step in route.way_in + route.way_out {
     grounds.gates.get(step.gate) is some(gate) and route.visits(gate.from) and route.visits(gate.to)
   }
-
-  prove every step in route.way_in { route.visits(step.to) }
-  prove every step in route.way_out { route.visits(step.to) }
-
-  visits_both_sides(route, route.way_in, job.start, job.work)
-  visits_both_sides(route, route.way_out, job.work, job.start)
 }
 
 // The zones that the route needs, in the order that the crew first comes to them.

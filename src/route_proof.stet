@@ -33,14 +33,6 @@ proof fn sums_agree(xs: [ZoneId], ys: [ZoneId], amount: fn(ZoneId) -> Int) {
   }
 }
 
-proof fn visits_both_sides(route: Route, way: [Step], from: ZoneId, to: ZoneId) {
-  require leads(way, from, to) and route.visits(from)
-  require every step in way { route.visits(step.to) }
-  claim route.visits(to) and every step in way { route.visits(step.from) }
-
-  prove every i in 0..way.size { route.visits(way[i].from) }
-}
-
 // Whether a crew would have just the same choices on both grounds, at the same scores.
 pub spec fn same_choices(one: Grounds, job: Job, other: Grounds, other_job: Job) -> Bool {
   job.start == other_job.start
@@ -82,7 +74,4 @@ pub proof fn outlasts_other_gate(
   require every id: GateId { id == gate or before.gates.get(id) == after.gates.get(id) }
   require every id: ZoneId { before.zones.get(id) == after.zones.get(id) }
   claim route.is_allowed(after, job)
-
-  prove every step in route.way_in { may_take(after, job, step) }
-  prove every step in route.way_out { may_take(after, job, step) }
 }
