@@ -3,7 +3,7 @@ import calls { Edit, Seen }
 import server/backend { Staff, Tx }
 import ./access
 import ./activity
-import ./crew { Crew, CrewId, max_crews }
+import ./crew { Crew, CrewId, has_just, max_crews }
 import ./entries { check_zone_exists, unique_name }
 import ./grounds { Grounds, Name, ZoneId }
 import ./planner
@@ -76,6 +76,14 @@ export mutation hand_out(
   id: CrewId,
   seen: Seen<List<ZoneId>>,
 ) {
+  claim if succeeds {
+    db.crew(id) is some(saved)
+      and saved.handed_out is some(worn)
+      and has_just(worn, seen.value)
+      and saved.plan is :routed(route)
+      and every zone: ZoneId { seen.value.has(zone) == route.visits(zone) }
+  }
+
   crew = access.crew(db, staff, id)
   if crew.plan is :cut_off(_) {
     fail calls.invalid("{crew.name} is cut off, so it has no wristband.")
@@ -98,6 +106,13 @@ fn other_names(db: State, staff: Staff, id: CrewId) -> List<Text> {
 fn checked_job(grounds: Grounds, details: CrewDetails) -> Job {
   claim if succeeds {
     grounds.zones.has(result.start) and grounds.zones.has(result.work)
+  }
+
+  // No bar is lost on the way from the form, or the routes would be right for the wrong job.
+  claim if succeeds {
+    result.start == details.start
+      and result.work == details.work
+      and every id: ZoneId { result.barred.has(id) == details.barred.has(id) }
   }
 
   CrewDetails { start, work, barred, .. } = details
