@@ -18,26 +18,45 @@ Open http://127.0.0.1:8081, sign in, and press **Load a sample festival**. Try c
     stet accept             # records the saved types, after they change
 
 ## What's proved
-- A planned route leads to the job and back. It uses no closed gate, no one-way gate the wrong way, and no zone that's off limits to that crew.
-- The planner only calls a job unreachable if there's no such route at all.
-- A route's wristband has exactly the zones that it visits, each once.
-- A wristband that was handed out counts as current just when it has the zones that the route needs.
-- No call by anyone but an organizer changes a gate, a zone, a crew or who is in one.
-- The crew that's looked up for a crew member is their own, and the part of the site that goes with it has only that crew's start, job and route. The compiler checks that the only other ways into a saved crew are an organizer's call and the check of each save.
+The proofs take Stet's word for its store and its sign-in, and end at the reply, before the page draws it.
 
-## What's checked on every call
-- **The lowest score.** The search isn't proved. Each route that it finds is checked against a floor, and it's proved that no allowed route scores below that. A route that missed the floor would fail the whole change.
-- **No stale routes.** A save is refused if it leaves any crew with a route that it may not take, or cut off when there's a way.
+**Routes**
+- After every change, each crew's saved route leads to its job and back. It uses no closed gate, no one-way gate the wrong way, and no zone that's off limits to that crew. This covers any mutation that's added later.
+- After every change, no other such route has a lower score. That rests on the planner's check of its own answer, below.
+- A crew is only saved as cut off if there's no such route at all.
+- No gate, job or person is left with a zone or a crew that has been deleted. This leaves out a crew's own off-limits zones.
+
+**Wristbands**
+- The wristband that a crew or an organizer is sent has exactly the zones that the saved route visits, each once, and the score is theirs added up. Those include the job's zones and both sides of every gate on the way. A crew that's cut off is sent no zones and no score.
+- Organizers are sent every crew, and everyone in a crew is sent theirs.
+- A hand-out records just the zones that the organizer saw, which are those of the route. That wristband is shown as current just when it has the zones that the route needs.
+
+**Closures**
+- A forecast for a gate or a zone names exactly the crews that would be left with no route.
+- If the switch is then accepted, the crews that it cuts off are exactly those that were named, whatever other organizers have done meanwhile. It goes the way that the organizer meant, and nothing else opens or shuts.
+- Editing a gate cuts off just the crews that it warned of, if nothing has changed in between, and never opens or closes one. Deleting a gate cuts nobody off.
+
+**Who may do what**
+- No call by anyone but an organizer changes a gate, a zone, a crew or who is in one.
+- A crew member is sent only their own crew, and only the zones and gates of its job and route.
+- While their own crew and the site stay the same, no other crew makes a difference to any reply or refusal from a crew member's four queries. That covers its job, bars, wristband and people, and whether it exists. It doesn't cover timing, such as when an open screen refreshes.
+- The compiler checks that the only other ways into a saved crew are an organizer's call and the check of each save.
+
+## What's checked as it runs
+- **The lowest score, at each plan.** The search isn't proved. Each route that it finds is checked against a floor, and it's proved that no allowed route scores below that. A route that missed the floor would fail the whole change.
+- **At each save,** that a crew is cut off for the reason that's shown, that its off-limits zones exist, that only organizers set someone else's name, and that only an admin clears the record.
+- **When a new release starts,** that the saved rows meet what's proved of routes above, since another build may have saved them.
 
 ## What's only tested
-- That the search always finds its route. It's compared with trying every set of zones on festivals of up to 9, and run on ones of up to 60.
-- That crews move to a cheaper route when one opens, how ties are broken, and that a forecast matches what then happens.
-- That no reply gives away another crew's job or wristband.
-- Everything on the screens, the accounts, and what happens with stale screens, two organizers at once, lost replies and restarts.
+- That the search always finds its route, how ties are broken, and that each way takes the fewest gates. These are compared with a slow model that tries every set of zones, on festivals of up to 9, with worn wristbands and last routes. The search is also run on ones of up to 60.
+- That a valid change is accepted and saved as it was entered, and that a forecast is right about who is rerouted or reconnected. A random day of changes to zones, gates, crews and who is in them is compared with that model after each step.
+- That a change to one crew leaves no trace in another's saved row, and that a crew member learns nothing from a mutation or an organizer's query. Each is played in two worlds that differ in one secret.
+- The lists of zones and gates that organizers are sent, the zones that a swap gains and loses, and the advice on which gates matter.
+- Everything on the screens, the accounts, stale screens, lost replies and restarts. A closure is raced against eight kinds of change by another organizer, in both orders and at once.
 - Speed. At the limits of 60 zones, 200 gates and 200 crews, closing a gate took under half a second.
 
 ## Reading the code
-Start with src/route.stet, which says what a route is, and src/planner.stet, which finds one. src/state.stet has the saved data and its rules, and src/access.stet says who may see what. The screens are in site/src/.
+Start with src/route.stet, which says what a route is, and src/planner.stet, which finds one. src/state.stet has the saved data and its rules, and src/valid_state.stet what's true of it after every change. src/access.stet says who may see what, and src/privacy.stet proves that crews are kept apart. The screens are in site/src/.
 
 The page uses Stet's look, data tables, zoomable, dialogs, toasts, menus and comboboxes. It leaves out extra/panes, since the map's panel has to move below the map on a phone, and extra/gestures, which pans a whole canvas, where Arrange drags one zone.
 
