@@ -20,13 +20,16 @@ import ./zones { ZoneDetails }
 
 // Either gate can be spared, but closing both cuts off the Artist Liaison.
 test "two organizers closing gates at once can't strand a crew unawares" with scenarios {
+  gates = each(["Artists' Door", "Green Room"], ["Green Room", "Artists' Door"])
+  first = each(0, 1)
   play(() => {
     organizers = [sample_festival(), invited("olu", :organizer).0]
-    seen = [look_at(organizers[0], "Artists' Door"), look_at(organizers[1], "Green Room")]
+    seen = [look_at(organizers[0], gates[0]), look_at(organizers[1], gates[1])]
     expect seen.all(it => it.value.cuts_off.is_empty())
 
     simulate(only: [], () => {
-      replies = tasks.map_index(2, i => organizers[i].post_call(Server.closures.switch(seen[i])))
+      replies =
+        tasks.map([first, 1 - first], i => organizers[i].post_call(Server.closures.switch(seen[i])))
       expect replies.count(reply => reply.status() == 200) == 1
       expect replies.any(reply => reply.contains("other crews would be cut off"))
       expect crew_named(organizers[0], "Artist Liaison").plan is :routed(_)
