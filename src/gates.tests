@@ -3,6 +3,7 @@ import server/scenarios
 import ./account { signed_in }
 import ./closures { switch_gate }
 import ./main { play }
+import ./people { invited }
 import ./sample { crew_named, gate_named, sample_festival }
 import ./zones { ZoneDetails }
 
@@ -43,6 +44,37 @@ test "making a gate one-way warns of who it strands, and then reroutes" with sce
     tab.click("Save")
     expect tab.is_visible("Food Court → Cash Office")
     expect crew_named(admin, "Cash Runners").plan == :cut_off(:no_way_out)
+  })
+}
+
+// The Artist Liaison can spare the way back through the Artists' Door while the Green Room is open.
+test "a gate isn't made one-way as another organizer closes the way round"
+    with scenarios, test_tabs {
+  has_warning_come = each(false, true)
+  play(() => {
+    admin = sample_festival()
+    tab = invited("olu", :organizer).0.open_tab("/map")
+    tab.click("Gate Artists' Door")
+    tab.click("Edit gate")
+    tab.click(css("[role=switch]"))
+    expect tab.is_visible("If you save this: 1 crew rerouted.")
+
+    if has_warning_come {
+      switch_gate(admin, "Green Room")
+      wait(2s)
+      tab.click("Save")
+    } else {
+      tab.set_network(:late_request(1s), only: "/_calls/gates/update")
+      tab.click("Save")
+      switch_gate(admin, "Green Room")
+    }
+
+    wait(5s)
+    expect crew_named(admin, "Artist Liaison").plan is :routed(_)
+
+    expect tab.is_visible("If you save this: Cut off: Artist Liaison.")
+    tab.click("Save")
+    expect crew_named(admin, "Artist Liaison").plan == :cut_off(:no_way_out)
   })
 }
 

@@ -21,7 +21,7 @@ table Rival       | closure_first: Ending | rival_first: Ending {
   close_detour    | (true, false, 0)      | (false, true, 0)
   shut_yard       | (true, false, 0)      | (false, true, 0)
   delete_detour   | (true, false, 0)      | (false, true, 0)
-  narrow_detour   | (true, true, 1)       | (false, true, 0)
+  narrow_detour   | (true, false, 0)      | (false, true, 0)
   bar_from_yard   | (true, true, 1)       | (false, true, 0)
   add_barred_crew | (true, true, 1)       | (false, true, 0)
   hand_out        | (true, false, 0)      | (true, true, 0)
