@@ -77,7 +77,7 @@ export mutation switch(
   }
 
   // A refusal here takes back the edits too.
-  effects = rerouting.replan_all(edit db, tx, staff)
+  effects = rerouting.replan_all(edit db, tx, staff, warned_of: seen.value.cuts_off)
   decision = decision_on(before, barrier, effects)
   why = if decision.switch_count == seen.value.switch_count {
     "Something has changed since you looked, and other crews would be cut off. Check, and try again."

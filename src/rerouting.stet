@@ -46,8 +46,16 @@ pub fn forecast(crews: Map<CrewId, Crew>, grounds: Grounds) -> List<Effect> {
   effects
 }
 
-// Plans every crew again. Each mutation that could change a route ends with this.
-pub fn replan_all(edit db: State, tx: Tx, staff: Staff) -> List<Effect> {
+// Plans every crew again. Each mutation that could change a route ends with this. `warned_of` has
+// the crews that the organizer was told would be cut off.
+pub fn replan_all(edit db: State, tx: Tx, staff: Staff, warned_of: [CrewId] = []) -> List<Effect> {
+  // No change to the grounds cuts off a crew unawares, whichever mutation makes it.
+  claim if succeeds {
+    every id: CrewId {
+      was_cut_off((old db).crew(id), db.crew(id)) == warned_of.has(id)
+    }
+  }
+
   claim every id: CrewId { db.crew(id)?.job == (old db).crew(id)?.job }
   claim every id: CrewId { db.has_best_plan(id) }
   claim (old db).grounds() returns _ and every id: CrewId {
