@@ -12,7 +12,7 @@
 - No other route has a lower total score.
 - Only organizers change gates, zones and crews, or say who is in a crew.
 - A crew member sees only their own crew's wristband and route. Someone who isn't in a crew sees none.
-- An organizer sees who will be cut off before a gate closes.
+- An organizer sees who will be cut off before a gate closes, or is made one-way, turned or moved.
 
 Who may do what:
 - **A visitor** can sign in or create an account, and nothing else.
@@ -25,7 +25,7 @@ Who may do what:
 - Of routes with the same score, a crew gets the one that adds the fewest zones to the wristband that it wears, then to its last route, and then the one with the fewest zones. Within those zones, each way takes the fewest gates.
 - When a cheaper route opens, a crew is moved to it at once, even if that means swapping its wristband.
 - Closing or opening a gate or a zone is refused if someone else has switched it meanwhile, or if it would cut off different crews than the organizer was shown. They can press again. A crew that has only been renamed counts as the same crew.
-- Editing a gate warns of who it would cut off, but isn't refused if that has changed.
+- Editing a gate warns of who it would cut off, and is refused in the same way if that has changed.
 - A gate that's on a route has to be closed before it's deleted. A zone can't be deleted while it has gates, or a crew starts or works there.
 - A crew has one job, and a person is in one crew at most. Adding them to another moves them.
 - A crew sees only the zones and gates of its own route, and not the rest of the site.

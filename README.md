@@ -34,7 +34,7 @@ The proofs take Stet's word for its store and its sign-in, and end at the reply,
 **Closures**
 - A forecast for a gate or a zone names exactly the crews that would be left with no route.
 - If the switch is then accepted, the crews that it cuts off are exactly those that were named, whatever other organizers have done meanwhile. It goes the way that the organizer meant, and nothing else opens or shuts.
-- Editing a gate cuts off just the crews that it warned of, if nothing has changed in between, and never opens or closes one. Deleting a gate cuts nobody off.
+- An edit of a gate that's accepted likewise cuts off just the crews that were named, and never opens or closes a gate. If nothing has changed in between, those are the crews that its own forecast names. Deleting a gate cuts nobody off.
 
 **Who may do what**
 - No call by anyone but an organizer changes a gate, a zone, a crew or who is in one.
@@ -44,6 +44,7 @@ The proofs take Stet's word for its store and its sign-in, and end at the reply,
 
 ## What's checked as it runs
 - **The lowest score, at each plan.** The search isn't proved. Each route that it finds is checked against a floor, and it's proved that no allowed route scores below that. A route that missed the floor would fail the whole change.
+- **At each change that plans the crews again,** that it cuts off just those that the organizer was shown. It's refused otherwise, and the proofs about accepted closures and edits rest on that.
 - **At each save,** that a crew is cut off for the reason that's shown, that its off-limits zones exist, that only organizers set someone else's name, and that only an admin clears the record.
 - **When a new release starts,** that the saved rows meet what's proved of routes above, since another build may have saved them.
 
@@ -52,7 +53,7 @@ The proofs take Stet's word for its store and its sign-in, and end at the reply,
 - That a valid change is accepted and saved as it was entered, and that a forecast is right about who is rerouted or reconnected. A random day of changes to zones, gates, crews and who is in them is compared with that model after each step.
 - That a change to one crew leaves no trace in another's saved row, and that a crew member learns nothing from a mutation or an organizer's query. Each is played in two worlds that differ in one secret.
 - The lists of zones and gates that organizers are sent, the zones that a swap gains and loses, and the advice on which gates matter.
-- Everything on the screens, the accounts, stale screens, lost replies and restarts. A closure is raced against eight kinds of change by another organizer, in both orders and at once.
+- Everything on the screens, the accounts, stale screens, lost replies and restarts. Closing a gate, and making it one-way, are each raced against eight kinds of change by another organizer, in both orders and at once.
 - Speed. At the limits of 60 zones, 200 gates and 200 crews, closing a gate took under half a second.
 
 ## Reading the code

@@ -29,7 +29,7 @@ fn try_edits(outsider: TestClient) {
   gate = GateDetails { name: "Hatch", from: 1, to: 2, is_one_way: false }
   zone = ZoneDetails { name: "Crew Camp", score: 0 }
   _ = outsider.post_call(Server.gates.add(gate))
-  _ = outsider.post_call(Server.gates.update(7, Edit.of(gate, gate)))
+  _ = outsider.post_call(Server.gates.update(7, Seen.of([]), Edit.of(gate, gate)))
   _ = outsider.post_call(Server.gates.delete(7, Seen.of(gate)))
   _ = outsider.post_call(Server.sample.load())
   _ = outsider.post_call(Server.zones.update(1, Edit.of(zone, zone)))

@@ -6,7 +6,7 @@ import ./access
 import ./activity
 import ./crew { CrewId }
 import ./grounds { Gate, GateId, Grounds, Zone, ZoneId }
-import ./rerouting { Effect, tells_of_cut_off, was_cut_off, would_strand }
+import ./rerouting { cut_off_by, Effect, tells_of_cut_off, was_cut_off, would_strand }
 import ./state { State }
 
 // Something that can be shut: a gate by closing it, or a zone by putting it off limits.
@@ -45,7 +45,7 @@ export query forecast(staff: Staff, db: State, barrier: Barrier) -> Forecast? {
   before = access.grounds(db, staff)
   after = try switched(before, barrier)
   effects = rerouting.forecast(access.crews(db, staff), after)
-  Forecast { decision: decision_on(before, barrier, effects), effects }
+  Forecast { decision: decision_on(before, barrier, cut_off_by(effects)), effects }
 }
 
 export mutation switch(
@@ -69,23 +69,20 @@ export mutation switch(
     }
   }
 
-  (before, barrier) = (access.grounds(db, staff), seen.value.barrier)
+  Decision { barrier, cuts_off, .. } = seen.value
+  before = access.grounds(db, staff)
   after = switched(before, barrier) else fail calls.not_found("That has been deleted.")
+  seen.check_unchanged(
+    decision_on(before, barrier, cuts_off),
+    message: "Another organizer has just switched this. Check how it stands now.",
+  )
+
   match barrier {
     :gate(id) => db.gates.put(id, after.gate(id))
     :zone(id) => db.zones.put(id, after.zone(id))
   }
 
-  // A refusal here takes back the edits too.
-  effects = rerouting.replan_all(edit db, tx, staff, warned_of: seen.value.cuts_off)
-  decision = decision_on(before, barrier, effects)
-  why = if decision.switch_count == seen.value.switch_count {
-    "Something has changed since you looked, and other crews would be cut off. Check, and try again."
-  } else {
-    "Another organizer has just switched this. Check how it stands now."
-  }
-
-  seen.check_unchanged(decision, message: why)
+  effects = rerouting.replan_all(edit db, tx, staff, warned_of: cuts_off)
   activity.record(edit db, edit tx, in_words(after, barrier), effects)
   effects
 }
@@ -118,14 +115,11 @@ pub fn switched(grounds: Grounds, barrier: Barrier) -> Grounds? {
   after
 }
 
-fn decision_on(grounds: Grounds, barrier: Barrier, effects: [Effect]) -> Decision {
-  claim every id: CrewId { result.cuts_off.has(id) == tells_of_cut_off(effects, id) }
-
+fn decision_on(grounds: Grounds, barrier: Barrier, cuts_off: [CrewId]) -> Decision {
   (is_shut, switch_count) = match barrier {
     :gate(id) => (grounds.gate(id).is_closed, grounds.gate(id).switch_count)
     :zone(id) => (grounds.zone(id).is_off_limits, grounds.zone(id).switch_count)
   }
 
-  cuts_off = effects.filter(effect => effect.kind is :cut_off).map(effect => effect.crew_id)
   Decision { barrier, is_shut, switch_count, cuts_off }
 }

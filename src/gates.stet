@@ -35,13 +35,22 @@ export query forecast(staff: Staff, db: State, id: GateId, details: GateDetails?
   rerouting.forecast(access.crews(db, staff), grounds)
 }
 
+// `cuts_off` has the crews that the forecast named, as turning a gate or moving it can strand them.
 export mutation update(
   staff: Staff,
   edit db: State,
   edit tx: Tx,
   id: GateId,
+  cuts_off: Seen<List<CrewId>>,
   change: Edit<GateDetails>,
 ) -> GateDetails {
+  // Whatever others have done since the forecast, the crews that it named are those now cut off.
+  claim if succeeds {
+    every crew_id: CrewId {
+      cuts_off.value.has(crew_id) == was_cut_off((old db).crew(crew_id), db.crew(crew_id))
+    }
+  }
+
   // Only closures.stet, which checks its forecast, opens or closes a gate.
   claim if succeeds {
     every other: GateId {
@@ -52,7 +61,7 @@ export mutation update(
   saved = access.gate(db, staff, id)
   gate = checked_gate(access.grounds(db, staff), id, change.over(details_of(saved)))
   db.gates.put(id, gate)
-  effects = rerouting.replan_all(edit db, tx, staff)
+  effects = rerouting.replan_all(edit db, tx, staff, warned_of: cuts_off.value)
   activity.record(edit db, edit tx, "edited the gate {gate.name}", effects)
   details_of(gate)
 }
@@ -64,13 +73,14 @@ pub fn warning_comes_true(
   edit db: State,
   edit tx: Tx,
   id: GateId,
+  cuts_off: Seen<List<CrewId>>,
   change: Edit<GateDetails>,
 ) -> ProofOnly<Bool> {
   claim if succeeds { result }
 
   details = change.over(details_of(access.gate(db, staff, id)))
   warning = forecast(staff, db, id, details)
-  _ = update(staff, edit db, edit tx, id, change)
+  _ = update(staff, edit db, edit tx, id, cuts_off, change)
   proof_only(
     warning is some(effects) and every crew_id: CrewId {
       tells_of_cut_off(effects, crew_id) == was_cut_off((old db).crew(crew_id), db.crew(crew_id))
@@ -86,7 +96,8 @@ export mutation delete(
   id: GateId,
   seen: Seen<GateDetails>,
 ) {
-  claim if succeeds and (old db).is_valid() and (old db).grounds() returns _ {
+  // This holds even if the call fails, so it doesn't rest on the check in `replan_all`.
+  claim if (old db).is_valid() and (old db).grounds() returns _ {
     every crew_id: CrewId { not was_cut_off((old db).crew(crew_id), db.crew(crew_id)) }
   }
 

@@ -83,10 +83,13 @@ test "editing a closed gate leaves it closed" with scenarios {
     admin = sample_festival()
     gate = gate_named(admin, "Yard Gate")
     was = GateDetails { name: gate.name, from: gate.from, to: gate.to, is_one_way: false }
-    _ = admin.send(Server.gates.update(gate.id, Edit.of(was, GateDetails {
-      ..was,
-      name: "Mud Gate",
-    })))
+    _ = admin.send(
+      Server.gates.update(
+        gate.id,
+        Seen.of([]),
+        Edit.of(was, GateDetails { ..was, name: "Mud Gate" }),
+      )
+    )
 
     expect gate_named(admin, "Mud Gate").is_closed
   })

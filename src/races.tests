@@ -53,18 +53,43 @@ fn look_at(organizer: TestClient, barrier: Barrier) -> Seen<Decision> {
   Seen.of(forecast.decision)
 }
 
+// Alone, this would cut nobody off at any of the gates.
+fn make_one_way(organizer: TestClient, gate: ShownGate) -> Reply {
+  was = GateDetails { name: gate.name, from: gate.from, to: gate.to, is_one_way: false }
+  change = Edit.of(was, GateDetails { ..was, is_one_way: true })
+  organizer.post_call(Server.gates.update(gate.id, Seen.of([]), change))
+}
+
+// The first organizer closes the direct gate, or only the way back through it.
+type Closure = both_ways | way_back
+
+fn close(admin: TestClient, closure: Closure, screen: Screen) -> Reply {
+  match closure {
+    :both_ways => admin.post_call(Server.closures.switch(screen.direct))
+    :way_back => make_one_way(admin, screen.site.gates[0])
+  }
+}
+
+// With the closure first, and with the rival first. An edit doesn't count as a switch of its gate.
+fn right_endings(closure: Closure, rival: Rival) -> (Ending, Ending) {
+  if closure is :way_back and rival is :close_same_gate {
+    return ((true, true, 0), (true, true, 0))
+  }
+
+  (rival.closure_first, rival.rival_first)
+}
+
 fn interfere(organizer: TestClient, rival: Rival, screen: Screen) -> Reply {
   ShownGate { id: gate_id, name, from, to, is_one_way, .. } = screen.site.gates[1]
   ShownCrew { id: crew_id, details, wristband, .. } = screen.site.crews[0]
   detour = GateDetails { name, from, to, is_one_way }
-  narrowed = GateDetails { ..detour, is_one_way: true }
   barred = CrewDetails { ..details, name: "Barred", barred: [screen.site.zones[2].id] }
   match rival {
     :close_same_gate => organizer.post_call(Server.closures.switch(screen.direct))
     :close_detour => organizer.post_call(Server.closures.switch(screen.detour))
     :shut_yard => organizer.post_call(Server.closures.switch(screen.yard))
     :delete_detour => organizer.post_call(Server.gates.delete(gate_id, Seen.of(detour)))
-    :narrow_detour => organizer.post_call(Server.gates.update(gate_id, Edit.of(detour, narrowed)))
+    :narrow_detour => make_one_way(organizer, screen.site.gates[1])
     :bar_from_yard => organizer.post_call(Server.crews.update(crew_id, Edit.of(details, barred)))
     :add_barred_crew => organizer.post_call(Server.crews.add(barred))
     :hand_out => organizer.post_call(Server.crews.hand_out(crew_id, Seen.of(wristband)))
@@ -79,34 +104,33 @@ fn ending(admin: TestClient, closing: Reply, rival: Reply) -> Ending {
 
 test "a closure and another organizer's change end as the rules say, in either order"
     with scenarios {
-  (rival, is_closure_first) = (each(Rival.all), each(true, false))
+  (closure, rival, is_closure_first) = (each(Closure.all), each(Rival.all), each(true, false))
+  (closure_first, rival_first) = right_endings(closure, rival)
   play(() => {
     (admin, (olu, _)) = (signed_in("admin"), invited("olu", :organizer))
     screen = set_up(admin)
     if is_closure_first {
-      closing = admin.post_call(Server.closures.switch(screen.direct))
-      expect ending(admin, closing, interfere(olu, rival, screen)) == rival.closure_first
+      closing = close(admin, closure, screen)
+      expect ending(admin, closing, interfere(olu, rival, screen)) == closure_first
     } else {
       first = interfere(olu, rival, screen)
-      closing = admin.post_call(Server.closures.switch(screen.direct))
-      expect ending(admin, closing, first) == rival.rival_first
+      closing = close(admin, closure, screen)
+      expect ending(admin, closing, first) == rival_first
     }
   })
 }
 
 test "sent at once, they end as if one had come first" with scenarios {
-  rival = each(Rival.all)
+  (closure, rival) = (each(Closure.all), each(Rival.all))
+  (closure_first, rival_first) = right_endings(closure, rival)
   play(() => {
     (admin, (olu, _)) = (signed_in("admin"), invited("olu", :organizer))
     screen = set_up(admin)
     (closing, other) = simulate(
       only: [],
-      () => tasks.all(
-        () => admin.post_call(Server.closures.switch(screen.direct)),
-        () => interfere(olu, rival, screen),
-      ),
+      () => tasks.all(() => close(admin, closure, screen), () => interfere(olu, rival, screen)),
     )
 
-    expect [rival.closure_first, rival.rival_first].has(ending(admin, closing, other))
+    expect [closure_first, rival_first].has(ending(admin, closing, other))
   })
 }

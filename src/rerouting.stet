@@ -1,4 +1,5 @@
 // What a change to the grounds does to the crews.
+import calls { Seen }
 import server/backend { Staff, Tx }
 import ./access
 import ./crew { band_change, BandChange, Crew, CrewId }
@@ -46,8 +47,8 @@ pub fn forecast(crews: Map<CrewId, Crew>, grounds: Grounds) -> List<Effect> {
   effects
 }
 
-// Plans every crew again. Each mutation that could change a route ends with this. `warned_of` has
-// the crews that the organizer was told would be cut off.
+// Plans every crew again. Each mutation that could change a route ends with this. It refuses the
+// change unless that cuts off just the crews in `warned_of`, whom the organizer was shown.
 pub fn replan_all(edit db: State, tx: Tx, staff: Staff, warned_of: [CrewId] = []) -> List<Effect> {
   // No change to the grounds cuts off a crew unawares, whichever mutation makes it.
   claim if succeeds {
@@ -65,8 +66,10 @@ pub fn replan_all(edit db: State, tx: Tx, staff: Staff, warned_of: [CrewId] = []
   }
 
   claim if (old db).jobs_have_zones() { db.jobs_have_zones() }
-  claim every id: CrewId {
-    tells_of_cut_off(result, id) == was_cut_off((old db).crew(id), db.crew(id))
+  claim if succeeds {
+    every id: CrewId {
+      tells_of_cut_off(result, id) == was_cut_off((old db).crew(id), db.crew(id))
+    }
   }
 
   (grounds, crews) = (access.grounds(db, staff), access.crews(db, staff))
@@ -102,7 +105,18 @@ pub fn replan_all(edit db: State, tx: Tx, staff: Staff, warned_of: [CrewId] = []
     if after != before { db.put_crew(id, after) }
   }
 
+  // A refusal here takes back the edits too.
+  Seen<List<CrewId>>.of(warned_of).check_unchanged(
+    cut_off_by(effects),
+    message: "Something has changed since you looked, and other crews would be cut off. Check, and try again.",
+  )
   effects
+}
+
+pub fn cut_off_by(effects: [Effect]) -> List<CrewId> {
+  claim every id: CrewId { result.has(id) == tells_of_cut_off(effects, id) }
+
+  effects.filter(effect => effect.kind is :cut_off).map(effect => effect.crew_id)
 }
 
 pub fn effect_on(crew_id: CrewId, before: Crew, after: Crew, grounds: Grounds) -> Effect? {

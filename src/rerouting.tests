@@ -131,7 +131,10 @@ fn take_action(admin: TestClient, action: Action, number: Int) {
       }
 
       turned = GateDetails { ..was, from: gate.to, to: gate.from, is_one_way: true }
-      _ = admin.send(Server.gates.update(gate.id, Edit.of(was, turned)))
+      effects = admin.send(Server.gates.forecast(gate.id, turned)) else panic("it can be saved")
+      _ = admin.send(
+        Server.gates.update(gate.id, Seen.of(cut_off_by(effects)), Edit.of(was, turned))
+      )
     }
     :add_gate(a, b) => if a != b {
       (from, to) = (zone_named(admin, a.title).id, zone_named(admin, b.title).id)

@@ -1,7 +1,9 @@
 // The dialogs that add and edit a gate.
+import calls
 import editing { Draft }
 import ../../src/festival { ShownZone }
 import ../../src/gates { GateDetails }
+import ../../src/rerouting { Effect }
 import ./effects { summary }
 import ./layout { Field }
 import ./parts { FormButtons, FormDialog, ZoneSelect }
@@ -30,19 +32,22 @@ pub view EditGateDialog(id: Int, details: GateDetails, zones: [ShownZone], on.cl
   // The saved name stands in for the typed one, so that typing doesn't ask for a forecast.
   live rejoined = @draft.value().map(typed => GateDetails { ..typed, name: details.name })
   live forecast = Server.gates.forecast(id, @rejoined)
+  live effects: List<Effect> = if @forecast is some(some(found)) { found } else { [] }
+  live cuts_off = @effects.filter(effect => effect.kind is :cut_off).map(effect => effect.crew_id)
+  live decision = calls.deciding_on(@cuts_off)
 
   <FormDialog title="Edit gate" on.close={on.close()}>
     <form
       edits={edit @draft}
       key={id}
       on.submit={
-        await Server.gates.update(id, form)
+        await Server.gates.update(id, @decision.seen, form)
         on.close()
       }
     >
       <GateFields draft={edit @draft} zones={zones}/>
-      if @forecast is some(some(effects)) and not effects.is_empty() {
-        <p class="alert warning" role="status">"If you save this: {summary(effects)}"</p>
+      if not @effects.is_empty() {
+        <p class="alert warning" role="status">"If you save this: {summary(@effects)}"</p>
       }
       <FormButtons verb="Save" on.cancel={on.close()}/>
     </form>
