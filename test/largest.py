@@ -22,6 +22,16 @@ def timed(name, **arguments):
     return result
 
 
+# The quickest of three, since a busy machine can hold up any one call.
+def cost(name, **arguments):
+    def once():
+        began = time.monotonic()
+        timed(name, **arguments)
+        return time.monotonic() - began
+
+    return min(once() for _ in range(3))
+
+
 def expect_full(name, details):
     try:
         call(name, details=details)
@@ -40,17 +50,31 @@ def wait_for_server():
     raise AssertionError("the server didn't start")
 
 
-def fill():
+# A layout gives the nth gate's two zones, and the nth crew's start and job, as numbers below 60.
+# Here gates only join near neighbors, which makes the routes long.
+def ring(n):
+    return (n % 60, (n + 1 + n // 60) % 60), (n % 60, (n + 30) % 60)
+
+
+# Every crew crosses every zone, and there's a way round each gate.
+def corridor(n):
+    return (n % 59, n % 59 + 1), (0, 59)
+
+
+def fill(layout, share_one_way):
     rng = random.Random(1)
     zone = lambda n: {"name": f"Zone {n}", "score": rng.randint(0, 10)}
     zones = [call("zones/add", details=zone(n)) for n in range(60)]
 
-    # Gates only join near neighbors on a ring, which makes the routes long.
     def gate(n):
-        ends = zones[n % 60], zones[(n + 1 + n // 60) % 60]
-        return {"name": f"Gate {n}", "from": ends[0], "to": ends[1], "is_one_way": rng.random() < 0.5}
+        (near, far), _ = layout(n)
+        is_one_way = rng.random() < share_one_way
+        return {"name": f"Gate {n}", "from": zones[near], "to": zones[far], "is_one_way": is_one_way}
 
-    crew = lambda n: {"name": f"Crew {n}", "start": zones[n % 60], "work": zones[(n + 30) % 60]}
+    def crew(n):
+        _, (start, work) = layout(n)
+        return {"name": f"Crew {n}", "start": zones[start], "work": zones[work]}
+
     for n in range(200):
         call("gates/add", details=gate(n))
     for n in range(200):
@@ -61,17 +85,26 @@ def fill():
     expect_full("crews/add", crew(200))
 
 
+def try_out(layout, share_one_way):
+    print(layout.__name__)
+    fill(layout, share_one_way)
+    in_use = timed("festival/overview")["crews"][0]["plan"]["routed"]["way_in"][0]["gate"]
+    planning = cost("closures/forecast", barrier={"gate": in_use})
+    assert cost("advice/lifelines") < 2 * planning, "advice/lifelines is slower than planning"
+
+    forecast = timed("closures/forecast", barrier={"gate": in_use})
+    assert forecast["effects"]
+    assert timed("closures/switch", seen=forecast["decision"]) == forecast["effects"]
+    call("festival/clear", seen=call("activity/newest")["entries"][0]["id"])
+
+
 settings = {**os.environ, "ADMIN_EMAIL": ADMIN["email"], "ADMIN_PASSWORD": ADMIN["password"]}
 server = subprocess.Popen([os.environ["PROGRAM"]], env=settings, stderr=subprocess.DEVNULL)
 try:
     wait_for_server()
     call("account/sign_in", **ADMIN)
-    fill()
-    in_use = timed("festival/overview")["crews"][0]["plan"]["routed"]["way_in"][0]["gate"]
-    timed("advice/lifelines")
-    forecast = timed("closures/forecast", barrier={"gate": in_use})
-    assert forecast["effects"]
-    assert timed("closures/switch", seen=forecast["decision"]) == forecast["effects"]
+    try_out(ring, share_one_way=0.5)
+    try_out(corridor, share_one_way=0)
 finally:
     server.terminate()
     server.wait()
