@@ -1,6 +1,6 @@
 #!/usr/bin/env python3
-# Fills the built server to its limits, and checks that closing a gate is still quick.
-import http.cookiejar, json, os, random, subprocess, time, urllib.error, urllib.request
+# Fills the built server to its limits, and checks that closing a gate and each query are still quick.
+import http.cookiejar, json, os, pathlib, random, re, subprocess, time, urllib.error, urllib.request
 
 URL = os.environ["URL"]
 ADMIN = {"email": "admin@example.com", "password": "a-long-password"}
@@ -61,6 +61,11 @@ def corridor(n):
     return (n % 59, n % 59 + 1), (0, 59)
 
 
+# Nearly every gate is one that no crew can do without.
+def single_file(n):
+    return (min(n, 58), min(n, 58) + 1), (0, 59)
+
+
 def fill(layout, share_one_way):
     rng = random.Random(1)
     zone = lambda n: {"name": f"Zone {n}", "score": rng.randint(0, 10)}
@@ -85,13 +90,31 @@ def fill(layout, share_one_way):
     expect_full("crews/add", crew(200))
 
 
+def every_query():
+    for file in sorted((pathlib.Path(__file__).parent.parent / "src").glob("*.stet")):
+        for name in re.findall(r"^export query (\w+)", file.read_text(), re.MULTILINE):
+            yield f"{file.stem}/{name}"
+
+
 def try_out(layout, share_one_way):
     print(layout.__name__)
     fill(layout, share_one_way)
-    in_use = timed("festival/overview")["crews"][0]["plan"]["routed"]["way_in"][0]["gate"]
-    planning = cost("closures/forecast", barrier={"gate": in_use})
-    assert cost("advice/lifelines") < 2 * planning, "advice/lifelines is slower than planning"
+    site = call("festival/overview")
+    crew, spare = site["crews"][0], site["gates"][-1]
+    details = {part: spare[part] for part in ["name", "from", "to", "is_one_way"]}
+    arguments = {
+        "advice/remedies": {"crew_id": crew["id"]},
+        "closures/forecast": {"barrier": {"gate": spare["id"]}},
+        "gates/forecast": {"id": spare["id"], "details": details},
+    }
 
+    # An open screen runs its queries again after every save. So none may cost much more than a save
+    # does, which is to plan every crew.
+    costs = {name: cost(name, **arguments.get(name, {})) for name in every_query()}
+    too_slow = [name for name in costs if costs[name] > 3 * costs["closures/forecast"]]
+    assert not too_slow, f"far slower than planning every crew: {too_slow}"
+
+    in_use = crew["plan"]["routed"]["way_in"][0]["gate"]
     forecast = timed("closures/forecast", barrier={"gate": in_use})
     assert forecast["effects"]
     assert timed("closures/switch", seen=forecast["decision"]) == forecast["effects"]
@@ -104,6 +127,7 @@ try:
     wait_for_server()
     call("account/sign_in", **ADMIN)
     try_out(ring, share_one_way=0.5)
+    try_out(single_file, share_one_way=0)
     try_out(corridor, share_one_way=0)
 finally:
     server.terminate()
