@@ -54,7 +54,7 @@ The proofs take Stet's word for its store and its sign-in, and end at the reply,
 - That a change to one crew leaves no trace in another's saved row, and that a crew member learns nothing from a mutation or an organizer's query. Each is played in two worlds that differ in one secret.
 - The lists of zones and gates that organizers are sent, the zones that a swap gains and loses, and the advice on which gates matter.
 - Everything on the screens, the accounts, stale screens, lost replies and restarts. Closing a gate, and making it one-way, are each raced against eight kinds of change by another organizer, in both orders and at once.
-- Speed. At the limits of 60 zones, 200 gates and 200 crews, closing a gate took under half a second.
+- Speed. At the limits of 60 zones, 200 gates and 200 crews, closing a gate took under half a second on each of three layouts, and no query may take much longer than that does.
 
 ## Reading the code
 Start with src/route.stet, which says what a route is, and src/planner.stet, which finds one. src/state.stet has the saved data and its rules, and src/valid_state.stet what's true of it after every change. src/access.stet says who may see what, and src/privacy.stet proves that crews are kept apart. The screens are in site/src/.

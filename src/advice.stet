@@ -4,10 +4,11 @@ import server/backend { Staff }
 import ./access
 import ./closures { Barrier, switched }
 import ./crew { Crew, CrewId }
-import ./grounds { GateId, Grounds }
+import ./grounds { GateId, Grounds, ZoneId }
 import ./planner
+import ./route { Step }
 import ./state { State }
-import ./walks { open_steps, shortest_walk }
+import ./walks { open_steps }
 
 // A gate that these crews can't do without.
 pub data Lifeline { gate: GateId, crews: List<Text> }
@@ -26,16 +27,29 @@ export query lifelines(staff: Staff, db: State) -> List<Lifeline> {
 
 fn vital_gates(grounds: Grounds, crew: Crew) -> Set<GateId> {
   :routed(route) = crew.plan else return Set()
-  (steps, job) = (open_steps(grounds, crew.job), crew.job)
-  var vital = Set<GateId>()
-  for (way, from, to) in [
-    (route.way_in, job.start, job.work),
-    (route.way_out, job.work, job.start),
-  ] {
-    for used in way {
-      others = steps.filter(step => step.gate != used.gate)
-      if shortest_walk(others, from, to) is none { vital.add(used.gate) }
+  steps = open_steps(grounds, crew.job)
+  Set.of(
+    gates_with_no_way_round(route.way_in, steps) + gates_with_no_way_round(route.way_out, steps)
+  )
+}
+
+// There's a way round a gate if other gates lead from some zone before it on the way to one after
+// it. The way mustn't come to any zone twice, and a planned one never does.
+fn gates_with_no_way_round(way: [Step], steps: [Step]) -> List<GateId> {
+  var side_exits = Map<ZoneId, List<ZoneId>>()
+  for step in steps {
+    if way.any(used => used.gate == step.gate) { continue }
+    side_exits.get_or_insert(step.from, []).push(step.to)
+  }
+
+  var reached = Set<ZoneId>(), vital = List<GateId>()
+  for i, step in way {
+    var to_visit: List<ZoneId> = [step.from]
+    while to_visit.pop() is some(zone) {
+      if reached.add(zone) and side_exits.get(zone) is some(beyond) { to_visit.extend(beyond) }
     }
+
+    if not way[i..].any(later => reached.has(later.to)) { vital.push(step.gate) }
   }
 
   vital

@@ -2,8 +2,27 @@ import test_tabs { css }
 import server/scenarios
 import ./closures { look_at, switch_gate }
 import ./festival
+import ./grounds { max_zones }
 import ./main { play }
+import ./planner { random_festival, tangled_festival }
 import ./sample { crew_named, sample_festival }
+
+test "a crew's vital gates are just those whose closing leaves it no route" (seed: u64) {
+  for (grounds, job) in [
+    random_festival(seed),
+    random_festival(seed, most_zones: max_zones),
+    tangled_festival(seed),
+  ] {
+    crew = Crew { name: "Crew", job, plan: planner.plan(grounds, job), planned_at: Moment.epoch() }
+    needed = grounds.gates.keys().filter(id => {
+      var after = copy grounds
+      _ = after.gates.swap_remove(id)
+      crew.plan is :routed(_) and planner.obstacle(after, job) is not none
+    })
+
+    expect vital_gates(grounds, crew) == Set.of(needed)
+  }
+}
 
 test "each gate's lifeline has just the crews that its forecast cuts off" with scenarios {
   play(() => {

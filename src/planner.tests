@@ -67,7 +67,7 @@ test "a crew with no wristband yet keeps its route, even if one as cheap has few
 // ## Against the slow model
 
 // Most gates are one-way, since that's where the search could go wrong.
-fn random_festival(seed: u64, most_zones: Int = 9) -> (Grounds, Job) {
+pub fn random_festival(seed: u64, most_zones: Int = 9) -> (Grounds, Job) {
   var rng = random.new(seed), grounds = Grounds {}
   size = 2 + rng.below(most_zones - 1)
   for id in 0..size {
@@ -89,7 +89,7 @@ fn random_festival(seed: u64, most_zones: Int = 9) -> (Grounds, Job) {
 }
 
 // A few one-way paths in and out, which cross and share stretches far more than random gates do.
-fn tangled_festival(seed: u64) -> (Grounds, Job) {
+pub fn tangled_festival(seed: u64) -> (Grounds, Job) {
   var rng = random.new(seed), gates = List<Gate>()
   for (start, end) in [(0, 1), (1, 0), (0, 1), (1, 0)] {
     first = 2 + rng.below(7)
