@@ -1,3 +1,4 @@
+import random
 import server/scenarios { TestClient }
 import ./crews { CrewDetails }
 import ./gates { GateDetails }
@@ -29,4 +30,66 @@ test "a second space, or a character that doesn't show, doesn't make a new name"
         and e.message == "There's already a {kind.name} called {kind.taken}."
     }
   })
+}
+
+// ## Every way of writing a name that reads the same
+
+const spaces: [Str] = [" ", "  ", "\t", "\n", "\u{a0}", "\u{2009}", "\u{202f}", "\u{3000}"]
+
+// A soft hyphen, the zero-width spaces and joiners, marks of direction, and a variation selector.
+const unseen: [Str] = [
+  "\u{ad}",
+  "\u{200b}",
+  "\u{200c}",
+  "\u{200d}",
+  "\u{2060}",
+  "\u{feff}",
+  "\u{200e}",
+  "\u{202c}",
+  "\u{fe0f}",
+]
+
+// Each row has the spellings of one piece of a name, and no two rows read the same.
+const pieces: List<List<Text>> = [
+  ["a", "A", "\u{ff41}"],
+  ["e", "E"],
+  ["\u{e9}", "e\u{301}", "\u{c9}", "E\u{200b}\u{301}"],
+  ["fi", "FI", "\u{fb01}"],
+  ["1", "\u{ff11}"],
+  ["\u{416}", "\u{436}"],
+  ["\u{1f3aa}"],
+]
+
+// A name's words, each as its rows in `pieces`.
+fn random_words(edit rng: random.Rng) -> List<List<Int>> {
+  List.filled_by(
+    1 + rng.below(2),
+    _ => List.filled_by(1 + rng.below(2), _ => rng.below(pieces.size)),
+  )
+}
+
+fn spelled(words: [List<Int>], edit rng: random.Rng) -> Text {
+  var text = ""
+  for i, word in words {
+    if i > 0 or rng.below(4) == 0 { text.add(spaces[rng.below(spaces.size)]) }
+    for row in word {
+      text.add(pieces[row][rng.below(pieces[row].size)])
+      if rng.below(4) == 0 { text.add(unseen[rng.below(unseen.size)]) }
+    }
+  }
+
+  text
+}
+
+test "a name is refused just when it reads the same as one that's taken" (seed: u64) {
+  var rng = random.new(seed)
+  (words, others) = (random_words(edit rng), random_words(edit rng))
+  taken: List<Text> = [spelled(words, edit rng)]
+  expect unique_name(spelled(words, edit rng), taken, "zone") fails e
+    and e.message.contains("already")
+
+  if others != words {
+    typed = spelled(others, edit rng)
+    expect unique_name(typed, taken, "zone") == unicode.trim(typed)
+  }
 }
