@@ -7,12 +7,23 @@ import ./grounds { Grounds, Name, ZoneId }
 // such as "zone", may look alike.
 pub fn unique_name(typed: Str, taken: [Text], kind: Str) -> Name {
   name = Name.of(unicode.trim(typed)) else fail calls.invalid("Enter a name.", field: "name")
-  key = unicode.name_key(name)
-  if taken.first_where(other => unicode.name_key(other) == key) is some(other) {
+  key = as_read(name)
+  if key.is_empty() { fail calls.invalid("Enter a name.", field: "name") }
+  if taken.first_where(other => as_read(other) == key) is some(other) {
     fail calls.invalid("There's already a {kind} called {other}.", field: "name")
   }
 
   name
+}
+
+// A page draws any run of spaces as one, and some characters not at all.
+fn as_read(name: Str) -> Text {
+  var shown = ""
+  for character in name.chars {
+    if not unicode.is_default_ignorable(character) { shown.push_char(character) }
+  }
+
+  unicode.name_key(unicode.words(unicode.nfkc(shown)).join(" "))
 }
 
 expect unique_name(" Main Stage\u{a0}", ["Stage"], "zone") == "Main Stage"
@@ -20,7 +31,7 @@ expect unique_name(" Main Stage\u{a0}", ["Stage"], "zone") == "Main Stage"
 expect unique_name("main STAGE", ["Main Stage"], "zone") fails e
   and e.message == "There's already a zone called Main Stage."
 
-expect unique_name("\u{a0}", [], "zone") fails e and e.message == "Enter a name."
+expect unique_name(each("\u{a0}", "\u{ad}"), [], "zone") fails e and e.message == "Enter a name."
 
 // A form offers only zones that exist, but it may have been open for a while.
 pub fn check_zone_exists(grounds: Grounds, id: ZoneId, field: Str = "zone") {
