@@ -5,7 +5,7 @@ import ./main { play }
 import ./people
 import ./reset
 import ./roles { Role }
-import ./sample { sample_festival }
+import ./sample { crew_named, sample_festival }
 import ./wristbands
 
 // Returns someone whom the admin has invited, and their account's id.
@@ -80,5 +80,21 @@ test "someone who is invited into a crew has its wristband at once" with scenari
 
     anonymous().send(Server.reset.set_password(mailed_code("mo", since), "a-password"))
     expect signed_in("mo").send(Server.wristbands.mine())?.crew.details.name == "Medics"
+  })
+}
+
+test "someone who is invited again, into no crew, doesn't get the first crew's wristband"
+    with scenarios {
+  play(() => {
+    admin = sample_festival()
+    runners = crew_named(admin, "Cash Runners")
+    first = checkpoint()
+    admin.send(Server.people.invite("mo", "mo@example.com", :crew, runners.id))
+    _ = mailed_code("mo", first)
+
+    second = checkpoint()
+    admin.send(Server.people.invite("mo", "mo@example.com", :crew, none))
+    anonymous().send(Server.reset.set_password(mailed_code("mo", second), "a-password"))
+    expect signed_in("mo").send(Server.wristbands.mine()) is none
   })
 }
