@@ -98,3 +98,29 @@ test "someone who is invited again, into no crew, doesn't get the first crew's w
     expect signed_in("mo").send(Server.wristbands.mine()) is none
   })
 }
+
+test "whatever an earlier invitation said, a person is saved as the last one has them"
+    with scenarios {
+  play(() => {
+    admin = sample_festival()
+    crews: List<CrewId?> = [
+      none,
+      crew_named(admin, "Medics").id,
+      crew_named(admin, "Stagehands").id,
+    ]
+    var choices = List<(Role, CrewId?)>()
+    for role in Role.all {
+      for crew_id in crews { choices.push((role, crew_id)) }
+    }
+
+    for earlier in choices {
+      for last in choices {
+        for (name, (role, crew_id)) in [("Mo", earlier), ("Maureen", last)] {
+          admin.send(Server.people.invite(name, "mo@example.com", role, crew_id))
+          expect admin.send(Server.people.list())[1..].map(it => (it.name, it.role, it.crew?.id))
+            == [(Text(name), role, crew_id)]
+        }
+      }
+    }
+  })
+}
