@@ -31,6 +31,7 @@ Who may do what:
 - A crew sees only the zones and gates of its own route, and not the rest of the site.
 - Wristbands are handed out by crew, and not by person. Renaming a zone or a crew doesn't call for a swap.
 - No two zones, gates or crews may have names that differ only in case, spacing, invisible characters or the form of a letter, such as "Main Stage" and "main  stage". Letters of different alphabets count as different, even if they look alike.
+- Inviting someone again before they've accepted replaces their name, role and crew with the new ones, even if that's no crew.
 - Anyone can create an account, with a code that's mailed to them.
 - The sample can only be loaded while there are no zones.
 - The record of activity leaves out moves on the map, and changes to people.

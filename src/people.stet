@@ -77,7 +77,9 @@ export mutation leave_crew(_: Staff, edit db: State, id: Text, crew_id: CrewId) 
   if db.memberships.get(id) == crew_id { db.memberships.remove(id) }
 }
 
-// Adds a member, and mails them a link. Until they've used it, inviting them again sends a new one.
+// Adds a member, and mails them a link. Until they've used it, inviting them again sends a new one,
+// and replaces their name, role and crew.
+//
 // Checking the mail settings needs a port, which a transaction can't use. So this returns `After`,
 // and Invitation's `save` is the transaction.
 export mutation invite(
@@ -102,6 +104,8 @@ Invitation is backend.Change {
     if @crew_id is some(id) {
       _ = access.crew(db, staff, id)
       db.memberships.put(member.id, id)
+    } else {
+      db.memberships.remove(member.id)
     }
   }
 }
