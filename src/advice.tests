@@ -1,11 +1,13 @@
+import calls { Edit }
 import test_tabs { css }
 import server/scenarios
 import ./closures { look_at, switch_gate }
-import ./festival
+import ./crews { CrewDetails }
+import ./festival { ShownCrew }
 import ./grounds { max_zones }
 import ./main { play }
 import ./planner { random_festival, tangled_festival }
-import ./sample { crew_named, sample_festival }
+import ./sample { crew_named, sample_festival, zone_named }
 
 test "a crew's vital gates are just those whose closing leaves it no route" (seed: u64) {
   for (grounds, job) in [
@@ -66,5 +68,19 @@ test "a crew that's cut off is shown with just the gates that would help it"
     expect tab.texts(css(".remedies a")) == ["Goods In", "Yard Gate"]
     tab.click("Yard Gate")
     expect tab.is_visible("1 crew will be back on a route.")
+  })
+}
+
+test "a crew that's cut off by its own bar is shown with the zone to let it into"
+    with scenarios, test_tabs {
+  play(() => {
+    admin = sample_festival()
+    ShownCrew { id, details, .. } = crew_named(admin, "Stagehands")
+    barred = CrewDetails { ..details, barred: [zone_named(admin, "Backstage").id] }
+    _ = admin.send(Server.crews.update(id, Edit.of(details, barred)))
+
+    tab = admin.open_tab(each("/crews/{id}", "/map?crew={id}"))
+    expect not tab.is_visible("Opening just one gate or zone wouldn't be enough.")
+    expect tab.is_visible("Letting this crew into Backstage would give it a route.")
   })
 }
