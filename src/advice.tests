@@ -1,4 +1,5 @@
 import calls { Edit }
+import random
 import test_tabs { css }
 import server/scenarios
 import ./closures { look_at, switch_gate }
@@ -6,6 +7,7 @@ import ./crews { CrewDetails }
 import ./festival { ShownCrew }
 import ./grounds { max_zones }
 import ./main { play }
+import ./plain_festival { Festival, small_festival }
 import ./planner { random_festival, tangled_festival }
 import ./sample { crew_named, sample_festival, zone_named }
 
@@ -82,5 +84,53 @@ test "a crew that's cut off by its own bar is shown with the zone to let it into
     tab = admin.open_tab(each("/crews/{id}", "/map?crew={id}"))
     expect not tab.is_visible("Opening just one gate or zone wouldn't be enough.")
     expect tab.is_visible("Letting this crew into Backstage would give it a route.")
+  })
+}
+
+fn has_route(festival: Festival, id: CrewId) -> Bool {
+  overview = festival.admin.send(Server.festival.overview())
+  overview.crews.any(crew => crew.id == id and crew.plan is :routed(_))
+}
+
+// Really switches each gate and zone, and lifts each of the crew's bars, and then takes that back.
+fn names_that_help(edit festival: Festival, id: CrewId) -> List<Text> {
+  var helpful = List<Text>()
+  for (barrier, name) in festival.grounds.gates.map((it, gate) => (Barrier.gate(it), gate.name))
+      + festival.grounds.zones.map((it, zone) => (Barrier.zone(it), zone.name)) {
+    _ = festival.switch(barrier)
+    if has_route(festival, id) { helpful.push(name) }
+    _ = festival.switch(barrier)
+  }
+
+  CrewDetails { work, barred, .. } = copy festival.crews[id].details
+  for bar in barred {
+    festival.edit_crew(id, work, barred.filter(other => other != bar))
+    if has_route(festival, id) { helpful.push(festival.grounds.zones[bar].name) }
+  }
+
+  festival.edit_crew(id, work, barred)
+  helpful
+}
+
+test "a cut-off crew's remedies are just the single changes that give it a route" (seed: u64)
+    with scenarios {
+  play(() => {
+    var rng = random.new(seed), festival = small_festival()
+    (zones, gates) = (festival.grounds.zones.keys(), festival.grounds.gates.keys())
+    id = festival.crews.keys()[rng.below(2)]
+
+    // Things are shut at random until the crew is cut off.
+    while has_route(festival, id) {
+      zone = zones[rng.below(zones.size)]
+      CrewDetails { work, barred, .. } = copy festival.crews[id].details
+      match rng.below(3) {
+        0 => _ = festival.switch(:gate(gates[rng.below(gates.size)]))
+        1 => _ = festival.switch(:zone(zone))
+        else => festival.edit_crew(id, work, zones.filter(it => it == zone or barred.has(it)))
+      }
+    }
+
+    offered = festival.admin.send(Server.advice.remedies(id)).map(remedy => remedy.name)
+    expect offered == names_that_help(edit festival, id)
   })
 }
