@@ -2,7 +2,7 @@
 
 A festival planner. Organizers draw the site as zones with a sensitivity score, join them with one-way or two-way gates, and say where each crew works. The app finds each crew's route in and back out with the lowest total score, and from that its wristband.
 
-- **Organizers** see who a closure would cut off or reroute before they make it, which gates would reconnect a crew, whose wristbands need swapping, and who changed what. They can print the wristbands.
+- **Organizers** see who a closure would cut off or reroute before they make it, which gates or zones would reconnect a crew, whose wristbands need swapping, and who changed what. They can print the wristbands.
 - **Crew members** see their own wristband, directions and route map, which change on their phone as gates close.
 
 NOTES.md has the rules, and the questions that the brief left open.

@@ -6,7 +6,7 @@ import ./closures { Barrier, switched }
 import ./crew { Crew, CrewId }
 import ./grounds { GateId, Grounds, ZoneId }
 import ./planner
-import ./route { Step }
+import ./route { Job, Step }
 import ./state { State }
 import ./walks { open_steps }
 
@@ -55,26 +55,45 @@ fn gates_with_no_way_round(way: [Step], steps: [Step]) -> List<GateId> {
   vital
 }
 
-pub data Remedy { barrier: Barrier, name: Text }
+// Something to open: for everyone, or a zone that's only off limits to this crew.
+pub type Opening = barrier(Barrier) | bar(ZoneId)
+
+pub data Remedy { opening: Opening, name: Text }
 
 // Each closed gate or off-limits zone that would, by opening alone, give this crew a route again.
 export query remedies(staff: Staff, db: State, crew_id: CrewId) -> List<Remedy> {
   (grounds, crew) = (access.grounds(db, staff), access.crew(db, staff, crew_id))
   if crew.plan is :routed(_) { return [] }
 
-  shut_barriers(grounds).filter(remedy => {
-    switched(grounds, remedy.barrier) is some(opened) and planner.obstacle(opened, crew.job) is none
-  })
+  all_that_is_shut(grounds, crew.job)
+    .filter(remedy => would_help(remedy.opening, grounds, crew.job))
 }
 
-fn shut_barriers(grounds: Grounds) -> List<Remedy> {
+fn would_help(opening: Opening, grounds: Grounds, job: Job) -> Bool {
+  match opening {
+    :barrier(barrier) =>
+      switched(grounds, barrier) is some(opened) and planner.obstacle(opened, job) is none
+    :bar(id) =>
+      planner.obstacle(grounds, Job { ..job, barred: job.barred.filter(it => it != id) }) is none
+  }
+}
+
+fn all_that_is_shut(grounds: Grounds, job: Job) -> List<Remedy> {
   var shut = List<Remedy>()
   for id, gate in grounds.gates {
-    if gate.is_closed { shut.push(Remedy { barrier: :gate(id), name: gate.name }) }
+    if gate.is_closed {
+      shut.push(Remedy { opening: :barrier(:gate(id)), name: gate.name })
+    }
   }
 
   for id, zone in grounds.zones {
-    if zone.is_off_limits { shut.push(Remedy { barrier: :zone(id), name: zone.name }) }
+    if zone.is_off_limits {
+      shut.push(Remedy { opening: :barrier(:zone(id)), name: zone.name })
+    }
+  }
+
+  for id in job.barred {
+    shut.push(Remedy { opening: :bar(id), name: grounds.zone(id).name })
   }
 
   shut

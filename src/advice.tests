@@ -68,6 +68,7 @@ test "a crew that's cut off is shown with just the gates that would help it"
     tab.click("Back to all crews")
     tab.click("Route of Coffee Cart")
     expect tab.texts(css(".remedies a")) == ["Goods In", "Yard Gate"]
+    expect tab.is_visible("Letting this crew into Backstage would give it a route.")
     tab.click("Yard Gate")
     expect tab.is_visible("1 crew will be back on a route.")
   })

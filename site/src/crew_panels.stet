@@ -70,14 +70,20 @@ pub view Remedies(crew_id: Text) {
   live answer = Server.advice.remedies(crew_id)
 
   remedies = @answer else return
+  bars = remedies.filter(remedy => remedy.opening is :bar(_)).map(remedy => remedy.name)
 
   if remedies.is_empty() {
     <p class="muted">"Opening just one gate or zone wouldn't be enough."</p>
-  } else {
+  }
+  if not bars.is_empty() {
+    <p>"Letting this crew into {bars.join(" or ")} would give it a route."</p>
+  }
+  if remedies.any(remedy => remedy.opening is :barrier(_)) {
     <p>"Opening any one of these would give it a route:"</p>
     <div class="row remedies">
-      for remedy in remedies key remedy.barrier {
-        match remedy.barrier {
+      for remedy in remedies key remedy.opening {
+        :barrier(barrier) = remedy.opening else continue
+        match barrier {
           :gate(id) => <a class="button" href="/map?gate={id}">
             <Icon name={icons.door_open}/>{remedy.name}
           </a>
