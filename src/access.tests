@@ -1,8 +1,10 @@
 import calls { Edit, Seen }
+import test_tabs { wait }
 import server/access_test { Customer }
 import server/scenarios { anonymous, Reply, TestClient }
 import server/two_worlds
 import ./account { joined, signed_in }
+import ./closures { switch_gate }
 import ./crews { CrewDetails }
 import ./festival { ShownCrew }
 import ./gates { GateDetails }
@@ -136,10 +138,34 @@ test "a crew's id doesn't count the crews that were added before it" with scenar
   })
 }
 
+test "a crew's open screen is sent nothing when another crew changes" with scenarios, test_tabs {
+  secret = each(Secret.all)
+  play(() => {
+    admin = sample_festival()
+    (phone, (_, kit_id)) = (crew_member(admin, "mo", "Medics").open_tab("/"), invited("kit"))
+    wait(2s)
+    before = phone.received_text()
+    expect make_secret(admin, secret, crew_named(admin, "Noodle Bar"), kit_id).status() == 200
+    wait(5s)
+    expect phone.received_text() == before
+
+    switch_gate(admin, "Goods In")
+    wait(5s)
+    expect phone.received_text() != before
+  })
+}
+
 // List what a lower role may use after `except`, so that a route that's added later is refused too.
 const only_for_admins = """
   /_calls/festival/clear /_calls/people/* except /_calls/people/list /_calls/people/invite /_calls/people/withdraw
   /_calls/people/set_disabled /_calls/people/join_crew /_calls/people/leave_crew
+  """
+
+// Before you add a query to this list, add it to src/privacy.stet.
+const only_for_organizers = """
+  /_calls/* except /_calls/account/my_name /_calls/account/is_staff /_calls/account/is_admin /_calls/wristbands/mine
+  /_calls/account/join /_calls/account/sign_in /_calls/account/change_password /_calls/reset/send_link
+  /_calls/reset/set_password /_calls/sign_out /_calls/session /_calls/live
   """
 
 // This is called for each of two users, on one server. If the test can't make an export work, it
@@ -158,14 +184,18 @@ fn set_up_users(name: Str) -> Customer {
 
   admin.send(Server.people.join_crew(id_of(admin, name), crew))
   Customer {
-    people: [user],
+    people: [copy user],
     staff: [copy admin, copy clerk],  // They may see every user's data.
     staff_only: [
       "/_calls/people/*", "/_calls/zones/*", "/_calls/gates/*", "/_calls/crews/*",
       "/_calls/closures/*", "/_calls/activity/*", "/_calls/advice/*", "/_calls/sample/*",
       "/_calls/festival/*",
     ],
-    refused: [(signed_out, "/_calls/account/my_name"), (clerk, only_for_admins)],
+    refused: [
+      (copy user, only_for_organizers),
+      (signed_out, "/_calls/account/my_name"),
+      (clerk, only_for_admins),
+    ],
     leavers: [(leaver, admin.new_call(Server.people.set_disabled(leaver_id, true)))],
   }
 }
