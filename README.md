@@ -28,7 +28,7 @@ The proofs take Stet's word for its store and its sign-in, and end at the reply,
 
 **Wristbands**
 - The wristband that a crew or an organizer is sent has exactly the zones that the saved route visits, each once, and the score is theirs added up. Those include the job's zones and both sides of every gate on the way. A crew that's cut off is sent no zones and no score.
-- Organizers are sent every crew, and everyone in a crew is sent theirs.
+- Organizers are sent every crew, and everyone in a crew is sent theirs, with the name of each zone and gate on its route.
 - A hand-out records just the zones that the organizer saw, which are those of the route. That wristband is shown as current just when it has the zones that the route needs.
 
 **Closures**

@@ -62,6 +62,12 @@ pub fn grounds_known_to(db: State, crew: Crew) -> Grounds {
     }
   }
 
+  claim if crew.plan is :routed(route) {
+    every id: GateId {
+      if route.uses_gate(id) { result.gates.get(id) == db.gates.row(id) }
+    }
+  }
+
   var known = db.grounds()
   wristband = crew.wristband()
   known.zones.retain((id, _) => id == crew.job.start or id == crew.job.work or wristband.has(id))

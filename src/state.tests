@@ -76,6 +76,16 @@ test "a change can't leave a crew with a route that it may not take" {
   })
 }
 
+test "a crew is only kept out of zones that exist" {
+  (job, missing) = (Job { start: 1, work: 2, barred: [6] }, Job { start: 1, work: 2, barred: [9] })
+  expect is_allowed(:admin, db => db.put_crew("band", Crew { ..band_on(db), job }))
+  expect not is_allowed(:admin, db => db.put_crew("band", Crew { ..band_on(db), job: missing }))
+  expect not is_allowed(:admin, db => {
+    db.put_crew("band", Crew { ..band_on(db), job })
+    db.zones.remove(6)
+  })
+}
+
 test "a crew that has a way isn't saved as cut off" {
   expect not is_allowed(:admin, db => db.put_crew("band", Crew {
     ..band_on(db),

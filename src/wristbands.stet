@@ -2,6 +2,7 @@
 import server/backend { User }
 import ./access
 import ./festival { shown_crew, shown_gates, shown_zones, ShownCrew, ShownGate, ShownZone }
+import ./grounds { GateId }
 import ./route
 import ./state { State }
 
@@ -41,6 +42,15 @@ export query mine(user: User, db: State) -> Pass? {
       and every gate in pass.gates {
         pass.crew.plan is :routed(route) and route.uses_gate(gate.id)
       }
+  }
+
+  // The directions leave out no gate, and call each by its own name.
+  claim if succeeds and result is some(pass) and pass.crew.plan is :routed(route) {
+    every id: GateId {
+      if route.uses_gate(id) and db.gates.row(id) is some(saved) {
+        any gate in pass.gates { gate.id == id and gate.name == saved.name and gate.is_one_way == saved.is_one_way }
+      }
+    }
   }
 
   (id, crew) = try access.own_crew(db, user)
