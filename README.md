@@ -53,9 +53,10 @@ The proofs take Stet's word for its store and its sign-in, and end at the reply,
 - That a valid change is accepted and saved as it was entered, and that a forecast is right about who is rerouted or reconnected. A random day of changes to zones, gates, crews and who is in them is compared with that model after each step.
 - That a change to one crew leaves no trace in another's saved row, and that a crew member learns nothing from a mutation or an organizer's query. Each is played in two worlds that differ in one secret.
 - That those four are the only queries open to a crew member, and that their open screen is sent nothing when another crew changes.
-- The lists of zones and gates that organizers are sent, the zones that a swap gains and loses, and the advice on which gates matter.
+- The lists of zones and gates that organizers are sent, the zones that a swap gains and loses, and the advice on which gates matter and what would reconnect a crew. That advice is compared with trying each change, on random festivals.
+- That names which read the same are refused, and that a second invitation replaces the first.
 - Everything on the screens, the accounts, stale screens, lost replies and restarts. Closing a gate, and making it one-way, are each raced against eight kinds of change by another organizer, in both orders and at once.
-- Speed. At the limits of 60 zones, 200 gates and 200 crews, closing a gate took under half a second on each of three layouts, and no query may take much longer than that does.
+- Speed. At the limits of 60 zones, 200 gates and 200 crews, closing a gate took under half a second on each of three layouts, and a script fails if any query takes three times as long as that one's forecast.
 
 ## Reading the code
 Start with src/route.stet, which says what a route is, and src/planner.stet, which finds one. src/state.stet has the saved data and its rules, and src/valid_state.stet what's true of it after every change. src/access.stet says who may see what, and src/privacy.stet proves that crews are kept apart. The screens are in site/src/.

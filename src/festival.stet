@@ -69,7 +69,7 @@ export query overview(staff: Staff, db: State) -> Overview {
 }
 
 // Deletes everything but the accounts, as after trying the sample. `seen` is the id of the newest
-// entry of activity, so that this can't wipe out work that the admin doesn't know of.
+// entry of activity, so that this can't wipe out a recorded change that the admin doesn't know of.
 export mutation clear(staff: Staff, edit db: State, seen: Seen<Text>) {
   roles.check_at_least(staff.role, :admin)
   seen.check_unchanged(db.activity.all().reversed().limit(1).keys().first() else "")

@@ -48,7 +48,9 @@ export query mine(user: User, db: State) -> Pass? {
   claim if succeeds and result is some(pass) and pass.crew.plan is :routed(route) {
     every id: GateId {
       if route.uses_gate(id) and db.gates.row(id) is some(saved) {
-        any gate in pass.gates { gate.id == id and gate.name == saved.name and gate.is_one_way == saved.is_one_way }
+        any gate in pass.gates {
+          gate.id == id and gate.name == saved.name and gate.is_one_way == saved.is_one_way
+        }
       }
     }
   }
