@@ -1,12 +1,8 @@
 # Notes
 
 ## Open questions
-- **Does a zone count twice if a crew crosses it on the way in and on the way out?** The brief says "lowest total score". We count each zone once, since a wristband opens a zone however often it's crossed. So a crew may be sent out by a longer way, through zones that it needs anyhow.
-- **Is a zone off limits to everyone, or to one crew?** The brief doesn't say, so organizers can do both.
-- **Where does a route begin?** Each crew has a zone that it starts from and goes back to, such as the crew campsite. That zone and the one where it works are on its wristband, and count toward the score.
 - **Should organizers be told to take a wristband back?** They aren't. A crew that's cut off shows only as cut off, though the wristband that it wears may still open the very zone that was just put off limits. Nor is anything said when a crew is deleted or a person leaves it. The alternative is a list of wristbands to collect.
 - **Should renaming a zone call for a swap?** It doesn't. But a printed wristband has only names, so if a zone's old name goes to another zone, a wristband that's shown as current names the wrong one. The alternative is a swap whenever a printed name changes.
-- **Should editing a crew warn that it will be cut off?** It doesn't, since the brief asks for that only of gates. The edit is saved, and the crew's screen then says so at once.
 
 ## Rules that must always hold
 - A wristband lists exactly the zones on the crew's route in and out.
@@ -25,6 +21,10 @@ Who may do what:
 
 ## Other rules
 - A score is a whole number from 0 to 10.
+- A zone counts once toward a route's score, however often it's crossed. So a crew may be sent out by a longer way, through zones that it needs anyhow.
+- A zone can be off limits to everyone, or to one crew.
+- Each crew has its own start, which it goes back to. That zone and the one where it works are on its wristband, and count toward the score.
+- Editing a crew gives no warning that it will be cut off. The edit is saved, and the crew's screen then says so at once.
 - Of routes with the same score, a crew gets the one that adds the fewest zones to the wristband that it wears, then to its last route, and then the one with the fewest zones. Within those zones, each way takes the fewest gates. A crew that's cut off has no last route.
 - When a cheaper route opens, a crew is moved to it at once, even if that means swapping its wristband.
 - Closing or opening a gate or a zone is refused if someone else has switched it meanwhile, or if it would cut off different crews than the organizer was shown. They can press again. A crew that has only been renamed counts as the same crew.
