@@ -105,3 +105,25 @@ fn keep_out_of(tab: BrowserTab, zone: Str) {
   tab.click(css("[role=option]", text: zone))
   tab.click("Save")
 }
+
+test "a zone that's typed but not picked stops the save" with scenarios, test_tabs {
+  play(() => {
+    admin = sample_festival()
+    stagehands = crew_named(admin, "Stagehands")
+    tab = admin.open_tab("/crews/{stagehands.id}")
+    tab.click("Edit crew")
+    tab.type("Off limits to this crew", "Backstage")
+    tab.click("Save")
+    expect tab.count(css("dialog")) == 1
+    expect tab.texts(css(".stack:has(#barred) .field-error")) == [unpicked_message]
+    expect crew_named(admin, "Stagehands") == stagehands
+
+    tab.click("Off limits to this crew")
+    tab.click(css("[role=option]", text: "Backstage"))
+    tab.click("Save")
+    expect tab.count(css("dialog")) == 0
+    expect tab.is_visible("There's no way in from Loading Dock to Main Stage.")
+  })
+}
+
+const unpicked_message = "Pick a zone from the list, or clear this box."
