@@ -127,3 +127,53 @@ test "a zone that's typed but not picked stops the save" with scenarios, test_ta
 }
 
 const unpicked_message = "Pick a zone from the list, or clear this box."
+
+// What's left in the box: a zone's name, part of one, no zone's, one that's picked, or just spaces.
+table Leftover | typed: Str  | stops_save: Bool {
+  nothing      | ""          | false
+  spaces       | "  \u{a0}"  | false
+  whole_name   | "Backstage" | true
+  part         | " back"     | true
+  no_zone      | "Moon"      | true
+  picked       | "Press Pit" | true
+}
+
+test "a crew's form saves all that was entered, or saves nothing and keeps it all"
+    with scenarios, test_tabs {
+  set_time_limit(2m)
+  (leftover, is_new) = (each(Leftover.all), each(true, false))
+  play(() => {
+    admin = sample_festival()
+    before = admin.send(Server.festival.overview())
+    tab = admin.open_tab(if is_new { "/crews" } else { "/crews/{crew_named(admin, "Medics").id}" })
+    tab.click(if is_new { "Add crew" } else { "Edit crew" })
+    tab.type("Off limits to this crew", "pit")
+    tab.click(css("[role=option]", text: "Press Pit"))
+    fields: [(Str, Str)] = [
+      ("Name", "Riggers"),
+      ("Starts from", "Loading Dock"),
+      ("Works in", "Food Court"),
+      ("Off limits to this crew", leftover.typed),
+    ]
+    for (label, text) in fields { tab.type(label, text) }
+    entered = fields.map(((label, _)) => tab.value(label))
+    tab.press_in("Name", "enter")
+
+    if leftover.stops_save {
+      expect admin.send(Server.festival.overview()) == before
+      expect tab.texts(css(".stack:has(#barred) .field-error")) == [unpicked_message]
+      expect fields.map(((label, _)) => tab.value(label)) == entered
+      tab.type("Off limits to this crew", "")
+      tab.focus("Name")  // The open list would cover the button.
+      tab.click(if is_new { "Add" } else { "Save" })
+    }
+
+    expect tab.count(css("dialog")) == 0
+    expect crew_named(admin, "Riggers").details == CrewDetails {
+      name: "Riggers",
+      start: zone_named(admin, "Loading Dock").id,
+      work: zone_named(admin, "Food Court").id,
+      barred: [zone_named(admin, "Press Pit").id],
+    }
+  })
+}
