@@ -24,6 +24,7 @@ Who may do what:
 - A zone counts once toward a route's score, however often it's crossed. So a crew may be sent out by a longer way, through zones that it needs anyhow.
 - A zone can be off limits to everyone, or to one crew.
 - Each crew has its own start, which it goes back to. That zone and the one where it works are on its wristband, and count toward the score.
+- A crew isn't added or saved while "Off limits to this crew" holds anything but spaces. The box says to pick a zone or clear it, and all that was entered stays.
 - Editing a crew gives no warning that it will be cut off. The edit is saved, and the crew's screen then says so at once.
 - Of routes with the same score, a crew gets the one that adds the fewest zones to the wristband that it wears, then to its last route, and then the one with the fewest zones. Within those zones, each way takes the fewest gates. A crew that's cut off has no last route.
 - When a cheaper route opens, a crew is moved to it at once, even if that means swapping its wristband.

@@ -2,6 +2,7 @@
 import editing { Draft }
 import router
 import text_search
+import unicode
 import widgets/combobox { MultiSelect, Option }
 import ../../src/crews { CrewDetails }
 import ../../src/festival { ShownCrew, ShownZone }
@@ -49,6 +50,9 @@ view CrewFields(edit draft: Draft<CrewDetails>, zones: [ShownZone]) {
   live matches = zones.filter(zone => text_search.contains(zone.name, @search))
   live barred = @draft.barred.value() else []
 
+  // Only a zone that's picked goes in the draft, so saving would drop one that's just typed.
+  live is_unpicked = not unicode.trim(@search).is_empty()
+
   <Field label="Name" value={edit @draft.name} required autofocus/>
   <ZoneSelect label="Starts from" zones={zones} value={edit @draft.start}/>
   <ZoneSelect label="Works in" zones={zones} value={edit @draft.work}/>
@@ -57,6 +61,8 @@ view CrewFields(edit draft: Draft<CrewDetails>, zones: [ShownZone]) {
     <MultiSelect
       id="barred"
       placeholder="Add a zone"
+      form-part={edit @draft.barred}
+      form-problem={if @is_unpicked { "Pick a zone from the list, or clear this box." }}
       chosen={@barred.map(id => option_for(id, zones))}
       options={@matches.map(zone => option_for(zone.id, zones))}
       on.search={@search = value}
