@@ -4,6 +4,7 @@ import test_tabs { becomes_true, css, wait }
 import server/scenarios { anonymous, TestClient }
 import ./account { joined }
 import ./closures { switch_gate }
+import ./grounds { Name }
 import ./main { play }
 import ./people { id_of }
 import ./sample { crew_named, sample_festival, zone_named }
@@ -14,6 +15,17 @@ pub fn crew_member(organizer: TestClient, name: Str, crew: Str) -> TestClient {
   person = joined(name)
   organizer.send(Server.people.join_crew(id_of(organizer, name), crew_named(organizer, crew).id))
   person
+}
+
+pub fn hand_out(organizer: TestClient, crew: Str) {
+  ShownCrew { id, wristband, .. } = crew_named(organizer, crew)
+  organizer.send(Server.crews.hand_out(id, Seen.of(wristband)))
+}
+
+pub fn rename_zone(organizer: TestClient, zone: Str, new_name: Name) {
+  ShownZone { id, name, score, .. } = zone_named(organizer, zone)
+  change = Edit.of(ZoneDetails { name, score }, ZoneDetails { name: new_name, score })
+  _ = organizer.send(Server.zones.update(id, change))
 }
 
 test "a crew is sent only the zones and gates of its own route" with scenarios {
@@ -78,6 +90,16 @@ test "when a gate reopens, a tie goes back to the wristband that the crew wears"
       and crew_named(admin, "Medics").score == medics.score
     switch_gate(admin, "Goods In")
     expect crew_named(admin, "Medics").band is :current
+  })
+}
+
+test "a wristband isn't current once a name on it has gone to another zone" with scenarios {
+  play(() => {
+    admin = sample_festival()
+    hand_out(admin, "Medics")
+    rename_zone(admin, "Arena", "Main Field")
+    rename_zone(admin, "Cash Office", "Arena")
+    expect crew_named(admin, "Medics").band is :out_of_date(_)
   })
 }
 
