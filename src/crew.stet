@@ -1,4 +1,5 @@
 // A crew, with its job and the route that was planned for it.
+import ./entries { as_read }
 import ./grounds { Grounds, Name, ZoneId }
 import ./planner { Familiar, Plan }
 import ./route { Job }
@@ -40,8 +41,10 @@ pub fn Crew.printed_wristband(self, grounds: Grounds) -> List<Printed> {
 }
 
 pub fn Crew.band_status(self, grounds: Grounds) -> BandStatus {
-  // Nobody is told that their wristband will do if it lacks a zone, or opens one too many.
-  claim (result is :current) == (@handed_out is some(worn) and has_just(worn, @wristband()))
+  // Nobody is told that their wristband will do if it lacks a zone, opens one too many, or calls
+  // one by a name that it no longer has.
+  claim (result is :current)
+    == (@handed_out is some(worn) and has_just(worn, @wristband()) and has_names_of(worn, grounds))
 
   worn = @handed_out else return :not_handed_out
   change = band_change(worn, @printed_wristband(grounds))
@@ -51,6 +54,13 @@ pub fn Crew.band_status(self, grounds: Grounds) -> BandStatus {
 pub spec fn has_just(worn: [Printed], needed: [ZoneId]) -> Bool {
   (every zone in worn { needed.has(zone.id) }) and every id in needed {
     any zone in worn { zone.id == id }
+  }
+}
+
+// Whether a steward would read each name as the one that its zone has on these grounds.
+pub spec fn has_names_of(worn: [Printed], grounds: Grounds) -> Bool {
+  every zone in worn {
+    grounds.zones.get(zone.id) is some(today) and as_read(zone.name) == as_read(today.name)
   }
 }
 

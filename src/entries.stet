@@ -17,7 +17,7 @@ pub fn unique_name(typed: Str, taken: [Text], kind: Str) -> Name {
 }
 
 // A page draws any run of spaces as one, and some characters not at all.
-fn as_read(name: Str) -> Text {
+pub fn as_read(name: Str) -> Text {
   var shown = ""
   for character in name.chars {
     if not unicode.is_default_ignorable(character) { shown.push_char(character) }

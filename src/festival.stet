@@ -2,7 +2,7 @@
 import calls { Seen }
 import server/backend { Staff }
 import ./access
-import ./crew { BandStatus, Crew, CrewId, has_just }
+import ./crew { BandStatus, Crew, CrewId, has_just, has_names_of }
 import ./crews { CrewDetails, details_of }
 import ./grounds { GateId, Grounds, Name, Score, Spot, ZoneId }
 import ./planner { Plan }
@@ -48,7 +48,10 @@ pub spec fn ShownCrew.is_true_of(self, crew: Crew, grounds: Grounds) -> Bool {
   is_same_crew
     and follows_route
     and (@band is :not_handed_out) == (crew.handed_out is none)
-    and (@band is :current) == (crew.handed_out is some(worn) and has_just(worn, @wristband))
+    and (@band is :current)
+      == (crew.handed_out is some(worn)
+        and has_just(worn, @wristband)
+        and has_names_of(worn, grounds))
 }
 
 pub data Overview { zones: List<ShownZone>, gates: List<ShownGate>, crews: List<ShownCrew> }
