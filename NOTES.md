@@ -2,10 +2,9 @@
 
 ## Open questions
 - **Should organizers be told to take a wristband back?** They aren't. A crew that's cut off shows only as cut off, though the wristband that it wears may still open the very zone that was just put off limits. Nor is anything said when a crew is deleted or a person leaves it. The alternative is a list of wristbands to collect.
-- **Should renaming a zone call for a swap?** It doesn't. But a printed wristband has only names, so if a zone's old name goes to another zone, a wristband that's shown as current names the wrong one. The alternative is a swap whenever a printed name changes.
 
 ## Rules that must always hold
-- A wristband lists exactly the zones on the crew's route in and out.
+- A wristband lists exactly the zones on the crew's route in and out. One that's shown as current names exactly those zones, as they're called today.
 - A crew has a route, or is told that it's cut off. It's only cut off if there's really no way in and back out.
 - No route uses a closed gate, goes the wrong way through a one-way gate, or enters a zone that's off limits to that crew.
 - No other route has a lower total score.
@@ -33,7 +32,8 @@ Who may do what:
 - A gate that's on a route has to be closed before it's deleted. A zone can't be deleted while it has gates, or a crew starts or works there. Deleting it lifts any crew's bar on it, so a new zone of the same name is open to all.
 - A crew has one job, and a person is in one crew at most. Adding them to another moves them.
 - A crew sees only the zones and gates of its own route, and not the rest of the site.
-- Wristbands are handed out by crew, and not by person. Renaming a zone or a crew doesn't call for a swap.
+- Wristbands are handed out by crew, and not by person. Renaming a crew doesn't call for a swap.
+- A wristband is to swap while a zone on it has a different name than was printed, unless the two are alike by the next rule. The notice gives both names. A zone that the swap loses goes by its printed name alone, since a crew sees only its own route.
 - No two zones, gates or crews may have names that differ only in case, spacing, invisible characters or the form of a letter, such as "Main Stage" and "main  stage". Letters of different alphabets count as different, even if they look alike.
 - Inviting someone again before they've accepted replaces their name, role and crew with the new ones, even if that's no crew.
 - Anyone can create an account, with a code that's mailed to them.

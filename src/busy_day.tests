@@ -4,7 +4,7 @@ import random
 import server/scenarios { kill, start, TestClient }
 import ./crew { CrewId }
 import ./festival { Overview, ShownCrew }
-import ./grounds { Score, ZoneId }
+import ./grounds { Name, Score, ZoneId }
 import ./main { play }
 import ./people { invited }
 import ./plain_festival { Festival, PlainCrew, small_festival }
@@ -16,6 +16,7 @@ import ./wristbands
 type Change =
   | add_zone
   | edit_zone
+  | rename_zone
   | move_zone
   | switch_zone
   | delete_zone
@@ -48,6 +49,12 @@ fn make(
   match change {
     :add_zone => if zones.size < 7 { _ = festival.add_zone(score) }
     :edit_zone => festival.edit_zone(zone, score)
+    :rename_zone => {
+      // A name from a wristband goes to the zone that it was printed for, or to any other.
+      printed = try rng.choice(festival.crews.values().flat_map(it => it.worn else []))
+      id = if rng.below(2) == 0 and zones.has(printed.id) { printed.id } else { zone }
+      festival.rename_zone(id, Name(printed.name.upper_ascii()))
+    }
     :move_zone => festival.move_zone(zone)
     :switch_zone => return festival.switch(:zone(zone))
     :delete_zone => if zones.size > 1 { festival.delete_zone(max(zone, other)) }
@@ -84,7 +91,10 @@ fn expect_same_site(festival: Festival, overview: Overview) {
 fn expect_right_route(festival: Festival, shown: ShownCrew) {
   PlainCrew { details, worn, zones, .. } = festival.crews[shown.id]
   job = Job { start: details.start, work: details.work, barred: details.barred }
-  expect_best(shown.plan, festival.grounds, job, History { worn, on_last_route: zones })
+  expect_best(shown.plan, festival.grounds, job, History {
+    worn: worn?.map(zone => zone.id),
+    on_last_route: zones,
+  })
 
   if shown.plan is :routed(route) {
     passed = (route.way_in + route.way_out).flat_map(step => [step.from, step.to]) + [details.start]
@@ -95,7 +105,7 @@ fn expect_right_route(festival: Festival, shown: ShownCrew) {
   }
 
   expect (shown.band is :not_handed_out) == (worn is none)
-  expect (shown.band is :current) == (worn?.sorted() == shown.wristband.sorted())
+  expect (shown.band is :current) == festival.is_current(shown.id, shown.wristband)
 }
 
 fn what_happened(festival: Festival, shown: ShownCrew) -> (CrewId, EffectKind)? {

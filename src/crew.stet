@@ -1,5 +1,5 @@
 // A crew, with its job and the route that was planned for it.
-import ./entries { as_read }
+import ./entries { are_alike, as_read }
 import ./grounds { Grounds, Name, ZoneId }
 import ./planner { Familiar, Plan }
 import ./route { Job }
@@ -22,7 +22,12 @@ pub data Crew {
 // The names of the zones that a new wristband adds and drops.
 pub data BandChange { gains: List<Text> = [], loses: List<Text> = [] }
 
-pub type BandStatus = not_handed_out | current | out_of_date(BandChange)
+pub data Rename { printed: Text, today: Text }
+
+// `renames` has only the zones that stay on the wristband, since a crew isn't told of any others.
+pub data Swap { change: BandChange, renames: List<Rename> }
+
+pub type BandStatus = not_handed_out | current | out_of_date(Swap)
 
 // The zones that its route needs. A crew that's cut off needs none.
 pub fn Crew.wristband(self) -> List<ZoneId> {
@@ -47,8 +52,10 @@ pub fn Crew.band_status(self, grounds: Grounds) -> BandStatus {
     == (@handed_out is some(worn) and has_just(worn, @wristband()) and has_names_of(worn, grounds))
 
   worn = @handed_out else return :not_handed_out
-  change = band_change(worn, @printed_wristband(grounds))
-  if change.gains.is_empty() and change.loses.is_empty() { :current } else { :out_of_date(change) }
+  needed = @printed_wristband(grounds)
+  (change, renames) = (band_change(worn, needed), renames_between(worn, needed))
+  if change.gains.is_empty() and change.loses.is_empty() and renames.is_empty() { return :current }
+  :out_of_date(Swap { change, renames })
 }
 
 pub spec fn has_just(worn: [Printed], needed: [ZoneId]) -> Bool {
@@ -70,6 +77,13 @@ pub fn band_change(before: [Printed], after: [Printed]) -> BandChange {
 
 fn only_on_first(first: [Printed], second: [Printed]) -> List<Text> {
   first.filter(zone => not second.any(other => other.id == zone.id)).map(zone => zone.name)
+}
+
+fn renames_between(before: [Printed], after: [Printed]) -> List<Rename> {
+  before.filter_map(was => {
+    now = try after.first_where(zone => zone.id == was.id)
+    if are_alike(was.name, now.name) { none } else { Rename { printed: was.name, today: now.name } }
+  })
 }
 
 pub fn Crew.best_plan(self, grounds: Grounds) -> Plan {

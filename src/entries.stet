@@ -16,6 +16,13 @@ pub fn unique_name(typed: Str, taken: [Text], kind: Str) -> Name {
   name
 }
 
+// Most names that are compared haven't changed, and so needn't be read.
+pub fn are_alike(first: Str, second: Str) -> Bool {
+  claim result == (as_read(first) == as_read(second))
+
+  first == second or as_read(first) == as_read(second)
+}
+
 // A page draws any run of spaces as one, and some characters not at all.
 pub fn as_read(name: Str) -> Text {
   var shown = ""

@@ -4,7 +4,7 @@ import calls { Edit, Seen }
 import server/scenarios { TestClient }
 import ./account { signed_in }
 import ./closures { Barrier }
-import ./crew { CrewId }
+import ./crew { CrewId, Printed }
 import ./crews { CrewDetails }
 import ./gates { GateDetails }
 import ./grounds { Gate, GateId, Grounds, Name, Score, Spot, Zone, ZoneId }
@@ -16,7 +16,7 @@ import ./people
 // `plan` and `zones` are what the server last showed, once they'd been checked.
 pub data PlainCrew {
   details: CrewDetails,
-  worn: List<ZoneId>? = none,
+  worn: List<Printed>? = none,
   plan: Plan? = none,
   zones: List<ZoneId> = [],
 }
@@ -65,6 +65,28 @@ pub fn Festival.edit_zone(edit self, id: ZoneId, score: Score) {
   name = @new_name()
   _ = @admin.send(Server.zones.update(id, Edit.of(@zone_details(id), ZoneDetails { name, score })))
   @grounds.zones[id] = Zone { ..@grounds.zones[id], name, score }
+}
+
+// The names in these tests are plain, so two are alike if they differ only in case.
+pub fn read_alike(first: Str, second: Str) -> Bool { first.lower_ascii() == second.lower_ascii() }
+
+pub fn Festival.rename_zone(edit self, id: ZoneId, name: Name) {
+  was = @zone_details(id)
+  renaming = Server.zones.update(id, Edit.of(was, ZoneDetails { ..was, name }))
+  if @grounds.zones.any((other, zone) => other != id and read_alike(zone.name, name)) {
+    expect @admin.send(renaming) fails e and e.kind is :invalid
+    return
+  }
+
+  _ = @admin.send(renaming)
+  @grounds.zones[id] = Zone { ..@grounds.zones[id], name }
+}
+
+// Whether the crew wears just the zones of this route, each by the name that it has today.
+pub fn Festival.is_current(self, id: CrewId, zones: [ZoneId]) -> Bool {
+  worn = @crews[id].worn else return false
+  worn.map(zone => zone.id).sorted() == zones.sorted()
+    and worn.all(zone => read_alike(zone.name, @grounds.zones[zone.id].name))
 }
 
 pub fn Festival.move_zone(self, id: ZoneId) {
@@ -190,7 +212,7 @@ pub fn Festival.hand_out(edit self, id: CrewId) {
   }
 
   @admin.send(handing_out)
-  crew.worn = crew.zones
+  crew.worn = crew.zones.map(zone => Printed { id: zone, name: @grounds.zones[zone].name })
 }
 
 pub fn Festival.delete_crew(edit self, id: CrewId) {

@@ -103,7 +103,73 @@ test "a wristband isn't current once a name on it has gone to another zone" with
   })
 }
 
+// Fireworks is cut off, so it gets none.
+pub fn sample_with_wristbands() -> TestClient {
+  admin = sample_festival()
+  for crew in admin.send(Server.festival.overview()).crews {
+    if crew.plan is :routed(_) { hand_out(admin, crew.details.name) }
+  }
+
+  admin
+}
+
+// The crews that have this status on the Crews screen.
+pub fn crews_shown_as(organizer: TestClient, status: Str) -> List<Text> {
+  tab = organizer.open_tab("/crews")
+  statuses = tab.texts(css("tbody .status"))
+  var found = List<Text>()
+  for i, name in tab.texts(css("tbody .row-link")) {
+    if statuses[i] == status { found.push(name) }
+  }
+
+  tab.close()
+  found
+}
+
 // ## Through the page
+
+test "renaming a zone calls for a swap, unless the names are alike" with scenarios, test_tabs {
+  play(() => {
+    admin = sample_with_wristbands()
+    phone = crew_member(admin, "mo", "Medics").open_tab("/")
+    plans = admin.send(Server.festival.overview()).crews.map(crew => crew.plan)
+    rename_zone(admin, "Arena", "ARENA")
+    expect crews_shown_as(admin, "Handed out").size == 7
+
+    rename_zone(admin, "ARENA", "Main Field")
+    expect crews_shown_as(admin, "To swap")
+      == ["Cash Runners", "Coffee Cart", "Medics", "Noodle Bar", "Photographers"]
+    expect crews_shown_as(admin, "Handed out") == ["Artist Liaison", "Stagehands"]
+    expect admin.send(Server.festival.overview()).crews.map(crew => crew.plan) == plans
+    expect becomes_true(
+      2s,
+      () => phone.texts(css(".alert")) == [
+        "A zone has been renamed, so swap your wristband for this one. Arena is now Main Field.",
+      ],
+    )
+    expect admin.open_tab("/crews/{crew_named(admin, "Medics").id}").texts(css(".hand-out p"))
+      == ["The crew's wristband is out of date. Arena is now Main Field."]
+
+    rename_zone(admin, "Main Field", "Arena")
+    expect crews_shown_as(admin, "Handed out").size == 7
+  })
+}
+
+test "a crew is told the new names of the zones that it keeps, and not of those that it loses"
+    with scenarios, test_tabs {
+  play(() => {
+    admin = sample_with_wristbands()
+    switch_gate(admin, "Goods In")
+    rename_zone(admin, "Arena", "Main Field")
+    rename_zone(admin, "Service Road", "Cash Lane")
+    phone = crew_member(admin, "nia", "Noodle Bar").open_tab("/")
+    expect phone.texts(css(".alert")) == [
+      "Your route has changed, so swap your wristband for this one. "
+        + "Gains Backstage. Loses Loading Dock, Service Road. Arena is now Main Field.",
+    ]
+    expect not phone.received_text().contains("Cash Lane")
+  })
+}
 
 test "the desk hands out a wristband, and swaps it after a closure" with scenarios, test_tabs {
   play(() => {

@@ -1,7 +1,7 @@
 // Whether the wristbands on a crew's wrists are the ones that its route needs.
 import calls
 import icons { Icon }
-import ../../src/crew { BandStatus }
+import ../../src/crew { BandStatus, Swap }
 import ../../src/crews
 import ../../src/festival { ShownCrew }
 import ./effects { wristband_change }
@@ -22,13 +22,24 @@ pub fn standing_of(crew: ShownCrew) -> Standing {
   }
 }
 
+fn changes_zones(swap: Swap) -> Bool {
+  not swap.change.gains.is_empty() or not swap.change.loses.is_empty()
+}
+
+fn what_differs(swap: Swap) -> Text {
+  var parts = swap.renames.map(rename => "{rename.printed} is now {rename.today}.")
+  if changes_zones(swap) { parts.insert(0, wristband_change(swap.change)) }
+  parts.join(" ")
+}
+
 // For the crew.
 pub view BandAdvice(band: BandStatus) {
   match band {
     :not_handed_out => <p class="alert">"Collect this wristband from the organizers."</p>
-    :out_of_date(change) => {
+    :out_of_date(swap) => {
       <p class="alert warning" role="status">
-        "Your route has changed, so swap your wristband for this one. {wristband_change(change)}"
+        if changes_zones(swap) { "Your route has changed" } else { "A zone has been renamed" }
+        ", so swap your wristband for this one. {what_differs(swap)}"
       </p>
     }
     :current => {}
@@ -44,8 +55,8 @@ pub view HandOut(crew: ShownCrew) {
   } else {
     <div class="alert hand-out" class.warning={crew.band is :out_of_date(_)}>
       <p>
-        if crew.band is :out_of_date(change) {
-          "The crew's wristband is out of date. {wristband_change(change)}"
+        if crew.band is :out_of_date(swap) {
+          "The crew's wristband is out of date. {what_differs(swap)}"
         } else {
           "The crew hasn't collected this wristband yet."
         }
