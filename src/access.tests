@@ -13,7 +13,7 @@ import ./main { play }
 import ./people { id_of, invited }
 import ./plain_festival { small_festival }
 import ./sample { crew_named, sample_festival, zone_named }
-import ./wristbands { crew_member }
+import ./wristbands { crew_member, look_at_band }
 import ./zones { ZoneDetails }
 
 // This fails if a user can see or change what's another's, or use what's only for organizers. It
@@ -87,7 +87,7 @@ fn make_secret(admin: TestClient, secret: Secret, crew: ShownCrew, person_id: Te
   with_bar = Edit.of(details, CrewDetails { ..details, barred: [bar] })
   match secret {
     :barred | :cut_off => admin.post_call(Server.crews.update(id, with_bar))
-    :handed_out => admin.post_call(Server.crews.hand_out(id, Seen.of(wristband)))
+    :handed_out => admin.post_call(Server.crews.hand_out(id, look_at_band(admin, wristband)))
     :joined => admin.post_call(Server.people.join_crew(person_id, id))
     :added => admin.post_call(Server.crews.add(CrewDetails { ..details, name: "Auditors" }))
     :deleted => admin.post_call(Server.crews.delete(id, Seen.of(details)))
@@ -107,7 +107,7 @@ test "a crew can't tell another's bars, hand-out or people, or whether it exists
     outsiders = [member, stranger, anonymous()]
     for outsider in outsiders {
       try_edits(outsider)
-      _ = outsider.post_call(Server.crews.hand_out(other.id, Seen.of(other.wristband)))
+      _ = outsider.post_call(Server.crews.hand_out(other.id, look_at_band(admin, other.wristband)))
     }
 
     _ = worlds.secretly(

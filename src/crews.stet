@@ -3,8 +3,8 @@ import calls { Edit, Seen }
 import server/backend { Staff, Tx }
 import ./access
 import ./activity
-import ./crew { Crew, CrewId, has_just, max_crews }
-import ./entries { check_zone_exists, unique_name }
+import ./crew { Crew, CrewId, has_just, has_names_of, max_crews, Printed }
+import ./entries { as_read, check_zone_exists, unique_name }
 import ./grounds { Grounds, Name, ZoneId }
 import ./planner
 import ./rerouting
@@ -68,20 +68,24 @@ export mutation delete(
   }
 }
 
+// What a steward makes of one zone on a wristband.
+pub data SeenZone { id: ZoneId, name_as_read: Text }
+
 // Records that the crew was given the wristband that the organizer saw.
 export mutation hand_out(
   staff: Staff,
   edit db: State,
   edit tx: Tx,
   id: CrewId,
-  seen: Seen<List<ZoneId>>,
+  seen: Seen<List<SeenZone>>,
 ) {
   claim if succeeds {
     db.crew(id) is some(saved)
       and saved.handed_out is some(worn)
-      and has_just(worn, seen.value)
-      and saved.plan is :routed(route)
-      and every zone: ZoneId { seen.value.has(zone) == route.visits(zone) }
+      and as_seen(worn) == seen.value
+      and saved.plan is :routed(_)
+      and has_just(worn, saved.wristband())
+      and has_names_of(worn, (old db).grounds())
   }
 
   crew = access.crew(db, staff, id)
@@ -89,12 +93,17 @@ export mutation hand_out(
     fail calls.invalid("{crew.name} is cut off, so it has no wristband.")
   }
 
+  printed = crew.printed_wristband(access.grounds(db, staff))
   seen.check_unchanged(
-    crew.wristband(),
+    as_seen(printed),
     message: "This crew's wristband has just changed. Check the new one.",
   )
-  db.put_crew(id, Crew { ..crew, handed_out: crew.printed_wristband(access.grounds(db, staff)) })
+  db.put_crew(id, Crew { ..crew, handed_out: printed })
   activity.record(edit db, edit tx, "handed out the wristband of {crew.name}")
+}
+
+fn as_seen(wristband: [Printed]) -> List<SeenZone> {
+  wristband.map(zone => SeenZone { id: zone.id, name_as_read: as_read(zone.name) })
 }
 
 fn other_names(db: State, staff: Staff, id: CrewId) -> List<Text> {

@@ -4,13 +4,21 @@ import server/backend { Staff }
 import ./access
 import ./crew { BandStatus, Crew, CrewId, has_just, has_names_of }
 import ./crews { CrewDetails, details_of }
+import ./entries { as_read }
 import ./grounds { GateId, Grounds, Name, Score, Spot, ZoneId }
 import ./planner { Plan }
 import ./roles
 import ./route { Job }
 import ./state { State }
 
-pub data ShownZone { key id: ZoneId, name: Name, score: Score, spot: Spot, is_off_limits: Bool }
+pub data ShownZone {
+  key id: ZoneId,
+  name: Name,
+  name_as_read: Text,  // the same for any two names that are alike
+  score: Score,
+  spot: Spot,
+  is_off_limits: Bool,
+}
 
 pub data ShownGate {
   key id: GateId,
@@ -102,6 +110,7 @@ pub fn shown_zones(grounds: Grounds) -> List<ShownZone> {
     ShownZone {
       id,
       name: zone.name,
+      name_as_read: as_read(zone.name),
       score: zone.score,
       spot: zone.spot,
       is_off_limits: zone.is_off_limits,

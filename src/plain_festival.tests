@@ -10,6 +10,7 @@ import ./gates { GateDetails }
 import ./grounds { Gate, GateId, Grounds, Name, Score, Spot, Zone, ZoneId }
 import ./planner { Plan }
 import ./rerouting { cut_off_by, Effect }
+import ./wristbands { look_at_band }
 import ./zones { ZoneDetails }
 import ./people
 
@@ -205,7 +206,7 @@ pub fn Festival.edit_crew(edit self, id: CrewId, work: ZoneId, barred: List<Zone
 
 pub fn Festival.hand_out(edit self, id: CrewId) {
   edit crew = @crews[id]
-  handing_out = Server.crews.hand_out(id, Seen.of(crew.zones))
+  handing_out = Server.crews.hand_out(id, look_at_band(@admin, crew.zones))
   if crew.plan is some(:cut_off(_)) {
     expect @admin.send(handing_out) fails e and e.kind is :invalid
     return

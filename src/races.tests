@@ -11,6 +11,7 @@ import ./gates { GateDetails }
 import ./main { play }
 import ./people { invited }
 import ./plain_festival { Festival }
+import ./wristbands { look_at_band }
 
 // Whether the closure and the rival's change were accepted, and how many crews are then cut off.
 type Ending = (Bool, Bool, Int)
@@ -92,7 +93,8 @@ fn interfere(organizer: TestClient, rival: Rival, screen: Screen) -> Reply {
     :narrow_detour => make_one_way(organizer, screen.site.gates[1])
     :bar_from_yard => organizer.post_call(Server.crews.update(crew_id, Edit.of(details, barred)))
     :add_barred_crew => organizer.post_call(Server.crews.add(barred))
-    :hand_out => organizer.post_call(Server.crews.hand_out(crew_id, Seen.of(wristband)))
+    :hand_out =>
+      organizer.post_call(Server.crews.hand_out(crew_id, look_at_band(organizer, wristband)))
   }
 }
 

@@ -4,12 +4,12 @@ import test_tabs { becomes_true, css, wait }
 import server/scenarios { anonymous, TestClient }
 import ./account { joined }
 import ./closures { switch_gate }
-import ./grounds { Name }
+import ./grounds { Name, ZoneId }
 import ./main { play }
-import ./people { id_of }
+import ./people { id_of, invited }
 import ./sample { crew_named, sample_festival, zone_named }
 import ./zones { ZoneDetails }
-import ./crews
+import ./crews { SeenZone }
 
 pub fn crew_member(organizer: TestClient, name: Str, crew: Str) -> TestClient {
   person = joined(name)
@@ -17,9 +17,16 @@ pub fn crew_member(organizer: TestClient, name: Str, crew: Str) -> TestClient {
   person
 }
 
+// A wristband with these zones, as the organizer's screen would show it now.
+pub fn look_at_band(organizer: TestClient, ids: [ZoneId]) -> Seen<List<SeenZone>> {
+  zones = copy organizer.send(Server.festival.overview()).zones
+  shown = ids.filter_map(id => zones.first_where(zone => zone.id == id))
+  Seen.of(shown.map(zone => SeenZone { id: zone.id, name_as_read: zone.name_as_read }))
+}
+
 pub fn hand_out(organizer: TestClient, crew: Str) {
   ShownCrew { id, wristband, .. } = crew_named(organizer, crew)
-  organizer.send(Server.crews.hand_out(id, Seen.of(wristband)))
+  organizer.send(Server.crews.hand_out(id, look_at_band(organizer, wristband)))
 }
 
 pub fn rename_zone(organizer: TestClient, zone: Str, new_name: Name) {
@@ -62,12 +69,42 @@ test "a wristband isn't marked as handed out if it changed on the way to the des
   play(() => {
     admin = sample_festival()
     (medics, coffee) = (crew_named(admin, "Medics"), crew_named(admin, "Coffee Cart"))
+    seen = look_at_band(admin, medics.wristband)
     switch_gate(admin, "Goods In")
-    expect admin.send(Server.crews.hand_out(medics.id, Seen.of(medics.wristband))) fails e
+    expect admin.send(Server.crews.hand_out(medics.id, seen)) fails e
       and e.message.contains("has just changed")
-    expect admin.send(Server.crews.hand_out(coffee.id, Seen.of(coffee.wristband))) fails e
-      and e.message == "Coffee Cart is cut off, so it has no wristband."
+    expect admin.send(
+      Server.crews.hand_out(coffee.id, look_at_band(admin, coffee.wristband))
+    ) fails e and e.message == "Coffee Cart is cut off, so it has no wristband."
     expect crew_named(admin, "Medics").band is :not_handed_out
+  })
+}
+
+table Renaming | zone: Str     | new_name: Str | status: Str {
+  on_wristband | "Arena"       | "Main Field"  | "To collect"
+  alike        | "Arena"       | "ARENA"       | "Handed out"
+  elsewhere    | "Cash Office" | "Vault"       | "Handed out"
+}
+
+test "a hand-out is refused if a name on it has changed since the organizer looked"
+    with scenarios, test_tabs {
+  (renaming, has_screen_followed) = (each(Renaming.all), each(false, true))
+  play(() => {
+    (admin, (olu, _)) = (sample_festival(), invited("olu", :organizer))
+    medics = crew_named(admin, "Medics")
+    (desk, seen) = (admin.open_tab("/crews/{medics.id}"), look_at_band(admin, medics.wristband))
+    rename_zone(olu, renaming.zone, Name(renaming.new_name))
+    if has_screen_followed {
+      wait(2s)
+      desk.click("Mark as handed out")
+    } else if renaming is :on_wristband {
+      expect admin.send(Server.crews.hand_out(medics.id, seen)) fails e
+        and e.message.contains("has just changed")
+    } else {
+      admin.send(Server.crews.hand_out(medics.id, seen))
+    }
+
+    expect crews_shown_as(olu, renaming.status).has("Medics")
   })
 }
 
@@ -83,7 +120,7 @@ test "when a gate reopens, a tie goes back to the wristband that the crew wears"
     })))
 
     medics = crew_named(admin, "Medics")
-    admin.send(Server.crews.hand_out(medics.id, Seen.of(medics.wristband)))
+    hand_out(admin, "Medics")
 
     switch_gate(admin, "Goods In")
     expect crew_named(admin, "Medics").band is :out_of_date(_)

@@ -2,8 +2,8 @@
 import calls
 import icons { Icon }
 import ../../src/crew { BandStatus, Swap }
-import ../../src/crews
-import ../../src/festival { ShownCrew }
+import ../../src/crews { SeenZone }
+import ../../src/festival { ShownCrew, ShownZone }
 import ./effects { wristband_change }
 
 pub table Standing | label: Str   | tone: HtmlName {
@@ -47,8 +47,11 @@ pub view BandAdvice(band: BandStatus) {
 }
 
 // For whoever is at the wristband desk.
-pub view HandOut(crew: ShownCrew) {
-  live decision = calls.deciding_on(crew.wristband)
+pub view HandOut(crew: ShownCrew, zones: [ShownZone]) {
+  live shown = crew.wristband
+    .filter_map(id => zones.first_where(zone => zone.id == id))
+    .map(zone => SeenZone { id: zone.id, name_as_read: zone.name_as_read })
+  live decision = calls.deciding_on(@shown)
 
   if crew.band is :current {
     <p class="alert success">"The crew has this wristband."</p>

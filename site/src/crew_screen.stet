@@ -23,7 +23,7 @@ view CrewScreen(id: Text) at "/crews/{id}" in Shell {
     <div class="pass">
       <div class="stack">
         <CrewPlan crew={crew} zones={@overview.zones} gates={@overview.gates}>
-          <HandOut crew={crew}/>
+          <HandOut crew={crew} zones={@overview.zones}/>
         </CrewPlan>
         if crew.plan is :cut_off(_) { <Remedies crew_id={crew.id}/> }
       </div>
