@@ -34,6 +34,7 @@ Who may do what:
 - A crew sees only the zones and gates of its own route, and not the rest of the site.
 - Wristbands are handed out by crew, and not by person. Renaming a crew doesn't call for a swap.
 - A wristband is to swap while a zone on it has a different name than was printed, unless the two are alike enough to count as duplicates. The notice gives both names. A zone that the swap loses goes by its printed name alone, since a crew sees only its own route.
+- A zone's new name can't be saved until the form has said how many crews it would make swap. That counts those whose wristband is current, and not those that have to swap already.
 - A hand-out is refused if the wristband's zones have changed since the organizer looked, or a name on it has changed in that way.
 - No two zones, gates or crews may have names that differ only in case, spacing, invisible characters or the form of a letter, such as "Main Stage" and "main  stage". Letters of different alphabets count as different, even if they look alike.
 - Inviting someone again before they've accepted replaces their name, role and crew with the new ones, even if that's no crew.

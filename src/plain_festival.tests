@@ -79,8 +79,11 @@ pub fn Festival.rename_zone(edit self, id: ZoneId, name: Name) {
     return
   }
 
+  forecast = @admin.send(Server.zones.swaps_if_renamed(id, name))
+  current = @crews.keys().filter(crew => @is_current(crew, @crews[crew].zones))
   _ = @admin.send(renaming)
   @grounds.zones[id] = Zone { ..@grounds.zones[id], name }
+  expect forecast == current.count(crew => not @is_current(crew, @crews[crew].zones))
 }
 
 // Whether the crew wears just the zones of this route, each by the name that it has today.

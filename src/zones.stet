@@ -29,6 +29,17 @@ export mutation add(staff: Staff, edit db: State, edit tx: Tx, details: ZoneDeta
   id
 }
 
+// How many crews have a current wristband that this name would make them swap.
+export query swaps_if_renamed(staff: Staff, db: State, id: ZoneId, name: Name?) -> Int {
+  before = access.grounds(db, staff)
+  (some(zone), some(typed)) = (before.zones.get(id), name) else return 0
+  var after = copy before
+  after.zones[id] = Zone { ..zone, name: typed }
+  access.crews(db, staff).count((_, crew) => {
+    crew.band_status(before) is :current and crew.band_status(after) is not :current
+  })
+}
+
 export mutation update(
   staff: Staff,
   edit db: State,

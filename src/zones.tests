@@ -1,10 +1,11 @@
-import test_tabs { css }
+import test_tabs { css, wait }
 import server/scenarios
 import ../share/map_size { zone_height, zone_width }
 import ./account { signed_in }
 import ./crews { CrewDetails }
 import ./main { play }
 import ./sample { crew_named, sample_festival, zone_named }
+import ./wristbands { sample_with_wristbands }
 
 test "an organizer adds zones, and is told what's wrong with a bad one" with scenarios, test_tabs {
   play(() => {
@@ -52,6 +53,34 @@ test "raising a zone's score sends crews round it" with scenarios, test_tabs {
     expect crew_named(admin, "Noodle Bar").score == 13
       and crew_named(admin, "Coffee Cart").score == 14
     expect tab.is_visible("On 1 wristband")
+  })
+}
+
+test "the form says how many crews a name would make swap, before it can be saved"
+    with scenarios, test_tabs {
+  play(() => {
+    admin = sample_with_wristbands()
+    tab = admin.open_tab("/map")
+    tab.click("Zone Arena")
+    tab.click("Edit zone")
+    expect tab.count(css("dialog .alert")) == 0
+    tab.type("Name", "ARENA")
+    expect tab.texts(css("dialog .alert")) == ["This name makes no crew swap its wristband."]
+
+    tab.set_network(:offline)
+    tab.type("Name", "Main Field")
+    expect tab.is_disabled("Save")
+    tab.set_network(:ok)
+    wait(10s)
+    expect tab.texts(css("dialog .alert")) == ["With this name, 5 crews would have to swap."]
+    expect crew_named(admin, "Medics").band is :current
+    tab.click("Save")
+    expect crew_named(admin, "Medics").band is :out_of_date(_)
+
+    // Those five have to swap already.
+    tab.click("Edit zone")
+    tab.type("Name", "Big Field")
+    expect tab.texts(css("dialog .alert")) == ["This name makes no crew swap its wristband."]
   })
 }
 

@@ -7,13 +7,13 @@ ADMIN = {"email": "admin@example.com", "password": "a-long-password"}
 browser = urllib.request.build_opener(urllib.request.HTTPCookieProcessor(http.cookiejar.CookieJar()))
 
 
-def call(name, **arguments):
+def call(name, /, **arguments):
     headers = {"content-type": "application/json", "origin": URL}
     request = urllib.request.Request(f"{URL}/_calls/{name}", json.dumps(arguments).encode(), headers)
     return json.loads(browser.open(request, timeout=30).read() or "null")
 
 
-def timed(name, **arguments):
+def timed(name, /, **arguments):
     began = time.monotonic()
     result = call(name, **arguments)
     seconds = time.monotonic() - began
@@ -23,7 +23,7 @@ def timed(name, **arguments):
 
 
 # The quickest of three, since a busy machine can hold up any one call.
-def cost(name, **arguments):
+def cost(name, /, **arguments):
     def once():
         began = time.monotonic()
         timed(name, **arguments)
@@ -90,6 +90,14 @@ def fill(layout, share_one_way):
     expect_full("crews/add", crew(200))
 
 
+def hand_out_all(site):
+    as_read = {zone["id"]: zone["name_as_read"] for zone in site["zones"]}
+    for crew in site["crews"]:
+        if crew["wristband"]:
+            seen = [{"id": id, "name_as_read": as_read[id]} for id in crew["wristband"]]
+            call("crews/hand_out", id=crew["id"], seen=seen)
+
+
 def every_query():
     for file in sorted((pathlib.Path(__file__).parent.parent / "src").glob("*.stet")):
         for name in re.findall(r"^export query (\w+)", file.read_text(), re.MULTILINE):
@@ -100,12 +108,14 @@ def try_out(layout, share_one_way):
     print(layout.__name__)
     fill(layout, share_one_way)
     site = call("festival/overview")
+    hand_out_all(site)
     crew, spare = site["crews"][0], site["gates"][-1]
     details = {part: spare[part] for part in ["name", "from", "to", "is_one_way"]}
     arguments = {
         "advice/remedies": {"crew_id": crew["id"]},
         "closures/forecast": {"barrier": {"gate": spare["id"]}},
         "gates/forecast": {"id": spare["id"], "details": details},
+        "zones/swaps_if_renamed": {"id": crew["wristband"][0], "name": "Main Field"},
     }
 
     # An open screen runs its queries again after every save. So none may cost much more than a save

@@ -72,10 +72,10 @@ pub view FormDialog(title: Str, on.close, children: view()) {
   </dialog.Dialog>
 }
 
-pub view FormButtons(verb: Str, on.cancel) {
+pub view FormButtons(verb: Str, is_waiting: Bool = false, on.cancel) {
   <footer>
     <button type="button" on.click={on.cancel()}>"Cancel"</button>
-    <button class="primary">{verb}</button>
+    <button class="primary" disabled={is_waiting}>{verb}</button>
   </footer>
 }
 

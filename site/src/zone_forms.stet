@@ -24,6 +24,8 @@ pub view NewZoneDialog(on.close) {
 
 pub view EditZoneDialog(id: Int, details: ZoneDetails, on.close) {
   var draft = Draft.of(details)
+  live new_name = if @draft.name.value() == details.name { none } else { @draft.name.value() }
+  live swaps = Server.zones.swaps_if_renamed(id, @new_name)
 
   <FormDialog title="Edit zone" on.close={on.close()}>
     <form
@@ -35,9 +37,24 @@ pub view EditZoneDialog(id: Int, details: ZoneDetails, on.close) {
       }
     >
       <ZoneFields draft={edit @draft}/>
-      <FormButtons verb="Save" on.cancel={on.close()}/>
+      if @new_name is not none { <SwapForecast swaps={@swaps}/> }
+      <FormButtons
+        verb="Save"
+        is_waiting={@new_name is not none and @swaps is none}
+        on.cancel={on.close()}
+      />
     </form>
   </FormDialog>
+}
+
+view SwapForecast(swaps: Int?) {
+  <p class="alert" class.warning={(swaps else 0) > 0} role="status" aria-busy={swaps is none}>
+    match swaps {
+      none => "Working out who this affects…"
+      some(0) => "This name makes no crew swap its wristband."
+      some(count) => "With this name, {count.with_noun("crew", "crews")} would have to swap."
+    }
+  </p>
 }
 
 view ZoneFields(edit draft: Draft<ZoneDetails>) {
