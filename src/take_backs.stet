@@ -1,0 +1,1 @@
+// The wristbands that should no longer be worn.
