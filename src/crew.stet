@@ -27,7 +27,7 @@ pub data Rename { printed: Text, today: Text }
 // `renames` has only the zones that stay on the wristband, since a crew isn't told of any others.
 pub data Swap { change: BandChange, renames: List<Rename> }
 
-pub type BandStatus = not_handed_out | current | out_of_date(Swap)
+pub type BandStatus = not_handed_out | current | out_of_date(Swap) | to_take_back
 
 // The zones that its route needs. A crew that's cut off needs none.
 pub fn Crew.wristband(self) -> List<ZoneId> {
@@ -50,6 +50,9 @@ pub fn Crew.band_status(self, grounds: Grounds) -> BandStatus {
   // one by a name that it no longer has.
   claim (result is :current)
     == (@handed_out is some(worn) and has_just(worn, @wristband()) and has_names_of(worn, grounds))
+
+  // A crew that's cut off has nothing to swap its wristband for.
+  claim (result is :to_take_back) == (@handed_out is not none and @plan is :cut_off(_))
 
   worn = @handed_out else return :not_handed_out
   needed = @printed_wristband(grounds)

@@ -56,6 +56,7 @@ pub spec fn ShownCrew.is_true_of(self, crew: Crew, grounds: Grounds) -> Bool {
   is_same_crew
     and follows_route
     and (@band is :not_handed_out) == (crew.handed_out is none)
+    and (@band is :to_take_back) == (crew.handed_out is not none and crew.plan is :cut_off(_))
     and (@band is :current)
       == (crew.handed_out is some(worn)
         and has_just(worn, @wristband)

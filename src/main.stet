@@ -18,12 +18,13 @@ import ./privacy  // so that its proof is checked
 import ./routes
 import ./state { database }
 
-// Only these can look inside a saved crew, or the record of activity. This doesn't cover a copy of
-// what's in one.
+// Only these can look inside a saved crew, the record of activity or the list to take back. This
+// doesn't cover a copy of what's in one.
 claim never uses private_rows.read_as except [
   access.own_crew,
   access.read_as_organizer,
   state.State.invariants,
+  state.State.rules,
 ]
 
 fn main() {

@@ -5,6 +5,7 @@ import server/store
 import ./account
 import ./crew { Crew, CrewId }
 import ./state { Entry, State }
+import ./take_backs { TakeBack }
 import ./wristbands { Pass }
 
 // Every query that doesn't take `Staff`. Add a case for each new one.
@@ -31,10 +32,12 @@ pub data CrewTables {
   crews: store.Table<CrewId, Private<Crew>>,
   memberships: store.Table<Text, CrewId>,
   activity: store.Table<Text, Private<Entry>>,
+  take_backs: store.Table<Text, Private<TakeBack>>,
 }
 
 // Put any other crews at all in place of the saved ones, with any other people in them, and any
-// other record of activity. If the user's own crew is as it was, then so is each reply or refusal.
+// other record of activity or list to take back. If the user's own crew is as it was, then so is
+// each reply or refusal.
 pub fn other_crews_change_no_reply(
   edit db: State,
   user: User,
@@ -48,8 +51,8 @@ pub fn other_crews_change_no_reply(
   if own_id is some(id) and others.crews.get(id) != db.crews.get(id) { return proof_only(true) }
 
   before = outcome(() => reply_to(query, user, db))
-  CrewTables { crews, memberships, activity } = take others
-  (db.crews, db.memberships, db.activity) = (crews, memberships, activity)
+  CrewTables { crews, memberships, activity, take_backs } = take others
+  (db.crews, db.memberships, db.activity, db.take_backs) = (crews, memberships, activity, take_backs)
   after = outcome(() => reply_to(query, user, db))
   proof_only(identical(before, after))
 }

@@ -1,17 +1,19 @@
 // What the server saves, and the rules that it follows. Rows are held in memory, and each change is
 // synced to a log on disk before the reply is sent.
 part valid_state
+part worn_wristbands
 
 import server/members
 import server/private_rows { Private }
 import server/saved_state
 import server/store
-import ./crew { Crew, CrewId }
+import ./crew { Crew, CrewId, Printed }
 import ./grounds { Gate, GateId, Grounds, Zone, ZoneId }
 import ./planner { Plan }
 import ./rerouting { Effect }
 import ./roles { Role }
 import ./route { is_the_same_on_both, Job, Route, same_choices }
+import ./take_backs { TakeBack }
 
 // A form shows the message that follows each `where`.
 pub type UserName = Text
@@ -29,7 +31,8 @@ pub type State {
 
   // These are private, and main.stet lists who may look inside. A crew is the owner of its own row.
   pub crews: store.Table<CrewId, Private<Crew>> = store.Table(),
-  pub activity: store.Table<Text, Private<Entry>> = store.Table(),  // oldest first
+  pub activity: store.Table<Text, Private<Entry>> = store.Table(),       // oldest first
+  pub take_backs: store.Table<Text, Private<TakeBack>> = store.Table(),  // oldest first
 
   last_id: Int = 0,
 }
@@ -86,7 +89,7 @@ pub State is saved_state.Stored {
   // This runs after every change, whichever mutation, job or sign-up made it. If a rule is broken,
   // nothing is saved.
   fn rules(before: State, after: State, edit tx: saved_state.Tx) {
-    State { names, zones, gates, crews, memberships, activity, last_id: _ } = after
+    State { names, zones, gates, crews, memberships, activity, take_backs, last_id: _ } = after
     is_organizer = tx.role >= Role.organizer.rank()
 
     only_own_name = names.all_changes(before.names, (member_id, _, _) => member_id == tx.user_id)
@@ -107,6 +110,15 @@ pub State is saved_state.Stored {
     same_people = memberships.all_changes(before.memberships, (_, _, _) => false)
     kept_people = tx.keeps_rule("only organizers say who is in a crew", same_people or is_organizer)
     proved require kept_people
+
+    same_list = take_backs.all_changes(before.take_backs, (_, _, _) => false)
+    kept_list =
+      tx.keeps_rule("only organizers change the list to take back", same_list or is_organizer)
+    proved require kept_list
+
+    is_starting_over = tx.role >= Role.admin.rank() and activity.size() == 0 and crews.size() == 0
+    are_tracked = is_starting_over or after.tracks_wristbands_of(before, tx.members)
+    tx.guard_rule("no wristband that's out is forgotten", are_tracked)
 
     only_added = activity.all_old_rows(before.activity, _ => false)
     tx.guard_rule("only an admin clears the record", only_added or tx.role >= Role.admin.rank())

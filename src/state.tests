@@ -11,8 +11,17 @@ fn band_on(db: State) -> Crew {
   Crew { name: "Band", job, plan: planner.plan(db.grounds(), job), planned_at: Moment.epoch() }
 }
 
+fn record(edit db: State, id: Text) {
+  entry = Entry { at: Moment.epoch(), user_id: "bo", what: "closed a gate", effects: [] }
+  db.activity.insert(id, Private("organizers", entry))
+}
+
 // Returns whether the rules let Ann make this edit to a small festival.
 fn is_allowed(role: Role, make_edit: fn(edit State)) -> Bool {
+  is_allowed_after(_ => {}, role, make_edit)
+}
+
+fn is_allowed_after(set_up: fn(edit State), role: Role, make_edit: fn(edit State)) -> Bool {
   var before = State {}
   before.zones.insert(1, Zone { name: "Camp", score: 0 })
   before.zones.insert(2, Zone { name: "Stage", score: 8 })
@@ -21,8 +30,8 @@ fn is_allowed(role: Role, make_edit: fn(edit State)) -> Bool {
   before.gates.insert(4, stage_door)
   before.gates.insert(5, Gate { ..stage_door, to: 3 })
   before.put_crew("band", band_on(before))
-  entry = Entry { at: Moment.epoch(), user_id: "bo", what: "closed a gate", effects: [] }
-  before.activity.insert("1", Private("organizers", entry))
+  record(edit before, "1")
+  set_up(edit before)
   var after = copy before, tx = saved_state.fake_tx("ann", Moment.epoch(), role.rank())
   make_edit(edit after)
   saved_state.run_rules(before, after, edit tx)
@@ -131,4 +140,48 @@ test "only organizers say who is in a crew, and that crew has to exist" {
 test "only an admin clears the record" {
   expect is_allowed(:admin, db => db.activity.remove("1"))
   expect not is_allowed(:organizer, db => db.activity.remove("1"))
+}
+
+// ## Wristbands that are out
+
+const worn: List<Printed> = [Printed { id: 1, name: "Camp" }, Printed { id: 2, name: "Stage" }]
+
+fn hand_out(edit db: State) {
+  db.put_crew("band", Crew { ..band_on(db), handed_out: worn })
+}
+
+fn list(edit db: State, wearer_id: Text, zones: [Printed]) {
+  entry = TakeBack { wearer_id, wearer: "Band", crew: "Band", reason: :crew_deleted, zones }
+  db.take_backs.put("1", Private("organizers", entry))
+}
+
+test "only organizers add to the list to take back" {
+  expect is_only_for_organizers(db => list(edit db, "band", worn))
+}
+
+test "a crew that wears a wristband only goes if that very one is listed" {
+  (wearer_id, zone_count) = (each("band", "other"), each(1, 2))
+  expect not is_allowed_after(hand_out, :admin, db => db.crews.remove("band"))
+  expect (wearer_id == "band" and zone_count == 2) == is_allowed_after(hand_out, :admin, db => {
+    db.crews.remove("band")
+    list(edit db, wearer_id, worn[..zone_count])
+  })
+}
+
+test "a crew that has a route doesn't lose its wristband" {
+  expect not is_allowed_after(hand_out, :admin, db => db.put_crew("band", band_on(db)))
+}
+
+test "an entry is never edited, and only goes with a line in the record" {
+  expect not is_allowed_after(
+    db => list(edit db, "band", worn),
+    :admin,
+    db => list(edit db, "band", []),
+  )
+  (role, is_recorded) = (each(Role.crew, Role.organizer), each(true, false))
+  expect (role is :organizer and is_recorded)
+    == is_allowed_after(db => list(edit db, "band", worn), role, db => {
+      db.take_backs.remove("1")
+      if is_recorded { record(edit db, "2") }
+    })
 }

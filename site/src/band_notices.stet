@@ -16,6 +16,7 @@ pub table Standing | label: Str   | tone: HtmlName {
 pub fn standing_of(crew: ShownCrew) -> Standing {
   if crew.plan is :cut_off(_) { return :cut_off }
   match crew.band {
+    :to_take_back => :cut_off
     :not_handed_out => :to_collect
     :out_of_date(_) => :to_swap
     :current => :ready
@@ -42,7 +43,7 @@ pub view BandAdvice(band: BandStatus) {
         ", so swap your wristband for this one. {what_differs(swap)}"
       </p>
     }
-    :current => {}
+    :current | :to_take_back => {}
   }
 }
 
