@@ -1,10 +1,11 @@
 # Notes
 
 ## Open questions
-- **Should organizers be told to take a wristband back?** They aren't. A crew that's cut off shows only as cut off, though the wristband that it wears may still open the very zone that was just put off limits. Nor is anything said when a crew is deleted or a person leaves it. The alternative is a list of wristbands to collect.
 
 ## Rules that must always hold
 - A wristband lists exactly the zones on the crew's route in and out. One that's shown as current names exactly those zones, as they're called today.
+- Until an admin starts over, every wristband that's out is shown as current, to swap or to take back.
+- Only organizers see or change the list of wristbands to take back.
 - A crew has a route, or is told that it's cut off. It's only cut off if there's really no way in and back out.
 - No route uses a closed gate, goes the wrong way through a one-way gate, or enters a zone that's off limits to that crew.
 - No other route has a lower total score.
@@ -36,6 +37,10 @@ Who may do what:
 - A wristband is to swap while a zone on it has a different name than was printed, unless the two are alike enough to count as duplicates. The notice gives both names. A zone that the swap loses goes by its printed name alone, since a crew sees only its own route.
 - A zone's new name can't be saved until the form has said how many crews it would make swap. That counts those whose wristband is current, and not those that have to swap already.
 - A hand-out is refused if the wristband's zones have changed since the organizer looked, or a name on it has changed in that way.
+- A crew that's cut off and wears a wristband is on the list to take back. If it gets a route first, the entry goes, and its wristband is current or to swap.
+- A crew that's deleted while it wears one gets one entry, and its people get none.
+- A person gets an entry, with the wristband that their crew wears, each time that they're disabled while in it, or leave it in any other way. That includes being moved, invited again into another crew or none, or having their invitation withdrawn. Someone who's already disabled gets none for leaving.
+- An entry for a person or a deleted crew stays as it was written until it's marked, or an admin starts over.
 - No two zones, gates or crews may have names that differ only in case, spacing, invisible characters or the form of a letter, such as "Main Stage" and "main  stage". Letters of different alphabets count as different, even if they look alike.
 - Inviting someone again before they've accepted replaces their name, role and crew with the new ones, even if that's no crew.
 - Anyone can create an account, with a code that's mailed to them.

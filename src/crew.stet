@@ -49,12 +49,13 @@ pub fn Crew.band_status(self, grounds: Grounds) -> BandStatus {
   // Nobody is told that their wristband will do if it lacks a zone, opens one too many, or calls
   // one by a name that it no longer has.
   claim (result is :current)
-    == (@handed_out is some(worn) and has_just(worn, @wristband()) and has_names_of(worn, grounds))
+    == (@plan is :routed(_) and @handed_out is some(worn) and has_just(worn, @wristband()) and has_names_of(worn, grounds))
 
   // A crew that's cut off has nothing to swap its wristband for.
   claim (result is :to_take_back) == (@handed_out is not none and @plan is :cut_off(_))
 
   worn = @handed_out else return :not_handed_out
+  if @plan is :cut_off(_) { return :to_take_back }
   needed = @printed_wristband(grounds)
   (change, renames) = (band_change(worn, needed), renames_between(worn, needed))
   if change.gains.is_empty() and change.loses.is_empty() and renames.is_empty() { return :current }

@@ -10,6 +10,7 @@ import ./planner
 import ./rerouting
 import ./route { Job }
 import ./state { State }
+import ./take_backs
 
 pub data CrewDetails { name: Name, start: ZoneId, work: ZoneId, barred: List<ZoneId> = [] }
 
@@ -62,6 +63,7 @@ export mutation delete(
   crew = access.crew(db, staff, id)
   seen.check_unchanged(details_of(crew))
   db.crews.remove(id)
+  take_backs.add_deleted_crew(edit db, edit tx, id, crew)
   activity.record(edit db, edit tx, "deleted the crew {crew.name}")
   for (person_id, crew_id) in db.memberships.all().to_list() {
     if crew_id == id { db.memberships.remove(person_id) }

@@ -58,7 +58,7 @@ pub spec fn ShownCrew.is_true_of(self, crew: Crew, grounds: Grounds) -> Bool {
     and (@band is :not_handed_out) == (crew.handed_out is none)
     and (@band is :to_take_back) == (crew.handed_out is not none and crew.plan is :cut_off(_))
     and (@band is :current)
-      == (crew.handed_out is some(worn)
+      == (crew.plan is :routed(_) and crew.handed_out is some(worn)
         and has_just(worn, @wristband)
         and has_names_of(worn, grounds))
 }
@@ -90,6 +90,7 @@ export mutation clear(staff: Staff, edit db: State, seen: Seen<Text>) {
   _ = db.gates.remove_range(:all)
   _ = db.zones.remove_range(:all)
   _ = db.activity.remove_range(:all)
+  _ = db.take_backs.remove_range(:all)
 }
 
 pub fn shown_crew(id: CrewId, crew: Crew, grounds: Grounds) -> ShownCrew {

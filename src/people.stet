@@ -16,6 +16,7 @@ import ./crew { CrewId }
 import ./roles
 import ./roles { Role }
 import ./state { database, State }
+import ./take_backs
 
 // If the role went to whoever joined first, a stranger could take over a new server. If no admin
 // can sign in, a new ADMIN_EMAIL adds another, who can then disable the old ones.
@@ -63,18 +64,25 @@ fn crew_of(db: State, staff: Staff, person_id: Str) -> CrewLabel? {
 }
 
 // A person is in one crew at most, so this takes them out of any other.
-export mutation join_crew(staff: Staff, edit db: State, id: Text, crew_id: CrewId) {
+export mutation join_crew(staff: Staff, edit db: State, edit tx: Tx, id: Text, crew_id: CrewId) {
   _ = access.crew(db, staff, crew_id)
   if not db.names.has(id) {
     fail calls.not_found("That person's invitation has been withdrawn.")
   }
 
-  db.memberships.put(id, crew_id)
+  set_crew(edit db, edit tx, staff, id, crew_id)
 }
 
 // If someone has moved them to another crew meanwhile, they stay there.
-export mutation leave_crew(_: Staff, edit db: State, id: Text, crew_id: CrewId) {
-  if db.memberships.get(id) == crew_id { db.memberships.remove(id) }
+export mutation leave_crew(staff: Staff, edit db: State, edit tx: Tx, id: Text, crew_id: CrewId) {
+  if db.memberships.get(id) == crew_id { set_crew(edit db, edit tx, staff, id, none) }
+}
+
+// Every move into or out of a crew comes here, so that a wristband doesn't leave with the person.
+fn set_crew(edit db: State, edit tx: Tx, staff: Staff, id: Text, crew_id: CrewId?) {
+  if db.memberships.get(id) == crew_id { return }
+  take_backs.add_person(edit db, edit tx, staff, id, :left_crew)
+  if crew_id is some(joined) { db.memberships.put(id, joined) } else { db.memberships.remove(id) }
 }
 
 // Adds a member, and mails them a link. Until they've used it, inviting them again sends a new one,
@@ -101,20 +109,16 @@ Invitation is backend.Change {
     member = password_reset.invite(edit tx, @email, members.as_staff(staff), database)
     members.set_role(edit tx, member.id, @role.rank(), members.as_staff(staff), database)
     db.names.put(member.id, @name)
-    if @crew_id is some(id) {
-      _ = access.crew(db, staff, id)
-      db.memberships.put(member.id, id)
-    } else {
-      db.memberships.remove(member.id)
-    }
+    if @crew_id is some(id) { _ = access.crew(db, staff, id) }
+    set_crew(edit db, edit tx, staff, member.id, @crew_id)
   }
 }
 
 // Removes someone who hasn't accepted, which ends their link and frees their address.
 export mutation withdraw(staff: Staff, edit db: State, edit tx: Tx, id: Text) {
+  set_crew(edit db, edit tx, staff, id, none)
   members.withdraw_invitation(edit tx, id, members.as_staff(staff), database)
   db.names.remove(id)
-  db.memberships.remove(id)
 }
 
 export mutation set_role(staff: Staff, edit _db: State, edit tx: Tx, id: Text, role: Role) {
@@ -125,12 +129,13 @@ export mutation set_role(staff: Staff, edit _db: State, edit tx: Tx, id: Text, r
 // For someone who has left. They're signed out and can't sign in, and their rows stay.
 export mutation set_disabled(
   staff: Staff,
-  edit _db: State,
+  edit db: State,
   edit tx: Tx,
   id: Text,
   is_disabled: Bool,
 ) {
   if is_disabled {
+    take_backs.add_person(edit db, edit tx, staff, id, :disabled)
     members.disable(edit tx, id, members.as_staff(staff), database)
   } else {
     members.enable(edit tx, id, members.as_staff(staff), database)

@@ -13,6 +13,7 @@ import ./people
 import ./reset
 import ./sample
 import ./state { database }
+import ./take_backs
 import ./wristbands
 import ./zones
 
@@ -35,6 +36,7 @@ pub fn add(edit router: backend.Router) {
   people.add_routes(edit router)
   reset.add_routes(edit router)
   sample.add_routes(edit router)
+  take_backs.add_routes(edit router)
   wristbands.add_routes(edit router)
   zones.add_routes(edit router)
   backend.add_sign_out(edit router, database)

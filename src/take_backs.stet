@@ -1,8 +1,63 @@
-// The wristbands that should no longer be worn.
-import ./crew { Printed }
+// The wristbands that should no longer be worn. A cut-off crew's is listed for as long as it's cut
+// off, and so has no row of its own. The others are saved until they're taken back.
+import server/backend { Staff, Tx }
+import server/private_rows { Private }
+import ./access
+import ./account
+import ./crew { Crew, CrewId, Printed }
+import ./state { State }
 
 pub type Reason = cut_off | crew_deleted | left_crew | disabled
 
 // Whoever wears it is a crew, or else a person who was in `crew`. The names are as they were when
 // it was listed, since it may outlast any of them.
-pub data TakeBack { wearer_id: Text, wearer: Text, crew: Text, reason: Reason, zones: List<Printed> }
+pub data TakeBack {
+  wearer_id: Text,
+  wearer: Text,
+  crew: Text,
+  reason: Reason,
+  zones: List<Printed>,
+}
+
+// `id` is that of a crew that's cut off, or else of a saved row.
+pub data Listed { key id: Text, wearer: Text, crew: Text, reason: Reason, zones: List<Printed> }
+
+// ## Adding to the list
+
+pub fn add_deleted_crew(edit db: State, edit tx: Tx, id: CrewId, crew: Crew) {
+  entry = of_crew(id, crew, :crew_deleted) else return
+  db.take_backs.insert(tx.new_id(), Private("organizers", entry))
+}
+
+// Call this while they're still in their crew, and before their account changes. Someone who is
+// disabled was listed then, and isn't again.
+pub fn add_person(edit db: State, edit tx: Tx, staff: Staff, id: Text, reason: Reason) {
+  if tx.members.get(id)?.disabled == true { return }
+  crew_id = db.memberships.get(id) else return
+  crews_own = of_crew(crew_id, access.crew(db, staff, crew_id), reason) else return
+  entry = TakeBack { ..crews_own, wearer_id: id, wearer: account.name_of(db, id) }
+  db.take_backs.insert(tx.new_id(), Private("organizers", entry))
+}
+
+// This is none if the crew wears no wristband.
+fn of_crew(id: CrewId, crew: Crew, reason: Reason) -> TakeBack? {
+  TakeBack { wearer_id: id, wearer: crew.name, crew: crew.name, reason, zones: try crew.handed_out }
+}
+
+// ## Reading it
+
+export query list(staff: Staff, db: State) -> List<Listed> {
+  cut_off = access.crews(db, staff).map((id, crew) => if_cut_off(id, crew)).filter_map(it => it)
+  cut_off + db.take_backs.all()
+    .to_list()
+    .map(((id, stored)) => { as_listed(id, access.read_as_organizer(stored, staff)) })
+}
+
+fn if_cut_off(id: CrewId, crew: Crew) -> Listed? {
+  if crew.plan is :routed(_) { return none }
+  as_listed(id, try of_crew(id, crew, :cut_off))
+}
+
+fn as_listed(id: Text, entry: TakeBack) -> Listed {
+  Listed { id, wearer: entry.wearer, crew: entry.crew, reason: entry.reason, zones: entry.zones }
+}

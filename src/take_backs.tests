@@ -1,12 +1,14 @@
-import calls { Seen }
+import calls { Edit, Seen }
 import test_tabs { css }
-import server/scenarios { TestClient }
-import ./closures
-import ./crews
+import server/scenarios { kill, start, TestClient }
+import ./closures { switch_gate }
+import ./crews { CrewDetails }
+import ./activity
+import ./festival { ShownCrew }
 import ./main { play }
 import ./people { id_of }
-import ./sample { crew_named, zone_named }
-import ./wristbands { crew_member, sample_with_wristbands }
+import ./sample { crew_named, sample_festival, zone_named }
+import ./wristbands { crew_member, hand_out, rename_zone, sample_with_wristbands }
 
 fn switch_zone(organizer: TestClient, zone: Str) {
   forecast = organizer.send(Server.closures.forecast(:zone(zone_named(organizer, zone).id)))
@@ -16,6 +18,145 @@ fn switch_zone(organizer: TestClient, zone: Str) {
 fn delete_crew(organizer: TestClient, name: Str) {
   crew = crew_named(organizer, name)
   organizer.send(Server.crews.delete(crew.id, Seen.of(crew.details)))
+}
+
+fn listed(organizer: TestClient) -> List<(Text, Reason)> {
+  organizer.send(Server.take_backs.list()).map(it => (it.wearer, it.reason))
+}
+
+fn printed_zones(organizer: TestClient) -> List<List<Text>> {
+  organizer.send(Server.take_backs.list()).map(it => it.zones.map(zone => zone.name))
+}
+
+const runners_zones: List<Text> = [
+  "Production Yard", "Crew Camp", "Loading Dock", "Service Road", "Food Court", "Cash Office",
+  "Arena",
+]
+
+test "a crew's wristband is listed for as long as it's cut off" with scenarios {
+  play(() => {
+    admin = sample_with_wristbands()
+    expect listed(admin).is_empty()
+    switch_zone(admin, "Cash Office")
+    expect listed(admin) == [("Cash Runners", :cut_off)] and printed_zones(admin) == [runners_zones]
+    switch_zone(admin, "Cash Office")
+    expect listed(admin).is_empty() and crew_named(admin, "Cash Runners").band is :current
+
+    switch_zone(admin, "Cash Office")
+    switch_gate(admin, "Goods In")
+    switch_zone(admin, "Cash Office")
+    expect listed(admin) == [("Coffee Cart", :cut_off)]
+    expect crew_named(admin, "Cash Runners").band is :out_of_date(_)
+  })
+}
+
+test "nothing is listed for a crew that never had a wristband, or for its people" with scenarios {
+  play(() => {
+    admin = sample_festival()
+    _ = (crew_member(admin, "mo", "Stagehands"), crew_member(admin, "kit", "Stagehands"))
+    ShownCrew { id, details, .. } = crew_named(admin, "Stagehands")
+    barred = CrewDetails { ..details, barred: [zone_named(admin, "Backstage").id] }
+    _ = admin.send(Server.crews.update(id, Edit.of(details, barred)))
+    expect listed(admin).is_empty()
+    admin.send(Server.people.leave_crew(id_of(admin, "mo"), id))
+    admin.send(Server.people.set_disabled(id_of(admin, "kit"), true))
+    delete_crew(admin, "Stagehands")
+    expect listed(admin).is_empty()
+  })
+}
+
+// Returns the admin, and Mo.
+fn after_three_have_gone() -> (TestClient, TestClient) {
+  admin = sample_with_wristbands()
+  mo = crew_member(admin, "mo", "Cash Runners")
+  _ = (crew_member(admin, "kit", "Cash Runners"), crew_member(admin, "sam", "Fireworks"))
+  admin.send(Server.people.join_crew(id_of(admin, "mo"), crew_named(admin, "Medics").id))
+  admin.send(Server.people.set_disabled(id_of(admin, "kit"), true))
+  admin.send(Server.people.leave_crew(id_of(admin, "sam"), crew_named(admin, "Fireworks").id))
+  delete_crew(admin, "Cash Runners")
+  (admin, mo)
+}
+
+test "those who leave, are disabled or are deleted are listed, for organizers only" with scenarios {
+  play(() => {
+    (admin, mo) = after_three_have_gone()
+    kill()
+    start([])
+    expect listed(admin)
+      == [("mo", :left_crew), ("kit", :disabled), ("Cash Runners", :crew_deleted)]
+    expect printed_zones(admin) == [runners_zones, runners_zones, runners_zones]
+    expect mo.send(Server.wristbands.mine())?.crew == crew_named(admin, "Medics")
+    expect mo.send(Server.take_backs.list()) fails e and e.kind is :forbidden
+
+    latest = copy admin.send(Server.activity.newest(none)).entries[0].id
+    admin.send(Server.festival.clear(Seen.of(latest)))
+    expect listed(admin).is_empty()
+  })
+}
+
+// What's done to someone who has been invited into the Cash Runners.
+table Move                | entries: Int {
+  removed                 | 1
+  moved                   | 1
+  added_again             | 0
+  removed_from_other_crew | 0
+  invited_to_no_crew      | 1
+  invited_to_other_crew   | 1
+  invited_to_same_crew    | 0
+  withdrawn               | 1
+  disabled                | 1
+  enabled                 | 0
+  promoted                | 0
+}
+
+test "each way of leaving makes one entry, and no second one for someone who is disabled"
+    with scenarios {
+  (move, is_disabled) = (each(Move.all), each(false, true))
+  play(() => {
+    admin = sample_with_wristbands()
+    (runners, medics) = (crew_named(admin, "Cash Runners").id, crew_named(admin, "Medics").id)
+    admin.send(Server.people.invite("mo", "mo@example.com", :crew, runners))
+    id = id_of(admin, "mo")
+    if is_disabled { admin.send(Server.people.set_disabled(id, true)) }
+    reply = admin.post_call(match move {
+      :removed => Server.people.leave_crew(id, runners)
+      :moved => Server.people.join_crew(id, medics)
+      :added_again => Server.people.join_crew(id, runners)
+      :removed_from_other_crew => Server.people.leave_crew(id, medics)
+      :invited_to_no_crew => Server.people.invite("mo", "mo@example.com", :crew, none)
+      :invited_to_other_crew => Server.people.invite("mo", "mo@example.com", :crew, medics)
+      :invited_to_same_crew => Server.people.invite("mo", "mo@example.com", :crew, runners)
+      :withdrawn => Server.people.withdraw(id)
+      :disabled => Server.people.set_disabled(id, true)
+      :enabled => Server.people.set_disabled(id, false)
+      :promoted => Server.people.set_role(id, :organizer)
+    })
+
+    // An address that's disabled can't be invited.
+    is_refused = is_disabled and move.name.starts_with("invited")
+    expect (reply.status() == 200) == (not is_refused)
+    reason: Reason = if is_disabled or move is :disabled { :disabled } else { :left_crew }
+    entries = if is_disabled { 1 } else { move.entries }
+    expect listed(admin) == List.filled(entries, (Text("mo"), reason))
+    expect printed_zones(admin) == List.filled(entries, runners_zones)
+  })
+}
+
+test "an entry keeps the wristband that was worn, whatever happens later" with scenarios {
+  play(() => {
+    admin = sample_with_wristbands()
+    _ = crew_member(admin, "mo", "Cash Runners")
+    (mo, runners) = (id_of(admin, "mo"), crew_named(admin, "Cash Runners").id)
+    switch_gate(admin, "Goods In")
+    admin.send(Server.people.leave_crew(mo, runners))
+    before = admin.send(Server.take_backs.list())
+    expect printed_zones(admin)[1] == runners_zones
+
+    admin.send(Server.people.join_crew(mo, runners))
+    rename_zone(admin, "Cash Office", "Vault")
+    hand_out(admin, "Cash Runners")
+    expect admin.send(Server.take_backs.list()) == before
+  })
 }
 
 // ## Through the page
