@@ -5,6 +5,8 @@ import server/private_rows { Private }
 import ./access
 import ./account
 import ./crew { Crew, CrewId, Printed }
+import ./entries { as_read }
+import ./grounds { ZoneId }
 import ./state { State }
 
 pub type Reason = cut_off | crew_deleted | left_crew | disabled
@@ -60,4 +62,31 @@ fn if_cut_off(id: CrewId, crew: Crew) -> Listed? {
 
 fn as_listed(id: Text, entry: TakeBack) -> Listed {
   Listed { id, wearer: entry.wearer, crew: entry.crew, reason: entry.reason, zones: entry.zones }
+}
+
+// ## Who can still get into a zone
+
+// `reason` is none for a crew that only has to swap.
+pub data Stray { key id: Text, wearer: Text, crew: Text, reason: Reason? }
+
+// Everyone whose wristband opens this zone, and shouldn't.
+export query strays(staff: Staff, db: State, zone_id: ZoneId) -> List<Stray> {
+  name = as_read(db.zones.get(zone_id)?.name else return [])
+  var found = list(staff, db)
+    .filter(it => opens(it.zones, zone_id, name))
+    .map(it => Stray { id: it.id, wearer: it.wearer, crew: it.crew, reason: it.reason })
+
+  for id, crew in access.crews(db, staff) {
+    (:routed(route), some(worn)) = (crew.plan, crew.handed_out) else continue
+    if not route.wristband().has(zone_id) and opens(worn, zone_id, name) {
+      found.push(Stray { id, wearer: crew.name, crew: crew.name, reason: none })
+    }
+  }
+
+  found
+}
+
+// Stewards go by names, so it also opens a zone that has since been given one of those on it.
+fn opens(worn: [Printed], id: ZoneId, name_as_read: Str) -> Bool {
+  worn.any(zone => zone.id == id or as_read(zone.name) == name_as_read)
 }

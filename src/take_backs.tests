@@ -1,5 +1,5 @@
 import calls { Edit, Seen }
-import test_tabs { css }
+import test_tabs { css, wait }
 import server/scenarios { kill, start, TestClient }
 import ./closures { switch_gate }
 import ./crews { CrewDetails }
@@ -8,7 +8,7 @@ import ./festival { ShownCrew }
 import ./main { play }
 import ./people { id_of }
 import ./sample { crew_named, sample_festival, zone_named }
-import ./wristbands { crew_member, hand_out, rename_zone, sample_with_wristbands }
+import ./wristbands { crew_member, crews_shown_as, hand_out, rename_zone, sample_with_wristbands }
 
 fn switch_zone(organizer: TestClient, zone: Str) {
   forecast = organizer.send(Server.closures.forecast(:zone(zone_named(organizer, zone).id)))
@@ -184,5 +184,56 @@ test "a zone's panel names whoever is left with a wristband for it" with scenari
     tab = admin.open_tab("/map?zone={zone_named(admin, "Cash Office").id}")
     expect not tab.is_visible("On 0 wristbands")
     expect tab.texts(css(".strays b")) == [loss.whose]
+  })
+}
+
+fn named_in_panel(organizer: TestClient, zone: Str) -> List<Text> {
+  tab = organizer.open_tab("/map?zone={zone_named(organizer, zone).id}")
+  names = tab.texts(css(".strays b"))
+  tab.close()
+  names
+}
+
+test "a zone's panel names the crews whose swap would lose it, until they've swapped"
+    with scenarios, test_tabs {
+  play(() => {
+    admin = sample_with_wristbands()
+    tab = admin.open_tab("/map?zone={zone_named(admin, "Service Road").id}")
+    expect tab.is_visible("On 5 wristbands") and tab.count(css(".strays")) == 0
+
+    switch_gate(admin, "Goods In")
+    wait(2s)
+    expect listed(admin) == [("Coffee Cart", :cut_off)]
+    expect crews_shown_as(admin, "To swap")
+      == ["Cash Runners", "Medics", "Noodle Bar", "Photographers"]
+    expect tab.texts(css(".strays b"))
+      == ["Cash Runners", "Coffee Cart", "Medics", "Noodle Bar", "Photographers"]
+    expect tab.texts(css(".strays .badge"))
+      == ["To swap", "To take back", "To swap", "To swap", "To swap"]
+    expect tab.is_visible("On 5 wristbands")
+
+    // The four who have to swap keep the Arena.
+    expect named_in_panel(admin, "Arena") == ["Coffee Cart"]
+
+    hand_out(admin, "Medics")
+    wait(2s)
+    expect tab.texts(css(".strays b"))
+      == ["Cash Runners", "Coffee Cart", "Noodle Bar", "Photographers"]
+  })
+}
+
+test "a zone's panel names those who wear it under an old name, or wear the name that it has taken"
+    with scenarios, test_tabs {
+  play(() => {
+    admin = sample_with_wristbands()
+    delete_crew(admin, "Photographers")
+    rename_zone(admin, "Arena", "Main Field")
+    expect named_in_panel(admin, "Main Field") == ["Photographers"]
+    expect named_in_panel(admin, "Cash Office").is_empty()
+
+    // The Cash Runners wear that name too, but they work there.
+    rename_zone(admin, "Cash Office", "ARENA")
+    expect named_in_panel(admin, "ARENA")
+      == ["Coffee Cart", "Medics", "Noodle Bar", "Photographers"]
   })
 }

@@ -115,6 +115,7 @@ def try_out(layout, share_one_way):
         "advice/remedies": {"crew_id": crew["id"]},
         "closures/forecast": {"barrier": {"gate": spare["id"]}},
         "gates/forecast": {"id": spare["id"], "details": details},
+        "take_backs/strays": {"zone_id": site["zones"][-1]["id"]},
         "zones/swaps_if_renamed": {"id": crew["wristband"][0], "name": "Main Field"},
     }
 
