@@ -17,6 +17,7 @@ pub data Crew {
   plan: Plan,
   planned_at: Moment,                 // when the plan last changed
   handed_out: List<Printed>? = none,  // the wristband that its people are wearing
+  cut_off_count: Int = 0,  // how often it has lost its route
 }
 
 // The names of the zones that a new wristband adds and drops.
@@ -100,7 +101,13 @@ pub fn Crew.replanned(self, grounds: Grounds, now: Moment) -> Crew {
   claim result.plan.is_best(grounds, @job)
 
   plan = @best_plan(grounds)
-  Crew { ..self, plan, planned_at: if plan == @plan { @planned_at } else { now } }
+  loses_route = @plan is :routed(_) and plan is :cut_off(_)
+  Crew {
+    ..self,
+    plan,
+    planned_at: if plan == @plan { @planned_at } else { now },
+    cut_off_count: if loses_route { @cut_off_count + 1 } else { @cut_off_count },
+  }
 }
 
 // Whether the saved plan is still true of these grounds.

@@ -1,9 +1,11 @@
 // The wristbands that should no longer be worn. A cut-off crew's is listed for as long as it's cut
 // off, and so has no row of its own. The others are saved until they're taken back.
+import calls { Seen }
 import server/backend { Staff, Tx }
 import server/private_rows { Private }
 import ./access
 import ./account
+import ./activity
 import ./crew { Crew, CrewId, Printed }
 import ./entries { as_read }
 import ./grounds { ZoneId }
@@ -21,8 +23,16 @@ pub data TakeBack {
   zones: List<Printed>,
 }
 
-// `id` is that of a crew that's cut off, or else of a saved row.
-pub data Listed { key id: Text, wearer: Text, crew: Text, reason: Reason, zones: List<Printed> }
+// `id` is that of a crew that's cut off, or else of a saved row. With `cut_off_count`, a press that
+// arrives late can't mark the wristband of a crew that has been cut off again since.
+pub data Listed {
+  key id: Text,
+  wearer: Text,
+  crew: Text,
+  reason: Reason,
+  zones: List<Printed>,
+  cut_off_count: Int = 0,
+}
 
 // ## Adding to the list
 
@@ -57,11 +67,28 @@ export query list(staff: Staff, db: State) -> List<Listed> {
 
 fn if_cut_off(id: CrewId, crew: Crew) -> Listed? {
   if crew.plan is :routed(_) { return none }
-  as_listed(id, try of_crew(id, crew, :cut_off))
+  Listed { ..as_listed(id, try of_crew(id, crew, :cut_off)), cut_off_count: crew.cut_off_count }
 }
 
 fn as_listed(id: Text, entry: TakeBack) -> Listed {
   Listed { id, wearer: entry.wearer, crew: entry.crew, reason: entry.reason, zones: entry.zones }
+}
+
+// ## Taking one back
+
+export mutation mark(staff: Staff, edit db: State, edit tx: Tx, seen: Seen<Listed>) {
+  id = seen.value.id
+  changed = "That entry has changed or gone since you looked. Check the list."
+  if db.take_backs.get(id) is some(stored) {
+    seen.check_unchanged(as_listed(id, access.read_as_organizer(stored, staff)), message: changed)
+    db.take_backs.remove(id)
+  } else {
+    crew = access.read_as_organizer(db.crews.get(id) else fail calls.invalid(changed), staff)
+    seen.check_unchanged(if_cut_off(id, crew) else fail calls.invalid(changed), message: changed)
+    db.put_crew(id, Crew { ..crew, handed_out: none })
+  }
+
+  activity.record(edit db, edit tx, "marked the wristband of {seen.value.wearer} as taken back")
 }
 
 // ## Who can still get into a zone

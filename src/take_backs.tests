@@ -1,4 +1,5 @@
 import calls { Edit, Seen }
+import tasks
 import test_tabs { css, wait }
 import server/scenarios { kill, start, TestClient }
 import ./closures { switch_gate }
@@ -6,7 +7,7 @@ import ./crews { CrewDetails }
 import ./activity
 import ./festival { ShownCrew }
 import ./main { play }
-import ./people { id_of }
+import ./people { id_of, invited }
 import ./sample { crew_named, sample_festival, zone_named }
 import ./wristbands { crew_member, crews_shown_as, hand_out, rename_zone, sample_with_wristbands }
 
@@ -26,6 +27,11 @@ fn listed(organizer: TestClient) -> List<(Text, Reason)> {
 
 fn printed_zones(organizer: TestClient) -> List<List<Text>> {
   organizer.send(Server.take_backs.list()).map(it => it.zones.map(zone => zone.name))
+}
+
+fn look_at(organizer: TestClient, wearer: Str) -> Seen<Listed> {
+  entries = organizer.send(Server.take_backs.list())
+  Seen.of(entries.first_where(it => it.wearer == wearer) else panic("not listed"))
 }
 
 const runners_zones: List<Text> = [
@@ -87,6 +93,12 @@ test "those who leave, are disabled or are deleted are listed, for organizers on
     expect printed_zones(admin) == [runners_zones, runners_zones, runners_zones]
     expect mo.send(Server.wristbands.mine())?.crew == crew_named(admin, "Medics")
     expect mo.send(Server.take_backs.list()) fails e and e.kind is :forbidden
+
+    first = look_at(admin, "mo")
+    expect mo.send(Server.take_backs.mark(first)) fails e and e.kind is :forbidden
+    admin.send(Server.take_backs.mark(first))
+    expect listed(admin) == [("kit", :disabled), ("Cash Runners", :crew_deleted)]
+    expect admin.send(Server.take_backs.mark(first)) fails e and e.message.contains("or gone")
 
     latest = copy admin.send(Server.activity.newest(none)).entries[0].id
     admin.send(Server.festival.clear(Seen.of(latest)))
@@ -156,6 +168,83 @@ test "an entry keeps the wristband that was worn, whatever happens later" with s
     rename_zone(admin, "Cash Office", "Vault")
     hand_out(admin, "Cash Runners")
     expect admin.send(Server.take_backs.list()) == before
+  })
+}
+
+// ## Marking
+
+test "a crew whose wristband was taken back collects a new one, which a late press leaves alone"
+    with scenarios {
+  play(() => {
+    (admin, (olu, _)) = (sample_with_wristbands(), invited("olu", :organizer))
+    switch_zone(admin, "Cash Office")
+    late = look_at(olu, "Cash Runners")
+    admin.send(Server.take_backs.mark(look_at(admin, "Cash Runners")))
+    expect listed(admin).is_empty()
+    expect admin.send(Server.take_backs.strays(zone_named(admin, "Cash Office").id)).is_empty()
+    line = copy admin.send(Server.activity.newest(none)).entries[0]
+    expect "{line.who} {line.what}" == "Admin marked the wristband of Cash Runners as taken back"
+
+    switch_zone(admin, "Cash Office")
+    expect crew_named(admin, "Cash Runners").band is :not_handed_out
+    hand_out(admin, "Cash Runners")
+    expect olu.send(Server.take_backs.mark(late)) fails e and e.message.contains("or gone")
+    expect crew_named(admin, "Cash Runners").band is :current
+
+    // This entry reads just as the first did, but it's for another wristband.
+    switch_zone(admin, "Cash Office")
+    expect olu.send(Server.take_backs.mark(late)) fails e and e.message.contains("or gone")
+    expect listed(admin) == [("Cash Runners", :cut_off)]
+  })
+}
+
+// One organizer marks the Cash Runners' entry, while a rival does one of these. An ending says
+// whether the mark and the rival's change were accepted, and how many entries are then listed.
+type Ending = (Bool, Bool, Int)
+
+table Rival  | mark_first: Ending | rival_first: Ending {
+  marks_it   | (true, false, 0)   | (false, true, 0)
+  reopens    | (true, true, 0)    | (false, true, 0)
+  deletes    | (true, true, 0)    | (false, true, 1)
+  renames    | (true, true, 0)    | (false, true, 1)
+  removes_mo | (true, true, 0)    | (true, true, 1)
+}
+
+type Order = mark_first | rival_first | at_once
+
+test "marking and another organizer's change end as if one had come first" with scenarios {
+  (rival, order) = (each(Rival.all), each(Order.all))
+  play(() => {
+    (admin, (olu, _), (_, mo)) = (sample_festival(), invited("olu", :organizer), invited("mo"))
+    ShownCrew { id, details, .. } = crew_named(admin, "Cash Runners")
+    admin.send(Server.people.join_crew(mo, id))
+    hand_out(admin, "Cash Runners")
+    switch_zone(admin, "Cash Office")
+    seen = look_at(admin, "Cash Runners")
+    opening = olu.send(Server.closures.forecast(:zone(details.work))) else panic("it exists")
+    renaming = Edit.of(details, CrewDetails { ..details, name: "Couriers" })
+    marking = admin.new_call(Server.take_backs.mark(seen))
+    other = match rival {
+      :marks_it => olu.new_call(Server.take_backs.mark(seen))
+      :reopens => olu.new_call(Server.closures.switch(Seen.of(opening.decision)))
+      :deletes => olu.new_call(Server.crews.delete(id, Seen.of(details)))
+      :renames => olu.new_call(Server.crews.update(id, renaming))
+      :removes_mo => olu.new_call(Server.people.leave_crew(mo, id))
+    }
+
+    (marked, changed) = match order {
+      :mark_first => (marking.send(), other.send())
+      :rival_first => {
+        first = other.send()
+        (marking.send(), first)
+      }
+      :at_once => simulate(only: [], () => tasks.all(() => marking.send(), () => other.send()))
+    }
+
+    expect marked.status() is 200 | 400 and changed.status() is 200 | 400
+    ending = (marked.status() == 200, changed.status() == 200, Int(listed(admin).size))
+    expect (ending == rival.mark_first and order is not :rival_first)
+      or (ending == rival.rival_first and order is not :mark_first)
   })
 }
 
