@@ -48,6 +48,7 @@ fieldset[name=code] { display: contents }
 
 .form-dialog { width: min(30rem, 100% - 2rem) }
 .stack.tight { --gap: 0.375rem }
+.multi-select .field-error { flex-basis: 100%; padding-inline: 0.375rem }
 
 .zone-badges { display: flex; flex-wrap: wrap; gap: 0.3rem; margin: 0; padding: 0; list-style: none }
 .zone-badges li { margin: 0 }
