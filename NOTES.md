@@ -37,7 +37,7 @@ Who may do what:
 - A wristband is to swap while a zone on it has a different name than was printed, unless the two are alike enough to count as duplicates. The notice gives both names. A zone that the swap loses goes by its printed name alone, since a crew sees only its own route.
 - A zone's new name can't be saved until the form has said how many crews it would make swap. That counts those whose wristband is current, and not those that have to swap already.
 - A hand-out is refused if the wristband's zones have changed since the organizer looked, or a name on it has changed in that way.
-- A crew that's cut off and wears a wristband is on the list to take back. If it gets a route first, the entry goes, and its wristband is current or to swap.
+- A crew that's cut off and wears a wristband is on the list to take back, and its members are told to hand theirs in. If it gets a route first, the entry goes, and its wristband is current or to swap.
 - A crew that's deleted while it wears one gets one entry, and its people get none.
 - A person gets an entry, with the wristband that their crew wears, each time that they're disabled while in it, or leave it in any other way. That includes being moved, invited again into another crew or none, or having their invitation withdrawn. Someone who's already disabled gets none for leaving.
 - An entry for a person or a deleted crew stays as it was written until it's marked, or an admin starts over.

@@ -58,7 +58,8 @@ pub spec fn ShownCrew.is_true_of(self, crew: Crew, grounds: Grounds) -> Bool {
     and (@band is :not_handed_out) == (crew.handed_out is none)
     and (@band is :to_take_back) == (crew.handed_out is not none and crew.plan is :cut_off(_))
     and (@band is :current)
-      == (crew.plan is :routed(_) and crew.handed_out is some(worn)
+      == (crew.plan is :routed(_)
+        and crew.handed_out is some(worn)
         and has_just(worn, @wristband)
         and has_names_of(worn, grounds))
 }

@@ -65,6 +65,12 @@ export query list(staff: Staff, db: State) -> List<Listed> {
     .map(((id, stored)) => { as_listed(id, access.read_as_organizer(stored, staff)) })
 }
 
+// The Map and Crews screens ask for this after every save, and don't need the entries.
+export query count(staff: Staff, db: State) -> Int {
+  access.crews(db, staff).count((id, crew) => if_cut_off(id, crew) is not none)
+    + db.take_backs.size()
+}
+
 fn if_cut_off(id: CrewId, crew: Crew) -> Listed? {
   if crew.plan is :routed(_) { return none }
   Listed { ..as_listed(id, try of_crew(id, crew, :cut_off)), cut_off_count: crew.cut_off_count }

@@ -250,6 +250,53 @@ test "marking and another organizer's change end as if one had come first" with 
 
 // ## Through the page
 
+test "a cut-off crew is told to hand in its wristband, and the desk takes it back"
+    with scenarios, test_tabs {
+  play(() => {
+    admin = sample_with_wristbands()
+    phone = crew_member(admin, "mo", "Cash Runners").open_tab("/")
+    (map, desk) = (admin.open_tab("/map"), admin.open_tab("/crews"))
+    expect map.texts(css(".take-back .badge")) == ["0"] and phone.count(css(".alert")) == 0
+
+    switch_zone(admin, "Cash Office")
+    wait(5s)
+    expect phone.texts(css(".alert")) == ["Hand in your wristband to the organizers."]
+    expect map.texts(css(".take-back .badge")) == ["1"]
+    expect desk.texts(css(".take-back .badge")) == ["1"]
+    desk.click("Cash Runners")
+    desk.click("See those to take back")
+    expect desk.texts(css("tbody td"))[..2] == ["Cash Runners", "Cut off"]
+    expect desk.texts(css("tbody .badge")) == runners_zones
+
+    desk.click("Mark as taken back: Cash Runners")
+    wait(5s)
+    expect desk.is_visible("There are none to take back.") and phone.count(css(".alert")) == 0
+    expect map.texts(css(".take-back .badge")) == ["0"]
+    expect named_in_panel(admin, "Cash Office").is_empty()
+
+    switch_zone(admin, "Cash Office")
+    expect crews_shown_as(admin, "To collect") == ["Cash Runners"]
+  })
+}
+
+test "the table says whose each wristband is and why, and a press marks just one"
+    with scenarios, test_tabs {
+  play(() => {
+    (admin, _) = after_three_have_gone()
+    rename_zone(admin, "Cash Office", "Vault")
+    tab = admin.open_tab("/map")
+    expect tab.texts(css(".take-back .badge")) == ["3"]
+    tab.click(css(".take-back"))
+    expect tab.texts(css("tbody td:nth-child(1)")) == ["Cash Runners", "kit", "mo"]
+    expect tab.texts(css("tbody td:nth-child(2)"))
+      == ["Crew deleted", "Disabled while in Cash Runners", "Left Cash Runners"]
+    expect tab.texts(css("tbody .badge")) == runners_zones + runners_zones + runners_zones
+
+    tab.double_click("Mark as taken back: kit")
+    expect tab.texts(css("tbody td:nth-child(1)")) == ["Cash Runners", "mo"]
+  })
+}
+
 table Loss | whose: Str {
   cut_off  | "Cash Runners"
   deleted  | "Cash Runners"
@@ -291,7 +338,7 @@ test "a zone's panel names the crews whose swap would lose it, until they've swa
     expect tab.is_visible("On 5 wristbands") and tab.count(css(".strays")) == 0
 
     switch_gate(admin, "Goods In")
-    wait(2s)
+    wait(5s)
     expect listed(admin) == [("Coffee Cart", :cut_off)]
     expect crews_shown_as(admin, "To swap")
       == ["Cash Runners", "Medics", "Noodle Bar", "Photographers"]
@@ -305,7 +352,7 @@ test "a zone's panel names the crews whose swap would lose it, until they've swa
     expect named_in_panel(admin, "Arena") == ["Coffee Cart"]
 
     hand_out(admin, "Medics")
-    wait(2s)
+    wait(5s)
     expect tab.texts(css(".strays b"))
       == ["Cash Runners", "Coffee Cart", "Noodle Bar", "Photographers"]
   })

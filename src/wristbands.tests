@@ -276,7 +276,7 @@ test "a crew member who opens an organizer's address is refused" with scenarios,
   play(() => {
     admin = sample_festival()
     (mo, other) = (crew_member(admin, "mo", "Medics"), crew_named(admin, "Stagehands").id)
-    tab = mo.open_tab(each("/map", "/gates", "/crews/{other}"))
+    tab = mo.open_tab(each("/map", "/gates", "/take-back", "/crews/{other}"))
     expect tab.texts(css("h1")) == ["Only organizers can see that."]
     expect not tab.received_text().contains("Stagehands")
   })

@@ -56,7 +56,7 @@ view StartOver(latest_id: Text) {
   action clear() {
     skip if running
 
-    detail = "This deletes every zone, gate and crew, and this record. People keep their accounts."
+    detail = "This deletes every zone, gate and crew, the list of wristbands to take back, and this record. People keep their accounts."
     if await dialog.confirm(
       "Start over?",
       detail: detail,

@@ -14,6 +14,7 @@ import ./gates_screen
 import ./home_screen
 import ./map_screen
 import ./print_screen
+import ./take_back_screen
 import ./zones_screen
 
 const config = site.Config {}

@@ -43,7 +43,10 @@ pub view BandAdvice(band: BandStatus) {
         ", so swap your wristband for this one. {what_differs(swap)}"
       </p>
     }
-    :current | :to_take_back => {}
+    :to_take_back => {
+      <p class="alert warning" role="status">"Hand in your wristband to the organizers."</p>
+    }
+    :current => {}
   }
 }
 
@@ -56,6 +59,11 @@ pub view HandOut(crew: ShownCrew, zones: [ShownZone]) {
 
   if crew.band is :current {
     <p class="alert success">"The crew has this wristband."</p>
+  } else if crew.band is :to_take_back {
+    <div class="alert hand-out warning">
+      <p>"The crew is still wearing a wristband."</p>
+      <a class="button" href="/take-back">"See those to take back"</a>
+    </div>
   } else {
     <div class="alert hand-out" class.warning={crew.band is :out_of_date(_)}>
       <p>

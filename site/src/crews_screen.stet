@@ -3,10 +3,12 @@ import fields
 import icons { Icon }
 import extra/data_table { column, DataTable, FilterOption }
 import ../../src/festival { Overview, ShownCrew }
+import ../../src/take_backs
 import ./band_notices { Standing, standing_of }
 import ./crew_forms { NewCrewDialog }
 import ./parts { zone_name, ZoneBadges }
 import ./shell { Shell }
+import ./take_back_parts { TakeBackLink }
 import ./wristband { why_cut_off }
 
 data CrewRow {
@@ -41,6 +43,7 @@ fn row_for(crew: ShownCrew, overview: Overview) -> CrewRow {
 
 view CrewsScreen() at "/crews" in Shell {
   live overview = await Server.festival.overview()
+  live to_take_back = await Server.take_backs.count()
   live rows = @overview.crews.map(crew => row_for(crew, @overview))
   live standings = Standing.all.map(it => FilterOption { value: it.name, label: it.label })
   live columns = [
@@ -59,6 +62,7 @@ view CrewsScreen() at "/crews" in Shell {
       <h1>"Crews"</h1>
       <p>"Each wristband has just the zones on the crew's way in and out."</p>
     </hgroup>
+    <TakeBackLink count={@to_take_back}/>
     <a class="button" href="/wristbands"><Icon name={icons.printer}/>"Print wristbands"</a>
     <button class="primary" disabled={@overview.zones.is_empty()} on.click={@is_adding = true}>
       <Icon name={icons.plus}/>"Add crew"

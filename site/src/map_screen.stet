@@ -2,12 +2,14 @@
 import icons { Icon }
 import ../../src/festival { Overview }
 import ../../src/sample
+import ../../src/take_backs
 import ./arrange_map { ArrangeMap }
 import ./crew_panels { CrewPanel, SummaryPanel }
 import ./gate_forms { NewGateDialog }
 import ./gate_panel { GatePanel }
 import ./shell { Shell }
 import ./site_map { Choice, SiteMap }
+import ./take_back_parts { TakeBackLink }
 import ./zone_forms { NewZoneDialog }
 import ./zone_panel { ZonePanel }
 
@@ -18,6 +20,7 @@ view MapScreen(
   edit crew: Text? = none,
 ) at "/map" in Shell {
   live overview = await Server.festival.overview()
+  live to_take_back = await Server.take_backs.count()
   live choice = choice_of(@gate, @zone, @crew)
   var is_arranging = false
   var is_adding_zone = false
@@ -33,6 +36,7 @@ view MapScreen(
   <header>
     <h1>"Site map"</h1>
     <div class="row">
+      <TakeBackLink count={@to_take_back}/>
       if not @overview.zones.is_empty() {
         <button
           class={if @is_arranging { "primary" } else { "ghost" }}

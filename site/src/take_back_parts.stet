@@ -1,4 +1,5 @@
 // What several screens say of the wristbands that should no longer be worn.
+import icons { Icon }
 import ../../src/take_backs { Reason, Stray }
 
 pub fn why_listed(reason: Reason, crew: Str) -> Text {
@@ -8,6 +9,13 @@ pub fn why_listed(reason: Reason, crew: Str) -> Text {
     :left_crew => "Left {crew}"
     :disabled => "Disabled while in {crew}"
   }
+}
+
+pub view TakeBackLink(count: Int) {
+  <a class="button take-back" href="/take-back">
+    <Icon name={icons.undo_2}/>"To take back "
+    <span class="badge" class.danger={count > 0}>"{count.with_commas()}"</span>
+  </a>
 }
 
 pub view StrayList(strays: [Stray]) {

@@ -25,7 +25,8 @@ pub fn why_cut_off(obstacle: Obstacle, crew: ShownCrew, zones: [ShownZone]) -> T
   }
 }
 
-// The wristband and both ways, or else why there are none. `children` go under the wristband.
+// The wristband and both ways, or else why there are none. `children` go under the wristband,
+// and are left out if the crew has none to collect or hand in.
 pub view CrewPlan(crew: ShownCrew, zones: [ShownZone], gates: [ShownGate], children: view()) {
   match crew.plan {
     :cut_off(obstacle) => {
@@ -36,6 +37,7 @@ pub view CrewPlan(crew: ShownCrew, zones: [ShownZone], gates: [ShownGate], child
           <p>{why_cut_off(obstacle, crew, zones)}</p>
         </div>
       </div>
+      if crew.band is :to_take_back { children() }
     }
     :routed(route) => {
       <Wristband crew={crew} zones={zones}/>
