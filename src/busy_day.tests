@@ -7,10 +7,11 @@ import ./festival { Overview, ShownCrew }
 import ./grounds { Name, Score, ZoneId }
 import ./main { play }
 import ./people { invited }
-import ./plain_festival { Festival, PlainCrew, small_festival }
+import ./plain_festival { Festival, PlainCrew, PlainEntry, small_festival }
 import ./rerouting { Effect, EffectKind }
 import ./route { Job }
 import ./slow_model { expect_best, History }
+import ./take_backs
 import ./wristbands
 
 type Change =
@@ -30,19 +31,23 @@ type Change =
   | delete_crew
   | join
   | leave
+  | disable
+  | enable
+  | mark
   | crash
 
 // Returns the forecast, if the change has one.
 fn make(
   edit festival: Festival,
   change: Change,
-  person_id: Text,
+  people: [Text],
   edit rng: random.Rng,
 ) -> List<Effect>? {
   zones = festival.grounds.zones.keys()
   [zone, other] = List.filled_by(2, _ => zones[rng.below(zones.size)]) else panic("there are two")
   (gates, crews) = (festival.grounds.gates.keys(), festival.crews.keys())
   (gate, crew) = (rng.choice(gates), rng.choice(crews))
+  person_id = people[rng.below(people.size)]
   (score, is_one_way) = (Score(rng.below(3)), rng.below(2) == 0)
   barred: List<ZoneId> = if rng.below(2) == 0 { [zones[rng.below(zones.size)]] } else { [] }
 
@@ -68,6 +73,12 @@ fn make(
     :delete_crew => festival.delete_crew(try crew)
     :join => festival.join(person_id, try crew)
     :leave => festival.leave(person_id, try crew)
+    // The others would be signed out, and their screens are checked.
+    :disable | :enable => festival.set_disabled(try people.last(), change is :disable)
+    :mark => {
+      count = festival.to_take_back().size
+      if count > 0 { festival.mark(rng.below(count)) }
+    }
     :crash => {
       kill()
       start([])
@@ -105,6 +116,7 @@ fn expect_right_route(festival: Festival, shown: ShownCrew) {
   }
 
   expect (shown.band is :not_handed_out) == (worn is none)
+  expect (shown.band is :to_take_back) == (worn is not none and shown.plan is :cut_off(_))
   expect (shown.band is :current) == festival.is_current(shown.id, shown.wristband)
 }
 
@@ -129,6 +141,17 @@ fn expect_own_pass(member: TestClient, own: ShownCrew?, overview: Overview) {
   expect pass.gates == overview.gates.filter(gate => steps.any(step => step.gate == gate.id))
 }
 
+fn expect_right_take_backs(festival: Festival) {
+  listed = festival.admin.send(Server.take_backs.list())
+  expect listed.map(it => PlainEntry { whose: it.wearer, reason: it.reason, zones: it.zones })
+    == festival.to_take_back()
+  expect festival.admin.send(Server.take_backs.count()) == listed.size
+  for id in festival.grounds.zones.keys() {
+    strays = festival.admin.send(Server.take_backs.strays(id))
+    expect strays.map(it => it.wearer).sorted() == festival.strays(id).sorted()
+  }
+}
+
 fn check_all(edit festival: Festival, members: [(TestClient, Text)], forecast: List<Effect>?) {
   overview = festival.admin.send(Server.festival.overview())
   expect_same_site(festival, overview)
@@ -143,6 +166,7 @@ fn check_all(edit festival: Festival, members: [(TestClient, Text)], forecast: L
     (crew.plan, crew.zones) = (shown.plan, shown.wristband)
   }
 
+  expect_right_take_backs(festival)
   for (member, id) in members {
     own = overview.crews.first_where(crew => festival.memberships.get(id) == crew.id)
     expect_own_pass(member, own, overview)
@@ -156,7 +180,13 @@ test "through a day of every kind of change, all that's sent agrees with the slo
     var rng = random.new(seed), festival = small_festival()
     members = [invited("mo"), invited("nia")]
     for i, crew_id in festival.crews.keys() { festival.join(members[i].1, crew_id) }
+    people = members.map(((_, id)) => id) + [invited("kit").1]
     check_all(edit festival, members, none)
+
+    // The first crew starts the day with a wristband, and with someone who may be disabled.
+    first = festival.crews.keys()[0]
+    festival.hand_out(first)
+    festival.join(people[2], first)
 
     // Every kind of change comes twice. Closures and hand-outs come more often, as on a real day.
     var changes = List<Change>()
@@ -167,7 +197,7 @@ test "through a day of every kind of change, all that's sent agrees with the slo
 
     rng.shuffle(edit changes)
     for change in changes {
-      forecast = make(edit festival, change, members[rng.below(2)].1, edit rng)
+      forecast = make(edit festival, change, people, edit rng)
       check_all(edit festival, members, forecast)
     }
   })

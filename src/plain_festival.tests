@@ -10,6 +10,7 @@ import ./gates { GateDetails }
 import ./grounds { Gate, GateId, Grounds, Name, Score, Spot, Zone, ZoneId }
 import ./planner { Plan }
 import ./rerouting { cut_off_by, Effect }
+import ./take_backs { Reason }
 import ./wristbands { look_at_band }
 import ./zones { ZoneDetails }
 import ./people
@@ -22,11 +23,15 @@ pub data PlainCrew {
   zones: List<ZoneId> = [],
 }
 
+pub data PlainEntry { whose: Text, reason: Reason, zones: List<Printed> }
+
 pub data Festival {
   admin: TestClient,
   grounds: Grounds = Grounds {},
   crews: Map<CrewId, PlainCrew> = Map(),
   memberships: Map<Text, CrewId> = Map(),
+  disabled: Set<Text> = Set(),
+  left_behind: List<PlainEntry> = [],  // by people, and by crews that were deleted
   names_used: Int = 0,
 }
 
@@ -221,16 +226,82 @@ pub fn Festival.hand_out(edit self, id: CrewId) {
 
 pub fn Festival.delete_crew(edit self, id: CrewId) {
   @admin.send(Server.crews.delete(id, Seen.of(@crews[id].details)))
+  if @crews[id].worn is some(zones) {
+    @left_behind.push(PlainEntry { whose: @crews[id].details.name, reason: :crew_deleted, zones })
+  }
+
   @crews.retain((other, _) => other != id)
   @memberships.retain((_, crew_id) => crew_id != id)
 }
 
+// ## People
+
 pub fn Festival.join(edit self, person_id: Text, crew_id: CrewId) {
   @admin.send(Server.people.join_crew(person_id, crew_id))
+  if @memberships.get(person_id) != crew_id { @list_person(person_id, :left_crew) }
   @memberships[person_id] = crew_id
 }
 
 pub fn Festival.leave(edit self, person_id: Text, crew_id: CrewId) {
   @admin.send(Server.people.leave_crew(person_id, crew_id))
-  if @memberships.get(person_id) == crew_id { _ = @memberships.swap_remove(person_id) }
+  if @memberships.get(person_id) != crew_id { return }
+  @list_person(person_id, :left_crew)
+  _ = @memberships.swap_remove(person_id)
+}
+
+pub fn Festival.set_disabled(edit self, person_id: Text, is_disabled: Bool) {
+  @admin.send(Server.people.set_disabled(person_id, is_disabled))
+  if is_disabled {
+    @list_person(person_id, :disabled)
+    _ = @disabled.add(person_id)
+  } else {
+    _ = @disabled.swap_remove(person_id)
+  }
+}
+
+fn Festival.list_person(edit self, person_id: Text, reason: Reason) {
+  if @disabled.has(person_id) { return }
+  zones = @crews[@memberships.get(person_id) else return].worn else return
+  everyone = @admin.send(Server.people.list())
+  whose = everyone.first_where(it => it.id == person_id)?.name else panic("they have an account")
+  @left_behind.push(PlainEntry { whose, reason, zones })
+}
+
+// ## Wristbands to take back
+
+fn Festival.cut_off_wearers(self) -> List<CrewId> {
+  @crews.keys().filter(id => @crews[id].plan is some(:cut_off(_)) and @crews[id].worn is not none)
+}
+
+pub fn Festival.to_take_back(self) -> List<PlainEntry> {
+  @cut_off_wearers().map(id => PlainEntry {
+    whose: @crews[id].details.name,
+    reason: :cut_off,
+    zones: @crews[id].worn else [],
+  }) + @left_behind
+}
+
+pub fn Festival.mark(edit self, position: Int) {
+  entries = @admin.send(Server.take_backs.list())
+  @admin.send(Server.take_backs.mark(Seen.of(entries[position])))
+  cut_off = @cut_off_wearers()
+  if cut_off.get(position) is some(id) {
+    edit crew = @crews[id]
+    crew.worn = none
+  } else {
+    _ = @left_behind.remove(position - cut_off.size)
+  }
+}
+
+// Whose wristband has this zone or its name, though it's on that list or their route goes elsewhere.
+pub fn Festival.strays(self, id: ZoneId) -> List<Text> {
+  var wearers = @left_behind.map(entry => (entry.whose, entry.zones))
+  for _, crew in @crews {
+    if not crew.zones.has(id) { wearers.push((crew.details.name, crew.worn else [])) }
+  }
+
+  name = @grounds.zones[id].name
+  wearers
+    .filter(((_, zones)) => zones.any(zone => zone.id == id or read_alike(zone.name, name)))
+    .map(((whose, _)) => whose)
 }
