@@ -17,7 +17,7 @@ pub data Crew {
   plan: Plan,
   planned_at: Moment,                 // when the plan last changed
   handed_out: List<Printed>? = none,  // the wristband that its people are wearing
-  cut_off_count: Int = 0,  // how often it has lost its route
+  cut_off_count: Int = 0,             // how often it has lost its route
 }
 
 // The names of the zones that a new wristband adds and drops.
@@ -50,7 +50,10 @@ pub fn Crew.band_status(self, grounds: Grounds) -> BandStatus {
   // Nobody is told that their wristband will do if it lacks a zone, opens one too many, or calls
   // one by a name that it no longer has.
   claim (result is :current)
-    == (@plan is :routed(_) and @handed_out is some(worn) and has_just(worn, @wristband()) and has_names_of(worn, grounds))
+    == (@plan is :routed(_)
+      and @handed_out is some(worn)
+      and has_just(worn, @wristband())
+      and has_names_of(worn, grounds))
 
   // A crew that's cut off has nothing to swap its wristband for.
   claim (result is :to_take_back) == (@handed_out is not none and @plan is :cut_off(_))

@@ -6,7 +6,7 @@ import ./activity
 import ./crew { CrewId }
 import ./entries { check_zone_exists, unique_name }
 import ./grounds { Gate, GateId, Grounds, max_gates, Name, ZoneId }
-import ./rerouting { Effect, tells_of_cut_off, was_cut_off, would_strand }
+import ./rerouting { cut_off_just_if_stranded, Effect, tells_of_cut_off, was_cut_off, would_strand }
 import ./route { outlasts_other_gate }
 import ./state { State }
 
@@ -28,11 +28,15 @@ export mutation add(staff: Staff, edit db: State, edit tx: Tx, details: GateDeta
 
 // What saving these details would do. This is none if they can't be saved.
 export query forecast(staff: Staff, db: State, id: GateId, details: GateDetails?) -> List<Effect>? {
-  var grounds = access.grounds(db, staff)
+  grounds = access.grounds(db, staff)
   if not grounds.gates.has(id) { return none }
-  gate = checked_gate(grounds, id, try details) catch _ { return none }
-  grounds.gates[id] = gate
-  rerouting.forecast(access.crews(db, staff), grounds)
+  edited = with_edit(grounds, id, try details) catch _ { return none }
+  rerouting.forecast(access.crews(db, staff), edited)
+}
+
+fn with_edit(take grounds: Grounds, id: GateId, details: GateDetails) -> Grounds {
+  grounds.gates[id] = checked_gate(grounds, id, details)
+  grounds
 }
 
 // `cuts_off` has the crews that the forecast named, as turning a gate or moving it can strand them.
@@ -80,7 +84,15 @@ pub fn warning_comes_true(
 
   details = change.over(details_of(access.gate(db, staff, id)))
   warning = forecast(staff, db, id, details)
+  edited = with_edit(access.grounds(db, staff), id, details)
   _ = update(staff, edit db, edit tx, id, cuts_off, change)
+
+  // The forecast and the save both go by these grounds.
+  prove warning is some(effects) and every crew_id: CrewId {
+    tells_of_cut_off(effects, crew_id) == would_strand((old db).crew(crew_id), edited)
+  }
+
+  proof cut_off_just_if_stranded(old db, db, edited)
   proof_only(
     warning is some(effects) and every crew_id: CrewId {
       tells_of_cut_off(effects, crew_id) == was_cut_off((old db).crew(crew_id), db.crew(crew_id))

@@ -293,7 +293,8 @@ pub fn Festival.mark(edit self, position: Int) {
   }
 }
 
-// Whose wristband has this zone or its name, though it's on that list or their route goes elsewhere.
+// Whose wristband has this zone or its name, though it's on that list or their route goes
+// elsewhere.
 pub fn Festival.strays(self, id: ZoneId) -> List<Text> {
   var wearers = @left_behind.map(entry => (entry.whose, entry.zones))
   for _, crew in @crews {

@@ -52,7 +52,8 @@ pub fn other_crews_change_no_reply(
 
   before = outcome(() => reply_to(query, user, db))
   CrewTables { crews, memberships, activity, take_backs } = take others
-  (db.crews, db.memberships, db.activity, db.take_backs) = (crews, memberships, activity, take_backs)
+  (db.crews, db.memberships, db.activity, db.take_backs) =
+    (crews, memberships, activity, take_backs)
   after = outcome(() => reply_to(query, user, db))
   proof_only(identical(before, after))
 }

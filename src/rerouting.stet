@@ -32,6 +32,15 @@ pub spec fn was_cut_off(before: Crew?, after: Crew?) -> Bool {
   before?.plan is some(:routed(_)) and after?.plan is some(:cut_off(_))
 }
 
+pub proof fn cut_off_just_if_stranded(before: State, after: State, grounds: Grounds) {
+  require after.has_grounds(grounds)
+  require every id: CrewId { after.has_best_plan(id) }
+  require every id: CrewId { after.crew(id)?.job == before.crew(id)?.job }
+  claim every id: CrewId {
+    was_cut_off(before.crew(id), after.crew(id)) == would_strand(before.crew(id), grounds)
+  }
+}
+
 // What `replan_all` would return if the grounds were these.
 pub fn forecast(crews: Map<CrewId, Crew>, grounds: Grounds) -> List<Effect> {
   claim every id: CrewId {

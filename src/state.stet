@@ -68,6 +68,14 @@ pub spec fn State.crew(self, id: CrewId) -> Crew? {
   stored.read(private_rows.read_as(stored.owner))
 }
 
+// This is for claims too.
+pub spec fn State.take_back(self, id: Text) -> TakeBack? {
+  require id.size <= Size.max_items()
+
+  stored = try @take_backs.row(id)
+  stored.read(private_rows.read_as(stored.owner))
+}
+
 pub fn State.put_crew(edit self, id: Str, crew: Crew) { @crews.put(id, Private(id, crew)) }
 
 pub const database = saved_state.Database<State>.new()

@@ -34,6 +34,26 @@ pub data Listed {
   cut_off_count: Int = 0,
 }
 
+spec fn Listed.is_of_crew(self, crew: Crew) -> Bool {
+  crew.plan is :cut_off(_)
+    and @reason is :cut_off
+    and @wearer == crew.name
+    and crew.handed_out == @zones
+    and @cut_off_count == crew.cut_off_count
+}
+
+spec fn Listed.is_of_row(self, entry: TakeBack) -> Bool {
+  @wearer == entry.wearer
+    and @crew == entry.crew
+    and @reason == entry.reason
+    and @zones == entry.zones
+}
+
+spec fn Listed.is_true_in(self, db: State) -> Bool {
+  (db.crew(@id) is some(crew) and @is_of_crew(crew))
+    or (db.take_back(@id) is some(entry) and @is_of_row(entry))
+}
+
 // ## Adding to the list
 
 pub fn add_deleted_crew(edit db: State, edit tx: Tx, id: CrewId, crew: Crew) {
@@ -59,6 +79,21 @@ fn of_crew(id: CrewId, crew: Crew, reason: Reason) -> TakeBack? {
 // ## Reading it
 
 export query list(staff: Staff, db: State) -> List<Listed> {
+  // No wristband is left off the list, and none is on it that a crew should still be wearing.
+  claim succeeds and every id: CrewId {
+    if db.crew(id) is some(crew) and crew.plan is :cut_off(_) and crew.handed_out is not none {
+      any listed in result { listed.id == id and listed.is_of_crew(crew) }
+    }
+  }
+
+  claim succeeds and every id: Text {
+    if db.take_back(id) is some(entry) {
+      any listed in result { listed.id == id and listed.is_of_row(entry) }
+    }
+  }
+
+  claim succeeds and every listed in result { listed.is_true_in(db) }
+
   cut_off = access.crews(db, staff).map((id, crew) => if_cut_off(id, crew)).filter_map(it => it)
   cut_off + db.take_backs.all()
     .to_list()
@@ -83,13 +118,26 @@ fn as_listed(id: Text, entry: TakeBack) -> Listed {
 // ## Taking one back
 
 export mutation mark(staff: Staff, edit db: State, edit tx: Tx, seen: Seen<Listed>) {
+  // What goes is the entry that the organizer saw, and nobody else's wristband is forgotten.
+  claim if succeeds { seen.value.is_true_in(old db) }
+  claim if succeeds {
+    every other: Text {
+      other == seen.value.id
+        or (db.crew(other) == (old db).crew(other)
+          and db.take_back(other) == (old db).take_back(other))
+    }
+  }
+
+  claim if succeeds and (old db).is_valid() { db.is_valid() }
+
   id = seen.value.id
   changed = "That entry has changed or gone since you looked. Check the list."
   if db.take_backs.get(id) is some(stored) {
     seen.check_unchanged(as_listed(id, access.read_as_organizer(stored, staff)), message: changed)
     db.take_backs.remove(id)
   } else {
-    crew = access.read_as_organizer(db.crews.get(id) else fail calls.invalid(changed), staff)
+    if not db.crews.has(id) { fail calls.invalid(changed) }
+    crew = access.crew(db, staff, id)
     seen.check_unchanged(if_cut_off(id, crew) else fail calls.invalid(changed), message: changed)
     db.put_crew(id, Crew { ..crew, handed_out: none })
   }
