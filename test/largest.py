@@ -98,6 +98,15 @@ def hand_out_all(site):
             call("crews/hand_out", id=crew["id"], seen=seen)
 
 
+# The list to take back has no limit. Each of these moves leaves one more wristband on it.
+def move_about(site, moves):
+    admin = call("people/list")[0]["id"]
+    wearing = [crew["id"] for crew in site["crews"] if crew["wristband"]]
+    for n in range(moves + 1):
+        call("people/join_crew", id=admin, crew_id=wearing[n % len(wearing)])
+    assert call("take_backs/count") == moves
+
+
 def every_query():
     for file in sorted((pathlib.Path(__file__).parent.parent / "src").glob("*.stet")):
         for name in re.findall(r"^export query (\w+)", file.read_text(), re.MULTILINE):
@@ -109,6 +118,7 @@ def try_out(layout, share_one_way):
     fill(layout, share_one_way)
     site = call("festival/overview")
     hand_out_all(site)
+    move_about(site, 1000)
     crew, spare = site["crews"][0], site["gates"][-1]
     details = {part: spare[part] for part in ["name", "from", "to", "is_one_way"]}
     arguments = {
@@ -129,6 +139,8 @@ def try_out(layout, share_one_way):
     forecast = timed("closures/forecast", barrier={"gate": in_use})
     assert forecast["effects"]
     assert timed("closures/switch", seen=forecast["decision"]) == forecast["effects"]
+    timed("take_backs/mark", seen=call("take_backs/list")[-1])
+    timed("crews/delete", id=crew["id"], seen=crew["details"])
     call("festival/clear", seen=call("activity/newest")["entries"][0]["id"])
 
 
