@@ -13,6 +13,7 @@ import ./main { play }
 import ./people { id_of, invited }
 import ./plain_festival { small_festival }
 import ./sample { crew_named, sample_festival, zone_named }
+import ./take_backs { Listed }
 import ./wristbands { crew_member, look_at_band }
 import ./zones { ZoneDetails }
 
@@ -30,11 +31,13 @@ test "each route keeps users apart" with scenarios {
 fn try_edits(outsider: TestClient) {
   gate = GateDetails { name: "Hatch", from: 1, to: 2, is_one_way: false }
   zone = ZoneDetails { name: "Crew Camp", score: 0 }
+  entry = Listed { id: "1", wearer: "Medics", crew: "Medics", reason: :cut_off, zones: [] }
   _ = outsider.post_call(Server.gates.add(gate))
   _ = outsider.post_call(Server.gates.update(7, Seen.of([]), Edit.of(gate, gate)))
   _ = outsider.post_call(Server.gates.delete(7, Seen.of(gate)))
   _ = outsider.post_call(Server.sample.load())
   _ = outsider.post_call(Server.zones.update(1, Edit.of(zone, zone)))
+  _ = outsider.post_call(Server.take_backs.mark(Seen.of(entry)))
   _ = outsider.post_call(Server.festival.clear(Seen.of("")))
 }
 
@@ -181,6 +184,15 @@ fn set_up_users(name: Str) -> Customer {
     start: zone,
     work: zone,
   }))
+
+  // A gate that no route uses can be deleted, and someone who has left has a wristband to take
+  // back.
+  field = admin.send(Server.zones.add(ZoneDetails { name: Name("Field of {name}"), score: 1 }))
+  gate = GateDetails { name: Name("Gate of {name}"), from: zone, to: field, is_one_way: false }
+  _ = admin.send(Server.gates.add(gate))
+  admin.send(Server.crews.hand_out(crew, look_at_band(admin, [zone])))
+  admin.send(Server.people.join_crew(leaver_id, crew))
+  admin.send(Server.people.leave_crew(leaver_id, crew))
 
   admin.send(Server.people.join_crew(id_of(admin, name), crew))
   Customer {
