@@ -172,6 +172,21 @@ test "a crew that has a route doesn't lose its wristband" {
   expect not is_allowed_after(hand_out, :admin, db => db.put_crew("band", band_on(db)))
 }
 
+test "someone only leaves a crew that wears a wristband if theirs is listed" {
+  is_listed = each(true, false)
+  var before = State {}, tx = saved_state.fake_tx("ann", Moment.epoch(), Role.organizer.rank())
+  mo = members.add_account(edit tx, "mo", members.no_password(), database).to_member().id
+  for id in 1..=2 { before.zones.insert(id, Zone { name: "Zone", score: 1 }) }
+  hand_out(edit before)
+  before.memberships.put(mo, "band")
+
+  var after = copy before
+  after.memberships.remove(mo)
+  if is_listed { list(edit after, mo, worn) }
+  saved_state.run_rules(before, after, edit tx)
+  expect (tx.broken_rule is none) == is_listed
+}
+
 test "an entry is never edited, and only goes with a line in the record" {
   expect not is_allowed_after(
     db => list(edit db, "band", worn),
