@@ -1,6 +1,8 @@
 # Notes
 
 ## Open questions
+- **Should someone who is disabled, but was never listed, get an entry when they leave?** They don't, as nobody who's already disabled does. That's right if they were disabled before their crew's hand-out. But the app doesn't know of anyone who left, or whose crew was deleted, before there was a list, nor whether someone who was disabled by then had a wristband. Those have to be collected by hand.
+- **Which zones does a wristband open after a rename?** Stewards go by names, so a zone's panel counts any wristband that has its name today. To be safe, it also counts one that was printed for it under an earlier name.
 
 ## Rules that must always hold
 - A wristband lists exactly the zones on the crew's route in and out. One that's shown as current names exactly those zones, as they're called today.
@@ -42,7 +44,7 @@ Who may do what:
 - A person gets an entry, with the wristband that their crew wears, each time that they're disabled while in it, or leave it in any other way. That includes being moved, invited again into another crew or none, or having their invitation withdrawn. Someone who's already disabled gets none for leaving.
 - An entry for a person or a deleted crew stays as it was written until it's marked, or an admin starts over.
 - "Mark as taken back" removes one entry, and goes in the record of activity. A cut-off crew then counts as never having had a wristband. It's refused if the entry has changed or gone since the organizer looked, even if one like it has come back.
-- A zone's panel names everyone on the list whose wristband opens it, and each crew whose wristband opens it though its route doesn't go there. A wristband opens the zones that it was printed for, and any other that now has one of its names. The panel's count of wristbands is those, and the crews whose route has the zone.
+- A zone's panel names everyone on the list whose wristband opens it, and each crew whose wristband opens it though its route doesn't go there. Its count of wristbands is those, and the crews whose route has the zone.
 - No two zones, gates or crews may have names that differ only in case, spacing, invisible characters or the form of a letter, such as "Main Stage" and "main  stage". Letters of different alphabets count as different, even if they look alike.
 - Inviting someone again before they've accepted replaces their name, role and crew with the new ones, even if that's no crew.
 - Anyone can create an account, with a code that's mailed to them.

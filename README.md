@@ -2,10 +2,10 @@
 
 A festival planner. Organizers draw the site as zones with a sensitivity score, join them with one-way or two-way gates, and say where each crew works. The app finds each crew's route in and back out with the lowest total score, and from that its wristband.
 
-- **Organizers** see who a closure would cut off or reroute before they make it, which gates or zones would reconnect a crew, whose wristbands need swapping, and who changed what. They can print the wristbands.
+- **Organizers** see who a closure would cut off or reroute before they make it, which gates or zones would reconnect a crew, whose wristbands need swapping or taking back, and who changed what. They can print the wristbands.
 - **Crew members** see their own wristband, directions and route map, which change on their phone as gates close.
 
-NOTES.md has the rules, and the questions that the brief left open.
+NOTES.md has the rules, and the questions that are still open.
 
 ## Starting it
 
@@ -29,7 +29,10 @@ The proofs take Stet's word for its store and its sign-in, and end at the reply,
 **Wristbands**
 - The wristband that a crew or an organizer is sent has exactly the zones that the saved route visits, each once, and the score is theirs added up. Those include the job's zones and both sides of every gate on the way. A crew that's cut off is sent no zones and no score.
 - Organizers are sent every crew, and everyone in a crew is sent theirs, with the name of each zone and gate on its route.
-- A hand-out records just the zones that the organizer saw, which are those of the route. That wristband is shown as current just when it has the zones that the route needs.
+- A hand-out records just the zones that the organizer saw, which are those of the route, by names that are alike to those they saw. That wristband is shown as current just when it has the zones that the route needs, each by a name that's alike to today's. Which names are alike is only tested.
+- A crew that wears a wristband is shown as current, to swap or to take back, and as the last just when it's cut off.
+- The list to take back has each cut-off crew that wears a wristband and each saved entry, with its zones as they were printed, and nothing else. Saving an entry for a deleted crew or a person isn't proved (see below).
+- Marking is only accepted for an entry that's on the list as the organizer saw it, and changes no other entry or crew.
 
 **Closures**
 - A forecast for a gate or a zone names exactly the crews that would be left with no route.
@@ -37,29 +40,31 @@ The proofs take Stet's word for its store and its sign-in, and end at the reply,
 - An edit of a gate that's accepted likewise cuts off just the crews that were named, and never opens or closes a gate. If nothing has changed in between, those are the crews that its own forecast names. Deleting a gate cuts nobody off.
 
 **Who may do what**
-- No call by anyone but an organizer changes a gate, a zone, a crew or who is in one.
+- No call by anyone but an organizer changes a gate, a zone, a crew, who is in one or the list to take back.
 - A crew member is sent only their own crew, and only the zones and gates of its job and route.
-- While their own crew and the site stay the same, no other crew makes a difference to any reply or refusal from a crew member's four queries. That covers its job, bars, wristband and people, and whether it exists. It doesn't cover timing, such as when an open screen refreshes.
+- While their own crew and the site stay the same, no other crew, and no saved entry to take back, makes a difference to any reply or refusal from a crew member's four queries. That covers a crew's job, bars, wristband and people, and whether it exists. It doesn't cover timing, such as when an open screen refreshes.
 - The compiler checks that the only other ways into a saved crew are an organizer's call and the check of each save.
 
 ## What's checked as it runs
 - **The lowest score, at each plan.** The search isn't proved. Each route that it finds is checked against a floor, and it's proved that no allowed route scores below that. A route that missed the floor would fail the whole change.
 - **At each change that plans the crews again,** that it cuts off just those that the organizer was shown. It's refused otherwise, and the proofs about accepted closures and edits rest on that.
 - **At each save,** that a crew is cut off for the reason that's shown, that its off-limits zones exist, that only organizers set someone else's name, and that only an admin clears the record.
+- **Also at each save,** that a wristband is put on the list when its crew is deleted or a person leaves it, that a crew with a route doesn't lose its own, and that a saved entry is never edited, and only goes with a line in the record. This leaves out disabling someone and withdrawing an invitation, which are only tested, and starting over.
 - **When a new release starts,** that the saved rows meet what's proved of routes above, since another build may have saved them.
 
 ## What's only tested
 - That the search always finds its route, how ties are broken, and that each way takes the fewest gates. These are compared with a slow model that tries every set of zones, on festivals of up to 9, with worn wristbands and last routes. The search is also run on ones of up to 60.
-- That a valid change is accepted and saved as it was entered, and that a forecast is right about who is rerouted or reconnected. A random day of changes to zones, gates, crews and who is in them is compared with that model after each step.
+- That a valid change is accepted and saved as it was entered, and that a forecast is right about who is rerouted or reconnected. A random day of changes to zones, gates, crews, people and wristbands is compared with that model after each step. So are the list to take back, its count, who a zone's panel names, and how many crews a rename makes swap.
 - That a change to one crew leaves no trace in another's saved row, and that a crew member learns nothing from a mutation or an organizer's query. Each is played in two worlds that differ in one secret.
 - That those four are the only queries open to a crew member, and that their open screen is sent nothing when another crew changes.
-- The lists of zones and gates that organizers are sent, the zones that a swap gains and loses, and the advice on which gates matter and what would reconnect a crew. That advice is compared with trying each change, on random festivals.
+- The lists of zones and gates that organizers are sent, the zones that a swap gains, loses and renames, and the advice on which gates matter and what would reconnect a crew. That advice is compared with trying each change, on random festivals.
 - That names which read the same are refused, and that a second invitation replaces the first.
-- Everything on the screens, the accounts, stale screens, lost replies and restarts. Closing a gate, and making it one-way, are each raced against eight kinds of change by another organizer, in both orders and at once.
-- Speed. At the limits of 60 zones, 200 gates and 200 crews, closing a gate took under half a second on each of three layouts, and a script fails if any query takes three times as long as that one's forecast.
+- Everything on the screens, the accounts, stale screens, lost replies and restarts. Closing a gate, and making it one-way, are each raced against eight kinds of change by another organizer, in both orders and at once. So is marking a wristband as taken back, against five.
+- That data which was saved before there was a list to take back still opens, and lists its cut-off crews.
+- Speed. At the limits of 60 zones, 200 gates and 200 crews, with 1,000 wristbands to take back, closing a gate took under half a second on each of three layouts, and a script fails if any query takes three times as long as that one's forecast.
 
 ## Reading the code
-Start with src/route.stet, which says what a route is, and src/planner.stet, which finds one. src/state.stet has the saved data and its rules, and src/valid_state.stet what's true of it after every change. src/access.stet says who may see what, and src/privacy.stet proves that crews are kept apart. The screens are in site/src/.
+Start with src/route.stet, which says what a route is, and src/planner.stet, which finds one. src/state.stet has the saved data and its rules, and src/valid_state.stet what's true of it after every change. src/take_backs.stet keeps the list to take back. src/access.stet says who may see what, and src/privacy.stet proves that crews are kept apart. The screens are in site/src/.
 
 The page uses Stet's look, data tables, zoomable, dialogs, toasts, menus and comboboxes. It leaves out extra/panes, since the map's panel has to move below the map on a phone, and extra/gestures, which pans a whole canvas, where Arrange drags one zone.
 
