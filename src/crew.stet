@@ -43,6 +43,8 @@ pub fn Crew.wristband(self) -> List<ZoneId> {
 }
 
 pub fn Crew.printed_wristband(self, grounds: Grounds) -> List<Printed> {
+  claim has_just(result, @wristband()) and has_names_of(result, grounds)
+
   @wristband().map(id => Printed { id, name: grounds.zone(id).name })
 }
 
