@@ -1,50 +1,58 @@
 # Notes
 
 ## Open questions
-- **Should someone who is disabled, but was never listed, get an entry when they leave?** They don't, as nobody who's already disabled does. That's right if they were disabled before their crew's hand-out. But the app doesn't know of anyone who left, or whose crew was deleted, before there was a list, nor whether someone who was disabled by then had a wristband. Those have to be collected by hand.
-- **Which zones does a wristband open after a rename?** Stewards go by names, so a zone's panel counts any wristband that has its name today. To be safe, it also counts one that was printed for it under an earlier name.
+- **Does a job that's moved to another zone keep its last route, for breaking ties?** It does, as a crew's one job always has. A job in a new zone counts as moved if it takes the place in the list of one that the same edit removes. Any other new job has no last route.
+- **Should a closure be refused if it loses the jobs that were shown, but they've since become all that a crew can reach?** It is, and the other way round too, since an organizer has to see who will be cut off.
 
 ## Rules that must always hold
-- A wristband lists exactly the zones on the crew's route in and out. One that's shown as current names exactly those zones, as they're called today.
+- A wristband lists exactly the zones on the routes of its crew's reachable jobs, and every other job is reported as unreachable. One that's shown as current names exactly those zones, as they're called today.
 - Until an admin starts over, every wristband that's out is shown as current, to swap or to take back.
 - Only organizers see or change the list of wristbands to take back.
-- A crew has a route, or is told that it's cut off. It's only cut off if there's really no way in and back out.
+- A job is only unreachable if there's really no way in and back out. A crew is only cut off if it can reach none of its jobs.
 - No route uses a closed gate, goes the wrong way through a one-way gate, or enters a zone that's off limits to that crew.
-- No other route has a lower total score.
+- No job has another route that adds less score to the zones of the jobs before it.
 - Only organizers change gates, zones and crews, or say who is in a crew.
-- A crew member sees only their own crew's wristband and route. Someone who isn't in a crew sees none.
-- An organizer sees who will be cut off before a gate closes, or is made one-way, turned or moved.
+- A crew member sees only their own crew's wristband and routes. Someone who isn't in a crew sees none.
+- An organizer sees every job that will be lost, and who will be cut off, before a gate closes, or is made one-way, turned or moved.
 
 Who may do what:
 - **A visitor** can sign in or create an account, and nothing else.
-- **A crew member** sees their crew's wristband and route, and changes nothing but their password.
+- **A crew member** sees their crew's wristband, jobs and routes, and changes nothing but their password.
 - **An organizer** sees and changes the whole festival, and invites and disables crew members.
 - **An admin** is an organizer who also gives out roles, can demote or disable another admin, and can delete the whole festival to start over.
 
 ## Other rules
 - A score is a whole number from 0 to 10.
-- A zone counts once toward a route's score, however often it's crossed. So a crew may be sent out by a longer way, through zones that it needs anyhow.
+- A zone counts once toward a crew's score, however often it's crossed, and for however many jobs. So a crew may be sent out by a longer way, through zones that it needs anyhow.
 - A zone can be off limits to everyone, or to one crew.
-- Each crew has its own start, which it goes back to. That zone and the one where it works are on its wristband, and count toward the score.
+- A crew has one to five jobs, each in a different zone, in the order that an organizer gives them. Any other list is refused, and all that was entered stays.
+- Each crew has one start. Each job has its own way in from there, and its own way back. The start and the zone of each reachable job are on the wristband, and count toward the score.
 - A crew isn't added or saved while "Off limits to this crew" holds anything but spaces. The box says to pick a zone or clear it, and all that was entered stays.
-- Editing a crew gives no warning that it will be cut off. The edit is saved, and the crew's screen then says so at once.
-- Of routes with the same score, a crew gets the one that adds the fewest zones to the wristband that it wears, then to its last route, and then the one with the fewest zones. Within those zones, each way takes the fewest gates. A crew that's cut off has no last route.
+- Editing a crew gives no warning that a job will be unreachable. The edit is saved, and the crew's screen then says so at once.
+- Jobs are planned in their order. Of routes that add the same score, a job gets the one that adds the fewest zones to the wristband that the crew wears, then to that job's own last route, and then the one with the fewest zones. Each count leaves out the zones of the jobs before it. Within its zones and theirs, each way takes the fewest gates. An unreachable job has no last route.
+- An unreachable job is shown with its reason, without being chosen, and adds no zones. A crew that can reach only some of its jobs is "Partly cut off". Its wristband is printed, handed out and swapped like any other, and isn't on the list to take back.
+- If another order of its jobs would score lower, a crew's screen offers organizers the lowest. Of orders that tie, that's the one whose first job stands earliest in today's list, then its second, and so on. The zones that it gains and loses are counted from today's routes, whatever the crew wears.
+- Taking that offer goes in the record of activity. It's refused if the offer's order, score or zones have changed since the organizer looked, or it has gone. The app never reorders jobs by itself.
+- The map's warnings, the forecasts, the record of activity and the advice go by job. A forecast names each job that would be lost, and says whether that cuts its crew off or only partly.
 - When a cheaper route opens, a crew is moved to it at once, even if that means swapping its wristband.
-- Closing or opening a gate or a zone is refused if someone else has switched it meanwhile, or if it would cut off different crews than the organizer was shown. They can press again. A crew that has only been renamed counts as the same crew.
-- Editing a gate warns of who it would cut off, and is refused in the same way if that has changed.
-- A gate that's on a route has to be closed before it's deleted. A zone can't be deleted while it has gates, or a crew starts or works there. Deleting it lifts any crew's bar on it, so a new zone of the same name is open to all.
-- A crew has one job, and a person is in one crew at most. Adding them to another moves them.
-- A crew sees only the zones and gates of its own route, and not the rest of the site.
+- Closing or opening a gate or a zone is refused if someone else has switched it meanwhile, or if it would lose other jobs or cut off other crews than the organizer was shown. They can press again. Renaming a crew or a zone, or reordering jobs, doesn't make them other ones.
+- Editing a gate warns of the jobs that it would lose, and is refused in the same way if that has changed.
+- A gate that's on a route has to be closed before it's deleted. A zone can't be deleted while it has gates, or a crew starts or has a job there. Deleting it lifts any crew's bar on it, so a new zone of the same name is open to all.
+- A person is in one crew at most. Adding them to another moves them.
+- A crew sees only the zones and gates of its own jobs and routes, and not the rest of the site.
+- No zone hides a gate's marker. On the organizers' map, a gate's name that has no room is shown when the gate is chosen or pointed at.
 - Wristbands are handed out by crew, and not by person. Renaming a crew doesn't call for a swap.
 - A wristband is to swap while a zone on it has a different name than was printed, unless the two are alike enough to count as duplicates. The notice gives both names. A zone that the swap loses goes by its printed name alone, since a crew sees only its own route.
 - A zone's new name can't be saved until the form has said how many crews it would make swap. That counts those whose wristband is current, and not those that have to swap already.
 - A hand-out is refused if the wristband's zones have changed since the organizer looked, or a name on it has changed in that way.
 - A crew that's cut off and wears a wristband is on the list to take back, and its members are told to hand theirs in. If it gets a route first, the entry goes, and its wristband is current or to swap.
 - A crew that's deleted while it wears one gets one entry, and its people get none.
-- A person gets an entry, with the wristband that their crew wears, each time that they're disabled while in it, or leave it in any other way. That includes being moved, invited again into another crew or none, or having their invitation withdrawn. Someone who's already disabled gets none for leaving.
+- A person gets an entry, with the wristband that their crew wears, each time that they're disabled while in it, or leave it in any other way. That includes being moved, invited again into another crew or none, or having their invitation withdrawn. Someone who's already disabled gets none for leaving, even if they were never listed.
+- The list doesn't know of anyone who left or was disabled, or whose crew was deleted, before there was a list. Those wristbands are collected by hand.
 - An entry for a person or a deleted crew stays as it was written until it's marked, or an admin starts over.
 - "Mark as taken back" removes one entry, and goes in the record of activity. A cut-off crew then counts as never having had a wristband. It's refused if the entry has changed or gone since the organizer looked, even if one like it has come back.
-- A zone's panel names everyone on the list whose wristband opens it, and each crew whose wristband opens it though its route doesn't go there. Its count of wristbands is those, and the crews whose route has the zone.
+- A zone's panel names everyone on the list whose wristband opens it, and each crew whose wristband opens it though none of its routes goes there. Its count of wristbands is those, and the crews whose routes have the zone.
+- Stewards go by names, so a wristband opens any zone that has one of its names today. To be safe, it also counts as opening one that it was printed for under an earlier name.
 - No two zones, gates or crews may have names that differ only in case, spacing, invisible characters or the form of a letter, such as "Main Stage" and "main  stage". Letters of different alphabets count as different, even if they look alike.
 - Inviting someone again before they've accepted replaces their name, role and crew with the new ones, even if that's no crew.
 - Anyone can create an account, with a code that's mailed to them.
