@@ -103,7 +103,7 @@ pub fn Crew.best_plan(self, grounds: Grounds) -> Plan {
 
 pub fn Crew.replanned(self, grounds: Grounds, now: Moment) -> Crew {
   claim result.name == @name and result.job == @job and result.handed_out == @handed_out
-  claim result.plan.is_best(grounds, @job)
+  claim result.plan.is_best(grounds, @job, [])
 
   plan = @best_plan(grounds)
   loses_route = @plan is :routed(_) and plan is :cut_off(_)
@@ -129,7 +129,7 @@ pub fn Crew.fits(self, grounds: Grounds) -> Bool {
 
 // This plans the crew afresh, so it takes far longer than `fits`.
 pub fn Crew.has_lowest_score(self, grounds: Grounds) -> Bool {
-  claim if result { @plan.is_best(grounds, @job) }
+  claim if result { @plan.is_best(grounds, @job, []) }
 
   match (@plan, planner.plan(grounds, @job)) {
     (:routed(saved), :routed(best)) =>

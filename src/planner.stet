@@ -1,8 +1,9 @@
-// Finds a crew's route, or why it has none.
+// Finds the route for one of a crew's jobs, or why it has none.
 part planner_proof
 
 import ./floor { Evidence, Network, Weight }
 import ./grounds { Grounds, max_zones, Score, ZoneId }
+import ./jobs { added_score, is_needed, needed_zones, PlannedJob, score_added_by }
 import ./round_trip
 import ./route { Job, leads, may_enter, may_take, Route, Step }
 import ./walks { is_walk, open_steps, shortest_walk }
@@ -14,26 +15,33 @@ pub type Plan = routed(Route) | cut_off(Obstacle)
 // a whole crew to the desk.
 pub data Familiar { on_wristband: List<ZoneId> = [], on_last_route: List<ZoneId> = [] }
 
-// Whether it's a route that the crew may take, and none scores less, or else there's no route at
-// all.
-pub spec fn Plan.is_best(self, grounds: Grounds, job: Job) -> Bool {
+// Whether it's a route that the crew may take, and none adds less score to the zones of the earlier
+// jobs, or else there's no route at all.
+pub spec fn Plan.is_best(self, grounds: Grounds, job: Job, earlier: [PlannedJob]) -> Bool {
   opaque
 
   match self {
     :routed(route) => route.is_allowed(grounds, job) and every other: Route {
-      if other.is_allowed(grounds, job) { route.total_score(grounds) <= other.total_score(grounds) }
+      if other.is_allowed(grounds, job) {
+        added_score(route, earlier, grounds) <= added_score(other, earlier, grounds)
+      }
     }
     :cut_off(_) => every route: Route { not route.is_allowed(grounds, job) }
   }
 }
 
-pub fn plan(grounds: Grounds, job: Job, familiar: Familiar = Familiar {}) -> Plan {
-  claim result.is_best(grounds, job)
+pub fn plan(
+  grounds: Grounds,
+  job: Job,
+  familiar: Familiar = Familiar {},
+  earlier: [PlannedJob] = [],
+) -> Plan {
+  claim result.is_best(grounds, job, earlier)
 
   if obstacle(grounds, job) is some(found) { return :cut_off(found) }
 
   steps = open_steps(grounds, job)
-  Choice { zones, least_score } = choose_zones(grounds, job, steps, familiar)
+  Choice { zones, least_score } = choose_zones(grounds, job, steps, familiar, earlier)
   inside = steps.filter(step => zones.has(step.to))
   route = Route {
     start: job.start,
@@ -41,7 +49,10 @@ pub fn plan(grounds: Grounds, job: Job, familiar: Familiar = Familiar {}) -> Pla
     way_out: shortest_walk(inside, job.work, job.start) else panic("those zones hold a way out"),
   }
 
-  if route.score(grounds) > least_score { panic("the search missed a route with a lower score") }
+  if score_added_by(route, earlier, grounds) > least_score {
+    panic("the search missed a route with a lower score")
+  }
+
   :routed(route)
 }
 
@@ -56,40 +67,60 @@ pub fn obstacle(grounds: Grounds, job: Job) -> Obstacle? {
   none
 }
 
-// The zones that the search chose, and a score that no route can beat.
+// The zones that the search chose, with those of the earlier jobs, and a score that any route has
+// to add.
 data Choice { zones: List<ZoneId>, least_score: Int }
 
-fn choose_zones(grounds: Grounds, job: Job, steps: [Step], familiar: Familiar) -> Choice {
+fn choose_zones(
+  grounds: Grounds,
+  job: Job,
+  steps: [Step],
+  familiar: Familiar,
+  earlier: [PlannedJob],
+) -> Choice {
   require grounds.zones.size <= max_zones
   proved require every step: Step { steps.has(step) == may_take(grounds, job, step) }
   claim every other: Route {
-    if other.is_allowed(grounds, job) { result.least_score <= other.total_score(grounds) }
+    if other.is_allowed(grounds, job) { result.least_score <= added_score(other, earlier, grounds) }
   }
 
   ids = grounds.zones.keys()
   (start, work) = (node_of(ids, job.start), node_of(ids, job.work))
-  network = network_of(grounds, job, steps, familiar)
+  network = network_of(grounds, job, steps, familiar, earlier)
   found = round_trip.lightest(network, start, work) else panic("there's a way in and a way out")
   if not found.evidence.is_sound(network, start) { panic("the search's evidence doesn't hold") }
   least_score = found.evidence.floor(network, work) / one_point
 
   prove every other: Route {
-    if other.is_allowed(grounds, job) { least_score <= other.total_score(grounds) }
+    if other.is_allowed(grounds, job) { least_score <= added_score(other, earlier, grounds) }
   } by {
-    no_route_scores_less(grounds, job, network, found.evidence, other)
+    no_route_scores_less(grounds, job, earlier, network, found.evidence, other)
   }
 
-  Choice { zones: ids.filter(id => found.nodes.has(node_of(ids, id))), least_score }
+  needed = needed_zones(earlier)
+  Choice {
+    zones: ids.filter(id => needed.has(id) or found.nodes.has(node_of(ids, id))),
+    least_score,
+  }
 }
 
-fn network_of(grounds: Grounds, job: Job, steps: [Step], familiar: Familiar) -> Network {
+fn network_of(
+  grounds: Grounds,
+  job: Job,
+  steps: [Step],
+  familiar: Familiar,
+  earlier: [PlannedJob],
+) -> Network {
   proved require every step: Step { steps.has(step) == may_take(grounds, job, step) }
-  claim mirrors(result, grounds, job)
+  claim mirrors(result, grounds, job, earlier)
 
-  ids = grounds.zones.keys()
+  (ids, needed) = (grounds.zones.keys(), needed_zones(earlier))
   var network = Network { weights: [], edges: [] }
   for id in ids {
-    network.weights.push(weight(id, grounds.zone(id).score, familiar))
+    // A zone that's on the wristband anyhow costs nothing, and breaks no tie.
+    network.weights.push(
+      if needed.has(id) { 0 } else { weight(id, grounds.zone(id).score, familiar) }
+    )
   }
 
   for step in steps {

@@ -64,6 +64,20 @@ test "a crew with no wristband yet keeps its route, even if one as cheap has few
   expect zones_for(tied, job, Familiar { on_last_route: [0, 1, 2, 4] }) == some([0, 1, 2, 4])
 }
 
+// Zone 3 is reached by 1 for 3 points, or by 2 for 5.
+test "a job goes through a dearer zone if an earlier job needs it anyhow" {
+  grounds = grounds_of([0, 3, 5, 1], [two_way(0, 1), two_way(1, 3), two_way(0, 2), two_way(2, 3)])
+  job = Job { start: 0, work: 3 }
+  expect zones_for(grounds, job) == some([0, 1, 3])
+
+  reachable = PlannedJob { work: 2, plan: plan(grounds, Job { start: 0, work: 2 }) }
+  :routed(route) = plan(grounds, job, earlier: [reachable]) else panic("there's a way")
+  expect route.wristband() == [0, 2, 3] and score_added_by(route, [reachable], grounds) == 1
+
+  unreachable = PlannedJob { work: 2, plan: :cut_off(:no_way_in) }
+  expect plan(grounds, job, earlier: [unreachable]) == plan(grounds, job)
+}
+
 // ## Against the slow model
 
 // Most gates are one-way, since that's where the search could go wrong.
@@ -148,6 +162,24 @@ test "ties are broken as the model does, whatever the crew wears or last walked"
   }
 
   expect_best(plan(grounds, job, Familiar { on_wristband, on_last_route }), grounds, job, history)
+}
+
+test "each later job adds what the model says, and breaks ties as it does" (seed: u64) {
+  var rng = random.new(seed)
+  for grounds in [random_festival(seed).0, tangled_festival(seed).0, tied_festival(edit rng)] {
+    var works = grounds.zones.keys(), earlier = List<PlannedJob>(), needed = List<ZoneId>()
+    rng.shuffle(edit works)
+    works.truncate(3)
+    on_wristband = some_zones(edit rng)
+    worn: List<ZoneId>? = if on_wristband.is_empty() { none } else { on_wristband }
+    for work in works {
+      (job, on_last_route) = (Job { start: 0, work }, some_zones(edit rng))
+      found = plan(grounds, job, Familiar { on_wristband, on_last_route }, earlier)
+      expect_best(found, grounds, job, History { worn, on_last_route, of_earlier_jobs: needed })
+      if found is :routed(route) { needed.extend(route.wristband()) }
+      earlier.push(PlannedJob { work, plan: found })
+    }
+  }
 }
 
 // The weights pack the steps of the rule into digits, and these are the largest sums of each.

@@ -1,11 +1,13 @@
 // A slow model of the rules in NOTES.md for choosing a route. It tries every set of zones, and
 // shares no code with the planner.
 import ./grounds { Grounds, ZoneId }
+import ./jobs { score_added_by }
 import ./planner { Plan }
 import ./route { Job }
 
-// The wristband that a crew wears, if it has one, and the zones of its last route.
-pub data History { worn: List<ZoneId>? = none, on_last_route: List<ZoneId> = [] }
+// The wristband that a crew wears, if it has one, the zones of this job's last route, and those of
+// the jobs before it.
+pub data History { worn: List<ZoneId>? = none, on_last_route: List<ZoneId> = [], of_earlier_jobs: List<ZoneId> = [] }
 
 // The fewest gates from one zone to another, staying inside `zones`.
 fn distance(grounds: Grounds, zones: [ZoneId], from: ZoneId, to: ZoneId) -> Int? {
@@ -25,8 +27,9 @@ fn distance(grounds: Grounds, zones: [ZoneId], from: ZoneId, to: ZoneId) -> Int?
 }
 
 // Lower is better: the score, what's added to the wristband, what's added to the last route, and
-// the number of zones.
-fn rank(grounds: Grounds, zones: [ZoneId], history: History) -> (Int, Int, Int, Int) {
+// the number of zones. Only those that the earlier jobs don't need are counted.
+fn rank(grounds: Grounds, on_route: [ZoneId], history: History) -> (Int, Int, Int, Int) {
+  zones = on_route.filter(id => not history.of_earlier_jobs.has(id))
   (
     zones.sum(id => Int(grounds.zones[id].score)),
     zones.count(id => history.worn is some(worn) and not worn.has(id)),
@@ -60,7 +63,9 @@ pub fn expect_best(plan: Plan, grounds: Grounds, job: Job, history: History) {
 
   zones = route.wristband()
   expect route.is_allowed(grounds, job)
-  expect best == some(rank(grounds, zones, history)) and best?.0 == route.score(grounds)
-  expect distance(grounds, zones, job.start, job.work) == some(route.way_in.size)
-  expect distance(grounds, zones, job.work, job.start) == some(route.way_out.size)
+  expect best == some(rank(grounds, zones, history))
+  expect score_added_by(route, [], grounds) == rank(grounds, zones, History {}).0
+  inside = zones + history.of_earlier_jobs
+  expect distance(grounds, inside, job.start, job.work) == some(route.way_in.size)
+  expect distance(grounds, inside, job.work, job.start) == some(route.way_out.size)
 }

@@ -51,7 +51,7 @@ pub fn State.grounds(self) -> Grounds {
   claim @has_grounds(result)
   claim every plan: Plan {
     every job: Job {
-      if plan.is_best(result, job) { @is_best(plan, job) }
+      if plan.is_best(result, job, []) { @is_best(plan, job) }
     }
   }
 

@@ -43,7 +43,7 @@ pub spec fn State.has_best_plan(self, id: CrewId) -> Bool {
 // Whether this is the best plan on the saved zones and gates.
 pub spec fn State.is_best(self, plan: Plan, job: Job) -> Bool {
   every grounds: Grounds {
-    if @has_grounds(grounds) { plan.is_best(grounds, job) }
+    if @has_grounds(grounds) { plan.is_best(grounds, job, []) }
   }
 }
 
@@ -76,17 +76,17 @@ proof fn any_order_will_do(db: State, grounds: Grounds) {
   require db.has_grounds(grounds)
   claim every plan: Plan {
     every job: Job {
-      if plan.is_best(grounds, job) { db.is_best(plan, job) }
+      if plan.is_best(grounds, job, []) { db.is_best(plan, job) }
     }
   }
 
   prove every plan: Plan {
     every job: Job {
-      if plan.is_best(grounds, job) { db.is_best(plan, job) }
+      if plan.is_best(grounds, job, []) { db.is_best(plan, job) }
     }
   } by {
     prove every other: Grounds {
-      if plan.is_best(grounds, job) and db.has_grounds(other) { plan.is_best(other, job) }
+      if plan.is_best(grounds, job, []) and db.has_grounds(other) { plan.is_best(other, job, []) }
     } by {
       stays_best(plan, grounds, job, other, job)
     }
@@ -128,7 +128,7 @@ pub proof fn needs_no_new_plans(before: State, grounds: Grounds, after: State) {
   } by {
     if after.crew(id) is some(now) and before.crew(id) is some(was) {
       prove every other: Grounds {
-        if after.has_grounds(other) { now.plan.is_best(other, now.job) }
+        if after.has_grounds(other) { now.plan.is_best(other, now.job, []) }
       } by {
         stays_best(now.plan, grounds, was.job, other, now.job)
       }
@@ -137,8 +137,8 @@ pub proof fn needs_no_new_plans(before: State, grounds: Grounds, after: State) {
 }
 
 proof fn stays_best(plan: Plan, before: Grounds, old_job: Job, after: Grounds, job: Job) {
-  require plan.is_best(before, old_job) and same_choices(before, old_job, after, job)
-  claim plan.is_best(after, job)
+  require plan.is_best(before, old_job, []) and same_choices(before, old_job, after, job)
+  claim plan.is_best(after, job, [])
 
   prove every any_route: Route {
     any_route.is_allowed(before, old_job) == any_route.is_allowed(after, job)

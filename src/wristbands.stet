@@ -24,7 +24,7 @@ export query mine(user: User, db: State) -> Pass? {
     succeeds
       and result is some(pass)
       and db.crew(id) is some(crew)
-      and pass.crew.plan.is_best(db.grounds(), crew.job)
+      and pass.crew.plan.is_best(db.grounds(), crew.job, [])
   }
 
   // It names each zone on the wristband, and tells of no other zone or gate than the crew needs.

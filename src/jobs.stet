@@ -1,0 +1,44 @@
+// A crew's jobs share one wristband. This says which zones they need together, and what a further
+// route adds to those.
+import ./grounds { Grounds, ZoneId }
+import ./planner { Plan }
+import ./route { Route }
+
+// One of a crew's jobs, which is known by its zone, with the route that was planned for it.
+pub data PlannedJob { key work: ZoneId, plan: Plan }
+
+// Whether the zone is on the route of any job that's reachable.
+pub spec fn is_needed(jobs: [PlannedJob], zone: ZoneId) -> Bool {
+  any job in jobs { job.plan is :routed(route) and route.visits(zone) }
+}
+
+// In the order that the crew first comes to them.
+pub fn needed_zones(jobs: [PlannedJob]) -> List<ZoneId> {
+  claim every zone: ZoneId { result.has(zone) == is_needed(jobs, zone) }
+  claim result.all_distinct(zone => zone)
+
+  var zones = List<ZoneId>()
+  for job in jobs {
+    :routed(route) = job.plan else continue
+    for zone in route.wristband() {
+      if not zones.has(zone) { zones.push(zone) }
+    }
+  }
+
+  zones
+}
+
+// What the route's zones score, without those that the earlier jobs need anyhow.
+pub spec fn added_score(route: Route, earlier: [PlannedJob], grounds: Grounds) -> Int {
+  grounds.zones.keys().sum(id => {
+    if route.visits(id) and not is_needed(earlier, id) { grounds.zones.get(id)?.score else 0 } else { 0 }
+  })
+}
+
+pub fn score_added_by(route: Route, earlier: [PlannedJob], grounds: Grounds) -> Int {
+  claim result == added_score(route, earlier, grounds)
+
+  (own, needed) = (route.wristband(), needed_zones(earlier))
+  grounds.zones.keys()
+    .sum(id => if own.has(id) and not needed.has(id) { Int(grounds.zone(id).score) } else { 0 })
+}
