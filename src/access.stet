@@ -5,6 +5,7 @@ import server/backend { Staff, User }
 import server/private_rows { Private }
 import ./crew { Crew, CrewId }
 import ./grounds { Gate, GateId, Grounds, Zone, ZoneId }
+import ./jobs { is_needed, use_gate }
 import ./state { State }
 
 // ## Organizers see everything
@@ -49,28 +50,21 @@ pub fn own_crew(db: State, user: User) -> (CrewId, Crew)? {
 // The rest of the site would show a crew the ways into places that it has no business in.
 pub fn grounds_known_to(db: State, crew: Crew) -> Grounds {
   claim every id, _ in result.zones {
-    id == crew.job.start
-      or id == crew.job.work
-      or (crew.plan is :routed(route) and route.visits(id))
+    id == crew.start or crew.works_in(id) or is_needed(crew.jobs, id)
   }
 
-  claim every id, _ in result.gates { crew.plan is :routed(route) and route.uses_gate(id) }
-
-  claim if crew.plan is :routed(route) {
-    every id: ZoneId {
-      if route.visits(id) { result.zones.get(id) == db.zones.row(id) }
-    }
+  claim every id, _ in result.gates { use_gate(crew.jobs, id) }
+  claim every id: ZoneId {
+    if is_needed(crew.jobs, id) { result.zones.get(id) == db.zones.row(id) }
   }
 
-  claim if crew.plan is :routed(route) {
-    every id: GateId {
-      if route.uses_gate(id) { result.gates.get(id) == db.gates.row(id) }
-    }
+  claim every id: GateId {
+    if use_gate(crew.jobs, id) { result.gates.get(id) == db.gates.row(id) }
   }
 
   var known = db.grounds()
   wristband = crew.wristband()
-  known.zones.retain((id, _) => id == crew.job.start or id == crew.job.work or wristband.has(id))
-  known.gates.retain((id, _) => crew.plan is :routed(route) and route.uses_gate(id))
+  known.zones.retain((id, _) => id == crew.start or crew.works_in(id) or wristband.has(id))
+  known.gates.retain((id, _) => use_gate(crew.jobs, id))
   known
 }

@@ -70,11 +70,11 @@ test "a crew can't tell where another crew works, or what its wristband is" with
       outsiders: [medic, stranger, anonymous()],
       () => admin.post_call(Server.crews.update(id, Edit.of(details, CrewDetails {
         ..details,
-        work: here,
+        jobs: [here],
       }))),
       () => admin.post_call(Server.crews.update(id, Edit.of(details, CrewDetails {
         ..details,
-        work: there,
+        jobs: [there],
       }))),
     )
   })
@@ -86,7 +86,7 @@ fn make_secret(admin: TestClient, secret: Secret, crew: ShownCrew, person_id: Te
   ShownCrew { id, details, wristband, .. } = crew
 
   // There's a way round the second zone of its route, and none round its job.
-  bar = if secret is :barred { wristband[1] } else { details.work }
+  bar = if secret is :barred { wristband[1] } else { details.jobs[0] }
   with_bar = Edit.of(details, CrewDetails { ..details, barred: [bar] })
   match secret {
     :barred | :cut_off => admin.post_call(Server.crews.update(id, with_bar))
@@ -129,7 +129,7 @@ test "a crew's id doesn't count the crews that were added before it" with scenar
   two_worlds.run(play, worlds => {
     (admin, (mo, mo_id)) = (signed_in("admin"), invited("mo"))
     camp = admin.send(Server.zones.add(ZoneDetails { name: "Camp", score: 1 }))
-    details = CrewDetails { name: "Medics", start: camp, work: camp }
+    details = CrewDetails { name: "Medics", start: camp, jobs: [camp] }
     try_edits(mo)
     _ = worlds.secretly(
       owner: admin,
@@ -182,7 +182,7 @@ fn set_up_users(name: Str) -> Customer {
   crew = admin.send(Server.crews.add(CrewDetails {
     name: Name("Crew of {name}"),
     start: zone,
-    work: zone,
+    jobs: [zone],
   }))
 
   // A gate that no route uses can be deleted, and someone who has left has a wristband to take

@@ -26,8 +26,8 @@ export query lifelines(staff: Staff, db: State) -> List<Lifeline> {
 }
 
 fn vital_gates(grounds: Grounds, crew: Crew) -> Set<GateId> {
-  :routed(route) = crew.plan else return Set()
-  steps = open_steps(grounds, crew.job)
+  :routed(route) = crew.jobs[0].plan else return Set()
+  steps = open_steps(grounds, crew.job_in(crew.jobs[0].work))
   Set.of(
     gates_with_no_way_round(route.way_in, steps) + gates_with_no_way_round(route.way_out, steps)
   )
@@ -63,10 +63,10 @@ pub data Remedy { opening: Opening, name: Text }
 // Each closed gate or off-limits zone that would, by opening alone, give this crew a route again.
 export query remedies(staff: Staff, db: State, crew_id: CrewId) -> List<Remedy> {
   (grounds, crew) = (access.grounds(db, staff), access.crew(db, staff, crew_id))
-  if crew.plan is :routed(_) { return [] }
+  if crew.jobs[0].plan is :routed(_) { return [] }
+  job = crew.job_in(crew.jobs[0].work)
 
-  all_that_is_shut(grounds, crew.job)
-    .filter(remedy => would_help(remedy.opening, grounds, crew.job))
+  all_that_is_shut(grounds, job).filter(remedy => would_help(remedy.opening, grounds, job))
 }
 
 fn would_help(opening: Opening, grounds: Grounds, job: Job) -> Bool {

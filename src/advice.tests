@@ -17,11 +17,18 @@ test "a crew's vital gates are just those whose closing leaves it no route" (see
     random_festival(seed, most_zones: max_zones),
     tangled_festival(seed),
   ] {
-    crew = Crew { name: "Crew", job, plan: planner.plan(grounds, job), planned_at: Moment.epoch() }
+    crew = Crew {
+      name: "Crew",
+      start: job.start,
+      barred: job.barred,
+      jobs: [],
+      planned_at: Moment.epoch(),
+    }.with_jobs([job.work], grounds, Moment.epoch())
+
     needed = grounds.gates.keys().filter(id => {
       var after = copy grounds
       _ = after.gates.swap_remove(id)
-      crew.plan is :routed(_) and planner.obstacle(after, job) is not none
+      crew.jobs[0].plan is :routed(_) and planner.obstacle(after, job) is not none
     })
 
     expect vital_gates(grounds, crew) == Set.of(needed)
@@ -90,7 +97,7 @@ test "a crew that's cut off by its own bar is shown with the zone to let it into
 
 fn has_route(festival: Festival, id: CrewId) -> Bool {
   overview = festival.admin.send(Server.festival.overview())
-  overview.crews.any(crew => crew.id == id and crew.plan is :routed(_))
+  overview.crews.any(crew => crew.id == id and crew.jobs[0].plan is :routed(_))
 }
 
 // Really switches each gate and zone, and lifts each of the crew's bars, and then takes that back.
@@ -103,13 +110,13 @@ fn names_that_help(edit festival: Festival, id: CrewId) -> List<Text> {
     _ = festival.switch(barrier)
   }
 
-  CrewDetails { work, barred, .. } = copy festival.crews[id].details
+  CrewDetails { jobs, barred, .. } = copy festival.crews[id].details
   for bar in barred {
-    festival.edit_crew(id, work, barred.filter(other => other != bar))
+    festival.edit_crew(id, jobs, barred.filter(other => other != bar))
     if has_route(festival, id) { helpful.push(festival.grounds.zones[bar].name) }
   }
 
-  festival.edit_crew(id, work, barred)
+  festival.edit_crew(id, jobs, barred)
   helpful
 }
 
@@ -123,11 +130,11 @@ test "a cut-off crew's remedies are just the single changes that give it a route
     // Things are shut at random until the crew is cut off.
     while has_route(festival, id) {
       zone = zones[rng.below(zones.size)]
-      CrewDetails { work, barred, .. } = copy festival.crews[id].details
+      CrewDetails { jobs, barred, .. } = copy festival.crews[id].details
       match rng.below(3) {
         0 => _ = festival.switch(:gate(gates[rng.below(gates.size)]))
         1 => _ = festival.switch(:zone(zone))
-        else => festival.edit_crew(id, work, zones.filter(it => it == zone or barred.has(it)))
+        else => festival.edit_crew(id, jobs, zones.filter(it => it == zone or barred.has(it)))
       }
     }
 

@@ -5,9 +5,10 @@ import server/scenarios { kill, start, TestClient }
 import ./crew { CrewId }
 import ./festival { Overview, ShownCrew }
 import ./grounds { Name, Score, ZoneId }
+import ./jobs { PlannedJob }
 import ./main { play }
 import ./people { invited }
-import ./plain_festival { Festival, PlainCrew, PlainEntry, small_festival }
+import ./plain_festival { Festival, PlainCrew, PlainEntry, small_festival, steps_of }
 import ./rerouting { Effect, EffectKind }
 import ./route { Job }
 import ./slow_model { expect_best, History }
@@ -51,6 +52,10 @@ fn make(
   (score, is_one_way) = (Score(rng.below(3)), rng.below(2) == 0)
   barred: List<ZoneId> = if rng.below(2) == 0 { [zones[rng.below(zones.size)]] } else { [] }
 
+  var jobs = copy zones
+  rng.shuffle(edit jobs)
+  jobs.truncate(1 + rng.below(4))
+
   match change {
     :add_zone => if zones.size < 7 { _ = festival.add_zone(score) }
     :edit_zone => festival.edit_zone(zone, score)
@@ -67,8 +72,8 @@ fn make(
     :edit_gate => return festival.edit_gate(try gate, zone, is_one_way)
     :switch_gate => return festival.switch(:gate(try gate))
     :delete_gate => festival.delete_gate(try gate)
-    :add_crew => _ = festival.add_crew(zone, other, barred)
-    :edit_crew => festival.edit_crew(try crew, zone, barred)
+    :add_crew => _ = festival.add_crew(zone, jobs, barred)
+    :edit_crew => festival.edit_crew(try crew, jobs, barred)
     :hand_out => festival.hand_out(try crew)
     :delete_crew => festival.delete_crew(try crew)
     :join => festival.join(person_id, try crew)
@@ -99,32 +104,50 @@ fn expect_same_site(festival: Festival, overview: Overview) {
     == festival.crews.map((id, crew) => (id, crew.details))
 }
 
-fn expect_right_route(festival: Festival, shown: ShownCrew) {
-  PlainCrew { details, worn, zones, .. } = festival.crews[shown.id]
-  job = Job { start: details.start, work: details.work, barred: details.barred }
-  expect_best(shown.plan, festival.grounds, job, History {
-    worn: worn?.map(zone => zone.id),
-    on_last_route: zones,
-  })
+fn zones_passed(job: PlannedJob) -> List<ZoneId> {
+  :routed(route) = job.plan else return []
+  steps_of([job]).flat_map(step => [step.from, step.to]) + [route.start]
+}
 
-  if shown.plan is :routed(route) {
-    passed = (route.way_in + route.way_out).flat_map(step => [step.from, step.to]) + [details.start]
-    expect shown.wristband.sorted() == festival.grounds.zones.keys().filter(id => passed.has(id))
-    expect shown.score == shown.wristband.sum(id => Int(festival.grounds.zones[id].score))
-  } else {
-    expect shown.wristband.is_empty() and shown.score is none
+// A job in a new zone keeps the last route of the one whose place it has taken.
+fn last_route(crew: PlainCrew, position: Int) -> List<ZoneId> {
+  for at, was in crew.jobs {
+    is_new = not crew.jobs.any(it => it.work == crew.details.jobs[position])
+    is_moved = is_new and at == position and not crew.details.jobs.has(was.work)
+    if is_moved or was.work == crew.details.jobs[position] { return zones_passed(was) }
   }
 
+  []
+}
+
+fn expect_right_routes(festival: Festival, shown: ShownCrew) {
+  PlainCrew { details, worn, .. } = festival.crews[shown.id]
+  expect shown.jobs.map(job => job.work) == details.jobs
+  var passed = List<ZoneId>()
+  for position, planned in shown.jobs {
+    job = Job { start: details.start, work: planned.work, barred: details.barred }
+    expect_best(planned.plan, festival.grounds, job, History {
+      worn: worn?.map(zone => zone.id),
+      on_last_route: last_route(festival.crews[shown.id], position),
+      of_earlier_jobs: passed,
+    })
+
+    passed.extend(zones_passed(planned))
+  }
+
+  score = shown.wristband.sum(id => Int(festival.grounds.zones[id].score))
+  expect shown.wristband.sorted() == festival.grounds.zones.keys().filter(id => passed.has(id))
+  expect shown.score == if passed.is_empty() { none } else { some(score) }
   expect (shown.band is :not_handed_out) == (worn is none)
-  expect (shown.band is :to_take_back) == (worn is not none and shown.plan is :cut_off(_))
+  expect (shown.band is :to_take_back) == (worn is not none and passed.is_empty())
   expect (shown.band is :current) == festival.is_current(shown.id, shown.wristband)
 }
 
 fn what_happened(festival: Festival, shown: ShownCrew) -> (CrewId, EffectKind)? {
-  match (try festival.crews[shown.id].plan, shown.plan) {
-    (:routed(_), :cut_off(_)) => (shown.id, :cut_off)
-    (:cut_off(_), :routed(_)) => (shown.id, :reconnected)
-    (:routed(was), :routed(now)) if was != now => (shown.id, :rerouted)
+  match (festival.crews[shown.id].is_cut_off(), shown.wristband.is_empty()) {
+    (false, true) => (shown.id, :cut_off)
+    (true, false) => (shown.id, :reconnected)
+    (false, false) if festival.crews[shown.id].jobs != shown.jobs => (shown.id, :rerouted)
     else => none
   }
 }
@@ -135,8 +158,8 @@ fn expect_own_pass(member: TestClient, own: ShownCrew?, overview: Overview) {
   sent = member.send(Server.wristbands.mine())
   expect sent?.crew == own
   (some(pass), some(crew)) = (sent, own) else return
-  needed = crew.wristband + [crew.details.start, crew.details.work]
-  steps = if crew.plan is :routed(route) { route.way_in + route.way_out } else { [] }
+  needed = crew.wristband + [crew.details.start] + crew.details.jobs
+  steps = steps_of(crew.jobs)
   expect pass.zones == overview.zones.filter(zone => needed.has(zone.id))
   expect pass.gates == overview.gates.filter(gate => steps.any(step => step.gate == gate.id))
 }
@@ -161,9 +184,9 @@ fn check_all(edit festival: Festival, members: [(TestClient, Text)], forecast: L
   }
 
   for shown in overview.crews {
-    expect_right_route(festival, shown)
+    expect_right_routes(festival, shown)
     edit crew = festival.crews[shown.id]
-    (crew.plan, crew.zones) = (shown.plan, shown.wristband)
+    (crew.jobs, crew.zones) = (shown.jobs, shown.wristband)
   }
 
   expect_right_take_backs(festival)
@@ -180,6 +203,10 @@ test "through a day of every kind of change, all that's sent agrees with the slo
     var rng = random.new(seed), festival = small_festival()
     members = [invited("mo"), invited("nia")]
     for i, crew_id in festival.crews.keys() { festival.join(members[i].1, crew_id) }
+
+    // The second crew has three jobs, the last of which is unreachable.
+    zones = festival.grounds.zones.keys()
+    festival.edit_crew(festival.crews.keys()[1], [zones[4], zones[2], zones[5]], [])
     people = members.map(((_, id)) => id) + [invited("kit").1]
     check_all(edit festival, members, none)
 

@@ -22,7 +22,7 @@ fn edit_crew(organizer: TestClient, crew: Str, name: Name, work: ZoneId) {
   _ = organizer.send(Server.crews.update(id, Edit.of(details, CrewDetails {
     ..details,
     name,
-    work,
+    jobs: [work],
   })))
 }
 
@@ -43,7 +43,7 @@ test "a gate isn't closed if that would cut off crews that the organizer wasn't 
 
     // The other closures don't change who depends on this one.
     _ = admin.send(Server.closures.switch(seen))
-    expect crew_named(admin, "Stagehands").plan == :cut_off(:no_way_in)
+    expect crew_named(admin, "Stagehands").jobs[0].plan == :cut_off(:no_way_in)
   })
 }
 
@@ -54,7 +54,7 @@ test "a gate isn't closed on a crew that has only the name of the one that was s
     seen = look_at(admin, "Stage Door")
     stagehands = crew_named(admin, "Stagehands")
     edit_crew(admin, "Stagehands", "Riggers", stagehands.details.start)
-    edit_crew(admin, "Medics", "Stagehands", stagehands.details.work)
+    edit_crew(admin, "Medics", "Stagehands", stagehands.details.jobs[0])
     expect admin.send(Server.closures.switch(seen)) fails e
       and e.message.contains("other crews would be cut off")
   })
@@ -64,7 +64,7 @@ test "renaming a crew doesn't hold up a closure that's known to cut it off" with
   play(() => {
     admin = sample_festival()
     seen = look_at(admin, "Stage Door")
-    edit_crew(admin, "Stagehands", "Riggers", crew_named(admin, "Stagehands").details.work)
+    edit_crew(admin, "Stagehands", "Riggers", crew_named(admin, "Stagehands").details.jobs[0])
     expect admin.send(Server.closures.switch(seen)).map(effect => effect.crew) == ["Riggers"]
   })
 }
@@ -119,7 +119,7 @@ test "putting a zone off limits reroutes those who cross it" with scenarios, tes
     tab.click("Backstage")
     expect tab.is_visible("On 1 wristband") and tab.texts(css(".effects b")) == ["Stagehands"]
     tab.click("Make off limits")
-    expect crew_named(admin, "Stagehands").plan == :cut_off(:no_way_in)
+    expect crew_named(admin, "Stagehands").jobs[0].plan == :cut_off(:no_way_in)
 
     tab.click("Zone Pyro Store")
     tab.click("Allow crews in")

@@ -3,24 +3,18 @@ import calls { Edit, Seen }
 import server/backend { Staff, Tx }
 import ./access
 import ./activity
-import ./crew { Crew, CrewId, has_just, has_names_of, max_crews, Printed }
+import ./crew { Crew, CrewId, has_just, has_names_of, max_crews, max_jobs, Printed }
 import ./entries { as_read, check_zone_exists, unique_name }
 import ./grounds { Grounds, Name, ZoneId }
-import ./planner
 import ./rerouting
-import ./route { Job }
 import ./state { State }
 import ./take_backs
 
-pub data CrewDetails { name: Name, start: ZoneId, work: ZoneId, barred: List<ZoneId> = [] }
+// `jobs` has the zone of each, in their order.
+pub data CrewDetails { name: Name, start: ZoneId, jobs: List<ZoneId>, barred: List<ZoneId> = [] }
 
 pub fn details_of(crew: Crew) -> CrewDetails {
-  CrewDetails {
-    name: crew.name,
-    start: crew.job.start,
-    work: crew.job.work,
-    barred: crew.job.barred,
-  }
+  CrewDetails { name: crew.name, start: crew.start, jobs: crew.works(), barred: crew.barred }
 }
 
 export mutation add(staff: Staff, edit db: State, edit tx: Tx, details: CrewDetails) -> CrewId {
@@ -30,8 +24,8 @@ export mutation add(staff: Staff, edit db: State, edit tx: Tx, details: CrewDeta
 
   (id, grounds) = (tx.new_id(), access.grounds(db, staff))
   name = unique_name(details.name, other_names(db, staff, id), "crew")
-  job = checked_job(grounds, details)
-  db.put_crew(id, Crew { name, job, plan: planner.plan(grounds, job), planned_at: tx.now })
+  crew = Crew { name, start: details.start, barred: [], jobs: [], planned_at: tx.now }
+  db.put_crew(id, as_entered(crew, details, grounds, tx.now))
   activity.record(edit db, edit tx, "added the crew {name}")
   id
 }
@@ -46,7 +40,7 @@ export mutation update(
   (saved, grounds) = (access.crew(db, staff, id), access.grounds(db, staff))
   details = change.over(details_of(saved))
   name = unique_name(details.name, other_names(db, staff, id), "crew")
-  edited = Crew { ..saved, name, job: checked_job(grounds, details) }.replanned(grounds, tx.now)
+  edited = as_entered(Crew { ..saved, name }, details, grounds, tx.now)
   db.put_crew(id, edited)
   effects = [rerouting.effect_on(id, saved, edited, grounds)].filter_map(effect => effect)
   activity.record(edit db, edit tx, "edited the crew {name}", effects)
@@ -85,13 +79,13 @@ export mutation hand_out(
     db.crew(id) is some(saved)
       and saved.handed_out is some(worn)
       and as_seen(worn) == seen.value
-      and saved.plan is :routed(_)
+      and not saved.is_cut_off()
       and has_just(worn, saved.wristband())
       and has_names_of(worn, (old db).grounds())
   }
 
   crew = access.crew(db, staff, id)
-  if crew.plan is :cut_off(_) {
+  if crew.is_cut_off() {
     fail calls.invalid("{crew.name} is cut off, so it has no wristband.")
   }
 
@@ -114,23 +108,49 @@ fn other_names(db: State, staff: Staff, id: CrewId) -> List<Text> {
   crews.map((_, crew) => Text(crew.name))
 }
 
-fn checked_job(grounds: Grounds, details: CrewDetails) -> Job {
+// Gives the crew the start, jobs and bars from the form, and plans it.
+fn as_entered(crew: Crew, details: CrewDetails, grounds: Grounds, now: Moment) -> Crew {
   claim if succeeds {
-    grounds.zones.has(result.start) and grounds.zones.has(result.work)
+    grounds.zones.has(result.start)
+      and (every job in result.jobs { grounds.zones.has(job.work) })
+      and result.has_best_plans(grounds)
   }
 
-  // No bar is lost on the way from the form, or the routes would be right for the wrong job.
+  // No job or bar is lost on the way from the form, or the routes would be right for the wrong
+  // crew.
   claim if succeeds {
     result.start == details.start
-      and result.work == details.work
+      and result.works() == details.jobs
       and every id: ZoneId { result.barred.has(id) == details.barred.has(id) }
   }
 
-  CrewDetails { start, work, barred, .. } = details
+  CrewDetails { start, jobs, barred, .. } = details
   check_zone_exists(grounds, start, field: "start")
-  check_zone_exists(grounds, work, field: "work")
+  check_jobs(grounds, jobs)
   for id in barred { check_zone_exists(grounds, id, field: "barred") }
 
   // Taking them from the grounds leaves out any repeats.
-  Job { start, work, barred: grounds.zones.keys().filter(id => barred.has(id)) }
+  Crew { ..crew, start, barred: grounds.zones.keys().filter(id => barred.has(id)) }.with_jobs(
+    jobs, grounds, now,
+  )
+}
+
+fn check_jobs(grounds: Grounds, works: [ZoneId]) {
+  claim if succeeds {
+    every id in works { grounds.zones.has(id) }
+  }
+
+  if works.is_empty() or works.size > max_jobs {
+    fail calls.invalid("A crew has from 1 to {max_jobs} jobs.", field: "jobs")
+  }
+
+  for i, id in works {
+    check_zone_exists(grounds, id, field: "jobs")
+    if works[..i].has(id) {
+      fail calls.invalid(
+        "{grounds.zone(id).name} is listed twice. Each job is in a different zone.",
+        field: "jobs",
+      )
+    }
+  }
 }

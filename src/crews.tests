@@ -12,8 +12,8 @@ test "a crew is cut off until gates lead to its job and back" with scenarios {
     admin = signed_in("admin")
     camp = admin.send(Server.zones.add(ZoneDetails { name: "Camp", score: 1 }))
     stage = admin.send(Server.zones.add(ZoneDetails { name: "Stage", score: 8 }))
-    _ = admin.send(Server.crews.add(CrewDetails { name: "Band", start: camp, work: stage }))
-    expect admin.send(Server.festival.overview()).crews[0].plan == :cut_off(:no_way_in)
+    _ = admin.send(Server.crews.add(CrewDetails { name: "Band", start: camp, jobs: [stage] }))
+    expect admin.send(Server.festival.overview()).crews[0].jobs[0].plan == :cut_off(:no_way_in)
 
     _ = admin.send(Server.gates.add(GateDetails {
       name: "In",
@@ -22,7 +22,7 @@ test "a crew is cut off until gates lead to its job and back" with scenarios {
       is_one_way: true,
     }))
 
-    expect admin.send(Server.festival.overview()).crews[0].plan == :cut_off(:no_way_out)
+    expect admin.send(Server.festival.overview()).crews[0].jobs[0].plan == :cut_off(:no_way_out)
 
     _ = admin.send(Server.gates.add(GateDetails {
       name: "Out",
@@ -45,11 +45,11 @@ test "an edit or a delete from a screen that's out of date is refused" with scen
       name: "First Aid",
     })))
 
-    late = Edit.of(details, CrewDetails { ..details, work: zone_named(admin, "Backstage").id })
+    late = Edit.of(details, CrewDetails { ..details, jobs: [zone_named(admin, "Backstage").id] })
     expect admin.send(Server.crews.update(id, late)) fails e and e.message.contains("changed")
     expect admin.send(Server.crews.delete(id, Seen.of(details))) fails e
       and e.message.contains("changed")
-    expect crew_named(admin, "First Aid").details.work == details.work
+    expect crew_named(admin, "First Aid").details.jobs == details.jobs
   })
 }
 
@@ -172,7 +172,7 @@ test "a crew's form saves all that was entered, or saves nothing and keeps it al
     expect crew_named(admin, "Riggers").details == CrewDetails {
       name: "Riggers",
       start: zone_named(admin, "Loading Dock").id,
-      work: zone_named(admin, "Food Court").id,
+      jobs: [zone_named(admin, "Food Court").id],
       barred: [zone_named(admin, "Press Pit").id],
     }
   })

@@ -17,7 +17,7 @@ fn add(admin: TestClient, kind: Kind, name: Name) {
     :zone => _ = admin.send(Server.zones.add(ZoneDetails { name, score: 0 }))
     :gate =>
       _ = admin.send(Server.gates.add(GateDetails { name, from: 1, to: 2, is_one_way: false }))
-    :crew => _ = admin.send(Server.crews.add(CrewDetails { name, start: 1, work: 2 }))
+    :crew => _ = admin.send(Server.crews.add(CrewDetails { name, start: 1, jobs: [2] }))
   }
 }
 

@@ -6,9 +6,8 @@ import ./crew { BandStatus, Crew, CrewId, has_just, has_names_of }
 import ./crews { CrewDetails, details_of }
 import ./entries { as_read }
 import ./grounds { GateId, Grounds, Name, Score, Spot, ZoneId }
-import ./planner { Plan }
+import ./jobs { is_needed, PlannedJob, score_of, total_score }
 import ./roles
-import ./route { Job }
 import ./state { State }
 
 pub data ShownZone {
@@ -33,32 +32,36 @@ pub data ShownGate {
 pub data ShownCrew {
   key id: CrewId,
   details: CrewDetails,
-  plan: Plan,
+  jobs: List<PlannedJob>,
   wristband: List<ZoneId>,
   band: BandStatus,
   score: Int?,
   planned_at: Moment,
 }
 
-// Whether this is the crew's own route, with just the wristband and the score that follow from it.
+// Whether these are the crew's own jobs and routes, with just the wristband and the score that
+// follow from them.
 pub spec fn ShownCrew.is_true_of(self, crew: Crew, grounds: Grounds) -> Bool {
-  CrewDetails { name, start, work, barred } = @details
-  is_same_crew =
-    name == crew.name and Job { start, work, barred } == crew.job and @plan == crew.plan
-  follows_route = match @plan {
-    :routed(route) => (every zone: ZoneId { @wristband.has(zone) == route.visits(zone) })
-      and @wristband.all_distinct(zone => zone)
-      and @score is some(score)
-      and score == route.total_score(grounds)
-    :cut_off(_) => @wristband.is_empty() and @score is none
-  }
+  CrewDetails { name, start, jobs, barred } = @details
+  is_same_crew = name == crew.name
+    and start == crew.start
+    and barred == crew.barred
+    and jobs == crew.jobs.map(job => job.work)
+    and @jobs == crew.jobs
+  follows_routes = (every zone: ZoneId { @wristband.has(zone) == is_needed(crew.jobs, zone) })
+    and @wristband.all_distinct(zone => zone)
+    and if crew.is_cut_off() {
+      @score is none
+    } else {
+      @score is some(score) and score == total_score(crew.jobs, grounds)
+    }
 
   is_same_crew
-    and follows_route
+    and follows_routes
     and (@band is :not_handed_out) == (crew.handed_out is none)
-    and (@band is :to_take_back) == (crew.handed_out is not none and crew.plan is :cut_off(_))
+    and (@band is :to_take_back) == (crew.handed_out is not none and crew.is_cut_off())
     and (@band is :current)
-      == (crew.plan is :routed(_)
+      == (not crew.is_cut_off()
         and crew.handed_out is some(worn)
         and has_just(worn, @wristband)
         and has_names_of(worn, grounds))
@@ -100,10 +103,10 @@ pub fn shown_crew(id: CrewId, crew: Crew, grounds: Grounds) -> ShownCrew {
   ShownCrew {
     id,
     details: details_of(crew),
-    plan: crew.plan,
+    jobs: crew.jobs,
     wristband: crew.wristband(),
     band: crew.band_status(grounds),
-    score: if crew.plan is :routed(route) { route.score(grounds) } else { none },
+    score: if crew.is_cut_off() { none } else { score_of(crew.jobs, grounds) },
     planned_at: crew.planned_at,
   }
 }

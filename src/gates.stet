@@ -6,6 +6,7 @@ import ./activity
 import ./crew { CrewId }
 import ./entries { check_zone_exists, unique_name }
 import ./grounds { Gate, GateId, Grounds, max_gates, Name, ZoneId }
+import ./jobs { use_gate }
 import ./rerouting { cut_off_just_if_stranded, Effect, tells_of_cut_off, was_cut_off, would_strand }
 import ./route { outlasts_other_gate }
 import ./state { State }
@@ -115,7 +116,7 @@ export mutation delete(
 
   gate = access.gate(db, staff, id)
   seen.check_unchanged(details_of(gate))
-  if access.crews(db, staff).any((_, crew) => crew.plan is :routed(route) and route.uses_gate(id)) {
+  if access.crews(db, staff).any((_, crew) => use_gate(crew.jobs, id)) {
     fail calls.invalid("Crews are routed through {gate.name}. Close it before you delete it.")
   }
 
@@ -125,8 +126,10 @@ export mutation delete(
   } by {
     if (old db).grounds() returns was and db.grounds() returns left {
       prove every crew_id: CrewId { not would_strand(db.crew(crew_id), left) } by {
-        if db.crew(crew_id) is some(crew) and crew.plan is :routed(route) {
-          outlasts_other_gate(route, crew.job, id, was, left)
+        if db.crew(crew_id) is some(crew)
+            and crew.jobs.first_where(it => it.plan is :routed(_)) is some(job)
+            and job.plan is :routed(route) {
+          outlasts_other_gate(route, crew.job_in(job.work), id, was, left)
         }
       }
     }

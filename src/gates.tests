@@ -43,7 +43,7 @@ test "making a gate one-way warns of who it strands, and then reroutes" with sce
     expect tab.is_visible("If you save this: Cut off: Cash Runners.")
     tab.click("Save")
     expect tab.is_visible("Food Court → Cash Office")
-    expect crew_named(admin, "Cash Runners").plan == :cut_off(:no_way_out)
+    expect crew_named(admin, "Cash Runners").jobs[0].plan == :cut_off(:no_way_out)
   })
 }
 
@@ -70,11 +70,11 @@ test "a gate isn't made one-way as another organizer closes the way round"
     }
 
     wait(5s)
-    expect crew_named(admin, "Artist Liaison").plan is :routed(_)
+    expect crew_named(admin, "Artist Liaison").jobs[0].plan is :routed(_)
 
     expect tab.is_visible("If you save this: Cut off: Artist Liaison.")
     tab.click("Save")
-    expect crew_named(admin, "Artist Liaison").plan == :cut_off(:no_way_out)
+    expect crew_named(admin, "Artist Liaison").jobs[0].plan == :cut_off(:no_way_out)
   })
 }
 

@@ -1,11 +1,17 @@
 // A crew's jobs share one wristband. This says which zones they need together, and what a further
 // route adds to those.
-import ./grounds { Grounds, ZoneId }
+import ./grounds { GateId, Grounds, ZoneId }
 import ./planner { Plan }
 import ./route { Route }
 
 // One of a crew's jobs, which is known by its zone, with the route that was planned for it.
 pub data PlannedJob { key work: ZoneId, plan: Plan }
+
+pub fn are_all_unreachable(jobs: [PlannedJob]) -> Bool { jobs.all(job => job.plan is :cut_off(_)) }
+
+pub fn use_gate(jobs: [PlannedJob], id: GateId) -> Bool {
+  jobs.any(job => job.plan is :routed(route) and route.uses_gate(id))
+}
 
 // Whether the zone is on the route of any job that's reachable.
 pub spec fn is_needed(jobs: [PlannedJob], zone: ZoneId) -> Bool {
@@ -28,10 +34,27 @@ pub fn needed_zones(jobs: [PlannedJob]) -> List<ZoneId> {
   zones
 }
 
+// A zone counts once, however often it's crossed, since a wristband opens it for good.
+pub spec fn total_score(jobs: [PlannedJob], grounds: Grounds) -> Int {
+  grounds.zones.keys()
+    .sum(id => if is_needed(jobs, id) { grounds.zones.get(id)?.score else 0 } else { 0 })
+}
+
+pub fn score_of(jobs: [PlannedJob], grounds: Grounds) -> Int {
+  claim result == total_score(jobs, grounds)
+
+  needed = needed_zones(jobs)
+  grounds.zones.keys().sum(id => if needed.has(id) { Int(grounds.zone(id).score) } else { 0 })
+}
+
 // What the route's zones score, without those that the earlier jobs need anyhow.
 pub spec fn added_score(route: Route, earlier: [PlannedJob], grounds: Grounds) -> Int {
   grounds.zones.keys().sum(id => {
-    if route.visits(id) and not is_needed(earlier, id) { grounds.zones.get(id)?.score else 0 } else { 0 }
+    if route.visits(id) and not is_needed(earlier, id) {
+      grounds.zones.get(id)?.score else 0
+    } else {
+      0
+    }
   })
 }
 

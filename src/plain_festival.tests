@@ -8,19 +8,26 @@ import ./crew { CrewId, Printed }
 import ./crews { CrewDetails }
 import ./gates { GateDetails }
 import ./grounds { Gate, GateId, Grounds, Name, Score, Spot, Zone, ZoneId }
-import ./planner { Plan }
+import ./jobs { PlannedJob }
 import ./rerouting { cut_off_by, Effect }
+import ./route { Step }
 import ./take_backs { Reason }
 import ./wristbands { look_at_band }
 import ./zones { ZoneDetails }
 import ./people
 
-// `plan` and `zones` are what the server last showed, once they'd been checked.
+// `jobs` and `zones` are what the server last showed, once they'd been checked.
 pub data PlainCrew {
   details: CrewDetails,
   worn: List<Printed>? = none,
-  plan: Plan? = none,
+  jobs: List<PlannedJob> = [],
   zones: List<ZoneId> = [],
+}
+
+pub fn PlainCrew.is_cut_off(self) -> Bool { not @jobs.any(job => job.plan is :routed(_)) }
+
+pub fn steps_of(jobs: [PlannedJob]) -> List<Step> {
+  jobs.flat_map(job => if job.plan is :routed(route) { route.way_in + route.way_out } else { [] })
 }
 
 pub data PlainEntry { whose: Text, reason: Reason, zones: List<Printed> }
@@ -44,8 +51,8 @@ pub fn small_festival() -> Festival {
   }
 
   for (from, to) in [(3, 4), (4, 0)] { festival.add_gate(zones[from], zones[to], true) }
-  _ = festival.add_crew(zones[0], zones[3], [zones[5]])
-  _ = festival.add_crew(zones[0], zones[4], [])
+  _ = festival.add_crew(zones[0], [zones[3]], [zones[5]])
+  _ = festival.add_crew(zones[0], [zones[4]], [])
   festival
 }
 
@@ -104,7 +111,7 @@ pub fn Festival.move_zone(self, id: ZoneId) {
 
 pub fn Festival.delete_zone(edit self, id: ZoneId) {
   is_needed = @grounds.gates.any((_, gate) => gate.from == id or gate.to == id)
-    or @crews.any((_, crew) => crew.details.start == id or crew.details.work == id)
+    or @crews.any((_, crew) => crew.details.start == id or crew.details.jobs.has(id))
   deleting = Server.zones.delete(id, Seen.of(@zone_details(id)))
   if is_needed {
     expect @admin.send(deleting) fails e and e.kind is :invalid
@@ -163,10 +170,7 @@ pub fn Festival.edit_gate(edit self, id: GateId, to: ZoneId, is_one_way: Bool) -
 }
 
 pub fn Festival.delete_gate(edit self, id: GateId) {
-  is_in_use = @crews.any((_, crew) => {
-    crew.plan is some(:routed(route)) and (route.way_in + route.way_out).any(it => it.gate == id)
-  })
-
+  is_in_use = @crews.any((_, crew) => steps_of(crew.jobs).any(step => step.gate == id))
   deleting = Server.gates.delete(id, Seen.of(@gate_details(id)))
   if is_in_use {
     expect @admin.send(deleting) fails e and e.kind is :invalid
@@ -197,17 +201,22 @@ pub fn Festival.switch(edit self, barrier: Barrier) -> List<Effect> {
 
 // ## Crews
 
-pub fn Festival.add_crew(edit self, start: ZoneId, work: ZoneId, barred: List<ZoneId>) -> CrewId {
-  details = CrewDetails { name: @new_name(), start, work, barred }
+pub fn Festival.add_crew(
+  edit self,
+  start: ZoneId,
+  jobs: List<ZoneId>,
+  barred: List<ZoneId>,
+) -> CrewId {
+  details = CrewDetails { name: @new_name(), start, jobs, barred }
   id = @admin.send(Server.crews.add(details))
   @crews[id] = PlainCrew { details }
   id
 }
 
-pub fn Festival.edit_crew(edit self, id: CrewId, work: ZoneId, barred: List<ZoneId>) {
+pub fn Festival.edit_crew(edit self, id: CrewId, jobs: List<ZoneId>, barred: List<ZoneId>) {
   name = @new_name()
   edit crew = @crews[id]
-  details = CrewDetails { ..crew.details, name, work, barred }
+  details = CrewDetails { ..crew.details, name, jobs, barred }
   _ = @admin.send(Server.crews.update(id, Edit.of(crew.details, details)))
   crew.details = details
 }
@@ -215,7 +224,7 @@ pub fn Festival.edit_crew(edit self, id: CrewId, work: ZoneId, barred: List<Zone
 pub fn Festival.hand_out(edit self, id: CrewId) {
   edit crew = @crews[id]
   handing_out = Server.crews.hand_out(id, look_at_band(@admin, crew.zones))
-  if crew.plan is some(:cut_off(_)) {
+  if crew.is_cut_off() {
     expect @admin.send(handing_out) fails e and e.kind is :invalid
     return
   }
@@ -270,7 +279,7 @@ fn Festival.list_person(edit self, person_id: Text, reason: Reason) {
 // ## Wristbands to take back
 
 fn Festival.cut_off_wearers(self) -> List<CrewId> {
-  @crews.keys().filter(id => @crews[id].plan is some(:cut_off(_)) and @crews[id].worn is not none)
+  @crews.keys().filter(id => @crews[id].is_cut_off() and @crews[id].worn is not none)
 }
 
 pub fn Festival.to_take_back(self) -> List<PlainEntry> {

@@ -38,7 +38,7 @@ fn set_up(admin: TestClient) -> Screen {
     festival.add_gate(from, to, false)
   }
 
-  _ = festival.add_crew(camp, stage, [])
+  _ = festival.add_crew(camp, [stage], [])
   site = admin.send(Server.festival.overview())
   Screen {
     direct: look_at(admin, :gate(site.gates[0].id)),
@@ -101,7 +101,11 @@ fn interfere(organizer: TestClient, rival: Rival, screen: Screen) -> Reply {
 fn ending(admin: TestClient, closing: Reply, rival: Reply) -> Ending {
   expect closing.status() is 200 | 400 and rival.status() is 200 | 400
   crews = copy admin.send(Server.festival.overview()).crews
-  (closing.status() == 200, rival.status() == 200, crews.count(crew => crew.plan is :cut_off(_)))
+  (
+    closing.status() == 200,
+    rival.status() == 200,
+    crews.count(crew => crew.jobs[0].plan is :cut_off(_)),
+  )
 }
 
 test "a closure and another organizer's change end as the rules say, in either order"

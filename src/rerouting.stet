@@ -23,19 +23,23 @@ pub spec fn tells_of_cut_off(effects: [Effect], id: CrewId) -> Bool {
 
 // Whether the crew has a route now, and there would be none on these grounds.
 pub spec fn would_strand(saved: Crew?, grounds: Grounds) -> Bool {
-  saved is some(crew)
-    and crew.plan is :routed(_)
-    and every route: Route { not route.is_allowed(grounds, crew.job) }
+  saved is some(crew) and not crew.is_cut_off() and every job in crew.jobs {
+    every route: Route { not route.is_allowed(grounds, crew.job_in(job.work)) }
+  }
 }
 
 pub spec fn was_cut_off(before: Crew?, after: Crew?) -> Bool {
-  before?.plan is some(:routed(_)) and after?.plan is some(:cut_off(_))
+  before?.is_cut_off() == false and after?.is_cut_off() == true
+}
+
+pub spec fn has_same_jobs(before: Crew?, after: Crew?) -> Bool {
+  if before is some(was) { after is some(now) and now.has_jobs_of(was) } else { after is none }
 }
 
 pub proof fn cut_off_just_if_stranded(before: State, after: State, grounds: Grounds) {
   require after.has_grounds(grounds)
   require every id: CrewId { after.has_best_plan(id) }
-  require every id: CrewId { after.crew(id)?.job == before.crew(id)?.job }
+  require every id: CrewId { has_same_jobs(before.crew(id), after.crew(id)) }
   claim every id: CrewId {
     was_cut_off(before.crew(id), after.crew(id)) == would_strand(before.crew(id), grounds)
   }
@@ -49,7 +53,7 @@ pub fn forecast(crews: Map<CrewId, Crew>, grounds: Grounds) -> List<Effect> {
 
   var effects = List<Effect>()
   for id, before in crews {
-    after = Crew { ..before, plan: before.best_plan(grounds) }
+    after = before.replanned(grounds, before.planned_at)
     if effect_on(id, before, after, grounds) is some(effect) { effects.push(effect) }
   }
 
@@ -66,7 +70,7 @@ pub fn replan_all(edit db: State, tx: Tx, staff: Staff, warned_of: [CrewId] = []
     }
   }
 
-  claim every id: CrewId { db.crew(id)?.job == (old db).crew(id)?.job }
+  claim every id: CrewId { has_same_jobs((old db).crew(id), db.crew(id)) }
   claim every id: CrewId { db.has_best_plan(id) }
   claim (old db).grounds() returns _ and every id: CrewId {
     if was_cut_off((old db).crew(id), db.crew(id)) {
@@ -84,7 +88,7 @@ pub fn replan_all(edit db: State, tx: Tx, staff: Staff, warned_of: [CrewId] = []
   (grounds, crews) = (access.grounds(db, staff), access.crews(db, staff))
   var effects = List<Effect>()
   for id, before in crews {
-    invariant every other: CrewId { db.crew(other)?.job == (old db).crew(other)?.job }
+    invariant every other: CrewId { has_same_jobs((old db).crew(other), db.crew(other)) }
     invariant every other: CrewId {
       if _rest.has(other) {
         db.crew(other) == (old db).crew(other)
@@ -109,7 +113,7 @@ pub fn replan_all(edit db: State, tx: Tx, staff: Staff, warned_of: [CrewId] = []
     }
 
     after = before.replanned(grounds, tx.now)
-    prove db.is_best(after.plan, after.job)
+    prove db.is_best(after)
     if effect_on(id, before, after, grounds) is some(effect) { effects.push(effect) }
     if after != before { db.put_crew(id, after) }
   }
@@ -129,15 +133,15 @@ pub fn cut_off_by(effects: [Effect]) -> List<CrewId> {
 }
 
 pub fn effect_on(crew_id: CrewId, before: Crew, after: Crew, grounds: Grounds) -> Effect? {
-  claim (result?.kind == :cut_off) == (before.plan is :routed(_) and after.plan is :cut_off(_))
+  claim (result?.kind == :cut_off) == (not before.is_cut_off() and after.is_cut_off())
   claim if result is some(effect) { effect.crew_id == crew_id and effect.crew == after.name }
 
-  match (before.plan, after.plan) {
-    (:cut_off(_), :cut_off(_)) => none
-    (:routed(_), :cut_off(_)) => Effect { crew_id, crew: after.name, kind: :cut_off }
-    (:cut_off(_), :routed(_)) => Effect { crew_id, crew: after.name, kind: :reconnected }
-    (:routed(old_route), :routed(new_route)) if old_route == new_route => none
-    (:routed(_), :routed(_)) => {
+  match (before.is_cut_off(), after.is_cut_off()) {
+    (true, true) => none
+    (false, true) => Effect { crew_id, crew: after.name, kind: :cut_off }
+    (true, false) => Effect { crew_id, crew: after.name, kind: :reconnected }
+    (false, false) if before.jobs == after.jobs => none
+    (false, false) => {
       change = band_change(before.printed_wristband(grounds), after.printed_wristband(grounds))
       Effect { crew_id, crew: after.name, kind: :rerouted, change }
     }

@@ -10,6 +10,7 @@ import ./crews { CrewDetails }
 import ./festival { Overview }
 import ./gates { GateDetails }
 import ./grounds { Gate, Name, Score, Zone }
+import ./jobs { score_added_by }
 import ./main { play }
 import ./people { id_of, invited }
 import ./planner
@@ -32,7 +33,7 @@ test "two organizers closing gates at once can't strand a crew unawares" with sc
         tasks.map([first, 1 - first], i => organizers[i].post_call(Server.closures.switch(seen[i])))
       expect replies.count(reply => reply.status() == 200) == 1
       expect replies.any(reply => reply.contains("other crews would be cut off"))
-      expect crew_named(organizers[0], "Artist Liaison").plan is :routed(_)
+      expect crew_named(organizers[0], "Artist Liaison").jobs[0].plan is :routed(_)
     })
   })
 }
@@ -185,10 +186,11 @@ test "after any changes, each saved route is as cheap as one that's planned afre
       overview = admin.send(Server.festival.overview())
       grounds = grounds_in(overview)
       for crew in overview.crews {
-        CrewDetails { start: from, work, barred, .. } = crew.details
-        match planner.plan(grounds, Job { start: from, work, barred }) {
-          :routed(route) => expect crew.score == route.score(grounds)
-          :cut_off(obstacle) => expect crew.plan == :cut_off(obstacle) and crew.wristband.is_empty()
+        CrewDetails { start: from, jobs, barred, .. } = crew.details
+        match planner.plan(grounds, Job { start: from, work: jobs[0], barred }) {
+          :routed(route) => expect crew.score == score_added_by(route, [], grounds)
+          :cut_off(obstacle) =>
+            expect crew.jobs[0].plan == :cut_off(obstacle) and crew.wristband.is_empty()
         }
       }
     }

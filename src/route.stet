@@ -3,6 +3,7 @@
 part route_proof
 
 import ./grounds { GateId, Grounds, ZoneId }
+import ./jobs { added_score, is_needed, PlannedJob }
 
 // A crew goes from `start` to `work` and back. The zones in `barred` are off limits to it alone.
 pub data Job { start: ZoneId, work: ZoneId, barred: List<ZoneId> = [] }
@@ -92,16 +93,4 @@ pub fn Route.wristband(self) -> List<ZoneId> {
   }
 
   zones
-}
-
-// A zone counts once, however often it's crossed, since a wristband opens it for good.
-pub spec fn Route.total_score(self, grounds: Grounds) -> Int {
-  grounds.zones.keys().sum(id => if @visits(id) { grounds.zones.get(id)?.score else 0 } else { 0 })
-}
-
-pub fn Route.score(self, grounds: Grounds) -> Int {
-  claim result == @total_score(grounds)
-
-  wristband = @wristband()
-  grounds.zones.keys().sum(id => if wristband.has(id) { Int(grounds.zone(id).score) } else { 0 })
 }

@@ -1,4 +1,5 @@
 import ./grounds { Gate, Score, Zone }
+import ./jobs { score_added_by }
 
 // Zones are numbered by their place in `scores`, and gates by theirs in `gates`.
 pub fn grounds_of(scores: [Score], gates: [Gate]) -> Grounds {
@@ -31,7 +32,7 @@ fn loop_route() -> Route {
 test "a wristband has each zone of the way in and the way out, and counts it once" {
   expect loop_route().is_allowed(loop_grounds(), job)
   expect loop_route().wristband() == [0, 1, 2, 3]
-  expect loop_route().score(loop_grounds()) == 15
+  expect score_added_by(loop_route(), [], loop_grounds()) == 15
 }
 
 test "a route isn't allowed through a gate that's closed or gone" {

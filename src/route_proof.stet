@@ -1,21 +1,25 @@
 // Lemmas about routes.
 part of route
 
-// A route's score depends only on the zones that it visits, whatever else the grounds have, and in
-// whatever order.
-pub proof fn scores_the_same(route: Route, one: Grounds, other: Grounds) {
+// What some zones score doesn't depend on what else the grounds have, or on their order.
+pub proof fn scores_the_same(counts: fn(ZoneId) -> Bool, one: Grounds, other: Grounds) {
   require every id: ZoneId {
-    if route.visits(id) { one.zones.get(id)?.score == other.zones.get(id)?.score }
+    if counts(id) { one.zones.get(id)?.score == other.zones.get(id)?.score }
   }
 
-  claim route.total_score(one) == route.total_score(other)
+  claim one.zones.keys().sum(id => paid_at(counts(id), one, id))
+    == other.zones.keys().sum(id => paid_at(counts(id), other, id))
 
-  sums_agree(one.zones.keys(), other.zones.keys(), id => paid_at(route, one, id))
-  sum_same(other.zones.keys(), id => paid_at(route, one, id), id => paid_at(route, other, id))
+  sums_agree(one.zones.keys(), other.zones.keys(), id => paid_at(counts(id), one, id))
+  sum_same(
+    other.zones.keys(),
+    id => paid_at(counts(id), one, id),
+    id => paid_at(counts(id), other, id),
+  )
 }
 
-spec fn paid_at(route: Route, grounds: Grounds, id: ZoneId) -> Int {
-  if route.visits(id) { grounds.zones.get(id)?.score else 0 } else { 0 }
+spec fn paid_at(counts: Bool, grounds: Grounds, id: ZoneId) -> Int {
+  if counts { grounds.zones.get(id)?.score else 0 } else { 0 }
 }
 
 proof fn sums_agree(xs: [ZoneId], ys: [ZoneId], amount: fn(ZoneId) -> Int) {
@@ -48,6 +52,7 @@ pub spec fn same_choices(one: Grounds, job: Job, other: Grounds, other_job: Job)
 
 pub proof fn is_the_same_on_both(
   route: Route,
+  earlier: [PlannedJob],
   one: Grounds,
   job: Job,
   other: Grounds,
@@ -55,11 +60,15 @@ pub proof fn is_the_same_on_both(
 ) {
   require same_choices(one, job, other, other_job)
   claim route.is_allowed(one, job) == route.is_allowed(other, other_job)
-  claim if route.is_allowed(one, job) { route.total_score(one) == route.total_score(other) }
+  claim if route.is_allowed(one, job) {
+    added_score(route, earlier, one) == added_score(route, earlier, other)
+  }
 
   prove route.is_allowed(one, job) == route.is_allowed(other, other_job)
 
-  if route.is_allowed(one, job) { scores_the_same(route, one, other) }
+  if route.is_allowed(one, job) {
+    scores_the_same(id => route.visits(id) and not is_needed(earlier, id), one, other)
+  }
 }
 
 // A route is still allowed after any change to a gate that it doesn't use.

@@ -5,8 +5,6 @@ import server/backend { Staff, Tx }
 import ./activity
 import ./crew { Crew }
 import ./grounds { Gate, Name, Score, Spot, Zone, ZoneId }
-import ./planner
-import ./route { Job }
 import ./state { State }
 
 pub table SampleZone | title: Str        | score: Score | x: Int | y: Int {
@@ -112,8 +110,8 @@ fn add_crews(edit db: State, edit tx: Tx, ids: [ZoneId]) {
     invariant if (old db).is_valid() { db.is_valid() }
 
     barred: List<ZoneId> = if crew is :coffee { [ids[Int(SampleZone.backstage)]] } else { [] }
-    job = Job { start: ids[Int(crew.start)], work: ids[Int(crew.work)], barred }
-    plan = planner.plan(grounds, job)
-    db.put_crew(tx.new_id(), Crew { name: Name(crew.title), job, plan, planned_at: tx.now })
+    (name, start) = (Name(crew.title), ids[Int(crew.start)])
+    jobless = Crew { name, start, barred, jobs: [], planned_at: tx.now }
+    db.put_crew(tx.new_id(), jobless.with_jobs([ids[Int(crew.work)]], grounds, tx.now))
   }
 }

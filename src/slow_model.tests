@@ -7,7 +7,11 @@ import ./route { Job }
 
 // The wristband that a crew wears, if it has one, the zones of this job's last route, and those of
 // the jobs before it.
-pub data History { worn: List<ZoneId>? = none, on_last_route: List<ZoneId> = [], of_earlier_jobs: List<ZoneId> = [] }
+pub data History {
+  worn: List<ZoneId>? = none,
+  on_last_route: List<ZoneId> = [],
+  of_earlier_jobs: List<ZoneId> = [],
+}
 
 // The fewest gates from one zone to another, staying inside `zones`.
 fn distance(grounds: Grounds, zones: [ZoneId], from: ZoneId, to: ZoneId) -> Int? {

@@ -7,8 +7,9 @@ import server/members
 import server/private_rows { Private }
 import server/saved_state
 import server/store
-import ./crew { Crew, CrewId, Printed }
+import ./crew { Crew, CrewId, max_jobs, Printed }
 import ./grounds { Gate, GateId, Grounds, Zone, ZoneId }
+import ./jobs { added_score, PlannedJob }
 import ./planner { Plan }
 import ./rerouting { Effect }
 import ./roles { Role }
@@ -49,10 +50,8 @@ pub fn State.grounds(self) -> Grounds {
   claim every id: ZoneId { result.zones.get(id) == @zones.row(id) }
   claim every id: GateId { result.gates.get(id) == @gates.row(id) }
   claim @has_grounds(result)
-  claim every plan: Plan {
-    every job: Job {
-      if plan.is_best(result, job, []) { @is_best(plan, job) }
-    }
+  claim every crew: Crew {
+    if crew.has_best_plans(result) { @is_best(crew) }
   }
 
   grounds = Grounds { zones: @zones.all().to_map(), gates: @gates.all().to_map() }
@@ -131,7 +130,7 @@ pub State is saved_state.Stored {
     only_added = activity.all_old_rows(before.activity, _ => false)
     tx.guard_rule("only an admin clears the record", only_added or tx.role >= Role.admin.rank())
 
-    // After every change, each crew has the cheapest route that it may take, or there's none. This
+    // After every change, each job has the route that adds the least score, or there's none. This
     // comes before the guards in `invariants`, so its proof doesn't lean on them.
     if not tx.skips_proof {
       proved require if before.is_valid() { after.is_valid() }
@@ -145,7 +144,7 @@ pub State is saved_state.Stored {
     // Changes are proved to keep this, so it's only tested while there are no crews `before`, as at
     // a start. Testing it at each save would plan every crew twice.
     passes = before.crews.size() > 0 or after.passes_audit()
-    checks.guard_rule("each crew has its cheapest route, and no row refers to what's gone", passes)
+    checks.guard_rule("each job has its cheapest route, and no row refers to what's gone", passes)
     proved require if before.is_valid() and passes and checks.have_passed() { after.is_valid() }
 
     joined_crews = memberships.all_new_values(before.memberships, id => id, id => crews.has(id))
@@ -168,6 +167,13 @@ pub State is saved_state.Stored {
       stored.read(private_rows.read_as(id)) is some(crew) and crew.fits(grounds)
     })
 
-    checks.guard_rule("each crew has a route that it may take, or is really cut off", plans_fit)
+    checks.guard_rule("each job has a route that it may take, or is really unreachable", plans_fit)
+
+    have_jobs = crews.all_changes(before.crews, (_, _, stored) => {
+      works = crew_in(stored)?.works() else return true
+      1 <= works.size <= max_jobs and Set.of(works).size == works.size
+    })
+
+    checks.guard_rule("a crew has one to five jobs, each in a different zone", have_jobs)
   }
 }

@@ -1,14 +1,16 @@
-import ./planner
-import ./route { Job }
-
 // These tests break each rule in `State.rules` on purpose. The mutations never do, so nothing else
 // would notice if a rule were weakened or removed.
 
 const stage_door = Gate { name: "Stage Door", from: 1, to: 2, is_one_way: false }
 
-fn band_on(db: State) -> Crew {
-  job = Job { start: 1, work: 2 }
-  Crew { name: "Band", job, plan: planner.plan(db.grounds(), job), planned_at: Moment.epoch() }
+fn band_on(db: State) -> Crew { band_with_jobs(db, [2]) }
+
+fn band_with_jobs(db: State, works: [ZoneId]) -> Crew {
+  Crew { name: "Band", start: 1, barred: [], jobs: [], planned_at: Moment.epoch() }.with_jobs(
+    works,
+    db.grounds(),
+    Moment.epoch(),
+  )
 }
 
 fn record(edit db: State, id: Text) {
@@ -86,11 +88,10 @@ test "a change can't leave a crew with a route that it may not take" {
 }
 
 test "a crew is only kept out of zones that exist" {
-  (job, missing) = (Job { start: 1, work: 2, barred: [6] }, Job { start: 1, work: 2, barred: [9] })
-  expect is_allowed(:admin, db => db.put_crew("band", Crew { ..band_on(db), job }))
-  expect not is_allowed(:admin, db => db.put_crew("band", Crew { ..band_on(db), job: missing }))
+  expect is_allowed(:admin, db => db.put_crew("band", Crew { ..band_on(db), barred: [6] }))
+  expect not is_allowed(:admin, db => db.put_crew("band", Crew { ..band_on(db), barred: [9] }))
   expect not is_allowed(:admin, db => {
-    db.put_crew("band", Crew { ..band_on(db), job })
+    db.put_crew("band", Crew { ..band_on(db), barred: [6] })
     db.zones.remove(6)
   })
 }
@@ -98,8 +99,28 @@ test "a crew is only kept out of zones that exist" {
 test "a crew that has a way isn't saved as cut off" {
   expect not is_allowed(:admin, db => db.put_crew("band", Crew {
     ..band_on(db),
-    plan: :cut_off(:no_way_in),
+    jobs: [PlannedJob { work: 2, plan: :cut_off(:no_way_in) }],
   }))
+}
+
+test "a later job's route is held to the same rules as the first's" {
+  expect is_allowed(:admin, db => db.put_crew("band", band_with_jobs(db, [3, 2])))
+  expect not is_allowed(:admin, db => {
+    db.put_crew("band", band_with_jobs(db, [3, 2]))
+    db.gates.put(4, Gate { ..stage_door, is_closed: true })
+  })
+}
+
+test "a crew has one to five jobs, each in a different zone" {
+  expect may_work_in([1, 2, 3, 6, 7])
+  expect not may_work_in([]) and not may_work_in([2, 3, 2]) and not may_work_in([1, 2, 3, 6, 7, 8])
+}
+
+fn may_work_in(works: [ZoneId]) -> Bool {
+  is_allowed(:admin, db => {
+    for id in 7..=8 { db.zones.insert(id, Zone { name: "Tent", score: 0 }) }
+    db.put_crew("band", band_with_jobs(db, works))
+  })
 }
 
 // A release that starts on saved rows tests them all, as if they had just been added.
@@ -125,6 +146,17 @@ test "a release doesn't start on a route that another build left too dear" {
   expect can_start_on(saved)
 
   saved.zones.put(4, Zone { name: "Detour", score: 0 })
+  expect not can_start_on(saved)
+
+  // The way by zone 3 adds nothing if it's an earlier job, and is too dear again if it's a later
+  // one.
+  saved.put_crew("band", band_with_jobs(saved, [3, 2]))
+  expect can_start_on(saved)
+  saved.put_crew("band", Crew {
+    ..band_on(saved),
+    jobs: band_with_jobs(saved, [3, 2]).jobs.reversed(),
+  })
+
   expect not can_start_on(saved)
 }
 

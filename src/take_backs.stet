@@ -35,7 +35,7 @@ pub data Listed {
 }
 
 spec fn Listed.is_of_crew(self, crew: Crew) -> Bool {
-  crew.plan is :cut_off(_)
+  crew.is_cut_off()
     and @reason is :cut_off
     and @wearer == crew.name
     and crew.handed_out == @zones
@@ -81,7 +81,7 @@ fn of_crew(id: CrewId, crew: Crew, reason: Reason) -> TakeBack? {
 export query list(staff: Staff, db: State) -> List<Listed> {
   // No wristband is left off the list, and none is on it that a crew should still be wearing.
   claim succeeds and every id: CrewId {
-    if db.crew(id) is some(crew) and crew.plan is :cut_off(_) and crew.handed_out is not none {
+    if db.crew(id) is some(crew) and crew.is_cut_off() and crew.handed_out is not none {
       any listed in result { listed.id == id and listed.is_of_crew(crew) }
     }
   }
@@ -107,7 +107,7 @@ export query count(staff: Staff, db: State) -> Int {
 }
 
 fn if_cut_off(id: CrewId, crew: Crew) -> Listed? {
-  if crew.plan is :routed(_) { return none }
+  if not crew.is_cut_off() { return none }
   Listed { ..as_listed(id, try of_crew(id, crew, :cut_off)), cut_off_count: crew.cut_off_count }
 }
 
@@ -158,8 +158,8 @@ export query strays(staff: Staff, db: State, zone_id: ZoneId) -> List<Stray> {
     .map(it => Stray { id: it.id, wearer: it.wearer, crew: it.crew, reason: it.reason })
 
   for id, crew in access.crews(db, staff) {
-    (:routed(route), some(worn)) = (crew.plan, crew.handed_out) else continue
-    if not route.wristband().has(zone_id) and opens(worn, zone_id, name) {
+    worn = crew.handed_out else continue
+    if not crew.is_cut_off() and not crew.wristband().has(zone_id) and opens(worn, zone_id, name) {
       found.push(Stray { id, wearer: crew.name, crew: crew.name, reason: none })
     }
   }

@@ -221,7 +221,7 @@ test "marking and another organizer's change end as if one had come first" with 
     hand_out(admin, "Cash Runners")
     switch_zone(admin, "Cash Office")
     seen = look_at(admin, "Cash Runners")
-    opening = olu.send(Server.closures.forecast(:zone(details.work))) else panic("it exists")
+    opening = olu.send(Server.closures.forecast(:zone(details.jobs[0]))) else panic("it exists")
     renaming = Edit.of(details, CrewDetails { ..details, name: "Couriers" })
     marking = admin.new_call(Server.take_backs.mark(seen))
     other = match rival {

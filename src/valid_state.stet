@@ -22,8 +22,8 @@ pub spec fn State.jobs_have_zones(self) -> Bool {
   every id: CrewId {
     if @crew(id) is some(crew) {
       @crews.row(id)?.owner == id
-        and @zones.row(crew.job.start) is not none
-        and @zones.row(crew.job.work) is not none
+        and @zones.row(crew.start) is not none
+        and every job in crew.jobs { @zones.row(job.work) is not none }
     }
   }
 }
@@ -37,13 +37,13 @@ pub spec fn State.people_have_crews(self) -> Bool {
 pub spec fn State.has_best_plan(self, id: CrewId) -> Bool {
   require id.size <= Size.max_items()
 
-  if @crew(id) is some(crew) { @is_best(crew.plan, crew.job) } else { true }
+  if @crew(id) is some(crew) { @is_best(crew) } else { true }
 }
 
-// Whether this is the best plan on the saved zones and gates.
-pub spec fn State.is_best(self, plan: Plan, job: Job) -> Bool {
+// Whether its plans are the best on the saved zones and gates.
+pub spec fn State.is_best(self, crew: Crew) -> Bool {
   every grounds: Grounds {
-    if @has_grounds(grounds) { plan.is_best(grounds, job, []) }
+    if @has_grounds(grounds) { crew.has_best_plans(grounds) }
   }
 }
 
@@ -64,9 +64,9 @@ fn State.passes_audit(self) -> Bool {
     and @memberships.all().to_list().all(((_, id)) => @crews.has(id))
     and @crews.all().to_list().all(((id, stored)) => {
       stored.read(private_rows.read_as(id)) is some(crew)
-        and @zones.has(crew.job.start)
-        and @zones.has(crew.job.work)
-        and crew.has_lowest_score(grounds)
+        and @zones.has(crew.start)
+        and crew.jobs.all(job => @zones.has(job.work))
+        and crew.has_lowest_scores(grounds)
     })
 }
 
@@ -74,21 +74,17 @@ fn State.passes_audit(self) -> Bool {
 
 proof fn any_order_will_do(db: State, grounds: Grounds) {
   require db.has_grounds(grounds)
-  claim every plan: Plan {
-    every job: Job {
-      if plan.is_best(grounds, job, []) { db.is_best(plan, job) }
-    }
+  claim every crew: Crew {
+    if crew.has_best_plans(grounds) { db.is_best(crew) }
   }
 
-  prove every plan: Plan {
-    every job: Job {
-      if plan.is_best(grounds, job, []) { db.is_best(plan, job) }
-    }
+  prove every crew: Crew {
+    if crew.has_best_plans(grounds) { db.is_best(crew) }
   } by {
     prove every other: Grounds {
-      if plan.is_best(grounds, job, []) and db.has_grounds(other) { plan.is_best(other, job, []) }
+      if crew.has_best_plans(grounds) and db.has_grounds(other) { crew.has_best_plans(other) }
     } by {
-      stays_best(plan, grounds, job, other, job)
+      all_stay_best(crew, grounds, crew, other)
     }
   }
 }
@@ -106,14 +102,12 @@ spec fn State.has_routes_of(self, before: State) -> Bool {
       }
     })
     and every id: CrewId {
-      if @crew(id) is some(now) {
-        before.crew(id) is some(was) and now.plan == was.plan and @is_same_job(now.job, was.job)
-      }
+      if @crew(id) is some(now) { before.crew(id) is some(was) and @has_same_jobs(now, was) }
     }
 }
 
-spec fn State.is_same_job(self, now: Job, was: Job) -> Bool {
-  now.start == was.start and now.work == was.work and every id: ZoneId {
+spec fn State.has_same_jobs(self, now: Crew, was: Crew) -> Bool {
+  now.start == was.start and now.jobs == was.jobs and every id: ZoneId {
     @zones.row(id) is none or now.barred.has(id) == was.barred.has(id)
   }
 }
@@ -124,28 +118,51 @@ pub proof fn needs_no_new_plans(before: State, grounds: Grounds, after: State) {
   claim after.is_valid()
 
   prove every id: CrewId {
-    if after.crew(id) is some(now) { after.is_best(now.plan, now.job) }
+    if after.crew(id) is some(now) { after.is_best(now) }
   } by {
     if after.crew(id) is some(now) and before.crew(id) is some(was) {
       prove every other: Grounds {
-        if after.has_grounds(other) { now.plan.is_best(other, now.job, []) }
+        if after.has_grounds(other) { now.has_best_plans(other) }
       } by {
-        stays_best(now.plan, grounds, was.job, other, now.job)
+        all_stay_best(was, grounds, now, other)
       }
     }
   }
 }
 
-proof fn stays_best(plan: Plan, before: Grounds, old_job: Job, after: Grounds, job: Job) {
-  require plan.is_best(before, old_job, []) and same_choices(before, old_job, after, job)
-  claim plan.is_best(after, job, [])
+proof fn all_stay_best(was: Crew, before: Grounds, now: Crew, after: Grounds) {
+  require was.has_best_plans(before) and now.jobs == was.jobs
+  require every job in now.jobs {
+    same_choices(before, was.job_in(job.work), after, now.job_in(job.work))
+  }
+
+  claim now.has_best_plans(after)
+
+  prove every i in 0..now.jobs.size {
+    now.jobs[i].plan.is_best(after, now.job_in(now.jobs[i].work), now.jobs[..i])
+  } by {
+    work = now.jobs[i].work
+    stays_best(now.jobs[i].plan, now.jobs[..i], before, was.job_in(work), after, now.job_in(work))
+  }
+}
+
+proof fn stays_best(
+  plan: Plan,
+  earlier: [PlannedJob],
+  before: Grounds,
+  old_job: Job,
+  after: Grounds,
+  job: Job,
+) {
+  require plan.is_best(before, old_job, earlier) and same_choices(before, old_job, after, job)
+  claim plan.is_best(after, job, earlier)
 
   prove every any_route: Route {
     any_route.is_allowed(before, old_job) == any_route.is_allowed(after, job)
       and if any_route.is_allowed(before, old_job) {
-        any_route.total_score(before) == any_route.total_score(after)
+        added_score(any_route, earlier, before) == added_score(any_route, earlier, after)
       }
   } by {
-    is_the_same_on_both(any_route, before, old_job, after, job)
+    is_the_same_on_both(any_route, earlier, before, old_job, after, job)
   }
 }

@@ -7,7 +7,7 @@ fn State.tracks_wristbands_of(self, before: State, accounts: members.Members) ->
     crew = crew_in(was) else return true
     worn = crew.handed_out else return true
     if now is none { return @newly_lists(before, id, worn) }
-    crew_in(now)?.handed_out is not none or crew.plan is :cut_off(_)
+    crew_in(now)?.handed_out is not none or crew.is_cut_off()
   })
 
   // A deleted crew's entry stands for its people, and someone who is disabled was listed then. A

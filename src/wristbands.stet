@@ -3,6 +3,7 @@ import server/backend { User }
 import ./access
 import ./festival { shown_crew, shown_gates, shown_zones, ShownCrew, ShownGate, ShownZone }
 import ./grounds { GateId }
+import ./jobs { is_needed, total_score, use_gate }
 import ./route
 import ./state { State }
 
@@ -24,7 +25,8 @@ export query mine(user: User, db: State) -> Pass? {
     succeeds
       and result is some(pass)
       and db.crew(id) is some(crew)
-      and pass.crew.plan.is_best(db.grounds(), crew.job, [])
+      and pass.crew.jobs == crew.jobs
+      and crew.has_best_plans(db.grounds())
   }
 
   // It names each zone on the wristband, and tells of no other zone or gate than the crew needs.
@@ -37,17 +39,15 @@ export query mine(user: User, db: State) -> Pass? {
       and (every zone in pass.zones {
         pass.crew.wristband.has(zone.id)
           or zone.id == pass.crew.details.start
-          or zone.id == pass.crew.details.work
+          or pass.crew.jobs.any(job => job.work == zone.id)
       })
-      and every gate in pass.gates {
-        pass.crew.plan is :routed(route) and route.uses_gate(gate.id)
-      }
+      and every gate in pass.gates { use_gate(pass.crew.jobs, gate.id) }
   }
 
   // The directions leave out no gate, and call each by its own name.
-  claim if succeeds and result is some(pass) and pass.crew.plan is :routed(route) {
+  claim if succeeds and result is some(pass) {
     every id: GateId {
-      if route.uses_gate(id) and db.gates.row(id) is some(saved) {
+      if use_gate(pass.crew.jobs, id) and db.gates.row(id) is some(saved) {
         any gate in pass.gates {
           gate.id == id and gate.name == saved.name and gate.is_one_way == saved.is_one_way
         }
@@ -57,10 +57,8 @@ export query mine(user: User, db: State) -> Pass? {
 
   (id, crew) = try access.own_crew(db, user)
   grounds = access.grounds_known_to(db, crew)
-  prove if crew.plan is :routed(walked) {
-    walked.total_score(grounds) == walked.total_score(db.grounds())
-  } by {
-    if crew.plan is :routed(walked) { route.scores_the_same(walked, grounds, db.grounds()) }
+  prove total_score(crew.jobs, grounds) == total_score(crew.jobs, db.grounds()) by {
+    route.scores_the_same(zone => is_needed(crew.jobs, zone), grounds, db.grounds())
   }
 
   Pass {

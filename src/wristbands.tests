@@ -144,7 +144,7 @@ test "a wristband isn't current once a name on it has gone to another zone" with
 pub fn sample_with_wristbands() -> TestClient {
   admin = sample_festival()
   for crew in admin.send(Server.festival.overview()).crews {
-    if crew.plan is :routed(_) { hand_out(admin, crew.details.name) }
+    if crew.jobs[0].plan is :routed(_) { hand_out(admin, crew.details.name) }
   }
 
   admin
@@ -169,7 +169,7 @@ test "renaming a zone calls for a swap, unless the names are alike" with scenari
   play(() => {
     admin = sample_with_wristbands()
     phone = crew_member(admin, "mo", "Medics").open_tab("/")
-    plans = admin.send(Server.festival.overview()).crews.map(crew => crew.plan)
+    plans = admin.send(Server.festival.overview()).crews.map(crew => crew.jobs)
     rename_zone(admin, "Arena", "ARENA")
     expect crews_shown_as(admin, "Handed out").size == 7
 
@@ -177,7 +177,7 @@ test "renaming a zone calls for a swap, unless the names are alike" with scenari
     expect crews_shown_as(admin, "To swap")
       == ["Cash Runners", "Coffee Cart", "Medics", "Noodle Bar", "Photographers"]
     expect crews_shown_as(admin, "Handed out") == ["Artist Liaison", "Stagehands"]
-    expect admin.send(Server.festival.overview()).crews.map(crew => crew.plan) == plans
+    expect admin.send(Server.festival.overview()).crews.map(crew => crew.jobs) == plans
     expect becomes_true(
       2s,
       () => phone.texts(css(".alert")) == [

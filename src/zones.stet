@@ -109,11 +109,11 @@ fn free_of_crews(edit db: State, staff: Staff, id: ZoneId) {
       every other: CrewId { _rest.has(other) or is_freed(old db, db, other, id) }
     }
 
-    if crew.job.start == id or crew.job.work == id {
+    if crew.start == id or crew.works_in(id) {
       fail calls.invalid("{crew.name} starts or works here. Move that crew first.")
     }
 
-    if crew.job.barred.has(id) { db.put_crew(crew_id, without_bar(crew, id)) }
+    if crew.barred.has(id) { db.put_crew(crew_id, without_bar(crew, id)) }
   }
 }
 
@@ -124,23 +124,20 @@ spec fn is_freed(before: State, after: State, id: CrewId, zone_id: ZoneId) -> Bo
   after.crew(id) is some(now)
     and after.crews.row(id)?.owner == id
     and is_same_but_for(now, was, zone_id)
-    and was.job.start != zone_id
-    and was.job.work != zone_id
+    and was.start != zone_id
+    and not was.works_in(zone_id)
 }
 
 spec fn is_same_but_for(now: Crew, was: Crew, zone_id: ZoneId) -> Bool {
-  now.plan == was.plan
-    and now.job.start == was.job.start
-    and now.job.work == was.job.work
-    and every id: ZoneId {
-      id == zone_id or now.job.barred.has(id) == was.job.barred.has(id)
-    }
+  now.jobs == was.jobs
+    and now.start == was.start
+    and every id: ZoneId { id == zone_id or now.barred.has(id) == was.barred.has(id) }
 }
 
 fn without_bar(take crew: Crew, zone_id: ZoneId) -> Crew {
   claim is_same_but_for(result, old crew, zone_id)
 
-  crew.job.barred.retain(id => id != zone_id)
+  crew.barred.retain(id => id != zone_id)
   crew
 }
 

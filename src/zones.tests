@@ -93,14 +93,14 @@ test "a zone is only deleted once it has no gates and no jobs" with scenarios {
       and e.message == "Delete this zone's gates first: Pit Steps, Pit Gate."
 
     id = admin.send(Server.zones.add(lake))
-    divers = CrewDetails { name: "Divers", start: 1, work: id }
+    divers = CrewDetails { name: "Divers", start: 1, jobs: [id] }
     divers_id = admin.send(Server.crews.add(divers))
     expect admin.send(Server.zones.delete(id, Seen.of(lake))) fails e
       and e.message == "Divers starts or works here. Move that crew first."
 
     _ = admin.send(Server.crews.update(divers_id, Edit.of(divers, CrewDetails {
       ..divers,
-      work: 1,
+      jobs: [1],
       barred: [id],
     })))
 

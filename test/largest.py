@@ -78,7 +78,7 @@ def fill(layout, share_one_way):
 
     def crew(n):
         _, (start, work) = layout(n)
-        return {"name": f"Crew {n}", "start": zones[start], "work": zones[work]}
+        return {"name": f"Crew {n}", "start": zones[start], "jobs": [zones[work]]}
 
     for n in range(200):
         call("gates/add", details=gate(n))
@@ -135,7 +135,7 @@ def try_out(layout, share_one_way):
     too_slow = [name for name in costs if costs[name] > 3 * costs["closures/forecast"]]
     assert not too_slow, f"far slower than planning every crew: {too_slow}"
 
-    in_use = crew["plan"]["routed"]["way_in"][0]["gate"]
+    in_use = crew["jobs"][0]["plan"]["routed"]["way_in"][0]["gate"]
     forecast = timed("closures/forecast", barrier={"gate": in_use})
     assert forecast["effects"]
     assert timed("closures/switch", seen=forecast["decision"]) == forecast["effects"]

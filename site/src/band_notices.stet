@@ -14,7 +14,7 @@ pub table Standing | label: Str   | tone: HtmlName {
 }
 
 pub fn standing_of(crew: ShownCrew) -> Standing {
-  if crew.plan is :cut_off(_) { return :cut_off }
+  if crew.jobs[0].plan is :cut_off(_) { return :cut_off }
   match crew.band {
     :to_take_back => :cut_off
     :not_handed_out => :to_collect

@@ -10,7 +10,7 @@ import ./layout { Field }
 import ./parts { FormButtons, FormDialog, zone_name, ZoneSelect }
 
 pub view NewCrewDialog(zones: [ShownZone], on.close) {
-  var draft = Draft<CrewDetails>.blank()
+  var draft = Draft<CrewDetails>.blank().preset((edit new) => { _ = new.jobs.add() })
 
   <FormDialog title="New crew" on.close={on.close()}>
     <form
@@ -55,7 +55,7 @@ view CrewFields(edit draft: Draft<CrewDetails>, zones: [ShownZone]) {
 
   <Field label="Name" value={edit @draft.name} required autofocus/>
   <ZoneSelect label="Starts from" zones={zones} value={edit @draft.start}/>
-  <ZoneSelect label="Works in" zones={zones} value={edit @draft.work}/>
+  <ZoneSelect label="Works in" zones={zones} value={edit @draft.jobs[0]}/>
   <div class="stack tight">
     <label for="barred">"Off limits to this crew"</label>
     <MultiSelect

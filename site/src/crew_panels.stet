@@ -8,7 +8,7 @@ import ./wristband { why_cut_off }
 pub view SummaryPanel(overview: Overview) {
   live crews =
     overview.crews.sorted_by(crew => (crew.score is not none, crew.details.name.lower_ascii()))
-  live cut_off = overview.crews.count(crew => crew.plan is :cut_off(_))
+  live cut_off = overview.crews.count(crew => crew.jobs[0].plan is :cut_off(_))
   live closed = overview.gates.count(gate => gate.is_closed)
 
   <dl class="stats">
@@ -31,7 +31,7 @@ view CrewLinks(crews: [ShownCrew], overview: Overview) {
         <a href="/map?crew={crew.id}" aria-label="Route of {crew.details.name}">
           <span>
             <b>{crew.details.name}</b>
-            <small>{zone_name(overview.zones, crew.details.work)}</small>
+            <small>{zone_name(overview.zones, crew.details.jobs[0])}</small>
           </span>
           if crew.score is some(score) {
             <span class="row">
@@ -49,12 +49,12 @@ view CrewLinks(crews: [ShownCrew], overview: Overview) {
 
 pub view CrewPanel(crew: ShownCrew, overview: Overview, on.close) {
   live start = zone_name(overview.zones, crew.details.start)
-  live work = zone_name(overview.zones, crew.details.work)
+  live work = zone_name(overview.zones, crew.details.jobs[0])
 
   <PanelHeader title={crew.details.name} on.close={on.close()}>
     "From {@start} to {@work}, and back"
   </PanelHeader>
-  if crew.plan is :cut_off(obstacle) {
+  if crew.jobs[0].plan is :cut_off(obstacle) {
     <p class="alert danger">"Cut off. {why_cut_off(obstacle, crew, overview.zones)}"</p>
     <Remedies crew_id={crew.id}/>
   } else if crew.score is some(score) {

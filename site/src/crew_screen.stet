@@ -25,7 +25,7 @@ view CrewScreen(id: Text) at "/crews/{id}" in Shell {
         <CrewPlan crew={crew} zones={@overview.zones} gates={@overview.gates}>
           <HandOut crew={crew} zones={@overview.zones}/>
         </CrewPlan>
-        if crew.plan is :cut_off(_) { <Remedies crew_id={crew.id}/> }
+        if crew.jobs[0].plan is :cut_off(_) { <Remedies crew_id={crew.id}/> }
       </div>
       <div class="stack">
         <RouteMap crew={crew} zones={@overview.zones} gates={@overview.gates}/>
@@ -49,7 +49,7 @@ view CrewHeader(crew: ShownCrew, overview: Overview) {
       <h1>{@details.name}</h1>
       <p>
         "Starts from {zone_name(overview.zones, @details.start)}"
-        " · Works in {zone_name(overview.zones, @details.work)}"
+        " · Works in {zone_name(overview.zones, @details.jobs[0])}"
         if not @barred.is_empty() { " · Kept out of {@barred.join(", ")}" }
         if crew.score is some(score) { " · Total score {score}" }
       </p>

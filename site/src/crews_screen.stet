@@ -28,10 +28,10 @@ fn row_for(crew: ShownCrew, overview: Overview) -> CrewRow {
   CrewRow {
     id: crew.id,
     name: crew.details.name,
-    work: zone_name(overview.zones, crew.details.work),
+    work: zone_name(overview.zones, crew.details.jobs[0]),
     zone_ids: crew.wristband,
     zone_names: crew.wristband.map(id => zone_name(overview.zones, id)).join(", "),
-    problem: if crew.plan is :cut_off(obstacle) {
+    problem: if crew.jobs[0].plan is :cut_off(obstacle) {
       why_cut_off(obstacle, crew, overview.zones)
     } else {
       none

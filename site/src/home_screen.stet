@@ -41,7 +41,7 @@ view OwnPass(pass: Pass) {
   <hgroup>
     <h1>"Your wristband"</h1>
     <p>
-      "{@crew.details.name} works in {zone_name(pass.zones, @crew.details.work)}. Route updated "
+      "{@crew.details.name} works in {zone_name(pass.zones, @crew.details.jobs[0])}. Route updated "
       <RelativeTime at={@crew.planned_at} is_past={true}/>
       "."
     </p>
@@ -51,7 +51,7 @@ view OwnPass(pass: Pass) {
       <CrewPlan crew={@crew} zones={pass.zones} gates={pass.gates}>
         <BandAdvice band={@crew.band}/>
       </CrewPlan>
-      if @crew.plan is :cut_off(_) {
+      if @crew.jobs[0].plan is :cut_off(_) {
         <p class="muted">
           "The organizers can see this too. Your route will show here as soon as there is one."
         </p>

@@ -83,11 +83,12 @@ pub view ZoneBox(zone: ShownZone, tag: Str = "", is_alarm: Bool = false, ...g) {
 }
 
 pub fn route_of(crew: ShownCrew) -> Route? {
-  if crew.plan is :routed(route) { route } else { none }
+  if crew.jobs[0].plan is :routed(route) { route } else { none }
 }
 
 pub fn uses_gate(crew: ShownCrew, gate_id: Int) -> Bool {
-  crew.plan is :routed(route) and (route.way_in + route.way_out).any(step => step.gate == gate_id)
+  crew.jobs[0].plan is :routed(route)
+    and (route.way_in + route.way_out).any(step => step.gate == gate_id)
 }
 
 pub table end_tag(is_start: Bool, is_work: Bool) -> Str {

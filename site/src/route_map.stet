@@ -23,7 +23,7 @@ pub view RouteMap(crew: ShownCrew, zones: [ShownZone], gates: [ShownGate]) {
         for zone in @own_zones {
           <ZoneBox
             zone={zone}
-            tag={end_tag(zone.id == crew.details.start, zone.id == crew.details.work)}
+            tag={end_tag(zone.id == crew.details.start, zone.id == crew.details.jobs[0])}
           />
         }
       </svg>

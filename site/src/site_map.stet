@@ -56,7 +56,7 @@ pub view SiteMap(overview: Overview, choice: Choice, on.choose: Choice) {
 }
 
 fn concerns(zone: ShownZone, crew: ShownCrew) -> Bool {
-  crew.wristband.has(zone.id) or zone.id == crew.details.start or zone.id == crew.details.work
+  crew.wristband.has(zone.id) or zone.id == crew.details.start or zone.id == crew.details.jobs[0]
 }
 
 // With a crew chosen, tags mark the ends of its route. Otherwise they mark jobs that can't be
@@ -64,10 +64,12 @@ fn concerns(zone: ShownZone, crew: ShownCrew) -> Bool {
 fn tag_for(zone: ShownZone, overview: Overview, traced: ShownCrew?) -> Text {
   if traced is some(crew) {
     if crew.details.barred.has(zone.id) { return "Kept out" }
-    return end_tag(zone.id == crew.details.start, zone.id == crew.details.work)
+    return end_tag(zone.id == crew.details.start, zone.id == crew.details.jobs[0])
   }
 
-  stranded = overview.crews.count(crew => crew.details.work == zone.id and crew.plan is :cut_off(_))
+  stranded = overview.crews.count(
+    crew => crew.details.jobs[0] == zone.id and crew.jobs[0].plan is :cut_off(_)
+  )
   if stranded == 0 { "" } else { "{stranded.with_noun("crew", "crews")} cut off" }
 }
 

@@ -16,7 +16,7 @@ pub view Wristband(crew: ShownCrew, zones: [ShownZone]) {
 }
 
 pub fn why_cut_off(obstacle: Obstacle, crew: ShownCrew, zones: [ShownZone]) -> Text {
-  (start, work) = (zone_name(zones, crew.details.start), zone_name(zones, crew.details.work))
+  (start, work) = (zone_name(zones, crew.details.start), zone_name(zones, crew.details.jobs[0]))
   match obstacle {
     :start_off_limits => "{start}, where the crew starts, is off limits."
     :work_off_limits => "{work}, where the crew works, is off limits."
@@ -28,7 +28,7 @@ pub fn why_cut_off(obstacle: Obstacle, crew: ShownCrew, zones: [ShownZone]) -> T
 // The wristband and both ways, or else why there are none. `children` go under the wristband,
 // and are left out if the crew has none to collect or hand in.
 pub view CrewPlan(crew: ShownCrew, zones: [ShownZone], gates: [ShownGate], children: view()) {
-  match crew.plan {
+  match crew.jobs[0].plan {
     :cut_off(obstacle) => {
       <div class="unreachable" role="alert">
         <Icon name={icons.route_off}/>
