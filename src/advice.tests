@@ -43,7 +43,7 @@ test "each gate's lifeline has just the crews that its forecast cuts off" with s
     for gate in admin.send(Server.festival.overview()).gates {
       listed = lifelines.first_where(it => it.gate == gate.id)?.crews else []
       expect listed.map(name => crew_named(admin, name).id)
-        == look_at(admin, gate.name).value.cuts_off
+        == look_at(admin, gate.name).value.losses.map(loss => loss.crew_id)
     }
   })
 }

@@ -143,13 +143,40 @@ fn expect_right_routes(festival: Festival, shown: ShownCrew) {
   expect (shown.band is :current) == festival.is_current(shown.id, shown.wristband)
 }
 
-fn what_happened(festival: Festival, shown: ShownCrew) -> (CrewId, EffectKind)? {
-  match (festival.crews[shown.id].is_cut_off(), shown.wristband.is_empty()) {
-    (false, true) => (shown.id, :cut_off)
-    (true, false) => (shown.id, :reconnected)
-    (false, false) if festival.crews[shown.id].jobs != shown.jobs => (shown.id, :rerouted)
-    else => none
+// A crew, and its jobs that were lost, regained and rerouted.
+type Outcome = (CrewId, EffectKind, List<ZoneId>, List<ZoneId>, List<ZoneId>)
+
+fn what_happened(festival: Festival, shown: ShownCrew) -> Outcome? {
+  var lost = List<ZoneId>(), regained = List<ZoneId>(), rerouted = List<ZoneId>()
+  for i, job in shown.jobs {
+    match (festival.crews[shown.id].jobs[i].plan, job.plan) {
+      (:routed(_), :cut_off(_)) => lost.push(job.work)
+      (:cut_off(_), :routed(_)) => regained.push(job.work)
+      (:routed(was), :routed(now)) if was != now => rerouted.push(job.work)
+      else => {}
+    }
   }
+
+  if (lost + regained + rerouted).is_empty() { return none }
+  kind = kind_of(lost.size, regained.size, shown.jobs.count(job => job.plan is :routed(_)))
+  (shown.id, kind, lost, regained, rerouted)
+}
+
+table kind_of(lost: Int, regained: Int, left: Int) -> EffectKind {
+  0 | 0 | _ => :rerouted
+  0 | _ | _ => :reconnected
+  _ | _ | 0 => :cut_off
+  _ | _ | _ => :partly_cut_off
+}
+
+fn as_forecast(effect: Effect) -> Outcome {
+  (
+    effect.crew_id,
+    effect.kind,
+    effect.lost.map(it => it.work),
+    effect.regained.map(it => it.work),
+    effect.rerouted.map(it => it.work),
+  )
 }
 
 // A crew member is sent what the organizers see of their crew, and no more of the site than it
@@ -179,7 +206,7 @@ fn check_all(edit festival: Festival, members: [(TestClient, Text)], forecast: L
   overview = festival.admin.send(Server.festival.overview())
   expect_same_site(festival, overview)
   if forecast is some(effects) {
-    expect effects.map(effect => (effect.crew_id, effect.kind))
+    expect effects.map(as_forecast)
       == overview.crews.filter_map(shown => what_happened(festival, shown))
   }
 

@@ -1,12 +1,11 @@
 // Closing and opening gates, and putting zones off limits. An organizer first sees a forecast of
-// what that will do, and the change is refused if it would by then cut off other crews.
+// what that will do, and the change is refused if it would by then lose other jobs.
 import calls { Seen }
 import server/backend { Staff, Tx }
 import ./access
 import ./activity
-import ./crew { CrewId }
 import ./grounds { Gate, GateId, Grounds, Zone, ZoneId }
-import ./rerouting { cut_off_by, Effect, tells_of_cut_off, was_cut_off, would_strand }
+import ./rerouting { losses_in, Effect, Loss, tells_of, was_lost, would_suffer }
 import ./state { State }
 
 // Something that can be shut: a gate by closing it, or a zone by putting it off limits.
@@ -14,7 +13,7 @@ pub type Barrier = gate(GateId) | zone(ZoneId)
 
 // What an organizer has to have seen to switch a barrier. With `switch_count`, a press that arrives
 // late can't undo someone else's newer decision.
-pub data Decision { barrier: Barrier, is_shut: Bool, switch_count: Int, cuts_off: List<CrewId> }
+pub data Decision { barrier: Barrier, is_shut: Bool, switch_count: Int, losses: List<Loss> }
 
 pub data Forecast { decision: Decision, effects: List<Effect> }
 
@@ -28,12 +27,12 @@ spec fn shut_in(db: State, barrier: Barrier) -> Bool? {
 
 // What would happen if the barrier were switched, from open to shut or back.
 export query forecast(staff: Staff, db: State, barrier: Barrier) -> Forecast? {
-  // The list that's shown, and the one that `switch` checks, both have just the crews that would
-  // be left with no route.
+  // The list that's shown, and the one that `switch` checks, both have just the jobs that would
+  // be left with no route, and say whether that cuts off their crews.
   claim if succeeds and result is some(sent) {
-    switched(db.grounds(), barrier) is some(grounds) and every id: CrewId {
-      tells_of_cut_off(sent.effects, id) == would_strand(db.crew(id), grounds)
-        and sent.decision.cuts_off.has(id) == would_strand(db.crew(id), grounds)
+    switched(db.grounds(), barrier) is some(grounds) and every loss: Loss {
+      tells_of(sent.effects, loss) == would_suffer(db.crew(loss.crew_id), loss, grounds)
+        and sent.decision.losses.has(loss) == would_suffer(db.crew(loss.crew_id), loss, grounds)
     }
   }
 
@@ -45,7 +44,7 @@ export query forecast(staff: Staff, db: State, barrier: Barrier) -> Forecast? {
   before = access.grounds(db, staff)
   after = try switched(before, barrier)
   effects = rerouting.forecast(access.crews(db, staff), after)
-  Forecast { decision: decision_on(before, barrier, cut_off_by(effects)), effects }
+  Forecast { decision: decision_on(before, barrier, losses_in(effects)), effects }
 }
 
 export mutation switch(
@@ -54,11 +53,11 @@ export mutation switch(
   edit tx: Tx,
   seen: Seen<Decision>,
 ) -> List<Effect> {
-  // Whatever others have done since the forecast, the crews that it named are those now cut off.
+  // Whatever others have done since the forecast, the jobs that it named are those now lost.
   claim if succeeds {
-    every id: CrewId {
-      seen.value.cuts_off.has(id) == was_cut_off((old db).crew(id), db.crew(id))
-        and tells_of_cut_off(result, id) == seen.value.cuts_off.has(id)
+    every loss: Loss {
+      seen.value.losses.has(loss) == was_lost(old db, db, loss)
+        and tells_of(result, loss) == seen.value.losses.has(loss)
     }
   }
 
@@ -69,11 +68,11 @@ export mutation switch(
     }
   }
 
-  Decision { barrier, cuts_off, .. } = seen.value
+  Decision { barrier, losses, .. } = seen.value
   before = access.grounds(db, staff)
   after = switched(before, barrier) else fail calls.not_found("That has been deleted.")
   seen.check_unchanged(
-    decision_on(before, barrier, cuts_off),
+    decision_on(before, barrier, losses),
     message: "Another organizer has just switched this. Check how it stands now.",
   )
 
@@ -82,7 +81,7 @@ export mutation switch(
     :zone(id) => db.zones.put(id, after.zone(id))
   }
 
-  effects = rerouting.replan_all(edit db, tx, staff, warned_of: cuts_off)
+  effects = rerouting.replan_all(edit db, tx, staff, warned_of: losses)
   activity.record(edit db, edit tx, in_words(after, barrier), effects)
   effects
 }
@@ -115,11 +114,11 @@ pub fn switched(grounds: Grounds, barrier: Barrier) -> Grounds? {
   after
 }
 
-fn decision_on(grounds: Grounds, barrier: Barrier, cuts_off: [CrewId]) -> Decision {
+fn decision_on(grounds: Grounds, barrier: Barrier, losses: [Loss]) -> Decision {
   (is_shut, switch_count) = match barrier {
     :gate(id) => (grounds.gate(id).is_closed, grounds.gate(id).switch_count)
     :zone(id) => (grounds.zone(id).is_off_limits, grounds.zone(id).switch_count)
   }
 
-  Decision { barrier, is_shut, switch_count, cuts_off }
+  Decision { barrier, is_shut, switch_count, losses }
 }

@@ -1,12 +1,13 @@
 import calls { Edit }
-import test_tabs { css }
+import test_tabs { css, wait }
 import server/scenarios { TestClient }
 import ./crews { CrewDetails }
 import ./festival { ShownCrew }
 import ./grounds { Name }
+import ./gates { GateDetails }
 import ./main { play }
 import ./people { invited }
-import ./sample { crew_named, gate_named, sample_festival }
+import ./sample { crew_named, gate_named, sample_festival, set_jobs, zone_named }
 
 pub fn look_at(organizer: TestClient, gate: Str) -> Seen<Decision> {
   barrier: Barrier = :gate(gate_named(organizer, gate).id)
@@ -31,9 +32,15 @@ test "a gate isn't closed if that would cut off crews that the organizer wasn't 
   play(() => {
     (admin, (olu, _)) = (sample_festival(), invited("olu", :organizer))
     seen = look_at(admin, "Stage Door")
-    expect seen.value.cuts_off == [crew_named(admin, "Stagehands").id]
+    expect seen.value.losses == [
+      Loss {
+        crew_id: crew_named(admin, "Stagehands").id,
+        work: zone_named(admin, "Main Stage").id,
+        cuts_crew_off: true,
+      },
+    ]
     seen_ramp = look_at(admin, "Truck Ramp")
-    expect seen_ramp.value.cuts_off.is_empty()
+    expect seen_ramp.value.losses.is_empty()
 
     switch_gate(olu, "Goods In")
     switch_gate(olu, "North Path")
@@ -82,7 +89,116 @@ test "a press that arrives late doesn't undo a newer decision" with scenarios {
   })
 }
 
+// The Medics work in Main Stage and Arena when an organizer looks at the Stage Door, and then
+// another gives them these jobs.
+table Meanwhile    | jobs: Str                     | is_accepted: Bool {
+  reordered        | "Arena,Main Stage"            | true
+  safe_job_added   | "Main Stage,Arena,Food Court" | true
+  lost_job_removed | "Arena"                       | false
+  last_job_removed | "Main Stage"                  | false
+}
+
+test "a closure or an edit is refused if a crew would now lose other jobs, or all of them"
+    with scenarios {
+  (meanwhile, is_edit) = (each(Meanwhile.all), each(false, true))
+  play(() => {
+    admin = sample_festival()
+    set_jobs(admin, "Medics", ["Main Stage", "Arena"])
+    (door, pit_steps) = (gate_named(admin, "Stage Door"), gate_named(admin, "Pit Steps"))
+    was = GateDetails { name: door.name, from: door.from, to: door.to, is_one_way: false }
+    moved = GateDetails { ..was, to: pit_steps.to }
+    warning = admin.send(Server.gates.forecast(door.id, moved)) else panic("it can be saved")
+    seen = look_at(admin, "Stage Door")
+    expect losses_in(warning) == seen.value.losses
+    expect seen.value.losses.map(loss => loss.cuts_crew_off) == [true, false]
+
+    set_jobs(admin, "Medics", meanwhile.jobs.split(',').list())
+    reply = if is_edit {
+      admin.post_call(
+        Server.gates.update(door.id, Seen.of(losses_in(warning)), Edit.of(was, moved))
+      )
+    } else {
+      admin.post_call(Server.closures.switch(seen))
+    }
+
+    expect reply.status() == if meanwhile.is_accepted { 200 } else { 400 }
+    expect reply.contains("other jobs lost") == not meanwhile.is_accepted
+    expect (gate_named(admin, "Stage Door") != door) == meanwhile.is_accepted
+  })
+}
+
+test "reordering two jobs that would both be lost doesn't hold up a closure" with scenarios {
+  play(() => {
+    admin = sample_festival()
+    set_jobs(admin, "Stagehands", ["Main Stage", "Backstage"])
+    seen = look_at(admin, "Dock Gate")
+    set_jobs(admin, "Stagehands", ["Backstage", "Main Stage"])
+    _ = admin.send(Server.closures.switch(seen))
+    expect crew_named(admin, "Stagehands").score is none
+  })
+}
+
 // ## Through the page
+
+test "a zone isn't put off limits if the same crew would lose another job than was shown"
+    with scenarios, test_tabs {
+  has_screen_followed = each(false, true)
+  play(() => {
+    (admin, (olu, _)) = (sample_festival(), invited("olu", :organizer))
+    tab = olu.open_tab("/map")
+    tab.click("Zone Backstage")
+    expect tab.texts(css(".effects :is(b, .jobs)")) == ["Stagehands", "Job lost: Main Stage"]
+
+    if has_screen_followed {
+      set_jobs(admin, "Stagehands", ["Main Stage", "Backstage"])
+      wait(2s)
+      tab.click("Make off limits")
+    } else {
+      tab.set_network(:late_request(1s), only: "/_calls/closures/switch")
+      tab.click("Make off limits")
+      set_jobs(admin, "Stagehands", ["Main Stage", "Backstage"])
+    }
+
+    wait(5s)
+    expect not zone_named(admin, "Backstage").is_off_limits
+    expect tab.texts(css(".effects :is(b, .jobs)"))
+      == ["Stagehands", "Jobs lost: Main Stage, Backstage"]
+    tab.click("Make off limits")
+    wait(2s)
+    expect zone_named(admin, "Backstage").is_off_limits
+  })
+}
+
+test "a forecast and the record say who loses some jobs, and who loses all"
+    with scenarios, test_tabs {
+  play(() => {
+    admin = sample_festival()
+    set_jobs(admin, "Medics", ["Main Stage", "Arena"])
+    tab = admin.open_tab("/map")
+    tab.click("Gate Stage Door")
+    expect tab.is_visible("1 crew will be cut off. 1 crew will lose some of its jobs.")
+    forecast: List<Text> = [
+      "Stagehands",
+      "Cut off",
+      "Job lost: Main Stage",
+      "Medics",
+      "Partly cut off",
+      "Job lost: Main Stage",
+      "Job rerouted: Arena",
+      "Gains Loading Dock, Service Road, Food Court. Loses Backstage, Main Stage.",
+    ]
+    expect tab.texts(css(".effects li > *")) == forecast
+    tab.click("Close gate")
+    expect tab.is_visible(
+      "Stage Door is closed. Cut off: Stagehands. Partly cut off: Medics (Main Stage)."
+    )
+    expect tab.texts(css(".effects .jobs")) == ["Job regained: Main Stage", "Job rerouted: Arena"]
+
+    tab.visit("/activity")
+    tab.click(css("summary.danger"))
+    expect tab.texts(css("details[open] .effects li > *")) == forecast
+  })
+}
 
 test "an organizer sees who a closure cuts off, closes the gate and opens it again"
     with scenarios, test_tabs {

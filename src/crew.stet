@@ -69,6 +69,10 @@ pub fn Crew.works_in(self, zone: ZoneId) -> Bool { @jobs.any(job => job.work == 
 
 pub fn Crew.job_in(self, work: ZoneId) -> Job { Job { start: @start, work, barred: @barred } }
 
+pub fn Crew.reaches(self, work: ZoneId) -> Bool {
+  @jobs.any(job => job.work == work and job.plan is :routed(_))
+}
+
 // A crew that can still reach one of its jobs is only partly cut off.
 pub fn Crew.is_cut_off(self) -> Bool { are_all_unreachable(@jobs) }
 

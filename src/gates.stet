@@ -3,11 +3,10 @@ import calls { Edit, Seen }
 import server/backend { Staff, Tx }
 import ./access
 import ./activity
-import ./crew { CrewId }
 import ./entries { check_zone_exists, unique_name }
 import ./grounds { Gate, GateId, Grounds, max_gates, Name, ZoneId }
 import ./jobs { use_gate }
-import ./rerouting { cut_off_just_if_stranded, Effect, tells_of_cut_off, was_cut_off, would_strand }
+import ./rerouting { lost_just_if_stranded, Effect, Loss, tells_of, was_lost, would_suffer }
 import ./route { outlasts_other_gate }
 import ./state { State }
 
@@ -40,20 +39,18 @@ fn with_edit(take grounds: Grounds, id: GateId, details: GateDetails) -> Grounds
   grounds
 }
 
-// `cuts_off` has the crews that the forecast named, as turning a gate or moving it can strand them.
+// `losses` has the jobs that the forecast named, as turning a gate or moving it can strand them.
 export mutation update(
   staff: Staff,
   edit db: State,
   edit tx: Tx,
   id: GateId,
-  cuts_off: Seen<List<CrewId>>,
+  losses: Seen<List<Loss>>,
   change: Edit<GateDetails>,
 ) -> GateDetails {
-  // Whatever others have done since the forecast, the crews that it named are those now cut off.
+  // Whatever others have done since the forecast, the jobs that it named are those now lost.
   claim if succeeds {
-    every crew_id: CrewId {
-      cuts_off.value.has(crew_id) == was_cut_off((old db).crew(crew_id), db.crew(crew_id))
-    }
+    every loss: Loss { losses.value.has(loss) == was_lost(old db, db, loss) }
   }
 
   // Only closures.stet, which checks its forecast, opens or closes a gate.
@@ -66,19 +63,19 @@ export mutation update(
   saved = access.gate(db, staff, id)
   gate = checked_gate(access.grounds(db, staff), id, change.over(details_of(saved)))
   db.gates.put(id, gate)
-  effects = rerouting.replan_all(edit db, tx, staff, warned_of: cuts_off.value)
+  effects = rerouting.replan_all(edit db, tx, staff, warned_of: losses.value)
   activity.record(edit db, edit tx, "edited the gate {gate.name}", effects)
   details_of(gate)
 }
 
-// If nothing else has changed, saving an edit cuts off just the crews that it warned of. Nothing
+// If nothing else has changed, saving an edit loses just the jobs that it warned of. Nothing
 // calls this.
 pub fn warning_comes_true(
   staff: Staff,
   edit db: State,
   edit tx: Tx,
   id: GateId,
-  cuts_off: Seen<List<CrewId>>,
+  losses: Seen<List<Loss>>,
   change: Edit<GateDetails>,
 ) -> ProofOnly<Bool> {
   claim if succeeds { result }
@@ -86,22 +83,21 @@ pub fn warning_comes_true(
   details = change.over(details_of(access.gate(db, staff, id)))
   warning = forecast(staff, db, id, details)
   edited = with_edit(access.grounds(db, staff), id, details)
-  _ = update(staff, edit db, edit tx, id, cuts_off, change)
+  _ = update(staff, edit db, edit tx, id, losses, change)
 
   // The forecast and the save both go by these grounds.
-  prove warning is some(effects) and every crew_id: CrewId {
-    tells_of_cut_off(effects, crew_id) == would_strand((old db).crew(crew_id), edited)
+  prove warning is some(effects) and every loss: Loss {
+    tells_of(effects, loss) == would_suffer((old db).crew(loss.crew_id), loss, edited)
   }
 
-  proof cut_off_just_if_stranded(old db, db, edited)
+  proof lost_just_if_stranded(old db, db, edited)
   proof_only(
-    warning is some(effects) and every crew_id: CrewId {
-      tells_of_cut_off(effects, crew_id) == was_cut_off((old db).crew(crew_id), db.crew(crew_id))
-    }
+    warning is some(effects)
+      and every loss: Loss { tells_of(effects, loss) == was_lost(old db, db, loss) }
   )
 }
 
-// A gate that's in use has to be closed first, so that nobody is cut off without a forecast.
+// A gate that's in use has to be closed first, so that no job is lost without a forecast.
 export mutation delete(
   staff: Staff,
   edit db: State,
@@ -111,7 +107,7 @@ export mutation delete(
 ) {
   // This holds even if the call fails, so it doesn't rest on the check in `replan_all`.
   claim if (old db).is_valid() and (old db).grounds() returns _ {
-    every crew_id: CrewId { not was_cut_off((old db).crew(crew_id), db.crew(crew_id)) }
+    every loss: Loss { not was_lost(old db, db, loss) }
   }
 
   gate = access.gate(db, staff, id)
@@ -122,12 +118,13 @@ export mutation delete(
 
   db.gates.remove(id)
   prove if (old db).is_valid() and (old db).grounds() returns _ and db.grounds() returns now {
-    every crew_id: CrewId { not would_strand(db.crew(crew_id), now) }
+    every loss: Loss { not would_suffer(db.crew(loss.crew_id), loss, now) }
   } by {
     if (old db).grounds() returns was and db.grounds() returns left {
-      prove every crew_id: CrewId { not would_strand(db.crew(crew_id), left) } by {
-        if db.crew(crew_id) is some(crew)
-            and crew.jobs.first_where(it => it.plan is :routed(_)) is some(job)
+      prove every loss: Loss { not would_suffer(db.crew(loss.crew_id), loss, left) } by {
+        if db.crew(loss.crew_id) is some(crew)
+            and crew.jobs.first_where(it => it.work == loss.work and it.plan is :routed(_))
+              is some(job)
             and job.plan is :routed(route) {
           outlasts_other_gate(route, crew.job_in(job.work), id, was, left)
         }
@@ -135,7 +132,7 @@ export mutation delete(
     }
   }
 
-  // A crew that was already cut off may now have another reason.
+  // A job that was already unreachable may now have another reason.
   effects = rerouting.replan_all(edit db, tx, staff)
   activity.record(edit db, edit tx, "deleted the gate {gate.name}", effects)
 }

@@ -41,6 +41,7 @@ test "making a gate one-way warns of who it strands, and then reroutes" with sce
     tab.click("Edit gate")
     tab.click(css("[role=switch]"))
     expect tab.is_visible("If you save this: Cut off: Cash Runners.")
+    expect tab.texts(css("dialog .jobs")) == ["Job lost: Cash Office"]
     tab.click("Save")
     expect tab.is_visible("Food Court → Cash Office")
     expect crew_named(admin, "Cash Runners").jobs[0].plan == :cut_off(:no_way_out)

@@ -9,7 +9,7 @@ import ./crews { CrewDetails }
 import ./gates { GateDetails }
 import ./grounds { Gate, GateId, Grounds, Name, Score, Spot, Zone, ZoneId }
 import ./jobs { PlannedJob }
-import ./rerouting { cut_off_by, Effect }
+import ./rerouting { losses_in, Effect }
 import ./route { Step }
 import ./take_backs { Reason }
 import ./wristbands { look_at_band }
@@ -150,7 +150,7 @@ pub fn Festival.edit_gate(edit self, id: GateId, to: ZoneId, is_one_way: Bool) -
   was = @gate_details(id)
   details = GateDetails { name: @new_name(), from: was.to, to, is_one_way }
   forecast = @admin.send(Server.gates.forecast(id, details))
-  saving = Server.gates.update(id, Seen.of(cut_off_by(forecast else [])), Edit.of(was, details))
+  saving = Server.gates.update(id, Seen.of(losses_in(forecast else [])), Edit.of(was, details))
   expect (forecast is none) == (was.to == to)
   if was.to == to {
     expect @admin.send(saving) fails e and e.kind is :invalid

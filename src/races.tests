@@ -50,7 +50,7 @@ fn set_up(admin: TestClient) -> Screen {
 
 fn look_at(organizer: TestClient, barrier: Barrier) -> Seen<Decision> {
   forecast = organizer.send(Server.closures.forecast(barrier)) else panic("it exists")
-  expect forecast.decision.cuts_off.is_empty()
+  expect forecast.decision.losses.is_empty()
   Seen.of(forecast.decision)
 }
 

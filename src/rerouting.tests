@@ -26,7 +26,7 @@ test "two organizers closing gates at once can't strand a crew unawares" with sc
   play(() => {
     organizers = [sample_festival(), invited("olu", :organizer).0]
     seen = [look_at(organizers[0], gates[0]), look_at(organizers[1], gates[1])]
-    expect seen.all(it => it.value.cuts_off.is_empty())
+    expect seen.all(it => it.value.losses.is_empty())
 
     simulate(only: [], () => {
       replies =
@@ -134,7 +134,7 @@ fn take_action(admin: TestClient, action: Action, number: Int) {
       turned = GateDetails { ..was, from: gate.to, to: gate.from, is_one_way: true }
       effects = admin.send(Server.gates.forecast(gate.id, turned)) else panic("it can be saved")
       _ = admin.send(
-        Server.gates.update(gate.id, Seen.of(cut_off_by(effects)), Edit.of(was, turned))
+        Server.gates.update(gate.id, Seen.of(losses_in(effects)), Edit.of(was, turned))
       )
     }
     :add_gate(a, b) => if a != b {

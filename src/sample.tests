@@ -1,6 +1,8 @@
 // Most scenes start from the sample festival, and find its parts by name with these helpers.
+import calls { Edit }
 import server/scenarios { TestClient }
 import ./account { signed_in }
+import ./crews { CrewDetails }
 import ./festival { ShownCrew, ShownGate, ShownZone }
 import ./main { play }
 
@@ -24,6 +26,12 @@ pub fn gate_named(organizer: TestClient, name: Str) -> ShownGate {
 pub fn crew_named(organizer: TestClient, name: Str) -> ShownCrew {
   crews = copy organizer.send(Server.festival.overview()).crews
   crews.first_where(crew => crew.details.name == name) else panic("no such crew")
+}
+
+pub fn set_jobs(organizer: TestClient, crew: Str, zones: [Str]) {
+  ShownCrew { id, details, .. } = crew_named(organizer, crew)
+  jobs = zones.map(name => zone_named(organizer, name).id)
+  _ = organizer.send(Server.crews.update(id, Edit.of(details, CrewDetails { ..details, jobs })))
 }
 
 test "the sample's scores are those worked out by hand, and it's only loaded once" with scenarios {

@@ -6,7 +6,7 @@ import widgets/relative_time { RelativeTime }
 import ../../src/account
 import ../../src/activity { ShownEntry }
 import ../../src/festival
-import ./effects { EffectList, summary }
+import ./effects { EffectList, is_a_loss, summary }
 import ./shell { Shell }
 
 view ActivityScreen(before: Text? = none) at "/activity" in Shell {
@@ -39,7 +39,7 @@ view EntryRow(entry: ShownEntry) {
       <p><b>{entry.who}</b>" {entry.what}"</p>
       if not entry.effects.is_empty() {
         <details>
-          <summary class.danger={entry.effects.any(it => it.kind is :cut_off)}>
+          <summary class.danger={entry.effects.any(is_a_loss)}>
             {summary(entry.effects)}
           </summary>
           <EffectList effects={entry.effects}/>

@@ -30,12 +30,14 @@ pub view BarrierSwitch(barrier: Barrier, name: Str) {
 view Offer(forecast: Forecast, name: Str) {
   live decision = calls.deciding_on(forecast.decision)
   live move = move_for(forecast.decision.barrier, forecast.decision.is_shut)
-  live stranded = forecast.decision.cuts_off.size
+  live stranded = forecast.effects.count(effect => effect.kind is :cut_off)
+  live hindered = forecast.effects.count(effect => effect.kind is :partly_cut_off)
+  live loses_jobs = not forecast.decision.losses.is_empty()
   live rescued = forecast.effects.count(effect => effect.kind is :reconnected)
 
   <h3>{@move.question}</h3>
-  if @stranded > 0 {
-    <p class="alert danger">"{@stranded.with_noun("crew", "crews")} will be cut off."</p>
+  if @loses_jobs {
+    <p class="alert danger">{warning(@stranded, @hindered)}</p>
   } else if @rescued > 0 {
     <p class="alert success">"{@rescued.with_noun("crew", "crews")} will be back on a route."</p>
   } else if forecast.effects.is_empty() {
@@ -44,7 +46,7 @@ view Offer(forecast: Forecast, name: Str) {
     <p class="alert success">"Nobody will be cut off."</p>
   }
   <button
-    class={if @stranded > 0 { "danger" } else { "primary" }}
+    class={if @loses_jobs { "danger" } else { "primary" }}
     style.width="100%"
     on.click={
       news = "{name} {@move.outcome}."
@@ -54,4 +56,14 @@ view Offer(forecast: Forecast, name: Str) {
     {@move.button}
   </button>
   <EffectList effects={forecast.effects}/>
+}
+
+fn warning(stranded: Int, hindered: Int) -> Text {
+  var parts = List<Text>()
+  if stranded > 0 { parts.push("{stranded.with_noun("crew", "crews")} will be cut off.") }
+  if hindered > 0 {
+    parts.push("{hindered.with_noun("crew will lose some of its", "crews will lose some of their")} jobs.")
+  }
+
+  parts.join(" ")
 }

@@ -3,8 +3,8 @@ import calls
 import editing { Draft }
 import ../../src/festival { ShownZone }
 import ../../src/gates { GateDetails }
-import ../../src/rerouting { Effect }
-import ./effects { summary }
+import ../../src/rerouting { Effect, Loss }
+import ./effects { EffectList, is_a_loss, summary }
 import ./layout { Field }
 import ./parts { FormButtons, FormDialog, ZoneSelect }
 
@@ -33,8 +33,8 @@ pub view EditGateDialog(id: Int, details: GateDetails, zones: [ShownZone], on.cl
   live rejoined = @draft.value().map(typed => GateDetails { ..typed, name: details.name })
   live forecast = Server.gates.forecast(id, @rejoined)
   live effects: List<Effect> = if @forecast is some(some(found)) { found } else { [] }
-  live cuts_off = @effects.filter(effect => effect.kind is :cut_off).map(effect => effect.crew_id)
-  live decision = calls.deciding_on(@cuts_off)
+  live losses = @effects.flat_map(losses_of).sorted_by(loss => (loss.crew_id, loss.work))
+  live decision = calls.deciding_on(@losses)
 
   <FormDialog title="Edit gate" on.close={on.close()}>
     <form
@@ -48,10 +48,15 @@ pub view EditGateDialog(id: Int, details: GateDetails, zones: [ShownZone], on.cl
       <GateFields draft={edit @draft} zones={zones}/>
       if not @effects.is_empty() {
         <p class="alert warning" role="status">"If you save this: {summary(@effects)}"</p>
+        <EffectList effects={@effects.filter(is_a_loss)}/>
       }
       <FormButtons verb="Save" on.cancel={on.close()}/>
     </form>
   </FormDialog>
+}
+
+fn losses_of(effect: Effect) -> List<Loss> {
+  effect.lost.map(job => Loss { crew_id: effect.crew_id, work: job.work, cuts_crew_off: effect.kind is :cut_off })
 }
 
 view GateFields(edit draft: Draft<GateDetails>, zones: [ShownZone]) {
