@@ -1,33 +1,39 @@
-// What an organizer might want to know before choosing a gate: which ones crews can't do without,
-// and which would help a crew that's cut off.
+// What an organizer might want to know before choosing a gate: which ones jobs can't do without,
+// and which would help a job that's unreachable.
 import server/backend { Staff }
 import ./access
 import ./closures { Barrier, switched }
-import ./crew { Crew, CrewId }
+import ./crew { CrewId }
 import ./grounds { GateId, Grounds, ZoneId }
-import ./planner
+import ./planner { Plan }
 import ./route { Job, Step }
 import ./state { State }
 import ./walks { open_steps }
 
-// A gate that these crews can't do without.
-pub data Lifeline { gate: GateId, crews: List<Text> }
+pub data CrewJob { crew_id: CrewId, work: ZoneId }
 
-// For every gate at once, who would be cut off if it closed. That's far quicker than a forecast of
-// each, since it plans no new routes.
+// A gate that these jobs can't do without.
+pub data Lifeline { gate: GateId, jobs: List<CrewJob> }
+
+// For every gate at once, which jobs would be lost if it closed. That's far quicker than a forecast
+// of each, since it plans no new routes.
 export query lifelines(staff: Staff, db: State) -> List<Lifeline> {
   grounds = access.grounds(db, staff)
-  var needed_by = Map<GateId, List<Text>>()
-  for _, crew in access.crews(db, staff) {
-    for id in vital_gates(grounds, crew) { needed_by.get_or_insert(id, []).push(crew.name) }
+  var needed_by = Map<GateId, List<CrewJob>>()
+  for crew_id, crew in access.crews(db, staff) {
+    for job in crew.jobs {
+      for id in vital_gates(grounds, crew.job_in(job.work), job.plan) {
+        needed_by.get_or_insert(id, []).push(CrewJob { crew_id, work: job.work })
+      }
+    }
   }
 
-  needed_by.map((gate, crews) => Lifeline { gate, crews })
+  needed_by.map((gate, jobs) => Lifeline { gate, jobs })
 }
 
-fn vital_gates(grounds: Grounds, crew: Crew) -> Set<GateId> {
-  :routed(route) = crew.jobs[0].plan else return Set()
-  steps = open_steps(grounds, crew.job_in(crew.jobs[0].work))
+fn vital_gates(grounds: Grounds, job: Job, plan: Plan) -> Set<GateId> {
+  :routed(route) = plan else return Set()
+  steps = open_steps(grounds, job)
   Set.of(
     gates_with_no_way_round(route.way_in, steps) + gates_with_no_way_round(route.way_out, steps)
   )
@@ -60,12 +66,12 @@ pub type Opening = barrier(Barrier) | bar(ZoneId)
 
 pub data Remedy { opening: Opening, name: Text }
 
-// Each closed gate or off-limits zone that would, by opening alone, give this crew a route again.
-export query remedies(staff: Staff, db: State, crew_id: CrewId) -> List<Remedy> {
+// Each closed gate or off-limits zone that would, by opening alone, give this job a route again.
+export query remedies(staff: Staff, db: State, crew_id: CrewId, work: ZoneId) -> List<Remedy> {
   (grounds, crew) = (access.grounds(db, staff), access.crew(db, staff, crew_id))
-  if crew.jobs[0].plan is :routed(_) { return [] }
-  job = crew.job_in(crew.jobs[0].work)
+  if not crew.works_in(work) or crew.reaches(work) { return [] }
 
+  job = crew.job_in(work)
   all_that_is_shut(grounds, job).filter(remedy => would_help(remedy.opening, grounds, job))
 }
 

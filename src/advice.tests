@@ -9,41 +9,35 @@ import ./grounds { max_zones }
 import ./main { play }
 import ./plain_festival { Festival, small_festival }
 import ./planner { random_festival, tangled_festival }
-import ./sample { crew_named, sample_festival, zone_named }
+import ./sample { crew_named, sample_festival, set_jobs, zone_named }
 
-test "a crew's vital gates are just those whose closing leaves it no route" (seed: u64) {
+test "a job's vital gates are just those whose closing leaves it no route" (seed: u64) {
   for (grounds, job) in [
     random_festival(seed),
     random_festival(seed, most_zones: max_zones),
     tangled_festival(seed),
   ] {
-    crew = Crew {
-      name: "Crew",
-      start: job.start,
-      barred: job.barred,
-      jobs: [],
-      planned_at: Moment.epoch(),
-    }.with_jobs([job.work], grounds, Moment.epoch())
-
+    plan = planner.plan(grounds, job)
     needed = grounds.gates.keys().filter(id => {
       var after = copy grounds
       _ = after.gates.swap_remove(id)
-      crew.jobs[0].plan is :routed(_) and planner.obstacle(after, job) is not none
+      plan is :routed(_) and planner.obstacle(after, job) is not none
     })
 
-    expect vital_gates(grounds, crew) == Set.of(needed)
+    expect vital_gates(grounds, job, plan) == Set.of(needed)
   }
 }
 
-test "each gate's lifeline has just the crews that its forecast cuts off" with scenarios {
+test "each gate's lifeline has just the jobs that its forecast loses" with scenarios {
   play(() => {
     admin = sample_festival()
+    set_jobs(admin, "Medics", ["Main Stage", "Arena", "Pyro Store", "Cash Office"])
     switch_gate(admin, each("Yard Gate", "Goods In", "Checkpoint"))
     lifelines = admin.send(Server.advice.lifelines())
     for gate in admin.send(Server.festival.overview()).gates {
-      listed = lifelines.first_where(it => it.gate == gate.id)?.crews else []
-      expect listed.map(name => crew_named(admin, name).id)
-        == look_at(admin, gate.name).value.losses.map(loss => loss.crew_id)
+      listed = lifelines.first_where(it => it.gate == gate.id)?.jobs else []
+      expect listed.map(job => (job.crew_id, job.work)).sorted()
+        == look_at(admin, gate.name).value.losses.map(loss => (loss.crew_id, loss.work))
     }
   })
 }
@@ -60,6 +54,17 @@ test "the table of gates says who uses each, and who depends on it" with scenari
       "6",
       "Coffee Cart, Stagehands",
     ]
+  })
+}
+
+test "the table of gates names the jobs that a crew with several would lose"
+    with scenarios, test_tabs {
+  play(() => {
+    admin = sample_festival()
+    set_jobs(admin, "Medics", ["Arena", "Main Stage"])
+    tab = admin.open_tab("/gates")
+    tab.type(css("input[type=search]"), "Stage Door")
+    expect tab.texts(css("tbody td"))[4..] == ["2", "Medics (Main Stage), Stagehands"]
   })
 }
 
@@ -95,40 +100,45 @@ test "a crew that's cut off by its own bar is shown with the zone to let it into
   })
 }
 
-fn has_route(festival: Festival, id: CrewId) -> Bool {
+fn has_route(festival: Festival, id: CrewId, work: ZoneId) -> Bool {
   overview = festival.admin.send(Server.festival.overview())
-  overview.crews.any(crew => crew.id == id and crew.jobs[0].plan is :routed(_))
+  overview.crews.any(
+    crew => crew.id == id and crew.jobs.any(job => job.work == work and job.plan is :routed(_))
+  )
 }
 
 // Really switches each gate and zone, and lifts each of the crew's bars, and then takes that back.
-fn names_that_help(edit festival: Festival, id: CrewId) -> List<Text> {
+fn names_that_help(edit festival: Festival, id: CrewId, work: ZoneId) -> List<Text> {
   var helpful = List<Text>()
   for (barrier, name) in festival.grounds.gates.map((it, gate) => (Barrier.gate(it), gate.name))
       + festival.grounds.zones.map((it, zone) => (Barrier.zone(it), zone.name)) {
     _ = festival.switch(barrier)
-    if has_route(festival, id) { helpful.push(name) }
+    if has_route(festival, id, work) { helpful.push(name) }
     _ = festival.switch(barrier)
   }
 
   CrewDetails { jobs, barred, .. } = copy festival.crews[id].details
   for bar in barred {
     festival.edit_crew(id, jobs, barred.filter(other => other != bar))
-    if has_route(festival, id) { helpful.push(festival.grounds.zones[bar].name) }
+    if has_route(festival, id, work) { helpful.push(festival.grounds.zones[bar].name) }
   }
 
   festival.edit_crew(id, jobs, barred)
   helpful
 }
 
-test "a cut-off crew's remedies are just the single changes that give it a route" (seed: u64)
+test "an unreachable job's remedies are just the single changes that give it a route" (seed: u64)
     with scenarios {
   play(() => {
     var rng = random.new(seed), festival = small_festival()
     (zones, gates) = (festival.grounds.zones.keys(), festival.grounds.gates.keys())
     id = festival.crews.keys()[rng.below(2)]
 
-    // Things are shut at random until the crew is cut off.
-    while has_route(festival, id) {
+    festival.edit_crew(id, [zones[3], zones[4]], festival.crews[id].details.barred)
+    work = zones[3 + rng.below(2)]
+
+    // Things are shut at random until that job is unreachable.
+    while has_route(festival, id, work) {
       zone = zones[rng.below(zones.size)]
       CrewDetails { jobs, barred, .. } = copy festival.crews[id].details
       match rng.below(3) {
@@ -138,7 +148,7 @@ test "a cut-off crew's remedies are just the single changes that give it a route
       }
     }
 
-    offered = festival.admin.send(Server.advice.remedies(id)).map(remedy => remedy.name)
-    expect offered == names_that_help(edit festival, id)
+    offered = festival.admin.send(Server.advice.remedies(id, work)).map(remedy => remedy.name)
+    expect offered == names_that_help(edit festival, id, work)
   })
 }

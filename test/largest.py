@@ -122,7 +122,7 @@ def try_out(layout, share_one_way):
     crew, spare = site["crews"][0], site["gates"][-1]
     details = {part: spare[part] for part in ["name", "from", "to", "is_one_way"]}
     arguments = {
-        "advice/remedies": {"crew_id": crew["id"]},
+        "advice/remedies": {"crew_id": crew["id"], "work": crew["jobs"][0]["work"]},
         "closures/forecast": {"barrier": {"gate": spare["id"]}},
         "gates/forecast": {"id": spare["id"], "details": details},
         "take_backs/strays": {"zone_id": site["zones"][-1]["id"]},

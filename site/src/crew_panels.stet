@@ -56,7 +56,7 @@ pub view CrewPanel(crew: ShownCrew, overview: Overview, on.close) {
   </PanelHeader>
   if crew.jobs[0].plan is :cut_off(obstacle) {
     <p class="alert danger">"Cut off. {why_cut_off(obstacle, crew, overview.zones)}"</p>
-    <Remedies crew_id={crew.id}/>
+    <Remedies crew_id={crew.id} work={crew.jobs[0].work}/>
   } else if crew.score is some(score) {
     <h3>"{crew.wristband.size.with_noun("zone", "zones")} on its wristband, scoring {score}"</h3>
     <ZoneBadges ids={crew.wristband} zones={overview.zones}/>
@@ -66,8 +66,8 @@ pub view CrewPanel(crew: ShownCrew, overview: Overview, on.close) {
   </a>
 }
 
-pub view Remedies(crew_id: Text) {
-  live answer = Server.advice.remedies(crew_id)
+pub view Remedies(crew_id: Text, work: Int) {
+  live answer = Server.advice.remedies(crew_id, work)
 
   remedies = @answer else return
   bars = remedies.filter(remedy => remedy.opening is :bar(_)).map(remedy => remedy.name)

@@ -25,7 +25,7 @@ view CrewScreen(id: Text) at "/crews/{id}" in Shell {
         <CrewPlan crew={crew} zones={@overview.zones} gates={@overview.gates}>
           <HandOut crew={crew} zones={@overview.zones}/>
         </CrewPlan>
-        if crew.jobs[0].plan is :cut_off(_) { <Remedies crew_id={crew.id}/> }
+        if crew.jobs[0].plan is :cut_off(_) { <Remedies crew_id={crew.id} work={crew.jobs[0].work}/> }
       </div>
       <div class="stack">
         <RouteMap crew={crew} zones={@overview.zones} gates={@overview.gates}/>

@@ -6,7 +6,7 @@ import ../../src/advice { Lifeline }
 import ../../src/festival { Overview, ShownGate }
 import ./gate_forms { NewGateDialog }
 import ./map { uses_gate }
-import ./parts { joins }
+import ./parts { joins, zone_names }
 import ./shell { Shell }
 
 data GateRow {
@@ -31,8 +31,21 @@ fn row_for(gate: ShownGate, overview: Overview, lifelines: [Lifeline]) -> GateRo
     status: if gate.is_closed { "Closed" } else { "Open" },
     is_closed: gate.is_closed,
     crews: overview.crews.count(crew => uses_gate(crew, gate.id)),
-    cuts_off: lifelines.first_where(it => it.gate == gate.id)?.crews.sorted().join(", "),
+    cuts_off: lifelines.first_where(it => it.gate == gate.id).map(it => dependents(it, overview)),
   }
+}
+
+// A crew that has several jobs is followed by those that it would lose.
+fn dependents(lifeline: Lifeline, overview: Overview) -> Text {
+  var names = List<Text>()
+  for crew in overview.crews {
+    lost = lifeline.jobs.filter(job => job.crew_id == crew.id).map(job => job.work)
+    if lost.is_empty() { continue }
+    name = crew.details.name
+    names.push(if crew.jobs.size == 1 { name } else { "{name} ({zone_names(overview.zones, lost)})" })
+  }
+
+  names.sorted().join(", ")
 }
 
 view GatesScreen() at "/gates" in Shell {

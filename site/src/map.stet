@@ -1,6 +1,7 @@
 // The drawing of the grounds. These views go inside an <svg>.
 import ../../share/map_size { zone_height, zone_width }
 import ../../src/festival { ShownCrew, ShownGate, ShownZone }
+import ../../src/jobs { PlannedJob }
 import ../../src/route { Route, Step }
 import ./map_geometry { Curve, curve_of, name_lines }
 import ./parts { heat_of }
@@ -87,8 +88,11 @@ pub fn route_of(crew: ShownCrew) -> Route? {
 }
 
 pub fn uses_gate(crew: ShownCrew, gate_id: Int) -> Bool {
-  crew.jobs[0].plan is :routed(route)
-    and (route.way_in + route.way_out).any(step => step.gate == gate_id)
+  crew.jobs.any(job => steps_of(job).any(step => step.gate == gate_id))
+}
+
+pub fn steps_of(job: PlannedJob) -> List<Step> {
+  if job.plan is :routed(route) { route.way_in + route.way_out } else { [] }
 }
 
 pub table end_tag(is_start: Bool, is_work: Bool) -> Str {

@@ -21,6 +21,8 @@ pub fn zone_name(zones: [ShownZone], id: Int) -> Text {
   zones.first_where(zone => zone.id == id)?.name else "a deleted zone"
 }
 
+pub fn zone_names(zones: [ShownZone], ids: [Int]) -> Text { ids.map(id => zone_name(zones, id)).join(", ") }
+
 pub fn joins(gate: ShownGate, zones: [ShownZone]) -> Text {
   arrow = if gate.is_one_way { "→" } else { "↔" }
   "{zone_name(zones, gate.from)} {arrow} {zone_name(zones, gate.to)}"
