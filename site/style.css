@@ -74,6 +74,10 @@ fieldset[name=code] { display: contents }
 /* A crew's directions and its map */
 
 .pass { display: grid; grid-template-columns: repeat(2, minmax(0, 1fr)); gap: 1.25rem; align-items: start }
+/* The tabs wrap, so that no job is out of sight on a phone. */
+.job-tabs { flex-wrap: wrap }
+.job-tabs [role=tab] { flex: 0 1 auto; white-space: normal; overflow-wrap: anywhere }
+
 .route-map { max-height: 28rem }
 
 @media (width < 60rem) {

@@ -39,9 +39,7 @@ view EntryRow(entry: ShownEntry) {
       <p><b>{entry.who}</b>" {entry.what}"</p>
       if not entry.effects.is_empty() {
         <details>
-          <summary class.danger={entry.effects.any(is_a_loss)}>
-            {summary(entry.effects)}
-          </summary>
+          <summary class.danger={entry.effects.any(is_a_loss)}>{summary(entry.effects)}</summary>
           <EffectList effects={entry.effects}/>
         </details>
       }

@@ -5,6 +5,7 @@ import ../../src/crew { BandStatus, Swap }
 import ../../src/crews { SeenZone }
 import ../../src/festival { ShownCrew, ShownZone }
 import ./effects { wristband_change }
+import ./job_parts { is_cut_off }
 
 pub table Standing | label: Str   | tone: HtmlName {
   cut_off          | "Cut off"    | "danger"
@@ -14,7 +15,7 @@ pub table Standing | label: Str   | tone: HtmlName {
 }
 
 pub fn standing_of(crew: ShownCrew) -> Standing {
-  if crew.jobs[0].plan is :cut_off(_) { return :cut_off }
+  if is_cut_off(crew) { return :cut_off }
   match crew.band {
     :to_take_back => :cut_off
     :not_handed_out => :to_collect

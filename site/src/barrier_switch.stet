@@ -60,9 +60,14 @@ view Offer(forecast: Forecast, name: Str) {
 
 fn warning(stranded: Int, hindered: Int) -> Text {
   var parts = List<Text>()
-  if stranded > 0 { parts.push("{stranded.with_noun("crew", "crews")} will be cut off.") }
+  if stranded > 0 {
+    parts.push("{stranded.with_noun("crew", "crews")} will be cut off.")
+  }
+
   if hindered > 0 {
-    parts.push("{hindered.with_noun("crew will lose some of its", "crews will lose some of their")} jobs.")
+    parts.push(
+      "{hindered.with_noun("crew will lose some of its", "crews will lose some of their")} jobs."
+    )
   }
 
   parts.join(" ")

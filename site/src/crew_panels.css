@@ -7,3 +7,4 @@
 .crew-links a:hover { background: var(--secondary) }
 .crew-links b { font-weight: 600; overflow-wrap: anywhere }
 .crew-links small { display: block; color: var(--muted-foreground) }
+.crew-links .row { --gap: 0.25rem; justify-content: end }

@@ -1,14 +1,18 @@
 // The map's panels about crews: all of them, or the one whose route is drawn.
 import icons { Icon }
 import ../../src/advice
-import ../../src/festival { Overview, ShownCrew }
-import ./parts { PanelHeader, zone_name, ZoneBadges }
-import ./wristband { why_cut_off }
+import ../../src/festival { Overview, ShownCrew, ShownZone }
+import ./job_parts {
+  is_cut_off, is_partly_cut_off, job_to_show, JobTabs, unreachable_jobs, why_unreachable,
+}
+import ./parts { PanelHeader, zone_name, zone_names, ZoneBadges }
 
 pub view SummaryPanel(overview: Overview) {
-  live crews =
-    overview.crews.sorted_by(crew => (crew.score is not none, crew.details.name.lower_ascii()))
-  live cut_off = overview.crews.count(crew => crew.jobs[0].plan is :cut_off(_))
+  live crews = overview.crews.sorted_by(
+    crew => (not is_cut_off(crew), not is_partly_cut_off(crew), crew.details.name.lower_ascii())
+  )
+  live cut_off = overview.crews.count(is_cut_off)
+  live partly_cut_off = overview.crews.count(is_partly_cut_off)
   live closed = overview.gates.count(gate => gate.is_closed)
 
   <dl class="stats">
@@ -16,6 +20,11 @@ pub view SummaryPanel(overview: Overview) {
     <div><dt>"Cut off"</dt><dd class.danger={@cut_off > 0}>"{@cut_off}"</dd></div>
     <div><dt>"Gates closed"</dt><dd>"{@closed}"</dd></div>
   </dl>
+  if @partly_cut_off > 0 {
+    <p class="alert danger">
+      "{@partly_cut_off.with_noun("crew is", "crews are")} partly cut off."
+    </p>
+  }
   <p class="muted">"Choose a gate to see what closing it would do, or a crew to see its route."</p>
   if @crews.is_empty() {
     <a class="button" href="/crews">"Add the first crew"</a>
@@ -31,10 +40,11 @@ view CrewLinks(crews: [ShownCrew], overview: Overview) {
         <a href="/map?crew={crew.id}" aria-label="Route of {crew.details.name}">
           <span>
             <b>{crew.details.name}</b>
-            <small>{zone_name(overview.zones, crew.details.jobs[0])}</small>
+            <small>{zone_names(overview.zones, crew.details.jobs)}</small>
           </span>
           if crew.score is some(score) {
             <span class="row">
+              if is_partly_cut_off(crew) { <span class="badge danger">"Partly cut off"</span> }
               if crew.band is :out_of_date(_) { <span class="badge warning">"To swap"</span> }
               <span class="badge">"Score {score}"</span>
             </span>
@@ -47,26 +57,51 @@ view CrewLinks(crews: [ShownCrew], overview: Overview) {
   </ul>
 }
 
-pub view CrewPanel(crew: ShownCrew, overview: Overview, on.close) {
+// `job` is the one whose route is drawn, if one has been chosen.
+pub view CrewPanel(crew: ShownCrew, edit job: Int?, overview: Overview, on.close) {
   live start = zone_name(overview.zones, crew.details.start)
-  live work = zone_name(overview.zones, crew.details.jobs[0])
+  live shown = job_to_show(crew, @job)
+  live stuck = unreachable_jobs(crew)
 
   <PanelHeader title={crew.details.name} on.close={on.close()}>
-    "From {@start} to {@work}, and back"
+    "From {@start} to {zone_names(overview.zones, crew.details.jobs)}, and back"
   </PanelHeader>
-  if crew.jobs[0].plan is :cut_off(obstacle) {
-    <p class="alert danger">"Cut off. {why_cut_off(obstacle, crew, overview.zones)}"</p>
-    <Remedies crew_id={crew.id} work={crew.jobs[0].work}/>
-  } else if crew.score is some(score) {
+  if not @stuck.is_empty() {
+    <p class="alert danger">
+      if is_cut_off(crew) { "Cut off. " } else { "Partly cut off. " }
+      {@stuck.map(it => why_unreachable(it, crew, overview.zones)).join(" ")}
+    </p>
+    <Remedies crew={crew} zones={overview.zones}/>
+  }
+  if crew.score is some(score) {
     <h3>"{crew.wristband.size.with_noun("zone", "zones")} on its wristband, scoring {score}"</h3>
     <ZoneBadges ids={crew.wristband} zones={overview.zones}/>
+  }
+  if crew.jobs.size > 1 and not is_cut_off(crew) {
+    <JobTabs crew={crew} shown={@shown} zones={overview.zones} on.choose={@job = value}>
+      <p class="muted">
+        if @shown.plan is :routed(_) {
+          "The map shows this job's route."
+        } else {
+          "This job has no route to show."
+        }
+      </p>
+    </JobTabs>
   }
   <a class="button" href="/crews/{crew.id}">
     "Directions and people"<Icon name={icons.arrow_right}/>
   </a>
 }
 
-pub view Remedies(crew_id: Text, work: Int) {
+// What would reconnect each of the crew's jobs that's unreachable.
+pub view Remedies(crew: ShownCrew, zones: [ShownZone]) {
+  for job in unreachable_jobs(crew) {
+    if crew.jobs.size > 1 { <h3>"To reach {zone_name(zones, job.work)}"</h3> }
+    <JobRemedies crew_id={crew.id} work={job.work}/>
+  }
+}
+
+view JobRemedies(crew_id: Text, work: Int) {
   live answer = Server.advice.remedies(crew_id, work)
 
   remedies = @answer else return

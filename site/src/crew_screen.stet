@@ -8,7 +8,8 @@ import ./band_notices { HandOut }
 import ./crew_forms { EditCrewDialog }
 import ./crew_panels { Remedies }
 import ./crew_people { CrewPeople }
-import ./parts { EditButtons, zone_name }
+import ./job_parts { job_to_show }
+import ./parts { EditButtons, zone_name, zone_names }
 import ./route_map { RouteMap }
 import ./shell { Shell }
 import ./wristband { CrewPlan }
@@ -16,19 +17,27 @@ import ./wristband { CrewPlan }
 view CrewScreen(id: Text) at "/crews/{id}" in Shell {
   live overview = await Server.festival.overview()
   live everyone = await Server.people.list()
+  var chosen: Int? = none
 
   if @overview.crews.first_where(it => it.id == id) is some(crew) {
+    shown = job_to_show(crew, @chosen)
     <title>{crew.details.name}</title>
     <CrewHeader crew={crew} overview={@overview}/>
     <div class="pass">
       <div class="stack">
-        <CrewPlan crew={crew} zones={@overview.zones} gates={@overview.gates}>
+        <CrewPlan
+          crew={crew}
+          shown={shown}
+          zones={@overview.zones}
+          gates={@overview.gates}
+          on.choose={@chosen = value}
+        >
           <HandOut crew={crew} zones={@overview.zones}/>
         </CrewPlan>
-        if crew.jobs[0].plan is :cut_off(_) { <Remedies crew_id={crew.id} work={crew.jobs[0].work}/> }
+        <Remedies crew={crew} zones={@overview.zones}/>
       </div>
       <div class="stack">
-        <RouteMap crew={crew} zones={@overview.zones} gates={@overview.gates}/>
+        <RouteMap crew={crew} job={shown} zones={@overview.zones} gates={@overview.gates}/>
         <CrewPeople crew_id={crew.id} everyone={@everyone}/>
       </div>
     </div>
@@ -49,7 +58,7 @@ view CrewHeader(crew: ShownCrew, overview: Overview) {
       <h1>{@details.name}</h1>
       <p>
         "Starts from {zone_name(overview.zones, @details.start)}"
-        " · Works in {zone_name(overview.zones, @details.jobs[0])}"
+        " · Works in {zone_names(overview.zones, @details.jobs)}"
         if not @barred.is_empty() { " · Kept out of {@barred.join(", ")}" }
         if crew.score is some(score) { " · Total score {score}" }
       </p>

@@ -6,10 +6,10 @@ import ../../src/festival { Overview, ShownCrew }
 import ../../src/take_backs
 import ./band_notices { Standing, standing_of }
 import ./crew_forms { NewCrewDialog }
-import ./parts { zone_name, ZoneBadges }
+import ./job_parts { is_partly_cut_off, unreachable_jobs, why_unreachable }
+import ./parts { zone_names, ZoneBadges }
 import ./shell { Shell }
 import ./take_back_parts { TakeBackLink }
-import ./wristband { why_cut_off }
 
 data CrewRow {
   id: Text,
@@ -17,9 +17,10 @@ data CrewRow {
   work: Text,
   zone_ids: List<Int>,
   zone_names: Text,  // so that a search finds the crews that may enter a zone
-  problem: Text?,
+  problems: List<Text>,
   score: Int?,
   standing: Standing,
+  is_partly_cut_off: Bool,
 }
 
 CrewRow is fields.Fields
@@ -28,16 +29,13 @@ fn row_for(crew: ShownCrew, overview: Overview) -> CrewRow {
   CrewRow {
     id: crew.id,
     name: crew.details.name,
-    work: zone_name(overview.zones, crew.details.jobs[0]),
+    work: zone_names(overview.zones, crew.details.jobs),
     zone_ids: crew.wristband,
-    zone_names: crew.wristband.map(id => zone_name(overview.zones, id)).join(", "),
-    problem: if crew.jobs[0].plan is :cut_off(obstacle) {
-      why_cut_off(obstacle, crew, overview.zones)
-    } else {
-      none
-    },
+    zone_names: zone_names(overview.zones, crew.wristband),
+    problems: unreachable_jobs(crew).map(job => why_unreachable(job, crew, overview.zones)),
     score: crew.score,
     standing: standing_of(crew),
+    is_partly_cut_off: is_partly_cut_off(crew),
   }
 }
 
@@ -48,7 +46,7 @@ view CrewsScreen() at "/crews" in Shell {
   live standings = Standing.all.map(it => FilterOption { value: it.name, label: it.label })
   live columns = [
     column("name", "Crew"),
-    column("work", "Works in"),
+    column("work", "Works in", cell_class: "wrap"),
     column("zone_names", "Wristband", sortable: false, cell_class: "wrap wristband-cell"),
     column("score", "Score"),
     column("standing", "Status", options: @standings, cell_class: "card-top"),
@@ -60,7 +58,7 @@ view CrewsScreen() at "/crews" in Shell {
   <header>
     <hgroup>
       <h1>"Crews"</h1>
-      <p>"Each wristband has just the zones on the crew's way in and out."</p>
+      <p>"Each wristband has just the zones on the crew's ways in and out."</p>
     </hgroup>
     <TakeBackLink count={@to_take_back}/>
     <a class="button" href="/wristbands"><Icon name={icons.printer}/>"Print wristbands"</a>
@@ -76,9 +74,16 @@ view CrewsScreen() at "/crews" in Shell {
     view cell(row, field) {
       match field {
         "name" => <a class="row-link" href="/crews/{row.id}">{row.name}</a>
-        "zone_names" if row.problem is some(problem) => <span class="danger">{problem}</span>
-        "zone_names" => <ZoneBadges ids={row.zone_ids} zones={@overview.zones}/>
-        "standing" => <span class="status {row.standing.tone}">{row.standing.label}</span>
+        "zone_names" => {
+          if not row.zone_ids.is_empty() {
+            <ZoneBadges ids={row.zone_ids} zones={@overview.zones}/>
+          }
+          for i, problem in row.problems key i { <div class="danger">{problem}</div> }
+        }
+        "standing" => {
+          <span class="status {row.standing.tone}">{row.standing.label}</span>
+          if row.is_partly_cut_off { " " <span class="badge danger">"Partly cut off"</span> }
+        }
         else => "{@table.cell_text(row, field)}"
       }
     }

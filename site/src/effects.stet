@@ -4,18 +4,18 @@ import ../../src/crew { BandChange }
 import ../../src/rerouting { Effect, EffectKind, NamedJob }
 
 // In the order that they're listed, so crews that lose or regain a job come first.
-table Wording | label: Str | tone: HtmlName {
-  cut_off | "Cut off" | "danger"
-  partly_cut_off | "Partly cut off" | "danger"
-  reconnected | "Back on a route" | "success"
-  rerouted | "Rerouted" | "warning"
+table Wording    | label: Str        | tone: HtmlName {
+  cut_off        | "Cut off"         | "danger"
+  partly_cut_off | "Partly cut off"  | "danger"
+  reconnected    | "Back on a route" | "success"
+  rerouted       | "Rerouted"        | "warning"
 }
 
 table wording(kind: EffectKind) -> Wording {
-  :cut_off => :cut_off
+  :cut_off        => :cut_off
   :partly_cut_off => :partly_cut_off
-  :rerouted => :rerouted
-  :reconnected => :reconnected
+  :rerouted       => :rerouted
+  :reconnected    => :reconnected
 }
 
 pub view EffectList(effects: [Effect]) {
@@ -61,7 +61,8 @@ pub fn wristband_change(change: BandChange) -> Text {
 // Names whoever is cut off or loses a job, and counts the rest.
 pub fn summary(effects: [Effect]) -> Text {
   cut_off = effects.filter(it => it.kind is :cut_off).map(it => it.crew)
-  partly = effects.filter(it => it.kind is :partly_cut_off).map(it => "{it.crew} ({names_of(it.lost)})")
+  partly =
+    effects.filter(it => it.kind is :partly_cut_off).map(it => "{it.crew} ({names_of(it.lost)})")
   rerouted = effects.count(it => it.kind is :rerouted)
   reconnected = effects.count(it => it.kind is :reconnected)
 

@@ -56,7 +56,11 @@ pub view EditGateDialog(id: Int, details: GateDetails, zones: [ShownZone], on.cl
 }
 
 fn losses_of(effect: Effect) -> List<Loss> {
-  effect.lost.map(job => Loss { crew_id: effect.crew_id, work: job.work, cuts_crew_off: effect.kind is :cut_off })
+  effect.lost.map(job => Loss {
+    crew_id: effect.crew_id,
+    work: job.work,
+    cuts_crew_off: effect.kind is :cut_off,
+  })
 }
 
 view GateFields(edit draft: Draft<GateDetails>, zones: [ShownZone]) {

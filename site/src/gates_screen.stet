@@ -31,7 +31,11 @@ fn row_for(gate: ShownGate, overview: Overview, lifelines: [Lifeline]) -> GateRo
     status: if gate.is_closed { "Closed" } else { "Open" },
     is_closed: gate.is_closed,
     crews: overview.crews.count(crew => uses_gate(crew, gate.id)),
-    cuts_off: lifelines.first_where(it => it.gate == gate.id).map(it => dependents(it, overview)),
+    cuts_off: if lifelines.first_where(it => it.gate == gate.id) is some(lifeline) {
+      dependents(lifeline, overview)
+    } else {
+      none
+    },
   }
 }
 
@@ -42,7 +46,9 @@ fn dependents(lifeline: Lifeline, overview: Overview) -> Text {
     lost = lifeline.jobs.filter(job => job.crew_id == crew.id).map(job => job.work)
     if lost.is_empty() { continue }
     name = crew.details.name
-    names.push(if crew.jobs.size == 1 { name } else { "{name} ({zone_names(overview.zones, lost)})" })
+    names.push(
+      if crew.jobs.size == 1 { name } else { "{name} ({zone_names(overview.zones, lost)})" }
+    )
   }
 
   names.sorted().join(", ")

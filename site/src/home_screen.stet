@@ -5,7 +5,8 @@ import widgets/relative_time { RelativeTime }
 import ../../src/account
 import ../../src/wristbands { Pass }
 import ./band_notices { BandAdvice }
-import ./parts { zone_name }
+import ./job_parts { job_to_show }
+import ./parts { zone_names }
 import ./route_map { RouteMap }
 import ./shell { Shell }
 import ./wristband { CrewPlan }
@@ -37,26 +38,34 @@ view HomeScreen() at "/" in Shell {
 
 view OwnPass(pass: Pass) {
   live crew = pass.crew
+  var chosen: Int? = none
+  live shown = job_to_show(@crew, @chosen)
 
   <hgroup>
     <h1>"Your wristband"</h1>
     <p>
-      "{@crew.details.name} works in {zone_name(pass.zones, @crew.details.jobs[0])}. Route updated "
+      "{@crew.details.name} works in {zone_names(pass.zones, @crew.details.jobs)}. Route updated "
       <RelativeTime at={@crew.planned_at} is_past={true}/>
       "."
     </p>
   </hgroup>
   <div class="pass">
     <div class="stack">
-      <CrewPlan crew={@crew} zones={pass.zones} gates={pass.gates}>
+      <CrewPlan
+        crew={@crew}
+        shown={@shown}
+        zones={pass.zones}
+        gates={pass.gates}
+        on.choose={@chosen = value}
+      >
         <BandAdvice band={@crew.band}/>
       </CrewPlan>
-      if @crew.jobs[0].plan is :cut_off(_) {
+      if @shown.plan is :cut_off(_) {
         <p class="muted">
           "The organizers can see this too. Your route will show here as soon as there is one."
         </p>
       }
     </div>
-    <RouteMap crew={@crew} zones={pass.zones} gates={pass.gates}/>
+    <RouteMap crew={@crew} job={@shown} zones={pass.zones} gates={pass.gates}/>
   </div>
 }

@@ -83,8 +83,8 @@ pub view ZoneBox(zone: ShownZone, tag: Str = "", is_alarm: Bool = false, ...g) {
   </g>
 }
 
-pub fn route_of(crew: ShownCrew) -> Route? {
-  if crew.jobs[0].plan is :routed(route) { route } else { none }
+pub fn route_of(job: PlannedJob) -> Route? {
+  if job.plan is :routed(route) { route } else { none }
 }
 
 pub fn uses_gate(crew: ShownCrew, gate_id: Int) -> Bool {

@@ -18,6 +18,7 @@ view MapScreen(
   edit gate: Int? = none,
   edit zone: Int? = none,
   edit crew: Text? = none,
+  edit job: Int? = none,
 ) at "/map" in Shell {
   live overview = await Server.festival.overview()
   live to_take_back = await Server.take_backs.count()
@@ -30,6 +31,7 @@ view MapScreen(
     @gate = if next is :gate(id) { id } else { none }
     @zone = if next is :zone(id) { id } else { none }
     @crew = if next is :crew(id) { id } else { none }
+    @job = none
   }
 
   <title>"Site map"</title>
@@ -59,11 +61,11 @@ view MapScreen(
         if @is_arranging {
           <ArrangeMap overview={@overview}/>
         } else {
-          <SiteMap overview={@overview} choice={@choice} on.choose={choose(value)}/>
+          <SiteMap overview={@overview} choice={@choice} job={@job} on.choose={choose(value)}/>
         }
       </div>
       <aside class="card stack" aria-label="Details" tabindex="-1">
-        <Panel overview={@overview} choice={@choice} on.choose={choose(value)}/>
+        <Panel overview={@overview} choice={@choice} job={edit @job} on.choose={choose(value)}/>
       </aside>
     </div>
   }
@@ -81,13 +83,13 @@ fn choice_of(gate: Int?, zone: Int?, crew: Text?) -> Choice {
 }
 
 // If what was chosen has been deleted, this goes back to the summary.
-view Panel(overview: Overview, choice: Choice, on.choose: Choice) {
+view Panel(overview: Overview, choice: Choice, edit job: Int?, on.choose: Choice) {
   if overview.gates.first_where(it => choice == :gate(it.id)) is some(gate) {
     <GatePanel key={gate.id} gate={gate} overview={overview} on.close={on.choose(:nothing)}/>
   } else if overview.zones.first_where(it => choice == :zone(it.id)) is some(zone) {
     <ZonePanel key={zone.id} zone={zone} overview={overview} on.close={on.choose(:nothing)}/>
   } else if overview.crews.first_where(it => choice == :crew(it.id)) is some(crew) {
-    <CrewPanel crew={crew} overview={overview} on.close={on.choose(:nothing)}/>
+    <CrewPanel crew={crew} job={edit @job} overview={overview} on.close={on.choose(:nothing)}/>
   } else {
     <SummaryPanel overview={overview}/>
   }

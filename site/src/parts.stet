@@ -21,7 +21,9 @@ pub fn zone_name(zones: [ShownZone], id: Int) -> Text {
   zones.first_where(zone => zone.id == id)?.name else "a deleted zone"
 }
 
-pub fn zone_names(zones: [ShownZone], ids: [Int]) -> Text { ids.map(id => zone_name(zones, id)).join(", ") }
+pub fn zone_names(zones: [ShownZone], ids: [Int]) -> Text {
+  ids.map(id => zone_name(zones, id)).join(", ")
+}
 
 pub fn joins(gate: ShownGate, zones: [ShownZone]) -> Text {
   arrow = if gate.is_one_way { "→" } else { "↔" }

@@ -1,12 +1,14 @@
-// A map of one crew's route, and of nothing else.
+// A map of the route to one job, and of nothing else.
 import extra/zoomable { Zoomable }
 import ../../src/festival { ShownCrew, ShownGate, ShownZone }
-import ./map { end_tag, GateMark, Paths, route_of, uses_gate, ZoneBox }
+import ../../src/jobs { PlannedJob }
+import ./map { end_tag, GateMark, Paths, route_of, steps_of, ZoneBox }
 import ./map_geometry { curve_of, frame_around }
 
-pub view RouteMap(crew: ShownCrew, zones: [ShownZone], gates: [ShownGate]) {
-  live own_zones = zones.filter(zone => crew.wristband.has(zone.id))
-  live own_gates = gates.filter(gate => uses_gate(crew, gate.id))
+pub view RouteMap(crew: ShownCrew, job: PlannedJob, zones: [ShownZone], gates: [ShownGate]) {
+  live steps = steps_of(job)
+  live own_zones = zones.filter(zone => @steps.any(step => step.to == zone.id))
+  live own_gates = gates.filter(gate => @steps.any(step => step.gate == gate.id))
 
   if not @own_gates.is_empty() {
     <Zoomable label="Map of the route" most={4.0}>
@@ -15,16 +17,13 @@ pub view RouteMap(crew: ShownCrew, zones: [ShownZone], gates: [ShownGate]) {
         viewBox={frame_around(@own_zones)}
         aria-hidden="true"
       >
-        <Paths zones={@own_zones} gates={@own_gates} route={route_of(crew)}/>
+        <Paths zones={@own_zones} gates={@own_gates} route={route_of(job)}/>
         for gate in @own_gates {
           curve = curve_of(gate, @own_zones, @own_gates) else continue
           <GateMark gate={gate} curve={curve}/>
         }
         for zone in @own_zones {
-          <ZoneBox
-            zone={zone}
-            tag={end_tag(zone.id == crew.details.start, zone.id == crew.details.jobs[0])}
-          />
+          <ZoneBox zone={zone} tag={end_tag(zone.id == crew.details.start, zone.id == job.work)}/>
         }
       </svg>
     </Zoomable>

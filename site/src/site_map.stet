@@ -2,22 +2,21 @@
 import extra/zoomable { Zoomable }
 import ../../share/map_size { map_height, map_width }
 import ../../src/festival { Overview, ShownCrew, ShownZone }
+import ./job_parts { is_cut_off, job_to_show, unreachable_jobs }
 import ./map { end_tag, GateMark, Paths, route_of, uses_gate, ZoneBox }
 import ./map_geometry { curve_of }
 import ./parts { Heat }
 
 pub type Choice = nothing | gate(Int) | zone(Int) | crew(Text)
 
-pub view SiteMap(overview: Overview, choice: Choice, on.choose: Choice) {
+// With a crew chosen, `job` says which of its routes to draw.
+pub view SiteMap(overview: Overview, choice: Choice, job: Int?, on.choose: Choice) {
   live traced = overview.crews.first_where(crew => choice == :crew(crew.id))
+  live route = if @traced is some(crew) { route_of(job_to_show(crew, job)) } else { none }
 
   <Zoomable label="Map of the site" most={4.0}>
     <svg class="grounds with-buttons" viewBox="0 0 {map_width} {map_height}">
-      <Paths
-        zones={overview.zones}
-        gates={overview.gates}
-        route={if @traced is some(crew) { route_of(crew) } else { none }}
-      />
+      <Paths zones={overview.zones} gates={overview.gates} route={@route}/>
       for gate in overview.gates {
         curve = curve_of(gate, overview.zones, overview.gates) else continue
         <GateMark
@@ -39,7 +38,7 @@ pub view SiteMap(overview: Overview, choice: Choice, on.choose: Choice) {
         <ZoneBox
           zone={zone}
           tag={tag_for(zone, overview, @traced)}
-          is_alarm={@traced is none}
+          is_alarm={@traced is none or (@traced is some(crew) and is_lost_job(zone, crew))}
           class.faded={@traced is some(crew) and not concerns(zone, crew)}
           role="button"
           tabindex="0"
@@ -52,25 +51,31 @@ pub view SiteMap(overview: Overview, choice: Choice, on.choose: Choice) {
       }
     </svg>
   </Zoomable>
-  <Legend has_route={@traced?.score is not none}/>
+  <Legend has_route={@route is not none}/>
 }
 
 fn concerns(zone: ShownZone, crew: ShownCrew) -> Bool {
-  crew.wristband.has(zone.id) or zone.id == crew.details.start or zone.id == crew.details.jobs[0]
+  crew.wristband.has(zone.id) or zone.id == crew.details.start or crew.details.jobs.has(zone.id)
 }
 
-// With a crew chosen, tags mark the ends of its route. Otherwise they mark jobs that can't be
+// This tells a crew's unreachable jobs from its others, so it's false if it has only one.
+fn is_lost_job(zone: ShownZone, crew: ShownCrew) -> Bool {
+  crew.jobs.size > 1 and unreachable_jobs(crew).any(job => job.work == zone.id)
+}
+
+// With a crew chosen, tags mark the ends of its routes. Otherwise they mark jobs that can't be
 // reached.
 fn tag_for(zone: ShownZone, overview: Overview, traced: ShownCrew?) -> Text {
   if traced is some(crew) {
     if crew.details.barred.has(zone.id) { return "Kept out" }
-    return end_tag(zone.id == crew.details.start, zone.id == crew.details.jobs[0])
+    if is_lost_job(zone, crew) { return "Unreachable" }
+    return end_tag(zone.id == crew.details.start, crew.details.jobs.has(zone.id))
   }
 
-  stranded = overview.crews.count(
-    crew => crew.details.jobs[0] == zone.id and crew.jobs[0].plan is :cut_off(_)
-  )
-  if stranded == 0 { "" } else { "{stranded.with_noun("crew", "crews")} cut off" }
+  stranded = overview.crews.filter(crew => unreachable_jobs(crew).any(job => job.work == zone.id))
+  if stranded.is_empty() { return "" }
+  if stranded.all(is_cut_off) { return "{stranded.size.with_noun("crew", "crews")} cut off" }
+  "{stranded.size.with_noun("job", "jobs")} unreachable"
 }
 
 view Legend(has_route: Bool) {

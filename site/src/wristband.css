@@ -16,10 +16,6 @@
 .fabric strong { font-size: 1.375rem; font-weight: 800; line-height: 1.2; letter-spacing: 0.04em; text-transform: uppercase; overflow-wrap: anywhere }
 .fabric :global(.badge) { padding: 0.2rem 0.6rem; font-size: 0.875rem; font-weight: 650; white-space: normal }
 
-.unreachable { display: flex; gap: 1rem; align-items: center; padding: 1.5rem; color: var(--destructive); background: var(--destructive-soft); border: 2px dashed; border-radius: 1.25rem }
-.unreachable > :global(svg) { flex: none; width: 2.5rem; height: 2.5rem }
-.unreachable p { color: var(--foreground) }
-
 .ways { display: grid; grid-template-columns: repeat(auto-fit, minmax(10rem, 1fr)); gap: 0.75rem; align-items: start }
 .way { padding: 1rem }
 .way h2 { margin-bottom: 0.75rem; color: var(--way) }
