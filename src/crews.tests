@@ -1,9 +1,10 @@
 import test_tabs { BrowserTab, css }
-import server/scenarios
+import server/scenarios { TestClient }
 import ./account { signed_in }
 import ./gates { GateDetails }
+import ./jobs { status_of }
 import ./main { play }
-import ./sample { crew_named, sample_festival, zone_named }
+import ./sample { crew_named, sample_festival, set_jobs, zone_named }
 import ./zones { ZoneDetails }
 import ./festival { ShownCrew }
 
@@ -53,7 +54,110 @@ test "an edit or a delete from a screen that's out of date is refused" with scen
   })
 }
 
+test "a crew with no job, with six, or with one zone twice is refused" with scenarios {
+  play(() => {
+    admin = sample_festival()
+    medics = crew_named(admin, "Medics")
+    for jobs in [List<ZoneId>(), [1, 2, 3, 4, 5, 6], [8, 5, 8], [8, 99]] {
+      details = CrewDetails { ..medics.details, name: "Nurses", jobs }
+      expect admin.send(Server.crews.add(details)) fails e and e.kind is :invalid
+      expect admin.send(Server.crews.update(medics.id, Edit.of(medics.details, details))) fails e
+        and e.kind is :invalid
+    }
+
+    expect crew_named(admin, "Medics") == medics
+    _ = admin.send(Server.crews.add(CrewDetails {
+      name: "Nurses",
+      start: 1,
+      jobs: [1, 2, 3, 4, 5],
+    }))
+  })
+}
+
 // ## Through the page
+
+fn jobs_of(organizer: TestClient, crew: Str) -> List<Text> {
+  zones = copy organizer.send(Server.festival.overview()).zones
+  crew_named(organizer, crew).details.jobs
+    .filter_map(id => zones.first_where(it => it.id == id))
+    .map(it => Text(it.name))
+}
+
+test "an organizer adds jobs, puts them in order and removes them" with scenarios, test_tabs {
+  play(() => {
+    admin = sample_festival()
+    tab = admin.open_tab("/crews/{crew_named(admin, "Medics").id}")
+    tab.click("Edit crew")
+    for i, zone in ["Press Pit", "Main Stage"] {
+      tab.click("Add a job")
+      tab.type("Job {i + 2}", zone)
+    }
+
+    tab.focus("Move job 3")
+    for key in ["space", "ArrowUp", "ArrowUp", "space"] { tab.press(key) }
+    expect tab.is_focused("Move job 1")
+    tab.click("Save")
+    expect jobs_of(admin, "Medics") == ["Main Stage", "Arena", "Press Pit"]
+    expect tab.has_text(css("hgroup"), "Works in Main Stage, Arena, Press Pit · Total score 25")
+
+    tab.click("Edit crew")
+    tab.click("Remove job 2")
+    tab.click("Add a job")
+    tab.type("Job 3", "Food Court")
+    tab.click("Remove job 1")
+    tab.click("Save")
+    expect jobs_of(admin, "Medics") == ["Press Pit", "Food Court"]
+  })
+}
+
+table BadJobs | zones: Str               | message: Str {
+  blank       | "Choose a zone"          | "This is required."
+  six         | "Arena,Backstage,Main Stage,Press Pit,Food Court,Crew Camp" | "A crew has from 1 to 5 jobs."
+  twice       | "Arena,Main Stage,Arena" | "Arena is listed twice. Each job is in a different zone."
+}
+
+test "a form whose jobs are refused says why, and keeps all that was entered"
+    with scenarios, test_tabs {
+  (bad, is_new) = (each(BadJobs.all), each(true, false))
+  play(() => {
+    admin = sample_festival()
+    before = admin.send(Server.festival.overview())
+    tab = admin.open_tab(if is_new { "/crews" } else { "/crews/{crew_named(admin, "Medics").id}" })
+    tab.click(if is_new { "Add crew" } else { "Edit crew" })
+    var fields: List<(Text, Text)> = [("Name", "Nurses"), ("Starts from", "Loading Dock")]
+    zones = bad.zones.split(',').list()
+    for i, zone in zones {
+      if i > 0 { tab.click("Add a job") }
+      fields.push((if zones.size == 1 { "Works in" } else { "Job {i + 1}" }, zone))
+    }
+
+    for (label, text) in fields { tab.type(label, text) }
+    entered = fields.map(((label, _)) => tab.value(label))
+    tab.click(if is_new { "Add" } else { "Save" })
+    expect tab.texts(css(".job-fields .field-error")) == [bad.message]
+    expect fields.map(((label, _)) => tab.value(label)) == entered
+    expect admin.send(Server.festival.overview()) == before
+  })
+}
+
+test "a job with no way in adds no zone, and keeps its zone from being deleted"
+    with scenarios, test_tabs {
+  play(() => {
+    admin = sample_festival()
+    (before, tent) = (crew_named(admin, "Medics"), ZoneDetails { name: "Tent", score: 2 })
+    id = admin.send(Server.zones.add(tent))
+    set_jobs(admin, "Medics", ["Arena", "Tent"])
+    expect status_of(admin, "Medics") == ["To collect", "Partly cut off"]
+    expect crew_named(admin, "Medics").wristband == before.wristband
+    expect admin.open_tab("/wristbands").count(css("[aria-label='Wristband of Medics'] .badge"))
+      == 6
+    expect admin.send(Server.zones.delete(id, Seen.of(tent))) fails e
+      and e.message == "Medics starts or works here. Move that crew first."
+
+    set_jobs(admin, "Medics", ["Arena"])
+    admin.send(Server.zones.delete(id, Seen.of(tent)))
+  })
+}
 
 test "the table has each crew's wristband and score" with scenarios, test_tabs {
   play(() => {

@@ -6,6 +6,7 @@ import unicode
 import widgets/combobox { MultiSelect, Option }
 import ../../src/crews { CrewDetails }
 import ../../src/festival { ShownCrew, ShownZone }
+import ./job_fields { JobFields }
 import ./layout { Field }
 import ./parts { FormButtons, FormDialog, zone_name, ZoneSelect }
 
@@ -55,7 +56,7 @@ view CrewFields(edit draft: Draft<CrewDetails>, zones: [ShownZone]) {
 
   <Field label="Name" value={edit @draft.name} required autofocus/>
   <ZoneSelect label="Starts from" zones={zones} value={edit @draft.start}/>
-  <ZoneSelect label="Works in" zones={zones} value={edit @draft.jobs[0]}/>
+  <JobFields jobs={edit @draft.jobs} zones={zones}/>
   <div class="stack tight">
     <label for="barred">"Off limits to this crew"</label>
     <MultiSelect
