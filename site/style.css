@@ -87,8 +87,8 @@ fieldset[name=code] { display: contents }
 
 /* The wristband desk */
 
-.hand-out { display: flex; flex-wrap: wrap; gap: 0.5rem 1rem; align-items: center }
-.hand-out p { flex: 1 1 14rem }
+.hand-out, .order-offer { display: flex; flex-wrap: wrap; gap: 0.5rem 1rem; align-items: center }
+:is(.hand-out, .order-offer) p { flex: 1 1 14rem }
 .sheet-of-bands { display: grid; grid-template-columns: repeat(auto-fill, minmax(min(100%, 34rem), 1fr)); gap: 0.75rem }
 
 @media print {

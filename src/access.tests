@@ -201,7 +201,7 @@ fn set_up_users(name: Str) -> Customer {
     staff_only: [
       "/_calls/people/*", "/_calls/zones/*", "/_calls/gates/*", "/_calls/crews/*",
       "/_calls/closures/*", "/_calls/activity/*", "/_calls/advice/*", "/_calls/sample/*",
-      "/_calls/festival/*", "/_calls/take_backs/*",
+      "/_calls/festival/*", "/_calls/take_backs/*", "/_calls/better_order/*",
     ],
     refused: [
       (copy user, only_for_organizers),

@@ -2,6 +2,7 @@
 // each one, all that the organizers and the crews are sent is checked against that.
 import random
 import server/scenarios { kill, start, TestClient }
+import ./better_order
 import ./crew { CrewId }
 import ./festival { Overview, ShownCrew }
 import ./grounds { Name, Score, ZoneId }
@@ -28,6 +29,7 @@ type Change =
   | delete_gate
   | add_crew
   | edit_crew
+  | take_offers
   | hand_out
   | delete_crew
   | join
@@ -74,6 +76,7 @@ fn make(
     :delete_gate => festival.delete_gate(try gate)
     :add_crew => _ = festival.add_crew(zone, jobs, barred)
     :edit_crew => festival.edit_crew(try crew, jobs, barred)
+    :take_offers => festival.take_offers()
     :hand_out => festival.hand_out(try crew)
     :delete_crew => festival.delete_crew(try crew)
     :join => festival.join(person_id, try crew)
@@ -231,9 +234,11 @@ test "through a day of every kind of change, all that's sent agrees with the slo
     members = [invited("mo"), invited("nia")]
     for i, crew_id in festival.crews.keys() { festival.join(members[i].1, crew_id) }
 
-    // The second crew has three jobs, the last of which is unreachable.
+    // The second crew has three jobs, and the last is unreachable. The first two would score less
+    // the other way round.
     zones = festival.grounds.zones.keys()
     festival.edit_crew(festival.crews.keys()[1], [zones[4], zones[2], zones[5]], [])
+    expect festival.admin.send(Server.better_order.offer(festival.crews.keys()[1])) is not none
     people = members.map(((_, id)) => id) + [invited("kit").1]
     check_all(edit festival, members, none)
 

@@ -7,7 +7,7 @@ import ./sample { crew_named, sample_festival, set_jobs }
 import ./take_backs
 import ./wristbands { crew_member, hand_out }
 
-fn open_crew(organizer: TestClient, crew: Str) -> BrowserTab {
+pub fn open_crew(organizer: TestClient, crew: Str) -> BrowserTab {
   organizer.open_tab("/crews/{crew_named(organizer, crew).id}")
 }
 

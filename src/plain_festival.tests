@@ -3,6 +3,7 @@
 import calls { Edit, Seen }
 import server/scenarios { TestClient }
 import ./account { signed_in }
+import ./better_order
 import ./closures { Barrier }
 import ./crew { CrewId, Printed }
 import ./crews { CrewDetails }
@@ -15,6 +16,7 @@ import ./take_backs { Reason }
 import ./wristbands { look_at_band }
 import ./zones { ZoneDetails }
 import ./people
+import ./festival
 
 // `jobs` and `zones` are what the server last showed, once they'd been checked.
 pub data PlainCrew {
@@ -219,6 +221,24 @@ pub fn Festival.edit_crew(edit self, id: CrewId, jobs: List<ZoneId>, barred: Lis
   details = CrewDetails { ..crew.details, name, jobs, barred }
   _ = @admin.send(Server.crews.update(id, Edit.of(crew.details, details)))
   crew.details = details
+}
+
+// Takes each crew's offer, if it has one.
+pub fn Festival.take_offers(edit self) {
+  for id in @crews.keys() {
+    offer = @admin.send(Server.better_order.offer(id)) else continue
+    @admin.send(Server.better_order.accept(id, Seen.of(offer)))
+    edit crew = @crews[id]
+    expect offer.jobs.sorted() == crew.details.jobs.sorted()
+    crew.details.jobs = offer.jobs
+
+    crews = copy @admin.send(Server.festival.overview()).crews
+    shown = crews.first_where(it => it.id == id) else panic("it exists")
+    expect shown.score == offer.score
+      and offer.score < crew.zones.sum(it => Int(@grounds.zones[it].score))
+    expect offer.gains == shown.wristband.filter(it => not crew.zones.has(it))
+    expect offer.loses == crew.zones.filter(it => not shown.wristband.has(it))
+  }
 }
 
 pub fn Festival.hand_out(edit self, id: CrewId) {

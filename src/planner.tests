@@ -123,7 +123,7 @@ test "the planner finds the lowest score that any set of zones gives" (seed: u64
 
 // Three rows of two zones lie between 0 and 1, and most score 0, so that many routes tie. A short
 // cut gives some of those fewer zones than others.
-fn tied_festival(edit rng: random.Rng) -> Grounds {
+pub fn tied_festival(edit rng: random.Rng) -> Grounds {
   rows: List<List<ZoneId>> = [[0], [2, 3], [4, 5], [6, 7], [1]]
   var gates: List<Gate> = [one_way(2 + rng.below(2), 6 + rng.below(2))]
   for i in 1..rows.size {
@@ -142,7 +142,7 @@ fn tied_festival(edit rng: random.Rng) -> Grounds {
 }
 
 // Zone 8 has been deleted since, and the list is sometimes empty.
-fn some_zones(edit rng: random.Rng) -> List<ZoneId> {
+pub fn some_zones(edit rng: random.Rng) -> List<ZoneId> {
   var zones = List<ZoneId>()
   if rng.below(8) == 0 { return zones }
   for id in 0..=8 {

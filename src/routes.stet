@@ -5,6 +5,7 @@ import ./account
 import ./account_mail
 import ./activity
 import ./advice
+import ./better_order
 import ./closures
 import ./crews
 import ./festival
@@ -29,6 +30,7 @@ pub fn add(edit router: backend.Router) {
   account.add_routes(edit router)
   activity.add_routes(edit router)
   advice.add_routes(edit router)
+  better_order.add_routes(edit router)
   closures.add_routes(edit router)
   crews.add_routes(edit router)
   festival.add_routes(edit router)

@@ -123,6 +123,7 @@ def try_out(layout, share_one_way):
     details = {part: spare[part] for part in ["name", "from", "to", "is_one_way"]}
     arguments = {
         "advice/remedies": {"crew_id": crew["id"], "work": crew["jobs"][0]["work"]},
+        "better_order/offer": {"crew_id": crew["id"]},
         "closures/forecast": {"barrier": {"gate": spare["id"]}},
         "gates/forecast": {"id": spare["id"], "details": details},
         "take_backs/strays": {"zone_id": site["zones"][-1]["id"]},

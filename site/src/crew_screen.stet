@@ -1,6 +1,7 @@
 // One crew, as organizers see it.
 import calls
 import router
+import ../../src/better_order
 import ../../src/crews
 import ../../src/festival { Overview, ShownCrew }
 import ../../src/people
@@ -9,6 +10,7 @@ import ./crew_forms { EditCrewDialog }
 import ./crew_panels { Remedies }
 import ./crew_people { CrewPeople }
 import ./job_parts { job_to_show }
+import ./order_offer { OrderOffer }
 import ./parts { EditButtons, zone_name, zone_names }
 import ./route_map { RouteMap }
 import ./shell { Shell }
@@ -17,12 +19,16 @@ import ./wristband { CrewPlan }
 view CrewScreen(id: Text) at "/crews/{id}" in Shell {
   live overview = await Server.festival.overview()
   live everyone = await Server.people.list()
+  live offer = await Server.better_order.offer(id)
   var chosen: Int? = none
 
   if @overview.crews.first_where(it => it.id == id) is some(crew) {
     shown = job_to_show(crew, @chosen)
     <title>{crew.details.name}</title>
     <CrewHeader crew={crew} overview={@overview}/>
+    if @offer is some(offer) {
+      <OrderOffer crew_id={crew.id} offer={offer} zones={@overview.zones}/>
+    }
     <div class="pass">
       <div class="stack">
         <CrewPlan
