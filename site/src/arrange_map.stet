@@ -3,8 +3,9 @@ import ../../share/map_size { map_height, map_width, zone_height, zone_width }
 import ../../src/festival { Overview, ShownZone }
 import ../../src/grounds { Spot }
 import ../../src/zones
+import ./gate_markers { markers_of }
 import ./map { GateMark, Paths, ZoneBox }
-import ./map_geometry { curve_of, Point }
+import ./map_geometry { Point }
 
 data Drag { id: Int, at: Point }
 
@@ -54,10 +55,6 @@ pub view ArrangeMap(overview: Overview) {
     on.pointercancel={@drag = none}
   >
     <Paths zones={@placed} gates={overview.gates} route={none}/>
-    for gate in overview.gates {
-      curve = curve_of(gate, @placed, overview.gates) else continue
-      <GateMark gate={gate} curve={curve}/>
-    }
     for zone in @placed {
       <ZoneBox
         zone={zone}
@@ -69,6 +66,9 @@ pub view ArrangeMap(overview: Overview) {
         on.pointermove={}
         on.keydown={nudge(zone, event)}
       />
+    }
+    for marker in markers_of(overview.gates, @placed) {
+      <GateMark marker={marker} style.pointer-events="none"/>
     }
   </svg>
   <p class="muted">

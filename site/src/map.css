@@ -23,6 +23,13 @@ text { font-family: var(--font-sans); text-anchor: middle; user-select: none }
 .gate text { font-size: 15px; fill: var(--muted-foreground); stroke: var(--muted); stroke-width: 6; stroke-linejoin: round; paint-order: stroke }
 .gate.closed text { font-weight: 600; fill: var(--destructive) }
 
+/* A name that would cover something waits until its gate is pointed at. A chosen one has a label. */
+.gate.crowded:not(:hover, :focus-visible) text, .gate[aria-pressed=true] text { opacity: 0 }
+.gate.crowded text { fill: var(--foreground); pointer-events: none }
+.gate-label { pointer-events: none }
+.gate-label rect { fill: var(--foreground) }
+.gate-label text { font-size: 17px; font-weight: 650; fill: var(--background); stroke: var(--foreground); stroke-width: 6; stroke-linejoin: round; paint-order: stroke }
+
 .zone > rect { fill: var(--heat); stroke: var(--heat-ink); stroke-width: 1.5 }
 .zone.off-limits > rect { fill: var(--destructive-soft); stroke: var(--destructive); stroke-width: 2.5; stroke-dasharray: 7 5 }
 .name { font-size: 17px; font-weight: 650; fill: var(--heat-ink) }

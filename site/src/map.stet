@@ -3,7 +3,8 @@ import ../../share/map_size { zone_height, zone_width }
 import ../../src/festival { ShownCrew, ShownGate, ShownZone }
 import ../../src/jobs { PlannedJob }
 import ../../src/route { Route, Step }
-import ./map_geometry { Curve, curve_of, name_lines }
+import ./gate_markers { label_place, Marker, marker_radius }
+import ./map_geometry { curve_of, name_lines }
 import ./parts { heat_of }
 
 // The lines between the zones, and over them a route, if there's one to show.
@@ -28,25 +29,48 @@ view Lane(kind: HtmlName, shift: F64, steps: [Step], zones: [ShownZone], gates: 
   }
 }
 
-pub view GateMark(gate: ShownGate, curve: Curve, ...g) {
-  <g class="gate" class.closed={gate.is_closed} transform="translate({curve.middle.pair()})" ...>
-    <circle class="disc" r="15"/>
-    <circle class="touch-area" r="32"/>
+// Draw these after the zones, so that none is hidden.
+pub view GateMark(marker: Marker, ...g) {
+  gate = marker.gate
+
+  <g
+    class="gate"
+    class.closed={gate.is_closed}
+    class.crowded={not marker.has_room_for_name}
+    transform="translate({marker.at.pair()})"
+    ...
+  >
+    <circle class="disc" r={marker_radius}/>
+    <circle class="touch-area" r={marker.reach.to_fixed(0)}/>
     if gate.is_closed {
       <path d="M -5 -5 L 5 5 M 5 -5 L -5 5"/>
     } else if gate.is_one_way {
       <path
         class="one-way"
         d="M -7 0 H 7 M 1 -6 L 7 0 L 1 6"
-        transform="rotate({curve.degrees().to_fixed(0)})"
+        transform="rotate({marker.degrees.to_fixed(0)})"
       />
     } else {
       <path
         d="M -9 0 H 9 M 5 -4 L 9 0 L 5 4 M -5 -4 L -9 0 L -5 4"
-        transform="rotate({curve.degrees().to_fixed(0)})"
+        transform="rotate({marker.degrees.to_fixed(0)})"
       />
     }
     <text y="33">{gate.name}</text>
+  </g>
+}
+
+// The name of the gate that's chosen, which is drawn over everything else.
+pub view GateLabel(marker: Marker) {
+  width = 24.0 + 10.0 * F64(marker.gate.name.char_count())
+
+  <g
+    class="gate-label"
+    transform="translate({label_place(marker, width).pair()})"
+    aria-hidden="true"
+  >
+    <rect x={-width / 2.0} y="-14" width={width} height="28" rx="14"/>
+    <text y="6">{marker.gate.name}</text>
   </g>
 }
 

@@ -4,7 +4,8 @@ import ../../src/festival { ShownGate, ShownZone }
 
 pub data Point { x: F64, y: F64 }
 
-// A gate's line, from the middle of one zone to the middle of the other. The gate is at `middle`.
+// A gate's line, from the middle of one zone to the middle of the other. It passes through
+// `middle`.
 pub data Curve { start: Point, middle: Point, end: Point }
 
 const gap_between_gates = 64.0
@@ -28,10 +29,16 @@ fn center_of(zones: [ShownZone], id: Int) -> Point? {
   Point { x: F64(spot.x), y: F64(spot.y) }
 }
 
+// In a straight line.
+pub fn Curve.length(self) -> F64 {
+  (dx, dy) = (@end.x - @start.x, @end.y - @start.y)
+  (dx * dx + dy * dy).sqrt()
+}
+
 // The point that's `distance` to the right of this one, for someone who is going along the curve.
 fn Curve.beside(self, point: Point, distance: F64) -> Point {
   (dx, dy) = (@end.x - @start.x, @end.y - @start.y)
-  length = max((dx * dx + dy * dy).sqrt(), 1.0)
+  length = max(@length(), 1.0)
   Point { x: point.x - dy / length * distance, y: point.y + dx / length * distance }
 }
 
@@ -47,14 +54,23 @@ pub fn Curve.reversed(self) -> Curve { Curve { start: @end, middle: @middle, end
 
 pub fn Curve.degrees(self) -> F64 { (@end.y - @start.y).atan2(@end.x - @start.x).to_degrees() }
 
-pub fn Curve.path(self) -> Text {
-  control = Point {
+fn Curve.control(self) -> Point {
+  Point {
     x: 2.0 * @middle.x - (@start.x + @end.x) / 2.0,
     y: 2.0 * @middle.y - (@start.y + @end.y) / 2.0,
   }
-
-  "M {@start.pair()} Q {control.pair()} {@end.pair()}"
 }
+
+// `share` goes from 0 at its start to 1 at its end.
+pub fn Curve.point_at(self, share: F64) -> Point {
+  (rest, control) = (1.0 - share, @control())
+  Point {
+    x: rest * rest * @start.x + 2.0 * rest * share * control.x + share * share * @end.x,
+    y: rest * rest * @start.y + 2.0 * rest * share * control.y + share * share * @end.y,
+  }
+}
+
+pub fn Curve.path(self) -> Text { "M {@start.pair()} Q {@control().pair()} {@end.pair()}" }
 
 pub fn Point.pair(self) -> Text { "{@x.to_fixed(0)} {@y.to_fixed(0)}" }
 

@@ -2,8 +2,9 @@
 import extra/zoomable { Zoomable }
 import ../../src/festival { ShownCrew, ShownGate, ShownZone }
 import ../../src/jobs { PlannedJob }
+import ./gate_markers { markers_of }
 import ./map { end_tag, GateMark, Paths, route_of, steps_of, ZoneBox }
-import ./map_geometry { curve_of, frame_around }
+import ./map_geometry { frame_around }
 
 pub view RouteMap(crew: ShownCrew, job: PlannedJob, zones: [ShownZone], gates: [ShownGate]) {
   live steps = steps_of(job)
@@ -18,13 +19,10 @@ pub view RouteMap(crew: ShownCrew, job: PlannedJob, zones: [ShownZone], gates: [
         aria-hidden="true"
       >
         <Paths zones={@own_zones} gates={@own_gates} route={route_of(job)}/>
-        for gate in @own_gates {
-          curve = curve_of(gate, @own_zones, @own_gates) else continue
-          <GateMark gate={gate} curve={curve}/>
-        }
         for zone in @own_zones {
           <ZoneBox zone={zone} tag={end_tag(zone.id == crew.details.start, zone.id == job.work)}/>
         }
+        for marker in markers_of(@own_gates, @own_zones) { <GateMark marker={marker}/> }
       </svg>
     </Zoomable>
   }

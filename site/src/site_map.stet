@@ -2,9 +2,9 @@
 import extra/zoomable { Zoomable }
 import ../../share/map_size { map_height, map_width }
 import ../../src/festival { Overview, ShownCrew, ShownZone }
+import ./gate_markers { markers_of }
 import ./job_parts { is_cut_off, job_to_show, unreachable_jobs }
-import ./map { end_tag, GateMark, Paths, route_of, uses_gate, ZoneBox }
-import ./map_geometry { curve_of }
+import ./map { end_tag, GateLabel, GateMark, Paths, route_of, uses_gate, ZoneBox }
 import ./parts { Heat }
 
 pub type Choice = nothing | gate(Int) | zone(Int) | crew(Text)
@@ -12,28 +12,12 @@ pub type Choice = nothing | gate(Int) | zone(Int) | crew(Text)
 // With a crew chosen, `job` says which of its routes to draw.
 pub view SiteMap(overview: Overview, choice: Choice, job: Int?, on.choose: Choice) {
   live traced = overview.crews.first_where(crew => choice == :crew(crew.id))
+  live markers = markers_of(overview.gates, overview.zones)
   live route = if @traced is some(crew) { route_of(job_to_show(crew, job)) } else { none }
 
   <Zoomable label="Map of the site" most={4.0}>
     <svg class="grounds with-buttons" viewBox="0 0 {map_width} {map_height}">
       <Paths zones={overview.zones} gates={overview.gates} route={@route}/>
-      for gate in overview.gates {
-        curve = curve_of(gate, overview.zones, overview.gates) else continue
-        <GateMark
-          gate={gate}
-          curve={curve}
-          class.faded={
-            @traced is some(crew) and not gate.is_closed and not uses_gate(crew, gate.id)
-          }
-          role="button"
-          tabindex="0"
-          aria-label="Gate {gate.name}"
-          aria-pressed={choice == :gate(gate.id)}
-          on.click={on.choose(:gate(gate.id))}
-          on.keydown.enter={on.choose(:gate(gate.id))}
-          on.keydown.space.prevent={on.choose(:gate(gate.id))}
-        />
-      }
       for zone in overview.zones {
         <ZoneBox
           zone={zone}
@@ -48,6 +32,25 @@ pub view SiteMap(overview: Overview, choice: Choice, job: Int?, on.choose: Choic
           on.keydown.enter={on.choose(:zone(zone.id))}
           on.keydown.space.prevent={on.choose(:zone(zone.id))}
         />
+      }
+      for marker in @markers {
+        gate = marker.gate
+        <GateMark
+          marker={marker}
+          class.faded={
+            @traced is some(crew) and not gate.is_closed and not uses_gate(crew, gate.id)
+          }
+          role="button"
+          tabindex="0"
+          aria-label="Gate {gate.name}"
+          aria-pressed={choice == :gate(gate.id)}
+          on.click={on.choose(:gate(gate.id))}
+          on.keydown.enter={on.choose(:gate(gate.id))}
+          on.keydown.space.prevent={on.choose(:gate(gate.id))}
+        />
+      }
+      if @markers.first_where(it => choice == :gate(it.id)) is some(chosen) {
+        <GateLabel marker={chosen}/>
       }
     </svg>
   </Zoomable>
