@@ -161,11 +161,19 @@ pub State is saved_state.Stored {
     have_zones = gates.all().values().all(gate => zones.has(gate.from) and zones.has(gate.to))
     checks.guard_rule("a gate joins zones that exist", have_zones)
 
-    // This refuses any change to the grounds that leaves a crew with a route that's out of date.
+    // This refuses any change to the grounds that leaves a crew with a route that's out of date. If
+    // they're the same, so is the answer for each crew that hasn't changed.
     grounds = after.grounds()
-    plans_fit = crews.all().to_list().all(((id, stored)) => {
-      stored.read(private_rows.read_as(id)) is some(crew) and crew.fits(grounds)
-    })
+    plans_fit = if same_grounds {
+      crews.all_changes(before.crews, (id, _, row) => {
+        stored = row else return true
+        stored.read(private_rows.read_as(id)) is some(crew) and crew.fits(grounds)
+      })
+    } else {
+      crews.all().to_list().all(((id, stored)) => {
+        stored.read(private_rows.read_as(id)) is some(crew) and crew.fits(grounds)
+      })
+    }
 
     checks.guard_rule("each job has a route that it may take, or is really unreachable", plans_fit)
 
