@@ -38,22 +38,40 @@ pub fn plan(
 ) -> Plan {
   claim result.is_best(grounds, job, earlier)
 
-  if obstacle(grounds, job) is some(found) { return :cut_off(found) }
-
+  // A job that can be done inside the earlier ones' zones adds nothing, so it needs no search.
   steps = open_steps(grounds, job)
-  Choice { zones, least_score } = choose_zones(grounds, job, steps, familiar, earlier)
-  inside = steps.filter(step => zones.has(step.to))
-  route = Route {
-    start: job.start,
-    way_in: shortest_walk(inside, job.start, job.work) else panic("those zones hold a way in"),
-    way_out: shortest_walk(inside, job.work, job.start) else panic("those zones hold a way out"),
+  if may_enter(grounds, job, job.start)
+      and route_inside(needed_zones(earlier), steps, job) is some(free)
+      and score_added_by(free, earlier, grounds) == 0 {
+    return :routed(free)
   }
 
+  if obstacle(grounds, job) is some(found) { return :cut_off(found) }
+
+  Choice { zones, least_score } = choose_zones(grounds, job, steps, familiar, earlier)
+  route = route_inside(zones, steps, job) else panic("those zones hold a way in and a way out")
   if score_added_by(route, earlier, grounds) > least_score {
     panic("the search missed a route with a lower score")
   }
 
   :routed(route)
+}
+
+// Each way takes the fewest gates that it can without leaving these zones.
+fn route_inside(zones: [ZoneId], steps: [Step], job: Job) -> Route? {
+  claim if result is some(route) {
+    route.start == job.start
+      and is_walk(route.way_in, steps, job.start, job.work)
+      and is_walk(route.way_out, steps, job.work, job.start)
+  }
+
+  if not zones.has(job.work) { return none }
+  inside = steps.filter(step => zones.has(step.to))
+  Route {
+    start: job.start,
+    way_in: try shortest_walk(inside, job.start, job.work),
+    way_out: try shortest_walk(inside, job.work, job.start),
+  }
 }
 
 // Why the crew can't get to its job and back, or none if it can.

@@ -1,6 +1,7 @@
 #!/usr/bin/env python3
 # Fills the built server to its limits, and checks that closing a gate and each query are still quick.
-import http.cookiejar, json, os, pathlib, random, re, subprocess, time, urllib.error, urllib.request
+# It takes the layouts to try. largest_more.sh has the others, so that the two can run side by side.
+import http.cookiejar, json, os, pathlib, random, re, subprocess, sys, time, urllib.error, urllib.request
 
 URL = os.environ["URL"]
 ADMIN = {"email": "admin@example.com", "password": "a-long-password"}
@@ -50,20 +51,30 @@ def wait_for_server():
     raise AssertionError("the server didn't start")
 
 
-# A layout gives the nth gate's two zones, and the nth crew's start and job, as numbers below 60.
+# A layout gives the nth gate's two zones, and the nth crew's start and five jobs, as numbers below 60.
 # Here gates only join near neighbors, which makes the routes long.
 def ring(n):
-    return (n % 60, (n + 1 + n // 60) % 60), (n % 60, (n + 30) % 60)
+    return (n % 60, (n + 1 + n // 60) % 60), (n % 60, [(n + far) % 60 for far in (30, 13, 47, 22, 38)])
 
 
 # Every crew crosses every zone, and there's a way round each gate.
 def corridor(n):
-    return (n % 59, n % 59 + 1), (0, 59)
+    return (n % 59, n % 59 + 1), (0, [59, 58, 57, 56, 55])
 
 
 # Nearly every gate is one that no crew can do without.
 def single_file(n):
-    return (min(n, 58), min(n, 58) + 1), (0, 59)
+    return (min(n, 58), min(n, 58) + 1), (0, [55, 56, 57, 58, 59])
+
+
+# Gates join any two zones, so each search has many ways to try, and the order of the jobs matters.
+def tangle(n):
+    zones = random.Random(n).sample(range(60), 8)
+    return (zones[0], zones[1]), (zones[2], zones[3:])
+
+
+# Each comes with the share of its gates that are one-way.
+LAYOUTS = {"ring": (ring, 0.5), "single_file": (single_file, 0), "corridor": (corridor, 0), "tangle": (tangle, 0.3)}
 
 
 def fill(layout, share_one_way):
@@ -77,8 +88,8 @@ def fill(layout, share_one_way):
         return {"name": f"Gate {n}", "from": zones[near], "to": zones[far], "is_one_way": is_one_way}
 
     def crew(n):
-        _, (start, work) = layout(n)
-        return {"name": f"Crew {n}", "start": zones[start], "jobs": [zones[work]]}
+        _, (start, jobs) = layout(n)
+        return {"name": f"Crew {n}", "start": zones[start], "jobs": [zones[work] for work in jobs]}
 
     for n in range(200):
         call("gates/add", details=gate(n))
@@ -140,6 +151,20 @@ def try_out(layout, share_one_way):
     forecast = timed("closures/forecast", barrier={"gate": in_use})
     assert forecast["effects"]
     assert timed("closures/switch", seen=forecast["decision"]) == forecast["effects"]
+    timed("closures/switch", seen=call("closures/forecast", barrier={"gate": in_use})["decision"])
+
+    # With five jobs for every crew, a forecast or a switch has two seconds.
+    switches = []
+    for _ in range(3):
+        seen = call("closures/forecast", barrier={"gate": spare["id"]})["decision"]
+        began = time.monotonic()
+        timed("closures/switch", seen=seen)
+        switches.append(time.monotonic() - began)
+    assert max(costs["closures/forecast"], costs["gates/forecast"], min(switches)) < 2
+
+    for other in site["crews"][1:4]:
+        if offer := timed("better_order/offer", crew_id=other["id"]):
+            timed("better_order/accept", crew_id=other["id"], seen=offer)
     timed("take_backs/mark", seen=call("take_backs/list")[-1])
     timed("crews/delete", id=crew["id"], seen=crew["details"])
     call("festival/clear", seen=call("activity/newest")["entries"][0]["id"])
@@ -150,9 +175,8 @@ server = subprocess.Popen([os.environ["PROGRAM"]], env=settings, stderr=subproce
 try:
     wait_for_server()
     call("account/sign_in", **ADMIN)
-    try_out(ring, share_one_way=0.5)
-    try_out(single_file, share_one_way=0)
-    try_out(corridor, share_one_way=0)
+    for name in sys.argv[1:] or ["ring", "single_file"]:
+        try_out(*LAYOUTS[name])
 finally:
     server.terminate()
     server.wait()
