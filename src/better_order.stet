@@ -46,10 +46,13 @@ export mutation accept(
       and seen.value.describes(before, after, (old db).grounds())
   }
 
+  claim if succeeds and (old db).is_valid() { db.is_valid() }
+
   (crew, grounds) = (access.crew(db, staff, crew_id), access.grounds(db, staff))
   changed = "That offer has changed or gone since you looked. Check how the crew stands now."
   (offered, reordered) = improved(crew, grounds, tx.now) else fail calls.invalid(changed)
   seen.check_unchanged(offered, message: changed)
+  prove db.is_best(reordered)
   db.put_crew(crew_id, reordered)
 
   order = offered.jobs.map(id => Text(grounds.zone(id).name)).join(", ")

@@ -24,9 +24,18 @@ pub fn needed_zones(jobs: [PlannedJob]) -> List<ZoneId> {
   claim result.all_distinct(zone => zone)
 
   var zones = List<ZoneId>()
-  for job in jobs {
+  for i, job in jobs {
+    invariant zones.all_distinct(id => id)
+    invariant every id: ZoneId { zones.has(id) == is_needed(jobs[..i], id) }
+
     :routed(route) = job.plan else continue
-    for zone in route.wristband() {
+    own = route.wristband()
+    for j, zone in own {
+      invariant zones.all_distinct(id => id)
+      invariant every id: ZoneId {
+        zones.has(id) == (is_needed(jobs[..i], id) or own[..j].has(id))
+      }
+
       if not zones.has(zone) { zones.push(zone) }
     }
   }
@@ -49,6 +58,8 @@ pub fn score_of(jobs: [PlannedJob], grounds: Grounds) -> Int {
 
 // What the route's zones score, without those that the earlier jobs need anyhow.
 pub spec fn added_score(route: Route, earlier: [PlannedJob], grounds: Grounds) -> Int {
+  claim result >= 0
+
   grounds.zones.keys().sum(id => {
     if route.visits(id) and not is_needed(earlier, id) {
       grounds.zones.get(id)?.score else 0

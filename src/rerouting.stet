@@ -70,6 +70,17 @@ pub spec fn has_same_jobs(before: Crew?, after: Crew?) -> Bool {
   if before is some(was) { after is some(now) and now.has_jobs_of(was) } else { after is none }
 }
 
+proof fn suffers_just_if_stranded(before: Crew, after: Crew, grounds: Grounds) {
+  require after.has_jobs_of(before) and after.has_best_plans(grounds)
+  claim every loss: Loss {
+    has_suffered(before, after, loss) == would_suffer(before, loss, grounds)
+  }
+
+  prove every job in after.jobs {
+    (job.plan is :cut_off(_)) == has_no_route(before, job.work, grounds)
+  }
+}
+
 pub proof fn lost_just_if_stranded(before: State, after: State, grounds: Grounds) {
   require after.has_grounds(grounds)
   require every id: CrewId { after.has_best_plan(id) }
@@ -87,7 +98,13 @@ pub fn forecast(crews: Map<CrewId, Crew>, grounds: Grounds) -> List<Effect> {
 
   var effects = List<Effect>()
   for id, before in crews {
+    invariant every loss: Loss {
+      tells_of(effects, loss)
+        == (not _rest.has(loss.crew_id) and would_suffer(crews.get(loss.crew_id), loss, grounds))
+    }
+
     after = before.replanned(grounds, before.planned_at)
+    proof suffers_just_if_stranded(before, after, grounds)
     if effect_on(id, before, after, grounds) is some(effect) { effects.push(effect) }
   }
 
@@ -140,6 +157,7 @@ pub fn replan_all(edit db: State, tx: Tx, staff: Staff, warned_of: [Loss] = []) 
 
     after = before.replanned(grounds, tx.now)
     prove db.is_best(after)
+    proof suffers_just_if_stranded(before, after, grounds)
     if effect_on(id, before, after, grounds) is some(effect) { effects.push(effect) }
     if after != before { db.put_crew(id, after) }
   }
