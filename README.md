@@ -1,9 +1,11 @@
 # Wristbands and Gates
 
-A festival planner. Organizers draw the site as zones with a sensitivity score, join them with one-way or two-way gates, and say where each crew works. The app finds each crew's route in and back out with the lowest total score, and from that its wristband.
+A festival planner. Organizers draw the site as zones with a sensitivity score, join them with one-way or two-way gates, and give each crew one to five jobs. The app finds each job's route in and back out, and from those the crew's one wristband.
 
-- **Organizers** see who a closure would cut off or reroute before they make it, which gates or zones would reconnect a crew, whose wristbands need swapping or taking back, and who changed what. They can print the wristbands.
-- **Crew members** see their own wristband, directions and route map, which change on their phone as gates close.
+- **Organizers** see which jobs a closure would lose or reroute before they make it, which gates or zones would reconnect a job, whose wristbands need swapping or taking back, and who changed what. They can print the wristbands.
+- **Crew members** see their own wristband and jobs, with directions and a map for each, which change on their phone as gates close.
+
+Jobs are planned in their order, and each gets the route that adds the least score to those before it. If another order would score lower, the crew's screen offers it to organizers. Even the best order isn't promised to give the lowest possible score for all the jobs together, since no job takes a dearer route to save a later one more.
 
 NOTES.md has the rules, and the questions that are still open.
 
@@ -21,52 +23,57 @@ Open http://127.0.0.1:8081, sign in, and press **Load a sample festival**. Try c
 The proofs take Stet's word for its store and its sign-in, and end at the reply, before the page draws it.
 
 **Routes**
-- After every change, each crew's saved route leads to its job and back. It uses no closed gate, no one-way gate the wrong way, and no zone that's off limits to that crew. This covers any mutation that's added later.
-- After every change, no other such route has a lower score. That rests on the planner's check of its own answer, below.
-- A crew is only saved as cut off if there's no such route at all.
+- After every change, each job's saved route leads from its crew's start to the job and back. It uses no closed gate, no one-way gate the wrong way, and no zone that's off limits to that crew. This covers any mutation that's added later.
+- After every change, no other such route adds less score to the zones of the jobs before it. That rests on the planner's check of its own answer, below.
+- A job is only saved as unreachable if there's no such route at all.
+- A crew is saved with the jobs that were entered, in their order.
+- If a better order is taken, the crew gets just the order, the score, and the zones gained and lost that the organizer saw, and that score is lower. That no other order is lower still is only tested.
 - No gate, job or person is left with a zone or a crew that has been deleted. This leaves out a crew's own off-limits zones.
 
 **Wristbands**
-- The wristband that a crew or an organizer is sent has exactly the zones that the saved route visits, each once, and the score is theirs added up. Those include the job's zones and both sides of every gate on the way. A crew that's cut off is sent no zones and no score.
-- Organizers are sent every crew, and everyone in a crew is sent theirs, with the name of each zone and gate on its route.
-- A hand-out records just the zones that the organizer saw, which are those of the route, by names that are alike to those they saw. That wristband is shown as current just when it has the zones that the route needs, each by a name that's alike to today's. Which names are alike is only tested.
+- The wristband that a crew or an organizer is sent has exactly the zones that the routes of its reachable jobs visit, each once, and the score is theirs added up. Those include the start, each such job's zone and both sides of every gate on the way. Every other job is sent as unreachable. A crew that can reach none is cut off, and is sent no zones and no score.
+- Organizers are sent every crew, and everyone in a crew is sent theirs, with the name of each zone and gate on its routes.
+- A hand-out records just the zones that the organizer saw, which are those of the routes, by names that are alike to those they saw. That wristband is shown as current just when it has the zones that the routes need, each by a name that's alike to today's. Which names are alike is only tested.
 - A crew that wears a wristband is shown as current, to swap or to take back, and as the last just when it's cut off.
 - The list to take back has each cut-off crew that wears a wristband and each saved entry, with its zones as they were printed, and nothing else. Saving an entry for a deleted crew or a person isn't proved (see below).
 - Marking is only accepted for an entry that's on the list as the organizer saw it, and changes no other entry or crew.
 
 **Closures**
-- A forecast for a gate or a zone names exactly the crews that would be left with no route.
-- If the switch is then accepted, the crews that it cuts off are exactly those that were named, whatever other organizers have done meanwhile. It goes the way that the organizer meant, and nothing else opens or shuts.
-- An edit of a gate that's accepted likewise cuts off just the crews that were named, and never opens or closes a gate. If nothing has changed in between, those are the crews that its own forecast names. Deleting a gate cuts nobody off.
+- A forecast for a gate or a zone names exactly the jobs that would be left with no route, and says of each whether its crew would lose them all.
+- If the switch is then accepted, the jobs that it loses and the crews that it cuts off are exactly those that were named, whatever other organizers have done meanwhile. It goes the way that the organizer meant, and nothing else opens or shuts.
+- An edit of a gate that's accepted likewise loses just the jobs that were named, and never opens or closes a gate. If nothing has changed in between, those are the jobs that its own forecast names. Deleting a gate loses no job.
 
 **Who may do what**
 - No call by anyone but an organizer changes a gate, a zone, a crew, who is in one or the list to take back.
-- A crew member is sent only their own crew, and only the zones and gates of its job and route.
-- While their own crew and the site stay the same, no other crew, and no saved entry to take back, makes a difference to any reply or refusal from a crew member's four queries. That covers a crew's job, bars, wristband and people, and whether it exists. It doesn't cover timing, such as when an open screen refreshes.
+- A crew member is sent only their own crew, and only the zones and gates of its jobs and routes.
+- While their own crew and the site stay the same, no other crew, and no saved entry to take back, makes a difference to any reply or refusal from a crew member's four queries. That covers a crew's jobs, bars, wristband and people, and whether it exists. It doesn't cover timing, such as when an open screen refreshes.
 - The compiler checks that the only other ways into a saved crew are an organizer's call and the check of each save.
 
 ## What's checked as it runs
-- **The lowest score, at each plan.** The search isn't proved. Each route that it finds is checked against a floor, and it's proved that no allowed route scores below that. A route that missed the floor would fail the whole change.
-- **At each change that plans the crews again,** that it cuts off just those that the organizer was shown. It's refused otherwise, and the proofs about accepted closures and edits rest on that.
-- **At each save,** that a crew is cut off for the reason that's shown, that its off-limits zones exist, that only organizers set someone else's name, and that only an admin clears the record.
+- **The lowest score, at each plan.** The search isn't proved. Each route that it finds is checked against a floor, and it's proved that no allowed route adds less than that. A route that missed the floor would fail the whole change.
+- **At each change that plans the crews again,** that it loses just the jobs that the organizer was shown. It's refused otherwise, and the proofs about accepted closures and edits rest on that.
+- **At each offer,** that its order scores lower, and has no job that isn't the crew's.
+- **At each save,** that a crew has one to five jobs in different zones, that a job is unreachable for the reason that's shown, that a crew's off-limits zones exist, that only organizers set someone else's name, and that only an admin clears the record.
 - **Also at each save,** that a wristband is put on the list when its crew is deleted or a person leaves it, that a crew with a route doesn't lose its own, and that a saved entry is never edited, and only goes with a line in the record. This leaves out disabling someone and withdrawing an invitation, which are only tested, and starting over.
 - **When a new release starts,** that the saved rows meet what's proved of routes above, since another build may have saved them.
 
 ## What's only tested
-- That the search always finds its route, how ties are broken, and that each way takes the fewest gates. These are compared with a slow model that tries every set of zones, on festivals of up to 9, with worn wristbands and last routes. The search is also run on ones of up to 60.
-- That a valid change is accepted and saved as it was entered, and that a forecast is right about who is rerouted or reconnected. A random day of changes to zones, gates, crews, people and wristbands is compared with that model after each step. So are the list to take back, its count, who a zone's panel names, and how many crews a rename makes swap.
+- That the search always finds its route, how ties are broken, and that each way takes the fewest gates. These are compared with a slow model that tries every set of zones, on festivals of up to 9, with worn wristbands, last routes and earlier jobs. The search is also run on ones of up to 60.
+- That the order on offer has all of a crew's jobs, is the lowest, and wins its ties as it should. It's compared with planning every order, on random festivals.
+- That a valid change is accepted and saved as it was entered, and that a forecast is right about which jobs are rerouted or regained. A random day of changes to zones, gates, crews, people and wristbands is compared with that model after each step. So are the list to take back, its count, who a zone's panel names, and how many crews a rename makes swap.
 - That a change to one crew leaves no trace in another's saved row, and that a crew member learns nothing from a mutation or an organizer's query. Each is played in two worlds that differ in one secret.
 - That those four are the only queries open to a crew member, and that their open screen is sent nothing when another crew changes.
-- The lists of zones and gates that organizers are sent, the zones that a swap gains, loses and renames, and the advice on which gates matter and what would reconnect a crew. That advice is compared with trying each change, on random festivals.
+- The lists of zones and gates that organizers are sent, the zones that a swap gains, loses and renames, and the advice on which gates matter and what would reconnect a job. That advice is compared with trying each change, on random festivals.
 - That names which read the same are refused, and that a second invitation replaces the first.
-- Everything on the screens, the accounts, stale screens, lost replies and restarts. Closing a gate, and making it one-way, are each raced against eight kinds of change by another organizer, in both orders and at once. So is marking a wristband as taken back, against five.
-- That data which was saved before there was a list to take back still opens, and lists its cut-off crews.
-- Speed. At the limits of 60 zones, 200 gates and 200 crews, with 1,000 wristbands to take back, closing a gate took under half a second on each of three layouts, and a script fails if any query takes three times as long as that one's forecast.
+- Everything on the screens, the accounts, stale screens, lost replies and restarts. Closing a gate, and making it one-way, are each raced against eight kinds of change by another organizer, in both orders and at once. So is marking a wristband as taken back, against five, and taking an offer against a closure.
+- That no zone hides a gate's marker, on three maps of 30 zones and 45 gates. On a far fuller map, markers can cover each other or a zone's edge, and the Gates screen still leads to each.
+- That data which was saved before there was a list to take back still opens, and lists its cut-off crews. So does data from when each crew had one job, with the same routes, wristbands and record.
+- Speed. At the limits of 60 zones, 200 gates and 200 crews of five jobs each, with 1,000 wristbands to take back, a forecast or a closure took under a second on each of four layouts. A script fails if that takes two, or if any query takes three times as long as a forecast.
 
 ## Reading the code
-Start with src/route.stet, which says what a route is, and src/planner.stet, which finds one. src/state.stet has the saved data and its rules, and src/valid_state.stet what's true of it after every change. src/take_backs.stet keeps the list to take back. src/access.stet says who may see what, and src/privacy.stet proves that crews are kept apart. The screens are in site/src/.
+Start with src/route.stet, which says what a route is, src/jobs.stet, which says what several need together, and src/planner.stet, which finds one. src/better_order.stet tries the orders. src/state.stet has the saved data and its rules, and src/valid_state.stet what's true of it after every change. src/take_backs.stet keeps the list to take back. src/access.stet says who may see what, and src/privacy.stet proves that crews are kept apart. The screens are in site/src/.
 
-The page uses Stet's look, data tables, zoomable, dialogs, toasts, menus and comboboxes. It leaves out extra/panes, since the map's panel has to move below the map on a phone, and extra/gestures, which pans a whole canvas, where Arrange drags one zone.
+The page uses Stet's look, data tables, sortable, zoomable, tabs, dialogs, toasts, menus and comboboxes. It leaves out extra/panes, since the map's panel has to move below the map on a phone, and extra/gestures, which pans a whole canvas, where Arrange drags one zone.
 
 ## Putting it online
 Stet's pages are experimental, and `stet doc KNOWN.pages` lists their known bugs.
