@@ -26,7 +26,6 @@ The proofs take Stet's word for its store and its sign-in, and end at the reply,
 - After every change, each job's saved route leads from its crew's start to the job and back. It uses no closed gate, no one-way gate the wrong way, and no zone that's off limits to that crew. This covers any mutation that's added later.
 - After every change, no other such route adds less score to the zones of the jobs before it. That rests on the planner's check of its own answer, below.
 - A job is only saved as unreachable if there's no such route at all.
-- A crew is saved with the jobs that were entered, in their order.
 - If a better order is taken, the crew gets just the order, the score, and the zones gained and lost that the organizer saw, and that score is lower. That no other order is lower still is only tested.
 - No gate, job or person is left with a zone or a crew that has been deleted. This leaves out a crew's own off-limits zones.
 

@@ -68,14 +68,14 @@ fieldset[name=code] { display: contents }
 
 .control-room aside { --gap: 0.75rem }
 .control-room aside > :is(header, h3) { margin: 0 }
-.panel-header { display: flex; gap: 0.5rem; align-items: start; justify-content: space-between }
+.panel-header { display: flex; flex-wrap: nowrap; gap: 0.5rem; align-items: start; justify-content: space-between }
 .panel-header h2 { font-size: 1.25rem; overflow-wrap: anywhere }
 
 /* A crew's directions and its map */
 
 .pass { display: grid; grid-template-columns: repeat(2, minmax(0, 1fr)); gap: 1.25rem; align-items: start }
 /* The tabs wrap, so that no job is out of sight on a phone. */
-.job-tabs { flex-wrap: wrap }
+.job-tabs { flex-wrap: wrap; row-gap: 0 }
 .job-tabs [role=tab] { flex: 0 1 auto; white-space: normal; overflow-wrap: anywhere }
 
 .route-map { max-height: 28rem }
@@ -89,6 +89,7 @@ fieldset[name=code] { display: contents }
 
 .hand-out, .order-offer { display: flex; flex-wrap: wrap; gap: 0.5rem 1rem; align-items: center }
 :is(.hand-out, .order-offer) p { flex: 1 1 14rem }
+.order-offer { justify-content: space-between }
 .sheet-of-bands { display: grid; grid-template-columns: repeat(auto-fill, minmax(min(100%, 34rem), 1fr)); gap: 0.75rem }
 
 @media print {

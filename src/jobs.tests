@@ -1,9 +1,10 @@
 // A crew with several jobs. The routes and scores here were worked out by hand.
+import calls { Seen }
 import test_tabs { becomes_true, BrowserTab, css }
 import server/scenarios { TestClient }
 import ./closures { switch_gate }
 import ./main { play }
-import ./sample { crew_named, sample_festival, set_jobs }
+import ./sample { crew_named, sample_festival, set_jobs, zone_named }
 import ./take_backs
 import ./wristbands { crew_member, hand_out }
 
@@ -30,6 +31,7 @@ test "a medic sees one wristband, chooses each job, and is sent no other zone or
     admin = sample_festival()
     set_jobs(admin, "Medics", ["Main Stage", "Arena"])
     expect crew_named(admin, "Medics").score == 20
+    expect open_crew(admin, "Medics").count(css(".order-offer")) == 0
 
     mo = crew_member(admin, "mo", "Medics")
     phone = mo.open_tab("/")
@@ -153,5 +155,19 @@ test "the organizers' map draws the route of the job that's chosen" with scenari
 
     tab.click(css("[role=tab]", text: "Arena"))
     expect tab.count(css(".lane.way-out")) == 2
+  })
+}
+
+test "a start that's off limits is given once as the reason for all of a crew's jobs"
+    with scenarios, test_tabs {
+  play(() => {
+    admin = sample_festival()
+    set_jobs(admin, "Medics", ["Main Stage", "Arena"])
+    forecast = admin.send(Server.closures.forecast(:zone(zone_named(admin, "Crew Camp").id)))
+      else panic("it exists")
+    _ = admin.send(Server.closures.switch(Seen.of(forecast.decision)))
+    tab = admin.open_tab("/map?crew={crew_named(admin, "Medics").id}")
+    expect tab.texts(css("aside .alert"))
+      == ["Cut off. Crew Camp, where the crew starts, is off limits."]
   })
 }

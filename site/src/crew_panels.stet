@@ -3,7 +3,7 @@ import icons { Icon }
 import ../../src/advice
 import ../../src/festival { Overview, ShownCrew, ShownZone }
 import ./job_parts {
-  is_cut_off, is_partly_cut_off, job_to_show, JobTabs, unreachable_jobs, why_unreachable,
+  is_cut_off, is_partly_cut_off, job_to_show, JobTabs, unreachable_jobs, problems_of,
 }
 import ./parts { PanelHeader, zone_name, zone_names, ZoneBadges }
 
@@ -61,15 +61,15 @@ view CrewLinks(crews: [ShownCrew], overview: Overview) {
 pub view CrewPanel(crew: ShownCrew, edit job: Int?, overview: Overview, on.close) {
   live start = zone_name(overview.zones, crew.details.start)
   live shown = job_to_show(crew, @job)
-  live stuck = unreachable_jobs(crew)
+  live problems = problems_of(crew, overview.zones)
 
   <PanelHeader title={crew.details.name} on.close={on.close()}>
     "From {@start} to {zone_names(overview.zones, crew.details.jobs)}, and back"
   </PanelHeader>
-  if not @stuck.is_empty() {
+  if not @problems.is_empty() {
     <p class="alert danger">
       if is_cut_off(crew) { "Cut off. " } else { "Partly cut off. " }
-      {@stuck.map(it => why_unreachable(it, crew, overview.zones)).join(" ")}
+      {@problems.join(" ")}
     </p>
     <Remedies crew={crew} zones={overview.zones}/>
   }

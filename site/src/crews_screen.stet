@@ -6,7 +6,7 @@ import ../../src/festival { Overview, ShownCrew }
 import ../../src/take_backs
 import ./band_notices { Standing, standing_of }
 import ./crew_forms { NewCrewDialog }
-import ./job_parts { is_partly_cut_off, unreachable_jobs, why_unreachable }
+import ./job_parts { is_partly_cut_off, problems_of }
 import ./parts { zone_names, ZoneBadges }
 import ./shell { Shell }
 import ./take_back_parts { TakeBackLink }
@@ -32,7 +32,7 @@ fn row_for(crew: ShownCrew, overview: Overview) -> CrewRow {
     work: zone_names(overview.zones, crew.details.jobs),
     zone_ids: crew.wristband,
     zone_names: zone_names(overview.zones, crew.wristband),
-    problems: unreachable_jobs(crew).map(job => why_unreachable(job, crew, overview.zones)),
+    problems: problems_of(crew, overview.zones),
     score: crew.score,
     standing: standing_of(crew),
     is_partly_cut_off: is_partly_cut_off(crew),

@@ -33,6 +33,17 @@ pub fn why_unreachable(job: PlannedJob, crew: ShownCrew, zones: [ShownZone]) -> 
   }
 }
 
+// A start that's off limits is the reason for every job, and is only given once.
+pub fn problems_of(crew: ShownCrew, zones: [ShownZone]) -> List<Text> {
+  var reasons = List<Text>()
+  for job in unreachable_jobs(crew) {
+    reason = why_unreachable(job, crew, zones)
+    if not reasons.has(reason) { reasons.push(reason) }
+  }
+
+  reasons
+}
+
 // Every job that can't be reached, whichever one is chosen.
 pub view UnreachableJobs(crew: ShownCrew, zones: [ShownZone]) {
   live stuck = unreachable_jobs(crew)
