@@ -105,6 +105,8 @@ pub fn Crew.band_status(self, grounds: Grounds) -> BandStatus {
   if @is_cut_off() { return :to_take_back }
   needed = @printed_wristband(grounds)
   (change, renames) = (band_change(worn, needed), renames_between(worn, needed))
+  prove (change.gains.is_empty() and change.loses.is_empty()) == has_just(worn, @wristband())
+  prove if has_just(worn, @wristband()) { renames.is_empty() == has_names_of(worn, grounds) }
   if change.gains.is_empty() and change.loses.is_empty() and renames.is_empty() { return :current }
   :out_of_date(Swap { change, renames })
 }
@@ -127,10 +129,20 @@ pub fn band_change(before: [Printed], after: [Printed]) -> BandChange {
 }
 
 fn only_on_first(first: [Printed], second: [Printed]) -> List<Text> {
+  claim result.is_empty() == every zone in first {
+    any other in second { other.id == zone.id }
+  }
+
   first.filter(zone => not second.any(other => other.id == zone.id)).map(zone => zone.name)
 }
 
 fn renames_between(before: [Printed], after: [Printed]) -> List<Rename> {
+  claim result.is_empty() == every was in before {
+    if after.first_where(zone => zone.id == was.id) is some(now) {
+      as_read(was.name) == as_read(now.name)
+    }
+  }
+
   before.filter_map(was => {
     now = try after.first_where(zone => zone.id == was.id)
     if are_alike(was.name, now.name) { none } else { Rename { printed: was.name, today: now.name } }
