@@ -191,6 +191,7 @@ pub fn losses_in(effects: [Effect]) -> List<Loss> {
 // After an edit of the crew, its jobs may be other ones. A new one counts as lost if it's
 // unreachable, and otherwise as rerouted.
 pub fn effect_on(crew_id: CrewId, before: Crew, after: Crew, grounds: Grounds) -> Effect? {
+  claim (result?.kind == :cut_off) == (not before.is_cut_off() and after.is_cut_off())
   claim if result is some(effect) { effect.crew_id == crew_id and effect.crew == after.name }
   claim if after.has_jobs_of(before) {
     every loss: Loss {
