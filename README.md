@@ -67,7 +67,7 @@ The proofs take Stet's word for its store and its sign-in, and end at the reply,
 - Everything on the screens, the accounts, stale screens, lost replies and restarts. Closing a gate, and making it one-way, are each raced against eight kinds of change by another organizer, in both orders and at once. So is marking a wristband as taken back, against five, and taking an offer against a closure.
 - That no zone hides a gate's marker, on three maps of 30 zones and 45 gates. On a far fuller map, markers can cover each other or a zone's edge, and the Gates screen still leads to each.
 - That data which was saved before there was a list to take back still opens, and lists its cut-off crews. So does data from when each crew had one job, with the same routes, wristbands and record.
-- Speed. At the limits of 60 zones, 200 gates and 200 crews of five jobs each, with 1,000 wristbands to take back, a forecast or a closure took under a second on each of four layouts. A script fails if that takes two, or if any query takes three times as long as a forecast.
+- Speed. At the limits of 60 zones, 200 gates and 200 crews of five jobs each, with 1,000 wristbands to take back, a forecast or a closure took about a second, and at most 1.6, on four layouts. A script fails if that takes two, or if any query takes three times as long as a forecast.
 
 ## Reading the code
 Start with src/route.stet, which says what a route is, src/jobs.stet, which says what several need together, and src/planner.stet, which finds one. src/better_order.stet tries the orders. src/state.stet has the saved data and its rules, and src/valid_state.stet what's true of it after every change. src/take_backs.stet keeps the list to take back. src/access.stet says who may see what, and src/privacy.stet proves that crews are kept apart. The screens are in site/src/.
