@@ -1,8 +1,7 @@
 # Notes
 
 ## Open questions
-- **Does a job that's moved to another zone keep its last route, for breaking ties?** It does, as a crew's one job always has. A job in a new zone counts as moved if it takes the place in the list of one that the same edit removes. Any other new job has no last route.
-- **Should a closure be refused if it loses the jobs that were shown, but they've since become all that a crew can reach?** It is, and the other way round too, since an organizer has to see who will be cut off.
+- **Should a ticked gate that another organizer has switched keep its tick?** It does, since the ticket only says that a deleted gate loses its own. So trying again can undo that organizer's switch, once this one has been told and shown the new forecast.
 
 ## Rules that must always hold
 - A wristband lists exactly the zones on the routes of its crew's reachable jobs, and every other job is reported as unreachable. One that's shown as current names exactly those zones, as they're called today.
@@ -13,7 +12,9 @@
 - No job has another route that adds less score to the zones of the jobs before it.
 - Only organizers change gates, zones and crews, or say who is in a crew.
 - A crew member sees only their own crew's wristband and routes. Someone who isn't in a crew sees none.
-- An organizer sees every job that will be lost, and who will be cut off, before a gate closes, or is made one-way, turned or moved.
+- An organizer sees every job that will be lost, and who will be cut off, before a gate closes, alone or with others, or is made one-way, turned or moved.
+- Ticked gates change together or not at all, and no other gate changes.
+- No crew is ever shown a route or a wristband for a site on which only some of the ticked gates have changed.
 
 Who may do what:
 - **A visitor** can sign in or create an account, and nothing else.
@@ -30,12 +31,19 @@ Who may do what:
 - A crew isn't added or saved while "Off limits to this crew" holds anything but spaces. The box says to pick a zone or clear it, and all that was entered stays.
 - Editing a crew gives no warning that a job will be unreachable. The edit is saved, and the crew's screen then says so at once.
 - Jobs are planned in their order. Of routes that add the same score, a job gets the one that adds the fewest zones to the wristband that the crew wears, then to that job's own last route, and then the one with the fewest zones. Each count leaves out the zones of the jobs before it. Within its zones and theirs, each way takes the fewest gates. An unreachable job has no last route.
+- A job that's moved to another zone keeps its last route. A job in a new zone counts as moved if it takes the place in the list of one that the same edit removes. Any other new job has no last route.
 - An unreachable job is shown with its reason, without being chosen, and adds no zones. A crew that can reach only some of its jobs is "Partly cut off". Its wristband is printed, handed out and swapped like any other, and isn't on the list to take back.
 - If another order of its jobs would score lower, a crew's screen offers organizers the lowest. Of orders that tie, that's the one whose first job stands earliest in today's list, then its second, and so on. The zones that it gains and loses are counted from today's routes, whatever the crew wears.
 - Taking that offer goes in the record of activity. It's refused if the offer's order, score or zones have changed since the organizer looked, or it has gone. The app never reorders jobs by itself.
 - The map's warnings, the forecasts, the record of activity and the advice go by job. A forecast names each job that would be lost, and says whether that cuts its crew off or only partly.
 - When a cheaper route opens, a crew is moved to it at once, even if that means swapping its wristband.
 - Closing or opening a gate or a zone is refused if someone else has switched it meanwhile, or if it would lose other jobs or cut off other crews than the organizer was shown. They can press again. Renaming a crew or a zone, or reordering jobs, doesn't make them other ones.
+- A closure is also refused if it loses the jobs that were shown, but they've since become all that a crew can reach, or the other way round.
+- On the Gates screen, an organizer can tick any number of gates, and close them all or open them all. The screen names every ticked gate. Ticks stay through searching, filtering, sorting and paging, until they're cleared, the change is made or the organizer leaves the screen. A deleted gate loses its tick.
+- A ticked gate that's already as wanted is left alone. If they all are, that action isn't offered, and the server refuses it.
+- Closing or opening the ticked gates first shows one forecast for them all, which the organizer confirms. Crews then go straight from their old routes to those for the site with all of them changed.
+- That change is refused as a single gate's is, and if someone else has switched or deleted any ticked gate since the organizer looked. That includes one that would be left alone, or that has been switched back. The ticks stay, so they can try again.
+- It gets one entry in the record of activity, which names the gates that changed in alphabetical order. As in the table, that ignores case and accents, and puts Gate 2 before Gate 10.
 - Editing a gate warns of the jobs that it would lose, and is refused in the same way if that has changed.
 - A gate that's on a route has to be closed before it's deleted. A zone can't be deleted while it has gates, or a crew starts or has a job there. Deleting it lifts any crew's bar on it, so a new zone of the same name is open to all.
 - A person is in one crew at most. Adding them to another moves them.
