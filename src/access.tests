@@ -13,6 +13,7 @@ import ./main { play }
 import ./people { id_of, invited }
 import ./plain_festival { small_festival }
 import ./sample { crew_named, sample_festival, zone_named }
+import ./several_gates { GateSetting }
 import ./take_backs { Listed }
 import ./wristbands { crew_member, look_at_band }
 import ./zones { ZoneDetails }
@@ -31,10 +32,12 @@ test "each route keeps users apart" with scenarios {
 fn try_edits(outsider: TestClient) {
   gate = GateDetails { name: "Hatch", from: 1, to: 2, is_one_way: false }
   zone = ZoneDetails { name: "Crew Camp", score: 0 }
+  ticked = GateSetting { id: 7, is_closed: false, switch_count: 0 }
   entry = Listed { id: "1", wearer: "Medics", crew: "Medics", reason: :cut_off, zones: [] }
   _ = outsider.post_call(Server.gates.add(gate))
   _ = outsider.post_call(Server.gates.update(7, Seen.of([]), Edit.of(gate, gate)))
   _ = outsider.post_call(Server.gates.delete(7, Seen.of(gate)))
+  _ = outsider.post_call(Server.several_gates.switch(Seen.of([ticked]), true, Seen.of([])))
   _ = outsider.post_call(Server.sample.load())
   _ = outsider.post_call(Server.zones.update(1, Edit.of(zone, zone)))
   _ = outsider.post_call(Server.take_backs.mark(Seen.of(entry)))
@@ -202,6 +205,7 @@ fn set_up_users(name: Str) -> Customer {
       "/_calls/people/*", "/_calls/zones/*", "/_calls/gates/*", "/_calls/crews/*",
       "/_calls/closures/*", "/_calls/activity/*", "/_calls/advice/*", "/_calls/sample/*",
       "/_calls/festival/*", "/_calls/take_backs/*", "/_calls/better_order/*",
+      "/_calls/several_gates/*",
     ],
     refused: [
       (copy user, only_for_organizers),

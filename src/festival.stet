@@ -8,6 +8,7 @@ import ./entries { as_read }
 import ./grounds { GateId, Grounds, Name, Score, Spot, ZoneId }
 import ./jobs { is_needed, PlannedJob, score_of, total_score }
 import ./roles
+import ./several_gates { GateSetting, settings_of }
 import ./state { State }
 
 pub data ShownZone {
@@ -67,7 +68,13 @@ pub spec fn ShownCrew.is_true_of(self, crew: Crew, grounds: Grounds) -> Bool {
         and has_names_of(worn, grounds))
 }
 
-pub data Overview { zones: List<ShownZone>, gates: List<ShownGate>, crews: List<ShownCrew> }
+// `settings` is apart from `gates`, since crews are sent those too.
+pub data Overview {
+  zones: List<ShownZone>,
+  gates: List<ShownGate>,
+  settings: List<GateSetting>,
+  crews: List<ShownCrew>,
+}
 
 export query overview(staff: Staff, db: State) -> Overview {
   // Organizers are sent every crew, as it's saved.
@@ -81,7 +88,8 @@ export query overview(staff: Staff, db: State) -> Overview {
 
   grounds = access.grounds(db, staff)
   crews = access.crews(db, staff).map((id, crew) => shown_crew(id, crew, grounds))
-  Overview { zones: shown_zones(grounds), gates: shown_gates(grounds), crews }
+  settings = settings_of(grounds, grounds.gates.keys())
+  Overview { zones: shown_zones(grounds), gates: shown_gates(grounds), settings, crews }
 }
 
 // Deletes everything but the accounts, as after trying the sample. `seen` is the id of the newest

@@ -13,6 +13,7 @@ import ./gates
 import ./people
 import ./reset
 import ./sample
+import ./several_gates
 import ./state { database }
 import ./take_backs
 import ./wristbands
@@ -38,6 +39,7 @@ pub fn add(edit router: backend.Router) {
   people.add_routes(edit router)
   reset.add_routes(edit router)
   sample.add_routes(edit router)
+  several_gates.add_routes(edit router)
   take_backs.add_routes(edit router)
   wristbands.add_routes(edit router)
   zones.add_routes(edit router)

@@ -132,11 +132,13 @@ def try_out(layout, share_one_way):
     move_about(site, 1000)
     crew, spare = site["crews"][0], site["gates"][-1]
     details = {part: spare[part] for part in ["name", "from", "to", "is_one_way"]}
+    twenty = [gate["id"] for gate in site["gates"][-20:]]
     arguments = {
         "advice/remedies": {"crew_id": crew["id"], "work": crew["jobs"][0]["work"]},
         "better_order/offer": {"crew_id": crew["id"]},
         "closures/forecast": {"barrier": {"gate": spare["id"]}},
         "gates/forecast": {"id": spare["id"], "details": details},
+        "several_gates/forecast": {"ids": twenty, "is_closed": True},
         "take_backs/strays": {"zone_id": site["zones"][-1]["id"]},
         "zones/swaps_if_renamed": {"id": crew["wristband"][0], "name": "Main Field"},
     }
