@@ -1,4 +1,5 @@
 import calls { Edit }
+import test_tabs { BrowserTab, css, wait }
 import server/scenarios { anonymous, Reply, TestClient }
 import ./account { signed_in }
 import ./closures { look_at, switch_gate }
@@ -203,5 +204,69 @@ test "case 7: a medic is refused both closing and opening several gates" with sc
     expect mo.send(Server.several_gates.forecast(press.ticked.map(it => it.id), is_closed)) fails e
       and e.kind is :forbidden
     expect everything(admin) == before
+  })
+}
+
+// ## Through the page
+
+fn tick(tab: BrowserTab, gates: [Str]) {
+  for gate in gates { tab.click("Tick {gate}") }
+}
+
+fn named_as_ticked(tab: BrowserTab) -> List<Text> { tab.texts(css(".ticked-gates li")) }
+
+fn search(tab: BrowserTab, words: Str) {
+  tab.type(css("input[type=search]"), words)
+  wait(1s)
+}
+
+test "ticks stay through searching, filtering, sorting and paging, and are cleared together"
+    with scenarios, test_tabs {
+  play(() => {
+    admin = sample_festival()
+    ShownGate { from, to, .. } = gate_named(admin, "Pit Steps")
+    for n in 1..=12 {
+      spare = GateDetails { name: Name("Zip {n}"), from, to, is_one_way: true }
+      _ = admin.send(Server.gates.add(spare))
+    }
+
+    tab = admin.open_tab("/gates")
+    tick(tab, ["Zip 2", "Camp Gate", "Turnstile"])
+    tab.click("Next page")
+    expect not tab.is_visible("Tick Zip 2")
+    tick(tab, ["Zip 10"])
+    search(tab, "Vault")
+    tick(tab, ["Vault Door"])
+    search(tab, "")
+    tab.click(css("th button", text: "Crews using it"))
+    tab.click(css("button:not(th *)", text: "Status"))
+    tab.click(css("label:has([type=checkbox])", text: "Closed 1"))
+    tab.press("escape")
+    expect tab.texts(css(".row-link")) == ["Yard Gate"]
+    tick(tab, ["Yard Gate"])
+    tab.click("Reset")
+    tab.click(css("th button", text: "Gate"))
+    tab.click("Tick Turnstile")
+    expect named_as_ticked(tab) == ["Camp Gate", "Vault Door", "Yard Gate", "Zip 2", "Zip 10"]
+    expect tab.is_visible("5 gates ticked") and tab.count(css(".tick :checked")) == 4
+
+    tab.click("Clear ticks")
+    expect tab.count(css(".ticked-gates, .tick :checked")) == 0
+    tab.click("Next page")
+    expect not tab.is_checked("Tick Zip 10")
+  })
+}
+
+test "a deleted gate loses its tick" with scenarios, test_tabs {
+  play(() => {
+    admin = sample_festival()
+    tab = invited("olu", :organizer).0.open_tab("/gates")
+    tick(tab, ["Pit Steps", "Checkpoint"])
+    delete_gate(admin, "Checkpoint")
+    wait(2s)
+    expect named_as_ticked(tab) == ["Pit Steps"] and tab.is_visible("1 gate ticked")
+    delete_gate(admin, "Pit Steps")
+    wait(2s)
+    expect tab.count(css(".ticked-gates")) == 0
   })
 }

@@ -2,12 +2,14 @@
 import fields
 import icons { Icon }
 import extra/data_table { column, DataTable }
+import extra/data_table/selection
 import ../../src/advice { Lifeline }
 import ../../src/festival { Overview, ShownGate }
 import ./gate_forms { NewGateDialog }
 import ./map { uses_gate }
 import ./parts { joins, zone_names }
 import ./shell { Shell }
+import ./ticked_gates { TickedGates }
 
 data GateRow {
   id: Int,
@@ -69,11 +71,16 @@ view GatesScreen() at "/gates" in Shell {
   live table = data_table.table(@rows, row => "{row.id}", @columns, default_sort: "name")
   var is_adding = false
 
+  // The table's own selection won't do, since a search or a filter clears it.
+  var ticks = selection.empty<Int>()
+
   <title>"Gates"</title>
   <header>
     <hgroup>
       <h1>"Gates"</h1>
-      <p>"Choose a gate to close it, open it or change it."</p>
+      <p>
+        "Choose a gate to close it, open it or change it. Tick several to close or open them together."
+      </p>
     </hgroup>
     <button class="primary" disabled={@overview.zones.size < 2} on.click={@is_adding = true}>
       <Icon name={icons.plus}/>"Add gate"
@@ -82,7 +89,17 @@ view GatesScreen() at "/gates" in Shell {
   <DataTable table={@table} label="Gates" empty="There are no gates yet. Each joins two zones.">
     view cell(row, field) {
       match field {
-        "name" => <a class="row-link" href="/map?gate={row.id}">{row.name}</a>
+        "name" => {
+          <label class="tick">
+            <input
+              type="checkbox"
+              aria-label="Tick {row.name}"
+              checked={@ticks.picked.has("{row.id}")}
+              on.change={@ticks.set([("{row.id}", row.id)], checked)}
+            />
+          </label>
+          <a class="row-link" href="/map?gate={row.id}">{row.name}</a>
+        }
         "status" => <span
           class="status"
           class.danger={row.is_closed}
@@ -94,6 +111,11 @@ view GatesScreen() at "/gates" in Shell {
       }
     }
   </DataTable>
+  <TickedGates
+    ids={@ticks.picked.values()}
+    overview={@overview}
+    on.clear={@ticks = selection.empty()}
+  />
   if @is_adding {
     <NewGateDialog zones={@overview.zones} on.close={@is_adding = false}/>
   }
