@@ -1,7 +1,7 @@
 // The button that shuts or opens a gate or a zone, with a forecast of what that would do.
 import calls
 import ../../src/closures { Barrier, Forecast }
-import ./effects { announce, EffectList }
+import ./effects { announce, EffectList, Outlook }
 
 table Move   | button: Str       | question: Str               | outcome: Str {
   close_gate | "Close gate"      | "If you close it"           | "is closed"
@@ -30,21 +30,10 @@ pub view BarrierSwitch(barrier: Barrier, name: Str) {
 view Offer(forecast: Forecast, name: Str) {
   live decision = calls.deciding_on(forecast.decision)
   live move = move_for(forecast.decision.barrier, forecast.decision.is_shut)
-  live stranded = forecast.effects.count(effect => effect.kind is :cut_off)
-  live hindered = forecast.effects.count(effect => effect.kind is :partly_cut_off)
   live loses_jobs = not forecast.decision.losses.is_empty()
-  live rescued = forecast.effects.count(effect => effect.kind is :reconnected)
 
   <h3>{@move.question}</h3>
-  if @loses_jobs {
-    <p class="alert danger">{warning(@stranded, @hindered)}</p>
-  } else if @rescued > 0 {
-    <p class="alert success">"{@rescued.with_noun("crew", "crews")} will be back on a route."</p>
-  } else if forecast.effects.is_empty() {
-    <p class="alert success">"No route will change."</p>
-  } else {
-    <p class="alert success">"Nobody will be cut off."</p>
-  }
+  <Outlook effects={forecast.effects}/>
   <button
     class={if @loses_jobs { "danger" } else { "primary" }}
     style.width="100%"
@@ -56,19 +45,4 @@ view Offer(forecast: Forecast, name: Str) {
     {@move.button}
   </button>
   <EffectList effects={forecast.effects}/>
-}
-
-fn warning(stranded: Int, hindered: Int) -> Text {
-  var parts = List<Text>()
-  if stranded > 0 {
-    parts.push("{stranded.with_noun("crew", "crews")} will be cut off.")
-  }
-
-  if hindered > 0 {
-    parts.push(
-      "{hindered.with_noun("crew will lose some of its", "crews will lose some of their")} jobs."
-    )
-  }
-
-  parts.join(" ")
 }

@@ -18,6 +18,38 @@ table wording(kind: EffectKind) -> Wording {
   :reconnected    => :reconnected
 }
 
+// What a forecast comes to, in a line.
+pub view Outlook(effects: [Effect]) {
+  live stranded = effects.count(effect => effect.kind is :cut_off)
+  live hindered = effects.count(effect => effect.kind is :partly_cut_off)
+  live rescued = effects.count(effect => effect.kind is :reconnected)
+
+  if effects.any(is_a_loss) {
+    <p class="alert danger">{warning(@stranded, @hindered)}</p>
+  } else if @rescued > 0 {
+    <p class="alert success">"{@rescued.with_noun("crew", "crews")} will be back on a route."</p>
+  } else if effects.is_empty() {
+    <p class="alert success">"No route will change."</p>
+  } else {
+    <p class="alert success">"Nobody will be cut off."</p>
+  }
+}
+
+fn warning(stranded: Int, hindered: Int) -> Text {
+  var parts = List<Text>()
+  if stranded > 0 {
+    parts.push("{stranded.with_noun("crew", "crews")} will be cut off.")
+  }
+
+  if hindered > 0 {
+    parts.push(
+      "{hindered.with_noun("crew will lose some of its", "crews will lose some of their")} jobs."
+    )
+  }
+
+  parts.join(" ")
+}
+
 pub view EffectList(effects: [Effect]) {
   <ul class="effects">
     for effect in effects.sorted_by(it => (Int(wording(it.kind)), it.crew.lower_ascii())) {

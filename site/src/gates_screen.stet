@@ -111,11 +111,14 @@ view GatesScreen() at "/gates" in Shell {
       }
     }
   </DataTable>
-  <TickedGates
-    ids={@ticks.picked.values()}
-    overview={@overview}
-    on.clear={@ticks = selection.empty()}
-  />
+  // It starts over once the ticks are cleared, so a change to an earlier one holds nothing up.
+  if not @ticks.picked.is_empty() {
+    <TickedGates
+      ids={@ticks.picked.values()}
+      overview={@overview}
+      on.clear={@ticks = selection.empty()}
+    />
+  }
   if @is_adding {
     <NewGateDialog zones={@overview.zones} on.close={@is_adding = false}/>
   }

@@ -4,3 +4,6 @@
 .ticked-gates { display: flex; flex-wrap: wrap; gap: 0.5rem 0.75rem; align-items: center; padding: 0.75rem 1rem; box-shadow: 0 0.25rem 1.5rem #0003 }
 .ticked-gates ul { flex: 1 1 12rem; max-height: min(5.5rem, 15dvh); overflow-y: auto }
 .ticked-gates .badge { white-space: normal; overflow-wrap: anywhere }
+
+/* A long forecast scrolls by itself, so that the buttons stay in reach. */
+.joint-forecast { --gap: 0.75rem; max-height: 55dvh; overflow-y: auto; overflow-wrap: anywhere }
