@@ -26,6 +26,8 @@ type Change =
   | add_gate
   | edit_gate
   | switch_gate
+  | close_gates
+  | open_gates
   | delete_gate
   | add_crew
   | edit_crew
@@ -73,6 +75,12 @@ fn make(
     :add_gate => festival.add_gate(zone, other, is_one_way)
     :edit_gate => return festival.edit_gate(try gate, zone, is_one_way)
     :switch_gate => return festival.switch(:gate(try gate))
+    :close_gates | :open_gates => {
+      var ticked = copy gates
+      rng.shuffle(edit ticked)
+      ticked.truncate(2 + rng.below(if change is :close_gates { 2 } else { 8 }))
+      return festival.set_gates(ticked, change is :close_gates)
+    }
     :delete_gate => festival.delete_gate(try gate)
     :add_crew => _ = festival.add_crew(zone, jobs, barred)
     :edit_crew => festival.edit_crew(try crew, jobs, barred)

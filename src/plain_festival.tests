@@ -12,11 +12,13 @@ import ./grounds { Gate, GateId, Grounds, Name, Score, Spot, Zone, ZoneId }
 import ./jobs { PlannedJob }
 import ./rerouting { losses_in, Effect }
 import ./route { Step }
+import ./sample { look_at_gates }
 import ./take_backs { Reason }
 import ./wristbands { look_at_band }
 import ./zones { ZoneDetails }
 import ./people
 import ./festival
+import ./activity
 
 // `jobs` and `zones` are what the server last showed, once they'd been checked.
 pub data PlainCrew {
@@ -199,6 +201,23 @@ pub fn Festival.switch(edit self, barrier: Barrier) -> List<Effect> {
   }
 
   forecast.effects
+}
+
+// Closes them all or opens them all, and returns the forecast.
+pub fn Festival.set_gates(edit self, ids: [GateId], is_closed: Bool) -> List<Effect> {
+  press = look_at_gates(@admin, ids, is_closed)
+  changed = ids.filter(id => @grounds.gates[id].is_closed != is_closed)
+  expect press.post(@admin).status() == if changed.is_empty() { 400 } else { 200 }
+  for id in changed {
+    edit gate = @grounds.gates[id]
+    gate.is_closed = is_closed
+  }
+
+  if not changed.is_empty() {
+    expect @admin.send(Server.activity.newest(none)).entries[0].effects == press.forecast.effects
+  }
+
+  press.forecast.effects
 }
 
 // ## Crews

@@ -11,6 +11,7 @@ import ./gates { GateDetails }
 import ./main { play }
 import ./people { invited }
 import ./plain_festival { Festival }
+import ./sample { look_at_gates, Press }
 import ./wristbands { look_at_band }
 
 // Whether the closure and the rival's change were accepted, and how many crews are then cut off.
@@ -29,12 +30,18 @@ table Rival       | closure_first: Ending | rival_first: Ending {
 }
 
 // What both organizers had on their screens before either pressed.
-data Screen { site: Overview, direct: Seen<Decision>, detour: Seen<Decision>, yard: Seen<Decision> }
+data Screen {
+  site: Overview,
+  direct: Seen<Decision>,
+  detour: Seen<Decision>,
+  yard: Seen<Decision>,
+  direct_and_spare: Press,
+}
 
 fn set_up(admin: TestClient) -> Screen {
   var festival = Festival { admin }
   (camp, stage, yard) = (festival.add_zone(0), festival.add_zone(8), festival.add_zone(4))
-  for (from, to) in [(camp, stage), (camp, yard), (yard, stage)] {
+  for (from, to) in [(camp, stage), (camp, yard), (yard, stage), (camp, festival.add_zone(1))] {
     festival.add_gate(from, to, false)
   }
 
@@ -44,6 +51,7 @@ fn set_up(admin: TestClient) -> Screen {
     direct: look_at(admin, :gate(site.gates[0].id)),
     detour: look_at(admin, :gate(site.gates[1].id)),
     yard: look_at(admin, :zone(yard)),
+    direct_and_spare: look_at_gates(admin, [site.gates[3].id, site.gates[0].id], true),
     site,
   }
 }
@@ -61,13 +69,15 @@ fn make_one_way(organizer: TestClient, gate: ShownGate) -> Reply {
   organizer.post_call(Server.gates.update(gate.id, Seen.of([]), change))
 }
 
-// The first organizer closes the direct gate, or only the way back through it.
-type Closure = both_ways | way_back
+// The first organizer closes the direct gate, or only the way back through it, or ticks it along
+// with a spare one that leads nowhere.
+type Closure = both_ways | way_back | with_spare
 
 fn close(admin: TestClient, closure: Closure, screen: Screen) -> Reply {
   match closure {
     :both_ways => admin.post_call(Server.closures.switch(screen.direct))
     :way_back => make_one_way(admin, screen.site.gates[0])
+    :with_spare => screen.direct_and_spare.post(admin)
   }
 }
 
@@ -98,9 +108,10 @@ fn interfere(organizer: TestClient, rival: Rival, screen: Screen) -> Reply {
   }
 }
 
-fn ending(admin: TestClient, closing: Reply, rival: Reply) -> Ending {
+fn ending(admin: TestClient, closure: Closure, closing: Reply, rival: Reply) -> Ending {
   expect closing.status() is 200 | 400 and rival.status() is 200 | 400
-  crews = copy admin.send(Server.festival.overview()).crews
+  Overview { gates, crews, .. } = admin.send(Server.festival.overview())
+  expect gates.last()?.is_closed == (closure is :with_spare and closing.status() == 200)
   (
     closing.status() == 200,
     rival.status() == 200,
@@ -117,11 +128,11 @@ test "a closure and another organizer's change end as the rules say, in either o
     screen = set_up(admin)
     if is_closure_first {
       closing = close(admin, closure, screen)
-      expect ending(admin, closing, interfere(olu, rival, screen)) == closure_first
+      expect ending(admin, closure, closing, interfere(olu, rival, screen)) == closure_first
     } else {
       first = interfere(olu, rival, screen)
       closing = close(admin, closure, screen)
-      expect ending(admin, closing, first) == rival_first
+      expect ending(admin, closure, closing, first) == rival_first
     }
   })
 }
@@ -137,6 +148,6 @@ test "sent at once, they end as if one had come first" with scenarios {
       () => tasks.all(() => close(admin, closure, screen), () => interfere(olu, rival, screen)),
     )
 
-    expect [closure_first, rival_first].has(ending(admin, closing, other))
+    expect [closure_first, rival_first].has(ending(admin, closure, closing, other))
   })
 }

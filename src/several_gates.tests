@@ -1,6 +1,7 @@
 import calls { Edit }
+import tasks
 import test_tabs { BrowserTab, css, wait }
-import server/scenarios { anonymous, Reply, TestClient }
+import server/scenarios { anonymous, TestClient }
 import ./account { signed_in }
 import ./closures { look_at, switch_gate }
 import ./festival { ShownGate }
@@ -9,26 +10,8 @@ import ./grounds { Name, Score }
 import ./main { play }
 import ./people { invited }
 import ./plain_festival { Festival }
-import ./sample { crew_named, gate_named, sample_festival }
+import ./sample { crew_named, gate_named, look_at_gates, Press, sample_festival }
 import ./wristbands { crew_member, crews_shown_as, sample_with_wristbands }
-
-// What an organizer has on their screen when they press.
-pub data Press { ticked: List<GateSetting>, is_closed: Bool, forecast: JointForecast }
-
-pub fn look_at_gates(organizer: TestClient, ids: [GateId], is_closed: Bool) -> Press {
-  settings = copy organizer.send(Server.festival.overview()).settings
-  Press {
-    ticked: ids.filter_map(id => settings.first_where(it => it.id == id)),
-    is_closed,
-    forecast: organizer.send(Server.several_gates.forecast(ids, is_closed)),
-  }
-}
-
-pub fn Press.post(self, caller: TestClient) -> Reply {
-  caller.post_call(
-    Server.several_gates.switch(Seen.of(@ticked), @is_closed, Seen.of(@forecast.losses))
-  )
-}
 
 fn look_at_named(organizer: TestClient, names: [Str], is_closed: Bool) -> Press {
   look_at_gates(organizer, names.map(name => gate_named(organizer, name).id), is_closed)
@@ -204,6 +187,38 @@ test "case 7: a medic is refused both closing and opening several gates" with sc
     expect mo.send(Server.several_gates.forecast(press.ticked.map(it => it.id), is_closed)) fails e
       and e.kind is :forbidden
     expect everything(admin) == before
+  })
+}
+
+test "a crew that asks during the change is sent its old route or its new one" with scenarios {
+  play(() => {
+    admin = sample_with_wristbands()
+    ali = crew_member(admin, "ali", "Artist Liaison")
+    press = look_at_named(admin, ["Artists' Door", "Truck Ramp"], true)
+    (reply, scores) = simulate(
+      only: [],
+      () => tasks.all(
+        () => press.post(admin),
+        () => List.filled_by(4, _ => ali.send(Server.wristbands.mine())?.crew.score else -1),
+      ),
+    )
+
+    expect reply.status() == 200 and scores.all(score => score is 12 | 30)
+  })
+}
+
+test "after a crash during the change, all the gates have changed or none has" with scenarios {
+  play(() => {
+    admin = sample_with_wristbands()
+    press = look_at_named(admin, ["Artists' Door", "Truck Ramp"], true)
+    before = everything(admin)
+    reply = simulate(() => press.post(admin))
+    if reply.end is :status(200) or everything(admin) != before {
+      expect closed_gates(admin) == ["Artists' Door", "Truck Ramp", "Yard Gate"]
+      expect crew_named(admin, "Artist Liaison").score == 30
+      expect recorded(admin)[0] == "closed Artists' Door, Truck Ramp"
+      expect recorded(admin)[1..] == before.1
+    }
   })
 }
 
