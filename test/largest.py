@@ -1,6 +1,7 @@
 #!/usr/bin/env python3
 # Fills the built server to its limits, and checks that closing a gate and each query are still quick.
 # It takes the layouts to try. largest_more.sh has the others, so that the two can run side by side.
+# With --together, it times changes to several gates instead.
 import http.cookiejar, json, os, pathlib, random, re, subprocess, sys, time, urllib.error, urllib.request
 
 URL = os.environ["URL"]
@@ -132,7 +133,7 @@ def try_out(layout, share_one_way):
     move_about(site, 1000)
     crew, spare = site["crews"][0], site["gates"][-1]
     details = {part: spare[part] for part in ["name", "from", "to", "is_one_way"]}
-    twenty = [gate["id"] for gate in site["gates"][-20:]]
+    twenty = [gate["id"] for gate in site["gates"][4::10]]
     arguments = {
         "advice/remedies": {"crew_id": crew["id"], "work": crew["jobs"][0]["work"]},
         "better_order/offer": {"crew_id": crew["id"]},
@@ -169,7 +170,32 @@ def try_out(layout, share_one_way):
             timed("better_order/accept", crew_id=other["id"], seen=offer)
     timed("take_backs/mark", seen=call("take_backs/list")[-1])
     timed("crews/delete", id=crew["id"], seen=crew["details"])
-    call("festival/clear", seen=call("activity/newest")["entries"][0]["id"])
+
+
+# Closes the gates together and opens them again, and returns how long those two changes took.
+def there_and_back(ids):
+    print(f"{len(ids)} together")
+    seconds = 0
+    for is_closed in [True, False]:
+        ticked = [gate for gate in call("festival/overview")["settings"] if gate["id"] in ids]
+        forecast = timed("several_gates/forecast", ids=ids, is_closed=is_closed)
+        began = time.monotonic()
+        effects = timed("several_gates/switch", ticked=ticked, is_closed=is_closed, losses=forecast["losses"])
+        seconds += time.monotonic() - began
+        assert effects == forecast["effects"]
+    return seconds
+
+
+def try_together(layout, share_one_way):
+    print(layout.__name__)
+    fill(layout, share_one_way)
+    site = call("festival/overview")
+    hand_out_all(site)
+    ids = [gate["id"] for gate in site["gates"]]
+
+    # Twenty take about as long as one. A busy machine can hold up either, so there are three tries.
+    assert any(there_and_back(ids[4::10]) < 1.5 * there_and_back(ids[4:5]) for _ in range(3))
+    there_and_back(ids)
 
 
 settings = {**os.environ, "ADMIN_EMAIL": ADMIN["email"], "ADMIN_PASSWORD": ADMIN["password"]}
@@ -177,8 +203,10 @@ server = subprocess.Popen([os.environ["PROGRAM"]], env=settings, stderr=subproce
 try:
     wait_for_server()
     call("account/sign_in", **ADMIN)
-    for name in sys.argv[1:] or ["ring", "single_file"]:
-        try_out(*LAYOUTS[name])
+    trial = try_together if "--together" in sys.argv else try_out
+    for name in [word for word in sys.argv[1:] if word != "--together"] or ["ring", "single_file"]:
+        trial(*LAYOUTS[name])
+        call("festival/clear", seen=call("activity/newest")["entries"][0]["id"])
 finally:
     server.terminate()
     server.wait()
