@@ -111,6 +111,7 @@ view GatesScreen() at "/gates" in Shell {
       }
     }
   </DataTable>
+
   // It starts over once the ticks are cleared, so a change to an earlier one holds nothing up.
   if not @ticks.picked.is_empty() {
     <TickedGates
