@@ -2,7 +2,7 @@
 
 A festival planner. Organizers draw the site as zones with a sensitivity score, join them with one-way or two-way gates, and give each crew one to five jobs. The app finds each job's route in and back out, and from those the crew's one wristband.
 
-- **Organizers** see which jobs a closure would lose or reroute before they make it, which gates or zones would reconnect a job, whose wristbands need swapping or taking back, and who changed what. They can print the wristbands.
+- **Organizers** see which jobs a closure would lose or reroute before they make it, which gates or zones would reconnect a job, whose wristbands need swapping or taking back, and who changed what. They can tick several gates to close or open them in one change, and print the wristbands.
 - **Crew members** see their own wristband and jobs, with directions and a map for each, which change on their phone as gates close.
 
 Jobs are planned in their order, and each gets the route that adds the least score to those before it. If another order would score lower, the crew's screen offers it to organizers. Even the best order isn't promised to give the lowest possible score for all the jobs together, since no job takes a dearer route to save a later one more.
@@ -40,6 +40,8 @@ The proofs take Stet's word for its store and its sign-in, and end at the reply,
 **Closures**
 - A forecast for a gate or a zone names exactly the jobs that would be left with no route, and says of each whether its crew would lose them all.
 - If the switch is then accepted, the jobs that it loses and the crews that it cuts off are exactly those that were named, whatever other organizers have done meanwhile. It goes the way that the organizer meant, and nothing else opens or shuts.
+- A forecast for several gates likewise names exactly the jobs that would have no route once they had all changed. If the change is accepted, it loses just those jobs.
+- If it's accepted, every ticked gate was still there and stood as the organizer saw it, and each is now as wanted. One that was already so is untouched, as is every other gate and every zone. Every crew's routes are then those for the site with all the gates changed. That a refused change saves nothing, and that nobody reads one that's half made, rests on the store, and is tested.
 - An edit of a gate that's accepted likewise loses just the jobs that were named, and never opens or closes a gate. If nothing has changed in between, those are the jobs that its own forecast names. Deleting a gate loses no job.
 
 **Who may do what**
@@ -60,19 +62,20 @@ The proofs take Stet's word for its store and its sign-in, and end at the reply,
 - That the search always finds its route, how ties are broken, and that each way takes the fewest gates. These are compared with a slow model that tries every set of zones, on festivals of up to 9, with worn wristbands, last routes and earlier jobs. The search is also run on ones of up to 60.
 - That the order on offer has all of a crew's jobs, is the lowest, and wins its ties as it should. It's compared with planning every order, on random festivals.
 - That a valid change is accepted and saved as it was entered, and that a forecast is right about which jobs are rerouted or regained. A random day of changes to zones, gates, crews, people and wristbands is compared with that model after each step. So are the list to take back, its count, who a zone's panel names, and how many crews a rename makes swap.
+- That crews go straight from their old routes when several gates change, so that no route from part of the way breaks a tie, and that the record gets one entry, with the right names in order. A crew also asks for its route during such a change, and the server crashes during one.
 - That a change to one crew leaves no trace in another's saved row, and that a crew member learns nothing from a mutation or an organizer's query. Each is played in two worlds that differ in one secret.
 - That those four are the only queries open to a crew member, and that their open screen is sent nothing when another crew changes.
 - The lists of zones and gates that organizers are sent, the zones that a swap gains, loses and renames, and the advice on which gates matter and what would reconnect a job. That advice is compared with trying each change, on random festivals.
 - That names which read the same are refused, and that a second invitation replaces the first.
-- Everything on the screens, the accounts, stale screens, lost replies and restarts. Closing a gate, and making it one-way, are each raced against eight kinds of change by another organizer, in both orders and at once. So is marking a wristband as taken back, against five, and taking an offer against a closure.
+- Everything on the screens, the accounts, stale screens, lost replies and restarts. Closing a gate, closing it along with another, and making it one-way, are each raced against eight kinds of change by another organizer, in both orders and at once. So is marking a wristband as taken back, against five, and taking an offer against a closure.
 - That no zone hides a gate's marker, on three maps of 30 zones and 45 gates. On a far fuller map, markers can cover each other or a zone's edge, and the Gates screen still leads to each.
 - That data which was saved before there was a list to take back still opens, and lists its cut-off crews. So does data from when each crew had one job, with the same routes, wristbands and record.
-- Speed. At the limits of 60 zones, 200 gates and 200 crews of five jobs each, with 1,000 wristbands to take back, a forecast or a closure took about a second, and at most 1.6, on four layouts. A script fails if that takes two, or if any query takes three times as long as a forecast.
+- Speed. At the limits of 60 zones, 200 gates and 200 crews of five jobs each, with 1,000 wristbands to take back, a forecast or a closure took about a second, and at most 1.6, on four layouts. A script fails if that takes two, or if any query takes three times as long as a forecast. Changing twenty gates together, or all 200, took about as long as changing one, and a script fails if twenty take half as long again. The slowest was 2 seconds, for one gate or many, when opening them gave all 1,000 jobs their routes back.
 
 ## Reading the code
-Start with src/route.stet, which says what a route is, src/jobs.stet, which says what several need together, and src/planner.stet, which finds one. src/better_order.stet tries the orders. src/state.stet has the saved data and its rules, and src/valid_state.stet what's true of it after every change. src/take_backs.stet keeps the list to take back. src/access.stet says who may see what, and src/privacy.stet proves that crews are kept apart. The screens are in site/src/.
+Start with src/route.stet, which says what a route is, src/jobs.stet, which says what several need together, and src/planner.stet, which finds one. src/better_order.stet tries the orders. src/closures.stet switches one gate or zone, and src/several_gates.stet the gates that are ticked. src/state.stet has the saved data and its rules, and src/valid_state.stet what's true of it after every change. src/take_backs.stet keeps the list to take back. src/access.stet says who may see what, and src/privacy.stet proves that crews are kept apart. The screens are in site/src/.
 
-The page uses Stet's look, data tables, sortable, zoomable, tabs, dialogs, toasts, menus and comboboxes. It leaves out extra/panes, since the map's panel has to move below the map on a phone, and extra/gestures, which pans a whole canvas, where Arrange drags one zone.
+The page uses Stet's look, data tables, sortable, zoomable, tabs, dialogs, toasts, menus and comboboxes. It leaves out extra/panes, since the map's panel has to move below the map on a phone, and extra/gestures, which pans a whole canvas, where Arrange drags one zone. The Gates screen keeps its ticks in extra/data_table/selection, and not with the table's own `selectable`, which clears them at each search or filter.
 
 ## Putting it online
 Stet's pages are experimental, and `stet doc KNOWN.pages` lists their known bugs.

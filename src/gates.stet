@@ -1,4 +1,4 @@
-// Adding, editing and deleting gates. closures.stet closes and opens them.
+// Adding, editing and deleting gates. closures.stet and several_gates.stet close and open them.
 import calls { Edit, Seen }
 import server/backend { Staff, Tx }
 import ./access
@@ -53,7 +53,7 @@ export mutation update(
     every loss: Loss { losses.value.has(loss) == was_lost(old db, db, loss) }
   }
 
-  // Only closures.stet, which checks its forecast, opens or closes a gate.
+  // Only closures.stet and several_gates.stet, which check their forecasts, open or close a gate.
   claim if succeeds {
     every other: GateId {
       db.gates.row(other)?.is_closed == (old db).gates.row(other)?.is_closed
