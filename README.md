@@ -20,35 +20,37 @@ Open http://127.0.0.1:8081, sign in, and press **Load a sample festival**. Try c
     stet accept             # records the saved types, after they change
 
 ## What's proved
-The proofs take Stet's word for its store and its sign-in, and end at the reply, before the page draws it.
+The proofs cover the server, from a request to its reply, and take Stet's word for its store and its sign-in. They say what's true once a change is accepted. It's only tested that a valid change is accepted, that it's saved as it was entered, and that the screens show what they're sent.
 
 **Routes**
-- After every change, each job's saved route leads from its crew's start to the job and back. It uses no closed gate, no one-way gate the wrong way, and no zone that's off limits to that crew. This covers any mutation that's added later.
-- After every change, no other such route adds less score to the zones of the jobs before it. That rests on the planner's check of its own answer, below.
+- After every change, each job's saved route leads from its crew's start to the job and back. It uses no closed gate, no one-way gate the wrong way, and no zone that's off limits to that crew. This covers any kind of change that's added later.
+- No other such route would add less score to the zones of the jobs before it. That's checked each time a route is planned, and the check is proved.
 - A job is only saved as unreachable if there's no such route at all.
-- If a better order is taken, the crew gets just the order, the score, and the zones gained and lost that the organizer saw, and that score is lower. That no other order is lower still is only tested.
-- No gate, job or person is left with a zone or a crew that has been deleted. This leaves out a crew's own off-limits zones.
+- If an organizer takes a better order, the crew gets just the order, the score, and the zones gained and lost that they saw. That its score is lower is checked at each offer. That it keeps all the crew's jobs, and is the lowest order, is only tested.
+- No gate, start or job is left in a deleted zone, and nobody is left in a deleted crew.
 
 **Wristbands**
-- The wristband that a crew or an organizer is sent has exactly the zones that the routes of its reachable jobs visit, each once, and the score is theirs added up. Those include the start, each such job's zone and both sides of every gate on the way. Every other job is sent as unreachable. A crew that can reach none is cut off, and is sent no zones and no score.
-- Organizers are sent every crew, and everyone in a crew is sent theirs, with the name of each zone and gate on its routes.
-- A hand-out records just the zones that the organizer saw, which are those of the routes, by names that are alike to those they saw. That wristband is shown as current just when it has the zones that the routes need, each by a name that's alike to today's. Which names are alike is only tested.
-- A crew that wears a wristband is shown as current, to swap or to take back, and as the last just when it's cut off.
-- The list to take back has each cut-off crew that wears a wristband and each saved entry, with its zones as they were printed, and nothing else. Saving an entry for a deleted crew or a person isn't proved (see below).
-- Marking is only accepted for an entry that's on the list as the organizer saw it, and changes no other entry or crew.
+- A crew's wristband has exactly the zones on the routes of its reachable jobs, each once, and its score is theirs added up. Those include the start, each such job's zone and both sides of every gate on the way. Every other job is reported as unreachable. A crew that can reach none is cut off, and its wristband has no zones and no score.
+- Everyone in a crew is sent its wristband and routes, with the name of each zone and gate on them. Organizers are sent every crew's too, but that they get the right names is only tested.
+- Handing out a wristband records the zones that the organizer saw, and those are the ones that the routes need. That later changes leave this record alone is only tested.
+- A recorded wristband is shown as current exactly when it has just the zones that the routes need, under names that read the same as today's. Otherwise it's to swap, or to take back if the crew is cut off. Which names read the same is only tested.
+- The list to take back shows each cut-off crew that wears a wristband, each entry that was saved for a person or a deleted crew, and nothing else. Each has its zones as they were printed. That those entries get saved isn't proved (see below).
+- A wristband can only be marked as taken back if it's still on the list as the organizer saw it. Marking changes no other entry or crew.
 
 **Closures**
-- A forecast for a gate or a zone names exactly the jobs that would be left with no route, and says of each whether its crew would lose them all.
-- If the switch is then accepted, the jobs that it loses and the crews that it cuts off are exactly those that were named, whatever other organizers have done meanwhile. It goes the way that the organizer meant, and nothing else opens or shuts.
-- A forecast for several gates likewise names exactly the jobs that would have no route once they had all changed. If the change is accepted, it loses just those jobs.
-- If it's accepted, every ticked gate was still there and stood as the organizer saw it, and each is now as wanted. One that was already so is untouched, as is every other gate and every zone. Every crew's routes are then those for the site with all the gates changed. That a refused change saves nothing, and that nobody reads one that's half made, rests on the store, and is tested.
-- An edit of a gate that's accepted likewise loses just the jobs that were named, and never opens or closes a gate. If nothing has changed in between, those are the jobs that its own forecast names. Deleting a gate loses no job.
+- A forecast for one gate, one zone or several ticked gates names exactly the jobs that would lose their route, and says of each whether its crew would be cut off. For one gate or zone, it's only tested that the forecast tries out that switch and no other.
+- An accepted switch, or edit of a gate, loses exactly the jobs and cuts off exactly the crews that the organizer was shown, whatever others have done meanwhile. That's checked at each change, and the check is proved.
+- One gate or zone is switched the way that the organizer meant, and nothing else opens or shuts.
+- Ticked gates are only switched if each is still there, and as open or closed as the organizer saw it. All of them then end up as wanted. One that already was is untouched, as is every other gate and every zone. Every crew's routes are then those for the site with all of them changed.
+- Editing a gate never opens or closes one. If nothing has changed since its forecast, the edit loses just the jobs that the forecast named. Deleting a gate loses no job.
+
+That a refused change saves nothing, and that nobody sees one that's half made, rests on the store, and is tested.
 
 **Who may do what**
-- No call by anyone but an organizer changes a gate, a zone, a crew, who is in one or the list to take back.
-- A crew member is sent only their own crew, and only the zones and gates of its jobs and routes.
-- While their own crew and the site stay the same, no other crew, and no saved entry to take back, makes a difference to any reply or refusal from a crew member's four queries. That covers a crew's jobs, bars, wristband and people, and whether it exists. It doesn't cover timing, such as when an open screen refreshes.
-- The compiler checks that the only other ways into a saved crew are an organizer's call and the check of each save.
+- Only an organizer can change a gate, a zone, a crew, who is in one or the list to take back.
+- A crew member is sent only their own crew, and a map and directions with only the zones and gates of its jobs and routes. A notice to swap also names zones on the crew's old wristband, and what it names is only tested.
+- Nothing that a crew member's screens ask for tells them anything about another crew: its jobs, off-limits zones, wristband or people, or whether it exists. Nor does it tell them of anyone else on the list to take back. This doesn't cover timing, such as when an open screen refreshes.
+- The compiler checks that a saved crew can only be read for its own members, for an organizer, or to check a save.
 
 ## What's checked as it runs
 - **The lowest score, at each plan.** The search isn't proved. Each route that it finds is checked against a floor, and it's proved that no allowed route adds less than that. A route that missed the floor would fail the whole change.
@@ -64,7 +66,7 @@ The proofs take Stet's word for its store and its sign-in, and end at the reply,
 - That a valid change is accepted and saved as it was entered, and that a forecast is right about which jobs are rerouted or regained. A random day of changes to zones, gates, crews, people and wristbands is compared with that model after each step. So are the list to take back, its count, who a zone's panel names, and how many crews a rename makes swap.
 - That crews go straight from their old routes when several gates change, so that no route from part of the way breaks a tie, and that the record gets one entry, with the right names in order. A crew also asks for its route during such a change, and the server crashes during one.
 - That a change to one crew leaves no trace in another's saved row, and that a crew member learns nothing from a mutation or an organizer's query. Each is played in two worlds that differ in one secret.
-- That those four are the only queries open to a crew member, and that their open screen is sent nothing when another crew changes.
+- That a crew member can make no other query than the four that the proof covers, and that their open screen is sent nothing when another crew changes.
 - The lists of zones and gates that organizers are sent, the zones that a swap gains, loses and renames, and the advice on which gates matter and what would reconnect a job. That advice is compared with trying each change, on random festivals.
 - That names which read the same are refused, and that a second invitation replaces the first.
 - Everything on the screens, the accounts, stale screens, lost replies and restarts. Closing a gate, closing it along with another, and making it one-way, are each raced against eight kinds of change by another organizer, in both orders and at once. So is marking a wristband as taken back, against five, and taking an offer against a closure.
