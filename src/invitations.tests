@@ -1,4 +1,5 @@
 // What becomes of an admin's invitations once that admin is disabled or demoted.
+import random
 import test_tabs { css }
 import server/scenarios { anonymous, checkpoint, kill, start, TestClient }
 import ./account { mailed_code, signed_in }
@@ -81,5 +82,117 @@ test "such an invitation is withdrawn as if by hand, which lists its wristband" 
     expect admin.send(Server.take_backs.list()).map(it => (it.wearer, it.crew, it.reason))
       == [("bo", "Medics", :left_crew)]
     expect accept(invite(admin, "bo", :crew))
+  })
+}
+
+// ## Any mix of changes to accounts, against a plain model
+
+// `code` is that of a link which should work.
+data Account {
+  id: Text,
+  role: Role,
+  given_by: Text,
+  is_invited: Bool = false,
+  is_disabled: Bool = false,
+  code: Text? = none,
+}
+
+fn Account.is_working_admin(self) -> Bool {
+  @role is :admin and not @is_invited and not @is_disabled
+}
+
+data Office { accounts: Map<Text, Account> = Map(), withdrawn_codes: List<Text> = [] }
+
+type Move = invite | give_role | accept | withdraw | disable | enable | crash
+
+fn Office.make(edit self, move: Move, by: Text, name: Text, role: Role) {
+  admin = signed_in(by)
+  if move is :invite {
+    if @accounts.get(name) is some(taken) and (taken.is_disabled or not taken.is_invited) { return }
+    code = invite(admin, name, role)
+    @accounts[name] = Account { id: id_of(admin, name), role, given_by: by, is_invited: true, code }
+    return
+  }
+
+  var account = @accounts.get(name) else return
+  match move {
+    :invite => {}
+    :give_role => {
+      admin.send(Server.people.set_role(account.id, role))
+      (account.role, account.given_by) = (role, by)
+    }
+    :accept => {
+      expect accept(account.code else return)
+      (account.is_invited, account.code) = (false, none)
+    }
+    :withdraw => {
+      if not account.is_invited { return }
+      admin.send(Server.people.withdraw(account.id))
+      return @withdraw(name)
+    }
+    :disable | :enable => {
+      admin.send(Server.people.set_disabled(account.id, move is :disable))
+      account.is_disabled = move is :disable
+      if move is :disable { account.code = none }
+    }
+    :crash => {
+      kill()
+      start([])
+    }
+  }
+
+  @accounts[name] = account
+}
+
+fn Office.withdraw(edit self, name: Text) {
+  if @accounts.swap_remove(name)?.code is some(code) { @withdrawn_codes.push(code) }
+}
+
+// An invitation above crew only stands while whoever gave its role could give it again.
+fn Office.drop_unbacked(edit self) {
+  for name in @accounts.keys() {
+    Account { role, given_by, is_invited, .. } = copy @accounts[name]
+    if is_invited and role is not :crew and not @accounts[given_by].is_working_admin() {
+      @withdraw(name)
+    }
+  }
+}
+
+test "whatever admins do, just the invitations that a working admin stands behind are left" (
+  seed: u64,
+) with scenarios {
+  set_time_limit(2m)
+  play(() => {
+    var rng = random.new(seed), office = Office {}
+    first = signed_in("admin")
+    office.accounts["admin"] = Account { id: id_of(first, "admin"), role: :admin, given_by: "" }
+    for name in ["eve", "fay"] {
+      office.accounts[name] = Account {
+        id: invited(name, :admin).1,
+        role: :admin,
+        given_by: "admin",
+      }
+    }
+
+    moves = Move.all[..] + [Move.invite, :invite, :invite, :give_role, :give_role, :enable]
+    for _ in 0..40 {
+      admins = office.accounts.keys().filter(name => office.accounts[name].is_working_admin())
+      by = admins[rng.below(admins.size)]
+      others = ["eve", "fay", "ann", "bo", "cy"].filter(name => name != by)
+      role: Role = [Role.crew, :organizer, :admin, :admin][rng.below(4)]
+      office.make(moves[rng.below(moves.size)], by, others[rng.below(others.size)], role)
+      office.drop_unbacked()
+
+      listed = first.send(Server.people.list())
+      expect listed.map(it => (it.id, it.role, it.is_invited, it.is_disabled)).sorted_by(it => it.0)
+        == office.accounts.values()
+          .map(it => (it.id, it.role, it.is_invited, it.is_disabled))
+          .sorted_by(it => it.0)
+    }
+
+    for code in office.withdrawn_codes { expect not accept(code) }
+    for account in office.accounts.values() {
+      if account.code is some(code) { expect accept(code) }
+    }
   })
 }
