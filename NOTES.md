@@ -11,6 +11,7 @@
 - No route uses a closed gate, goes the wrong way through a one-way gate, or enters a zone that's off limits to that crew.
 - No job has another route that adds less score to the zones of the jobs before it.
 - Only organizers change gates, zones and crews, or say who is in a crew.
+- No invitation makes anyone an organizer or admin once the admin who gave that role is disabled or demoted, unless the role was given before the app recorded who gave it.
 - A crew member sees only their own crew's wristband and routes. Someone who isn't in a crew sees none.
 - An organizer sees every job that will be lost, and who will be cut off, before a gate closes, alone or with others, or is made one-way, turned or moved.
 - Ticked gates change together or not at all, and no other gate changes.
@@ -63,6 +64,7 @@ Who may do what:
 - Stewards go by names, so a wristband opens any zone that has one of its names today. To be safe, it also counts as opening one that it was printed for under an earlier name.
 - No two zones, gates or crews may have names that differ only in case, spacing, invisible characters or the form of a letter, such as "Main Stage" and "main  stage". Letters of different alphabets count as different, even if they look alike.
 - Inviting someone again before they've accepted replaces their name, role and crew with the new ones, even if that's no crew.
+- Disabling or demoting an admin withdraws, as if by hand, each unaccepted invitation whose role as organizer or admin was last given by them, whether by inviting or on the People screen. That includes one that has expired or been disabled. Restoring the admin doesn't bring it back.
 - Anyone can create an account, with a code that's mailed to them.
 - The sample can only be loaded while there are no zones.
 - The record of activity leaves out moves on the map, and changes to people. Starting over is refused if the record has grown since the admin looked, so those two don't hold it up.

@@ -1,5 +1,6 @@
 // What becomes of an admin's invitations once that admin is disabled or demoted.
 import random
+import tasks
 import test_tabs { css }
 import server/scenarios { anonymous, checkpoint, kill, start, TestClient }
 import ./account { mailed_code, signed_in }
@@ -82,6 +83,28 @@ test "such an invitation is withdrawn as if by hand, which lists its wristband" 
     expect admin.send(Server.take_backs.list()).map(it => (it.wearer, it.crew, it.reason))
       == [("bo", "Medics", :left_crew)]
     expect accept(invite(admin, "bo", :crew))
+  })
+}
+
+test "an invitation that's sent as its admin is disabled or demoted is refused or withdrawn"
+    with scenarios {
+  (is_demoted, is_sent_first) = (each(false, true), each(false, true))
+  play(() => {
+    (admin, (eve, eve_id)) = (signed_in("admin"), invited("eve", :admin))
+    inviting = eve.new_call(Server.people.invite("ann", "ann@example.com", :admin))
+    removing = admin.new_call(
+      if is_demoted {
+        Server.people.set_role(eve_id, :organizer)
+      } else {
+        Server.people.set_disabled(eve_id, true)
+      }
+    )
+
+    (first, second) = if is_sent_first { (inviting, removing) } else { (removing, inviting) }
+    replies = simulate(only: [], () => tasks.all(() => first.send(), () => second.send()))
+    (sent, removed) = if is_sent_first { replies } else { (replies.1, replies.0) }
+    expect removed.status() == 200 and sent.status() is 200 | 401 | 403
+    expect roles_listed(admin).map(it => it.0) == ["Admin", "eve"]
   })
 }
 

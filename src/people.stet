@@ -107,7 +107,7 @@ Invitation is backend.Change {
   fn save(self, staff: Staff, edit db: State, edit tx: Tx) {
     if @role is not :crew { roles.check_at_least(staff.role, :admin) }
     member = password_reset.invite(edit tx, @email, members.as_staff(staff), database)
-    members.set_role(edit tx, member.id, @role.rank(), members.as_staff(staff), database)
+    give_role(edit db, edit tx, staff, member.id, @role)
     db.names.put(member.id, @name)
     if @crew_id is some(id) { _ = access.crew(db, staff, id) }
     set_crew(edit db, edit tx, staff, member.id, @crew_id)
@@ -119,12 +119,33 @@ export mutation withdraw(staff: Staff, edit db: State, edit tx: Tx, id: Text) {
   set_crew(edit db, edit tx, staff, id, none)
   members.withdraw_invitation(edit tx, id, members.as_staff(staff), database)
   db.names.remove(id)
+  db.role_givers.remove(id)
 }
 
-export mutation set_role(staff: Staff, edit _db: State, edit tx: Tx, id: Text, role: Role) {
+export mutation set_role(staff: Staff, edit db: State, edit tx: Tx, id: Text, role: Role) {
   roles.check_at_least(staff.role, :admin)
-  members.set_role(edit tx, id, role.rank(), members.as_staff(staff), database)
+  give_role(edit db, edit tx, staff, id, role)
+  if role is not :admin { withdraw_roles_given_by(edit db, edit tx, staff, id) }
 }
+
+// Every role is given here, so that an invitation can be traced to the admin who stands behind it.
+fn give_role(edit db: State, edit tx: Tx, staff: Staff, id: Text, role: Role) {
+  members.set_role(edit tx, id, role.rank(), members.as_staff(staff), database)
+  if role is not :crew and is_invited(tx, id) {
+    db.role_givers.put(id, staff.id)
+  } else {
+    db.role_givers.remove(id)
+  }
+}
+
+// Otherwise an admin could get back in by inviting another address of their own.
+fn withdraw_roles_given_by(edit db: State, edit tx: Tx, staff: Staff, admin_id: Text) {
+  for (id, giver_id) in db.role_givers.all().to_list() {
+    if giver_id == admin_id and is_invited(tx, id) { withdraw(staff, edit db, edit tx, id) }
+  }
+}
+
+fn is_invited(tx: Tx, id: Str) -> Bool { tx.members.get(id)?.invited == true }
 
 // For someone who has left. They're signed out and can't sign in, and their rows stay.
 export mutation set_disabled(
@@ -137,6 +158,7 @@ export mutation set_disabled(
   if is_disabled {
     take_backs.add_person(edit db, edit tx, staff, id, :disabled)
     members.disable(edit tx, id, members.as_staff(staff), database)
+    withdraw_roles_given_by(edit db, edit tx, staff, id)
   } else {
     members.enable(edit tx, id, members.as_staff(staff), database)
   }

@@ -1,5 +1,6 @@
 // What the server saves, and the rules that it follows. Rows are held in memory, and each change is
 // synced to a log on disk before the reply is sent.
+part given_roles
 part valid_state
 part worn_wristbands
 
@@ -29,6 +30,10 @@ pub type State {
   pub zones: store.Table<ZoneId, Zone> = store.Table(),
   pub gates: store.Table<GateId, Gate> = store.Table(),
   pub memberships: store.Table<Text, CrewId> = store.Table(),  // each person's crew, by user id
+
+  // The admin who last made each invited person an organizer or admin, by user id. A row may
+  // outlast its invitation's being accepted, and then counts for nothing.
+  pub role_givers: store.Table<Text, Text> = store.Table(),
 
   // These are private, and main.stet lists who may look inside. A crew is the owner of its own row.
   pub crews: store.Table<CrewId, Private<Crew>> = store.Table(),
@@ -96,7 +101,18 @@ pub State is saved_state.Stored {
   // This runs after every change, whichever mutation, job or sign-up made it. If a rule is broken,
   // nothing is saved.
   fn rules(before: State, after: State, edit tx: saved_state.Tx) {
-    State { names, zones, gates, crews, memberships, activity, take_backs, last_id: _ } = after
+    State {
+      names,
+      zones,
+      gates,
+      crews,
+      memberships,
+      activity,
+      take_backs,
+      role_givers: _,
+      last_id: _,
+    } = after
+
     is_organizer = tx.role >= Role.organizer.rank()
 
     only_own_name = names.all_changes(before.names, (member_id, _, _) => member_id == tx.user_id)
@@ -126,6 +142,9 @@ pub State is saved_state.Stored {
     is_starting_over = tx.role >= Role.admin.rank() and activity.size() == 0 and crews.size() == 0
     are_tracked = is_starting_over or after.tracks_wristbands_of(before, tx.members)
     tx.guard_rule("no wristband that's out is forgotten", are_tracked)
+
+    are_backed = after.has_admin_behind_invitations(tx.members, tx.user_id)
+    tx.guard_rule("an invitation's role doesn't outlast the admin who gave it", are_backed)
 
     only_added = activity.all_old_rows(before.activity, _ => false)
     tx.guard_rule("only an admin clears the record", only_added or tx.role >= Role.admin.rank())

@@ -174,6 +174,26 @@ test "only an admin clears the record" {
   expect not is_allowed(:organizer, db => db.activity.remove("1"))
 }
 
+// ## Invitations
+
+type Giver = working | disabled | demoted | unrecorded
+
+test "an invitation as organizer is only saved with the working admin who gave that role" {
+  (giver, by_app) = (each(Giver.all), members.allowed_by_app())
+  var after = State {}, tx = saved_state.fake_tx("ann", Moment.epoch(), Role.admin.rank())
+  eve = members.add_account(edit tx, "eve", members.no_password(), database).to_member().id
+  bo = members.add_account(edit tx, "bo", members.no_password(), database).to_member().id
+  saved_state.act_as(edit tx, eve)
+  after.role_givers.put(eve, eve)  // With no password, she counts as invited too.
+  members.set_role(edit tx, bo, Role.organizer.rank(), by_app, database)
+  role: Role = if giver is :demoted { :organizer } else { :admin }
+  members.set_role(edit tx, eve, role.rank(), by_app, database)
+  if giver is :disabled { members.disable(edit tx, eve, by_app, database) }
+  if giver is not :unrecorded { after.role_givers.put(bo, eve) }
+  saved_state.run_rules(State {}, after, edit tx)
+  expect (tx.broken_rule is none) == (giver is :working)
+}
+
 // ## Wristbands that are out
 
 const worn: List<Printed> = [Printed { id: 1, name: "Camp" }, Printed { id: 2, name: "Stage" }]
