@@ -1,6 +1,6 @@
 import calls { Edit, Seen }
 import tasks
-import test_tabs { css, wait }
+import test_tabs { BrowserTab, css, wait }
 import server/scenarios { kill, start, TestClient }
 import ./closures { switch_gate }
 import ./crews { CrewDetails }
@@ -371,5 +371,82 @@ test "a zone's panel names those who wear it under an old name, or wear the name
     rename_zone(admin, "Cash Office", "ARENA")
     expect named_in_panel(admin, "ARENA")
       == ["Coffee Cart", "Medics", "Noodle Bar", "Photographers"]
+  })
+}
+
+// ## Telling people of their old wristbands
+
+pub const hand_it_in = "Hand in your old wristband to the organizers."
+pub const change_it = "Hand in your old wristband to the organizers, and collect this one."
+
+fn notices(phone: BrowserTab) -> List<Text> {
+  wait(2s)
+  phone.texts(css(".alert"))
+}
+
+fn move_to(organizer: TestClient, name: Str, crew: Str) {
+  organizer.send(Server.people.join_crew(id_of(organizer, name), crew_named(organizer, crew).id))
+}
+
+test "someone who is moved or removed is told to hand in their wristband, until each is marked"
+    with scenarios, test_tabs {
+  play(() => {
+    admin = sample_with_wristbands()
+    mo = crew_member(admin, "mo", "Medics")
+    (phone, kit) = (mo.open_tab("/"), crew_member(admin, "kit", "Medics").open_tab("/"))
+    sam = crew_member(admin, "sam", "Fireworks").open_tab("/")
+
+    move_to(admin, "mo", "Stagehands")
+    expect notices(phone) == [change_it] and notices(kit).is_empty()
+    expect phone.texts(css(".wristband strong")) == ["Stagehands"]
+    expect not phone.screen().contains("Medics")
+    expect mo.send(Server.take_backs.list()) fails e and e.kind is :forbidden
+
+    move_to(admin, "sam", "Stagehands")
+    expect notices(sam).is_empty()
+
+    admin.send(Server.people.leave_crew(id_of(admin, "mo"), crew_named(admin, "Stagehands").id))
+    expect listed(admin) == [("mo", :left_crew), ("mo", :left_crew)]
+    for _ in 0..2 {
+      expect notices(phone) == [hand_it_in] and phone.count(css(".wristband")) == 0
+      expect mo.send(Server.take_backs.list()) fails e and e.kind is :forbidden
+      admin.send(Server.take_backs.mark(look_at(admin, "mo")))
+    }
+
+    expect notices(phone).is_empty()
+    expect mo.send(Server.take_backs.list()) fails e and e.kind is :forbidden
+  })
+}
+
+test "a deleted crew's people are told to hand in their wristbands, until its entry is marked"
+    with scenarios, test_tabs {
+  play(() => {
+    admin = sample_with_wristbands()
+    phones = ["mo", "kit"].map(name => crew_member(admin, name, "Medics").open_tab("/"))
+    delete_crew(admin, "Medics")
+    expect listed(admin) == [("Medics", :crew_deleted)]
+    expect phones.map(notices) == [[hand_it_in], [hand_it_in]]
+
+    kill()
+    start([])
+    for phone in phones { phone.reload() }
+    expect phones.map(notices) == [[hand_it_in], [hand_it_in]]
+
+    move_to(admin, "kit", "Photographers")
+    expect phones.map(notices) == [[hand_it_in], [change_it]]
+    admin.send(Server.take_backs.mark(look_at(admin, "Medics")))
+    expect phones.all(phone => notices(phone).is_empty())
+  })
+}
+
+test "someone with an old wristband is told to collect one just once, and only if one is shown"
+    with scenarios, test_tabs {
+  (crew, notice) = each(("Stagehands", change_it), ("Fireworks", hand_it_in))
+  play(() => {
+    admin = sample_festival()
+    hand_out(admin, "Medics")
+    phone = crew_member(admin, "mo", "Medics").open_tab("/")
+    move_to(admin, "mo", crew)
+    expect notices(phone) == [notice]
   })
 }
