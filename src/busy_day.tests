@@ -1,6 +1,7 @@
 // A long day of every kind of change, on a festival that's small enough for the slow model. After
 // each one, all that the organizers and the crews are sent is checked against that.
 import random
+import test_tabs { BrowserTab, css, wait }
 import server/scenarios { kill, start, TestClient }
 import ./better_order
 import ./crew { CrewId }
@@ -9,11 +10,11 @@ import ./grounds { Name, Score, ZoneId }
 import ./jobs { PlannedJob }
 import ./main { play }
 import ./people { invited }
-import ./plain_festival { Festival, PlainCrew, PlainEntry, small_festival, steps_of }
+import ./plain_festival { Festival, PlainCrew, small_festival, steps_of }
 import ./rerouting { Effect, EffectKind }
 import ./route { Job }
 import ./slow_model { expect_best, History }
-import ./take_backs
+import ./take_backs { change_it, hand_it_in }
 import ./wristbands
 
 type Change =
@@ -202,10 +203,17 @@ fn expect_own_pass(member: TestClient, own: ShownCrew?, overview: Overview) {
   expect pass.gates == overview.gates.filter(gate => steps.any(step => step.gate == gate.id))
 }
 
+fn expect_own_notice(festival: Festival, phone: BrowserTab, id: Text) {
+  notice = if phone.count(css(".wristband")) > 0 { change_it } else { hand_it_in }
+  is_listed = festival.to_take_back().any(entry => entry.told.has(id))
+  expect phone.texts(css(".alert")).filter(text => text.contains("old wristband"))
+    == List.filled(if is_listed { 1 } else { 0 }, Text(notice))
+}
+
 fn expect_right_take_backs(festival: Festival) {
   listed = festival.admin.send(Server.take_backs.list())
-  expect listed.map(it => PlainEntry { whose: it.wearer, reason: it.reason, zones: it.zones })
-    == festival.to_take_back()
+  expect listed.map(it => (it.wearer, it.reason, it.zones))
+    == festival.to_take_back().map(it => (it.whose, it.reason, it.zones))
   expect festival.admin.send(Server.take_backs.count()) == listed.size
   for id in festival.grounds.zones.keys() {
     strays = festival.admin.send(Server.take_backs.strays(id))
@@ -235,7 +243,7 @@ fn check_all(edit festival: Festival, members: [(TestClient, Text)], forecast: L
 }
 
 test "through a day of every kind of change, all that's sent agrees with the slow model" (seed: u64)
-    with scenarios {
+    with scenarios, test_tabs {
   set_time_limit(2m)
   play(() => {
     var rng = random.new(seed), festival = small_festival()
@@ -263,9 +271,12 @@ test "through a day of every kind of change, all that's sent agrees with the slo
     }
 
     rng.shuffle(edit changes)
+    phones = members.map(((member, _)) => member.open_tab("/"))
     for change in changes {
       forecast = make(edit festival, change, people, edit rng)
       check_all(edit festival, members, forecast)
+      wait(if change is :crash { 30s } else { 2s })
+      for i, phone in phones { expect_own_notice(festival, phone, members[i].1) }
     }
   })
 }

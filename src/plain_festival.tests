@@ -34,7 +34,8 @@ pub fn steps_of(jobs: [PlannedJob]) -> List<Step> {
   jobs.flat_map(job => if job.plan is :routed(route) { route.way_in + route.way_out } else { [] })
 }
 
-pub data PlainEntry { whose: Text, reason: Reason, zones: List<Printed> }
+// `told` has the ids of those who should be told to hand in an old wristband.
+pub data PlainEntry { whose: Text, reason: Reason, zones: List<Printed>, told: List<Text> = [] }
 
 pub data Festival {
   admin: TestClient,
@@ -275,7 +276,8 @@ pub fn Festival.hand_out(edit self, id: CrewId) {
 pub fn Festival.delete_crew(edit self, id: CrewId) {
   @admin.send(Server.crews.delete(id, Seen.of(@crews[id].details)))
   if @crews[id].worn is some(zones) {
-    @left_behind.push(PlainEntry { whose: @crews[id].details.name, reason: :crew_deleted, zones })
+    told = @memberships.keys().filter(person_id => @memberships[person_id] == id)
+    @left_behind.push(PlainEntry { whose: @crews[id].details.name, reason: :crew_deleted, zones, told })
   }
 
   @crews.retain((other, _) => other != id)
@@ -312,7 +314,7 @@ fn Festival.list_person(edit self, person_id: Text, reason: Reason) {
   zones = @crews[@memberships.get(person_id) else return].worn else return
   everyone = @admin.send(Server.people.list())
   whose = everyone.first_where(it => it.id == person_id)?.name else panic("they have an account")
-  @left_behind.push(PlainEntry { whose, reason, zones })
+  @left_behind.push(PlainEntry { whose, reason, zones, told: [person_id] })
 }
 
 // ## Wristbands to take back
