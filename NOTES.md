@@ -6,7 +6,7 @@
 ## Rules that must always hold
 - A wristband lists exactly the zones on the routes of its crew's reachable jobs, and every other job is reported as unreachable. One that's shown as current names exactly those zones, as they're called today.
 - Until an admin starts over, every wristband that's out is shown as current, to swap or to take back.
-- Only organizers see or change the list of wristbands to take back.
+- Only organizers see or change the list of wristbands to take back. A crew member learns only whether a wristband of their own is on it, and nothing of anyone else's.
 - A job is only unreachable if there's really no way in and back out. A crew is only cut off if it can reach none of its jobs.
 - No route uses a closed gate, goes the wrong way through a one-way gate, or enters a zone that's off limits to that crew.
 - No job has another route that adds less score to the zones of the jobs before it.
@@ -55,8 +55,10 @@ Who may do what:
 - A zone's new name can't be saved until the form has said how many crews it would make swap. That counts those whose wristband is current, and not those that have to swap already.
 - A hand-out is refused if the wristband's zones have changed since the organizer looked, or a name on it has changed in that way.
 - A crew that's cut off and wears a wristband is on the list to take back, and its members are told to hand theirs in. If it gets a route first, the entry goes, and its wristband is current or to swap.
-- A crew that's deleted while it wears one gets one entry, and its people get none.
+- A crew that's deleted while it wears one gets one entry, which stands for everyone who was in it.
 - A person gets an entry, with the wristband that their crew wears, each time that they're disabled while in it, or leave it in any other way. That includes being moved, invited again into another crew or none, or having their invitation withdrawn. Someone who's already disabled gets none for leaving, even if they were never listed.
+- While the list has an entry for a person, or for a crew that was deleted with them in it, their screen tells them to hand in their old wristband, and to collect the one that it shows, if any. That notice names no crew, zone or person. It replaces the usual one to collect a wristband, and their crew's notice to swap or hand in is shown as well.
+- Organizers and admins have no screen for a wristband of their own, so they get no such notice. They see the list itself.
 - The list doesn't know of anyone who left or was disabled, or whose crew was deleted, before there was a list. Those wristbands are collected by hand.
 - An entry for a person or a deleted crew stays as it was written until it's marked, or an admin starts over.
 - "Mark as taken back" removes one entry, and goes in the record of activity. A cut-off crew then counts as never having had a wristband. It's refused if the entry has changed or gone since the organizer looked, even if one like it has come back.

@@ -170,6 +170,7 @@ const only_for_admins = """
 // Before you add a query to this list, add it to src/privacy.stet.
 const only_for_organizers = """
   /_calls/* except /_calls/account/my_name /_calls/account/is_staff /_calls/account/is_admin /_calls/wristbands/mine
+  /_calls/wristbands/has_old_one
   /_calls/account/join /_calls/account/sign_in /_calls/account/change_password /_calls/reset/send_link
   /_calls/reset/set_password /_calls/sign_out /_calls/session /_calls/live
   """

@@ -57,11 +57,10 @@ export mutation delete(
   crew = access.crew(db, staff, id)
   seen.check_unchanged(details_of(crew))
   db.crews.remove(id)
-  take_backs.add_deleted_crew(edit db, edit tx, id, crew)
+  people = db.memberships.all().keys().filter(person_id => db.memberships.get(person_id) == id)
+  take_backs.add_deleted_crew(edit db, edit tx, id, crew, people)
   activity.record(edit db, edit tx, "deleted the crew {crew.name}")
-  for (person_id, crew_id) in db.memberships.all().to_list() {
-    if crew_id == id { db.memberships.remove(person_id) }
-  }
+  for person_id in people { db.memberships.remove(person_id) }
 }
 
 // What a steward makes of one zone on a wristband.

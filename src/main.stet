@@ -19,7 +19,7 @@ import ./routes
 import ./state { database }
 
 // Only these can look inside a saved crew, the record of activity or the list to take back. This
-// doesn't cover a copy of what's in one.
+// doesn't cover a copy of what's in one, such as the list's index of whose wristbands are on it.
 claim never uses private_rows.read_as except [
   access.own_crew,
   access.read_as_organizer,

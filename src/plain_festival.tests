@@ -277,7 +277,12 @@ pub fn Festival.delete_crew(edit self, id: CrewId) {
   @admin.send(Server.crews.delete(id, Seen.of(@crews[id].details)))
   if @crews[id].worn is some(zones) {
     told = @memberships.keys().filter(person_id => @memberships[person_id] == id)
-    @left_behind.push(PlainEntry { whose: @crews[id].details.name, reason: :crew_deleted, zones, told })
+    @left_behind.push(PlainEntry {
+      whose: @crews[id].details.name,
+      reason: :crew_deleted,
+      zones,
+      told,
+    })
   }
 
   @crews.retain((other, _) => other != id)

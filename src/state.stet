@@ -37,13 +37,31 @@ pub type State {
 
   // These are private, and main.stet lists who may look inside. A crew is the owner of its own row.
   pub crews: store.Table<CrewId, Private<Crew>> = store.Table(),
-  pub activity: store.Table<Text, Private<Entry>> = store.Table(),       // oldest first
-  pub take_backs: store.Table<Text, Private<TakeBack>> = store.Table(),  // oldest first
+  pub activity: store.Table<Text, Private<Entry>> = store.Table(),  // oldest first
+  pub take_backs: TakeBackTable = store.Table(),                    // oldest first
 
   last_id: Int = 0,
 }
 
 pub State is store.Tables
+
+pub type TakeBackTable = store.Table<Text, Private<TakeBack>, store.InMemory, TakeBackIndexes>
+
+// Each crew member's screen asks after every save, and the list has no limit.
+pub data TakeBackIndexes { wearer: store.Index<Text> }
+
+pub TakeBackIndexes is store.Indexes<Text, Private<TakeBack>> {
+  fn add_keys(edit self, _id: Text, stored: Private<TakeBack>) {
+    claim every user_id: Text {
+      @wearer.has(user_id)
+        == (old @wearer.has(user_id) or stored.read_for_index(@wearer).is_worn_by(user_id))
+    }
+
+    entry = stored.read_for_index(@wearer)
+    @wearer.add(entry.wearer_id)
+    for user_id in entry.people { @wearer.add(user_id) }
+  }
+}
 
 // An id is never used twice, so a screen that's out of date can't act on a newer row by mistake.
 pub fn State.new_id(edit self) -> Int {
@@ -78,6 +96,10 @@ pub spec fn State.take_back(self, id: Text) -> TakeBack? {
 
   stored = try @take_backs.row(id)
   stored.read(private_rows.read_as(stored.owner))
+}
+
+pub spec fn State.lists_wristband_of(self, user_id: Text) -> Bool {
+  any id: Text { @take_back(id) is some(entry) and entry.is_worn_by(user_id) }
 }
 
 pub fn State.put_crew(edit self, id: Str, crew: Crew) { @crews.put(id, Private(id, crew)) }

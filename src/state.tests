@@ -202,8 +202,8 @@ fn hand_out(edit db: State) {
   db.put_crew("band", Crew { ..band_on(db), handed_out: worn })
 }
 
-fn list(edit db: State, wearer_id: Text, zones: [Printed]) {
-  entry = TakeBack { wearer_id, wearer: "Band", crew: "Band", reason: :crew_deleted, zones }
+fn list(edit db: State, wearer_id: Text, zones: [Printed], people: List<Text> = []) {
+  entry = TakeBack { wearer_id, wearer: "Band", crew: "Band", reason: :crew_deleted, zones, people }
   db.take_backs.put("1", Private("organizers", entry))
 }
 
@@ -237,6 +237,22 @@ test "someone only leaves a crew that wears a wristband if theirs is listed" {
   if is_listed { list(edit after, mo, worn) }
   saved_state.run_rules(before, after, edit tx)
   expect (tx.broken_rule is none) == is_listed
+}
+
+test "a deleted crew's entry has everyone who was in it" {
+  is_named = each(true, false)
+  var before = State {}, tx = saved_state.fake_tx("ann", Moment.epoch(), Role.organizer.rank())
+  mo = members.add_account(edit tx, "mo", members.no_password(), database).to_member().id
+  for id in 1..=2 { before.zones.insert(id, Zone { name: "Zone", score: 1 }) }
+  hand_out(edit before)
+  before.memberships.put(mo, "band")
+
+  var after = copy before
+  after.memberships.remove(mo)
+  after.crews.remove("band")
+  list(edit after, "band", worn, people: if is_named { [mo] } else { [] })
+  saved_state.run_rules(before, after, edit tx)
+  expect (tx.broken_rule is none) == is_named
 }
 
 test "an entry is never edited, and only goes with a line in the record" {

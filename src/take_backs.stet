@@ -21,6 +21,11 @@ pub data TakeBack {
   crew: Text,
   reason: Reason,
   zones: List<Printed>,
+  people: List<Text> = [],  // who was in a crew as it was deleted, by user id
+}
+
+pub fn TakeBack.is_worn_by(self, user_id: Str) -> Bool {
+  @wearer_id == user_id or @people.has(user_id)
 }
 
 // `id` is that of a crew that's cut off, or else of a saved row. With `cut_off_count`, a press that
@@ -56,9 +61,9 @@ spec fn Listed.is_true_in(self, db: State) -> Bool {
 
 // ## Adding to the list
 
-pub fn add_deleted_crew(edit db: State, edit tx: Tx, id: CrewId, crew: Crew) {
+pub fn add_deleted_crew(edit db: State, edit tx: Tx, id: CrewId, crew: Crew, people: List<Text>) {
   entry = of_crew(id, crew, :crew_deleted) else return
-  db.take_backs.insert(tx.new_id(), Private("organizers", entry))
+  db.take_backs.insert(tx.new_id(), Private("organizers", TakeBack { ..entry, people }))
 }
 
 // Call this while they're still in their crew, and before their account changes. Someone who is

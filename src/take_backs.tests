@@ -2,6 +2,7 @@ import calls { Edit, Seen }
 import tasks
 import test_tabs { BrowserTab, css, wait }
 import server/scenarios { kill, start, TestClient }
+import ./account { signed_in }
 import ./closures { switch_gate }
 import ./crews { CrewDetails }
 import ./activity
@@ -448,5 +449,37 @@ test "someone with an old wristband is told to collect one just once, and only i
     phone = crew_member(admin, "mo", "Medics").open_tab("/")
     move_to(admin, "mo", crew)
     expect notices(phone) == [notice]
+  })
+}
+
+test "someone who is disabled and then enabled is told to change their wristband"
+    with scenarios, test_tabs {
+  play(() => {
+    admin = sample_with_wristbands()
+    _ = crew_member(admin, "mo", "Medics")
+    for is_disabled in [true, false] {
+      admin.send(Server.people.set_disabled(id_of(admin, "mo"), is_disabled))
+    }
+
+    expect notices(signed_in("mo").open_tab("/")) == [change_it]
+  })
+}
+
+test "a crew member's screen is sent nothing when anyone else's entry comes or goes"
+    with scenarios, test_tabs {
+  is_listed = each(false, true)
+  play(() => {
+    admin = sample_with_wristbands()
+    phone = crew_member(admin, "mo", if is_listed { "Noodle Bar" } else { "Medics" }).open_tab("/")
+    _ = crew_member(admin, "kit", "Medics")
+    move_to(admin, "mo", "Medics")
+    expect notices(phone) == if is_listed { [change_it] } else { [] }
+    before = phone.received_text()
+
+    move_to(admin, "kit", "Stagehands")
+    delete_crew(admin, "Stagehands")
+    admin.send(Server.take_backs.mark(look_at(admin, "Stagehands")))
+    wait(5s)
+    expect phone.received_text() == before
   })
 }

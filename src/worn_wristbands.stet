@@ -10,12 +10,12 @@ fn State.tracks_wristbands_of(self, before: State, accounts: members.Members) ->
     crew_in(now)?.handed_out is not none or crew.is_cut_off()
   })
 
-  // A deleted crew's entry stands for its people, and someone who is disabled was listed then. A
-  // rule can't tell whether an account that's now gone had been disabled.
+  // A deleted crew's entry has its people, and someone who is disabled was listed then. A rule
+  // can't tell whether an account that's now gone had been disabled.
   of_people = @memberships.all_changes(before.memberships, (id, was, _) => {
     crew_id = was else return true
     worn = crew_in(before.crews.get(crew_id))?.handed_out else return true
-    not @crews.has(crew_id) or accounts.get(id)?.disabled != false or @newly_lists(before, id, worn)
+    accounts.get(id)?.disabled != false or @newly_lists(before, id, worn)
   })
 
   of_crews and of_people and @take_backs.all_changes(before.take_backs, (_, was, now) => {
@@ -27,7 +27,7 @@ fn State.newly_lists(self, before: State, wearer_id: Str, worn: [Printed]) -> Bo
   not @take_backs.all_changes(before.take_backs, (_, _, now) => {
     stored = now else return true
     entry = stored.read(private_rows.read_as(stored.owner)) else return true
-    entry.wearer_id != wearer_id or entry.zones != worn
+    not entry.is_worn_by(wearer_id) or entry.zones != worn
   })
 }
 

@@ -1,4 +1,5 @@
-// What a crew member sees. This is the only export about the festival that isn't for organizers.
+// What a crew member sees. These are the only exports about the festival that aren't for
+// organizers.
 import server/backend { User }
 import ./access
 import ./festival { shown_crew, shown_gates, shown_zones, ShownCrew, ShownGate, ShownZone }
@@ -66,4 +67,11 @@ export query mine(user: User, db: State) -> Pass? {
     zones: shown_zones(grounds),
     gates: shown_gates(grounds),
   }
+}
+
+// This is all that a crew member learns of the list to take back.
+export query has_old_one(user: User, db: State) -> Bool {
+  claim succeeds and result == db.lists_wristband_of(user.id)
+
+  db.take_backs.count_by(it => it.wearer, user.id) > 0
 }

@@ -34,10 +34,20 @@ fn what_differs(swap: Swap) -> Text {
   parts.join(" ")
 }
 
-// For the crew.
-pub view BandAdvice(band: BandStatus) {
+// For someone whose own wristband is on the list to take back.
+pub view OldBandNotice(is_another_shown: Bool) {
+  <p class="alert warning" role="status">
+    "Hand in your old wristband to the organizers"
+    if is_another_shown { ", and collect this one." } else { "." }
+  </p>
+}
+
+// For the crew. Someone who has an old one has been told to collect this already.
+pub view BandAdvice(band: BandStatus, has_old_one: Bool) {
   match band {
-    :not_handed_out => <p class="alert">"Collect this wristband from the organizers."</p>
+    :not_handed_out => if not has_old_one {
+      <p class="alert">"Collect this wristband from the organizers."</p>
+    }
     :out_of_date(swap) => {
       <p class="alert warning" role="status">
         if changes_zones(swap) { "Your route has changed" } else { "A zone has been renamed" }

@@ -4,8 +4,8 @@ import router
 import widgets/relative_time { RelativeTime }
 import ../../src/account
 import ../../src/wristbands { Pass }
-import ./band_notices { BandAdvice }
-import ./job_parts { job_to_show }
+import ./band_notices { BandAdvice, OldBandNotice }
+import ./job_parts { is_cut_off, job_to_show }
 import ./parts { zone_names }
 import ./route_map { RouteMap }
 import ./shell { Shell }
@@ -14,6 +14,7 @@ import ./wristband { CrewPlan }
 view HomeScreen() at "/" in Shell {
   live is_organizer = await Server.account.is_staff()
   live pass = await Server.wristbands.mine()
+  live has_old_one = await Server.wristbands.has_old_one()
 
   task send_organizers_on {
     run while @is_organizer
@@ -24,8 +25,9 @@ view HomeScreen() at "/" in Shell {
   <title>"Your wristband"</title>
   if @is_organizer { return }
   if @pass is some(own) {
-    <OwnPass pass={own}/>
+    <OwnPass pass={own} has_old_one={@has_old_one}/>
   } else {
+    if @has_old_one { <OldBandNotice is_another_shown={false}/> }
     <div class="empty">
       <Icon name={icons.hard_hat}/>
       <h1>"You aren't in a crew yet"</h1>
@@ -36,7 +38,7 @@ view HomeScreen() at "/" in Shell {
   }
 }
 
-view OwnPass(pass: Pass) {
+view OwnPass(pass: Pass, has_old_one: Bool) {
   live crew = pass.crew
   var chosen: Int? = none
   live shown = job_to_show(@crew, @chosen)
@@ -51,6 +53,7 @@ view OwnPass(pass: Pass) {
   </hgroup>
   <div class="pass">
     <div class="stack">
+      if has_old_one { <OldBandNotice is_another_shown={not is_cut_off(@crew)}/> }
       <CrewPlan
         crew={@crew}
         shown={@shown}
@@ -58,7 +61,7 @@ view OwnPass(pass: Pass) {
         gates={pass.gates}
         on.choose={@chosen = value}
       >
-        <BandAdvice band={@crew.band}/>
+        <BandAdvice band={@crew.band} has_old_one={has_old_one}/>
       </CrewPlan>
       if @shown.plan is :cut_off(_) {
         <p class="muted">
