@@ -3,8 +3,9 @@ import calls
 import ../../src/festival { Overview, ShownGate }
 import ../../src/gates { GateDetails }
 import ./barrier_switch { BarrierSwitch }
+import ./gate_ends { ends_of, GateEnds }
 import ./gate_forms { EditGateDialog }
-import ./parts { EditButtons, joins, PanelHeader }
+import ./parts { EditButtons, PanelHeader }
 
 pub view GatePanel(gate: ShownGate, overview: Overview, on.close) {
   live details = GateDetails {
@@ -17,7 +18,7 @@ pub view GatePanel(gate: ShownGate, overview: Overview, on.close) {
   live decision = calls.deciding_on(@details)
   var is_editing = false
 
-  <PanelHeader title={gate.name} on.close={on.close()}>{joins(gate, overview.zones)}</PanelHeader>
+  <PanelHeader title={gate.name} on.close={on.close()}><GateEnds ends={ends_of(gate, overview.zones)}/></PanelHeader>
   <div class="row">
     if gate.is_closed {
       <span class="badge danger">"Closed"</span>

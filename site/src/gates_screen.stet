@@ -5,9 +5,10 @@ import extra/data_table { column, DataTable }
 import extra/data_table/selection
 import ../../src/advice { Lifeline }
 import ../../src/festival { Overview, ShownGate }
+import ./gate_ends { ends_of, GateEnds }
 import ./gate_forms { NewGateDialog }
 import ./map { uses_gate }
-import ./parts { joins, zone_names }
+import ./parts { zone_names }
 import ./shell { Shell }
 import ./ticked_gates { TickedGates }
 
@@ -28,7 +29,7 @@ fn row_for(gate: ShownGate, overview: Overview, lifelines: [Lifeline]) -> GateRo
   GateRow {
     id: gate.id,
     name: gate.name,
-    joins: joins(gate, overview.zones),
+    joins: ends_of(gate, overview.zones).in_words(),
     direction: if gate.is_one_way { "One-way" } else { "Two-way" },
     status: if gate.is_closed { "Closed" } else { "Open" },
     is_closed: gate.is_closed,
@@ -99,6 +100,9 @@ view GatesScreen() at "/gates" in Shell {
             />
           </label>
           <a class="row-link" href="/map?gate={row.id}">{row.name}</a>
+        }
+        "joins" => if @overview.gates.first_where(it => it.id == row.id) is some(gate) {
+          <GateEnds ends={ends_of(gate, @overview.zones)}/>
         }
         "status" => <span
           class="status"

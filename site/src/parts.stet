@@ -25,11 +25,6 @@ pub fn zone_names(zones: [ShownZone], ids: [Int]) -> Text {
   ids.map(id => zone_name(zones, id)).join(", ")
 }
 
-pub fn joins(gate: ShownGate, zones: [ShownZone]) -> Text {
-  arrow = if gate.is_one_way { "→" } else { "↔" }
-  "{zone_name(zones, gate.from)} {arrow} {zone_name(zones, gate.to)}"
-}
-
 pub view HeatBadge(score: Int, children: view()) {
   <span class="badge heat heat-{heat_of(score).name}">children()</span>
 }

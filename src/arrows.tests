@@ -1,0 +1,62 @@
+// Where a gate's arrow points as it's drawn, which the order of the page's text doesn't show.
+import test_tabs { BrowserTab, css }
+import server/scenarios { TestClient }
+import ./account { signed_in }
+import ./gates { GateDetails }
+import ./grounds { Name }
+import ./main { play }
+import ./zones { ZoneDetails }
+
+// Adds a one-way gate for each pair of zones, named so that the table has them in this order.
+fn add_gates(admin: TestClient, pairs: [(Text, Text)]) -> List<Int> {
+  var zones = Map<Text, Int>(), gates = List<Int>()
+  for i, (from, to) in pairs {
+    for name in [from, to] {
+      if zones.has(name) { continue }
+      zones[name] = admin.send(Server.zones.add(ZoneDetails { name: Name(name), score: 0 }))
+    }
+
+    gate = GateDetails {
+      name: Name("Gate {i}"),
+      from: zones[from],
+      to: zones[to],
+      is_one_way: true,
+    }
+
+    gates.push(admin.send(Server.gates.add(gate)))
+  }
+
+  gates
+}
+
+// Each arrow has its second zone just to its right, and its first to its left or on a line above.
+fn expect_arrows_point_on(tab: BrowserTab, count: Int) {
+  [froms, arrows, tos] = [".from", ".arrow", ".to"].map(
+    part => tab.bounding_boxes(css(".gate-ends {part}"))
+  ) else panic("there are three")
+  expect arrows.size == count and tab.texts(css(".gate-ends .arrow")).all(it => it == "→")
+  for i, arrow in arrows {
+    (from, to, middle) = (froms[i], tos[i], arrow.y + arrow.height / 2.0)
+    expect 0.0 <= to.x - (arrow.x + arrow.width) <= 10.0 and to.y <= middle <= to.y + to.height
+    expect from.x + from.width <= arrow.x or from.y + from.height <= middle
+  }
+}
+
+test "an arrow points at the zone that its gate leads to, in Hebrew and Arabic too"
+    with scenarios, test_tabs {
+  play(() => {
+    admin = signed_in("admin")
+    pairs: List<(Text, Text)> = [
+      ("חניה", "במה ראשית"), ("مخيم", "المسرح"), ("חניה", "Arena"), ("Arena", "مخيم"),
+    ]
+    gates = add_gates(admin, pairs)
+    tab = admin.open_tab("/gates")
+    expect tab.texts(css("tbody td:nth-child(2)")) == pairs.map(((from, to)) => "{from} → {to}")
+    expect_arrows_point_on(tab, 4)
+    for i, id in gates {
+      tab.visit("/map?gate={id}")
+      expect tab.texts(css(".panel-header p")) == ["{pairs[i].0} → {pairs[i].1}"]
+      expect_arrows_point_on(tab, 1)
+    }
+  })
+}
