@@ -60,3 +60,46 @@ test "an arrow points at the zone that its gate leads to, in Hebrew and Arabic t
     }
   })
 }
+
+// A name of each kind that could reorder the text around it, or push it onto another line.
+const names: List<Text> = [
+  "Arena",
+  "חניה",
+  "المسرح",
+  "12",
+  "٣٤",
+  "Gate ב",
+  "שער B",
+  "\u{200f}Mark",
+  "Override\u{202e}",
+  "Isolate\u{2067}",
+  "\u{2069}\u{2069}שבור",
+  "שורה\u{2029}חדשה",
+  "The Very Long Name Of A Far Camping Site",
+  "החניה הצפונית הגדולה של האמנים והצוותים",
+]
+
+test "an arrow points at its zone between any two kinds of name, on a desk or a phone"
+    with scenarios, test_tabs {
+  set_time_limit(2m)
+  width = each(1280, 390)
+  play(() => {
+    admin = signed_in("admin")
+    pairs = names.flat_map(from => names.filter(to => to != from).map(to => (from, to)))
+    gates = add_gates(admin, pairs)
+    tab = admin.open_tab("/gates")
+    tab.resize(width, 800)
+    for i, page in pairs.chunks(25) {
+      if i > 0 { tab.click("Next page") }
+      expect_arrows_point_on(tab, page.size)
+      expect not tab.overflows_horizontally(css("html"))
+    }
+
+    // The panel draws the same view, with less room. Here each name leads to the next.
+    for i in 0..names.size {
+      tab.visit("/map?gate={gates[min(i * names.size, gates.size - 1)]}")
+      expect_arrows_point_on(tab, 1)
+      expect not tab.overflows_horizontally(css(".panel-header"))
+    }
+  })
+}
