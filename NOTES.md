@@ -49,6 +49,7 @@ Who may do what:
 - A gate that's on a route has to be closed before it's deleted. A zone can't be deleted while it has gates, or a crew starts or has a job there. Deleting it lifts any crew's bar on it, so a new zone of the same name is open to all.
 - A person is in one crew at most. Adding them to another moves them.
 - A crew sees only the zones and gates of its own jobs and routes, and not the rest of the site.
+- A one-way gate's arrow points at the zone that it leads to, whatever the names. In the Gates table and a gate's panel, it always points right, and each name reads in its own direction.
 - No zone hides a gate's marker. On the organizers' map, a gate's name that has no room is shown when the gate is chosen or pointed at.
 - Wristbands are handed out by crew, and not by person. Renaming a crew doesn't call for a swap.
 - A wristband is to swap while a zone on it has a different name than was printed, unless the two are alike enough to count as duplicates. The notice gives both names. A zone that the swap loses goes by its printed name alone, since a crew sees only its own route.

@@ -30,15 +30,18 @@ fn add_gates(admin: TestClient, pairs: [(Text, Text)]) -> List<Int> {
 }
 
 // Each arrow has its second zone just to its right, and its first to its left or on a line above.
+// That second name isn't cut off.
 fn expect_arrows_point_on(tab: BrowserTab, count: Int) {
   [froms, arrows, tos] = [".from", ".arrow", ".to"].map(
     part => tab.bounding_boxes(css(".gate-ends {part}"))
   ) else panic("there are three")
   expect arrows.size == count and tab.texts(css(".gate-ends .arrow")).all(it => it == "→")
+  rooms = tab.bounding_boxes(css("td:has(.gate-ends), .panel-header p"))
   for i, arrow in arrows {
     (from, to, middle) = (froms[i], tos[i], arrow.y + arrow.height / 2.0)
     expect 0.0 <= to.x - (arrow.x + arrow.width) <= 10.0 and to.y <= middle <= to.y + to.height
     expect from.x + from.width <= arrow.x or from.y + from.height <= middle
+    expect to.x + to.width <= rooms[i].x + rooms[i].width + 0.5
   }
 }
 
@@ -99,7 +102,6 @@ test "an arrow points at its zone between any two kinds of name, on a desk or a 
     for i in 0..names.size {
       tab.visit("/map?gate={gates[min(i * names.size, gates.size - 1)]}")
       expect_arrows_point_on(tab, 1)
-      expect not tab.overflows_horizontally(css(".panel-header"))
     }
   })
 }

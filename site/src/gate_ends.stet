@@ -2,23 +2,23 @@
 import ../../src/festival { ShownGate, ShownZone }
 import ./parts { zone_name }
 
-pub data Ends { from: Text, arrow: Text, to: Text }
-
-pub fn ends_of(gate: ShownGate, zones: [ShownZone]) -> Ends {
-  Ends {
-    from: zone_name(zones, gate.from),
-    arrow: if gate.is_one_way { "→" } else { "↔" },
-    to: zone_name(zones, gate.to),
-  }
+fn arrow_of(gate: ShownGate) -> Text {
+  if gate.is_one_way { "→" } else { "↔" }
 }
 
-// This is for searching and sorting. Draw `GateEnds` to show it.
-pub fn Ends.in_words(self) -> Text { "{@from} {@arrow} {@to}" }
+// This is only for searching and sorting. On a screen, right-to-left names would change sides.
+pub fn ends_in_words(gate: ShownGate, zones: [ShownZone]) -> Text {
+  "{zone_name(zones, gate.from)} {arrow_of(gate)} {zone_name(zones, gate.to)}"
+}
 
-pub view GateEnds(ends: Ends) {
+pub view GateEnds(gate: ShownGate, zones: [ShownZone]) {
   <span class="gate-ends">
-    <span class="from">{ends.from}</span>
+    <bdi class="from">{zone_name(zones, gate.from)}</bdi>
     " "
-    <span class="onward"><span class="arrow">{ends.arrow}</span>" "<span class="to">{ends.to}</span></span>
+    <span class="onward">
+      <span class="arrow">{arrow_of(gate)}</span>
+      " "
+      <bdi class="to">{zone_name(zones, gate.to)}</bdi>
+    </span>
   </span>
 }

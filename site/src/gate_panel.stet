@@ -3,7 +3,7 @@ import calls
 import ../../src/festival { Overview, ShownGate }
 import ../../src/gates { GateDetails }
 import ./barrier_switch { BarrierSwitch }
-import ./gate_ends { ends_of, GateEnds }
+import ./gate_ends { GateEnds }
 import ./gate_forms { EditGateDialog }
 import ./parts { EditButtons, PanelHeader }
 
@@ -18,7 +18,9 @@ pub view GatePanel(gate: ShownGate, overview: Overview, on.close) {
   live decision = calls.deciding_on(@details)
   var is_editing = false
 
-  <PanelHeader title={gate.name} on.close={on.close()}><GateEnds ends={ends_of(gate, overview.zones)}/></PanelHeader>
+  <PanelHeader title={gate.name} on.close={on.close()}>
+    <GateEnds gate={gate} zones={overview.zones}/>
+  </PanelHeader>
   <div class="row">
     if gate.is_closed {
       <span class="badge danger">"Closed"</span>

@@ -5,7 +5,7 @@ import extra/data_table { column, DataTable }
 import extra/data_table/selection
 import ../../src/advice { Lifeline }
 import ../../src/festival { Overview, ShownGate }
-import ./gate_ends { ends_of, GateEnds }
+import ./gate_ends { ends_in_words, GateEnds }
 import ./gate_forms { NewGateDialog }
 import ./map { uses_gate }
 import ./parts { zone_names }
@@ -29,7 +29,7 @@ fn row_for(gate: ShownGate, overview: Overview, lifelines: [Lifeline]) -> GateRo
   GateRow {
     id: gate.id,
     name: gate.name,
-    joins: ends_of(gate, overview.zones).in_words(),
+    joins: ends_in_words(gate, overview.zones),
     direction: if gate.is_one_way { "One-way" } else { "Two-way" },
     status: if gate.is_closed { "Closed" } else { "Open" },
     is_closed: gate.is_closed,
@@ -63,7 +63,7 @@ view GatesScreen() at "/gates" in Shell {
   live rows = @overview.gates.map(gate => row_for(gate, @overview, @lifelines))
   live columns = [
     column("name", "Gate"),
-    column("joins", "Joins"),
+    column("joins", "Joins", cell_class: "wrap"),
     column("direction", "Direction", filter: true, cell_class: "wide-only"),
     column("status", "Status", filter: true, cell_class: "card-top"),
     column("crews", "Crews using it"),
@@ -102,7 +102,7 @@ view GatesScreen() at "/gates" in Shell {
           <a class="row-link" href="/map?gate={row.id}">{row.name}</a>
         }
         "joins" => if @overview.gates.first_where(it => it.id == row.id) is some(gate) {
-          <GateEnds ends={ends_of(gate, @overview.zones)}/>
+          <GateEnds gate={gate} zones={@overview.zones}/>
         }
         "status" => <span
           class="status"
