@@ -529,6 +529,41 @@ test "a change to a gate that isn't ticked, or no longer is, holds nothing up"
   })
 }
 
+test "a gate that's unticked after another organizer has closed it doesn't hold up the others"
+    with scenarios, test_tabs {
+  is_cleared = each(false, true)
+  play(() => {
+    admin = sample_with_wristbands()
+    tab = invited("olu", :organizer).0.open_tab("/gates")
+    tick(tab, ["Pit Steps", "Checkpoint"])
+    switch_gate(admin, "Checkpoint")
+    wait(2s)
+    expect named_as_ticked(tab) == ["Checkpoint", "Pit Steps"]
+    if is_cleared {
+      tab.click("Clear ticks")
+      tick(tab, ["Pit Steps"])
+    } else {
+      tab.click("Tick Checkpoint")
+    }
+
+    wait(1m)
+    confirm(tab, "Close")
+    expect recorded(admin)[0] == "closed Pit Steps"
+  })
+}
+
+test "a gate that's unticked still holds up the others if it changes the losses that are shown"
+    with scenarios, test_tabs {
+  play(() => {
+    admin = sample_festival()
+    tab = invited("olu", :organizer).0.open_tab("/gates")
+    tick(tab, ["Artists' Door", "Green Room", "Green Room"])
+    press_despite(tab, :while_asking, () => switch_gate(admin, "Green Room"))
+    expect not gate_named(admin, "Artists' Door").is_closed
+    expect tab.is_visible("1 crew will be cut off.")
+  })
+}
+
 test "canceling keeps the ticks, and a lost reply makes the change once" with scenarios, test_tabs {
   play(() => {
     admin = sample_festival()
