@@ -1,7 +1,7 @@
 # Notes
 
 ## Open questions
-- **Should a ticked gate that another organizer has switched keep its tick?** It does, since the ticket only says that a deleted gate loses its own. So trying again can undo that organizer's switch, once this one has been told and shown the new forecast.
+None.
 
 ## Rules that must always hold
 - A wristband lists exactly the zones on the routes of its crew's reachable jobs, and every other job is reported as unreachable. One that's shown as current names exactly those zones, as they're called today.
@@ -15,6 +15,7 @@
 - A crew member sees only their own crew's wristband and routes. Someone who isn't in a crew sees none.
 - An organizer sees every job that will be lost, and who will be cut off, before a gate closes, alone or with others, or is made one-way, turned or moved.
 - Ticked gates change together or not at all, and no other gate changes.
+- Ticked gates are refused if one of them, or the losses, have changed since the organizer looked.
 - No crew is ever shown a route or a wristband for a site on which only some of the ticked gates have changed.
 
 Who may do what:
@@ -41,9 +42,11 @@ Who may do what:
 - Closing or opening a gate or a zone is refused if someone else has switched it meanwhile, or if it would lose other jobs or cut off other crews than the organizer was shown. They can press again. Renaming a crew or a zone, or reordering jobs, doesn't make them other ones.
 - A closure is also refused if it loses the jobs that were shown, but they've since become all that a crew can reach, or the other way round.
 - On the Gates screen, an organizer can tick any number of gates, and close them all or open them all. The screen names every ticked gate. Ticks stay through searching, filtering, sorting and paging, until they're cleared, the change is made or the organizer leaves the screen. A deleted gate loses its tick.
+- A ticked gate that another organizer has switched keeps its tick. So trying again can undo that switch, once this organizer has been told and shown the new forecast.
 - A ticked gate that's already as wanted is left alone. If they all are, that action isn't offered, and the server refuses it.
 - Closing or opening the ticked gates first shows one forecast for them all, which the organizer confirms. Crews then go straight from their old routes to those for the site with all of them changed.
 - That change is refused as a single gate's is, and if someone else has switched or deleted any ticked gate since the organizer looked. That includes one that would be left alone, or that has been switched back. The ticks stay, so they can try again.
+- A gate that has been unticked holds up nothing, unless it changes the losses that were shown. Ticking it again counts as looking at it afresh. A deleted gate holds up nothing once no tick is left.
 - It gets one entry in the record of activity, which names the gates that changed in alphabetical order. As in the table, that ignores case and accents, and puts Gate 2 before Gate 10.
 - Editing a gate warns of the jobs that it would lose, and is refused in the same way if that has changed.
 - A gate that's on a route has to be closed before it's deleted. A zone can't be deleted while it has gates, or a crew starts or has a job there. Deleting it lifts any crew's bar on it, so a new zone of the same name is open to all.

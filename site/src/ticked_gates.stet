@@ -12,11 +12,21 @@ table Move | verb: Str | state: Str | is_closed: Bool {
   open     | "Open"    | "open"     | false
 }
 
-pub view TickedGates(ids: [Int], overview: Overview, on.clear) {
+// `ticked` has each gate as it stood when it was ticked, or when a press was last refused.
+pub view TickedGates(ticked: List<GateSetting>, overview: Overview, on.clear, on.refuse) {
+  live ids = ticked.map(gate => gate.id)
   live gates = overview.gates
-    .filter(gate => ids.has(gate.id))
+    .filter(gate => @ids.has(gate.id))
     .sorted_by(gate => text_order.sort_key(gate.name))
-  live decision = calls.deciding_on(overview.settings.filter(gate => ids.has(gate.id)))
+  live settings = overview.settings.filter(gate => @ids.has(gate.id))
+  live decision = calls.deciding_on(@settings)
+
+  // The decision remembers a change even once its gate is unticked, so it's only asked if one of
+  // those that are still ticked has changed.
+  live is_unchanged = ticked.all(gate => @settings.has(gate))
+
+  // allow(unchecked-edit): a refresh doesn't change `ticked`.
+  live seen = if @is_unchanged { Seen.of(ticked) } else { @decision.seen }
   var asking: Move? = none
 
   if not @gates.is_empty() {
@@ -37,9 +47,13 @@ pub view TickedGates(ids: [Int], overview: Overview, on.clear) {
     <Confirmation
       move={move}
       gates={@gates}
-      seen={@decision.seen}
+      seen={@seen}
       on.close={@asking = none}
-      on.done={on.clear()}
+      on.done={
+        @asking = none
+        on.clear()
+      }
+      on.refuse={on.refuse()}
     />
   }
 }
@@ -51,6 +65,7 @@ view Confirmation(
   seen: Seen<List<GateSetting>>,
   on.close,
   on.done,
+  on.refuse,
 ) {
   live changing = gates.filter(gate => gate.is_closed != move.is_closed)
   live left_alone = gates.filter(gate => gate.is_closed == move.is_closed)
@@ -62,7 +77,12 @@ view Confirmation(
     <form
       on.submit={
         news = "{@changing.size.with_noun("gate is", "gates are")} now {move.state}."
-        announce(news, await Server.several_gates.switch(seen, move.is_closed, @decision.seen))
+        effects = await Server.several_gates.switch(seen, move.is_closed, @decision.seen) catch e {
+          if e.kind is :invalid { await on.refuse() }
+          fail e
+        }
+
+        announce(news, effects)
         await on.done()
       }
     >
