@@ -32,6 +32,27 @@ test "a second space, or a character that doesn't show, doesn't make a new name"
   })
 }
 
+test "Turkish capitals and a braille blank don't make a new name" with scenarios {
+  kind = each(Kind.all)
+  play(() => {
+    admin = sample_festival()
+    for (taken, typed) in [
+      ("Ana Giriş", "ANA GİRİŞ"),
+      ("Işık Kulesi", "IŞIK KULESİ"),
+      ("Tent", "Tent\u{2800}"),
+    ] {
+      add(admin, kind, Name(taken))
+      expect add(admin, kind, Name(typed)) fails e
+        and e.message == "There's already a {kind.name} called {taken}."
+    }
+
+    expect add(admin, kind, "\u{2800}") fails e
+      and e.message == "Enter a name."
+      and e.field == "name"
+    add(admin, kind, "Ana Giris")
+  })
+}
+
 // ## Every way of writing a name that reads the same
 
 const spaces: [Str] = [" ", "  ", "\t", "\n", "\u{a0}", "\u{2009}", "\u{202f}", "\u{3000}"]

@@ -192,6 +192,21 @@ test "renaming a zone calls for a swap, unless the names are alike" with scenari
   })
 }
 
+test "renaming a zone to its Turkish capitals calls for no swap" with scenarios, test_tabs {
+  play(() => {
+    admin = sample_festival()
+    rename_zone(admin, "Artist Village", "Ana Giriş")
+    hand_out(admin, "Artist Liaison")
+    tab = admin.open_tab("/map?zone={zone_named(admin, "Ana Giriş").id}")
+    tab.click("Edit zone")
+    tab.type("Name", "ANA GİRİŞ")
+    expect tab.is_visible("This name makes no crew swap its wristband.")
+    tab.click("Save")
+    expect tab.texts(css(".panel-header h2")) == ["ANA GİRİŞ"]
+    expect crews_shown_as(admin, "Handed out") == ["Artist Liaison"]
+  })
+}
+
 test "a crew is told the new names of the zones that it keeps, and not of those that it loses"
     with scenarios, test_tabs {
   play(() => {
