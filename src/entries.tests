@@ -55,7 +55,17 @@ test "Turkish capitals and a braille blank don't make a new name" with scenarios
 
 // ## Every way of writing a name that reads the same
 
-const spaces: [Str] = [" ", "  ", "\t", "\n", "\u{a0}", "\u{2009}", "\u{202f}", "\u{3000}"]
+const spaces: [Str] = [
+  " ",
+  "  ",
+  "\t",
+  "\n",
+  "\u{a0}",
+  "\u{2009}",
+  "\u{202f}",
+  "\u{2800}",
+  "\u{3000}",
+]
 
 // A soft hyphen, the zero-width spaces and joiners, marks of direction, and a variation selector.
 const unseen: [Str] = [
@@ -75,7 +85,12 @@ const pieces: List<List<Text>> = [
   ["a", "A", "\u{ff41}"],
   ["e", "E"],
   ["\u{e9}", "e\u{301}", "\u{c9}", "E\u{200b}\u{301}"],
-  ["fi", "FI", "\u{fb01}"],
+  ["fi", "FI", "\u{fb01}", "Fİ"],
+  ["i", "I", "ı", "İ", "I\u{307}", "i\u{200b}\u{307}", "\u{1d6a4}"],
+  ["í", "Í", "ı\u{301}", "İ\u{301}"],
+  ["ị", "Ị", "İ\u{323}"],
+  ["ż", "Ż", "z\u{307}"],
+  ["z", "Z"],
   ["1", "\u{ff11}"],
   ["\u{416}", "\u{436}"],
   ["\u{1f3aa}"],
@@ -112,5 +127,21 @@ test "a name is refused just when it reads the same as one that's taken" (seed: 
   if others != words {
     typed = spelled(others, edit rng)
     expect unique_name(typed, taken, "zone") == unicode.trim(typed)
+  }
+}
+
+test "a name of nothing but spaces and what doesn't show is refused as empty" (seed: u64) {
+  var rng = random.new(seed)
+  blanks = spaces + unseen
+  typed = List.filled_by(1 + rng.below(3), _ => blanks[rng.below(blanks.size)]).join("")
+  expect unique_name(typed, [], "zone") fails e and e.message == "Enter a name."
+}
+
+test "every letter of every alphabet reads the same in capitals and in lower case" {
+  for code in 0..0x20000 {
+    letter = "{Char.of(code) else continue}"
+    for other in [unicode.upper(letter), unicode.lower(letter)] {
+      if other != letter { expect (letter, as_read(other)) == (letter, as_read(letter)) }
+    }
   }
 }
