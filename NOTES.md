@@ -68,7 +68,9 @@ Who may do what:
 - "Mark as taken back" removes one entry, and goes in the record of activity. A cut-off crew then counts as never having had a wristband. It's refused if the entry has changed or gone since the organizer looked, even if one like it has come back.
 - A zone's panel names everyone on the list whose wristband opens it, and each crew whose wristband opens it though none of its routes goes there. Its count of wristbands is those, and the crews whose routes have the zone.
 - Stewards go by names, so a wristband opens any zone that has one of its names today. To be safe, it also counts as opening one that it was printed for under an earlier name.
-- No two zones, gates or crews may have names that differ only in case, spacing, invisible characters or the form of a letter, such as "Main Stage" and "main  stage". Letters of different alphabets count as different, even if they look alike.
+- No two zones, gates or crews may have names that differ only in case, spacing, invisible characters or the form of a letter, such as "Main Stage" and "main  stage". The letters i, ı, I and İ count as one, and U+2800 counts as a space. A name of nothing but spaces and invisible characters is refused as empty.
+- Names are different if one has a space where the other has none, as in "Back stage" and "Backstage", or if they differ in other accents or in punctuation. So are letters of different alphabets, even if they look alike.
+- A zone, gate or crew can be edited under the name that it has, even if that would now be refused. Any new name for it is checked.
 - Inviting someone again before they've accepted replaces their name, role and crew with the new ones, even if that's no crew.
 - Disabling or demoting an admin withdraws, as if by hand, each unaccepted invitation whose role as organizer or admin was last given by them, whether by inviting or on the People screen. That includes one that has expired or been disabled. Restoring the admin doesn't bring it back.
 - Anyone can create an account, with a code that's mailed to them.

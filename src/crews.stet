@@ -39,7 +39,7 @@ export mutation update(
 ) -> CrewDetails {
   (saved, grounds) = (access.crew(db, staff, id), access.grounds(db, staff))
   details = change.over(details_of(saved))
-  name = unique_name(details.name, other_names(db, staff, id), "crew")
+  name = unique_name(details.name, other_names(db, staff, id), "crew", saved: saved.name)
   edited = as_entered(Crew { ..saved, name }, details, grounds, tx.now)
   db.put_crew(id, edited)
   effects = [rerouting.effect_on(id, saved, edited, grounds)].filter_map(effect => effect)

@@ -150,7 +150,8 @@ fn checked_gate(grounds: Grounds, id: GateId, details: GateDetails) -> Gate {
   }
 
   others = grounds.gates.keys().filter(other => other != id).map(other => grounds.gate(other).name)
-  var gate = Gate { name: unique_name(name, others, "gate"), from, to, is_one_way }
+  unique = unique_name(name, others, "gate", saved: grounds.gates.get(id)?.name)
+  var gate = Gate { name: unique, from, to, is_one_way }
 
   // Editing a gate doesn't open it.
   if grounds.gates.get(id) is some(saved) {

@@ -50,7 +50,8 @@ export mutation update(
   (saved, grounds) = (access.zone(db, staff, id), access.grounds(db, staff))
   details = change.over(details_of(saved))
   others = grounds.zones.keys().filter(other => other != id).map(other => grounds.zone(other).name)
-  zone = Zone { ..saved, name: unique_name(details.name, others, "zone"), score: details.score }
+  name = unique_name(details.name, others, "zone", saved: saved.name)
+  zone = Zone { ..saved, name, score: details.score }
   db.zones.put(id, zone)
   effects = rerouting.replan_all(edit db, tx, staff)
   activity.record(
