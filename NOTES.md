@@ -1,7 +1,7 @@
 # Notes
 
 ## Open questions
-None.
+- **Should an organizer or admin who leaves a crew be told to hand in its wristband too?** They aren't, since they have no screen for a wristband of their own. They see their entry on the list to take back.
 
 ## Rules that must always hold
 - A wristband lists exactly the zones on the routes of its crew's reachable jobs, and every other job is reported as unreachable. One that's shown as current names exactly those zones, as they're called today.
@@ -62,7 +62,6 @@ Who may do what:
 - A crew that's deleted while it wears one gets one entry, which stands for everyone who was in it.
 - A person gets an entry, with the wristband that their crew wears, each time that they're disabled while in it, or leave it in any other way. That includes being moved, invited again into another crew or none, or having their invitation withdrawn. Someone who's already disabled gets none for leaving, even if they were never listed.
 - While the list has an entry for a person, or for a crew that was deleted with them in it, their screen tells them to hand in their old wristband, and to collect the one that it shows, if any. That notice names no crew, zone or person. It replaces the usual one to collect a wristband, and their crew's notice to swap or hand in is shown as well.
-- Organizers and admins have no screen for a wristband of their own, so they get no such notice. They see the list itself.
 - The list doesn't know of anyone who left or was disabled, or whose crew was deleted, before there was a list. Those wristbands are collected by hand.
 - An entry for a person or a deleted crew stays as it was written until it's marked, or an admin starts over.
 - "Mark as taken back" removes one entry, and goes in the record of activity. A cut-off crew then counts as never having had a wristband. It's refused if the entry has changed or gone since the organizer looked, even if one like it has come back.

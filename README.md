@@ -7,7 +7,7 @@ A festival planner. Organizers draw the site as zones with a sensitivity score, 
 
 Jobs are planned in their order, and each gets the route that adds the least score to those before it. If another order would score lower, the crew's screen offers it to organizers. Even the best order isn't promised to give the lowest possible score for all the jobs together, since no job takes a dearer route to save a later one more.
 
-NOTES.md has the rules.
+NOTES.md has the rules, and the questions that are still open.
 
 ## What to watch for
 - **A printed sheet can go out of date before it's handed out.** "Mark as handed out" records the wristband that the crew needs now, and not the one on the paper. If anything has changed since you printed, compare the two or print again.
