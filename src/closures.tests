@@ -8,6 +8,7 @@ import ./gates { GateDetails }
 import ./main { play }
 import ./people { invited }
 import ./sample { crew_named, gate_named, sample_festival, set_jobs, zone_named }
+import ./wristbands { sample_with_wristbands }
 
 pub fn look_at(organizer: TestClient, gate: Str) -> Seen<Decision> {
   barrier: Barrier = :gate(gate_named(organizer, gate).id)
@@ -225,6 +226,25 @@ test "an organizer sees who a closure cuts off, closes the gate and opens it aga
     tab.click("Open gate")
     expect tab.is_visible("Goods In is open. 4 crews rerouted. 1 crew back on a route.")
     expect crew_named(admin, "Noodle Bar").score == 11
+  })
+}
+
+test "closing a gate that has another beside it reroutes a crew, with no swap"
+    with scenarios, test_tabs {
+  play(() => {
+    admin = sample_with_wristbands()
+    (from, to) = (zone_named(admin, "Backstage").id, zone_named(admin, "Main Stage").id)
+    _ = admin.send(Server.gates.add(GateDetails { name: "Side Door", from, to, is_one_way: false }))
+    tab = admin.open_tab("/map")
+    tab.click("Gate Stage Door")
+    expect tab.is_visible("Nobody will be cut off.")
+    expect tab.texts(css(".effects li > *"))
+      == ["Stagehands", "Rerouted", "The same zones, by other gates."]
+
+    tab.click("Close gate")
+    stagehands = crew_named(admin, "Stagehands")
+    expect gate_named(admin, "Stage Door").is_closed
+    expect stagehands.score == 21 and stagehands.band is :current
   })
 }
 

@@ -4,7 +4,8 @@ import ./account { signed_in }
 import ./closures { switch_gate }
 import ./main { play }
 import ./people { invited }
-import ./sample { crew_named, gate_named, sample_festival }
+import ./sample { crew_named, gate_named, sample_festival, set_jobs }
+import ./wristbands { sample_with_wristbands }
 import ./zones { ZoneDetails }
 
 test "an organizer adds a gate, which has to join two zones" with scenarios, test_tabs {
@@ -45,6 +46,32 @@ test "making a gate one-way warns of who it strands, and then reroutes" with sce
     tab.click("Save")
     expect tab.is_visible("Food Court → Cash Office")
     expect crew_named(admin, "Cash Runners").jobs[0].plan == :cut_off(:no_way_out)
+  })
+}
+
+// The form lists the Stagehands' jobs in their order, which isn't the order of the zones' ids.
+test "an edit that loses several of a crew's jobs is saved at the first press"
+    with scenarios, test_tabs {
+  play(() => {
+    admin = sample_with_wristbands()
+    set_jobs(admin, "Stagehands", ["Main Stage", "Backstage"])
+    tab = admin.open_tab("/map")
+    tab.click("Gate Dock Gate")
+    tab.click("Edit gate")
+    tab.type("From", "Loading Dock")
+    tab.type("To", "Crew Camp")
+    tab.click(css("[role=switch]"))
+    expect tab.is_visible("If you save this: Cut off: Coffee Cart, Stagehands. 4 crews rerouted.")
+    expect tab.texts(css("dialog .effects :is(b, .jobs)"))
+      == ["Coffee Cart", "Job lost: Food Court", "Stagehands", "Jobs lost: Main Stage, Backstage"]
+
+    tab.click("Save")
+    expect tab.count(css("dialog")) == 0
+    for (crew, score) in [
+      ("Noodle Bar", 13), ("Photographers", 17), ("Cash Runners", 23), ("Medics", 12),
+    ] {
+      expect crew_named(admin, crew).score == score
+    }
   })
 }
 

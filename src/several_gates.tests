@@ -11,7 +11,7 @@ import ./main { play }
 import ./people { invited }
 import ./plain_festival { Festival }
 import ./sample { crew_named, gate_named, look_at_gates, Press, sample_festival }
-import ./wristbands { crew_member, crews_shown_as, sample_with_wristbands }
+import ./wristbands { crew_member, crews_shown_as, rename_gate, sample_with_wristbands }
 
 fn look_at_named(organizer: TestClient, names: [Str], is_closed: Bool) -> Press {
   look_at_gates(organizer, names.map(name => gate_named(organizer, name).id), is_closed)
@@ -598,5 +598,30 @@ test "the dialog stays while it's sending, so the organizer learns how that ende
     expect tab.screen()
       .contains(if is_refused { "nothing was changed" } else { "2 gates are now closed." })
     expect named_as_ticked(tab).size == if is_refused { 2 } else { 0 }
+  })
+}
+
+test "renaming a ticked gate doesn't hold up the press" with scenarios, test_tabs {
+  play(() => {
+    admin = sample_with_wristbands()
+    tab = invited("olu", :organizer).0.open_tab("/gates")
+    tick(tab, ["Pit Steps", "Checkpoint"])
+    rename_gate(admin, "Checkpoint", "Barrier")
+    wait(2s)
+    expect named_as_ticked(tab) == ["Barrier", "Pit Steps"]
+    confirm(tab, "Close")
+    expect closed_gates(admin) == ["Barrier", "Pit Steps", "Yard Gate"]
+    expect recorded(admin)[0] == "closed Barrier, Pit Steps"
+  })
+}
+
+test "leaving the screen clears the ticks" with scenarios, test_tabs {
+  play(() => {
+    tab = sample_with_wristbands().open_tab("/gates")
+    tick(tab, ["Pit Steps", "Checkpoint"])
+    for screen in ["Crews", "Gates"] { tab.click(css("nav a", text: screen)) }
+    expect tab.count(css(".ticked-gates, .tick :checked")) == 0
+    search(tab, "Food Court")
+    expect tab.texts(css(".row-link")) == ["Food Arch", "Kitchen Gate", "Vault Door"]
   })
 }

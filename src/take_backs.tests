@@ -483,3 +483,37 @@ test "a crew member's screen is sent nothing when anyone else's entry comes or g
     expect phone.received_text() == before
   })
 }
+
+test "the notice of an old wristband is shown along with the crew's own" with scenarios, test_tabs {
+  play(() => {
+    admin = sample_with_wristbands()
+    phone = crew_member(admin, "mo", "Medics").open_tab("/")
+    move_to(admin, "mo", "Stagehands")
+    switch_gate(admin, "Truck Ramp")
+    expect notices(phone) == [
+      change_it,
+      "Your route has changed, so swap your wristband for this one. "
+        + "Gains Service Road, Food Court, Arena.",
+    ]
+
+    switch_gate(admin, "Stage Door")
+    expect notices(phone) == [hand_it_in, "Hand in your wristband to the organizers."]
+    expect phone.count(css(".wristband")) == 0
+  })
+}
+
+test "an organizer who leaves a crew is listed, and gets no notice until they're made crew"
+    with scenarios, test_tabs {
+  play(() => {
+    (admin, (olu, id)) = (sample_with_wristbands(), invited("olu", :organizer))
+    move_to(admin, "olu", "Medics")
+    admin.send(Server.people.leave_crew(id, crew_named(admin, "Medics").id))
+    tab = olu.open_tab("/")
+    expect tab.address() == "/map" and not tab.screen().contains("old wristband")
+    tab.click(css(".take-back"))
+    expect tab.texts(css("tbody td"))[..2] == ["olu", "Left Medics"]
+
+    admin.send(Server.people.set_role(id, :crew))
+    expect notices(olu.open_tab("/")) == [hand_it_in]
+  })
+}

@@ -2,12 +2,14 @@
 import calls { Edit, Seen }
 import test_tabs { becomes_true, css, wait }
 import server/scenarios { anonymous, TestClient }
+import ./activity
 import ./account { joined }
 import ./closures { switch_gate }
+import ./gates { GateDetails }
 import ./grounds { Name, ZoneId }
 import ./main { play }
 import ./people { id_of, invited }
-import ./sample { crew_named, sample_festival, zone_named }
+import ./sample { crew_named, gate_named, sample_festival, set_jobs, zone_named }
 import ./zones { ZoneDetails }
 import ./crews { SeenZone }
 
@@ -33,6 +35,13 @@ pub fn rename_zone(organizer: TestClient, zone: Str, new_name: Name) {
   ShownZone { id, name, score, .. } = zone_named(organizer, zone)
   change = Edit.of(ZoneDetails { name, score }, ZoneDetails { name: new_name, score })
   _ = organizer.send(Server.zones.update(id, change))
+}
+
+pub fn rename_gate(organizer: TestClient, gate: Str, new_name: Name) {
+  ShownGate { id, name, from, to, is_one_way, .. } = gate_named(organizer, gate)
+  was = GateDetails { name, from, to, is_one_way }
+  change = Edit.of(was, GateDetails { ..was, name: new_name })
+  _ = organizer.send(Server.gates.update(id, Seen.of([]), change))
 }
 
 test "a crew is sent only the zones and gates of its own route" with scenarios {
@@ -306,5 +315,37 @@ test "a crew is told when its own route last changed, and not another's" with sc
     wait(2m)
     expect lee.open_tab("/").texts(css("time")) == ["7 minutes ago"]
     expect mo.open_tab("/").texts(css("time")) == ["2 minutes ago"]
+  })
+}
+
+test "renaming a gate changes a crew's directions, and calls for no new wristband"
+    with scenarios, test_tabs {
+  play(() => {
+    admin = sample_with_wristbands()
+    phone = crew_member(admin, "lee", "Artist Liaison").open_tab("/")
+    rename_gate(admin, "Artists' Door", "Star Gate")
+    wait(2s)
+    expect phone.texts(css(".way small")) == ["Through Star Gate", "Through Star Gate"]
+    expect phone.count(css(".alert")) == 0
+    expect admin.send(Server.activity.newest(none)).entries[0].what == "edited the gate Star Gate"
+
+    desk = admin.open_tab("/wristbands")
+    expect desk.is_visible("No crew is waiting for a wristband.") and desk.is_disabled("Print")
+  })
+}
+
+test "a crew whose only job is at its start has a wristband of that zone, and no map"
+    with scenarios, test_tabs {
+  play(() => {
+    admin = sample_with_wristbands()
+    set_jobs(admin, "Medics", ["Crew Camp"])
+    phone = crew_member(admin, "mo", "Medics").open_tab("/")
+    expect phone.texts(css(".wristband .badge")) == ["Crew Camp"]
+    expect phone.is_visible(
+      "The job is where the crew starts, so there are no gates to go through."
+    )
+    expect phone.count(css(".route-map, .unreachable")) == 0
+    expect crew_named(admin, "Medics").score == 0
+    expect crews_shown_as(admin, "Cut off") == ["Fireworks"]
   })
 }
