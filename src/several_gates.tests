@@ -564,6 +564,33 @@ test "a gate that's unticked still holds up the others if it changes the losses 
   })
 }
 
+test "losses that come and go while the dialog is open hold up one press, even if it's offline"
+    with scenarios, test_tabs {
+  is_offline = each(false, true)
+  play(() => {
+    admin = sample_festival()
+    tab = invited("olu", :organizer).0.open_tab("/gates")
+    tick(tab, ["Artists' Door"])
+    tab.click("Close gates")
+    for outlook in ["1 crew will be cut off.", "Nobody will be cut off."] {
+      switch_gate(admin, "Green Room")
+      wait(2s)
+      expect tab.is_visible(outlook)
+    }
+
+    if is_offline { tab.set_network(:offline) }
+    tab.click("Close them")
+    wait(3s)
+    expect tab.has_text(css("dialog"), "That wasn't saved, because this has changed")
+
+    tab.set_network(:ok)
+    wait(20s)
+    expect not gate_named(admin, "Artists' Door").is_closed
+    tab.click("Close them")
+    expect gate_named(admin, "Artists' Door").is_closed
+  })
+}
+
 test "canceling keeps the ticks, and a lost reply makes the change once" with scenarios, test_tabs {
   play(() => {
     admin = sample_festival()

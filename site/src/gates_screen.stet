@@ -2,16 +2,15 @@
 import fields
 import icons { Icon }
 import extra/data_table { column, DataTable }
-import extra/data_table/selection
 import ../../src/advice { Lifeline }
 import ../../src/festival { Overview, ShownGate }
-import ../../src/several_gates { GateSetting }
 import ./gate_ends { ends_in_words, GateEnds }
 import ./gate_forms { NewGateDialog }
 import ./map { uses_gate }
 import ./parts { zone_names }
 import ./shell { Shell }
 import ./ticked_gates { TickedGates }
+import ./ticks { gate_ticks }
 
 data GateRow {
   id: Int,
@@ -72,23 +71,7 @@ view GatesScreen() at "/gates" in Shell {
   ]
   live table = data_table.table(@rows, row => "{row.id}", @columns, default_sort: "name")
   var is_adding = false
-
-  // The table's own selection won't do, since a search or a filter clears it. Each tick keeps how
-  // its gate stood when the organizer looked.
-  var ticks = selection.empty<GateSetting>()
-  live settings = @overview.settings.map(gate => ("{gate.id}", gate))
-
-  fn tick(id: Int, is_ticked: Bool) {
-    // If only deleted gates are left, the organizer sees no ticks, and is starting afresh.
-    if not @settings.any(((key, _)) => @ticks.picked.has(key)) { @ticks = selection.empty() }
-    @ticks.set(@settings.filter(((_, gate)) => gate.id == id), is_ticked)
-  }
-
-  fn look_again() {
-    ticked = @settings.filter(((key, _)) => @ticks.picked.has(key))
-    @ticks = selection.empty()
-    @ticks.set(ticked, true)
-  }
+  live ticks = gate_ticks(() => @overview.settings)
 
   <title>"Gates"</title>
   <header>
@@ -110,8 +93,8 @@ view GatesScreen() at "/gates" in Shell {
             <input
               type="checkbox"
               aria-label="Tick {row.name}"
-              checked={@ticks.picked.has("{row.id}")}
-              on.change={tick(row.id, checked)}
+              checked={@ticks.current.any(gate => gate.id == row.id)}
+              on.change={@ticks.set(row.id, checked)}
             />
           </label>
           <a class="row-link" href="/map?gate={row.id}">{row.name}</a>
@@ -130,12 +113,7 @@ view GatesScreen() at "/gates" in Shell {
       }
     }
   </DataTable>
-  <TickedGates
-    ticked={@ticks.picked.values()}
-    overview={@overview}
-    on.clear={@ticks = selection.empty()}
-    on.refuse={look_again()}
-  />
+  <TickedGates ticks={@ticks} all_gates={@overview.gates}/>
   if @is_adding {
     <NewGateDialog zones={@overview.zones} on.close={@is_adding = false}/>
   }

@@ -1,32 +1,20 @@
 // The bar under the table of gates, which names those that are ticked and closes or opens them.
-import calls { Seen }
+// ticks.stet says when that's refused.
 import extra/text_order
-import ../../src/festival { Overview, ShownGate }
-import ../../src/rerouting { Loss }
-import ../../src/several_gates { GateSetting }
+import ../../src/festival { ShownGate }
 import ./effects { announce, EffectList, Outlook }
 import ./parts { FormButtons, FormDialog }
+import ./ticks { gate_ticks, joint_switch }
 
 table Move | verb: Str | state: Str | is_closed: Bool {
   close    | "Close"   | "closed"   | true
   open     | "Open"    | "open"     | false
 }
 
-// `ticked` has each gate as it stood when it was ticked, or when a press was last refused.
-pub view TickedGates(ticked: List<GateSetting>, overview: Overview, on.clear, on.refuse) {
-  live ids = ticked.map(gate => gate.id)
-  live gates = overview.gates
-    .filter(gate => @ids.has(gate.id))
+pub view TickedGates(ticks: gate_ticks, all_gates: [ShownGate]) {
+  live gates = all_gates
+    .filter(gate => ticks.current.any(it => it.id == gate.id))
     .sorted_by(gate => text_order.sort_key(gate.name))
-  live settings = overview.settings.filter(gate => @ids.has(gate.id))
-  live decision = calls.deciding_on(@settings)
-
-  // The decision remembers a change even once its gate is unticked, so it's only asked if one of
-  // those that are still ticked has changed.
-  live is_unchanged = ticked.all(gate => @settings.has(gate))
-
-  // allow(unchecked-edit): a refresh doesn't change `ticked`.
-  live seen = if @is_unchanged { Seen.of(ticked) } else { @decision.seen }
   var asking: Move? = none
 
   if not @gates.is_empty() {
@@ -39,51 +27,28 @@ pub view TickedGates(ticked: List<GateSetting>, overview: Overview, on.clear, on
         for move in Move.all if @gates.any(gate => gate.is_closed != move.is_closed) {
           <button on.click={@asking = move}>"{move.verb} gates"</button>
         }
-        <button class="ghost" on.click={on.clear()}>"Clear ticks"</button>
+        <button class="ghost" on.click={ticks.clear()}>"Clear ticks"</button>
       </div>
     </div>
   }
   if @asking is some(move) {
-    <Confirmation
-      move={move}
-      gates={@gates}
-      seen={@seen}
-      on.close={@asking = none}
-      on.done={
-        @asking = none
-        on.clear()
-      }
-      on.refuse={on.refuse()}
-    />
+    <Confirmation move={move} gates={@gates} ticks={ticks} on.close={@asking = none}/>
   }
 }
 
 // The forecast plans every crew, so it's asked for here and not at each tick.
-view Confirmation(
-  move: Move,
-  gates: [ShownGate],
-  seen: Seen<List<GateSetting>>,
-  on.close,
-  on.done,
-  on.refuse,
-) {
+view Confirmation(move: Move, gates: [ShownGate], ticks: gate_ticks, on.close) {
   live changing = gates.filter(gate => gate.is_closed != move.is_closed)
   live left_alone = gates.filter(gate => gate.is_closed == move.is_closed)
-  live forecast = Server.several_gates.forecast(gates.map(gate => gate.id), move.is_closed)
-  live losses: List<Loss> = @forecast?.losses else []
-  live decision = calls.deciding_on(@losses)
+  live change = joint_switch(ticks, move.is_closed)
 
   <FormDialog title="{move.verb} the ticked gates" on.close={on.close()}>
     <form
       on.submit={
         news = "{@changing.size.with_noun("gate is", "gates are")} now {move.state}."
-        effects = await Server.several_gates.switch(seen, move.is_closed, @decision.seen) catch e {
-          if e.kind is :invalid { await on.refuse() }
-          fail e
-        }
-
-        announce(news, effects)
-        await on.done()
+        announce(news, await @change.press())
+        ticks.clear()
+        await on.close()
       }
     >
       <div class="stack joint-forecast" role="group" aria-label="Forecast" tabindex="0">
@@ -95,7 +60,7 @@ view Confirmation(
         if not @left_alone.is_empty() {
           <p class="muted">"Already {move.state}: {names_of(@left_alone)}"</p>
         }
-        if @forecast is some(found) {
+        if @change.forecast is some(found) {
           <Outlook effects={found.effects}/>
           <EffectList effects={found.effects}/>
         } else {
@@ -104,7 +69,7 @@ view Confirmation(
       </div>
       <FormButtons
         verb="{move.verb} them"
-        is_waiting={@forecast is none or @changing.is_empty()}
+        is_waiting={@change.forecast is none or @changing.is_empty()}
         on.cancel={on.close()}
       />
     </form>
