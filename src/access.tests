@@ -4,18 +4,19 @@ import server/access_test { Customer }
 import server/scenarios { anonymous, Reply, TestClient }
 import server/two_worlds
 import ./account { joined, signed_in }
-import ./closures { switch_gate }
 import ./crews { CrewDetails }
 import ./festival { ShownCrew }
 import ./gates { GateDetails }
 import ./grounds { Name }
 import ./main { play }
-import ./people { id_of, invited }
+import ./people
 import ./plain_festival { small_festival }
-import ./sample { crew_named, sample_festival, zone_named }
+import ./sample
+import ./scenes {
+  crew_member, crew_named, id_of, invited, look_at_band, sample_festival, switch_gate, zone_named,
+}
 import ./several_gates { GateSetting }
 import ./take_backs { Listed }
-import ./wristbands { crew_member, look_at_band }
 import ./zones { ZoneDetails }
 
 // This fails if a user can see or change what's another's, or use what's only for organizers. It

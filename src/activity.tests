@@ -1,12 +1,10 @@
 import calls { Seen }
 import test_tabs { css }
 import server/scenarios
-import ./closures { switch_gate }
 import ./festival
 import ./main { play }
-import ./people { invited }
-import ./sample { sample_festival }
-import ./wristbands { crew_member }
+import ./scenes { crew_member, invited, sample_festival, switch_gate }
+import ./wristbands
 
 test "the record says who closed a gate, and whom that cut off" with scenarios, test_tabs {
   play(() => {

@@ -2,14 +2,13 @@ import calls { Edit }
 import random
 import test_tabs { css }
 import server/scenarios
-import ./closures { look_at, switch_gate }
 import ./crews { CrewDetails }
 import ./festival { ShownCrew }
 import ./grounds { max_zones }
 import ./main { play }
 import ./plain_festival { Festival, small_festival }
 import ./planner { random_festival, tangled_festival }
-import ./sample { crew_named, sample_festival, set_jobs, zone_named }
+import ./scenes { crew_named, look_at_gate, sample_festival, set_jobs, switch_gate, zone_named }
 
 test "a job's vital gates are just those whose closing leaves it no route" (seed: u64) {
   for (grounds, job) in [
@@ -37,7 +36,7 @@ test "each gate's lifeline has just the jobs that its forecast loses" with scena
     for gate in admin.send(Server.festival.overview()).gates {
       listed = lifelines.first_where(it => it.gate == gate.id)?.jobs else []
       expect listed.map(job => (job.crew_id, job.work)).sorted()
-        == look_at(admin, gate.name).value.losses.map(loss => (loss.crew_id, loss.work))
+        == look_at_gate(admin, gate.name).value.losses.map(loss => (loss.crew_id, loss.work))
     }
   })
 }

@@ -2,14 +2,14 @@ import random
 import tasks
 import test_tabs { css, wait }
 import server/scenarios { TestClient }
-import ./closures { look_at, switch_gate }
+import ./closures
 import ./crew { Printed }
-import ./jobs { gates_of, open_crew, status_of }
 import ./main { play }
-import ./people { invited }
 import ./planner { random_festival, some_zones, tangled_festival, tied_festival }
-import ./sample { crew_named, sample_festival, set_jobs }
-import ./wristbands { crew_member, hand_out, rename_zone }
+import ./scenes {
+  crew_member, crew_named, gates_of, hand_out, invited, look_at_gate, open_crew, rename_zone,
+  sample_festival, set_jobs, status_of, switch_gate,
+}
 
 // Every order, from today's on, as a dictionary would list them by their places in today's.
 fn every_order(works: [ZoneId]) -> List<List<ZoneId>> {
@@ -143,7 +143,7 @@ test "an offer that's taken as a gate closes is only accepted if it came first" 
     set_jobs(admin, "Medics", ["Arena", "Main Stage"])
     seen = Seen.of(offer_for(admin, "Medics") else panic("there's one"))
     taking = admin.new_call(Server.better_order.accept(crew_named(admin, "Medics").id, seen))
-    closing = olu.new_call(Server.closures.switch(look_at(olu, "Stage Door")))
+    closing = olu.new_call(Server.closures.switch(look_at_gate(olu, "Stage Door")))
     (taken, closed) = simulate(only: [], () => tasks.all(() => taking.send(), () => closing.send()))
 
     last = admin.send(Server.activity.newest(none)).entries[0].what

@@ -9,12 +9,12 @@ import ./festival { Overview, ShownCrew }
 import ./grounds { Name, Score, ZoneId }
 import ./jobs { PlannedJob }
 import ./main { play }
-import ./people { invited }
 import ./plain_festival { Festival, PlainCrew, small_festival, steps_of }
 import ./rerouting { Effect, EffectKind }
 import ./route { Job }
+import ./scenes { change_it, hand_it_in, invited }
 import ./slow_model { expect_best, History }
-import ./take_backs { change_it, hand_it_in }
+import ./take_backs
 import ./wristbands
 
 type Change =

@@ -3,20 +3,12 @@ import test_tabs { css, wait }
 import server/scenarios { TestClient }
 import ./crews { CrewDetails }
 import ./festival { ShownCrew }
-import ./grounds { Name }
 import ./gates { GateDetails }
+import ./grounds { Name }
 import ./main { play }
-import ./people { invited }
-import ./sample { crew_named, gate_named, sample_festival, set_jobs, zone_named }
-import ./wristbands { sample_with_wristbands }
-
-pub fn look_at(organizer: TestClient, gate: Str) -> Seen<Decision> {
-  barrier: Barrier = :gate(gate_named(organizer, gate).id)
-  Seen.of(organizer.send(Server.closures.forecast(barrier))?.decision else panic("it exists"))
-}
-
-pub fn switch_gate(organizer: TestClient, gate: Str) {
-  _ = organizer.send(Server.closures.switch(look_at(organizer, gate)))
+import ./scenes {
+  crew_named, gate_named, invited, look_at_gate, sample_festival, sample_with_wristbands, set_jobs,
+  switch_gate, zone_named,
 }
 
 fn edit_crew(organizer: TestClient, crew: Str, name: Name, work: ZoneId) {
@@ -32,7 +24,7 @@ test "a gate isn't closed if that would cut off crews that the organizer wasn't 
     with scenarios {
   play(() => {
     (admin, (olu, _)) = (sample_festival(), invited("olu", :organizer))
-    seen = look_at(admin, "Stage Door")
+    seen = look_at_gate(admin, "Stage Door")
     expect seen.value.losses == [
       Loss {
         crew_id: crew_named(admin, "Stagehands").id,
@@ -40,7 +32,7 @@ test "a gate isn't closed if that would cut off crews that the organizer wasn't 
         cuts_crew_off: true,
       },
     ]
-    seen_ramp = look_at(admin, "Truck Ramp")
+    seen_ramp = look_at_gate(admin, "Truck Ramp")
     expect seen_ramp.value.losses.is_empty()
 
     switch_gate(olu, "Goods In")
@@ -59,7 +51,7 @@ test "a gate isn't closed on a crew that has only the name of the one that was s
     with scenarios {
   play(() => {
     admin = sample_festival()
-    seen = look_at(admin, "Stage Door")
+    seen = look_at_gate(admin, "Stage Door")
     stagehands = crew_named(admin, "Stagehands")
     edit_crew(admin, "Stagehands", "Riggers", stagehands.details.start)
     edit_crew(admin, "Medics", "Stagehands", stagehands.details.jobs[0])
@@ -71,7 +63,7 @@ test "a gate isn't closed on a crew that has only the name of the one that was s
 test "renaming a crew doesn't hold up a closure that's known to cut it off" with scenarios {
   play(() => {
     admin = sample_festival()
-    seen = look_at(admin, "Stage Door")
+    seen = look_at_gate(admin, "Stage Door")
     edit_crew(admin, "Stagehands", "Riggers", crew_named(admin, "Stagehands").details.jobs[0])
     expect admin.send(Server.closures.switch(seen)).map(effect => effect.crew) == ["Riggers"]
   })
@@ -80,7 +72,7 @@ test "renaming a crew doesn't hold up a closure that's known to cut it off" with
 test "a press that arrives late doesn't undo a newer decision" with scenarios {
   play(() => {
     (admin, (olu, _)) = (sample_festival(), invited("olu", :organizer))
-    late = look_at(admin, "Pit Steps")
+    late = look_at_gate(admin, "Pit Steps")
     for is_closed in [true, false] {
       switch_gate(olu, "Pit Steps")
       expect admin.send(Server.closures.switch(late)) fails e
@@ -109,7 +101,7 @@ test "a closure or an edit is refused if a crew would now lose other jobs, or al
     was = GateDetails { name: door.name, from: door.from, to: door.to, is_one_way: false }
     moved = GateDetails { ..was, to: pit_steps.to }
     warning = admin.send(Server.gates.forecast(door.id, moved)) else panic("it can be saved")
-    seen = look_at(admin, "Stage Door")
+    seen = look_at_gate(admin, "Stage Door")
     expect losses_in(warning) == seen.value.losses
     expect seen.value.losses.map(loss => loss.cuts_crew_off) == [true, false]
 
@@ -132,7 +124,7 @@ test "reordering two jobs that would both be lost doesn't hold up a closure" wit
   play(() => {
     admin = sample_festival()
     set_jobs(admin, "Stagehands", ["Main Stage", "Backstage"])
-    seen = look_at(admin, "Dock Gate")
+    seen = look_at_gate(admin, "Dock Gate")
     set_jobs(admin, "Stagehands", ["Backstage", "Main Stage"])
     _ = admin.send(Server.closures.switch(seen))
     expect crew_named(admin, "Stagehands").score is none

@@ -1,12 +1,11 @@
 import test_tabs { BrowserTab, css }
 import server/scenarios { TestClient }
 import ./account { signed_in }
-import ./gates { GateDetails }
-import ./jobs { status_of }
-import ./main { play }
-import ./sample { crew_named, sample_festival, set_jobs, zone_named }
-import ./zones { ZoneDetails }
 import ./festival { ShownCrew }
+import ./gates { GateDetails }
+import ./main { play }
+import ./scenes { crew_named, sample_festival, set_jobs, status_of, zone_named }
+import ./zones { ZoneDetails }
 
 test "a crew is cut off until gates lead to its job and back" with scenarios {
   play(() => {

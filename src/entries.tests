@@ -3,7 +3,7 @@ import server/scenarios { TestClient }
 import ./crews { CrewDetails }
 import ./gates { GateDetails }
 import ./main { play }
-import ./sample { sample_festival }
+import ./scenes { sample_festival }
 import ./zones { ZoneDetails }
 
 table Kind | taken: Str {

@@ -7,7 +7,7 @@ import ./account { signed_in }
 import ./gates { GateDetails }
 import ./main { play }
 import ./plain_festival { Festival }
-import ./sample { sample_festival, zone_named }
+import ./scenes { sample_festival, zone_named }
 
 test "an organizer lands on an empty map, and loads the sample" with scenarios, test_tabs {
   play(() => {

@@ -1,11 +1,10 @@
 import test_tabs { css, wait }
 import server/scenarios
 import ./account { signed_in }
-import ./closures { switch_gate }
 import ./main { play }
-import ./people { invited }
-import ./sample { crew_named, gate_named, sample_festival, set_jobs }
-import ./wristbands { sample_with_wristbands }
+import ./scenes {
+  crew_named, gate_named, invited, sample_festival, sample_with_wristbands, set_jobs, switch_gate,
+}
 import ./zones { ZoneDetails }
 
 test "an organizer adds a gate, which has to join two zones" with scenarios, test_tabs {

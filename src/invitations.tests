@@ -6,12 +6,11 @@ import server/scenarios { anonymous, checkpoint, kill, start, TestClient }
 import ./account { mailed_code, signed_in }
 import ./crew { CrewId }
 import ./main { play }
-import ./people { id_of, invited }
+import ./people
 import ./reset
 import ./roles { Role }
-import ./sample { crew_named }
+import ./scenes { crew_named, id_of, invited, sample_with_wristbands }
 import ./take_backs
-import ./wristbands { sample_with_wristbands }
 
 // Returns the code in their link.
 fn invite(admin: TestClient, name: Str, role: Role, crew_id: CrewId? = none) -> Text {

@@ -2,28 +2,14 @@
 import calls { Seen }
 import test_tabs { becomes_true, BrowserTab, css }
 import server/scenarios { TestClient }
-import ./closures { switch_gate }
+import ./closures
 import ./main { play }
-import ./sample { crew_named, sample_festival, set_jobs, zone_named }
+import ./scenes {
+  crew_member, crew_named, gates_of, hand_out, open_crew, sample_festival, set_jobs, status_of,
+  switch_gate, zone_named,
+}
 import ./take_backs
-import ./wristbands { crew_member, hand_out }
-
-pub fn open_crew(organizer: TestClient, crew: Str) -> BrowserTab {
-  organizer.open_tab("/crews/{crew_named(organizer, crew).id}")
-}
-
-pub fn gates_of(tab: BrowserTab, way: Str) -> List<Text> {
-  tab.texts(css(".{way} small")).map(it => it.replace("Through ", "").replace(" (one-way)", ""))
-}
-
-// What the Crews screen has in this crew's column of statuses.
-pub fn status_of(organizer: TestClient, crew: Str) -> List<Text> {
-  tab = organizer.open_tab("/crews")
-  tab.type(css("input[type=search]"), crew)
-  found = tab.texts(css("tbody td:last-child span"))
-  tab.close()
-  found
-}
+import ./wristbands
 
 test "a medic sees one wristband, chooses each job, and is sent no other zone or gate"
     with scenarios, test_tabs {

@@ -1,9 +1,8 @@
 // Scenes run the real main on a simulated network, disk and clock.
 import server/scenarios
-import ./account { joined }             // so that stet eval has it
-import ./festival { crowded_festival }  // so that stet eval has it
-import ./sample { sample_festival }     // so that stet eval has it
-import ./wristbands { crew_member }     // so that stet eval has it
+import ./account { joined }                       // so that stet eval has it
+import ./festival { crowded_festival }            // so that stet eval has it
+import ./scenes { crew_member, sample_festival }  // so that stet eval has them
 
 // Starts the server and runs a scene.
 pub fn play(scene: fn()) {

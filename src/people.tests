@@ -5,21 +5,8 @@ import ./main { play }
 import ./people
 import ./reset
 import ./roles { Role }
-import ./sample { crew_named, sample_festival }
+import ./scenes { crew_named, id_of, invited, sample_festival }
 import ./wristbands
-
-// Returns someone whom the admin has invited, and their account's id.
-pub fn invited(name: Str, role: Role = :crew) -> (TestClient, Text) {
-  (admin, since) = (signed_in("admin"), checkpoint())
-  admin.send(Server.people.invite(name, "{name}@example.com", role))
-  anonymous().send(Server.reset.set_password(mailed_code(name, since), "a-password"))
-  (signed_in(name), id_of(admin, name))
-}
-
-pub fn id_of(staff: TestClient, name: Str) -> Text {
-  everyone = staff.send(Server.people.list())
-  copy (everyone.first_where(it => it.email == "{name}@example.com") else panic("not listed")).id
-}
 
 test "an admin invites an organizer, demotes them, and disables them" with scenarios, test_tabs {
   play(() => {

@@ -3,22 +3,21 @@
 import calls { Edit, Seen }
 import server/scenarios { TestClient }
 import ./account { signed_in }
+import ./activity
 import ./better_order
 import ./closures { Barrier }
 import ./crew { CrewId, Printed }
 import ./crews { CrewDetails }
+import ./festival
 import ./gates { GateDetails }
 import ./grounds { Gate, GateId, Grounds, Name, Score, Spot, Zone, ZoneId }
 import ./jobs { PlannedJob }
+import ./people
 import ./rerouting { losses_in, Effect }
 import ./route { Step }
-import ./sample { look_at_gates }
+import ./scenes { look_at_band, look_at_gates }
 import ./take_backs { Reason }
-import ./wristbands { look_at_band }
 import ./zones { ZoneDetails }
-import ./people
-import ./festival
-import ./activity
 
 // `jobs` and `zones` are what the server last showed, once they'd been checked.
 pub data PlainCrew {

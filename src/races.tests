@@ -9,10 +9,8 @@ import ./crews { CrewDetails }
 import ./festival { Overview, ShownCrew, ShownGate }
 import ./gates { GateDetails }
 import ./main { play }
-import ./people { invited }
 import ./plain_festival { Festival }
-import ./sample { look_at_gates, Press }
-import ./wristbands { look_at_band }
+import ./scenes { invited, look_at_band, look_at_gates, Press }
 
 // Whether the closure and the rival's change were accepted, and how many crews are then cut off.
 type Ending = (Bool, Bool, Int)
@@ -48,15 +46,15 @@ fn set_up(admin: TestClient) -> Screen {
   _ = festival.add_crew(camp, [stage], [])
   site = admin.send(Server.festival.overview())
   Screen {
-    direct: look_at(admin, :gate(site.gates[0].id)),
-    detour: look_at(admin, :gate(site.gates[1].id)),
-    yard: look_at(admin, :zone(yard)),
+    direct: look_at_harmless(admin, :gate(site.gates[0].id)),
+    detour: look_at_harmless(admin, :gate(site.gates[1].id)),
+    yard: look_at_harmless(admin, :zone(yard)),
     direct_and_spare: look_at_gates(admin, [site.gates[3].id, site.gates[0].id], true),
     site,
   }
 }
 
-fn look_at(organizer: TestClient, barrier: Barrier) -> Seen<Decision> {
+fn look_at_harmless(organizer: TestClient, barrier: Barrier) -> Seen<Decision> {
   forecast = organizer.send(Server.closures.forecast(barrier)) else panic("it exists")
   expect forecast.decision.losses.is_empty()
   Seen.of(forecast.decision)

@@ -5,18 +5,22 @@ import tasks
 import test_tabs { becomes_true, css, wait }
 import server/scenarios { kill, power_loss, start, TestClient }
 import ./activity
-import ./closures { look_at, switch_gate }
+import ./closures
 import ./crews { CrewDetails }
 import ./festival { Overview }
 import ./gates { GateDetails }
 import ./grounds { Gate, Name, Score, Zone }
 import ./jobs { score_added_by }
 import ./main { play }
-import ./people { id_of, invited }
+import ./people
 import ./planner
 import ./route { Job }
-import ./sample { crew_named, gate_named, SampleGate, sample_festival, SampleZone, zone_named }
-import ./wristbands { crew_member }
+import ./sample { SampleGate, SampleZone }
+import ./scenes {
+  crew_member, crew_named, gate_named, invited, look_at_gate, sample_festival, switch_gate,
+  switch_zone, zone_named,
+}
+import ./wristbands
 import ./zones { ZoneDetails }
 
 // Either gate can be spared, but closing both cuts off the Artist Liaison.
@@ -25,7 +29,7 @@ test "two organizers closing gates at once can't strand a crew unawares" with sc
   first = each(0, 1)
   play(() => {
     organizers = [sample_festival(), invited("olu", :organizer).0]
-    seen = [look_at(organizers[0], gates[0]), look_at(organizers[1], gates[1])]
+    seen = [look_at_gate(organizers[0], gates[0]), look_at_gate(organizers[1], gates[1])]
     expect seen.all(it => it.value.losses.is_empty())
 
     simulate(only: [], () => {
@@ -86,7 +90,7 @@ test "a crew member can't close a gate, switch crews or look at another, even as
     with scenarios {
   play(() => {
     (admin, (olu, olu_id)) = (sample_festival(), invited("olu", :organizer))
-    (seen, medics) = (look_at(olu, "Goods In"), crew_named(olu, "Medics"))
+    (seen, medics) = (look_at_gate(olu, "Goods In"), crew_named(olu, "Medics"))
     admin.send(Server.people.set_role(olu_id, :crew))
 
     expect olu.send(Server.closures.switch(seen)) fails e and e.kind is :forbidden

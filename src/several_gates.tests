@@ -3,43 +3,18 @@ import tasks
 import test_tabs { BrowserTab, css, wait }
 import server/scenarios { anonymous, TestClient }
 import ./account { signed_in }
-import ./closures { look_at, switch_gate }
+import ./closures
 import ./festival { ShownGate }
 import ./gates { GateDetails }
 import ./grounds { Name, Score }
 import ./main { play }
-import ./people { invited }
 import ./plain_festival { Festival }
-import ./sample { crew_named, gate_named, look_at_gates, Press, sample_festival }
-import ./wristbands { crew_member, crews_shown_as, rename_gate, sample_with_wristbands }
-
-fn look_at_named(organizer: TestClient, names: [Str], is_closed: Bool) -> Press {
-  look_at_gates(organizer, names.map(name => gate_named(organizer, name).id), is_closed)
+import ./scenes {
+  closed_gates, crew_member, crew_named, crews_shown_as, delete_gate, everything, gate_named,
+  invited, look_at_gate, look_at_gates, look_at_named_gates, Press, recorded, rename_gate,
+  sample_festival, sample_with_wristbands, set_gates, switch_gate,
 }
-
-fn set_gates(organizer: TestClient, names: [Str], is_closed: Bool) {
-  expect look_at_named(organizer, names, is_closed).post(organizer).status() == 200
-}
-
-fn delete_gate(organizer: TestClient, gate: Str) {
-  ShownGate { id, name, from, to, is_one_way, .. } = gate_named(organizer, gate)
-  organizer.send(Server.gates.delete(id, Seen.of(GateDetails { name, from, to, is_one_way })))
-}
-
-fn closed_gates(organizer: TestClient) -> List<Text> {
-  gates = copy organizer.send(Server.festival.overview()).gates
-  gates.filter(gate => gate.is_closed).map(gate => Text(gate.name)).sorted()
-}
-
-// Newest first.
-fn recorded(organizer: TestClient) -> List<Text> {
-  organizer.send(Server.activity.newest(none)).entries.map(entry => entry.what)
-}
-
-// All that a refused change has to leave as it was.
-fn everything(organizer: TestClient) -> (festival.Overview, List<Text>) {
-  (organizer.send(Server.festival.overview()), recorded(organizer))
-}
+import ./wristbands
 
 test "the record names each gate that changed once, in the table's order" with scenarios {
   play(() => {
@@ -68,9 +43,9 @@ test "a change that would switch no gate is refused, and isn't recorded" with sc
     admin = sample_festival()
     before = everything(admin)
     for press in [
-      look_at_named(admin, [], true),
-      look_at_named(admin, ["Yard Gate"], true),
-      look_at_named(admin, ["Pit Steps", "Checkpoint"], false),
+      look_at_named_gates(admin, [], true),
+      look_at_named_gates(admin, ["Yard Gate"], true),
+      look_at_named_gates(admin, ["Pit Steps", "Checkpoint"], false),
     ] {
       expect press.post(admin).contains("None of the ticked gates would change.")
     }
@@ -119,7 +94,7 @@ test "nothing changes if any ticked gate has been switched or deleted meanwhile"
   interference = each(Interference.all)
   play(() => {
     (admin, (olu, _)) = (sample_festival(), invited("olu", :organizer))
-    press = look_at_named(admin, ["Pit Steps", "Checkpoint", "Yard Gate"], true)
+    press = look_at_named_gates(admin, ["Pit Steps", "Checkpoint", "Yard Gate"], true)
     match interference {
       :closed => switch_gate(olu, "Checkpoint")
       :closed_and_opened => for is_closed in [true, false] {
@@ -139,7 +114,7 @@ test "nothing changes if any ticked gate has been switched or deleted meanwhile"
 test "a gate's own panel can't undo a newer change to several" with scenarios {
   play(() => {
     admin = sample_festival()
-    late = look_at(admin, "Pit Steps")
+    late = look_at_gate(admin, "Pit Steps")
     for is_closed in [true, false] { set_gates(admin, ["Pit Steps", "Checkpoint"], is_closed) }
     expect admin.send(Server.closures.switch(late)) fails e
       and e.message.contains("Another organizer")
@@ -150,8 +125,8 @@ test "the forecast names a job that only the gates together would lose" with sce
   play(() => {
     admin = sample_festival()
     doors = ["Artists' Door", "Green Room"]
-    expect doors.all(door => look_at(admin, door).value.losses.is_empty())
-    press = look_at_named(admin, doors, true)
+    expect doors.all(door => look_at_gate(admin, door).value.losses.is_empty())
+    press = look_at_named_gates(admin, doors, true)
     expect press.forecast.effects.map(it => (it.crew, it.kind)) == [("Artist Liaison", :cut_off)]
 
     before = everything(admin)
@@ -169,7 +144,7 @@ test "switching a gate that isn't ticked only holds up the change if that loses 
   (other, is_accepted) = each(("Pit Steps", true), ("Green Room", false))
   play(() => {
     (admin, (olu, _)) = (sample_festival(), invited("olu", :organizer))
-    press = look_at_named(admin, ["Truck Ramp", "Artists' Door"], true)
+    press = look_at_named_gates(admin, ["Truck Ramp", "Artists' Door"], true)
     switch_gate(olu, other)
     expect press.post(admin).status() == if is_accepted { 200 } else { 400 }
     expect closed_gates(admin).size == if is_accepted { 4 } else { 2 }
@@ -181,7 +156,7 @@ test "case 7: a medic is refused both closing and opening several gates" with sc
   play(() => {
     admin = sample_with_wristbands()
     mo = crew_member(admin, "mo", "Medics")
-    press = look_at_named(admin, ["Pit Steps", "Yard Gate"], is_closed)
+    press = look_at_named_gates(admin, ["Pit Steps", "Yard Gate"], is_closed)
     before = everything(admin)
     expect press.post(mo).status() == 403 and press.post(anonymous()).status() == 401
     expect mo.send(Server.several_gates.forecast(press.ticked.map(it => it.id), is_closed)) fails e
@@ -194,7 +169,7 @@ test "a crew that asks during the change is sent its old route or its new one" w
   play(() => {
     admin = sample_with_wristbands()
     ali = crew_member(admin, "ali", "Artist Liaison")
-    press = look_at_named(admin, ["Artists' Door", "Truck Ramp"], true)
+    press = look_at_named_gates(admin, ["Artists' Door", "Truck Ramp"], true)
     (reply, scores) = simulate(
       only: [],
       () => tasks.all(
@@ -210,7 +185,7 @@ test "a crew that asks during the change is sent its old route or its new one" w
 test "after a crash during the change, all the gates have changed or none has" with scenarios {
   play(() => {
     admin = sample_with_wristbands()
-    press = look_at_named(admin, ["Artists' Door", "Truck Ramp"], true)
+    press = look_at_named_gates(admin, ["Artists' Door", "Truck Ramp"], true)
     before = everything(admin)
     reply = simulate(() => press.post(admin))
     if reply.end is :status(200) or everything(admin) != before {

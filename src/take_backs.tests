@@ -3,24 +3,18 @@ import tasks
 import test_tabs { BrowserTab, css, wait }
 import server/scenarios { kill, start, TestClient }
 import ./account { signed_in }
-import ./closures { switch_gate }
-import ./crews { CrewDetails }
 import ./activity
+import ./closures
+import ./crews { CrewDetails }
 import ./festival { ShownCrew }
 import ./main { play }
-import ./people { id_of, invited }
-import ./sample { crew_named, sample_festival, zone_named }
-import ./wristbands { crew_member, crews_shown_as, hand_out, rename_zone, sample_with_wristbands }
-
-fn switch_zone(organizer: TestClient, zone: Str) {
-  forecast = organizer.send(Server.closures.forecast(:zone(zone_named(organizer, zone).id)))
-  _ = organizer.send(Server.closures.switch(Seen.of(forecast?.decision else panic("it exists"))))
+import ./people
+import ./scenes {
+  change_it, crew_member, crew_named, crews_shown_as, delete_crew, hand_it_in, hand_out, id_of,
+  invited, move_to, rename_zone, sample_festival, sample_with_wristbands, switch_gate, switch_zone,
+  zone_named,
 }
-
-fn delete_crew(organizer: TestClient, name: Str) {
-  crew = crew_named(organizer, name)
-  organizer.send(Server.crews.delete(crew.id, Seen.of(crew.details)))
-}
+import ./wristbands
 
 fn listed(organizer: TestClient) -> List<(Text, Reason)> {
   organizer.send(Server.take_backs.list()).map(it => (it.wearer, it.reason))
@@ -30,7 +24,7 @@ fn printed_zones(organizer: TestClient) -> List<List<Text>> {
   organizer.send(Server.take_backs.list()).map(it => it.zones.map(zone => zone.name))
 }
 
-fn look_at(organizer: TestClient, wearer: Str) -> Seen<Listed> {
+fn look_at_entry(organizer: TestClient, wearer: Str) -> Seen<Listed> {
   entries = organizer.send(Server.take_backs.list())
   Seen.of(entries.first_where(it => it.wearer == wearer) else panic("not listed"))
 }
@@ -95,7 +89,7 @@ test "those who leave, are disabled or are deleted are listed, for organizers on
     expect mo.send(Server.wristbands.mine())?.crew == crew_named(admin, "Medics")
     expect mo.send(Server.take_backs.list()) fails e and e.kind is :forbidden
 
-    first = look_at(admin, "mo")
+    first = look_at_entry(admin, "mo")
     expect mo.send(Server.take_backs.mark(first)) fails e and e.kind is :forbidden
     admin.send(Server.take_backs.mark(first))
     expect listed(admin) == [("kit", :disabled), ("Cash Runners", :crew_deleted)]
@@ -179,8 +173,8 @@ test "a crew whose wristband was taken back collects a new one, which a late pre
   play(() => {
     (admin, (olu, _)) = (sample_with_wristbands(), invited("olu", :organizer))
     switch_zone(admin, "Cash Office")
-    late = look_at(olu, "Cash Runners")
-    admin.send(Server.take_backs.mark(look_at(admin, "Cash Runners")))
+    late = look_at_entry(olu, "Cash Runners")
+    admin.send(Server.take_backs.mark(look_at_entry(admin, "Cash Runners")))
     expect listed(admin).is_empty()
     expect admin.send(Server.take_backs.strays(zone_named(admin, "Cash Office").id)).is_empty()
     line = copy admin.send(Server.activity.newest(none)).entries[0]
@@ -221,7 +215,7 @@ test "marking and another organizer's change end as if one had come first" with 
     admin.send(Server.people.join_crew(mo, id))
     hand_out(admin, "Cash Runners")
     switch_zone(admin, "Cash Office")
-    seen = look_at(admin, "Cash Runners")
+    seen = look_at_entry(admin, "Cash Runners")
     opening = olu.send(Server.closures.forecast(:zone(details.jobs[0]))) else panic("it exists")
     renaming = Edit.of(details, CrewDetails { ..details, name: "Couriers" })
     marking = admin.new_call(Server.take_backs.mark(seen))
@@ -377,16 +371,9 @@ test "a zone's panel names those who wear it under an old name, or wear the name
 
 // ## Telling people of their old wristbands
 
-pub const hand_it_in = "Hand in your old wristband to the organizers."
-pub const change_it = "Hand in your old wristband to the organizers, and collect this one."
-
 fn notices(phone: BrowserTab) -> List<Text> {
   wait(2s)
   phone.texts(css(".alert"))
-}
-
-fn move_to(organizer: TestClient, name: Str, crew: Str) {
-  organizer.send(Server.people.join_crew(id_of(organizer, name), crew_named(organizer, crew).id))
 }
 
 test "someone who is moved or removed is told to hand in their wristband, until each is marked"
@@ -411,7 +398,7 @@ test "someone who is moved or removed is told to hand in their wristband, until 
     for _ in 0..2 {
       expect notices(phone) == [hand_it_in] and phone.count(css(".wristband")) == 0
       expect mo.send(Server.take_backs.list()) fails e and e.kind is :forbidden
-      admin.send(Server.take_backs.mark(look_at(admin, "mo")))
+      admin.send(Server.take_backs.mark(look_at_entry(admin, "mo")))
     }
 
     expect notices(phone).is_empty()
@@ -435,7 +422,7 @@ test "a deleted crew's people are told to hand in their wristbands, until its en
 
     move_to(admin, "kit", "Photographers")
     expect phones.map(notices) == [[hand_it_in], [change_it]]
-    admin.send(Server.take_backs.mark(look_at(admin, "Medics")))
+    admin.send(Server.take_backs.mark(look_at_entry(admin, "Medics")))
     expect phones.all(phone => notices(phone).is_empty())
   })
 }
@@ -478,7 +465,7 @@ test "a crew member's screen is sent nothing when anyone else's entry comes or g
 
     move_to(admin, "kit", "Stagehands")
     delete_crew(admin, "Stagehands")
-    admin.send(Server.take_backs.mark(look_at(admin, "Stagehands")))
+    admin.send(Server.take_backs.mark(look_at_entry(admin, "Stagehands")))
     wait(5s)
     expect phone.received_text() == before
   })

@@ -3,11 +3,11 @@ import random
 import test_tabs { BrowserTab, css, wait }
 import server/scenarios
 import ./account { signed_in }
+import ./festival
 import ./grounds { GateId }
 import ./main { play }
-import ./people { invited }
 import ./plain_festival { Festival }
-import ./festival
+import ./scenes { invited }
 
 type Step = tick | clear | rival_switches | rival_deletes | press | press_as_rival_switches
 

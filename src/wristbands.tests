@@ -2,47 +2,17 @@
 import calls { Edit, Seen }
 import test_tabs { becomes_true, css, wait }
 import server/scenarios { anonymous, TestClient }
-import ./activity
 import ./account { joined }
-import ./closures { switch_gate }
-import ./gates { GateDetails }
+import ./activity
+import ./crews { SeenZone }
 import ./grounds { Name, ZoneId }
 import ./main { play }
-import ./people { id_of, invited }
-import ./sample { crew_named, gate_named, sample_festival, set_jobs, zone_named }
+import ./people
+import ./scenes {
+  crew_member, crew_named, crews_shown_as, hand_out, id_of, invited, look_at_band, rename_gate,
+  rename_zone, sample_festival, sample_with_wristbands, set_jobs, switch_gate, zone_named,
+}
 import ./zones { ZoneDetails }
-import ./crews { SeenZone }
-
-pub fn crew_member(organizer: TestClient, name: Str, crew: Str) -> TestClient {
-  person = joined(name)
-  organizer.send(Server.people.join_crew(id_of(organizer, name), crew_named(organizer, crew).id))
-  person
-}
-
-// A wristband with these zones, as the organizer's screen would show it now.
-pub fn look_at_band(organizer: TestClient, ids: [ZoneId]) -> Seen<List<SeenZone>> {
-  zones = copy organizer.send(Server.festival.overview()).zones
-  shown = ids.filter_map(id => zones.first_where(zone => zone.id == id))
-  Seen.of(shown.map(zone => SeenZone { id: zone.id, name_as_read: zone.name_as_read }))
-}
-
-pub fn hand_out(organizer: TestClient, crew: Str) {
-  ShownCrew { id, wristband, .. } = crew_named(organizer, crew)
-  organizer.send(Server.crews.hand_out(id, look_at_band(organizer, wristband)))
-}
-
-pub fn rename_zone(organizer: TestClient, zone: Str, new_name: Name) {
-  ShownZone { id, name, score, .. } = zone_named(organizer, zone)
-  change = Edit.of(ZoneDetails { name, score }, ZoneDetails { name: new_name, score })
-  _ = organizer.send(Server.zones.update(id, change))
-}
-
-pub fn rename_gate(organizer: TestClient, gate: Str, new_name: Name) {
-  ShownGate { id, name, from, to, is_one_way, .. } = gate_named(organizer, gate)
-  was = GateDetails { name, from, to, is_one_way }
-  change = Edit.of(was, GateDetails { ..was, name: new_name })
-  _ = organizer.send(Server.gates.update(id, Seen.of([]), change))
-}
 
 test "a crew is sent only the zones and gates of its own route" with scenarios {
   play(() => {
@@ -147,29 +117,6 @@ test "a wristband isn't current once a name on it has gone to another zone" with
     rename_zone(admin, "Cash Office", "Arena")
     expect crew_named(admin, "Medics").band is :out_of_date(_)
   })
-}
-
-// Fireworks is cut off, so it gets none.
-pub fn sample_with_wristbands() -> TestClient {
-  admin = sample_festival()
-  for crew in admin.send(Server.festival.overview()).crews {
-    if crew.jobs[0].plan is :routed(_) { hand_out(admin, crew.details.name) }
-  }
-
-  admin
-}
-
-// The crews that have this status on the Crews screen.
-pub fn crews_shown_as(organizer: TestClient, status: Str) -> List<Text> {
-  tab = organizer.open_tab("/crews")
-  statuses = tab.texts(css("tbody .status"))
-  var found = List<Text>()
-  for i, name in tab.texts(css("tbody .row-link")) {
-    if statuses[i] == status { found.push(name) }
-  }
-
-  tab.close()
-  found
 }
 
 // ## Through the page

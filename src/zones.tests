@@ -4,8 +4,7 @@ import ../share/map_size { zone_height, zone_width }
 import ./account { signed_in }
 import ./crews { CrewDetails }
 import ./main { play }
-import ./sample { crew_named, sample_festival, zone_named }
-import ./wristbands { sample_with_wristbands }
+import ./scenes { crew_named, sample_festival, sample_with_wristbands, zone_named }
 
 test "an organizer adds zones, and is told what's wrong with a bad one" with scenarios, test_tabs {
   play(() => {
