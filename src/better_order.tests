@@ -7,8 +7,8 @@ import ./crew { Printed }
 import ./main { play }
 import ./planner { random_festival, some_zones, tangled_festival, tied_festival }
 import ./scenes {
-  crew_member, crew_named, gates_of, hand_out, invited, look_at_gate, open_crew, rename_zone,
-  sample_festival, set_jobs, status_of, switch_gate,
+  crew_member, crew_named, gates_of, hand_out, invited, look_at_gate, open_crew, recorded,
+  rename_zone, sample_festival, set_jobs, status_of, switch_gate,
 }
 
 // Every order, from today's on, as a dictionary would list them by their places in today's.
@@ -146,7 +146,7 @@ test "an offer that's taken as a gate closes is only accepted if it came first" 
     closing = olu.new_call(Server.closures.switch(look_at_gate(olu, "Stage Door")))
     (taken, closed) = simulate(only: [], () => tasks.all(() => taking.send(), () => closing.send()))
 
-    last = admin.send(Server.activity.newest(none)).entries[0].what
+    last = copy recorded(admin)[0]
     expect closed.status() == 200 and taken.status() is 200 | 400 and last == "closed Stage Door"
     expect (crew_named(admin, "Medics").details.jobs == seen.value.jobs) == (taken.status() == 200)
     expect crew_named(admin, "Medics").score == 11

@@ -7,8 +7,8 @@ import ./gates { GateDetails }
 import ./grounds { Name }
 import ./main { play }
 import ./scenes {
-  crew_named, gate_named, invited, look_at_gate, sample_festival, sample_with_wristbands, set_jobs,
-  switch_gate, zone_named,
+  crew_named, gate_details, gate_named, invited, look_at_gate, sample_festival,
+  sample_with_wristbands, set_jobs, switch_gate, zone_named,
 }
 
 fn edit_crew(organizer: TestClient, crew: Str, name: Name, work: ZoneId) {
@@ -98,7 +98,7 @@ test "a closure or an edit is refused if a crew would now lose other jobs, or al
     admin = sample_festival()
     set_jobs(admin, "Medics", ["Main Stage", "Arena"])
     (door, pit_steps) = (gate_named(admin, "Stage Door"), gate_named(admin, "Pit Steps"))
-    was = GateDetails { name: door.name, from: door.from, to: door.to, is_one_way: false }
+    was = gate_details(door)
     moved = GateDetails { ..was, to: pit_steps.to }
     warning = admin.send(Server.gates.forecast(door.id, moved)) else panic("it can be saved")
     seen = look_at_gate(admin, "Stage Door")

@@ -3,7 +3,8 @@ import server/scenarios
 import ./account { signed_in }
 import ./main { play }
 import ./scenes {
-  crew_named, gate_named, invited, sample_festival, sample_with_wristbands, set_jobs, switch_gate,
+  crew_named, delete_gate, gate_details, gate_named, invited, rename_gate, sample_festival,
+  sample_with_wristbands, set_jobs, switch_gate,
 }
 import ./zones { ZoneDetails }
 
@@ -108,16 +109,7 @@ test "a gate isn't made one-way as another organizer closes the way round"
 test "editing a closed gate leaves it closed" with scenarios {
   play(() => {
     admin = sample_festival()
-    gate = gate_named(admin, "Yard Gate")
-    was = GateDetails { name: gate.name, from: gate.from, to: gate.to, is_one_way: false }
-    _ = admin.send(
-      Server.gates.update(
-        gate.id,
-        Seen.of([]),
-        Edit.of(was, GateDetails { ..was, name: "Mud Gate" }),
-      )
-    )
-
+    rename_gate(admin, "Yard Gate", "Mud Gate")
     expect gate_named(admin, "Mud Gate").is_closed
   })
 }
@@ -126,9 +118,8 @@ test "there's no forecast for editing a gate that has been deleted" with scenari
   play(() => {
     admin = sample_festival()
     gate = gate_named(admin, "Yard Gate")
-    was = GateDetails { name: gate.name, from: gate.from, to: gate.to, is_one_way: false }
-    admin.send(Server.gates.delete(gate.id, Seen.of(was)))
-    expect admin.send(Server.gates.forecast(gate.id, was)) is none
+    delete_gate(admin, "Yard Gate")
+    expect admin.send(Server.gates.forecast(gate.id, gate_details(gate))) is none
   })
 }
 

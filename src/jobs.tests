@@ -2,11 +2,10 @@
 import calls { Seen }
 import test_tabs { becomes_true, BrowserTab, css }
 import server/scenarios { TestClient }
-import ./closures
 import ./main { play }
 import ./scenes {
   crew_member, crew_named, gates_of, hand_out, open_crew, sample_festival, set_jobs, status_of,
-  switch_gate, zone_named,
+  switch_gate, switch_zone,
 }
 import ./take_backs
 import ./wristbands
@@ -149,9 +148,7 @@ test "a start that's off limits is given once as the reason for all of a crew's 
   play(() => {
     admin = sample_festival()
     set_jobs(admin, "Medics", ["Main Stage", "Arena"])
-    forecast = admin.send(Server.closures.forecast(:zone(zone_named(admin, "Crew Camp").id)))
-      else panic("it exists")
-    _ = admin.send(Server.closures.switch(Seen.of(forecast.decision)))
+    switch_zone(admin, "Crew Camp")
     tab = admin.open_tab("/map?crew={crew_named(admin, "Medics").id}")
     expect tab.texts(css("aside .alert"))
       == ["Cut off. Crew Camp, where the crew starts, is off limits."]

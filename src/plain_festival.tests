@@ -15,7 +15,7 @@ import ./jobs { PlannedJob }
 import ./people
 import ./rerouting { losses_in, Effect }
 import ./route { Step }
-import ./scenes { look_at_band, look_at_gates }
+import ./scenes { gate_details, look_at_band, look_at_gates, switch_barrier }
 import ./take_backs { Reason }
 import ./zones { ZoneDetails }
 
@@ -187,8 +187,7 @@ pub fn Festival.delete_gate(edit self, id: GateId) {
 
 // Returns the forecast.
 pub fn Festival.switch(edit self, barrier: Barrier) -> List<Effect> {
-  forecast = @admin.send(Server.closures.forecast(barrier)) else panic("it exists")
-  expect @admin.send(Server.closures.switch(Seen.of(forecast.decision))) == forecast.effects
+  effects = switch_barrier(@admin, barrier)
   match barrier {
     :gate(id) => {
       edit gate = @grounds.gates[id]
@@ -200,7 +199,7 @@ pub fn Festival.switch(edit self, barrier: Barrier) -> List<Effect> {
     }
   }
 
-  forecast.effects
+  effects
 }
 
 // Closes them all or opens them all, and returns the forecast.

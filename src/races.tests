@@ -10,7 +10,7 @@ import ./festival { Overview, ShownCrew, ShownGate }
 import ./gates { GateDetails }
 import ./main { play }
 import ./plain_festival { Festival }
-import ./scenes { invited, look_at_band, look_at_gates, Press }
+import ./scenes { forecast_for, gate_details, invited, look_at_band, look_at_gates, Press }
 
 // Whether the closure and the rival's change were accepted, and how many crews are then cut off.
 type Ending = (Bool, Bool, Int)
@@ -55,14 +55,14 @@ fn set_up(admin: TestClient) -> Screen {
 }
 
 fn look_at_harmless(organizer: TestClient, barrier: Barrier) -> Seen<Decision> {
-  forecast = organizer.send(Server.closures.forecast(barrier)) else panic("it exists")
+  forecast = forecast_for(organizer, barrier)
   expect forecast.decision.losses.is_empty()
   Seen.of(forecast.decision)
 }
 
 // Alone, this would cut nobody off at any of the gates.
 fn make_one_way(organizer: TestClient, gate: ShownGate) -> Reply {
-  was = GateDetails { name: gate.name, from: gate.from, to: gate.to, is_one_way: false }
+  was = gate_details(gate)
   change = Edit.of(was, GateDetails { ..was, is_one_way: true })
   organizer.post_call(Server.gates.update(gate.id, Seen.of([]), change))
 }
@@ -89,16 +89,16 @@ fn right_endings(closure: Closure, rival: Rival) -> (Ending, Ending) {
 }
 
 fn interfere(organizer: TestClient, rival: Rival, screen: Screen) -> Reply {
-  ShownGate { id: gate_id, name, from, to, is_one_way, .. } = screen.site.gates[1]
   ShownCrew { id: crew_id, details, wristband, .. } = screen.site.crews[0]
-  detour = GateDetails { name, from, to, is_one_way }
+  detour = screen.site.gates[1]
   barred = CrewDetails { ..details, name: "Barred", barred: [screen.site.zones[2].id] }
   match rival {
     :close_same_gate => organizer.post_call(Server.closures.switch(screen.direct))
     :close_detour => organizer.post_call(Server.closures.switch(screen.detour))
     :shut_yard => organizer.post_call(Server.closures.switch(screen.yard))
-    :delete_detour => organizer.post_call(Server.gates.delete(gate_id, Seen.of(detour)))
-    :narrow_detour => make_one_way(organizer, screen.site.gates[1])
+    :delete_detour =>
+      organizer.post_call(Server.gates.delete(detour.id, Seen.of(gate_details(detour))))
+    :narrow_detour => make_one_way(organizer, detour)
     :bar_from_yard => organizer.post_call(Server.crews.update(crew_id, Edit.of(details, barred)))
     :add_barred_crew => organizer.post_call(Server.crews.add(barred))
     :hand_out =>

@@ -17,8 +17,8 @@ import ./planner
 import ./route { Job }
 import ./sample { SampleGate, SampleZone }
 import ./scenes {
-  crew_member, crew_named, gate_named, invited, look_at_gate, sample_festival, switch_gate,
-  switch_zone, zone_named,
+  crew_member, crew_named, gate_details, gate_named, invited, look_at_gate, sample_festival,
+  switch_gate, switch_zone, zone_named,
 }
 import ./wristbands
 import ./zones { ZoneDetails }
@@ -116,11 +116,7 @@ type Actions = List<Action> where it.size <= 8
 fn take_action(admin: TestClient, action: Action, number: Int) {
   match action {
     :switch_gate(gate) => switch_gate(admin, gate.title)
-    :switch_zone(zone) => {
-      forecast = admin.send(Server.closures.forecast(:zone(zone_named(admin, zone.title).id)))
-        else panic("it exists")
-      expect admin.send(Server.closures.switch(Seen.of(forecast.decision))) == forecast.effects
-    }
+    :switch_zone(zone) => switch_zone(admin, zone.title)
     :rescore(named, score) => {
       zone = zone_named(admin, named.title)
       was = ZoneDetails { name: zone.name, score: zone.score }
@@ -128,13 +124,7 @@ fn take_action(admin: TestClient, action: Action, number: Int) {
     }
     :turn_round(named) => {
       gate = gate_named(admin, named.title)
-      was = GateDetails {
-        name: gate.name,
-        from: gate.from,
-        to: gate.to,
-        is_one_way: gate.is_one_way,
-      }
-
+      was = gate_details(gate)
       turned = GateDetails { ..was, from: gate.to, to: gate.from, is_one_way: true }
       effects = admin.send(Server.gates.forecast(gate.id, turned)) else panic("it can be saved")
       _ = admin.send(

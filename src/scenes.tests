@@ -5,12 +5,13 @@ import test_tabs { BrowserTab, css }
 import server/scenarios { anonymous, checkpoint, Reply, TestClient }
 import ./account { joined, mailed_code, signed_in }
 import ./activity
-import ./closures { Barrier, Decision }
+import ./closures { Barrier, Decision, Forecast }
 import ./crews { CrewDetails, SeenZone }
 import ./festival { Overview, ShownCrew, ShownGate, ShownZone }
 import ./gates { GateDetails }
 import ./grounds { GateId, Name, ZoneId }
 import ./people
+import ./rerouting { Effect }
 import ./reset
 import ./roles { Role }
 import ./sample
@@ -26,7 +27,7 @@ pub fn sample_festival() -> TestClient {
   admin
 }
 
-// Fireworks is cut off, so it gets none.
+// The same, with seven wristbands handed out. Fireworks is cut off, so it gets none.
 pub fn sample_with_wristbands() -> TestClient {
   admin = sample_festival()
   for crew in admin.send(Server.festival.overview()).crews {
@@ -51,7 +52,7 @@ pub fn id_of(staff: TestClient, name: Str) -> Text {
 
 pub fn crew_member(organizer: TestClient, name: Str, crew: Str) -> TestClient {
   person = joined(name)
-  organizer.send(Server.people.join_crew(id_of(organizer, name), crew_named(organizer, crew).id))
+  move_to(organizer, name, crew)
   person
 }
 
@@ -72,6 +73,11 @@ pub fn crew_named(organizer: TestClient, name: Str) -> ShownCrew {
   crews.first_where(crew => crew.details.name == name) else panic("no such crew")
 }
 
+// What a form or a press sends of a gate that's shown.
+pub fn gate_details(gate: ShownGate) -> GateDetails {
+  GateDetails { name: gate.name, from: gate.from, to: gate.to, is_one_way: gate.is_one_way }
+}
+
 pub fn closed_gates(organizer: TestClient) -> List<Text> {
   gates = copy organizer.send(Server.festival.overview()).gates
   gates.filter(gate => gate.is_closed).map(gate => Text(gate.name)).sorted()
@@ -89,9 +95,12 @@ pub fn everything(organizer: TestClient) -> (Overview, List<Text>) {
 
 // ## Looking now, to decide later
 
+pub fn forecast_for(organizer: TestClient, barrier: Barrier) -> Forecast {
+  organizer.send(Server.closures.forecast(barrier)) else panic("it has been deleted")
+}
+
 pub fn look_at_gate(organizer: TestClient, gate: Str) -> Seen<Decision> {
-  barrier: Barrier = :gate(gate_named(organizer, gate).id)
-  Seen.of(organizer.send(Server.closures.forecast(barrier))?.decision else panic("it exists"))
+  Seen.of(forecast_for(organizer, :gate(gate_named(organizer, gate).id)).decision)
 }
 
 // What an organizer has on their screen when they close or open several gates.
@@ -125,13 +134,19 @@ pub fn look_at_band(organizer: TestClient, ids: [ZoneId]) -> Seen<List<SeenZone>
 
 // ## Changes, which have to be accepted
 
+// Returns the effects, which have to be those that were forecast.
+pub fn switch_barrier(organizer: TestClient, barrier: Barrier) -> List<Effect> {
+  Forecast { decision, effects } = forecast_for(organizer, barrier)
+  expect organizer.send(Server.closures.switch(Seen.of(decision))) == effects
+  effects
+}
+
 pub fn switch_gate(organizer: TestClient, gate: Str) {
-  _ = organizer.send(Server.closures.switch(look_at_gate(organizer, gate)))
+  _ = switch_barrier(organizer, :gate(gate_named(organizer, gate).id))
 }
 
 pub fn switch_zone(organizer: TestClient, zone: Str) {
-  forecast = organizer.send(Server.closures.forecast(:zone(zone_named(organizer, zone).id)))
-  _ = organizer.send(Server.closures.switch(Seen.of(forecast?.decision else panic("it exists"))))
+  _ = switch_barrier(organizer, :zone(zone_named(organizer, zone).id))
 }
 
 pub fn set_gates(organizer: TestClient, names: [Str], is_closed: Bool) {
@@ -144,16 +159,15 @@ pub fn rename_zone(organizer: TestClient, zone: Str, new_name: Name) {
   _ = organizer.send(Server.zones.update(id, change))
 }
 
-pub fn rename_gate(organizer: TestClient, gate: Str, new_name: Name) {
-  ShownGate { id, name, from, to, is_one_way, .. } = gate_named(organizer, gate)
-  was = GateDetails { name, from, to, is_one_way }
-  change = Edit.of(was, GateDetails { ..was, name: new_name })
-  _ = organizer.send(Server.gates.update(id, Seen.of([]), change))
+pub fn rename_gate(organizer: TestClient, name: Str, new_name: Name) {
+  gate = gate_named(organizer, name)
+  change = Edit.of(gate_details(gate), GateDetails { ..gate_details(gate), name: new_name })
+  _ = organizer.send(Server.gates.update(gate.id, Seen.of([]), change))
 }
 
-pub fn delete_gate(organizer: TestClient, gate: Str) {
-  ShownGate { id, name, from, to, is_one_way, .. } = gate_named(organizer, gate)
-  organizer.send(Server.gates.delete(id, Seen.of(GateDetails { name, from, to, is_one_way })))
+pub fn delete_gate(organizer: TestClient, name: Str) {
+  gate = gate_named(organizer, name)
+  organizer.send(Server.gates.delete(gate.id, Seen.of(gate_details(gate))))
 }
 
 pub fn set_jobs(organizer: TestClient, crew: Str, zones: [Str]) {

@@ -10,9 +10,9 @@ import ./festival { ShownCrew }
 import ./main { play }
 import ./people
 import ./scenes {
-  change_it, crew_member, crew_named, crews_shown_as, delete_crew, hand_it_in, hand_out, id_of,
-  invited, move_to, rename_zone, sample_festival, sample_with_wristbands, switch_gate, switch_zone,
-  zone_named,
+  change_it, crew_member, crew_named, crews_shown_as, delete_crew, forecast_for, hand_it_in,
+  hand_out, id_of, invited, move_to, rename_zone, sample_festival, sample_with_wristbands,
+  switch_gate, switch_zone, zone_named,
 }
 import ./wristbands
 
@@ -71,7 +71,7 @@ fn after_three_have_gone() -> (TestClient, TestClient) {
   admin = sample_with_wristbands()
   mo = crew_member(admin, "mo", "Cash Runners")
   _ = (crew_member(admin, "kit", "Cash Runners"), crew_member(admin, "sam", "Fireworks"))
-  admin.send(Server.people.join_crew(id_of(admin, "mo"), crew_named(admin, "Medics").id))
+  move_to(admin, "mo", "Medics")
   admin.send(Server.people.set_disabled(id_of(admin, "kit"), true))
   admin.send(Server.people.leave_crew(id_of(admin, "sam"), crew_named(admin, "Fireworks").id))
   delete_crew(admin, "Cash Runners")
@@ -216,7 +216,7 @@ test "marking and another organizer's change end as if one had come first" with 
     hand_out(admin, "Cash Runners")
     switch_zone(admin, "Cash Office")
     seen = look_at_entry(admin, "Cash Runners")
-    opening = olu.send(Server.closures.forecast(:zone(details.jobs[0]))) else panic("it exists")
+    opening = forecast_for(olu, :zone(details.jobs[0]))
     renaming = Edit.of(details, CrewDetails { ..details, name: "Couriers" })
     marking = admin.new_call(Server.take_backs.mark(seen))
     other = match rival {

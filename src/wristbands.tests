@@ -3,14 +3,14 @@ import calls { Edit, Seen }
 import test_tabs { becomes_true, css, wait }
 import server/scenarios { anonymous, TestClient }
 import ./account { joined }
-import ./activity
 import ./crews { SeenZone }
 import ./grounds { Name, ZoneId }
 import ./main { play }
 import ./people
 import ./scenes {
-  crew_member, crew_named, crews_shown_as, hand_out, id_of, invited, look_at_band, rename_gate,
-  rename_zone, sample_festival, sample_with_wristbands, set_jobs, switch_gate, zone_named,
+  crew_member, crew_named, crews_shown_as, hand_out, id_of, invited, look_at_band, recorded,
+  rename_gate, rename_zone, sample_festival, sample_with_wristbands, set_jobs, switch_gate,
+  zone_named,
 }
 import ./zones { ZoneDetails }
 
@@ -274,7 +274,7 @@ test "renaming a gate changes a crew's directions, and calls for no new wristban
     wait(2s)
     expect phone.texts(css(".way small")) == ["Through Star Gate", "Through Star Gate"]
     expect phone.count(css(".alert")) == 0
-    expect admin.send(Server.activity.newest(none)).entries[0].what == "edited the gate Star Gate"
+    expect recorded(admin)[0] == "edited the gate Star Gate"
 
     desk = admin.open_tab("/wristbands")
     expect desk.is_visible("No crew is waiting for a wristband.") and desk.is_disabled("Print")
