@@ -3,31 +3,9 @@
 # and before it read Turkish capitals. That build loaded the sample and handed it out. Mo left the
 # Stagehands, the Medics were deleted with Kit in them, and Eve, an admin, invited Ann as one. It
 # also has a zone, a gate and a crew with each of NAMES.
-import http.cookiejar, json, os, pathlib, subprocess, time, urllib.error, urllib.request, zipfile
+from built_server import gate_details, refusal_of, running_server, signed_in, unpack_data_of
 
-URL = os.environ["URL"]
 NAMES = ["Ana Giriş", "ANA GİRİŞ", "Tent", "Tent\u2800", "\u2800"]
-
-
-def signed_in(person):
-    browser = urllib.request.build_opener(urllib.request.HTTPCookieProcessor(http.cookiejar.CookieJar()))
-
-    def call(name, /, **arguments):
-        headers = {"content-type": "application/json", "origin": URL}
-        request = urllib.request.Request(f"{URL}/_calls/{name}", json.dumps(arguments).encode(), headers)
-        return json.loads(browser.open(request, timeout=30).read() or "null")
-
-    call("account/sign_in", email=f"{person}@example.com", password="a-long-password")
-    return call
-
-
-def wait_for_server():
-    for _ in range(300):
-        try:
-            return urllib.request.urlopen(f"{URL}/healthz", timeout=5)
-        except OSError:
-            time.sleep(0.1)
-    raise AssertionError("the server didn't start")
 
 
 def edit(was, **changes):
@@ -54,7 +32,7 @@ def check_names(admin):
         saved = admin("zones/update", id=zone["id"], change=edit({"name": name, "score": 1}, score=2))
         assert saved == {"name": name, "score": 2}
 
-        change = edit({part: gate[part] for part in ["name", "from", "to", "is_one_way"]}, is_one_way=True)
+        change = edit(gate_details(gate), is_one_way=True)
         [effect] = admin("gates/forecast", id=gate["id"], details=change["now"])
         loss = {"crew_id": effect["crew_id"], "work": zone["id"], "cuts_crew_off": True}
         assert admin("gates/update", id=gate["id"], losses=[loss], change=change)["name"] == name
@@ -62,22 +40,13 @@ def check_names(admin):
         saved = admin("crews/update", id=crew["id"], change=edit(crew["details"], jobs=[2]))
         assert (saved["name"], saved["jobs"]) == (name, [2])
 
-    try:
-        admin("zones/update", id=zones[1]["id"], change=edit({"name": NAMES[1], "score": 2}, name=NAMES[0]))
-    except urllib.error.HTTPError as refusal:
-        assert "There's already a zone" in refusal.read().decode()
-    else:
-        raise AssertionError("two zones have the very same name")
+    renaming = edit({"name": NAMES[1], "score": 2}, name=NAMES[0])
+    assert "There's already a zone" in refusal_of(admin, "zones/update", id=zones[1]["id"], change=renaming)
 
 
-zipfile.ZipFile(pathlib.Path(__file__).with_suffix(".zip")).extractall("data")
-server = subprocess.Popen([os.environ["PROGRAM"]], stderr=subprocess.DEVNULL)
-try:
-    wait_for_server()
+unpack_data_of(__file__, into="data")
+with running_server():
     admin = signed_in("admin")
     check_notices(admin)
     check_invitation(admin)
     check_names(admin)
-finally:
-    server.terminate()
-    server.wait()

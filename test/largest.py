@@ -2,17 +2,8 @@
 # Fills the built server to its limits, and checks that closing a gate and each query are still quick.
 # It takes the layouts to try. largest_more.sh has the others, so that the two can run side by side.
 # With --together, it times changes to several gates instead.
-import http.cookiejar, json, os, pathlib, random, re, subprocess, sys, time, urllib.error, urllib.request
-
-URL = os.environ["URL"]
-ADMIN = {"email": "admin@example.com", "password": "a-long-password"}
-browser = urllib.request.build_opener(urllib.request.HTTPCookieProcessor(http.cookiejar.CookieJar()))
-
-
-def call(name, /, **arguments):
-    headers = {"content-type": "application/json", "origin": URL}
-    request = urllib.request.Request(f"{URL}/_calls/{name}", json.dumps(arguments).encode(), headers)
-    return json.loads(browser.open(request, timeout=30).read() or "null")
+import pathlib, random, re, sys, time
+from built_server import PASSWORD, gate_details, refusal_of, running_server, signed_in
 
 
 def timed(name, /, **arguments):
@@ -35,21 +26,7 @@ def cost(name, /, **arguments):
 
 
 def expect_full(name, details):
-    try:
-        call(name, details=details)
-    except urllib.error.HTTPError as refusal:
-        assert "A festival can have up to" in refusal.read().decode()
-    else:
-        raise AssertionError(f"{name} went past its limit")
-
-
-def wait_for_server():
-    for _ in range(300):
-        try:
-            return browser.open(f"{URL}/healthz", timeout=5)
-        except OSError:
-            time.sleep(0.1)
-    raise AssertionError("the server didn't start")
+    assert "A festival can have up to" in refusal_of(call, name, details=details)
 
 
 # A layout gives the nth gate's two zones, and the nth crew's start and five jobs, as numbers below 60.
@@ -132,13 +109,12 @@ def try_out(layout, share_one_way):
     hand_out_all(site)
     move_about(site, 1000)
     crew, spare = site["crews"][0], site["gates"][-1]
-    details = {part: spare[part] for part in ["name", "from", "to", "is_one_way"]}
     twenty = [gate["id"] for gate in site["gates"][4::10]]
     arguments = {
         "advice/remedies": {"crew_id": crew["id"], "work": crew["jobs"][0]["work"]},
         "better_order/offer": {"crew_id": crew["id"]},
         "closures/forecast": {"barrier": {"gate": spare["id"]}},
-        "gates/forecast": {"id": spare["id"], "details": details},
+        "gates/forecast": {"id": spare["id"], "details": gate_details(spare)},
         "several_gates/forecast": {"ids": twenty, "is_closed": True},
         "take_backs/strays": {"zone_id": site["zones"][-1]["id"]},
         "zones/swaps_if_renamed": {"id": crew["wristband"][0], "name": "Main Field"},
@@ -198,15 +174,9 @@ def try_together(layout, share_one_way):
     there_and_back(ids)
 
 
-settings = {**os.environ, "ADMIN_EMAIL": ADMIN["email"], "ADMIN_PASSWORD": ADMIN["password"]}
-server = subprocess.Popen([os.environ["PROGRAM"]], env=settings, stderr=subprocess.DEVNULL)
-try:
-    wait_for_server()
-    call("account/sign_in", **ADMIN)
+with running_server(ADMIN_EMAIL="admin@example.com", ADMIN_PASSWORD=PASSWORD):
+    call = signed_in("admin")  # The functions above all use this.
     trial = try_together if "--together" in sys.argv else try_out
     for name in [word for word in sys.argv[1:] if word != "--together"] or ["ring", "single_file"]:
         trial(*LAYOUTS[name])
         call("festival/clear", seen=call("activity/newest")["entries"][0]["id"])
-finally:
-    server.terminate()
-    server.wait()

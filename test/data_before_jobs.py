@@ -1,33 +1,13 @@
 #!/usr/bin/env python3
 # Starts the built server on data that was saved while each crew had one job. That build loaded the
 # sample, handed out all seven wristbands and closed the Stage Door. as_shown.json is what it then sent.
-import http.cookiejar, json, os, pathlib, subprocess, time, urllib.request, zipfile
+import json, pathlib
+from built_server import running_server, signed_in, unpack_data_of
 
-URL = os.environ["URL"]
-browser = urllib.request.build_opener(urllib.request.HTTPCookieProcessor(http.cookiejar.CookieJar()))
-
-
-def call(name, **arguments):
-    headers = {"content-type": "application/json", "origin": URL}
-    request = urllib.request.Request(f"{URL}/_calls/{name}", json.dumps(arguments).encode(), headers)
-    return json.loads(browser.open(request, timeout=30).read() or "null")
-
-
-def wait_for_server():
-    for _ in range(300):
-        try:
-            return browser.open(f"{URL}/healthz", timeout=5)
-        except OSError:
-            time.sleep(0.1)
-    raise AssertionError("the server didn't start")
-
-
-zipfile.ZipFile(pathlib.Path(__file__).with_name("data_before_jobs.zip")).extractall()
+unpack_data_of(__file__, into=".")  # It has the folder data/ and as_shown.json.
 before = json.loads(pathlib.Path("as_shown.json").read_text())
-server = subprocess.Popen([os.environ["PROGRAM"]], stderr=subprocess.DEVNULL)
-try:
-    wait_for_server()
-    call("account/sign_in", email="admin@example.com", password="a-long-password")
+with running_server():
+    call = signed_in("admin")
 
     site = call("festival/overview")
     for was in before["crews"]:
@@ -48,6 +28,3 @@ try:
     [door] = [gate["id"] for gate in site["gates"] if gate["name"] == "Stage Door"]
     call("closures/switch", seen=call("closures/forecast", barrier={"gate": door})["decision"])
     assert [crew["band"] for crew in call("festival/overview")["crews"]].count("current") == 7
-finally:
-    server.terminate()
-    server.wait()
