@@ -1,7 +1,7 @@
 // The helpers that scenes share. Most scenes start from the sample festival, and find its parts by
 // name. Apart from these, a scene needs `play` from main.tests, and may sign in with account.tests.
 import calls { Edit, Seen }
-import test_tabs { BrowserTab, css }
+import test_tabs { BrowserTab, css, wait }
 import server/scenarios { anonymous, checkpoint, Reply, TestClient }
 import ./account { joined, mailed_code, signed_in }
 import ./activity
@@ -223,4 +223,24 @@ pub fn crews_shown_as(organizer: TestClient, status: Str) -> List<Text> {
 
   tab.close()
   found
+}
+
+// ## Ticking gates on the Gates screen
+
+pub fn tick(tab: BrowserTab, gates: [Str]) {
+  for gate in gates { tab.click("Tick {gate}") }
+}
+
+pub fn named_as_ticked(tab: BrowserTab) -> List<Text> { tab.texts(css(".ticked-gates li")) }
+
+pub fn search(tab: BrowserTab, words: Str) {
+  tab.type(css("input[type=search]"), words)
+  wait(1s)
+}
+
+// `verb` is "Close" or "Open".
+pub fn confirm(tab: BrowserTab, verb: Str) {
+  tab.click("{verb} gates")
+  tab.click("{verb} them")
+  wait(2s)
 }
