@@ -1,9 +1,10 @@
 import calls { Edit, Seen }
-import test_tabs { wait }
+import test_tabs { css, wait }
 import server/access_test { Customer }
 import server/scenarios { anonymous, Reply, TestClient }
 import server/two_worlds
 import ./account { joined, signed_in }
+import ./closures
 import ./crews { CrewDetails }
 import ./festival { ShownCrew }
 import ./gates { GateDetails }
@@ -13,7 +14,8 @@ import ./people
 import ./plain_festival { small_festival }
 import ./sample
 import ./scenes {
-  crew_member, crew_named, id_of, invited, look_at_band, sample_festival, switch_gate, zone_named,
+  crew_member, crew_named, everything, gate_named, id_of, invited, look_at_band, look_at_gate,
+  look_at_named_gates, sample_festival, sample_with_wristbands, switch_gate, zone_named,
 }
 import ./several_gates { GateSetting }
 import ./take_backs { Listed }
@@ -159,6 +161,47 @@ test "a crew's open screen is sent nothing when another crew changes" with scena
     switch_gate(admin, "Goods In")
     wait(5s)
     expect phone.received_text() != before
+  })
+}
+
+// ## What each role may call
+
+test "a crew member can't close a gate, switch crews or look at another, even as a former organizer"
+    with scenarios {
+  play(() => {
+    (admin, (olu, olu_id)) = (sample_festival(), invited("olu", :organizer))
+    (seen, medics) = (look_at_gate(olu, "Goods In"), crew_named(olu, "Medics"))
+    admin.send(Server.people.set_role(olu_id, :crew))
+
+    expect olu.send(Server.closures.switch(seen)) fails e and e.kind is :forbidden
+    expect olu.send(Server.closures.forecast(seen.value.barrier)) fails e and e.kind is :forbidden
+    expect olu.send(Server.people.join_crew(olu_id, medics.id)) fails e and e.kind is :forbidden
+    expect olu.send(Server.festival.overview()) fails e and e.kind is :forbidden
+    expect not gate_named(admin, "Goods In").is_closed
+  })
+}
+
+test "a medic is refused both closing and opening several gates" with scenarios {
+  is_closed = each(true, false)
+  play(() => {
+    admin = sample_with_wristbands()
+    mo = crew_member(admin, "mo", "Medics")
+    press = look_at_named_gates(admin, ["Pit Steps", "Yard Gate"], is_closed)
+    before = everything(admin)
+    expect press.post(mo).status() == 403 and press.post(anonymous()).status() == 401
+    expect mo.send(Server.several_gates.forecast(press.ticked.map(it => it.id), is_closed)) fails e
+      and e.kind is :forbidden
+    expect everything(admin) == before
+  })
+}
+
+test "a crew member who opens an organizer's address is refused" with scenarios, test_tabs {
+  play(() => {
+    admin = sample_festival()
+    (mo, other) = (crew_member(admin, "mo", "Medics"), crew_named(admin, "Stagehands").id)
+    tab = mo.open_tab(each("/map", "/gates", "/take-back", "/crews/{other}"))
+    expect tab.texts(css("h1")) == ["Only organizers can see that."]
+    expect not tab.received_text().contains("Stagehands")
   })
 }
 

@@ -254,3 +254,20 @@ test "putting a zone off limits reroutes those who cross it" with scenarios, tes
     expect crew_named(admin, "Fireworks").score == 21
   })
 }
+
+test "an organizer whose gate was closed under them doesn't open it by mistake"
+    with scenarios, test_tabs {
+  play(() => {
+    (admin, (olu, _)) = (sample_festival(), invited("olu", :organizer))
+    tab = olu.open_tab("/map")
+    tab.click("Gate Stage Door")
+    switch_gate(admin, "Stage Door")
+    wait(2s)
+    expect tab.texts(css(".gate.closed")) == ["Stage Door", "Yard Gate"]
+
+    // The button has changed under their pointer, so the first press only says so.
+    tab.click("Open gate")
+    expect gate_named(admin, "Stage Door").is_closed
+      and tab.has_text(css("body"), "has changed since")
+  })
+}

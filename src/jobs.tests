@@ -1,7 +1,6 @@
 // A crew with several jobs. The routes and scores here were worked out by hand.
-import calls { Seen }
-import test_tabs { becomes_true, BrowserTab, css }
-import server/scenarios { TestClient }
+import test_tabs { becomes_true, css }
+import server/scenarios
 import ./main { play }
 import ./scenes {
   crew_member, crew_named, gates_of, hand_out, open_crew, sample_festival, set_jobs, status_of,

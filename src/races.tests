@@ -1,5 +1,4 @@
-// One organizer closes the direct gate to the stage, having seen that its crew can go by the yard.
-// Meanwhile a rival makes some other change.
+// Closures that race with something else that someone does at the same time.
 import calls { Edit, Seen }
 import tasks
 import server/scenarios { Reply, TestClient }
@@ -10,7 +9,52 @@ import ./festival { Overview, ShownCrew, ShownGate }
 import ./gates { GateDetails }
 import ./main { play }
 import ./plain_festival { Festival }
-import ./scenes { forecast_for, gate_details, invited, look_at_band, look_at_gates, Press }
+import ./scenes {
+  crew_member, crew_named, forecast_for, gate_details, invited, look_at_band, look_at_gate,
+  look_at_gates, look_at_named_gates, Press, sample_festival, sample_with_wristbands,
+}
+import ./wristbands
+
+// Either gate can be spared, but closing both cuts off the Artist Liaison.
+test "two organizers closing gates at once can't strand a crew unawares" with scenarios {
+  gates = each(["Artists' Door", "Green Room"], ["Green Room", "Artists' Door"])
+  first = each(0, 1)
+  play(() => {
+    organizers = [sample_festival(), invited("olu", :organizer).0]
+    seen = [look_at_gate(organizers[0], gates[0]), look_at_gate(organizers[1], gates[1])]
+    expect seen.all(it => it.value.losses.is_empty())
+
+    simulate(only: [], () => {
+      replies =
+        tasks.map([first, 1 - first], i => organizers[i].post_call(Server.closures.switch(seen[i])))
+      expect replies.count(reply => reply.status() == 200) == 1
+      expect replies.any(reply => reply.contains("other crews would be cut off"))
+      expect crew_named(organizers[0], "Artist Liaison").jobs[0].plan is :routed(_)
+    })
+  })
+}
+
+test "a crew that asks during the change is sent its old route or its new one" with scenarios {
+  play(() => {
+    admin = sample_with_wristbands()
+    ali = crew_member(admin, "ali", "Artist Liaison")
+    press = look_at_named_gates(admin, ["Artists' Door", "Truck Ramp"], true)
+    (reply, scores) = simulate(
+      only: [],
+      () => tasks.all(
+        () => press.post(admin),
+        () => List.filled_by(4, _ => ali.send(Server.wristbands.mine())?.crew.score else -1),
+      ),
+    )
+
+    expect reply.status() == 200 and scores.all(score => score is 12 | 30)
+  })
+}
+
+// ## A closure against each kind of change
+
+// One organizer closes the direct gate to the stage, having seen that its crew can go by the yard.
+// Meanwhile a rival makes some other change.
 
 // Whether the closure and the rival's change were accepted, and how many crews are then cut off.
 type Ending = (Bool, Bool, Int)

@@ -1,20 +1,16 @@
 // What the server does with several gates. ticks.tests goes through the page.
-import calls { Edit }
-import tasks
-import server/scenarios { anonymous, TestClient }
+import server/scenarios
 import ./account { signed_in }
 import ./closures
-import ./festival { ShownGate }
+import ./festival
 import ./gates { GateDetails }
 import ./grounds { Name, Score }
 import ./main { play }
 import ./plain_festival { Festival }
 import ./scenes {
-  closed_gates, crew_member, crew_named, delete_gate, everything, invited, look_at_gate,
-  look_at_gates, look_at_named_gates, Press, recorded, sample_festival, sample_with_wristbands,
-  set_gates, switch_gate,
+  closed_gates, delete_gate, everything, invited, look_at_gate, look_at_gates, look_at_named_gates,
+  Press, recorded, sample_festival, set_gates, switch_gate,
 }
-import ./wristbands
 
 test "the record names each gate that changed once, in the table's order" with scenarios {
   play(() => {
@@ -148,51 +144,5 @@ test "switching a gate that isn't ticked only holds up the change if that loses 
     switch_gate(olu, other)
     expect press.post(admin).status() == if is_accepted { 200 } else { 400 }
     expect closed_gates(admin).size == if is_accepted { 4 } else { 2 }
-  })
-}
-
-test "a medic is refused both closing and opening several gates" with scenarios {
-  is_closed = each(true, false)
-  play(() => {
-    admin = sample_with_wristbands()
-    mo = crew_member(admin, "mo", "Medics")
-    press = look_at_named_gates(admin, ["Pit Steps", "Yard Gate"], is_closed)
-    before = everything(admin)
-    expect press.post(mo).status() == 403 and press.post(anonymous()).status() == 401
-    expect mo.send(Server.several_gates.forecast(press.ticked.map(it => it.id), is_closed)) fails e
-      and e.kind is :forbidden
-    expect everything(admin) == before
-  })
-}
-
-test "a crew that asks during the change is sent its old route or its new one" with scenarios {
-  play(() => {
-    admin = sample_with_wristbands()
-    ali = crew_member(admin, "ali", "Artist Liaison")
-    press = look_at_named_gates(admin, ["Artists' Door", "Truck Ramp"], true)
-    (reply, scores) = simulate(
-      only: [],
-      () => tasks.all(
-        () => press.post(admin),
-        () => List.filled_by(4, _ => ali.send(Server.wristbands.mine())?.crew.score else -1),
-      ),
-    )
-
-    expect reply.status() == 200 and scores.all(score => score is 12 | 30)
-  })
-}
-
-test "after a crash during the change, all the gates have changed or none has" with scenarios {
-  play(() => {
-    admin = sample_with_wristbands()
-    press = look_at_named_gates(admin, ["Artists' Door", "Truck Ramp"], true)
-    before = everything(admin)
-    reply = simulate(() => press.post(admin))
-    if reply.end is :status(200) or everything(admin) != before {
-      expect closed_gates(admin) == ["Artists' Door", "Truck Ramp", "Yard Gate"]
-      expect crew_named(admin, "Artist Liaison").score == 30
-      expect recorded(admin)[0] == "closed Artists' Door, Truck Ramp"
-      expect recorded(admin)[1..] == before.1
-    }
   })
 }

@@ -1,10 +1,10 @@
 // What crew members see.
 import calls { Edit, Seen }
 import test_tabs { becomes_true, css, wait }
-import server/scenarios { anonymous, TestClient }
+import server/scenarios { anonymous }
 import ./account { joined }
-import ./crews { SeenZone }
-import ./grounds { Name, ZoneId }
+import ./crews
+import ./grounds { Name }
 import ./main { play }
 import ./people
 import ./scenes {
@@ -240,16 +240,6 @@ test "a caterer's open screen follows her crew, and the gates on its route"
 
     office.click("Remove nia")
     expect becomes_true(2s, () => phone.is_visible("You aren't in a crew yet"))
-  })
-}
-
-test "a crew member who opens an organizer's address is refused" with scenarios, test_tabs {
-  play(() => {
-    admin = sample_festival()
-    (mo, other) = (crew_member(admin, "mo", "Medics"), crew_named(admin, "Stagehands").id)
-    tab = mo.open_tab(each("/map", "/gates", "/take-back", "/crews/{other}"))
-    expect tab.texts(css("h1")) == ["Only organizers can see that."]
-    expect not tab.received_text().contains("Stagehands")
   })
 }
 
