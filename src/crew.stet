@@ -1,8 +1,8 @@
 // A crew, with its jobs and the routes that were planned for them.
 import server/store
-import ./entries { are_alike, as_read }
 import ./grounds { Grounds, Name, ZoneId }
 import ./jobs { are_all_unreachable, is_needed, needed_zones, PlannedJob, score_added_by }
+import ./names { are_alike, as_read }
 import ./planner { Familiar, Plan }
 import ./route { Job }
 

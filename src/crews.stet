@@ -4,11 +4,12 @@ import server/backend { Staff, Tx }
 import ./access
 import ./activity
 import ./crew { Crew, CrewId, has_just, has_names_of, max_crews, max_jobs, Printed }
-import ./entries { as_read, check_zone_exists, unique_name }
 import ./grounds { Grounds, Name, ZoneId }
+import ./names { as_read, unique_name }
 import ./rerouting
 import ./state { State }
 import ./take_backs
+import ./zones { check_zone_exists }
 
 // `jobs` has the zone of each, in their order.
 pub data CrewDetails { name: Name, start: ZoneId, jobs: List<ZoneId>, barred: List<ZoneId> = [] }

@@ -4,9 +4,9 @@ import server/backend { Staff }
 import ./access
 import ./crew { BandStatus, Crew, CrewId, has_just, has_names_of }
 import ./crews { CrewDetails, details_of }
-import ./entries { as_read }
 import ./grounds { GateId, Grounds, Name, Score, Spot, ZoneId }
 import ./jobs { is_needed, PlannedJob, score_of, total_score }
+import ./names { as_read }
 import ./roles
 import ./several_gates { GateSetting, settings_of }
 import ./state { State }

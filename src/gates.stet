@@ -3,12 +3,13 @@ import calls { Edit, Seen }
 import server/backend { Staff, Tx }
 import ./access
 import ./activity
-import ./entries { check_zone_exists, unique_name }
 import ./grounds { Gate, GateId, Grounds, max_gates, Name, ZoneId }
 import ./jobs { use_gate }
+import ./names { unique_name }
 import ./rerouting { lost_just_if_stranded, Effect, Loss, tells_of, was_lost, would_suffer }
 import ./route { outlasts_other_gate }
 import ./state { State }
+import ./zones { check_zone_exists }
 
 pub data GateDetails { name: Name, from: ZoneId, to: ZoneId, is_one_way: Bool }
 

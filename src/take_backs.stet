@@ -7,8 +7,8 @@ import ./access
 import ./account
 import ./activity
 import ./crew { Crew, CrewId, Printed }
-import ./entries { as_read }
 import ./grounds { ZoneId }
+import ./names as entries { as_read }
 import ./state { State }
 
 pub type Reason = cut_off | crew_deleted | left_crew | disabled

@@ -1,12 +1,12 @@
 // Adding, editing, moving and deleting zones. closures.stet puts them off limits.
 import calls { Edit, Seen }
 import server/backend { Staff, Tx }
-import ./grounds { max_zones, Name, Score, Spot, Zone, ZoneId }
 import ../share/map_size { map_height, map_width }
 import ./access
 import ./activity
 import ./crew { Crew, CrewId }
-import ./entries { unique_name }
+import ./grounds { Grounds, max_zones, Name, Score, Spot, Zone, ZoneId }
+import ./names { unique_name }
 import ./rerouting
 import ./state { needs_no_new_plans, State }
 
@@ -140,6 +140,13 @@ fn without_bar(take crew: Crew, zone_id: ZoneId) -> Crew {
 
   crew.barred.retain(id => id != zone_id)
   crew
+}
+
+// A form offers only zones that exist, but it may have been open for a while.
+pub fn check_zone_exists(grounds: Grounds, id: ZoneId, field: Str = "zone") {
+  if not grounds.zones.has(id) {
+    fail calls.invalid("That zone has been deleted.", field: field)
+  }
 }
 
 fn details_of(zone: Zone) -> ZoneDetails { ZoneDetails { name: zone.name, score: zone.score } }

@@ -1,7 +1,7 @@
-// Checks of what organizers enter, which the forms for zones, gates and crews share.
+// When two names read the same, and so which ones a zone, a gate or a crew may be given.
 import calls
 import unicode
-import ./grounds { Grounds, Name, ZoneId }
+import ./grounds { Name }
 
 // Returns the name as it should be saved. People find their way by names, so no two of a `kind`,
 // such as "zone", may look alike. An edit may keep the `saved` name, even one that an earlier
@@ -52,10 +52,3 @@ expect unique_name("GİRİŞ ", ["Giriş"], "zone", saved: "GİRİŞ") == "GİR�
 expect unique_name("Giriş", ["Giriş"], "zone", saved: "GİRİŞ") fails e and e.field == "name"
 
 expect unique_name(each("\u{a0}", "\u{ad}"), [], "zone") fails e and e.message == "Enter a name."
-
-// A form offers only zones that exist, but it may have been open for a while.
-pub fn check_zone_exists(grounds: Grounds, id: ZoneId, field: Str = "zone") {
-  if not grounds.zones.has(id) {
-    fail calls.invalid("That zone has been deleted.", field: field)
-  }
-}
