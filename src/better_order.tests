@@ -3,9 +3,9 @@ import tasks
 import test_tabs { css, wait }
 import server/scenarios { TestClient }
 import ./closures
-import ./crew { Printed }
 import ./main { play }
 import ./planner { random_festival, some_zones, tangled_festival, tied_festival }
+import ./printed_bands { Printed }
 import ./scenes {
   crew_member, crew_named, gates_of, hand_out, invited, look_at_gate, open_crew, recorded,
   rename_zone, sample_festival, set_jobs, status_of, switch_gate,

@@ -3,9 +3,10 @@ import calls { Edit, Seen }
 import server/backend { Staff, Tx }
 import ./access
 import ./activity
-import ./crew { Crew, CrewId, has_just, has_names_of, max_crews, max_jobs, Printed }
+import ./crew { Crew, CrewId, max_crews, max_jobs }
 import ./grounds { Grounds, Name, ZoneId }
-import ./names { as_read, unique_name }
+import ./names { unique_name }
+import ./printed_bands { SeenZone, as_seen, has_just, has_names_of, printed_wristband }
 import ./rerouting
 import ./state { State }
 import ./take_backs
@@ -64,10 +65,8 @@ export mutation delete(
   for person_id in people { db.memberships.remove(person_id) }
 }
 
-// What a steward makes of one zone on a wristband.
-pub data SeenZone { id: ZoneId, name_as_read: Text }
-
-// Records that the crew was given the wristband that the organizer saw.
+// Records that the crew was given the wristband that the organizer saw. It's in this file because
+// pages call it as `crews/hand_out`, and printed_bands.stet does the comparing.
 export mutation hand_out(
   staff: Staff,
   edit db: State,
@@ -89,17 +88,13 @@ export mutation hand_out(
     fail calls.invalid("{crew.name} is cut off, so it has no wristband.")
   }
 
-  printed = crew.printed_wristband(access.grounds(db, staff))
+  printed = printed_wristband(crew, access.grounds(db, staff))
   seen.check_unchanged(
     as_seen(printed),
     message: "This crew's wristband has just changed. Check the new one.",
   )
   db.put_crew(id, Crew { ..crew, handed_out: printed })
   activity.record(edit db, edit tx, "handed out the wristband of {crew.name}")
-}
-
-fn as_seen(wristband: [Printed]) -> List<SeenZone> {
-  wristband.map(zone => SeenZone { id: zone.id, name_as_read: as_read(zone.name) })
 }
 
 fn other_names(db: State, staff: Staff, id: CrewId) -> List<Text> {

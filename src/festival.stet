@@ -2,11 +2,12 @@
 import calls { Seen }
 import server/backend { Staff }
 import ./access
-import ./crew { BandStatus, Crew, CrewId, has_just, has_names_of }
+import ./crew { Crew, CrewId }
 import ./crews { CrewDetails, details_of }
 import ./grounds { GateId, Grounds, Name, Score, Spot, ZoneId }
 import ./jobs { is_needed, PlannedJob, score_of, total_score }
 import ./names { as_read }
+import ./printed_bands { band_status, BandStatus, has_just, has_names_of }
 import ./roles
 import ./several_gates { GateSetting, settings_of }
 import ./state { State }
@@ -113,7 +114,7 @@ pub fn shown_crew(id: CrewId, crew: Crew, grounds: Grounds) -> ShownCrew {
     details: details_of(crew),
     jobs: crew.jobs,
     wristband: crew.wristband(),
-    band: crew.band_status(grounds),
+    band: band_status(crew, grounds),
     score: if crew.is_cut_off() { none } else { score_of(crew.jobs, grounds) },
     planned_at: crew.planned_at,
   }

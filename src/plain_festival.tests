@@ -6,13 +6,14 @@ import ./account { signed_in }
 import ./activity
 import ./better_order
 import ./closures { Barrier }
-import ./crew { CrewId, Printed }
+import ./crew { CrewId }
 import ./crews { CrewDetails }
 import ./festival
 import ./gates { GateDetails }
 import ./grounds { Gate, GateId, Grounds, Name, Score, Spot, Zone, ZoneId }
 import ./jobs { PlannedJob }
 import ./people
+import ./printed_bands { Printed }
 import ./rerouting { losses_in, Effect }
 import ./route { Step }
 import ./scenes { gate_details, look_at_band, look_at_gates, switch_barrier }

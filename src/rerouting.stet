@@ -2,9 +2,10 @@
 import calls { Seen }
 import server/backend { Staff, Tx }
 import ./access
-import ./crew { band_change, BandChange, Crew, CrewId }
+import ./crew { Crew, CrewId }
 import ./grounds { Grounds, ZoneId }
 import ./jobs { PlannedJob }
+import ./printed_bands { band_change, BandChange, printed_wristband }
 import ./route { Route }
 import ./state { State }
 
@@ -211,7 +212,7 @@ pub fn effect_on(crew_id: CrewId, before: Crew, after: Crew, grounds: Grounds) -
   change = if before.is_cut_off() or after.is_cut_off() {
     BandChange {}
   } else {
-    band_change(before.printed_wristband(grounds), after.printed_wristband(grounds))
+    band_change(printed_wristband(before, grounds), printed_wristband(after, grounds))
   }
 
   kind: EffectKind = if after.is_cut_off() {

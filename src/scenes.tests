@@ -6,11 +6,12 @@ import server/scenarios { anonymous, checkpoint, Reply, TestClient }
 import ./account { joined, mailed_code, signed_in }
 import ./activity
 import ./closures { Barrier, Decision, Forecast }
-import ./crews { CrewDetails, SeenZone }
+import ./crews { CrewDetails }
 import ./festival { Overview, ShownCrew, ShownGate, ShownZone }
 import ./gates { GateDetails }
 import ./grounds { GateId, Name, ZoneId }
 import ./people
+import ./printed_bands { SeenZone }
 import ./rerouting { Effect }
 import ./reset
 import ./roles { Role }

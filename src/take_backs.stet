@@ -6,9 +6,10 @@ import server/private_rows { Private }
 import ./access
 import ./account
 import ./activity
-import ./crew { Crew, CrewId, Printed }
+import ./crew { Crew, CrewId }
 import ./grounds { ZoneId }
 import ./names as entries { as_read }
+import ./printed_bands { Printed }
 import ./state { State }
 
 pub type Reason = cut_off | crew_deleted | left_crew | disabled

@@ -1,5 +1,6 @@
-// What a crew member sees. These are the only exports about the festival that aren't for
-// organizers.
+// A crew member's queries, which are the only exports about the festival that aren't for
+// organizers. The file keeps its name because pages call them by it, as in `wristbands/mine`.
+// printed_bands.stet is about the wristbands themselves.
 import server/backend { User }
 import ./access
 import ./festival { shown_crew, shown_gates, shown_zones, ShownCrew, ShownGate, ShownZone }

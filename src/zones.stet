@@ -7,6 +7,7 @@ import ./activity
 import ./crew { Crew, CrewId }
 import ./grounds { Grounds, max_zones, Name, Score, Spot, Zone, ZoneId }
 import ./names { unique_name }
+import ./printed_bands { band_status }
 import ./rerouting
 import ./state { needs_no_new_plans, State }
 
@@ -36,7 +37,7 @@ export query swaps_if_renamed(staff: Staff, db: State, id: ZoneId, name: Name?) 
   var after = copy before
   after.zones[id] = Zone { ..zone, name: typed }
   access.crews(db, staff).count((_, crew) => {
-    crew.band_status(before) is :current and crew.band_status(after) is not :current
+    band_status(crew, before) is :current and band_status(crew, after) is not :current
   })
 }
 

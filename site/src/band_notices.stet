@@ -1,9 +1,9 @@
 // Whether the wristbands on a crew's wrists are the ones that its route needs.
 import calls
 import icons { Icon }
-import ../../src/crew { BandStatus, Swap }
-import ../../src/crews { SeenZone }
+import ../../src/crews
 import ../../src/festival { ShownCrew, ShownZone }
+import ../../src/printed_bands { BandStatus, SeenZone, Swap }
 import ./effects { wristband_change }
 import ./job_parts { is_cut_off }
 
