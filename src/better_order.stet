@@ -10,7 +10,8 @@ import ./jobs { is_needed, PlannedJob, score_of, total_score }
 import ./rerouting
 import ./state { State }
 
-// The zones that are gained and lost are counted from today's routes, whatever the crew wears.
+// `jobs` has their zones in the better order, as `CrewDetails.jobs` would. The zones that are
+// gained and lost are counted from today's routes, whatever the crew wears.
 pub data Offer { jobs: List<ZoneId>, score: Int, gains: List<ZoneId>, loses: List<ZoneId> }
 
 // Whether it says just what going from one crew to the other does, and that lowers the score.
@@ -70,11 +71,11 @@ fn improved(crew: Crew, grounds: Grounds, now: Moment) -> (Offer, Crew)? {
   }
 
   today = score_of(crew.jobs, grounds)
-  var best = Order { works: crew.works(), score: today }
+  var best = Order { job_zones: crew.job_zones(), score: today }
   try_orders(crew, [], crew.jobs, grounds, edit best)
   if best.score == today { return none }
 
-  after = crew.with_jobs(best.works, grounds, now)
+  after = crew.with_jobs(best.job_zones, grounds, now)
   score = score_of(after.jobs, grounds)
   if score >= today or not after.jobs.all(job => crew.works_in(job.work)) {
     panic("the search plans the crew's own jobs, as `with_jobs` does")
@@ -82,10 +83,10 @@ fn improved(crew: Crew, grounds: Grounds, now: Moment) -> (Offer, Crew)? {
 
   (had, has) = (crew.wristband(), after.wristband())
   gains = has.filter(id => not had.has(id))
-  (Offer { jobs: after.works(), score, gains, loses: had.filter(id => not has.has(id)) }, after)
+  (Offer { jobs: after.job_zones(), score, gains, loses: had.filter(id => not has.has(id)) }, after)
 }
 
-data Order { works: List<ZoneId>, score: Int }
+data Order { job_zones: List<ZoneId>, score: Int }
 
 // Tries each order of the jobs that are `left`, after those that are `planned`. They come in the
 // order in which they win a tie, so only a lower score replaces the best. No job lowers a score, so
@@ -99,7 +100,10 @@ fn try_orders(
 ) {
   score = score_of(planned, grounds)
   if score >= best.score { return }
-  if left.is_empty() { best = Order { works: planned.map(job => job.work), score } }
+  if left.is_empty() {
+    best = Order { job_zones: planned.map(job => job.work), score }
+  }
+
   for i, job in left {
     next = crew.plan_job(job.work, job.plan, planned, grounds)
 

@@ -12,9 +12,11 @@ import ./scenes {
 }
 
 // Every order, from today's on, as a dictionary would list them by their places in today's.
-fn every_order(works: [ZoneId]) -> List<List<ZoneId>> {
-  if works.is_empty() { return [[]] }
-  works.flat_map(first => every_order(works.filter(it => it != first)).map(rest => [first] + rest))
+fn every_order(job_zones: [ZoneId]) -> List<List<ZoneId>> {
+  if job_zones.is_empty() { return [[]] }
+  job_zones.flat_map(
+    first => every_order(job_zones.filter(it => it != first)).map(rest => [first] + rest)
+  )
 }
 
 test "the offer is the first of the lowest orders, found by saving each of them in turn" (
@@ -22,9 +24,9 @@ test "the offer is the first of the lowest orders, found by saving each of them 
 ) {
   var rng = random.new(seed)
   for grounds in [random_festival(seed).0, tangled_festival(seed).0, tied_festival(edit rng)] {
-    var works = grounds.zones.keys()
-    rng.shuffle(edit works)
-    works.truncate(2 + rng.below(4))
+    var job_zones = grounds.zones.keys()
+    rng.shuffle(edit job_zones)
+    job_zones.truncate(2 + rng.below(4))
     worn = some_zones(edit rng).map(id => Printed { id, name: "Zone" })
     now = Moment.epoch()
     crew = Crew {
@@ -34,9 +36,9 @@ test "the offer is the first of the lowest orders, found by saving each of them 
       jobs: [],
       planned_at: now,
       handed_out: if worn.is_empty() { none } else { worn },
-    }.with_jobs(works, grounds, now)
+    }.with_jobs(job_zones, grounds, now)
 
-    orders = every_order(works)
+    orders = every_order(job_zones)
     scores = orders.map(
       order => crew.with_jobs(order, grounds, now)
         .wristband()

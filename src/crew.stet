@@ -18,14 +18,13 @@ pub data Crew {
   name: Name,
   start: ZoneId,
   barred: List<ZoneId>,               // the zones that are off limits to it alone
-  jobs: List<PlannedJob>,             // in the order that they're planned
+  jobs: List<PlannedJob>,             // each with its plan, in the order that they're planned
   planned_at: Moment,                 // when a plan last changed
   handed_out: List<Printed>? = none,  // the wristband that its people are wearing
   cut_off_count: Int = 0,             // how often it has lost its last route
 }
 
-// The zones of its jobs, in their order.
-pub fn Crew.works(self) -> List<ZoneId> { @jobs.map(job => job.work) }
+pub fn Crew.job_zones(self) -> List<ZoneId> { @jobs.map(job => job.work) }
 
 pub fn Crew.works_in(self, zone: ZoneId) -> Bool { @jobs.any(job => job.work == zone) }
 

@@ -17,16 +17,16 @@ pub spec fn Crew.has_jobs_of(self, other: Crew) -> Bool {
 }
 
 // The crew with a job in each of these zones, planned in this order.
-pub fn Crew.with_jobs(self, works: [ZoneId], grounds: Grounds, now: Moment) -> Crew {
+pub fn Crew.with_jobs(self, job_zones: [ZoneId], grounds: Grounds, now: Moment) -> Crew {
   claim result.name == @name and result.handed_out == @handed_out
   claim result.start == @start and result.barred == @barred
-  claim result.jobs.size == works.size
-    and every i in 0..works.size { result.jobs[i].work == works[i] }
+  claim result.jobs.size == job_zones.size
+    and every i in 0..job_zones.size { result.jobs[i].work == job_zones[i] }
   claim result.has_best_plans(grounds)
 
   var jobs = List<PlannedJob>()
-  for position, work in works {
-    jobs.push(@plan_job(work, @last_planned(works, position), jobs, grounds))
+  for position, work in job_zones {
+    jobs.push(@plan_job(work, @last_planned(job_zones, position), jobs, grounds))
   }
 
   loses_routes = not @is_cut_off() and are_all_unreachable(jobs)
@@ -42,14 +42,14 @@ pub fn Crew.replanned(self, grounds: Grounds, now: Moment) -> Crew {
   claim result.name == @name and result.has_jobs_of(self) and result.handed_out == @handed_out
   claim result.has_best_plans(grounds)
 
-  @with_jobs(@works(), grounds, now)
+  @with_jobs(@job_zones(), grounds, now)
 }
 
 // A job in a new zone that takes the place of one that has gone is that job, moved.
-fn Crew.last_planned(self, works: [ZoneId], position: Int) -> Plan? {
-  if @jobs.first_where(job => job.work == works[position]) is some(same) { return same.plan }
+fn Crew.last_planned(self, job_zones: [ZoneId], position: Int) -> Plan? {
+  if @jobs.first_where(job => job.work == job_zones[position]) is some(same) { return same.plan }
   replaced = try @jobs.get(position)
-  if works.has(replaced.work) { none } else { replaced.plan }
+  if job_zones.has(replaced.work) { none } else { replaced.plan }
 }
 
 pub fn Crew.plan_job(

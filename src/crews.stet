@@ -6,17 +6,18 @@ import ./activity
 import ./crew { Crew, CrewId, max_crews, max_jobs }
 import ./grounds { Grounds, Name, ZoneId }
 import ./names { unique_name }
-import ./printed_bands { SeenZone, as_seen, has_just, has_names_of, printed_wristband }
+import ./printed_bands { as_seen, has_just, has_names_of, printed_wristband, SeenZone }
 import ./rerouting
 import ./state { State }
 import ./take_backs
 import ./zones { check_zone_exists }
 
-// `jobs` has the zone of each, in their order.
+// What an organizer enters. Here `jobs` is just the zone of each, as in `Crew.job_zones`, where
+// `Crew.jobs` has their plans too. Pages send it by that name.
 pub data CrewDetails { name: Name, start: ZoneId, jobs: List<ZoneId>, barred: List<ZoneId> = [] }
 
 pub fn details_of(crew: Crew) -> CrewDetails {
-  CrewDetails { name: crew.name, start: crew.start, jobs: crew.works(), barred: crew.barred }
+  CrewDetails { name: crew.name, start: crew.start, jobs: crew.job_zones(), barred: crew.barred }
 }
 
 export mutation add(staff: Staff, edit db: State, edit tx: Tx, details: CrewDetails) -> CrewId {
@@ -115,7 +116,7 @@ fn as_entered(crew: Crew, details: CrewDetails, grounds: Grounds, now: Moment) -
   // crew.
   claim if succeeds {
     result.start == details.start
-      and result.works() == details.jobs
+      and result.job_zones() == details.jobs
       and every id: ZoneId { result.barred.has(id) == details.barred.has(id) }
   }
 
@@ -130,18 +131,18 @@ fn as_entered(crew: Crew, details: CrewDetails, grounds: Grounds, now: Moment) -
   )
 }
 
-fn check_jobs(grounds: Grounds, works: [ZoneId]) {
+fn check_jobs(grounds: Grounds, job_zones: [ZoneId]) {
   claim if succeeds {
-    every id in works { grounds.zones.has(id) }
+    every id in job_zones { grounds.zones.has(id) }
   }
 
-  if works.is_empty() or works.size > max_jobs {
+  if job_zones.is_empty() or job_zones.size > max_jobs {
     fail calls.invalid("A crew has from 1 to {max_jobs} jobs.", field: "jobs")
   }
 
-  for i, id in works {
+  for i, id in job_zones {
     check_zone_exists(grounds, id, field: "jobs")
-    if works[..i].has(id) {
+    if job_zones[..i].has(id) {
       fail calls.invalid(
         "{grounds.zone(id).name} is listed twice. Each job is in a different zone.",
         field: "jobs",

@@ -4,7 +4,8 @@ import ./grounds { GateId, Grounds, ZoneId }
 import ./planner { Plan }
 import ./route { Route }
 
-// One of a crew's jobs, which is known by its zone, with the route that was planned for it.
+// One of a crew's jobs, with the route that was planned for it. A job is known by its zone, which
+// is saved and sent as `work`.
 pub data PlannedJob { key work: ZoneId, plan: Plan }
 
 pub fn are_all_unreachable(jobs: [PlannedJob]) -> Bool { jobs.all(job => job.plan is :cut_off(_)) }

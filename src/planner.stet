@@ -9,6 +9,9 @@ import ./route { Job, leads, may_enter, may_take, Route, Step }
 import ./walks { is_walk, open_steps, shortest_walk }
 
 pub type Obstacle = start_off_limits | work_off_limits | no_way_in | no_way_out
+
+// Here `cut_off` means that this one job is unreachable, and it's saved and sent by that name.
+// Everywhere else, and on the screens, it means that a crew can reach none of its jobs.
 pub type Plan = routed(Route) | cut_off(Obstacle)
 
 // Zones to stay with when two routes have the same score, since changing a wristband means sending

@@ -167,12 +167,12 @@ test "ties are broken as the model does, whatever the crew wears or last walked"
 test "each later job adds what the model says, and breaks ties as it does" (seed: u64) {
   var rng = random.new(seed)
   for grounds in [random_festival(seed).0, tangled_festival(seed).0, tied_festival(edit rng)] {
-    var works = grounds.zones.keys(), earlier = List<PlannedJob>(), needed = List<ZoneId>()
-    rng.shuffle(edit works)
-    works.truncate(3)
+    var job_zones = grounds.zones.keys(), earlier = List<PlannedJob>(), needed = List<ZoneId>()
+    rng.shuffle(edit job_zones)
+    job_zones.truncate(3)
     on_wristband = some_zones(edit rng)
     worn: List<ZoneId>? = if on_wristband.is_empty() { none } else { on_wristband }
-    for work in works {
+    for work in job_zones {
       (job, on_last_route) = (Job { start: 0, work }, some_zones(edit rng))
       found = plan(grounds, job, Familiar { on_wristband, on_last_route }, earlier)
       expect_best(found, grounds, job, History { worn, on_last_route, of_earlier_jobs: needed })

@@ -9,7 +9,9 @@ import ./printed_bands { band_change, BandChange, printed_wristband }
 import ./route { Route }
 import ./state { State }
 
-// A crew that loses a job is cut off if that leaves it none, and otherwise only partly.
+// These are about a whole crew. One that loses a job is `cut_off` if that leaves it none, and
+// otherwise only partly, though that job's own `Plan` is `cut_off` either way. The record of
+// activity saves these names.
 pub type EffectKind = cut_off | reconnected | rerouted | partly_cut_off
 
 // The record of activity keeps the name, since it may outlast the zone.

@@ -220,8 +220,8 @@ pub State is saved_state.Stored {
     checks.guard_rule("each job has a route that it may take, or is really unreachable", plans_fit)
 
     have_jobs = crews.all_changes(before.crews, (_, _, stored) => {
-      works = crew_in(stored)?.works() else return true
-      1 <= works.size <= max_jobs and Set.of(works).size == works.size
+      job_zones = crew_in(stored)?.job_zones() else return true
+      1 <= job_zones.size <= max_jobs and Set.of(job_zones).size == job_zones.size
     })
 
     checks.guard_rule("a crew has one to five jobs, each in a different zone", have_jobs)

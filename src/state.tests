@@ -5,9 +5,9 @@ const stage_door = Gate { name: "Stage Door", from: 1, to: 2, is_one_way: false 
 
 fn band_on(db: State) -> Crew { band_with_jobs(db, [2]) }
 
-fn band_with_jobs(db: State, works: [ZoneId]) -> Crew {
+fn band_with_jobs(db: State, job_zones: [ZoneId]) -> Crew {
   Crew { name: "Band", start: 1, barred: [], jobs: [], planned_at: Moment.epoch() }.with_jobs(
-    works,
+    job_zones,
     db.grounds(),
     Moment.epoch(),
   )
@@ -116,10 +116,10 @@ test "a crew has one to five jobs, each in a different zone" {
   expect not may_work_in([]) and not may_work_in([2, 3, 2]) and not may_work_in([1, 2, 3, 6, 7, 8])
 }
 
-fn may_work_in(works: [ZoneId]) -> Bool {
+fn may_work_in(job_zones: [ZoneId]) -> Bool {
   is_allowed(:admin, db => {
     for id in 7..=8 { db.zones.insert(id, Zone { name: "Tent", score: 0 }) }
-    db.put_crew("band", band_with_jobs(db, works))
+    db.put_crew("band", band_with_jobs(db, job_zones))
   })
 }
 
