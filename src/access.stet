@@ -3,9 +3,9 @@
 import calls
 import server/backend { Staff, User }
 import server/private_rows { Private }
+import ../share/grounds { Gate, GateId, Grounds, Zone, ZoneId }
+import ../share/jobs { is_needed, use_gate }
 import ./crew { Crew, CrewId }
-import ./grounds { Gate, GateId, Grounds, Zone, ZoneId }
-import ./jobs { is_needed, use_gate }
 import ./state { State }
 
 // ## Organizers see everything

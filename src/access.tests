@@ -3,12 +3,12 @@ import test_tabs { css, wait }
 import server/access_test { Customer }
 import server/scenarios { anonymous, Reply, TestClient }
 import server/two_worlds
+import ../share/grounds { Name }
 import ./account { joined, signed_in }
 import ./closures
 import ./crews { CrewDetails }
 import ./festival { ShownCrew }
 import ./gates { GateDetails }
-import ./grounds { Name }
 import ./main { play }
 import ./people
 import ./plain_festival { small_festival }

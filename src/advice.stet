@@ -1,12 +1,13 @@
 // What an organizer might want to know before choosing a gate: which ones jobs can't do without,
 // and which would help a job that's unreachable.
 import server/backend { Staff }
+import ../share/grounds { GateId, Grounds, ZoneId }
+import ../share/jobs { Plan }
+import ../share/route { Job, Step }
 import ./access
 import ./closures { Barrier, switched }
 import ./crew { CrewId }
-import ./grounds { GateId, Grounds, ZoneId }
-import ./planner { Plan }
-import ./route { Job, Step }
+import ./planner
 import ./state { State }
 import ./walks { open_steps }
 

@@ -2,9 +2,9 @@ import calls { Edit }
 import random
 import test_tabs { css }
 import server/scenarios
+import ../share/grounds { max_zones }
 import ./crews { CrewDetails }
 import ./festival { ShownCrew }
-import ./grounds { max_zones }
 import ./main { play }
 import ./plain_festival { Festival, small_festival }
 import ./planner { random_festival, tangled_festival }

@@ -1,9 +1,9 @@
 // Where a gate's arrow points as it's drawn, which the order of the page's text doesn't show.
 import test_tabs { BrowserTab, css }
 import server/scenarios { TestClient }
+import ../share/grounds { Name }
 import ./account { signed_in }
 import ./gates { GateDetails }
-import ./grounds { Name }
 import ./main { play }
 import ./zones { ZoneDetails }
 

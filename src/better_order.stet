@@ -2,11 +2,11 @@
 // lowest, and only they can take it.
 import calls { Seen }
 import server/backend { Staff, Tx }
+import ../share/grounds { Grounds, ZoneId }
+import ../share/jobs { is_needed, PlannedJob, score_of, total_score }
 import ./access
 import ./activity
 import ./crew { Crew, CrewId }
-import ./grounds { Grounds, ZoneId }
-import ./jobs { is_needed, PlannedJob, score_of, total_score }
 import ./rerouting
 import ./state { State }
 

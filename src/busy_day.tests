@@ -3,15 +3,15 @@
 import random
 import test_tabs { BrowserTab, css, wait }
 import server/scenarios { kill, start, TestClient }
+import ../share/grounds { Name, Score, ZoneId }
+import ../share/jobs { PlannedJob }
+import ../share/route { Job }
 import ./better_order
 import ./crew { CrewId }
 import ./festival { Overview, ShownCrew }
-import ./grounds { Name, Score, ZoneId }
-import ./jobs { PlannedJob }
 import ./main { play }
 import ./plain_festival { Festival, PlainCrew, small_festival, steps_of }
 import ./rerouting { Effect, EffectKind }
-import ./route { Job }
 import ./scenes { change_it, hand_it_in, invited }
 import ./slow_model { expect_best, History }
 import ./take_backs

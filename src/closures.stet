@@ -2,9 +2,9 @@
 // what that will do, and the change is refused if it would by then lose other jobs.
 import calls { Seen }
 import server/backend { Staff, Tx }
+import ../share/grounds { Gate, GateId, Grounds, Zone, ZoneId }
 import ./access
 import ./activity
-import ./grounds { Gate, GateId, Grounds, Zone, ZoneId }
 import ./rerouting { losses_in, Effect, Loss, tells_of, was_lost, would_suffer }
 import ./state { State }
 

@@ -1,10 +1,10 @@
 import calls { Edit }
 import test_tabs { css, wait }
 import server/scenarios { TestClient }
+import ../share/grounds { Name }
 import ./crews { CrewDetails }
 import ./festival { ShownCrew }
 import ./gates { GateDetails }
-import ./grounds { Name }
 import ./main { play }
 import ./scenes {
   crew_named, gate_details, gate_named, invited, look_at_gate, sample_festival,

@@ -3,11 +3,13 @@ part crew_planning
 part crew_versions
 
 import server/store
-import ./grounds { Grounds, Name, ZoneId }
-import ./jobs { are_all_unreachable, is_needed, needed_zones, PlannedJob, score_added_by }
-import ./planner { Familiar, Plan }
+import ../share/grounds { Grounds, Name, ZoneId }
+import ../share/jobs {
+  are_all_unreachable, is_needed, needed_zones, Plan, PlannedJob, score_added_by,
+}
+import ../share/route { Job }
+import ./planner { Familiar }
 import ./printed_bands { Printed }
-import ./route { Job }
 
 pub type CrewId = Text
 

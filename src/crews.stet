@@ -1,10 +1,10 @@
 // Adding, editing and deleting crews, and handing out their wristbands.
 import calls { Edit, Seen }
 import server/backend { Staff, Tx }
+import ../share/grounds { Grounds, Name, ZoneId }
 import ./access
 import ./activity
 import ./crew { Crew, CrewId, max_crews, max_jobs }
-import ./grounds { Grounds, Name, ZoneId }
 import ./names { unique_name }
 import ./printed_bands { as_seen, has_just, has_names_of, printed_wristband, SeenZone }
 import ./rerouting

@@ -1,11 +1,11 @@
 // The whole festival, as the organizers' screens show it.
 import calls { Seen }
 import server/backend { Staff }
+import ../share/grounds { GateId, Grounds, Name, Score, Spot, ZoneId }
+import ../share/jobs { is_needed, PlannedJob, score_of, total_score }
 import ./access
 import ./crew { Crew, CrewId }
 import ./crews { CrewDetails, details_of }
-import ./grounds { GateId, Grounds, Name, Score, Spot, ZoneId }
-import ./jobs { is_needed, PlannedJob, score_of, total_score }
 import ./names { as_read }
 import ./printed_bands { band_status, BandStatus, has_just, has_names_of }
 import ./roles

@@ -1,7 +1,7 @@
 // When two names read the same, and so which ones a zone, a gate or a crew may be given.
 import calls
 import unicode
-import ./grounds { Name }
+import ../share/grounds { Name }
 
 // Returns the name as it should be saved. People find their way by names, so no two of a `kind`,
 // such as "zone", may look alike. An edit may keep the `saved` name, even one that an earlier

@@ -2,6 +2,9 @@
 // server has to accept just those that the rules in NOTES.md allow.
 import calls { Edit, Seen }
 import server/scenarios { TestClient }
+import ../share/grounds { Gate, GateId, Grounds, Name, Score, Spot, Zone, ZoneId }
+import ../share/jobs { PlannedJob }
+import ../share/route { Step }
 import ./account { signed_in }
 import ./activity
 import ./better_order
@@ -10,12 +13,9 @@ import ./crew { CrewId }
 import ./crews { CrewDetails }
 import ./festival
 import ./gates { GateDetails }
-import ./grounds { Gate, GateId, Grounds, Name, Score, Spot, Zone, ZoneId }
-import ./jobs { PlannedJob }
 import ./people
 import ./printed_bands { Printed }
 import ./rerouting { losses_in, Effect }
-import ./route { Step }
 import ./scenes { gate_details, look_at_band, look_at_gates, switch_barrier }
 import ./take_backs { Reason }
 import ./zones { ZoneDetails }

@@ -1,37 +1,18 @@
 // Finds the route for one of a crew's jobs, or why it has none.
 part planner_proof
 
+import ../share/grounds { Grounds, max_zones, Score, ZoneId }
+import ../share/jobs {
+  added_score, is_needed, needed_zones, Obstacle, Plan, PlannedJob, score_added_by,
+}
+import ../share/route { Job, leads, may_enter, may_take, Route, Step }
 import ./floor { Evidence, Network, Weight }
-import ./grounds { Grounds, max_zones, Score, ZoneId }
-import ./jobs { added_score, is_needed, needed_zones, PlannedJob, score_added_by }
 import ./round_trip
-import ./route { Job, leads, may_enter, may_take, Route, Step }
 import ./walks { is_walk, open_steps, shortest_walk }
-
-pub type Obstacle = start_off_limits | work_off_limits | no_way_in | no_way_out
-
-// Here `cut_off` means that this one job is unreachable, and it's saved and sent by that name.
-// Everywhere else, and on the screens, it means that a crew can reach none of its jobs.
-pub type Plan = routed(Route) | cut_off(Obstacle)
 
 // Zones to stay with when two routes have the same score, since changing a wristband means sending
 // a whole crew to the desk.
 pub data Familiar { on_wristband: List<ZoneId> = [], on_last_route: List<ZoneId> = [] }
-
-// Whether it's a route that the crew may take, and none adds less score to the zones of the earlier
-// jobs, or else there's no route at all.
-pub spec fn Plan.is_best(self, grounds: Grounds, job: Job, earlier: [PlannedJob]) -> Bool {
-  opaque
-
-  match self {
-    :routed(route) => route.is_allowed(grounds, job) and every other: Route {
-      if other.is_allowed(grounds, job) {
-        added_score(route, earlier, grounds) <= added_score(other, earlier, grounds)
-      }
-    }
-    :cut_off(_) => every route: Route { not route.is_allowed(grounds, job) }
-  }
-}
 
 pub fn plan(
   grounds: Grounds,

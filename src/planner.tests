@@ -1,7 +1,7 @@
 import random
-import ./grounds { Gate, Zone }
+import ../share/grounds { Gate, Zone }
+import ../share/route { grounds_of, one_way, two_way }
 import ./slow_model { expect_best, History }
-import ./route { grounds_of, one_way, two_way }
 
 fn zones_for(grounds: Grounds, job: Job, familiar: Familiar = Familiar {}) -> List<ZoneId>? {
   :routed(route) = plan(grounds, job, familiar) else return none

@@ -1,6 +1,6 @@
 // Wristbands as they're printed, and how the one that a crew wears differs from the one it needs.
+import ../share/grounds { Grounds, ZoneId }
 import ./crew { Crew }
-import ./grounds { Grounds, ZoneId }
 import ./names { are_alike, as_read }
 
 // A zone as it's printed on a wristband, which may outlast the zone.

@@ -1,9 +1,9 @@
 import calls { Edit }
 import test_tabs { becomes_true, css, wait }
 import server/scenarios
+import ../share/grounds { Name }
 import ./crews
 import ./festival
-import ./grounds { Name }
 import ./main { play }
 import ./scenes {
   crew_member, crew_named, crews_shown_as, hand_out, invited, look_at_band, rename_zone,

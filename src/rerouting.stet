@@ -1,12 +1,12 @@
 // What a change to the grounds does to the crews.
 import calls { Seen }
 import server/backend { Staff, Tx }
+import ../share/grounds { Grounds, ZoneId }
+import ../share/jobs { PlannedJob }
+import ../share/route { Route }
 import ./access
 import ./crew { Crew, CrewId }
-import ./grounds { Grounds, ZoneId }
-import ./jobs { PlannedJob }
 import ./printed_bands { band_change, BandChange, printed_wristband }
-import ./route { Route }
 import ./state { State }
 
 // These are about a whole crew. One that loses a job is `cut_off` if that leaves it none, and

@@ -5,14 +5,14 @@
 // to the fewest changes. It takes the planner's word for what's cheapest.
 import calls { Edit, Seen }
 import server/scenarios { kill, start, TestClient }
+import ../share/grounds { Gate, Name, Score, Zone }
+import ../share/jobs { score_added_by }
+import ../share/route { Job }
 import ./crews { CrewDetails }
 import ./festival { Overview }
 import ./gates { GateDetails }
-import ./grounds { Gate, Name, Score, Zone }
-import ./jobs { score_added_by }
 import ./main { play }
 import ./planner
-import ./route { Job }
 import ./sample { SampleGate, SampleZone }
 import ./scenes { gate_details, gate_named, sample_festival, switch_gate, switch_zone, zone_named }
 import ./zones { ZoneDetails }

@@ -2,9 +2,9 @@
 // that's off limits, so that there's something to see.
 import calls
 import server/backend { Staff, Tx }
+import ../share/grounds { Gate, Name, Score, Spot, Zone, ZoneId }
 import ./activity
 import ./crew { Crew }
-import ./grounds { Gate, Name, Score, Spot, Zone, ZoneId }
 import ./state { State }
 
 pub table SampleZone | title: Str        | score: Score | x: Int | y: Int {

@@ -3,13 +3,13 @@
 import calls { Edit, Seen }
 import test_tabs { BrowserTab, css, wait }
 import server/scenarios { anonymous, checkpoint, Reply, TestClient }
+import ../share/grounds { GateId, Name, ZoneId }
 import ./account { joined, mailed_code, signed_in }
 import ./activity
 import ./closures { Barrier, Decision, Forecast }
 import ./crews { CrewDetails }
 import ./festival { Overview, ShownCrew, ShownGate, ShownZone }
 import ./gates { GateDetails }
-import ./grounds { GateId, Name, ZoneId }
 import ./people
 import ./printed_bands { SeenZone }
 import ./rerouting { Effect }

@@ -3,10 +3,10 @@
 import calls { Seen }
 import extra/text_order
 import server/backend { Staff, Tx }
+import ../share/grounds { Gate, GateId, Grounds }
 import ./access
 import ./activity
 import ./crew { CrewId }
-import ./grounds { Gate, GateId, Grounds }
 import ./rerouting { losses_in, Effect, Loss, tells_of, was_lost, would_suffer }
 import ./state { State }
 

@@ -1,10 +1,10 @@
 // What the server does with several gates. ticks.tests goes through the page.
 import server/scenarios
+import ../share/grounds { Name, Score }
 import ./account { signed_in }
 import ./closures
 import ./festival
 import ./gates { GateDetails }
-import ./grounds { Name, Score }
 import ./main { play }
 import ./plain_festival { Festival }
 import ./scenes {

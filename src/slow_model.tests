@@ -1,9 +1,8 @@
 // A slow model of the rules in NOTES.md for choosing a route. It tries every set of zones, and
 // shares no code with the planner.
-import ./grounds { Grounds, ZoneId }
-import ./jobs { score_added_by }
-import ./planner { Plan }
-import ./route { Job }
+import ../share/grounds { Grounds, ZoneId }
+import ../share/jobs { Plan, score_added_by }
+import ../share/route { Job }
 
 // The wristband that a crew wears, if it has one, the zones of this job's last route, and those of
 // the jobs before it.

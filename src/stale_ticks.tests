@@ -2,9 +2,9 @@
 import random
 import test_tabs { BrowserTab, css, wait }
 import server/scenarios
+import ../share/grounds { GateId }
 import ./account { signed_in }
 import ./festival
-import ./grounds { GateId }
 import ./main { play }
 import ./plain_festival { Festival }
 import ./scenes {

@@ -8,14 +8,13 @@ import server/members
 import server/private_rows { Private }
 import server/saved_state
 import server/store
+import ../share/grounds { Gate, GateId, Grounds, Zone, ZoneId }
+import ../share/jobs { added_score, Plan, PlannedJob }
+import ../share/route { is_the_same_on_both, Job, Route, same_choices }
 import ./crew { Crew, CrewId, max_jobs }
-import ./grounds { Gate, GateId, Grounds, Zone, ZoneId }
-import ./jobs { added_score, PlannedJob }
-import ./planner { Plan }
 import ./printed_bands { Printed }
 import ./rerouting { Effect }
 import ./roles { Role }
-import ./route { is_the_same_on_both, Job, Route, same_choices }
 import ./take_backs { TakeBack }
 
 // A form shows the message that follows each `where`.

@@ -3,11 +3,11 @@
 import calls { Seen }
 import server/backend { Staff, Tx }
 import server/private_rows { Private }
+import ../share/grounds { ZoneId }
 import ./access
 import ./account
 import ./activity
 import ./crew { Crew, CrewId }
-import ./grounds { ZoneId }
 import ./names as entries { as_read }
 import ./printed_bands { Printed }
 import ./state { State }

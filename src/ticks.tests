@@ -2,9 +2,9 @@
 // the presses that are refused.
 import test_tabs { css, wait }
 import server/scenarios { TestClient }
+import ../share/grounds { Name }
 import ./festival { ShownGate }
 import ./gates { GateDetails }
-import ./grounds { Name }
 import ./main { play }
 import ./scenes {
   closed_gates, confirm, crew_member, crews_shown_as, delete_gate, gate_named, invited,

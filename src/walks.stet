@@ -1,6 +1,6 @@
 // Getting from one zone to another by the fewest gates, or finding that it can't be done.
-import ./grounds { Grounds, ZoneId }
-import ./route { Job, leads, may_take, Step }
+import ../share/grounds { Grounds, ZoneId }
+import ../share/route { Job, leads, may_take, Step }
 
 // Every step that this crew may take.
 pub fn open_steps(grounds: Grounds, job: Job) -> List<Step> {

@@ -1,4 +1,4 @@
-import ./route { grounds_of, one_way, two_way }
+import ../share/route { grounds_of, one_way, two_way }
 
 fn gates_between(from: ZoneId, to: ZoneId, barred: List<ZoneId> = []) -> List<Int>? {
   gates = [two_way(0, 1), two_way(1, 2), two_way(2, 3), one_way(1, 3), one_way(1, 3)]

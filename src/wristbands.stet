@@ -2,11 +2,11 @@
 // organizers. The file keeps its name because pages call them by it, as in `wristbands/mine`.
 // printed_bands.stet is about the wristbands themselves.
 import server/backend { User }
+import ../share/grounds { GateId }
+import ../share/jobs { is_needed, total_score, use_gate }
+import ../share/route
 import ./access
 import ./festival { shown_crew, shown_gates, shown_zones, ShownCrew, ShownGate, ShownZone }
-import ./grounds { GateId }
-import ./jobs { is_needed, total_score, use_gate }
-import ./route
 import ./state { State }
 
 // A crew, with just the zones and gates that it needs to know of.

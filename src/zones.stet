@@ -1,11 +1,11 @@
 // Adding, editing, moving and deleting zones. closures.stet puts them off limits.
 import calls { Edit, Seen }
 import server/backend { Staff, Tx }
+import ../share/grounds { Grounds, max_zones, Name, Score, Spot, Zone, ZoneId }
 import ../share/map_size { map_height, map_width }
 import ./access
 import ./activity
 import ./crew { Crew, CrewId }
-import ./grounds { Grounds, max_zones, Name, Score, Spot, Zone, ZoneId }
 import ./names { unique_name }
 import ./printed_bands { band_status }
 import ./rerouting

@@ -1,7 +1,7 @@
 // The map while its zones are being moved about, by dragging or with the arrow keys.
+import ../../share/grounds { Spot }
 import ../../share/map_size { map_height, map_width, zone_height, zone_width }
 import ../../src/festival { Overview, ShownZone }
-import ../../src/grounds { Spot }
 import ../../src/zones
 import ./gate_markers { markers_of }
 import ./map { GateMark, Paths, ZoneBox }

@@ -2,11 +2,11 @@
 import fields
 import icons { Icon }
 import extra/data_table { column, DataTable }
+import ../../share/jobs { use_gate }
 import ../../src/advice { Lifeline }
 import ../../src/festival { Overview, ShownGate }
 import ./gate_ends { ends_in_words, GateEnds }
 import ./gate_forms { NewGateDialog }
-import ./map { uses_gate }
 import ./parts { zone_names }
 import ./shell { Shell }
 import ./ticked_gates { TickedGates }
@@ -33,7 +33,7 @@ fn row_for(gate: ShownGate, overview: Overview, lifelines: [Lifeline]) -> GateRo
     direction: if gate.is_one_way { "One-way" } else { "Two-way" },
     status: if gate.is_closed { "Closed" } else { "Open" },
     is_closed: gate.is_closed,
-    crews: overview.crews.count(crew => uses_gate(crew, gate.id)),
+    crews: overview.crews.count(crew => use_gate(crew.jobs, gate.id)),
     cuts_off: if lifelines.first_where(it => it.gate == gate.id) is some(lifeline) {
       dependents(lifeline, overview)
     } else {

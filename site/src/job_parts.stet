@@ -1,18 +1,27 @@
 // A crew's jobs: choosing one of them, and saying which can't be reached.
 import icons { Icon }
 import widgets/tabs
+import ../../share/jobs { are_all_unreachable, PlannedJob }
+import ../../share/route { Route, Step }
 import ../../src/festival { ShownCrew, ShownZone }
-import ../../src/jobs { PlannedJob }
 import ./parts { zone_name }
 
 pub fn unreachable_jobs(crew: ShownCrew) -> List<PlannedJob> {
   crew.jobs.filter(job => job.plan is :cut_off(_))
 }
 
-pub fn is_cut_off(crew: ShownCrew) -> Bool { crew.jobs.all(job => job.plan is :cut_off(_)) }
+pub fn is_cut_off(crew: ShownCrew) -> Bool { are_all_unreachable(crew.jobs) }
 
 pub fn is_partly_cut_off(crew: ShownCrew) -> Bool {
   not is_cut_off(crew) and not unreachable_jobs(crew).is_empty()
+}
+
+pub fn route_of(job: PlannedJob) -> Route? {
+  if job.plan is :routed(route) { route } else { none }
+}
+
+pub fn steps_of(job: PlannedJob) -> List<Step> {
+  if job.plan is :routed(route) { route.way_in + route.way_out } else { [] }
 }
 
 // Until one is chosen, or if it has been removed, this is the first job that has a route.

@@ -1,8 +1,7 @@
 // The drawing of the grounds. These views go inside an <svg>.
 import ../../share/map_size { zone_height, zone_width }
-import ../../src/festival { ShownCrew, ShownGate, ShownZone }
-import ../../src/jobs { PlannedJob }
-import ../../src/route { Route, Step }
+import ../../share/route { Route, Step }
+import ../../src/festival { ShownGate, ShownZone }
 import ./gate_markers { label_place, Marker, marker_radius }
 import ./map_geometry { curve_of, name_lines }
 import ./parts { heat_of }
@@ -105,18 +104,6 @@ pub view ZoneBox(zone: ShownZone, tag: Str = "", is_alarm: Bool = false, ...g) {
       </g>
     }
   </g>
-}
-
-pub fn route_of(job: PlannedJob) -> Route? {
-  if job.plan is :routed(route) { route } else { none }
-}
-
-pub fn uses_gate(crew: ShownCrew, gate_id: Int) -> Bool {
-  crew.jobs.any(job => steps_of(job).any(step => step.gate == gate_id))
-}
-
-pub fn steps_of(job: PlannedJob) -> List<Step> {
-  if job.plan is :routed(route) { route.way_in + route.way_out } else { [] }
 }
 
 pub table end_tag(is_start: Bool, is_work: Bool) -> Str {

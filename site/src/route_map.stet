@@ -1,9 +1,10 @@
 // A map of the route to one job, and of nothing else.
 import extra/zoomable { Zoomable }
+import ../../share/jobs { PlannedJob }
 import ../../src/festival { ShownCrew, ShownGate, ShownZone }
-import ../../src/jobs { PlannedJob }
 import ./gate_markers { markers_of }
-import ./map { end_tag, GateMark, Paths, route_of, steps_of, ZoneBox }
+import ./job_parts { route_of, steps_of }
+import ./map { end_tag, GateMark, Paths, ZoneBox }
 import ./map_geometry { frame_around }
 
 pub view RouteMap(crew: ShownCrew, job: PlannedJob, zones: [ShownZone], gates: [ShownGate]) {

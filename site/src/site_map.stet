@@ -1,10 +1,11 @@
 // The organizers' map of the whole site, on which they choose a gate or a zone.
 import extra/zoomable { Zoomable }
+import ../../share/jobs { use_gate }
 import ../../share/map_size { map_height, map_width }
 import ../../src/festival { Overview, ShownCrew, ShownZone }
 import ./gate_markers { markers_of }
-import ./job_parts { is_cut_off, job_to_show, unreachable_jobs }
-import ./map { end_tag, GateLabel, GateMark, Paths, route_of, uses_gate, ZoneBox }
+import ./job_parts { is_cut_off, job_to_show, route_of, unreachable_jobs }
+import ./map { end_tag, GateLabel, GateMark, Paths, ZoneBox }
 import ./parts { Heat }
 
 pub type Choice = nothing | gate(Int) | zone(Int) | crew(Text)
@@ -38,7 +39,7 @@ pub view SiteMap(overview: Overview, choice: Choice, job: Int?, on.choose: Choic
         <GateMark
           marker={marker}
           class.faded={
-            @traced is some(crew) and not gate.is_closed and not uses_gate(crew, gate.id)
+            @traced is some(crew) and not gate.is_closed and not use_gate(crew.jobs, gate.id)
           }
           role="button"
           tabindex="0"

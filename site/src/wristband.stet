@@ -1,8 +1,8 @@
 // A crew's wristband and its directions. Organizers see the same ones that the crew does.
 import icons { Icon }
+import ../../share/jobs { PlannedJob }
+import ../../share/route { Step }
 import ../../src/festival { ShownCrew, ShownGate, ShownZone }
-import ../../src/jobs { PlannedJob }
-import ../../src/route { Step }
 import ./job_parts { is_cut_off, JobTabs, UnreachableJobs, why_unreachable }
 import ./parts { zone_name, ZoneBadges }
 

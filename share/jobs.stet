@@ -1,8 +1,28 @@
-// A crew's jobs share one wristband. This says which zones they need together, and what a further
-// route adds to those.
+// The plans of a crew's jobs, which share one wristband. This says which zones they need together,
+// what a further route adds to those, and so which plan is the best.
 import ./grounds { GateId, Grounds, ZoneId }
-import ./planner { Plan }
-import ./route { Route }
+import ./route { Job, Route }
+
+pub type Obstacle = start_off_limits | work_off_limits | no_way_in | no_way_out
+
+// Here `cut_off` means that this one job is unreachable, and it's saved and sent by that name.
+// Everywhere else, and on the screens, it means that a crew can reach none of its jobs.
+pub type Plan = routed(Route) | cut_off(Obstacle)
+
+// Whether it's a route that the crew may take, and none adds less score to the zones of the earlier
+// jobs, or else there's no route at all.
+pub spec fn Plan.is_best(self, grounds: Grounds, job: Job, earlier: [PlannedJob]) -> Bool {
+  opaque
+
+  match self {
+    :routed(route) => route.is_allowed(grounds, job) and every other: Route {
+      if other.is_allowed(grounds, job) {
+        added_score(route, earlier, grounds) <= added_score(other, earlier, grounds)
+      }
+    }
+    :cut_off(_) => every route: Route { not route.is_allowed(grounds, job) }
+  }
+}
 
 // One of a crew's jobs, with the route that was planned for it. A job is known by its zone, which
 // is saved and sent as `work`.
