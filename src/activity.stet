@@ -1,9 +1,9 @@
 // The organizers' record of who changed what, and what it did to the crews.
 import server/backend { Staff, Tx }
 import server/private_rows { Private }
+import ../share/crew_effects { Effect }
 import ./access
 import ./account
-import ./rerouting { Effect }
 import ./state { Entry, State }
 
 pub data ShownEntry { key id: Text, at: Moment, who: Text, what: Text, effects: List<Effect> }

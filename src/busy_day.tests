@@ -3,6 +3,7 @@
 import random
 import test_tabs { BrowserTab, css, wait }
 import server/scenarios { kill, start, TestClient }
+import ../share/crew_effects { Effect, EffectKind }
 import ../share/grounds { Name, Score, ZoneId }
 import ../share/jobs { PlannedJob }
 import ../share/route { Job }
@@ -11,7 +12,6 @@ import ./crew { CrewId }
 import ./festival { Overview, ShownCrew }
 import ./main { play }
 import ./plain_festival { Festival, PlainCrew, small_festival, steps_of }
-import ./rerouting { Effect, EffectKind }
 import ./scenes { change_it, hand_it_in, invited }
 import ./slow_model { expect_best, History }
 import ./take_backs

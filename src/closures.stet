@@ -2,10 +2,11 @@
 // what that will do, and the change is refused if it would by then lose other jobs.
 import calls { Seen }
 import server/backend { Staff, Tx }
+import ../share/crew_effects { Effect, Loss, losses_in, tells_of }
 import ../share/grounds { Gate, GateId, Grounds, Zone, ZoneId }
 import ./access
 import ./activity
-import ./rerouting { losses_in, Effect, Loss, tells_of, was_lost, would_suffer }
+import ./rerouting { was_lost, would_suffer }
 import ./state { State }
 
 // Something that can be shut: a gate by closing it, or a zone by putting it off limits.

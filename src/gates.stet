@@ -1,13 +1,14 @@
 // Adding, editing and deleting gates. closures.stet and several_gates.stet close and open them.
 import calls { Edit, Seen }
 import server/backend { Staff, Tx }
+import ../share/crew_effects { Effect, Loss, tells_of }
 import ../share/grounds { Gate, GateId, Grounds, max_gates, Name, ZoneId }
 import ../share/jobs { use_gate }
 import ../share/route { outlasts_other_gate }
 import ./access
 import ./activity
 import ./names { unique_name }
-import ./rerouting { lost_just_if_stranded, Effect, Loss, tells_of, was_lost, would_suffer }
+import ./rerouting { lost_just_if_stranded, was_lost, would_suffer }
 import ./state { State }
 import ./zones { check_zone_exists }
 

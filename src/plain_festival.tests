@@ -2,6 +2,7 @@
 // server has to accept just those that the rules in NOTES.md allow.
 import calls { Edit, Seen }
 import server/scenarios { TestClient }
+import ../share/crew_effects { Effect, losses_in }
 import ../share/grounds { Gate, GateId, Grounds, Name, Score, Spot, Zone, ZoneId }
 import ../share/jobs { PlannedJob }
 import ../share/route { Step }
@@ -15,7 +16,6 @@ import ./festival
 import ./gates { GateDetails }
 import ./people
 import ./printed_bands { Printed }
-import ./rerouting { losses_in, Effect }
 import ./scenes { gate_details, look_at_band, look_at_gates, switch_barrier }
 import ./take_backs { Reason }
 import ./zones { ZoneDetails }

@@ -1,13 +1,11 @@
 // Wristbands as they're printed, and how the one that a crew wears differs from the one it needs.
+import ../share/crew_effects { BandChange }
 import ../share/grounds { Grounds, ZoneId }
 import ./crew { Crew }
 import ./names { are_alike, as_read }
 
 // A zone as it's printed on a wristband, which may outlast the zone.
 pub data Printed { id: ZoneId, name: Text }
-
-// The names of the zones that a new wristband adds and drops.
-pub data BandChange { gains: List<Text> = [], loses: List<Text> = [] }
 
 pub data Rename { printed: Text, today: Text }
 

@@ -1,49 +1,14 @@
-// What a change to the grounds does to the crews.
+// Planning the crews again after a change to the grounds, and working out what that does to them.
 import calls { Seen }
 import server/backend { Staff, Tx }
+import ../share/crew_effects { BandChange, Effect, EffectKind, Loss, losses_in, NamedJob, tells_of }
 import ../share/grounds { Grounds, ZoneId }
 import ../share/jobs { PlannedJob }
 import ../share/route { Route }
 import ./access
 import ./crew { Crew, CrewId }
-import ./printed_bands { band_change, BandChange, printed_wristband }
+import ./printed_bands { band_change, printed_wristband }
 import ./state { State }
-
-// These are about a whole crew. One that loses a job is `cut_off` if that leaves it none, and
-// otherwise only partly, though that job's own `Plan` is `cut_off` either way. The record of
-// activity saves these names.
-pub type EffectKind = cut_off | reconnected | rerouted | partly_cut_off
-
-// The record of activity keeps the name, since it may outlast the zone.
-pub data NamedJob { work: ZoneId, name: Text }
-
-// A crew can be rerouted with no `change` to its wristband, if only its gates differ. An effect
-// that was recorded while each crew had one job doesn't name it.
-pub data Effect {
-  key crew_id: CrewId,
-  crew: Text,
-  kind: EffectKind,
-  change: BandChange = BandChange {},
-  job_count: Int = 1,
-  lost: List<NamedJob> = [],
-  regained: List<NamedJob> = [],
-  rerouted: List<NamedJob> = [],
-}
-
-// A job that a change makes unreachable, and whether its crew is then left with none.
-pub data Loss { crew_id: CrewId, work: ZoneId, cuts_crew_off: Bool }
-
-pub Loss is Ordered
-
-pub spec fn tells_of(effects: [Effect], loss: Loss) -> Bool {
-  any effect in effects { effect.tells_of(loss) }
-}
-
-spec fn Effect.tells_of(self, loss: Loss) -> Bool {
-  @crew_id == loss.crew_id
-    and (@kind is :cut_off) == loss.cuts_crew_off
-    and any job in @lost { job.work == loss.work }
-}
 
 spec fn has_no_route(crew: Crew, work: ZoneId, grounds: Grounds) -> Bool {
   every route: Route { not route.is_allowed(grounds, crew.job_in(work)) }
@@ -171,24 +136,6 @@ pub fn replan_all(edit db: State, tx: Tx, staff: Staff, warned_of: [Loss] = []) 
     message: "Something has changed since you looked, and other crews would be cut off or other jobs lost. Check, and try again.",
   )
   effects
-}
-
-// They're sorted, so that putting a crew's jobs in another order doesn't make them other losses.
-pub fn losses_in(effects: [Effect]) -> List<Loss> {
-  claim every loss: Loss { result.has(loss) == tells_of(effects, loss) }
-
-  var losses = List<Loss>()
-  for effect in effects {
-    for job in effect.lost {
-      losses.push(Loss {
-        crew_id: effect.crew_id,
-        work: job.work,
-        cuts_crew_off: effect.kind is :cut_off,
-      })
-    }
-  }
-
-  losses.sorted()
 }
 
 // After an edit of the crew, its jobs may be other ones. A new one counts as lost if it's

@@ -3,6 +3,7 @@
 import calls { Edit, Seen }
 import test_tabs { BrowserTab, css, wait }
 import server/scenarios { anonymous, checkpoint, Reply, TestClient }
+import ../share/crew_effects { Effect }
 import ../share/grounds { GateId, Name, ZoneId }
 import ./account { joined, mailed_code, signed_in }
 import ./activity
@@ -12,7 +13,6 @@ import ./festival { Overview, ShownCrew, ShownGate, ShownZone }
 import ./gates { GateDetails }
 import ./people
 import ./printed_bands { SeenZone }
-import ./rerouting { Effect }
 import ./reset
 import ./roles { Role }
 import ./sample

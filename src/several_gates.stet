@@ -3,11 +3,12 @@
 import calls { Seen }
 import extra/text_order
 import server/backend { Staff, Tx }
+import ../share/crew_effects { Effect, Loss, losses_in, tells_of }
 import ../share/grounds { Gate, GateId, Grounds }
 import ./access
 import ./activity
 import ./crew { CrewId }
-import ./rerouting { losses_in, Effect, Loss, tells_of, was_lost, would_suffer }
+import ./rerouting { was_lost, would_suffer }
 import ./state { State }
 
 // How a gate stood when an organizer looked. With `switch_count`, a press that arrives late can't

@@ -8,12 +8,12 @@ import server/members
 import server/private_rows { Private }
 import server/saved_state
 import server/store
+import ../share/crew_effects { Effect }
 import ../share/grounds { Gate, GateId, Grounds, Zone, ZoneId }
 import ../share/jobs { added_score, Plan, PlannedJob }
 import ../share/route { is_the_same_on_both, Job, Route, same_choices }
 import ./crew { Crew, CrewId, max_jobs }
 import ./printed_bands { Printed }
-import ./rerouting { Effect }
 import ./roles { Role }
 import ./take_backs { TakeBack }
 

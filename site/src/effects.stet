@@ -1,7 +1,6 @@
 // What a change does to the crews, before it's made and after.
 import widgets/toasts
-import ../../src/printed_bands { BandChange }
-import ../../src/rerouting { Effect, EffectKind, NamedJob }
+import ../../share/crew_effects { BandChange, Effect, EffectKind, NamedJob }
 
 // In the order that they're listed, so crews that lose or regain a job come first.
 table Wording    | label: Str        | tone: HtmlName {

@@ -1,9 +1,9 @@
 // The dialogs that add and edit a gate.
 import calls
 import editing { Draft }
+import ../../share/crew_effects { Effect, losses_in }
 import ../../src/festival { ShownZone }
 import ../../src/gates { GateDetails }
-import ../../src/rerouting { Effect, Loss }
 import ./effects { EffectList, is_a_loss, summary }
 import ./layout { Field }
 import ./parts { FormButtons, FormDialog, ZoneSelect }
@@ -33,7 +33,7 @@ pub view EditGateDialog(id: Int, details: GateDetails, zones: [ShownZone], on.cl
   live rejoined = @draft.value().map(typed => GateDetails { ..typed, name: details.name })
   live forecast = Server.gates.forecast(id, @rejoined)
   live effects: List<Effect> = if @forecast is some(some(found)) { found } else { [] }
-  live losses = @effects.flat_map(losses_of).sorted_by(loss => (loss.crew_id, loss.work))
+  live losses = losses_in(@effects)
   live decision = calls.deciding_on(@losses)
 
   <FormDialog title="Edit gate" on.close={on.close()}>
@@ -53,14 +53,6 @@ pub view EditGateDialog(id: Int, details: GateDetails, zones: [ShownZone], on.cl
       <FormButtons verb="Save" on.cancel={on.close()}/>
     </form>
   </FormDialog>
-}
-
-fn losses_of(effect: Effect) -> List<Loss> {
-  effect.lost.map(job => Loss {
-    crew_id: effect.crew_id,
-    work: job.work,
-    cuts_crew_off: effect.kind is :cut_off,
-  })
 }
 
 view GateFields(edit draft: Draft<GateDetails>, zones: [ShownZone]) {

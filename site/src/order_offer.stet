@@ -1,8 +1,8 @@
 // The offer of a better order for a crew's jobs, which only organizers see.
 import calls
+import ../../share/crew_effects { BandChange }
 import ../../src/better_order { Offer }
 import ../../src/festival { ShownZone }
-import ../../src/printed_bands { BandChange }
 import ./effects { wristband_change }
 import ./parts { zone_name, zone_names }
 

@@ -11,7 +11,7 @@
 // would have to once a gate is unticked, or a press has been refused for the other reason.
 import calls { Seen }
 import extra/data_table/selection
-import ../../src/rerouting { Effect, Loss }
+import ../../share/crew_effects { Effect, Loss }
 import ../../src/several_gates { GateSetting }
 
 // `settings` is a function so that it has the answer that comes with a refusal, before that's
