@@ -1,10 +1,9 @@
 // The organizers' record of who changed what, and what it did to the crews.
 import server/backend { Staff, Tx }
-import server/private_rows { Private }
 import ../share/crew_effects { Effect }
 import ./access
 import ./account
-import ./state { Entry, State }
+import ./state { Entry, for_organizers, State }
 
 pub data ShownEntry { key id: Text, at: Moment, who: Text, what: Text, effects: List<Effect> }
 
@@ -16,7 +15,7 @@ const page_size = 40
 // `what` goes on from the organizer's name, as in "closed Goods In".
 pub fn record(edit db: State, edit tx: Tx, what: Str, effects: [Effect] = []) {
   entry = Entry { at: tx.now, user_id: tx.user_id, what, effects }
-  db.activity.insert(tx.new_id(), Private("organizers", entry))
+  db.activity.insert(tx.new_id(), for_organizers(entry))
 }
 
 export query newest(staff: Staff, db: State, before: Text?) -> Entries {

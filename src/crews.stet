@@ -84,6 +84,8 @@ export mutation hand_out(
       and has_names_of(worn, (old db).grounds())
   }
 
+  claim if succeeds and (old db).is_valid() { db.is_valid() }
+
   crew = access.crew(db, staff, id)
   if crew.is_cut_off() {
     fail calls.invalid("{crew.name} is cut off, so it has no wristband.")

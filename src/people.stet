@@ -78,7 +78,9 @@ export mutation leave_crew(staff: Staff, edit db: State, edit tx: Tx, id: Text, 
   if db.memberships.get(id) == crew_id { set_crew(edit db, edit tx, staff, id, none) }
 }
 
-// Every move into or out of a crew comes here, so that a wristband doesn't leave with the person.
+// Moves one person into or out of a crew, and lists the wristband that they leave with. Only two
+// changes take people out without this: `crews.delete`, which lists one entry for them all, and
+// `festival.clear`, which empties the list too.
 fn set_crew(edit db: State, edit tx: Tx, staff: Staff, id: Text, crew_id: CrewId?) {
   if db.memberships.get(id) == crew_id { return }
   take_backs.add_person(edit db, edit tx, staff, id, :left_crew)

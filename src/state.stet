@@ -35,7 +35,8 @@ pub type State {
   // outlast its invitation's being accepted, and then counts for nothing.
   pub role_givers: store.Table<Text, Text> = store.Table(),
 
-  // These are private, and main.stet lists who may look inside. A crew is the owner of its own row.
+  // These are private, and main.stet lists who may look inside. A crew is the owner of its own row,
+  // and the others are `for_organizers`.
   pub crews: store.Table<CrewId, Private<Crew>> = store.Table(),
   pub activity: store.Table<Text, Private<Entry>> = store.Table(),  // oldest first
   pub take_backs: TakeBackTable = store.Table(),                    // oldest first
@@ -102,6 +103,10 @@ pub spec fn State.lists_wristband_of(self, user_id: Text) -> Bool {
   any id: Text { @take_back(id) is some(entry) and entry.is_worn_by(user_id) }
 }
 
+// A private row has to have an owner. These rows belong to no one crew, so theirs is a word that's
+// no crew's id, and `access.read_as_organizer` is the only way for a query to read one. It's saved.
+pub fn for_organizers<T>(take row: T) -> Private<T> { Private("organizers", row) }
+
 pub fn State.put_crew(edit self, id: Str, crew: Crew) { @crews.put(id, Private(id, crew)) }
 
 pub const database = saved_state.Database<State>.new()
@@ -122,7 +127,14 @@ pub State is saved_state.Stored {
 
   // This runs after every change, whichever mutation, job or sign-up made it. If a rule is broken,
   // nothing is saved.
+  //
+  // Each rule is checked at every save. Those with `keeps_rule` are also proved, so no release can
+  // have a mutation that breaks one. Those with `guard_rule` aren't, since a proof would need each
+  // helper that edits a table to claim what it does to the wristbands and the accounts.
   fn rules(before: State, after: State, edit tx: saved_state.Tx) {
+    // A new field won't compile until it's listed here. `role_givers` is part of the accounts and
+    // not of the festival, and has its own rule below, which reads it from `after`. `last_id` needs
+    // none, since only `new_id` changes it.
     State {
       names,
       zones,
@@ -135,41 +147,39 @@ pub State is saved_state.Stored {
       last_id: _,
     } = after
 
-    is_organizer = tx.role >= Role.organizer.rank()
+    (is_organizer, is_admin) = (tx.role >= Role.organizer.rank(), tx.role >= Role.admin.rank())
+
+    // ## Who may change what
+
+    same_festival = zones.all_changes(before.zones, (_, _, _) => false)
+      and gates.all_changes(before.gates, (_, _, _) => false)
+      and crews.all_changes(before.crews, (_, _, _) => false)
+      and memberships.all_changes(before.memberships, (_, _, _) => false)
+      and take_backs.all_changes(before.take_backs, (_, _, _) => false)
+    kept_festival =
+      tx.keeps_rule("only organizers change the festival", same_festival or is_organizer)
+    proved require kept_festival
 
     only_own_name = names.all_changes(before.names, (member_id, _, _) => member_id == tx.user_id)
-    tx.guard_rule("only organizers set someone else's name", only_own_name or is_organizer)
+    kept_names =
+      tx.keeps_rule("only organizers set someone else's name", only_own_name or is_organizer)
+    proved require kept_names
 
-    same_zones = zones.all_changes(before.zones, (_, _, _) => false)
-    kept_zones = tx.keeps_rule("only organizers change zones", same_zones or is_organizer)
-    proved require kept_zones
+    only_added = activity.all_old_rows(before.activity, _ => false)
+    kept_record = tx.keeps_rule("only an admin clears the record", only_added or is_admin)
+    proved require kept_record
 
-    same_gates = gates.all_changes(before.gates, (_, _, _) => false)
-    kept_gates = tx.keeps_rule("only organizers change gates", same_gates or is_organizer)
-    proved require kept_gates
+    // ## What no change may do, whoever makes it
 
-    same_crews = crews.all_changes(before.crews, (_, _, _) => false)
-    kept_crews = tx.keeps_rule("only organizers change crews", same_crews or is_organizer)
-    proved require kept_crews
-
-    same_people = memberships.all_changes(before.memberships, (_, _, _) => false)
-    kept_people = tx.keeps_rule("only organizers say who is in a crew", same_people or is_organizer)
-    proved require kept_people
-
-    same_list = take_backs.all_changes(before.take_backs, (_, _, _) => false)
-    kept_list =
-      tx.keeps_rule("only organizers change the list to take back", same_list or is_organizer)
-    proved require kept_list
-
-    is_starting_over = tx.role >= Role.admin.rank() and activity.size() == 0 and crews.size() == 0
+    // Starting over forgets every wristband on purpose. A rule sees the rows and not which mutation
+    // ran, so it goes by what only `festival.clear` leaves: no crews and an empty record. Any other
+    // change that deletes a crew or an entry to take back adds a line to the record.
+    is_starting_over = is_admin and activity.size() == 0 and crews.size() == 0
     are_tracked = is_starting_over or after.tracks_wristbands_of(before, tx.members)
     tx.guard_rule("no wristband that's out is forgotten", are_tracked)
 
     are_backed = after.has_admin_behind_invitations(tx.members, tx.user_id)
     tx.guard_rule("an invitation's role doesn't outlast the admin who gave it", are_backed)
-
-    only_added = activity.all_old_rows(before.activity, _ => false)
-    tx.guard_rule("only an admin clears the record", only_added or tx.role >= Role.admin.rank())
 
     // After every change, each job has the route that adds the least score, or there's none. This
     // comes before the guards in `invariants`, so its proof doesn't lean on them.

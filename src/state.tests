@@ -15,7 +15,7 @@ fn band_with_jobs(db: State, job_zones: [ZoneId]) -> Crew {
 
 fn record(edit db: State, id: Text) {
   entry = Entry { at: Moment.epoch(), user_id: "bo", what: "closed a gate", effects: [] }
-  db.activity.insert(id, Private("organizers", entry))
+  db.activity.insert(id, for_organizers(entry))
 }
 
 // Returns whether the rules let Ann make this edit to a small festival.
@@ -204,7 +204,7 @@ fn hand_out(edit db: State) {
 
 fn list(edit db: State, wearer_id: Text, zones: [Printed], people: List<Text> = []) {
   entry = TakeBack { wearer_id, wearer: "Band", crew: "Band", reason: :crew_deleted, zones, people }
-  db.take_backs.put("1", Private("organizers", entry))
+  db.take_backs.put("1", for_organizers(entry))
 }
 
 test "only organizers add to the list to take back" {

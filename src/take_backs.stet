@@ -2,7 +2,6 @@
 // off, and so has no row of its own. The others are saved until they're taken back.
 import calls { Seen }
 import server/backend { Staff, Tx }
-import server/private_rows { Private }
 import ../share/grounds { ZoneId }
 import ./access
 import ./account
@@ -10,7 +9,7 @@ import ./activity
 import ./crew { Crew, CrewId }
 import ./names as entries { as_read }
 import ./printed_bands { Printed }
-import ./state { State }
+import ./state { for_organizers, State }
 
 pub type Reason = cut_off | crew_deleted | left_crew | disabled
 
@@ -64,7 +63,7 @@ spec fn Listed.is_true_in(self, db: State) -> Bool {
 
 pub fn add_deleted_crew(edit db: State, edit tx: Tx, id: CrewId, crew: Crew, people: List<Text>) {
   entry = of_crew(id, crew, :crew_deleted) else return
-  db.take_backs.insert(tx.new_id(), Private("organizers", TakeBack { ..entry, people }))
+  db.take_backs.insert(tx.new_id(), for_organizers(TakeBack { ..entry, people }))
 }
 
 // Call this while they're still in their crew, and before their account changes. Someone who is
@@ -74,7 +73,7 @@ pub fn add_person(edit db: State, edit tx: Tx, staff: Staff, id: Text, reason: R
   crew_id = db.memberships.get(id) else return
   crews_own = of_crew(crew_id, access.crew(db, staff, crew_id), reason) else return
   entry = TakeBack { ..crews_own, wearer_id: id, wearer: account.name_of(db, id) }
-  db.take_backs.insert(tx.new_id(), Private("organizers", entry))
+  db.take_backs.insert(tx.new_id(), for_organizers(entry))
 }
 
 // This is none if the crew wears no wristband.
