@@ -57,7 +57,7 @@ The proofs cover the server, and take Stet's word for its store and its sign-in.
 
 ## What's checked at each save
 These aren't proved, but a change that broke one would be refused.
-- A wristband goes on the list to take back when its wearer leaves their crew or the crew is deleted, and a saved entry only goes with a line in the record. Listing it when someone is disabled, or their invitation is withdrawn, is only tested.
+- A wristband goes on the list to take back when its wearer leaves their crew or the crew is deleted, and a crew with a route doesn't lose its own. Until an admin starts over, a saved entry is never edited, and only goes with a line in the record. Listing a wristband when someone is disabled, or their invitation is withdrawn, is only tested.
 - An invitation as organizer or admin has a working admin behind it.
 - A crew has one to five jobs in different zones, it's only kept out of zones that exist, and an unreachable job has the right reason.
 
@@ -77,7 +77,7 @@ NOTES.md has the rules, and AGENTS.md says where things are in the code.
 
     stet test                        # runs the tests
     stet prove                       # proves the claims
-    stet test --thorough --scripts   # also tries an optimized build on old data, and at its limits
+    stet test --thorough --scripts   # also tries the built server on old data, and at its limits
     stet accept                      # records the saved types, after they change
 
 The page uses Stet's look, data tables, sortable, zoomable, tabs, dialogs, toasts, menus and comboboxes. It leaves out extra/panes, since the map's panel has to move below the map on a phone, and extra/gestures, which pans a whole canvas, where Arrange drags one zone. The ticks use extra/data_table/selection, since the table's own `selectable` clears them at each search or filter.
